@@ -1,0 +1,99 @@
+// The manuscripts as they're gathered in memory, before they're packed into an index.
+//
+// Places are numbered from 0 through the whole archive, so neighbors have consecutive numbers, and
+// rival readings have the same one. Each manuscript begins with a place that offers no word, so no
+// phrase can run into it from the manuscript before.
+import unicode
+
+pub type Place = u32
+pub type Penalty = u32
+
+// A word's position in `Archive.words`.
+pub type WordId = u32
+
+// The empty word stands for the likeliest reading of a place that has no readings.
+const no_word: WordId = 0
+
+pub data Reading { word: WordId, penalty: Penalty }
+
+// One place that offers a word.
+pub data Posting { place: Place, penalty: Penalty }
+
+// The postings are in order of place, with at most one for each.
+pub data Word { key: Text, postings: List<Posting> = [] }
+
+pub data Page { name: Text, manuscript: Size, first_place: Size }
+
+pub type Archive {
+  pub readonly words: List<Word> = [Word { key: "" }],
+  pub readonly likeliest: List<WordId> = [],  // One for each place.
+  pub readonly pages: List<Page> = [],
+  pub readonly manuscripts: Set<Text> = Set(),
+  page_names: Set<Text> = Set(),  // Those of the latest manuscript.
+
+  // Has each word's key, and each spelling that's been seen, so that it's only converted once.
+  ids: Map<List<u8>, WordId> = Map(),
+}
+
+pub table Refusal     | message: Str {
+  repeated_manuscript | "there's already a manuscript of this name"
+  repeated_page       | "this manuscript already has a page of this name"
+  no_manuscript       | "expected `manuscript NAME` first"
+  no_page             | "expected `page NAME` first"
+  not_utf8            | "the line isn't UTF-8"
+  blank_word          | "a reading has no word"
+  too_large           | "an index holds at most 4,294,967,296 places, and as many different words"
+}
+
+// The form in which a word is stored and looked up. It ignores case, and how an accent was typed.
+pub fn word_key(spelling: Str) -> Text { unicode.name_key(spelling) }
+
+pub fn Archive.new() -> Archive { Archive {} }
+
+pub fn Archive.begin_manuscript(edit self, name: Str) {
+  if not @manuscripts.add(name) { fail Refusal.repeated_manuscript }
+  @page_names.clear()
+  _ = @begin_place()
+}
+
+pub fn Archive.begin_page(edit self, name: Str) {
+  manuscript = Size.of(@manuscripts.size - 1) else fail Refusal.no_manuscript
+  if not @page_names.add(name) { fail Refusal.repeated_page }
+  @pages.push(Page { name, manuscript, first_place: @likeliest.size })
+}
+
+// A word that's offered twice keeps its lower penalty. The likeliest reading is the first of those
+// with the lowest penalty.
+pub fn Archive.add_place(edit self, readings: [Reading]) {
+  if @page_names.is_empty() { fail Refusal.no_page }
+  place = @begin_place()
+  if readings.min_by(reading => reading.penalty) is some(best) { @likeliest[place] = best.word }
+
+  for reading in readings {
+    edit postings = @words[reading.word].postings
+    if edit postings.last() is some(last) and last.place == place {
+      last.penalty = min(last.penalty, reading.penalty)
+    } else {
+      postings.push(Posting { place, penalty: reading.penalty })
+    }
+  }
+}
+
+// Returns the word's id, and adds the word if it's new.
+pub fn Archive.word_id(edit self, spelling: [u8]) -> WordId {
+  if @ids.get(spelling) is some(id) { return id }
+
+  key = word_key(spelling.utf8() else fail Refusal.not_utf8)
+  if key.is_empty() { fail Refusal.blank_word }
+  next_id = WordId.of(@words.size) else fail Refusal.too_large
+  id: WordId = @ids.get_or_insert(key.bytes, next_id)
+  if id == next_id { @words.push(Word { key }) }
+  @ids[spelling] = id
+  id
+}
+
+fn Archive.begin_place(edit self) -> Place {
+  place = Place.of(@likeliest.size) else fail Refusal.too_large
+  @likeliest.push(no_word)
+  place
+}
