@@ -1,0 +1,95 @@
+// A file that's read a piece at a time, where each piece is checked before it's used. So a search
+// reads only what it needs, and still never answers from damaged bytes.
+//
+//   8 bytes   "HANDIDX1", whose last character is the format's version
+//   8 bytes   the size of the contents
+//   4 bytes   the CRC-32C of the contents, which only serves to tell one file from another
+//   the rest  the contents, in chunks of 4,096 bytes or, for the last, fewer. After each is a
+//             CRC-32C of the 20 bytes above, the chunk's number and the chunk. So a chunk that
+//             belongs elsewhere, or in another file, doesn't pass
+//
+// Numbers are little-endian.
+import crc
+import io
+
+const signature = "HANDIDX1"
+const header_size = 20
+const chunk_size = 4096
+const checksum_size = 4
+
+pub table BadIndex | message: Str {
+  not_an_index     | "this isn't an index that this version can read"
+  wrong_size       | "the index is damaged: it isn't the size that it was written with"
+  bad_checksum     | "the index is damaged: a checksum doesn't match"
+  malformed        | "the index is damaged: its parts don't fit together"
+}
+
+// Replaces the file, all or nothing.
+pub fn save(path: Path, contents: [u8]) fails io.Error {
+  header = concat([signature, u64(contents.size).le_bytes(), crc.crc32c(0, contents).le_bytes()])
+  header_crc = crc.crc32c(0, header)
+  io.save_with(path, add => {
+    add(header)
+    for number in 0..contents.size.ceil_div(chunk_size) {
+      chunk = contents.chunk_up_to(number, chunk_size)
+      add(chunk)
+      add(checksum(header_crc, number, chunk).le_bytes())
+    }
+  })
+}
+
+fn checksum(header_crc: u32, number: Size, chunk: [u8]) -> u32 {
+  crc.crc32c(crc.crc32c(header_crc, u64(number).le_bytes()), chunk)
+}
+
+pub type CheckedFile {
+  file: io.File,
+  header_crc: u32,
+  pub readonly size: Size,             // Of the contents.
+  chunks: Map<Int, List<u8>> = Map(),  // Those that have been read and checked, by number.
+}
+
+pub fn CheckedFile.open(path: Path) -> CheckedFile {
+  file = io.open(path)
+  header = file.read_exact(0, header_size) else fail BadIndex.not_an_index
+  if not header.starts_with(signature) { fail BadIndex.not_an_index }
+
+  size = Size.of(header.load_le64(signature.size)) else fail BadIndex.wrong_size
+  if file.size() != header_size + size + size.ceil_div(chunk_size) * checksum_size {
+    fail BadIndex.wrong_size
+  }
+
+  CheckedFile { file, header_crc: crc.crc32c(0, header), size }
+}
+
+// Replaces what's in `out` with `size` bytes of the contents.
+pub fn CheckedFile.read_into(edit self, edit out: List<u8>, at: Int, size: Int) {
+  if at < 0 or size < 0 or size > @size - at { fail BadIndex.malformed }
+
+  out.clear()
+  while out.size < size {
+    next = at + out.size
+    number = next / chunk_size
+    if @chunks.get(number) is some(chunk) {
+      out.extend(chunk[next % chunk_size..].first_items(size - out.size))
+    } else {
+      @chunks[number] = @load(number)
+    }
+  }
+}
+
+pub fn CheckedFile.bytes(edit self, at: Int, size: Int) -> List<u8> {
+  var out = List<u8>()
+  @read_into(edit out, at, size)
+  out
+}
+
+fn CheckedFile.load(self, number: Size) -> List<u8> {
+  size = min(chunk_size, @size - number * chunk_size)
+  at = header_size + number * (chunk_size + checksum_size)
+  var chunk = @file.read_exact(at, size + checksum_size) else fail BadIndex.wrong_size
+  stored = chunk.load_le32(size)
+  chunk.truncate(size)
+  if stored != checksum(@header_crc, number, chunk) { fail BadIndex.bad_checksum }
+  chunk
+}
