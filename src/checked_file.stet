@@ -62,16 +62,17 @@ pub fn CheckedFile.open(path: Path) -> CheckedFile {
   CheckedFile { file, header_crc: crc.crc32c(0, header), size }
 }
 
-// Replaces what's in `out` with `size` bytes of the contents.
-pub fn CheckedFile.read_into(edit self, edit out: List<u8>, at: Int, size: Int) {
-  if at < 0 or size < 0 or size > @size - at { fail BadIndex.malformed }
+// Fills `out` from the contents.
+pub fn CheckedFile.read_into(edit self, at: Int, edit out: [u8]) {
+  @check_range(at, out.size)
 
-  out.clear()
-  while out.size < size {
-    next = at + out.size
-    number = next / chunk_size
+  var done = 0
+  while done < out.size {
+    number = (at + done) / chunk_size
     if @chunks.get(number) is some(chunk) {
-      out.extend(chunk[next % chunk_size..].first_items(size - out.size))
+      piece = chunk[(at + done) % chunk_size..].first_items(out.size - done)
+      out[done..done + piece.size].copy_from(piece)
+      done += piece.size
     } else {
       @chunks[number] = @load(number)
     }
@@ -79,9 +80,14 @@ pub fn CheckedFile.read_into(edit self, edit out: List<u8>, at: Int, size: Int) 
 }
 
 pub fn CheckedFile.bytes(edit self, at: Int, size: Int) -> List<u8> {
-  var out = List<u8>()
-  @read_into(edit out, at, size)
+  @check_range(at, size)  // The size may have come from the file, so check it before allocating.
+  var out = List.filled(size, u8(0))
+  @read_into(at, edit out)
   out
+}
+
+fn CheckedFile.check_range(self, at: Int, size: Int) {
+  if at < 0 or size < 0 or size > @size - at { fail BadIndex.malformed }
 }
 
 fn CheckedFile.load(self, number: Size) -> List<u8> {
