@@ -66,13 +66,12 @@ pub fn Index.open(path: Path) -> Index {
 }
 
 // A word of the vocabulary. Its tiers have the lowest penalties first.
-pub data Entry { word: Size, key: Text, tiers: List<Tier> }
+pub data Entry { word: Size, tiers: List<Tier> }
 
 pub fn Index.look_up(edit self, spelling: Str) -> Entry? {
-  key = archive.word_key(spelling)
-  word = try @vocabulary.find(edit @file, key)
+  word = try @vocabulary.find(edit @file, archive.word_key(spelling))
   extent = @lists.extent(edit @file, word)
-  Entry { word, key, tiers: postings.read_tiers(edit @file, extent) }
+  Entry { word, tiers: postings.read_tiers(edit @file, extent) }
 }
 
 pub fn Index.likeliest_word(edit self, place: Int) -> Size { @likeliest.get(edit @file, place) }

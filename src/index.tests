@@ -23,7 +23,7 @@ test "the vocabulary is sorted, and gives each word's tiers" {
   expect List.filled_by(5, word => stored.word_text(word)) == ["", "and", "king", "ring", "the"]
 
   entry = try stored.look_up("KING")
-  expect entry.word == 2 and entry.key == "king"
+  expect stored.word_text(entry.word) == "king" and entry.word == 2
   expect entry.tiers.map(tier => Int(tier.lowest)) == [0, 5]
   expect stored.look_up(each("a", "kin", "kings", "zebra")) is none
 }

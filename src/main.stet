@@ -1,32 +1,44 @@
 // handsearch build TRANSCRIPT... -o INDEX
+// handsearch search INDEX WORD... [-a N]
+//
+// Like grep, it exits with 0 if all went well, 1 if a search found nothing, and 2 for a failure.
 import cli
 import io
 import system
 import ./archive { Archive }
-import ./checked_file
-import ./index
+import ./checked_file { BadIndex }
+import ./hits { Allowance }
+import ./index { Index }
+import ./results { Printer }
+import ./search
 import ./transcript { BadLine, Parser }
 
 // Searches machine-read manuscripts, through all the rival readings of their words.
 data Options { command: Command }
 
 type Command =
-  // make an index of transcripts; - is standard input
-  | build(transcripts: Transcripts, BuildOptions)
+  | build(transcripts: Transcripts, BuildOptions)         // index transcripts (- is standard input)
+  | search(index: cli.File, words: Words, SearchOptions)  // find a phrase
 
 type Transcripts = List<cli.FileOrDash> where it.size > 0
+type Words = List<Text> where it.size > 0
 
 data BuildOptions {
   out: cli.File,  // the index to write
 }
 
+data SearchOptions {
+  allowance: Allowance = 0,  // the most that a match's penalties may add up to
+}
+
 Options is cli.Cli { command as "COMMAND" }
 BuildOptions is cli.Cli { out as "-o --out INDEX" }
+SearchOptions is cli.Cli { allowance as "-a --allowance N" }
 
 // A failure, worded for the user.
 type Problem { message: Text }
 
-fn build(transcripts: [cli.FileOrDash], out: cli.File) {
+fn build_index(transcripts: [cli.FileOrDash], out: cli.File) {
   var all = Archive.new()
   for source in transcripts {
     if source.path() is some(path) and io.is_same_file(path, out.path()) {
@@ -34,8 +46,8 @@ fn build(transcripts: [cli.FileOrDash], out: cli.File) {
     }
 
     var parser = Parser.new()
-    io.reader_or_stdin(source.path())
-        .each_line(line => parser.add_line(edit all, line)) catch BadLine(bad) {
+    reader = io.reader_or_stdin(source.path())
+    reader.each_line(line => parser.add_line(edit all, line)) catch BadLine(bad) {
       fail Problem { message: "{source.text()}:{bad.number}: {bad.message}" }
     }
   }
@@ -43,11 +55,39 @@ fn build(transcripts: [cli.FileOrDash], out: cli.File) {
   checked_file.save(out.path(), index.encode(all))
 }
 
+// Returns whether there were any.
+fn print_matches(path: Path, text: Str, allowance: Allowance) -> Bool {
+  spellings = text.words().list()
+  if spellings.is_empty() { fail Problem { message: "the phrase has no words" } }
+
+  var stored = Index.open(path)
+  phrase = search.look_up(edit stored, spellings) else return false
+  found = search.find(edit stored, phrase, allowance)
+
+  var printer = Printer.new(phrase), line = ""
+  io.with_stdout(
+    print => for hit in found {
+      line.clear()
+      printer.add_line(edit line, edit stored, hit)
+      print(line)
+    }
+  )
+
+  not found.is_empty()
+}
+
 fn run(command: Command) -> u8 {
   match command {
     :build(transcripts, options) => {
-      build(transcripts, options.out)
+      build_index(transcripts, options.out)
       0
+    }
+    :search(file, words, options) => {
+      has_any = print_matches(file.path(), words.join(" "), options.allowance) catch BadIndex(bad) {
+        fail Problem { message: "{file.text()}: {bad.message}" }
+      }
+
+      if has_any { 0 } else { 1 }
     }
   }
 }

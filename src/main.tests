@@ -1,6 +1,6 @@
 // These tests run the real main on a simulated machine.
 import server/scenarios { CommandResult, check_all_or_nothing, read_file, read_file_bytes }
-import server/scenarios { run_command }
+import server/scenarios { check_concurrent, run_command, start_command, write_file }
 
 const letters = """
   manuscript Letters 12
@@ -66,4 +66,84 @@ test "whatever fails during a build, the index is the old one or the new one" wi
     expect run_command("build ledger -o index") == CommandResult {}
     check_all_or_nothing("build letters ledger -o index")
   })
+}
+
+fn with_index(scene: fn()) {
+  with_tool(() => {
+    expect run_command("build letters ledger -o index") == CommandResult {}
+    scene()
+  })
+}
+
+fn printed(lines: [Str]) -> CommandResult { CommandResult { stdout: lines.join("\n") + "\n" } }
+
+test "a search prints references, best first, and marks departures" with scenarios {
+  with_index(() => {
+    expect run_command("search index the king of") == printed(["0\tLedger\t1 word 2\tthe king of"])
+    expect run_command("search index 'The  KING' of --allowance 3") == printed([
+      "0\tLedger\t1 word 2\tthe king of",
+      "1\tLetters 12\tf.3r word 6 to f.3v word 2\tthe king [of|if]",
+      "3\tLetters 12\tf.3r word 1\tthe [king|ring] of",
+    ])
+
+    // A likeliest reading isn't marked, though it may have a penalty.
+    expect run_command("search index of france -a 1")
+      == printed(["1\tLetters 12\tf.3r word 3\tof france"])
+  })
+}
+
+test "a search that finds nothing exits with 1" with scenarios {
+  with_index(() => {
+    for phrase in ["ring king -a 99", "of france", "queen", "spain the -a 99"] {
+      expect run_command("search index {phrase}") == CommandResult { exit_code: 1 }
+    }
+  })
+}
+
+test "a search that can't be made says why" with scenarios {
+  with_index(() => {
+    expect run_command("search index ' '") == failure("the phrase has no words")
+    expect run_command("search x the") == failure("x: no such file or folder")
+    expect run_command("search letters the")
+      == failure("letters: this isn't an index that this version can read")
+    for arguments in ["", "the -a -1", "the -a 1.5", "the -a 9223372036854775808"] {
+      expect run_command("search index {arguments}").exit_code == 2
+    }
+
+    var stored = read_file_bytes("index") else panic("it was just built")
+    stored[40] ^= 1
+    write_file("index", stored)
+    expect run_command("search index the")
+      == failure("index: the index is damaged: a checksum doesn't match")
+  })
+}
+
+test "control characters in a transcript don't reach the terminal" with scenarios {
+  with_tool(() => {
+    input = "manuscript A\u{1b}\npage 1\u{7}\nx\u{1b}:0 y:1"
+    expect run_command("build - -o index", input: input) == CommandResult {}
+    expect run_command("search index y -a 1")
+      == printed(["1\tA\u{fffd}\t1\u{fffd} word 1\t[y|x\u{fffd}]"])
+  })
+}
+
+test "a reader that goes away ends the search with 141" with scenarios {
+  with_index(() => {
+    process = start_command("search index the")
+    process.close_output()
+    expect process.wait_for_exit(1m) == 141
+  })
+}
+
+table Concurrent | arguments: Str {
+  build_letters  | "build letters -o index"
+  build_ledger   | "build ledger -o index"
+  search         | "search index the king -a 3"
+}
+
+test "two commands at once act as if one ran after the other" (
+  first: Concurrent,
+  second: Concurrent,
+) with scenarios {
+  with_index(() => check_concurrent(first.arguments, second.arguments))
 }

@@ -23,6 +23,11 @@ expect_exit 0 "$PROGRAM" build letters.txt -o index
 cat letters.txt | expect_exit 0 "$PROGRAM" build - -o piped
 cmp index piped
 
+expect_exit 0 "$PROGRAM" search index the king -a 3
+printf '3\tLetters\t1 word 1\tthe [king|ring]\n' | diff - out
+expect_exit 1 "$PROGRAM" search index the king -a 2
+expect_exit 1 "$PROGRAM" search index ring king -a 99
+
 expect_exit 2 "$PROGRAM" build missing -o index
 expect_text err 'no such file or folder'
 
