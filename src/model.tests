@@ -1,0 +1,70 @@
+// A slow and obvious search, written from the spec. It calls none of the program's code.
+
+pub data Rival { word: Text, penalty: Int }
+pub type Line = manuscript | page | place(List<Rival>)
+
+data Spot { manuscript: Text, page: Text, number: Int, rivals: List<Rival> }
+
+// A heading is named for its position among the lines.
+pub fn transcript_of(lines: [Line]) -> Text {
+  var text = "manuscript first\npage first\n"
+  for i, line in lines {
+    text.add(match line {
+      :manuscript => "manuscript M{i}\npage p{i}"
+      :page => "page p{i}"
+      :place(rivals) if rivals.is_empty() => "?"
+      :place(rivals) => rivals.map(rival => "{rival.word}:{rival.penalty}").join(" ")
+    })
+
+    text.push('\n')
+  }
+
+  text
+}
+
+fn spots_of(lines: [Line]) -> List<Spot> {
+  var spots = List<Spot>(), manuscript = "first", page = "first", number = 0
+  for i, line in lines {
+    if line is :place(rivals) {
+      number += 1
+      spots.push(Spot { manuscript, page, number, rivals })
+    } else {
+      if line is :manuscript { manuscript = "M{i}" }
+      page = "p{i}"
+      number = 0
+    }
+  }
+
+  spots
+}
+
+// Returns the total penalty and the printed line, if these places offer the phrase.
+fn match_at(run: [Spot], phrase: [Text]) -> (Int, Text)? {
+  var total = 0, shown = List<Text>()
+  for i, spot in run {
+    if spot.manuscript != run[0].manuscript { return none }
+    total += try spot.rivals.filter(r => r.word == phrase[i]).map(r => r.penalty).min()
+    likeliest =
+      try spot.rivals.first_where(r => spot.rivals.all(other => r.penalty <= other.penalty))
+    shown.push(
+      if likeliest.word == phrase[i] { phrase[i] } else { "[{phrase[i]}|{likeliest.word}]" }
+    )
+  }
+
+  first = run[0]
+  last = run[run.size - 1]
+  ending = if last.page == first.page { "" } else { " to {last.page} word {last.number}" }
+  words = shown.join(" ")
+  (total, "{total}\t{first.manuscript}\t{first.page} word {first.number}{ending}\t{words}\n")
+}
+
+pub fn expected_output(lines: [Line], phrase: [Text], allowance: Int) -> Text {
+  spots = spots_of(lines)
+  var found = List<(Int, Text)>()
+  for start in 0..spots.size - phrase.size + 1 {
+    one = match_at(spots[start..start + phrase.size], phrase) else continue
+    if one.0 <= allowance { found.push(one) }
+  }
+
+  found.sorted_by(one => one.0).map(one => one.1).join("")
+}
