@@ -4,6 +4,7 @@
 // rival readings have the same one. Each manuscript begins with a place that offers no word, so no
 // phrase can run into it from the manuscript before.
 import unicode
+import ./spellings { Spellings }
 
 pub type Place = u32
 pub type Penalty = u32
@@ -19,8 +20,11 @@ pub data Reading { word: WordId, penalty: Penalty }
 // One place that offers a word.
 pub data Posting { place: Place, penalty: Penalty }
 
-// The postings are in order of place, with at most one for each.
-pub data Word { key: Text, postings: List<Posting> = [] }
+pub data Word {
+  key: Text,
+  postings: List<Posting> = [],  // In order of place, with at most one for each.
+  last_place: Place? = none,     // Reading this from `postings` would take another cache miss.
+}
 
 pub data Page { name: Text, manuscript: Size, first_place: Size }
 
@@ -32,7 +36,7 @@ pub type Archive {
   page_names: Set<Text> = Set(),  // Those of the latest manuscript.
 
   // Has each word's key, and each spelling that's been seen, so that it's only converted once.
-  ids: Map<List<u8>, WordId> = Map(),
+  ids: Spellings = Spellings.new(),
 }
 
 pub table Refusal     | message: Str {
@@ -70,25 +74,35 @@ pub fn Archive.add_place(edit self, readings: [Reading]) {
   if readings.min_by(reading => reading.penalty) is some(best) { @likeliest[place] = best.word }
 
   for reading in readings {
-    edit postings = @words[reading.word].postings
-    if edit postings.last() is some(last) and last.place == place {
+    edit word = @words[reading.word]
+    if word.last_place == place {
+      edit last = word.postings[word.postings.size - 1]
       last.penalty = min(last.penalty, reading.penalty)
     } else {
-      postings.push(Posting { place, penalty: reading.penalty })
+      word.postings.push(Posting { place, penalty: reading.penalty })
+      word.last_place = place
     }
   }
 }
 
 // Returns the word's id, and adds the word if it's new.
 pub fn Archive.word_id(edit self, spelling: [u8]) -> WordId {
-  if @ids.get(spelling) is some(id) { return id }
+  if @ids.get(spelling) is some(id) {
+    @words.prefetch(id)  // For `add_place`.
+    return id
+  }
 
   key = word_key(spelling.utf8() else fail Refusal.not_utf8)
   if key.is_empty() { fail Refusal.blank_word }
-  next_id = WordId.of(@words.size) else fail Refusal.too_large
-  id: WordId = @ids.get_or_insert(key.bytes, next_id)
-  if id == next_id { @words.push(Word { key }) }
-  @ids[spelling] = id
+  id = @ids.get(key) else @add_word(key)
+  @ids.put(spelling, id)
+  id
+}
+
+fn Archive.add_word(edit self, key: Str) -> WordId {
+  id = WordId.of(@words.size) else fail Refusal.too_large
+  @words.push(Word { key })
+  @ids.put(key, id)
   id
 }
 
