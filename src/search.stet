@@ -21,13 +21,34 @@ pub fn look_up(edit stored: Index, spellings: [Str]) -> List<Entry>? {
 // Returns every match, with lower penalties first, and then in reading order.
 pub fn find(edit stored: Index, phrase: [Entry], allowance: Allowance) -> List<Hit> {
   require phrase.size > 0
+  claim if succeeds { hits.is_cheapest_first(result) }
+  claim if succeeds {
+    every hit in result { hit.penalty <= allowance }
+  }
 
-  // Each word costs at least its lowest penalty anywhere, so only the rest is free to spend.
+  terms = plan(phrase, allowance) else return []
+
+  // Each word that's still to come will cost at least its lowest penalty, so that's held back.
+  var held_back: Size = terms[1..].sum(term => Int(term.lowest))
+  var found = propose(edit stored.file, terms[0], allowance - held_back)
+  for term in terms[1..] {
+    if found.is_empty() { break }
+    held_back -= term.lowest
+    budget = allowance - held_back
+    found = hits.extend(found, offers_of(edit stored.file, term, found, budget), budget)
+  }
+
+  hits.rank(edit found)
+  found
+}
+
+// Returns the terms with the rarest first, or none if no match could be within the allowance.
+fn plan(phrase: [Entry], allowance: Allowance) -> List<Term>? {
   var terms = List<Term>(), spare = allowance
   for offset, entry in phrase {
-    cheapest = entry.tiers.first() else return []
-    spare = Allowance.of(spare - cheapest.lowest) else return []
-    terms.push(Term { offset, lowest: cheapest.lowest, tiers: entry.tiers })
+    lowest = (try entry.tiers.first()).lowest
+    spare = try Allowance.of(spare - lowest)
+    terms.push(Term { offset, lowest, tiers: entry.tiers })
   }
 
   for edit term in terms {
@@ -36,22 +57,15 @@ pub fn find(edit stored: Index, phrase: [Entry], allowance: Allowance) -> List<H
   }
 
   terms.sort_by_int(term => term.tiers.sum(tier => Int(tier.count)))
-
-  // The budget is the allowance, less the lowest penalties of the words that are still to come.
-  var budget: Allowance = spare + terms[0].lowest
-  var found = propose(edit stored.file, terms[0], budget)
-  for term in terms[1..] {
-    if found.is_empty() { break }
-    budget += term.lowest
-    found = hits.extend(found, offers_of(edit stored.file, term, found, budget), budget)
-  }
-
-  hits.rank(edit found)
-  found
+  terms
 }
 
 // Returns a hit for each place that offers the word within the budget, in order of start.
 fn propose(edit file: CheckedFile, term: Term, budget: Allowance) -> List<Hit> {
+  claim if succeeds {
+    every hit in result { hit.penalty <= budget }
+  }
+
   var proposed = List<Hit>()
 
   // With the small tiers first, the large ones are copied the fewest times.
