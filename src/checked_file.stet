@@ -24,6 +24,16 @@ pub table BadIndex | message: Str {
   malformed        | "the index is damaged: its parts don't fit together"
 }
 
+// Whether saving here would lose nothing but an index, which may be damaged or of another version.
+pub fn is_safe_to_replace(path: Path) -> Bool fails io.Error {
+  stat = io.stat(path) else return true
+  if stat.kind is not :file { return false }
+
+  any_version = signature.bytes[..signature.size - 1]
+  stat.size == 0
+    or (io.open(path).read_exact(0, any_version.size) is some(start) and start == any_version)
+}
+
 // Replaces the file, all or nothing.
 pub fn save(path: Path, contents: [u8]) fails io.Error {
   header = concat([signature, u64(contents.size).le_bytes(), crc.crc32c(0, contents).le_bytes()])

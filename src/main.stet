@@ -39,12 +39,13 @@ SearchOptions is cli.Cli { allowance as "-a --allowance N" }
 type Problem { message: Text }
 
 fn build_index(transcripts: [cli.FileOrDash], out: cli.File) {
+  // Otherwise a slip such as `build -o *.txt` would destroy a transcript.
+  if not checked_file.is_safe_to_replace(out.path()) {
+    fail Problem { message: "{out.text()}: this isn't an index, so it won't be replaced" }
+  }
+
   var all = Archive.new()
   for source in transcripts {
-    if source.path() is some(path) and io.is_same_file(path, out.path()) {
-      fail Problem { message: "{out.text()}: the index would replace this transcript" }
-    }
-
     var parser = Parser.new()
     reader = io.reader_or_stdin(source.path())
     reader.each_line(line => parser.add_line(edit all, line)) catch BadLine(bad) {

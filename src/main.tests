@@ -54,10 +54,21 @@ test "a build that's refused says why, and leaves the old files" with scenarios 
 
     expect run_command("build letters bad -o index") == failure("bad:3: expected WORD:PENALTY")
     expect run_command("build letters x -o index") == failure("x: no such file or folder")
-    expect run_command("build letters ledger -o ./ledger")
-      == failure("./ledger: the index would replace this transcript")
+    for arguments in ["letters ledger -o ./ledger", "-o ./ledger letters"] {
+      expect run_command("build {arguments}")
+        == failure("./ledger: this isn't an index, so it won't be replaced")
+    }
+
     expect run_command(each("build -o index", "build letters", "")).exit_code == 2
     expect read_file_bytes("index") == before and read_file("ledger") == ledger
+  })
+}
+
+test "a build replaces an empty file, or what's left of any index" with scenarios {
+  with_tool(() => {
+    write_file("index", each("", "HANDIDX1", "HANDIDX2 from a later version"))
+    expect run_command("build ledger -o index") == CommandResult {}
+    expect run_command("search index king").exit_code == 0
   })
 }
 
