@@ -13,3 +13,17 @@
 5. A result names the page that it's really on, and marks exactly the words that depart from the likeliest reading.
 6. A damaged index is reported, and never gives a wrong answer.
 7. A build that fails leaves the old index as it was.
+
+## Other rules
+- Words match whatever their case, and however an accent was typed. Accents and punctuation still count. A long s (ſ) matches s, and ß matches ss. Results show words in that folded form.
+- A reading's penalty follows its last colon, so a word may contain colons. It can't contain a space.
+- A word that's offered twice at one place counts once, with its lower penalty.
+- A phrase may be one argument or several. Put `--` before a word that begins with a hyphen.
+- A page's words are numbered from 1, and a `?` place takes a number too. A blank page doesn't stop a phrase.
+- Matches may overlap, and each is listed.
+- Two manuscripts can't share a name, and nor can two pages of one manuscript, since a reference would be ambiguous. So a manuscript that's in several files has to be joined and piped in.
+- The first mistake in a transcript stops the build, which names its file and line.
+- A build only replaces an index or an empty file. It holds the whole archive in memory, and can't add to an existing index.
+- The format holds penalties up to 4,294,967,295, and 4,294,967,296 places, of which each manuscript uses one extra. A build refuses more.
+- A search only notices damage in the parts that it reads. If it meets some while printing, the lines so far are right, and it exits with 2.
+- Control characters in a name or a word are printed as U+FFFD.
