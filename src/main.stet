@@ -5,13 +5,14 @@
 import cli
 import io
 import system
-import ./archive { Archive }
-import ./checked_file { BadIndex }
-import ./hits { Allowance }
-import ./index { Index }
-import ./results { Printer }
-import ./search
-import ./transcript { BadLine, Parser }
+import ./v1/archive { Archive }
+import ./bad_index { BadIndex }
+import ./v1/checked_file
+import ./v1/hits { Allowance }
+import ./v1/index { Index }
+import ./v1/results { Printer }
+import ./v1/search
+import ./v1/transcript { BadLine, Parser }
 
 // Searches machine-read manuscripts, through all the rival readings of their words.
 data Options { command: Command }

@@ -11,18 +11,12 @@
 // Numbers are little-endian.
 import crc
 import io
+import /src/bad_index { BadIndex }
 
 const signature = "HANDIDX1"
 const header_size = 20
 const chunk_size = 4096
 const checksum_size = 4
-
-pub table BadIndex | message: Str {
-  not_an_index     | "this isn't an index that this version can read"
-  wrong_size       | "the index is damaged: it isn't the size that it was written with"
-  bad_checksum     | "the index is damaged: a checksum doesn't match"
-  malformed        | "the index is damaged: its parts don't fit together"
-}
 
 // Whether saving here would lose nothing but an index, which may be damaged or of another version.
 pub fn is_safe_to_replace(path: Path) -> Bool fails io.Error {

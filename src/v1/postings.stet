@@ -15,8 +15,9 @@
 // tier's lowest.
 import leb128
 import ./archive { Penalty, Place, Posting }
-import ./checked_file { BadIndex, CheckedFile }
-import ./packing
+import /src/bad_index { BadIndex }
+import ./checked_file { CheckedFile }
+import /src/packing
 import ./tables { Extent }
 
 const block_size = 128

@@ -1,9 +1,9 @@
 // Tests of the whole path, from a transcript to the lines that a search prints.
 import random
 import system { FakeDisk }
-import ./checked_file { BadIndex }
+import /src/bad_index { BadIndex }
 import ./fixtures { contents_for, index_of, open_contents }
-import ./model { Line, Rival }
+import /src/model { Line, Rival }
 import ./search
 
 with Fs, Disk, FileInfo, FileControl = FakeDisk.new()

@@ -9,7 +9,8 @@
 //   manuscript_names  strings
 import parallel
 import ./archive { Archive }
-import ./checked_file { BadIndex, CheckedFile }
+import /src/bad_index { BadIndex }
+import ./checked_file { CheckedFile }
 import ./postings { Tier }
 import ./tables { Numbers, Strings }
 

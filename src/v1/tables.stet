@@ -4,8 +4,9 @@
 // width. A table of strings is a table of where each string ends, and then the strings' bytes.
 //
 // Each `open` takes the table's offset in `at`, and moves that past the table.
-import ./checked_file { BadIndex, CheckedFile }
-import ./packing { Packable, Width }
+import /src/bad_index { BadIndex }
+import ./checked_file { CheckedFile }
+import /src/packing { Packable, Width }
 
 const header_size = 9
 
