@@ -1,0 +1,179 @@
+// The index file, which is made of parts. Any range of a part can be read by itself, and is checked
+// before it's used. So a search reads only what it needs, and still never answers from damaged
+// bytes. Parts are sealed independently, so a build can make them on any core, and write each as
+// soon as it's ready.
+//
+//   8 bytes   "HANDIDX2", whose last character is the format's version
+//   20 bytes  a reference to the last part, which is the root. It refers to the others
+//   4 bytes   the CRC-32C of the 28 bytes above
+//   the rest  the parts
+//
+// A reference has the part's offset (8 bytes), the size of its contents (8) and its seed (4). The
+// seed is the CRC-32C of the contents, which only serves to tell one part from another.
+//
+// A part is stored in chunks of 1,024 bytes or, for the last, fewer. After each is its CRC-32C,
+// starting from the seed plus the chunk's number. So a chunk that belongs elsewhere, or in another
+// file, doesn't pass. Numbers are little-endian.
+import crc
+import file_changes { Writer }
+import io
+import ./bad_index { BadIndex }
+
+const signature = "HANDIDX2"
+const header_size = 32
+const chunk_size = 1024
+const stored_chunk_size = chunk_size + 4
+pub const reference_size = 20
+
+// Reading this much that isn't wanted costs about as much as a second call.
+const max_gap = 4096
+
+// Reads this long stay in the cache while they're checked and used.
+const max_joined_size = 64 * 1024
+
+pub data Part { at: Size = 0, size: Size = 0, seed: u32 = 0 }
+
+pub fn Part.write(self, edit out: List<u8>) {
+  out.put_le64(u64(@at))
+  out.put_le64(u64(@size))
+  out.put_le32(@seed)
+}
+
+pub fn Part.read(reference: [u8]) -> Part {
+  require reference.size == reference_size
+
+  Part { at: load_size(reference, 0), size: load_size(reference, 8), seed: reference.load_le32(16) }
+}
+
+// Reads an offset or a count of 8 bytes.
+pub inline fn load_size(bytes: [u8], at: Int) -> Size {
+  Size.of(bytes.le64(at) else fail BadIndex.malformed) else fail BadIndex.malformed
+}
+
+fn stored_size(size: Size) -> Int { size + 4 * size.ceil_div(chunk_size) }
+
+fn checksum(seed: u32, number: Int, chunk: [u8]) -> u32 {
+  crc.crc32c(seed +% u32.wrap(number), chunk)
+}
+
+// A part that's ready to be written.
+pub type Sealed { stored: List<u8>, size: Size, seed: u32 }
+
+pub fn seal(contents: [u8]) -> Sealed {
+  seed = crc.crc32c(0, contents)
+  var stored = List<u8>()
+  stored.reserve_exact(stored_size(contents.size))
+  for number in 0..contents.size.ceil_div(chunk_size) {
+    chunk = contents.chunk_up_to(number, chunk_size)
+    stored.extend(chunk)
+    stored.put_le32(checksum(seed, number, chunk))
+  }
+
+  Sealed { stored, size: contents.size, seed }
+}
+
+pub fn Sealed.write(self, edit out: Writer) -> Part {
+  part = Part { at: out.position(), size: @size, seed: @seed }
+  out.add(@stored)
+  part
+}
+
+// Replaces the file, all or nothing. `fill` writes the other parts, and returns the root's
+// contents.
+pub inline fn save<E>(path: Path, fill: fn(edit Writer) -> List<u8> fails E | io.Error) {
+  file_changes.save_by_writer(path, (edit out) => {
+    out.add([u8(0); header_size])
+    root = seal(fill(edit out)).write(edit out)
+    out.rewrite(0, header_for(root))
+  })
+}
+
+fn header_for(root: Part) -> List<u8> {
+  var header = copy signature.bytes
+  root.write(edit header)
+  header.put_le32(crc.crc32c(0, header))
+  header
+}
+
+// Returns none if the file doesn't begin as one of this version does.
+pub fn root_of(file: io.File) -> Part? {
+  header = try file.read_exact(0, header_size)
+  if not header.starts_with(signature) { return none }
+  if header.load_le32(header_size - 4) != crc.crc32c(0, header[..header_size - 4]) {
+    fail BadIndex.bad_checksum
+  }
+
+  root = Part.read(header[signature.size..header_size - 4])
+  if file.size() != root.at + stored_size(root.size) { fail BadIndex.wrong_size }
+  root
+}
+
+// The bytes of a part's contents from `start` up to, but not including, `end`.
+pub data Range { start: Int, end: Int }
+
+pub type PartFile { file: io.File, size: Size }
+
+pub fn PartFile.new(take file: io.File) -> PartFile {
+  size = file.size()
+  PartFile { file, size }
+}
+
+pub fn PartFile.read(self, part: Part, range: Range) -> List<u8> {
+  // Both may have come from the file, so they're checked before anything is allocated.
+  if not (0 <= range.start <= range.end <= part.size) or part.at + stored_size(part.size) > @size {
+    fail BadIndex.malformed
+  }
+
+  if range.start == range.end { return [] }
+  first = range.start / chunk_size
+  size = min(range.end.round_up(chunk_size), part.size) - first * chunk_size
+  var bytes = @file.read_exact(part.at + first * stored_chunk_size, stored_size(size))
+    else fail BadIndex.wrong_size
+
+  // Each chunk is checked, and then moved down over the checksums.
+  var unwanted = range.start % chunk_size, kept = 0
+  for at in 0..bytes.size by stored_chunk_size {
+    end = min(at + stored_chunk_size, bytes.size) - 4
+    expected = checksum(part.seed, first + at / stored_chunk_size, bytes[at..end])
+    if bytes.load_le32(end) != expected { fail BadIndex.bad_checksum }
+    bytes.copy_items(at + unwanted, kept, end - at - unwanted)
+    kept += end - at - unwanted
+    unwanted = 0
+  }
+
+  bytes.truncate(range.end - range.start)
+  bytes
+}
+
+// Visits each range's position in the list, and its bytes. Ranges that follow each other closely
+// are read together.
+pub inline fn PartFile.read_each<E>(
+  self,
+  part: Part,
+  ranges: [Range],
+  visit: fn(Int, [u8]) fails E | BadIndex | io.Error,
+) {
+  var first = 0
+  while first < ranges.size {
+    count = joinable_count(ranges[first..])
+    start = ranges[first].start
+    bytes = @read(part, Range { start, end: ranges[first + count - 1].end })
+    for i in first..first + count {
+      piece = bytes.slice(ranges[i].start - start, ranges[i].end - start)
+      visit(i, piece else fail BadIndex.malformed)
+    }
+
+    first += count
+  }
+}
+
+fn joinable_count(ranges: [Range]) -> Size {
+  var count = 1
+  while count < ranges.size
+      and 0 <= ranges[count].start - ranges[count - 1].end <= max_gap
+      and ranges[count].end - ranges[0].start <= max_joined_size {
+    count += 1
+  }
+
+  count
+}
