@@ -1,0 +1,72 @@
+fn parsed(text: [u8]) -> Piece { parse(Lines.of(text), Spellings.new()) }
+
+// Lists each reading as KEY PLACE:PENALTY. No spelling is known, so each has its key.
+fn readings_in(text: Str) -> List<Text> {
+  piece = parsed(text)
+  expect piece.unknowns.size == piece.readings.size
+  piece.unknowns.map(unknown => {
+    reading = piece.readings[unknown.reading]
+    "{piece.key_of(unknown).utf8_lossy()} {reading.place}:{reading.penalty}"
+  })
+}
+
+test "rival readings share a place, however they're spaced" {
+  text = "the:0\r\n\n# a:1 comment\n  king:3\tring:17 \n?\nextraordinarily:007\u{c}a:4294967295"
+  expect readings_in(text)
+    == ["the 0:0", "king 1:3", "ring 1:17", "extraordinarily 3:7", "a 3:4294967295"]
+  expect List.filled_by(4, place => Int(parsed(text).line_of(place))) == [1, 4, 5, 6]
+}
+
+test "a word may look like a heading or a comment, or have a colon or a control character" {
+  expect readings_in("page:1\n#:2\n?:3\nviz::4 1:2:3 a\u{b}\u{0}b:5")
+    == ["page 0:1", "# 1:2", "? 2:3", "viz: 3:4", "1:2 3:3", "a\u{b}\u{0}b 3:5"]
+}
+
+test "a new spelling comes with its key, and a known one with its word" {
+  expect readings_in("King:5 cafe\u{301}:0 CAFÉ:1") == ["king 0:5", "café 0:0", "café 0:1"]
+
+  var known = Spellings.new()
+  known.add("King", 7)
+  known.add("extraordinarily", 8)
+  piece = parse(Lines.of("King:1 KING:1 extraordinarily:1 King:100"), known)
+  expect piece.readings.map(reading => Int(reading.word)) == [7, 0, 8, 7]
+  expect piece.unknowns.map(unknown => piece.spelling_of(unknown).utf8_lossy()) == ["KING"]
+}
+
+test "a spelling that skips the conversion would have been its own key" {
+  text = "a{Char(u8(each(0..128)))}"
+  if own_key_bytes.has(text[1]) { expect word_key(text) == text }
+}
+
+test "headings are marked, and a manuscript's takes a place" {
+  expect parsed("manuscript  Add.\tMS 1\npage a:1 b:2\nc:0\n page 2").marks == [
+    Mark { line: 1, place: 0, event: :manuscript("Add. MS 1") },
+    Mark { line: 2, place: 1, event: :page("a:1 b:2") },
+    Mark { line: 4, place: 2, event: :page("2") },
+  ]
+}
+
+test "a field or a line may cross windows" {
+  long = "x".repeat(each(window_size - 9, window_size - 3, window_size, 3 * window_size))
+  expect readings_in("a:1 {long}:22 b:3\n# {long} c:4 d:5\ne:6")
+    == ["a 0:1", "{long} 0:22", "b 0:3", "e 1:6"]
+  expect readings_in("a:1\n".repeat(2000) + " ".repeat(5000)).size == 2000
+}
+
+fn mistake_in(text: [u8]) -> Text {
+  [Mark { line, event: :mistake(mistake) | :bad_manuscript(mistake), .. }] =
+    parsed(text).marks[..] else return "no mistake"
+  "{line}: {mistake.name}"
+}
+
+test "the first mistake ends the piece" {
+  expect mistake_in("\n" + each("a", "a:0 b", "? a:0", "a:0 #", "a:0 page 1")) == "2: bad_reading"
+  expect mistake_in(each(":0", "\u{a0}:0", "\u{a0}:0 b", "\u{a0}:0\npage 1\nb")) == "1: blank_word"
+  expect mistake_in(each("page", "manuscript \npage 1")) == "1: no_name"
+  for bad in ["a:", "a:-1", "a:1.5", "a:4294967296", "a:99999999999999999999", ":"] {
+    expect mistake_in("?\n{bad}") == "2: bad_penalty"
+  }
+
+  expect mistake_in(each(concat(["page ", [u8(0xff)]]), concat([[u8(0xff)], ":0"])))
+    == "1: not_utf8"
+}
