@@ -14,6 +14,7 @@
 // A part is stored in chunks of 1,024 bytes or, for the last, fewer. After each is its CRC-32C,
 // starting from the seed plus the chunk's number. So a chunk that belongs elsewhere, or in another
 // file, doesn't pass. Numbers are little-endian.
+import cores
 import crc
 import file_changes { Writer }
 import io
@@ -78,6 +79,25 @@ pub fn Sealed.write(self, edit out: Writer) -> Part {
   part
 }
 
+// Makes a part's contents from each item, on all cores, and writes the parts. Returns their
+// references, side by side.
+pub inline fn write_all<T: Any>(
+  edit out: Writer,
+  items: [T],
+  contents_for: concurrent fn(T) -> List<u8>,
+) -> List<u8> {
+  (writer, references) = cores.fold(
+    items,
+    :in_order,
+    (out.take(), List<u8>()),
+    item => seal(contents_for(item)),
+    (edit written, take sealed) => sealed.write(edit written.0).write(edit written.1),
+  )
+
+  out = writer
+  references
+}
+
 // Replaces the file, all or nothing. `fill` writes the other parts, and returns the root's
 // contents.
 pub inline fn save<E>(path: Path, fill: fn(edit Writer) -> List<u8> fails E | io.Error) {
@@ -111,7 +131,7 @@ pub fn root_of(file: io.File) -> Part? {
 // The bytes of a part's contents from `start` up to, but not including, `end`.
 pub data Range { start: Int, end: Int }
 
-pub type PartFile { file: io.File, size: Size }
+pub type PartFile { file: io.File, pub readonly size: Size }
 
 pub fn PartFile.new(take file: io.File) -> PartFile {
   size = file.size()
@@ -143,6 +163,12 @@ pub fn PartFile.read(self, part: Part, range: Range) -> List<u8> {
 
   bytes.truncate(range.end - range.start)
   bytes
+}
+
+// Reads one of the references that `table` has side by side.
+pub fn PartFile.part_at(self, table: Part, position: Size) -> Part {
+  start = position * reference_size
+  Part.read(@read(table, Range { start, end: start + reference_size }))
 }
 
 // Visits each range's position in the list, and its bytes. Ranges that follow each other closely
