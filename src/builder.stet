@@ -1,0 +1,244 @@
+// Builds an index from transcripts, on all cores, in memory that grows only with the vocabulary and
+// the pages.
+//
+// It works in rounds of some megabytes. First the round's pieces are parsed, while nothing changes
+// the lexicon. Then the lexicon learns their new words, and their readings are dealt into batches.
+// Once a segment has all of its batches, its shelves are written and the batches are dropped.
+import cores
+import file_changes { Writer }
+import io
+import ./batches { Batch, Reading }
+import ./catalog { BadLine, Catalog }
+import ./index { Root, SegmentSize }
+import ./lexicon { Lexicon, TooManyWords }
+import ./pages
+import ./parts { Part }
+import ./shelves
+import ./transcript { Lines, Mistake, Piece }
+import ./vocabulary
+
+// Tests make these small. Only the first changes what's written.
+pub data Sizes {
+  segment: SegmentSize = shelves.max_segment_size,  // In places. The others are in bytes.
+  piece: Size = 256 * 1024,
+  round: Size = 16 * 1024 * 1024,
+}
+
+// The source is a position among the paths.
+pub data BadTranscript { source: Size, line: Size, mistake: Mistake }
+
+// A path of none is standard input.
+pub fn build(paths: [Path?], to: Path, sizes: Sizes = Sizes {}) {
+  parts.save(to, (edit out) => {
+    var input = Input {}, progress = Progress {}, lexicon = Lexicon.new(), shelved = Shelved {}
+
+    // At first most spellings are new, which is slow until they've been learned.
+    var round_size = sizes.piece
+    while not input.is_finished(paths) {
+      input.budget = round_size
+      round_size = min(2 * round_size, sizes.round)
+      (progress, input) = cores.fold_stream(
+        input,
+        (edit from) => from.next(paths, sizes.piece),
+        :in_order,
+        progress,
+        (take chunk) => (transcript.parse(chunk.lines, lexicon.spellings), chunk.source),
+        (edit so_far, take parsed) => so_far.add(parsed),
+      )
+
+      lexicon = shelved.deal(progress.pieces.take(), lexicon, sizes.segment)
+      shelved.write_until(
+        edit out,
+        progress.catalog.place_count / sizes.segment,
+        lexicon.keys.count(),
+      )
+    }
+
+    catalog = progress.catalog
+    keys = lexicon.into_keys()
+    shelved.write_until(edit out, catalog.place_count.ceil_div(sizes.segment), keys.count())
+    root = Root {
+      segment_size: sizes.segment,
+      place_count: catalog.place_count,
+      shelves: parts.seal(shelved.references.flatten()).write(edit out),
+      texts: index.write_texts(edit out, keys),
+      pages: pages.write(edit out, catalog.pages, catalog.manuscripts, catalog.place_count),
+      levels: vocabulary.write(edit out, keys, word => {
+        shelved.place_counts[shelves.shelf_of(word)][shelves.row_of(word)]
+      }),
+    }
+
+    root.encode()
+  })
+}
+
+data Chunk { lines: Lines, source: Size }
+
+type Input {
+  opened: Size = 0,  // How many of the paths have been.
+  reader: io.Reader? = none,
+  budget: Int = 0,  // How many more bytes this round may read.
+}
+
+fn Input.is_finished(self, paths: [Path?]) -> Bool { @reader is none and @opened == paths.size }
+
+// Returns about `size` bytes of whole lines, or none at the end of the round.
+fn Input.next(edit self, paths: [Path?], size: Size) -> Chunk? {
+  while @budget > 0 and not @is_finished(paths) {
+    if edit @reader is some(reader) {
+      taken = whole_lines_size(edit reader, size)
+      if taken > 0 {
+        lines = Lines.of(reader.buffered()[..taken])
+        reader.skip(taken)
+        @budget -= taken
+        return Chunk { lines, source: @opened - 1 }
+      }
+
+      @reader = none
+    } else {
+      @reader = open_transcript(paths[@opened])
+      @opened += 1
+    }
+  }
+
+  none
+}
+
+fn open_transcript(path: Path?) -> io.Reader {
+  byte_order_mark = "\u{feff}"
+  var reader = io.reader_or_stdin(path)
+  _ = reader.fill(byte_order_mark.size)
+  if reader.buffered().starts_with(byte_order_mark) { reader.skip(byte_order_mark.size) }
+  reader
+}
+
+// Buffers at least one whole line, unless the input has ended, and returns where the last one ends.
+fn whole_lines_size(edit reader: io.Reader, size: Size) -> Size {
+  var wanted = size
+  while reader.fill(wanted) >= wanted {
+    if reader.buffered()[..wanted].find_last('\n') is some(at) { return at + 1 }
+    wanted *= 2
+  }
+
+  reader.buffered().size
+}
+
+// A piece, with where it is in its transcript and in the archive.
+data Located { piece: Piece, source: Size, lines_before: Size, first_place: Size }
+
+type Progress {
+  catalog: Catalog = Catalog.new(),
+  source: Size? = none,
+  line_count: Size = 0,        // Of that source.
+  pieces: List<Located> = [],  // This round's.
+}
+
+fn Progress.add(edit self, take parsed: (Piece, Size)) {
+  (piece, source) = take parsed
+  if @source != source {
+    @catalog.begin_transcript()
+    (@source, @line_count) = (source, 0)
+  }
+
+  (lines_before, first_place) = (@line_count, @catalog.place_count)
+  @catalog.add(piece) catch BadLine(bad) {
+    fail BadTranscript { source, line: lines_before + bad.line, mistake: bad.mistake }
+  }
+
+  @line_count += piece.line_count()
+  @pieces.push(Located { piece, source, lines_before, first_place })
+}
+
+// The segments that have been written, and the batches of those that haven't.
+type Shelved {
+  written: Size = 0,
+  waiting: Map<Size, List<Batch>> = Map(),  // By segment.
+
+  // For each shelf, its reference in each segment, and how many places each of its rows has.
+  references: List<List<u8>> = List.filled(shelves.count, List<u8>()),
+  place_counts: List<List<u32>> = List.filled(shelves.count, List<u32>()),
+}
+
+// Each piece is dealt as soon as its words have been learned, while the next piece's are.
+fn Shelved.deal(
+  edit self,
+  take pieces: List<Located>,
+  take lexicon: Lexicon,
+  segment_size: SegmentSize,
+) -> Lexicon {
+  var to_learn = pieces
+  to_learn.reverse()
+  (dealt, source) = cores.fold_stream(
+    (lexicon, to_learn),
+    (edit learner) => {
+      var located = try learner.1.pop()
+      learner.0.learn(edit located.piece) catch TooManyWords(bad) {
+        line = located.lines_before + bad.line
+        fail BadTranscript { source: located.source, line, mistake: :too_large }
+      }
+
+      located
+    },
+    :in_order,
+    List<(Size, Batch)>(),
+    (take located) => deal_by_segment(located.piece.readings, located.first_place, segment_size),
+    (edit all, take more) => all.append(more),
+  )
+
+  for (segment, batch) in take dealt { @waiting.get_or_insert(segment, []).push(batch) }
+  take source.0
+}
+
+fn deal_by_segment(
+  take all: List<Reading>,
+  first_place: Size,
+  segment_size: SegmentSize,
+) -> List<(Size, Batch)> {
+  var readings = all, dealt = List<(Size, Batch)>(), start = 0
+  while start < readings.size {
+    place = first_place + readings[start].place
+    segment = place / segment_size
+    end_place = (segment + 1) * segment_size - first_place
+    end = readings.partition_point(reading => reading.place < end_place)
+    dealt.push((segment, batches.deal(edit readings[start..end], place % segment_size)))
+    start = end
+  }
+
+  dealt
+}
+
+data EncodedShelf { shelf: Size, sealed: parts.Sealed, row_counts: List<u32> }
+
+fn Shelved.write_until(edit self, edit out: Writer, end_segment: Size, word_count: Size) {
+  while @written < end_segment {
+    segment = @waiting.swap_remove(@written) else []
+    @written += 1
+
+    // The largest go first, so that no core is left with one at the end.
+    sizes = List.filled_by(shelves.count, shelf => segment.sum(batch => Int(batch.count_on(shelf))))
+    order = sizes.sorted_indexes((a, b) => a > b).filter(shelf => sizes[shelf] > 0)
+    (writer, references, place_counts) = cores.fold(
+      order,
+      :in_order,
+      (out.take(), List.filled(shelves.count, Part {}), @place_counts.take()),
+      shelf => {
+        gathered = batches.gather(segment, shelf, word_count.ceil_div(shelves.count))
+        sealed = parts.seal(shelves.encode(gathered.postings))
+        EncodedShelf { shelf, sealed, row_counts: take gathered.row_counts }
+      },
+      (edit done, take encoded) => {
+        done.1[encoded.shelf] = encoded.sealed.write(edit done.0)
+        add_counts(edit done.2[encoded.shelf], encoded.row_counts)
+      },
+    )
+
+    out = writer
+    @place_counts = place_counts
+    for shelf, reference in references { reference.write(edit @references[shelf]) }
+  }
+}
+
+fn add_counts(edit totals: List<u32>, more: [u32]) {
+  totals.grow_to(more.size, 0)
+  for row, count in more { totals[row] += count }
+}

@@ -1,0 +1,60 @@
+import system { FakeDisk }
+import ./fixtures { built, index_of }
+import ./vocabulary { Entry }
+
+with Fs, Disk, FileInfo, FileControl = FakeDisk.new()
+
+const sample = """
+  manuscript A
+  page 1r
+  The:0
+  ring:1 king:5 Ring:2
+
+  page 1v
+  ?
+  king:0 extraordinarily:100
+  manuscript B
+  page 1r
+  the:2
+  """
+
+test "the vocabulary has each word's number, and its count of places in all segments" {
+  stored = index_of(sample, Sizes { segment: each(1, 3, 100) })
+  expect stored.root.place_count == 7
+  expect stored.look_up("KING") == Entry { word: 3, place_count: 2 }
+  expect stored.look_up("ring") == Entry { word: 2, place_count: 1 }
+  expect stored.look_up(each("a", "kin", "kings", "zebra", "\u{a0}")) is none
+  expect stored.shelves_of(3).count(shelf => shelf.size > 0)
+    == if stored.root.segment_size == 100 { 1 } else { 2 }
+}
+
+test "the index is the same however the text is cut, and with a byte-order mark or CR LF" {
+  expected = built(sample, Sizes { segment: 3 })
+  text = each(sample, "\u{feff}" + sample.replace("\n", "\r\n"))
+  expect built(text, Sizes { segment: 3, piece: each(1, 20), round: each(1, 50) }) == expected
+}
+
+test "an archive may be empty" {
+  expect index_of(each("", "\u{feff}", "manuscript A")).look_up("a") is none
+}
+
+test "the first mistake is reported with its source and line, however the text is cut" {
+  io.save("good", sample)
+  io.save("bad", "manuscript C\npage 1\n\na:1\nb\npage 1\n")
+  io.save("headless", "\npage 2\n")
+  sizes = Sizes { piece: each(1, 1000), round: each(1, 1000) }
+  expect build(["good", "bad", "missing"], "index", sizes) fails BadTranscript {
+    source: 1,
+    line: 5,
+    mistake: :bad_reading,
+  }
+
+  expect build(["good", "headless"], "index", sizes) fails BadTranscript {
+    source: 1,
+    line: 2,
+    mistake: :no_manuscript,
+  }
+
+  expect build(["good", "missing", "bad"], "index", sizes) fails io.Error { reason: :missing, .. }
+  expect not io.exists("index")
+}
