@@ -91,12 +91,12 @@ const max_bytes = header_size + max_count * (7 + 4 + 4) + max_count / 4
 
 // Visits the key, penalty and departure of each posting whose key is wanted. The others' penalties
 // and departures aren't unpacked.
-pub inline fn Unpacker.each(
+pub inline fn Unpacker.each<E>(
   edit self,
   block: [u8],
   first_key: Size,
   is_wanted: fn(Int) -> Bool,
-  visit: fn(Int, Int, WordId),
+  visit: fn(Int, Int, WordId) fails E | BadIndex,
 ) {
   if not (header_size <= block.size <= max_bytes) { fail BadIndex.malformed }
   @bytes[..block.size].copy_from(block)

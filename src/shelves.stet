@@ -46,6 +46,18 @@ pub inline fn list_in(key: Int) -> Int { key >> place_bits }
 
 pub inline fn place_in(key: Int) -> Size { key & (max_segment_size - 1) }
 
+// Whether `has_any` is true of the places that these keys could have, from the first key up to but
+// not including the second. It's given the lowest and the highest place of a stretch.
+pub inline fn any_places(first: Size, end: Size, has_any: fn(Size, Size) -> Bool) -> Bool {
+  if first >= end { return false }
+  (low, high) = (place_in(first), place_in(end - 1))
+  match list_in(end - 1) - list_in(first) {
+    0 => has_any(low, high)
+    1 => has_any(low, max_segment_size - 1) or has_any(0, high)
+    else => has_any(0, max_segment_size - 1)
+  }
+}
+
 // The postings have to be in order of key.
 pub fn encode(postings: [Posting]) -> List<u8> {
   if postings.is_empty() { return [] }
