@@ -1,4 +1,5 @@
 // A slow and obvious search, written from the spec. It calls none of the program's code.
+import random
 
 pub data Rival { word: Text, penalty: Int }
 pub type Line = manuscript | page | place(List<Rival>)
@@ -67,4 +68,21 @@ pub fn expected_output(lines: [Line], phrase: [Text], allowance: Int) -> Text {
   }
 
   found.sorted_by(one => one.0).map(one => one.1).join("")
+}
+
+// The first words are the commonest, so that lists of very different lengths meet.
+pub fn draw_word(edit rng: random.Rng) -> Text {
+  words = ["a", "b", "c", "d", "e"]
+  words[rng.below(1 + rng.below(words.size))]
+}
+
+pub fn draw_lines(edit rng: random.Rng, count: Size, max_penalty: Int) -> List<Line> {
+  List.filled_by(count, _ => match rng.below(30) {
+    0 => Line.manuscript
+    1..=3 => Line.page
+    4 => Line.place([])
+    else => Line.place(List.filled_by(1 + rng.below(4), _ => {
+      Rival { word: draw_word(edit rng), penalty: rng.below(1 + rng.below(max_penalty + 1)) }
+    }))
+  })
 }

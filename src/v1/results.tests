@@ -3,7 +3,7 @@ import random
 import system { FakeDisk }
 import /src/bad_index { BadIndex }
 import ./fixtures { contents_for, index_of, open_contents }
-import /src/model { Line, Rival }
+import /src/model { draw_lines, draw_word }
 import ./search
 
 with Fs, Disk, FileInfo, FileControl = FakeDisk.new()
@@ -16,23 +16,6 @@ fn output_of(edit stored: Index, words: [Text], allowance: Int) -> Text {
   }
 
   out
-}
-
-// The first words are the commonest, so that lists of very different lengths meet.
-fn draw_word(edit rng: random.Rng) -> Text {
-  words = ["a", "b", "c", "d", "e"]
-  words[rng.below(1 + rng.below(words.size))]
-}
-
-fn draw_lines(edit rng: random.Rng, count: Size, max_penalty: Int) -> List<Line> {
-  List.filled_by(count, _ => match rng.below(30) {
-    0 => Line.manuscript
-    1..=3 => Line.page
-    4 => Line.place([])
-    else => Line.place(List.filled_by(1 + rng.below(4), _ => {
-      Rival { word: draw_word(edit rng), penalty: rng.below(1 + rng.below(max_penalty + 1)) }
-    }))
-  })
 }
 
 fn check_against_model(seed: u32, line_count: Size, max_penalty: Int) {
