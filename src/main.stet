@@ -5,14 +5,14 @@
 import cli
 import io
 import system
-import ./v1/archive { Archive }
 import ./bad_index { BadIndex }
-import ./v1/checked_file
-import ./v1/hits { Allowance }
-import ./v1/index { Index }
-import ./v1/results { Printer }
-import ./v1/search
-import ./v1/transcript { BadLine, Parser }
+import ./builder { BadTranscript }
+import ./index { Index }
+import ./matches { Allowance }
+import ./parts
+import ./results { Printer }
+import ./search
+import ./v1/results as v1_results
 
 // Searches machine-read manuscripts, through all the rival readings of their words.
 data Options { command: Command }
@@ -41,20 +41,13 @@ type Problem { message: Text }
 
 fn build_index(transcripts: [cli.FileOrDash], out: cli.File) {
   // Otherwise a slip such as `build -o *.txt` would destroy a transcript.
-  if not checked_file.is_safe_to_replace(out.path()) {
+  if not parts.is_safe_to_replace(out.path()) {
     fail Problem { message: "{out.text()}: this isn't an index, so it won't be replaced" }
   }
 
-  var all = Archive.new()
-  for source in transcripts {
-    var parser = Parser.new()
-    reader = io.reader_or_stdin(source.path())
-    reader.each_line(line => parser.add_line(edit all, line)) catch BadLine(bad) {
-      fail Problem { message: "{source.text()}:{bad.number}: {bad.message}" }
-    }
+  builder.build(transcripts.map(source => source.path()), out.path()) catch BadTranscript(bad) {
+    fail Problem { message: "{transcripts[bad.source].text()}:{bad.line}: {bad.mistake.message}" }
   }
-
-  checked_file.save(out.path(), index.encode(all))
 }
 
 // Returns whether there were any.
@@ -62,20 +55,15 @@ fn print_matches(path: Path, text: Str, allowance: Allowance) -> Bool {
   spellings = text.words().list()
   if spellings.is_empty() { fail Problem { message: "the phrase has no words" } }
 
-  var stored = Index.open(path)
-  phrase = search.look_up(edit stored, spellings) else return false
-  found = search.find(edit stored, phrase, allowance)
+  file = io.open(path)
+  root = parts.root_of(file) else return v1_results.print_matches(file, spellings, allowance)
+  stored = Index.open(file, root)
+  phrase = search.look_up(stored, spellings) else return false
+  found = search.find(stored, phrase, allowance)
+  if found.ranked.is_empty() { return false }
 
-  var printer = Printer.new(phrase), line = ""
-  io.with_stdout(
-    print => for hit in found {
-      line.clear()
-      printer.add_line(edit line, edit stored, hit)
-      print(line)
-    }
-  )
-
-  not found.is_empty()
+  Printer.new(stored, spellings, found).print()
+  true
 }
 
 fn run(command: Command) -> u8 {

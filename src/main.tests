@@ -1,4 +1,5 @@
 // These tests run the real main on a simulated machine.
+import codec
 import server/scenarios { CommandResult, check_all_or_nothing, read_file, read_file_bytes }
 import server/scenarios { check_concurrent, run_command, start_command, write_file }
 
@@ -66,7 +67,7 @@ test "a build that's refused says why, and leaves the old files" with scenarios 
 
 test "a build replaces an empty file, or what's left of any index" with scenarios {
   with_tool(() => {
-    write_file("index", each("", "HANDIDX1", "HANDIDX2 from a later version"))
+    write_file("index", each("", "HANDIDX1", "HANDIDX2", "HANDIDX3 from a later version"))
     expect run_command("build ledger -o index") == CommandResult {}
     expect run_command("search index king").exit_code == 0
   })
@@ -122,7 +123,8 @@ test "a search that can't be made says why" with scenarios {
     }
 
     var stored = read_file_bytes("index") else panic("it was just built")
-    stored[40] ^= 1
+    last = stored.size - 1
+    stored[last] ^= 1
     write_file("index", stored)
     expect run_command("search index the")
       == failure("index: the index is damaged: a checksum doesn't match")
@@ -157,4 +159,29 @@ test "two commands at once act as if one ran after the other" (
   second: Concurrent,
 ) with scenarios {
   with_index(() => check_concurrent(first.arguments, second.arguments))
+}
+
+// The program that wrote the first format made this from example/letters.txt.
+const first_format: List<Text> = [
+  "48414e4449445831fd0000000000000067e4f0cd0b000000000000000640b13451756dde68026672616d65667261",
+  "6e636569666b696e646b696e676f6672696e67736865737061696e7468650b000000000000000701c58453b21da1",
+  "59f11a00010102000201050304010101000201050304010100000201090408010102000201080307020100000201",
+  "01030002010803070302020201000002010101000201040203090408010100000201030202010104000201070306",
+  "0101000002010a04090102000002010703210a0000000000000004a067025a930200000000000000033902000000",
+  "000000000002000000000000000484662e3372662e33760100000000000000040a4c6574746572732031325c1f53",
+  "70",
+]
+
+test "an index in the first format can still be searched, and replaced" with scenarios {
+  with_tool(() => {
+    write_file("index", codec.from_hex(first_format.join("")) else panic("it's hex"))
+    expect run_command("search index the king of -a 3") == printed([
+      "1\tLetters 12\tf.3r word 6 to f.3v word 2\tthe king [of|if]",
+      "3\tLetters 12\tf.3r word 1\tthe [king|ring] of",
+    ])
+
+    expect run_command("search index queen") == CommandResult { exit_code: 1 }
+    expect run_command("build ledger -o index") == CommandResult {}
+    expect run_command("search index king") == printed(["0\tLedger\t1 word 3\tking"])
+  })
 }

@@ -98,6 +98,16 @@ pub inline fn write_all<T: Any>(
   references
 }
 
+// Whether saving here would lose nothing but an index, which may be damaged or of another version.
+pub fn is_safe_to_replace(path: Path) -> Bool fails io.Error {
+  stat = io.stat(path) else return true
+  if stat.kind is not :file { return false }
+
+  any_version = signature.bytes[..signature.size - 1]
+  stat.size == 0
+    or (io.open(path).read_exact(0, any_version.size) is some(start) and start == any_version)
+}
+
 // Replaces the file, all or nothing. `fill` writes the other parts, and returns the root's
 // contents.
 pub inline fn save<E>(path: Path, fill: fn(edit Writer) -> List<u8> fails E | io.Error) {

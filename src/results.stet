@@ -4,7 +4,9 @@
 //
 // They're the total penalty, the manuscript, where the phrase is, and its words. Where the match
 // departs from the likeliest reading, the word is shown as [MATCHED|LIKELIEST].
+import cores
 import hint
+import io
 import printf
 import ./bad_index { BadIndex }
 import ./blocks { no_word }
@@ -83,9 +85,25 @@ simd fn add_wanted(edit texts: Wanted, edit on_pages: Wanted, rows: [u32], word_
   }
 }
 
-pub fn Printer.piece_count(self) -> Size { (@ends.last() else 0).ceil_div(@lines_per_piece) }
+pub fn Printer.print(self) {
+  numbers = List.filled_by(@piece_count(), number => number)
 
-pub fn Printer.piece(self, number: Size) -> List<u8> {
+  // Any core may print, which `with_stdout`'s own function can't. It still reports lost output.
+  io.with_stdout(_ => {
+    if numbers.size == 1 { return Stdout.write(@piece(0)) }
+    _ = cores.fold(
+      numbers,
+      :in_order,
+      0,
+      number => @piece(number),
+      (edit _, take piece) => Stdout.write(piece),
+    )
+  })
+}
+
+fn Printer.piece_count(self) -> Size { (@ends.last() else 0).ceil_div(@lines_per_piece) }
+
+fn Printer.piece(self, number: Size) -> List<u8> {
   var line = number * @lines_per_piece, out = Output {}
   end = min(line + @lines_per_piece, @ends[@ends.size - 1])
   out.bytes.grow_to((end - line) * (40 + @plain_phrase.size), 0)

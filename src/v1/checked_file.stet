@@ -18,16 +18,6 @@ const header_size = 20
 const chunk_size = 4096
 const checksum_size = 4
 
-// Whether saving here would lose nothing but an index, which may be damaged or of another version.
-pub fn is_safe_to_replace(path: Path) -> Bool fails io.Error {
-  stat = io.stat(path) else return true
-  if stat.kind is not :file { return false }
-
-  any_version = signature.bytes[..signature.size - 1]
-  stat.size == 0
-    or (io.open(path).read_exact(0, any_version.size) is some(start) and start == any_version)
-}
-
 // Replaces the file, all or nothing.
 pub fn save(path: Path, contents: [u8]) fails io.Error {
   header = concat([signature, u64(contents.size).le_bytes(), crc.crc32c(0, contents).le_bytes()])
@@ -53,8 +43,7 @@ pub type CheckedFile {
   chunks: Map<Int, List<u8>> = Map(),  // Those that have been read and checked, by number.
 }
 
-pub fn CheckedFile.open(path: Path) -> CheckedFile {
-  file = io.open(path)
+pub fn CheckedFile.open(take file: io.File) -> CheckedFile {
   header = file.read_exact(0, header_size) else fail BadIndex.not_an_index
   if not header.starts_with(signature) { fail BadIndex.not_an_index }
 

@@ -11,7 +11,7 @@ fn saved(contents: [u8]) -> List<u8> {
 
 fn contents_of(stored: [u8]) -> List<u8> {
   io.save("file", stored)
-  var file = CheckedFile.open("file")
+  var file = CheckedFile.open(io.open("file"))
   file.bytes(0, file.size)
 }
 
@@ -23,7 +23,7 @@ test "contents of any size read back" {
 test "any range reads back, within a chunk or across several" {
   contents = sample(13_000)
   save("file", contents)
-  var file = CheckedFile.open("file")
+  var file = CheckedFile.open(io.open("file"))
   edges = [13_000, 8193, 0, 1, 4095, 4096, 4097, 12_999]
   for start in edges {
     for end in edges {
@@ -36,7 +36,7 @@ test "any range reads back, within a chunk or across several" {
 
 test "a range outside the contents is refused" {
   save("file", sample(10))
-  var file = CheckedFile.open("file")
+  var file = CheckedFile.open(io.open("file"))
   (at, size) = each((-1, 1), (0, -1), (0, 11), (11, 0), (Int.max_value(), Int.max_value()))
   expect file.bytes(at, size) fails BadIndex.malformed
 }

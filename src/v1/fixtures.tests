@@ -1,4 +1,5 @@
 // Helpers that several modules' tests share.
+import io
 import ./archive { Archive }
 import ./checked_file
 import ./index { Index }
@@ -12,7 +13,7 @@ pub fn contents_for(text: Str) -> List<u8> {
 
 pub fn open_contents(contents: [u8]) -> Index {
   checked_file.save("index", contents)
-  Index.open("index")
+  Index.open(io.open("index"))
 }
 
 pub fn index_of(text: Str) -> Index { open_contents(contents_for(text)) }

@@ -7,6 +7,7 @@
 //   page_manuscripts  numbers  each page's manuscript
 //   page_names        strings
 //   manuscript_names  strings
+import io
 import parallel
 import ./archive { Archive }
 import /src/bad_index { BadIndex }
@@ -43,8 +44,8 @@ pub type Index {
   manuscript_names: Strings,
 }
 
-pub fn Index.open(path: Path) -> Index {
-  var file = CheckedFile.open(path), at: Size = 0
+pub fn Index.open(take opened: io.File) -> Index {
+  var file = CheckedFile.open(opened), at: Size = 0
   vocabulary = Strings.open(edit file, edit at)
   lists = Strings.open(edit file, edit at)
   likeliest = Numbers.open(edit file, edit at)

@@ -1,3 +1,4 @@
+import io
 import system { FakeDisk }
 import ./checked_file
 
@@ -7,7 +8,7 @@ const largest = 4_294_967_295
 
 fn file_of(postings: [Posting]) -> CheckedFile {
   checked_file.save("file", encode(postings))
-  CheckedFile.open("file")
+  CheckedFile.open(io.open("file"))
 }
 
 fn tiers_of(edit file: CheckedFile) -> List<Tier> {

@@ -4,9 +4,29 @@
 //
 // They're the total penalty, the manuscript, where the phrase is, and its words. Where the match
 // departs from the likeliest reading, the word is shown as [MATCHED|LIKELIEST].
+import io
 import printf
-import ./hits { Hit }
+import ./hits { Allowance, Hit }
 import ./index { Entry, Index, Page }
+import ./search
+
+// Searches an index in the first format, and returns whether there were any matches.
+pub fn print_matches(take file: io.File, spellings: [Str], allowance: Allowance) -> Bool {
+  var stored = Index.open(file)
+  phrase = search.look_up(edit stored, spellings) else return false
+  found = search.find(edit stored, phrase, allowance)
+
+  var printer = Printer.new(phrase), line = ""
+  io.with_stdout(
+    print => for hit in found {
+      line.clear()
+      printer.add_line(edit line, edit stored, hit)
+      print(line)
+    }
+  )
+
+  not found.is_empty()
+}
 
 // Everything that's kept here is safe to print, and can't add a column or a line.
 pub type Printer {

@@ -1,3 +1,4 @@
+import io
 import system { FakeDisk }
 import ./checked_file
 
@@ -5,7 +6,7 @@ with Fs, Disk, FileInfo, FileControl = FakeDisk.new()
 
 fn file_of(contents: [u8]) -> CheckedFile {
   checked_file.save("file", contents)
-  CheckedFile.open("file")
+  CheckedFile.open(io.open("file"))
 }
 
 test "the format, worked by hand" {
