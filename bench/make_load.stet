@@ -37,8 +37,8 @@ fn misread(edit rng: Rng, word: Str, ways: Int) -> Text {
 
 fn draw_rival(edit rng: Rng, words: [Text], word: Str) -> Text {
   match rng.below(100) {
-    0..=2 => misread(edit rng, misread(edit rng, word, 260), 260)
-    3..=39 => misread(edit rng, word, 3)
+    0..=6 => misread(edit rng, misread(edit rng, word, 260), 260)
+    7..=39 => misread(edit rng, word, 3)
     else => draw_word(edit rng, words)
   }
 }
