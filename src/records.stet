@@ -10,7 +10,7 @@ import ./parts { Part, PartFile, Range, load_size, reference_size }
 
 const group_size = 256
 
-pub type Records { groups: Part, pub readonly count: Size }
+pub type Records { pub readonly groups: Part, pub readonly count: Size }
 
 pub const description_size = reference_size + 8
 

@@ -1,10 +1,13 @@
 // Tests of the whole path, from a transcript to the lines that a search prints.
+import io
 import random
 import system { FakeDisk }
-import ./builder { Sizes }
-import ./fixtures { index_of }
+import ./builder { BadTranscript, Sizes }
+import ./fixtures { built, first_chunks, forged, index_of, open_index }
 import ./model { Line, draw_lines, draw_word }
 import ./search
+import ./v1/fixtures as v1
+import ./v1/transcript as v1_transcript
 
 with Fs, Disk, FileInfo, FileControl = FakeDisk.new()
 
@@ -82,4 +85,122 @@ test "names, words and pages of any length are printed whole, in as many pieces 
   stored = index_of("manuscript M{long}\npage {long}\n" + "{long}:0 y{long}:1\n".repeat(2100))
   expect output_of(stored, ["Y{long}"], 1)
     == List.filled_by(2100, i => "1\tM{long}\t{long} word {i + 1}\t[y{long}|{long}]\n").join("")
+}
+
+const odd_words = [
+  "a",
+  "A",
+  "b",
+  "page",
+  "#",
+  "?",
+  "c:d",
+  "12",
+  "É",
+  "e\u{301}",
+  "ſ",
+  "s",
+  "x\u{1b}",
+  "\u{b}",
+  "twelve_bytes",
+  "thirteen_byte",
+  "Thirteen_BYTE",
+  "\u{a0}a",
+]
+
+const odd_penalties = ["0", "0", "0", "1", "7", "15", "64", "09", "300", "0000000001", "4294967295"]
+const odd_allowances = [0, 8, 64, 400, 1 << 40]
+const odd_spaces = [" ", " ", " ", "  ", "\t", "\u{c}", "\r"]
+
+const bad_fields = [
+  "a",
+  "a:",
+  ":1",
+  ":",
+  "a:1x",
+  "a:-1",
+  "a:4294967296",
+  "\u{a0}:1",
+  "?",
+  "page",
+  "manuscript",
+  "#",
+]
+
+fn pick(edit rng: random.Rng, choices: [Str]) -> Str { choices[rng.below(choices.size)] }
+
+// Every line is odd in some way, and about one transcript in two has a mistake.
+fn draw_odd_transcript(edit rng: random.Rng, line_count: Size) -> List<u8> {
+  var text = concat([if rng.below(10) == 0 { "" } else { "manuscript M\npage 1\n" }])
+  for line in 0..line_count {
+    name = if rng.below(line_count) == 0 { "1" } else { "n:{line}" }
+    match rng.below(20) {
+      0 => text.extend("manuscript\t{name}  x\npage 1")
+      1 => text.extend(" page {name}")
+      2 => text.extend(pick(edit rng, ["", " ", "?", " ? ", "# a:1 b", "#"]))
+      else => for field in 0..rng.between(1, 7) {
+        if field > 0 or rng.below(9) == 0 { text.extend(pick(edit rng, odd_spaces)) }
+        match rng.below(12 * line_count) {
+          0 | 1 => text.extend(pick(edit rng, bad_fields))
+          2 => text.extend([u8(0xff), ':', '1'])
+          else => text.extend("{pick(edit rng, odd_words)}:{pick(edit rng, odd_penalties)}")
+        }
+      }
+    }
+
+    text.extend(pick(edit rng, ["\n", "\n", "\n", "\r\n", " \n"]))
+  }
+
+  text.truncate(max(text.size - rng.below(2), 0))
+  text
+}
+
+test "odd transcripts give the first format's results, or its mistake" (seed: u32, line_count: u8) {
+  var rng = random.new(seed)
+  text = draw_odd_transcript(edit rng, line_count)
+  sizes = Sizes {
+    segment: rng.between(20, 300),
+    piece: rng.between(200, 6000),
+    round: rng.between(1, 9000),
+  }
+
+  var plain = v1.index_of(text) catch v1_transcript.BadLine(expected) {
+    expect index_of(text, sizes) fails BadTranscript { line, mistake, .. }
+      and line == expected.number
+      and mistake.message == expected.message
+    return
+  }
+
+  stored = index_of(text, sizes)
+  for length in [1, 1, 2, 2, 3] {
+    phrase = List<Text>.filled_by(length, _ => pick(edit rng, odd_words))
+    allowance = odd_allowances[rng.below(odd_allowances.size)]
+    expect output_of(stored, phrase, allowance) == v1.output_of(edit plain, phrase, allowance)
+  }
+}
+
+// Checksums stop accidents, but anyone can write a file whose checksums match.
+test "an index that's been altered and given new checksums can't crash or hang a search" {
+  set_time_limit(120s)
+  var rng = random.new(7), refused = 0, tried = 0
+  good = built(model.transcript_of(draw_lines(edit rng, 30, 9)), Sizes { segment: 20 })
+  for chunk in first_chunks() {
+    for at in chunk.start..min(chunk.end, chunk.start + 250) {
+      for byte in [0, 0x7f, 0xff, good[at] ^ 1, good[at] ^ 0x20] {
+        io.save("index", forged(good, chunk, at, byte), durable: false)
+        tried += 1
+        {
+          stored = open_index()
+          _ = output_of(stored, ["a", "b"], 99)
+          _ = output_of(stored, ["c"], 99)
+        } catch BadIndex(bad) {
+          // A changed reference leads to bytes whose checksums don't match.
+          expect bad is :malformed | :bad_checksum
+          refused += Int(bad is :malformed)
+        }
+      }
+    }
+  }
+
+  expect refused > tried / 10
 }

@@ -2,21 +2,10 @@
 import random
 import system { FakeDisk }
 import /src/bad_index { BadIndex }
-import ./fixtures { contents_for, index_of, open_contents }
+import ./fixtures { contents_for, index_of, open_contents, output_of }
 import /src/model { draw_lines, draw_word }
-import ./search
 
 with Fs, Disk, FileInfo, FileControl = FakeDisk.new()
-
-fn output_of(edit stored: Index, words: [Text], allowance: Int) -> Text {
-  phrase = search.look_up(edit stored, words.map(word => word[..])) else return ""
-  var printer = Printer.new(phrase), out = ""
-  for hit in search.find(edit stored, phrase, allowance) {
-    printer.add_line(edit out, edit stored, hit)
-  }
-
-  out
-}
 
 fn check_against_model(seed: u32, line_count: Size, max_penalty: Int) {
   var rng = random.new(seed)
