@@ -21,9 +21,16 @@ pub const no_word: WordId = 0
 
 pub type Penalty = u32
 
-// One place that offers a word. The key says which word and which place (shelves.stet).
+// A key has a list's number (shelves.stet), and below it a place, counted from its segment's start.
+pub const place_width = 22
+pub const key_width = 49
+pub type Key = Int where 0 <= it < 1 << key_width
+
+pub inline fn place_in(key: Int) -> Size { key & ((1 << place_width) - 1) }
+
+// One place that offers a word.
 pub data Posting {
-  key: Packable = 0,
+  key: Key = 0,
   penalty: Penalty = 0,
 
   // The place's likeliest word, or `no_word` if it's this one. It's kept here so that printing a
@@ -46,8 +53,10 @@ pub simd fn write(edit out: List<u8>, postings: [Posting]) {
     departure_bits |= posting.departure
   }
 
-  gap_width = packing.width_for(gap_bits)
-  penalty_width = packing.width_for(highest - base)
+  // Narrow fields are widened to those that vector code can pack and unpack.
+  var gap_width = packing.width_for(gap_bits), penalty_width = packing.width_for(highest - base)
+  if gap_width <= 16 { gap_width = gap_width.round_up(8) }
+  if penalty_width <= 4 { penalty_width = penalty_width.round_up(4) }
   unit = u64(departure_bits).bit_width().ceil_div(24)
   out.extend([u8(postings.size), u8(gap_width), u8(penalty_width), u8(base), u8(unit)])
   packing.pack(edit out, postings.size, gap_width, i => gaps[i])
@@ -75,71 +84,168 @@ inline fn write_departures(edit out: List<u8>, postings: [Posting], unit: Int) {
   out.truncate(at)
 }
 
-// Scratch space for reading blocks.
+const max_bytes = header_size + (max_count * (key_width + 32 + 2 + 32)) / 8
+
+type Count = Int where 0 <= it <= max_count
+type GapWidth = Int where 0 <= it <= key_width
+type PenaltyWidth = Int where 0 <= it <= 32
+type Unit = Int where 0 <= it <= 2
+type Position = Int where 0 <= it < max_count
+
+// Reads one block after another. Keys are unpacked first, so that the rest of a posting is only
+// unpacked if it's wanted.
 pub type Unpacker {
   // A copy of the block, with room to load a whole word at any field.
   bytes: [u8; 4096] = [0; 4096],
+  count: Count = 0,
+  gap_width: GapWidth = 0,
+  penalty_width: PenaltyWidth = 0,
+  unit: Unit = 0,
 
-  // The key and the position of each posting that's wanted.
-  keys: [Int; max_count] = [0; max_count],
-  positions: [u8; max_count] = [0; max_count],
+  // The postings from `first` up to `end` are those that `load` was asked for.
+  pub readonly first: Count = 0,
+  pub readonly end: Count = 0,
+  pub readonly places: [u32; max_count] = [0; max_count],
 }
 
 pub fn Unpacker.new() -> Unpacker { Unpacker {} }
 
-const max_bytes = header_size + max_count * (7 + 4 + 4) + max_count / 4
+// The keys from `first` up to `end`, both of which have a place of 0, in a segment that begins
+// here.
+pub data Wanted { first: Key, end: Int, first_place: SegmentStart }
 
-// Visits the key, penalty and departure of each posting whose key is wanted. The others' penalties
-// and departures aren't unpacked.
-pub inline fn Unpacker.each<E>(
-  edit self,
-  block: [u8],
-  first_key: Size,
-  is_wanted: fn(Int) -> Bool,
-  visit: fn(Int, Int, WordId) fails E | BadIndex,
-) {
+pub type SegmentStart = Int where 0 <= it <= (1 << 32) - (1 << place_width)
+
+// Unpacks the places of the postings that have these keys.
+pub inline fn Unpacker.load(edit self, block: [u8], first_key: Key, wanted: Wanted) {
   if not (header_size <= block.size <= max_bytes) { fail BadIndex.malformed }
   @bytes[..block.size].copy_from(block)
-  (count, base, unit) = (Int(block[0]), Int(block[3]), Int(block[4]))
-  if count > max_count or block[1] > 56 or block[2] > 32 or unit > 2 { fail BadIndex.malformed }
-  (gap_width, penalty_width) = (Int(block[1]), Int(block[2]))
+  @count = Count.of(block[0]) else fail BadIndex.malformed
+  @gap_width = GapWidth.of(block[1]) else fail BadIndex.malformed
+  @penalty_width = PenaltyWidth.of(block[2]) else fail BadIndex.malformed
+  @unit = Unit.of(block[4]) else fail BadIndex.malformed
 
-  // Every key is stored, and only a wanted one is counted, so there's no branch to mispredict.
-  var key: Int = first_key, wanted = 0
-  for i in 0..count {
-    key = key +% @field(8 * header_size + i * gap_width, gap_width)  // Only a forgery can wrap.
-    @keys[wanted] = key
-    @positions[wanted] = u8(i)
-    wanted += Int(is_wanted(key))
+  // Most of the postings that are read are in full blocks of one list, with gaps of whole bytes.
+  place = place_in(first_key)
+  if @count == max_count and wanted.first <= first_key < wanted.end and @gap_width is 8 | 16 {
+    start = u32(wanted.first_place + place)
+    gaps = @bytes[header_size..header_size + 2 * max_count]
+    if @gap_width == 8 {
+      add_up_gaps(edit @places, start, i => gaps[i])
+    } else {
+      add_up_gaps(edit @places, start, i => gaps.load_le16(2 * i))
+    }
+
+    (@first, @end) = (0, max_count)
+    if place + (@places[max_count - 1] -% start) < 1 << place_width { return }
   }
 
-  if wanted == 0 { return }
-
-  // For each 32 postings, this has their sizes, and where their departures begin.
-  penalties_at = header_size + packing.packed_size(count, gap_width)
-  sizes_at = penalties_at + packing.packed_size(count, penalty_width)
-  var sizes = [u64(0); 4], starts = [0; 4], start = sizes_at + packing.packed_size(count, 2)
-  for group in 0..4 {
-    sizes[group] = @bytes.load_le64(sizes_at + 8 * group)
-    starts[group] = start
-    start += unit * sum_of_pairs(sizes[group])
+  var key: Int = first_key, first = 0, end = 0
+  for i in 0..@count {
+    key += @field(8 * header_size + i * @gap_width, @gap_width)
+    @places[i] = u32(wanted.first_place + place_in(key))
+    first += Int(key < wanted.first)
+    end += Int(key < wanted.end)
   }
 
-  for n in 0..wanted {
-    i = Int(@positions[n])
-    (group, shift) = (i / 32, 2 * (i % 32))
-    at = starts[group] + unit * sum_of_pairs(sizes[group] & ((u64(1) << shift) - 1))
-    size = unit * Int((sizes[group] >> shift) & 3)
-    departure = WordId.wrap(@bytes.load_le64(at) & ((u64(1) << (8 * size)) - 1))
-    visit(@keys[n], base + @field(8 * penalties_at + i * penalty_width, penalty_width), departure)
+  (@first, @end) = (min(first, end), end)
+}
+
+// The sums can only wrap if the block has several lists, and then they aren't used.
+inline fn add_up_gaps(edit places: [u32; max_count], start: u32, gap: fn(Position) -> u32) {
+  var total = start
+  for at in 0..max_count by 16 {
+    var row = [u32(0); 16]
+    for k in 0..16 { row[k] = gap(at + k) }
+    row = plus_earlier<8>(plus_earlier<4>(plus_earlier<2>(plus_earlier<1>(row))))
+    for k in 0..16 { places[at + k] = total +% row[k] }
+    total = total +% row[15]
   }
+}
+
+inline fn plus_earlier<distance>(row: [u32; 16]) -> [u32; 16] {
+  var earlier = [u32(0); 16], sums = [u32(0); 16]
+  for k in 0..16 {
+    earlier[k] = if k >= distance { row[k - distance] } else { 0 }
+  }
+
+  for k in 0..16 { sums[k] = row[k] +% earlier[k] }
+  sums
 }
 
 inline fn Unpacker.field(self, first_bit: Size, width: Width) -> Packable {
   Int((@bytes.load_le64(first_bit / 8) >> (first_bit % 8)) & ((u64(1) << width) - 1))
 }
 
+inline fn Unpacker.penalties_at(self) -> Size {
+  header_size + packing.packed_size(@count, @gap_width)
+}
+
+inline fn Unpacker.sizes_at(self) -> Size {
+  @penalties_at() + packing.packed_size(@count, @penalty_width)
+}
+
+pub inline fn Unpacker.penalty(self, i: Position) -> Penalty {
+  field = @field(8 * @penalties_at() + i * @penalty_width, @penalty_width)
+  Penalty.of(@bytes[3] + field) else fail BadIndex.malformed
+}
+
+pub inline fn Unpacker.departure(self, i: Position) -> WordId {
+  if @unit == 0 { return no_word }
+
+  // The sizes before this one's are added up 32 at a time.
+  sizes_at = @sizes_at()
+  var units = 0
+  for group in 0..i / 32 {
+    units += sum_of_pairs(@bytes.load_le64(sizes_at + 8 * group))
+  }
+
+  (sizes, shift) = (@bytes.load_le64(sizes_at + 8 * (i / 32)), 2 * (i % 32))
+  units += sum_of_pairs(sizes & ((u64(1) << shift) - 1))
+  at = sizes_at + packing.packed_size(@count, 2) + @unit * units
+  @bytes.load_le32(at) & size_masks[@unit * Int((sizes >> shift) & 3)]
+}
+
+const size_masks: [u32; 7] = [0, 0xff, 0xffff, 0xff_ffff, 0xffff_ffff, 0, 0]
+
 // Adds up the 32 numbers of 2 bits each.
 inline fn sum_of_pairs(pairs: u64) -> Int {
   pairs.count_ones() + (pairs & 0xaaaa_aaaa_aaaa_aaaa).count_ones()
+}
+
+// These append those of all the postings that were asked for.
+pub inline fn Unpacker.add_penalties(self, edit out: List<Penalty>) {
+  (at, base) = (@penalties_at(), Penalty(@bytes[3]))
+  var all = [base; max_count]
+  if @penalty_width == 4 {
+    for i in 0..max_count / 2 {
+      pair = @bytes[at + i]
+      all[2 * i] = base + (pair & 15)
+      all[2 * i + 1] = base + (pair >> 4)
+    }
+  } else if @penalty_width != 0 {
+    for i in @first..@end { all[i] = @penalty(i) }
+  }
+
+  out.extend(all[@first..@end])
+}
+
+pub inline fn Unpacker.add_departures(self, edit out: List<WordId>) {
+  var all = [no_word; max_count]
+  if @unit == 1 {
+    sizes_at = @sizes_at()
+    var at = sizes_at + packing.packed_size(@count, 2)
+    for group in 0..@end.ceil_div(4) {
+      sizes = @bytes[sizes_at + group]
+      for k in 0..4 {
+        size = (sizes >> (2 * k)) & 3
+        all[4 * group + k] = @bytes.load_le32(at) & size_masks[size]
+        at += size
+      }
+    }
+  } else if @unit == 2 {
+    for i in @first..@end { all[i] = @departure(i) }
+  }
+
+  out.extend(all[@first..@end])
 }

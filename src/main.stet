@@ -60,7 +60,7 @@ fn print_matches(path: Path, text: Str, allowance: Allowance) -> Bool {
   stored = Index.open(file, root)
   phrase = search.look_up(stored, spellings) else return false
   found = search.find(stored, phrase, allowance)
-  if found.ranked.is_empty() { return false }
+  if found.is_empty() { return false }
 
   Printer.new(stored, spellings, found).print()
   true

@@ -1,141 +1,204 @@
 // The steps of a search that don't read the index.
-import ./blocks { Penalty, WordId }
+import masks
+import cpu/simd
+import sorted/numbers
+import ./blocks { Penalty, WordId, no_word }
 
 pub type Allowance = Int where it >= 0
 
-// A place that offers one of the phrase's words, given by where the phrase would then start.
-pub data Offer { start: u32 = 0, penalty: Penalty = 0, departure: WordId = 0 }
+// Places that offer one of the phrase's words, with its penalty and its departure at each.
+pub data Offers {
+  places: List<u32> = [],
+  penalties: List<Penalty> = [],
+  departures: List<WordId> = [],
+}
 
-// A set of starts. It may admit others too, so it only serves to save work.
-pub type Filter { bits: List<u64> }
+pub inline fn Offers.push(edit self, place: u32, penalty: Penalty, departure: WordId) {
+  @places.push(place)
+  @penalties.push(penalty)
+  @departures.push(departure)
+}
 
-pub fn Filter.of(offers: [Offer]) -> Filter {
+pub fn Offers.clear(edit self) {
+  @places.clear()
+  @penalties.clear()
+  @departures.clear()
+}
+
+// A set of places. It may admit others too, so it only serves to save work.
+pub type Filter { bits: List<u32> }
+
+// The filter has the places that are `distance` past these.
+pub inline fn Filter.of(count: Size, distance: Int, place: fn(Size) -> u32) -> Filter {
   // At the most there's a bit for each place of a segment, and then it's exact.
-  size = 1 << min(u64(offers.size).bit_width(), 16)
-  var bits = List.filled(size, u64(0))
-  for offer in offers {
-    bits[(offer.start / 64) & u32(size - 1)] |= u64(1) << (offer.start % 64)
+  var bits = List.filled(1 << min(u64(count).bit_width() + 1, 17), u32(0))
+  last = u32(bits.size - 1)
+  for i in 0..count {
+    moved = place(i) +% u32.wrap(distance)  // Only its low bits are used.
+    bits[(moved / 32) & last] |= u32(1) << (moved % 32)
   }
 
   Filter { bits }
 }
 
-pub inline fn Filter.admits(self, start: Int) -> Bool {
-  (@bits[(start >> 6) & (@bits.size - 1)] >> (start & 63)) & 1 == 1
+// Returns a bit for each of these 32 places, which is set if it's admitted.
+pub inline fn Filter.admitted(self, places: [u32]) -> u32 {
+  require places.size == 32
+
+  simd.enable_gathers()
+  bits = @bits[..]
+  if not (1 <= bits.size <= 1 << 17) { panic("a filter's size is a power of two") }
+  last = u32(bits.size - 1)
+  var words = [u32(0); 32]
+  for k in 0..32 { words[k] = bits[min((places[k] / 32) & last, last)] }
+  masks.bitmask_x32(k => (words[k] >> (places[k] % 32)) & 1 == 1)
 }
 
-simd fn Filter.apply(self, edit offers: List<Offer>) {
-  var kept = 0
-  for i in 0..offers.size {
-    offer = offers[i]
-    offers[kept] = offer
-    kept += Int(@admits(offer.start))
+// Returns a number for each offer that's admitted, with its place above its position, in order.
+simd fn sort_by_place(places: [u32], filter: read Filter?) -> List<u64> {
+  var order = List<u64>(), at = 0
+  if filter is some(only) {
+    while at + 32 <= places.size {
+      var admitted = u64(only.admitted(places[at..at + 32]))
+      while admitted != 0 {
+        i = at + masks.first_set_bit(admitted)
+        order.push((u64(places[i]) << 32) | u64(i))
+        admitted = masks.clear_first_set_bit(admitted)
+      }
+
+      at += 32
+    }
   }
 
-  offers.truncate(kept)
+  for i in at..places.size { order.push((u64(places[i]) << 32) | u64(i)) }
+  numbers.sort_u64s(edit order)
+  order
 }
 
-// The matches from `first` up to, but not including, `end` all have this total penalty.
-pub data Run { total: Int, first: Size, end: Size }
+// A place of the rarest word, and the total penalty of the words that have been found around it.
+pub data Hit { place: u32, total: Allowance }
 
-// Each match has a row, which is its start and then each word's departure. The rows of a run are in
-// reading order.
-pub data Matches { rows: List<u32> = [], runs: List<Run> = [] }
+// A hit's departure for one word, and which of the hits it was before that word was added.
+data Link { earlier: u32, departure: WordId }
 
-// The offers have to be within the allowance, and those of one penalty in reading order.
-pub simd fn of_word(offers: [Offer]) -> Matches {
-  group_by_total(
-    offers.size,
-    2,
-    i => offers[i].penalty,
-    (i, edit row) => {
-      row[0] = offers[i].start
-      row[1] = offers[i].departure
+// The matches of some of the phrase's words.
+pub type Partial {
+  pub readonly hits: List<Hit>,  // In order of place.
+  links: List<List<Link>>,       // For each word, in the order that they were added.
+}
+
+// Begins with those of the rarest word's offers that are affordable, and that the filter admits.
+pub fn Partial.of(offers: Offers, filter: read Filter?, allowance: Allowance) -> Partial {
+  var hits = List<Hit>(), links = List<Link>()
+  for sorted in sort_by_place(offers.places, filter) {
+    i = u32.wrap(sorted)
+    if offers.penalties[i] > allowance { continue }
+    hits.push(Hit { place: offers.places[i], total: offers.penalties[i] })
+    links.push(Link { earlier: 0, departure: offers.departures[i] })
+  }
+
+  Partial { hits, links: [links] }
+}
+
+// Adds the word that's `distance` past the rarest. It keeps the hits that are offered it there, and
+// are then still within the allowance.
+pub fn Partial.extend(edit self, offers: Offers, distance: Int, allowance: Allowance) {
+  var hits = List<Hit>(), links = List<Link>(), at = 0
+  for sorted in sort_by_place(offers.places, none) {
+    (place, i) = (Int(sorted >> 32) - distance, u32.wrap(sorted))
+    while at < @hits.size and @hits[at].place < place { at += 1 }
+    hit = @hits.get(at) else break
+    if hit.place == place and offers.penalties[i] <= allowance - hit.total {
+      hits.push(Hit { place: hit.place, total: hit.total + offers.penalties[i] })
+      links.push(Link { earlier: u32(at), departure: offers.departures[i] })
+    }
+  }
+
+  @hits = hits
+  @links.push(links)
+}
+
+// Matches with the same total penalty, in reading order. `departures` has one for each word of each
+// match, or may be empty if there are none.
+pub data Run { total: Int, starts: List<u32>, departures: List<WordId> }
+
+// `offsets` has each word's position in the phrase, in the order that they were added.
+pub fn Partial.runs(self, offsets: [Size]) -> List<Run> {
+  var runs = List<Run>()
+  each_group(
+    @hits.size,
+    i => @hits[i].total,
+    (total, members) => {
+      var departures = List.filled(members.size * offsets.size, no_word)
+      for row, member in members {
+        var at = member
+        for step in reverse 0..offsets.size {
+          link = @links[step][at]
+          departures[row * offsets.size + offsets[step]] = link.departure
+          at = link.earlier
+        }
+      }
+
+      starts = members.map(i => u32(@hits[i].place - offsets[0]))
+      runs.push(Run { total, starts, departures: unless_none(departures) })
+    },
+  )
+
+  runs
+}
+
+// Adds the affordable offers of a phrase's only word. Those of one penalty have to be in reading
+// order.
+pub simd fn Offers.add_runs(self, edit runs: List<Run>, allowance: Allowance) {
+  first = @penalties.first() else return
+  if @penalties.count(penalty => penalty != first) == 0 {
+    if first <= allowance {
+      runs.push(Run { total: first, starts: @places, departures: unless_none(@departures) })
+    }
+
+    return
+  }
+
+  each_group(
+    @places.size,
+    i => @penalties[i],
+    (total, members) => {
+      if total <= allowance {
+        starts = members.map(i => @places[i])
+        runs.push(Run { total, starts, departures: members.map(i => @departures[i]) })
+      }
     },
   )
 }
 
-// `words` has each word's offers, in any order. Returns the starts that all of them offer within
-// the allowance. It's quickest if the word at `last` has had the most offers ruled out.
-pub simd fn of_phrase(take offers: List<List<Offer>>, last: Size, allowance: Allowance) -> Matches {
-  var words = offers
-  filter = Filter.of(words[last])
-  for i in 0..words.size {
-    if i != last { filter.apply(edit words[i]) }
-    words[i].sort_by_int(offer => offer.start)
-  }
-
-  width = 1 + words.size
-  var rows = List.filled(width, u32(0)), totals = List<Int>(), next = List.filled(words.size, 0)
-  for wanted in words[last] {
-    var total = 0, is_offered = true
-    edit row = rows.chunk(totals.size, width)
-    row[0] = wanted.start
-    for i, word in words {
-      while next[i] < word.size and word[next[i]].start < wanted.start { next[i] += 1 }
-      is_offered = next[i] < word.size and word[next[i]].start == wanted.start
-      if not is_offered { break }
-      total += word[next[i]].penalty
-      row[1 + i] = word[next[i]].departure
-      next[i] += 1
-    }
-
-    if is_offered and total <= allowance {
-      totals.push(total)
-      rows.grow_by(width, 0)
-    }
-  }
-
-  group_by_total(
-    totals.size,
-    width,
-    i => totals[i],
-    (i, edit row) => {
-      for k in 0..width { row[k] = rows[i * width + k] }
-    },
-  )
+inline fn unless_none(departures: [WordId]) -> List<WordId> {
+  if departures.all(departure => departure == no_word) { [] } else { departures }
 }
 
-// It's a counting sort, so matches with the same total keep their order.
-inline fn group_by_total(
-  count: Size,
-  width: Size,
-  total_of: fn(Size) -> Int,
-  fill_row: fn(Size, edit [u32]),
-) -> Matches {
+// Visits each total, and the positions that have it, in order.
+inline fn each_group(count: Size, total_of: fn(Size) -> Allowance, visit: fn(Int, [u32])) {
   var highest = 0
   for i in 0..count { highest = max(highest, total_of(i)) }
 
-  // A small total is its own position among the totals.
-  is_small = highest < 256
-  var totals = if is_small {
-    List.filled_by(highest + 1, i => i)
+  var order = List.filled_by(count, i => u32(i))
+  if highest < 256 {
+    var next = [u32(0); 256], before: u32 = 0
+    for i in 0..count { next[total_of(i)] += 1 }
+    for edit slot in next[..highest + 1] { before += replace(edit slot, before) }
+    for i in 0..count {
+      edit at = next[total_of(i)]
+      order[at] = u32(i)
+      at += 1
+    }
   } else {
-    List.filled_by(count, i => total_of(i)).sorted()
+    order.sort_by_int(i => total_of(i))
   }
 
-  totals.dedup()
-
-  var next = List.filled(totals.size, 0)
-  for i in 0..count { next[position_of(totals, total_of(i), is_small)] += 1 }
-
-  var runs = List<Run>(), first = 0
-  for position, total in totals {
-    end = first + replace(edit next[position], first)
-    if end > first { runs.push(Run { total, first, end }) }
-    first = end
+  var rest = order[..]
+  while rest.first() is some(first) {
+    total = total_of(first)
+    size = rest.partition_point(i => total_of(i) == total)
+    visit(total, rest[..size])
+    rest = rest[size..]
   }
-
-  var rows = List.filled(count * width, u32(0))
-  for i in 0..count {
-    edit at = next[position_of(totals, total_of(i), is_small)]
-    fill_row(i, edit rows.chunk(at, width))
-    at += 1
-  }
-
-  Matches { rows, runs }
-}
-
-inline fn position_of(totals: [Int], total: Int, is_small: Bool) -> Int {
-  if is_small { total } else { totals.partition_point(lower => lower < total) }
 }

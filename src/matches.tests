@@ -1,11 +1,23 @@
 import random
 
-// Lists each match as its total and then its row.
-fn listed(found: Matches, width: Size) -> List<List<Int>> {
+data Offer { place: u32, penalty: Penalty, departure: WordId }
+
+fn offers_of(all: [Offer]) -> Offers {
+  var offers = Offers {}
+  for offer in all { offers.push(offer.place, offer.penalty, offer.departure) }
+  offers
+}
+
+// Lists each match as its total, its start and its departures.
+fn listed(runs: [Run], word_count: Size) -> List<List<Int>> {
   var all = List<List<Int>>()
-  for run in found.runs {
-    for i in run.first..run.end {
-      all.push([run.total] + found.rows.chunk(i, width).map(n => Int(n)))
+  for run in runs {
+    for i, start in run.starts {
+      departures = List.filled_by(word_count, k => {
+        if run.departures.is_empty() { 0 } else { Int(run.departures[i * word_count + k]) }
+      })
+
+      all.push([run.total, Int(start)] + departures)
     }
   }
 
@@ -15,44 +27,60 @@ fn listed(found: Matches, width: Size) -> List<List<Int>> {
 fn plain_matches(words: [List<Offer>], allowance: Allowance) -> List<List<Int>> {
   var all = List<List<Int>>()
   for first in words[0] {
-    offers = words.flat_map(word => word.filter(offer => offer.start == first.start))
+    var offers = List<Offer>()
+    for offset, word in words {
+      offers.extend(word.filter(offer => offer.place == first.place + offset))
+    }
+
     total = offers.sum(offer => Int(offer.penalty))
     if offers.size == words.size and total <= allowance {
-      all.push([total, Int(first.start)] + offers.map(offer => Int(offer.departure)))
+      all.push([total, Int(first.place)] + offers.map(offer => Int(offer.departure)))
     }
   }
 
   all.sorted()
 }
 
-table Scale | step: Int | max_penalty: Int {
-  ties      | 1         | 2
-  small     | 1         | 200
-  largest   | 1 << 26   | 4_294_967_295  // These starts all look alike to a filter.
+table Scale | max_penalty: Int {
+  level     | 0
+  ties      | 2
+  small     | 200
+  largest   | 4_294_967_295
 }
 
+// To a filter, many of these places look alike.
 fn draw_offers(edit rng: random.Rng, scale: Scale) -> List<Offer> {
-  starts = List.filled_by(60, i => u32(i * scale.step))
-  rng.sample(starts, rng.below(61)).map(start => Offer {
-    start,
+  places = List.filled_by(80, i => u32(((i / 10) << 29) + i % 10))
+  last_word = rng.below(9)
+  rng.sample(places, rng.below(81)).map(place => Offer {
+    place,
     penalty: u32(rng.between(0, scale.max_penalty)),
-    departure: u32(rng.below(9)),
+    departure: u32(rng.between(0, last_word)),
   })
 }
 
-test "joining and ranking lose no match and invent none" (seed: u32, scale: Scale) {
-  var rng = random.new(seed)
-  words = List.filled_by(rng.between(2, 4), _ => draw_offers(edit rng, scale))
+test "joining and grouping lose no match and invent none" (seed: u32, scale: Scale) {
+  var rng = random.new(seed), offsets = List<Size>.filled_by(rng.between(2, 4), i => i)
+  words = offsets.map(_ => draw_offers(edit rng, scale))
+  rng.shuffle(edit offsets)
+  second = words[offsets[1]]
+  filter = Filter.of(second.size, offsets[0] - offsets[1], i => second[i].place)
   for allowance in [0, scale.max_penalty, Int.max_value()] {
-    expect listed(of_phrase(words, rng.below(words.size), allowance), 1 + words.size)
-      == plain_matches(words, allowance)
-  }
+    var partial = Partial.of(offers_of(words[offsets[0]]), filter, allowance)
+    for offset in offsets[1..] {
+      partial.extend(offers_of(words[offset]), offset - offsets[0], allowance)
+    }
 
-  word = words[0].sorted_by(offer => offer.start)
-  expect listed(of_word(word), 2) == plain_matches([word], Int.max_value())
+    expect listed(partial.runs(offsets), words.size) == plain_matches(words, allowance)
+
+    var runs = List<Run>()
+    word = words[0].sorted_by(offer => offer.place)
+    offers_of(word).add_runs(edit runs, allowance)
+    expect listed(runs, 1) == plain_matches([word], allowance)
+  }
 }
 
-test "a filter admits every start that it was given" (offers: List<Offer>) {
-  filter = Filter.of(offers)
-  for offer in offers { expect filter.admits(offer.start) }
+test "a filter admits every place that it was given" (places: [u32; 32], distance: i8) {
+  filter = Filter.of(32, distance, i => places[i])
+  expect filter.admitted(places.map(place => place +% u32.wrap(distance))) == ~u32(0)
 }

@@ -7,6 +7,7 @@
 //   2 bytes each  which of the names is that of each page's manuscript
 //   names         the pages' and then their manuscripts', made safe to print (strings.stet)
 import file_changes { Writer }
+import masks
 import printf
 import ./bad_index { BadIndex }
 import ./records { Records }
@@ -53,13 +54,19 @@ fn write_window(edit out: List<u8>, pages: [Page], manuscripts: [Text], end_plac
 pub data Found { before: Size, last: Size, names: [u8], name: Size, manuscript: Size }
 
 // `record` is the place's own, and may have other bytes after it.
-pub inline fn find(record: [u8], place: Size) -> Found {
+pub inline fn find(record: [u8], place: u32) -> Found {
   count = Int(record.le16(0) else fail BadIndex.malformed)
   names = record.slice(6 + 6 * count, record.size) else fail BadIndex.malformed
 
   // Counting takes no branch that depends on the place.
   var page = 0
-  for i in 1..count { page += Int(record.load_le32(2 + 4 * i) < place) }
+  if count <= 16 and record.slice(6, 6 + 64) is some(lasts) {
+    earlier = masks.bitmask_x16(k => lasts.load_le32(4 * k) < place)
+    page = (u32(earlier) & ((u32(1) << count) - 1)).count_ones()
+  } else {
+    for i in 0..count { page += Int(record.load_le32(6 + 4 * i) < place) }
+  }
+
   if page >= count { fail BadIndex.malformed }
 
   Found {

@@ -23,7 +23,7 @@ test "each place is found on its own page, whether pages are short or span recor
   for place in [1, 2, 3, 2046, 2047, 2048, 2049, 4096, 6999, 7000, 8191, place_count - 1] {
     i = try starts.find_last_where(start => start <= place)
     record = written[0].read(file, record_of(place))
-    page = find(record, place)
+    page = find(record, u32(place))
     expect page.before + 1 == starts[i] and page.last + 1 == (starts.get(i + 1) else place_count)
     expect strings.get(page.names, page.name) == "p\u{fffd}{i}".bytes
     expect strings.get(page.names, page.manuscript) == [u8('A' + i / 2)]

@@ -76,7 +76,14 @@ pub fn Wanted.new(among: Records) -> Wanted {
 
 pub inline fn Wanted.add(edit self, number: Size) {
   if number >= @count { fail BadIndex.malformed }
-  @bits[number / 64] |= u64(1) << (number % 64)
+
+  // It's usually there already, and a store would hold up the next test of the same word.
+  bit = u64(1) << (number % 64)
+  if @bits[number / 64] & bit == 0 { @bits[number / 64] |= bit }
+}
+
+pub fn Wanted.add_all(edit self) {
+  for number in 0..@count { @add(number) }
 }
 
 // Returns the positions, in their group, of the group's wanted records.
@@ -94,7 +101,7 @@ fn Wanted.positions_in(self, group: Size) -> List<Size> {
 }
 
 // The bytes end with this many zeros, so that a short string can be copied with a fixed size.
-pub const padding = 32
+const padding = 64
 
 data Group { bytes: List<u8> = [], starts: List<Size> = [] }
 
@@ -121,6 +128,9 @@ fn Records.load_group(self, file: PartFile, wanted: Wanted, number: Size) -> Gro
   ranges = positions.map(position => range_at(offsets, position - first))
 
   var group = Group { starts: List.filled(last + 1, 0) }
+  group.bytes.reserve(
+    min(ranges.sum(range => (range.end - range.start).clamp(0, part.size)), part.size) + padding
+  )
   file.read_each(part, ranges, (i, record) => {
     group.starts[positions[i]] = group.bytes.size
     group.bytes.extend(record)
@@ -132,6 +142,6 @@ fn Records.load_group(self, file: PartFile, wanted: Wanted, number: Size) -> Gro
 
 // Returns the bytes of a record that was wanted, and some more after them.
 pub inline fn Loaded.bytes_from(self, number: Size) -> [u8] {
-  group = @groups[number / group_size]
-  group.bytes[group.starts[number % group_size]..]
+  group = @groups.get(number / group_size) else fail BadIndex.malformed
+  group.bytes[(group.starts.get(number % group_size) else fail BadIndex.malformed)..]
 }

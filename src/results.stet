@@ -9,23 +9,25 @@ import hint
 import io
 import printf
 import ./bad_index { BadIndex }
-import ./blocks { no_word }
+import ./blocks { WordId, no_word }
 import ./index { Index, texts_per_record }
+import ./matches { Run }
 import ./pages
-import ./records { Loaded, Wanted, padding }
-import ./search { Found }
+import ./records { Loaded, Wanted }
 import ./strings
 import ./transcript
 
 // The lines are made in pieces of about this many bytes, each on any core.
 const piece_size = 256 * 1024
 
-// Text that has `padding` more bytes after it, so that if it's short it can be copied with a fixed
-// size.
+// Text is copied this many bytes at a time, even if that's more than it has.
+const stride = 32
+
+// Text with `stride` more bytes after it.
 type Padded { bytes: List<u8>, size: Size }
 
 fn Padded.of(text: Str) -> Padded {
-  Padded { bytes: concat([text, [u8(0); padding]]), size: text.size }
+  Padded { bytes: concat([text, [u8(0); stride]]), size: text.size }
 }
 
 // How one of the phrase's words is shown, along with the tab or the space before it.
@@ -34,16 +36,15 @@ data Shown { plain: Padded, before_likeliest: Padded }
 // It has read all that it needs from the index. Everything here is safe to print, and can't add a
 // column or a line.
 pub type Printer {
-  found: Found,
-  ends: List<Size>,  // For each ranked run, how many lines there are by its end.
-  lines_per_piece: Size,
+  runs: List<Run>,
+  ends: List<Size>,  // For each run, how many lines there are by its end.
   words: List<Shown>,
   plain_phrase: Padded,
   texts: Loaded,
   pages: Loaded,
 }
 
-pub fn Printer.new(stored: Index, spellings: [Str], take found: Found) -> Printer {
+pub fn Printer.new(stored: Index, spellings: [Str], take runs: List<Run>) -> Printer {
   var words = List<Shown>(), plain_phrase = ""
   for spelling in spellings {
     before = if words.is_empty() { "\t" } else { " " }
@@ -55,33 +56,34 @@ pub fn Printer.new(stored: Index, spellings: [Str], take found: Found) -> Printe
     })
   }
 
-  var ends = List<Size>(), end = 0
-  for ranked in found.ranked {
-    end += ranked.run.end - ranked.run.first
-    ends.push(end)
+  var ends = List<Size>(), line_count = 0
+  var texts = Wanted.new(stored.root.texts), on_pages = Wanted.new(stored.root.pages)
+  for run in runs {
+    line_count += run.starts.size
+    ends.push(line_count)
+    for departure in run.departures {
+      if departure != no_word { texts.add(departure / texts_per_record) }
+    }
   }
 
-  var texts = Wanted.new(stored.root.texts), on_pages = Wanted.new(stored.root.pages)
-  for segment in found.segments {
-    add_wanted(edit texts, edit on_pages, segment.rows, words.size)
+  if line_count > stored.root.pages.count {
+    on_pages.add_all()
+  } else {
+    for run in runs {
+      for start in run.starts {
+        on_pages.add(pages.record_of(start))
+        on_pages.add(pages.record_of(start + words.size - 1))
+      }
+    }
   }
 
   Printer {
-    found,
+    runs,
     ends,
-    lines_per_piece: piece_size.ceil_div(40 + plain_phrase.size),
     words,
     plain_phrase: Padded.of(plain_phrase + "\n"),
     texts: stored.root.texts.load(stored.file, texts),
     pages: stored.root.pages.load(stored.file, on_pages),
-  }
-}
-
-simd fn add_wanted(edit texts: Wanted, edit on_pages: Wanted, rows: [u32], word_count: Size) {
-  for row in rows.chunks(1 + word_count) {
-    on_pages.add(pages.record_of(row[0]))
-    on_pages.add(pages.record_of(row[0] + word_count - 1))
-    for departure in row[1..] { texts.add(departure / texts_per_record) }
   }
 }
 
@@ -101,114 +103,155 @@ pub fn Printer.print(self) {
   })
 }
 
-fn Printer.piece_count(self) -> Size { (@ends.last() else 0).ceil_div(@lines_per_piece) }
+fn Printer.line_count(self) -> Size { @ends.last() else 0 }
+
+fn Printer.usual_line_size(self) -> Size { 40 + @plain_phrase.size }
+
+fn Printer.lines_per_piece(self) -> Size { piece_size.ceil_div(@usual_line_size()) }
+
+fn Printer.piece_count(self) -> Size { @line_count().ceil_div(@lines_per_piece()) }
 
 fn Printer.piece(self, number: Size) -> List<u8> {
-  var line = number * @lines_per_piece, out = Output {}
-  end = min(line + @lines_per_piece, @ends[@ends.size - 1])
-  out.bytes.grow_to((end - line) * (40 + @plain_phrase.size), 0)
-  width = 1 + @words.size
+  var line = number * @lines_per_piece()
+  end = min(line + @lines_per_piece(), @line_count())
+  var out = List.filled((end - line) * @usual_line_size() + 2 * stride, u8(0)), size = 0
   var position = @ends.partition_point(run_end => run_end <= line)
   while line < end {
-    ranked = @found.ranked[position]
+    run = @runs[position]
+    first = run.starts.size - (@ends[position] - line)
     count = min(@ends[position], end) - line
-    first = ranked.run.end - (@ends[position] - line)
-    rows = @found.segments[ranked.segment].rows[first * width..(first + count) * width]
-    @add_lines(edit out, Padded.of("{ranked.run.total}\t"), rows)
+    departures = if run.departures.is_empty() {
+      run.departures[..]
+    } else {
+      run.departures[first * @words.size..(first + count) * @words.size]
+    }
+
+    total = Padded.of("{run.total}\t")
+    size = @add_lines(edit out, size, total, run.starts[first..first + count], departures)
     line += count
     position += 1
   }
 
-  out.bytes.truncate(out.size)
-  take out.bytes
+  out.truncate(size)
+  out
 }
 
-simd fn Printer.add_lines(self, edit out: Output, total: Padded, rows: [u32]) {
-  var page = @page_at(rows[0])
-  for row in rows.chunks(1 + @words.size) {
-    start = Int(row[0])
-    if not (page.before < start <= page.last) { page = @page_at(start) }
-    out.add_padded(total)
-    out.add_string(page.names, page.manuscript)
-    out.add_short("\t")
-    out.add_position(page, start)
+// Here and below, the text is the bytes of `out` before `at`, and the result is its new end.
+simd fn Printer.add_lines(
+  self,
+  edit out: List<u8>,
+  from: Size,
+  total: Padded,
+  starts: [u32],
+  departures: [WordId],
+) -> Size {
+  var at = from, next = 0
+  word_count = @words.size
+  while next < starts.size {
+    // A page's first line is the model for its others, as far as the word's number.
+    page = @page_at(starts[next])
+    model_at = at
+    at = put(edit out, at, total.bytes, total.size)
+    at = put_string(edit out, at, page.names, page.manuscript)
+    at = put_short(edit out, at, "\t")
+    at = put_page(edit out, at, page)
+    model_size = at - model_at
+    loop {
+      start = Int(starts[next])
+      at = put_number(edit out, at, start - page.before)
+      if start + word_count - 1 > page.last {
+        at = @put_ending(edit out, at, start + word_count - 1)
+      }
 
-    last = start + @words.size - 1
-    if last > page.last {
-      out.add_short(" to ")
-      out.add_position(@page_at(last), last)
-    }
+      at = if departures.is_empty() {
+        put(edit out, at, @plain_phrase.bytes, @plain_phrase.size)
+      } else {
+        @put_words(edit out, at, departures.chunk(next, word_count))
+      }
 
-    var departures = no_word
-    for departure in row[1..] { departures |= departure }
-    if departures == no_word {
-      out.add_padded(@plain_phrase)
-    } else {
-      @add_words(edit out, row[1..])
+      next += 1
+      if next == starts.size or starts[next] > page.last { break }
+      at = repeat(edit out, at, model_at, model_size)
     }
   }
+
+  at
 }
 
-inline fn Printer.page_at(self, place: Size) -> pages.Found {
-  page = pages.find(@pages.bytes_from(pages.record_of(place)), place)
-  if place <= page.before { fail BadIndex.malformed }
-  page
+inline fn Printer.page_at(self, place: u32) -> pages.Found {
+  pages.find(@pages.bytes_from(pages.record_of(place)), place)
 }
 
-inline fn Printer.add_words(self, edit out: Output, departures: [u32]) {
+fn Printer.put_ending(self, edit out: List<u8>, at: Size, last: Size) -> Size {
+  page = @page_at(u32.of(last) else fail BadIndex.malformed)
+  put_number(
+    edit out,
+    put_page(edit out, put_short(edit out, at, " to "), page),
+    last - page.before,
+  )
+}
+
+inline fn put_page(edit out: List<u8>, at: Size, page: pages.Found) -> Size {
+  put_short(edit out, put_string(edit out, at, page.names, page.name), " word ")
+}
+
+inline fn Printer.put_words(self, edit out: List<u8>, from: Size, departures: [WordId]) -> Size {
+  var at = from
   for i, word in @words {
     likeliest = departures[i]
     if likeliest == no_word {
-      out.add_padded(word.plain)
+      at = put(edit out, at, word.plain.bytes, word.plain.size)
     } else {
-      out.add_padded(word.before_likeliest)
-      out.add_string(@texts.bytes_from(likeliest / texts_per_record), likeliest % texts_per_record)
-      out.add_short("]")
+      at = put(edit out, at, word.before_likeliest.bytes, word.before_likeliest.size)
+      texts = @texts.bytes_from(likeliest / texts_per_record)
+      at = put_short(edit out, put_string(edit out, at, texts, likeliest % texts_per_record), "]")
     }
   }
 
-  out.add_short("\n")
+  put_short(edit out, at, "\n")
 }
 
-// The text is the first `size` bytes. The rest are room for writes of a fixed size.
-type Output { bytes: List<u8> = [], size: Size = 0 }
-
-inline fn Output.make_room(edit self, more: Size) {
-  if @size + more > @bytes.size {
+inline fn make_room(edit out: List<u8>, end: Int) {
+  if end > out.size {
     hint.cold_path()
-    @bytes.grow_by(more + @size / 4, 0)
+    out.grow_to(end + end / 4, 0)
   }
 }
 
 // Adds the first `size` of these bytes.
-inline fn Output.add(edit self, from: [u8], size: Size) {
-  if size <= padding and from.size >= padding {
-    @make_room(padding)
-    @bytes[@size..@size + padding].copy_from(from[..padding])
+inline fn put(edit out: List<u8>, at: Size, bytes: [u8], size: Size) -> Size {
+  if size <= stride and bytes.size >= stride and at + stride <= out.size {
+    out[at..at + stride].copy_from(bytes[..stride])
   } else {
-    @make_room(size)
-    @bytes[@size..@size + size].copy_from(from[..size])
+    hint.cold_path()
+    put_exactly(edit out, at, bytes[..size])
   }
 
-  @size += size
+  at + size
 }
 
-inline fn Output.add_padded(edit self, text: Padded) { @add(text.bytes, text.size) }
+fn put_exactly(edit out: List<u8>, at: Size, bytes: [u8]) {
+  make_room(edit out, at + bytes.size + stride)
+  out[at..at + bytes.size].copy_from(bytes)
+}
 
-inline fn Output.add_string(edit self, table: [u8], position: Size) {
+// Adds a copy of some of the text.
+inline fn repeat(edit out: List<u8>, at: Size, from: Size, size: Size) -> Size {
+  make_room(edit out, at + size + stride)
+  for offset in 0..size by stride { out.copy32(from + offset, at + offset) }
+  at + size
+}
+
+inline fn put_string(edit out: List<u8>, at: Size, table: [u8], position: Size) -> Size {
   range = strings.range_of(table, position)
-  @add(table[range.start..], range.end - range.start)
+  put(edit out, at, table[range.start..], range.end - range.start)
 }
 
 // The text has at most 8 bytes.
-inline fn Output.add_short(edit self, text: Str) {
-  @add_word(text.bytes.load_le64_padded(), text.size)
-}
-
-inline fn Output.add_word(edit self, bytes: u64, size: Size) {
-  @make_room(8)
-  @bytes.store_le64(@size, bytes)
-  @size += size
+inline fn put_short(edit out: List<u8>, at: Size, text: Str) -> Size {
+  make_room(edit out, at + 8)
+  out.store_le64(at, text.bytes.load_le64_padded())
+  at + text.size
 }
 
 // Each number's digits, with their count in the top byte.
@@ -217,14 +260,14 @@ const small_numbers: List<u32> = List.filled_by(1000, number => {
   u32(digits.bytes.load_le64_padded()) | (u32(digits.size) << 24)
 })
 
-inline fn Output.add_position(edit self, page: pages.Found, place: Size) {
-  @add_string(page.names, page.name)
-  @add_short(" word ")
-  number = place - page.before
-  if small_numbers.get(number) is some(digits) {
-    @add_word(digits, digits >> 24)
-  } else {
+inline fn put_number(edit out: List<u8>, at: Size, number: Int) -> Size {
+  digits = small_numbers.get(number) else {
     text = "{number}"
-    @add(text, text.size)
+    put_exactly(edit out, at, text)
+    return at + text.size
   }
+
+  make_room(edit out, at + 4)
+  out.store_le32(at, digits)
+  at + (digits >> 24)
 }

@@ -1,13 +1,14 @@
 // Finds a phrase by intersecting its words' lists.
 //
-// The rarest word proposes where the phrase may start, a segment at a time. Each other word, from
-// the rarest up, then drops the starts that it doesn't fit, and skips through its own lists to do
-// so.
+// The rarest word proposes where the phrase may be, a segment at a time. Each other word, from the
+// rarest up, then drops the places that it doesn't fit, and skips through its own lists to do so.
 import cores
+import io
+import masks
 import ./bad_index { BadIndex }
-import ./blocks { Penalty, Unpacker }
+import ./blocks { Penalty, SegmentStart, Unpacker }
 import ./index { Index }
-import ./matches { Allowance, Filter, Matches, Offer, Run }
+import ./matches { Allowance, Filter, Hit, Offers, Partial, Run }
 import ./parts { Part }
 import ./shelves
 import ./vocabulary { Entry }
@@ -19,90 +20,107 @@ pub fn look_up(stored: Index, spellings: [Str]) -> List<Entry>? {
   phrase
 }
 
-pub data Ranked { segment: Size, run: Run }
-
-// `ranked` has the runs of every segment's matches, in the order that they're to be printed.
-pub data Found { segments: List<Matches>, ranked: List<Ranked> }
-
-// One word of the phrase. The keys of its affordable tiers run from `first_key` up to `end_key`.
-data Term { offset: Size, place_count: Size, first_key: Size, end_key: Size, shelves: List<Part> }
+// One word of the phrase, with its shelf in each segment.
+data Term { offset: Size, entry: Entry, shelves: List<Part> }
 
 // Starting the other cores takes about as long as reading this many postings.
-const few_postings = 100_000
+const few_postings = 400_000
+
+// With this many, huge pages save more in page faults than they cost to clear.
+const many_postings = 5_000_000
 
 // Returns every match, with lower penalties first, and then in reading order.
-pub fn find(stored: Index, phrase: [Entry], allowance: Allowance) -> Found {
+pub fn find(stored: Index, phrase: [Entry], allowance: Allowance) -> List<Run> {
   require phrase.size > 0
   tested claim if succeeds {
-    every i in 0..result.ranked.size {
-      every j in i..result.ranked.size { result.ranked[i].run.total <= result.ranked[j].run.total }
+    every i in 0..result.size {
+      every j in i..result.size { result[i].total <= result[j].total }
     }
   }
 
   tested claim if succeeds {
-    every ranked in result.ranked { ranked.run.total <= allowance }
+    every run in result { run.total <= allowance }
   }
 
-  terms = plan(stored, phrase, allowance)
-  numbers = List.filled_by(terms[0].shelves.size, number => number)
-  segments = if estimate_postings(terms) <= few_postings {
-    numbers.map(number => find_in(stored, terms, number, allowance))
-  } else {
-    cores.map(numbers, number => find_in(stored, terms, number, allowance))
-  }
-
-  var ranked = List<Ranked>()
-  for segment, found in segments {
-    for run in found.runs { ranked.push(Ranked { segment, run }) }
-  }
-
-  // The sort is stable, so ties stay in reading order.
-  ranked.sort_by_int(each => each.run.total)
-  Found { segments, ranked }
-}
-
-// Returns the terms with the rarest first.
-fn plan(stored: Index, phrase: [Entry], allowance: Allowance) -> List<Term> {
-  last_tier = shelves.tier_of(Penalty.of(allowance) else u32.max_value())
   var terms = List<Term>()
   for offset, entry in phrase {
-    row = shelves.row_of(entry.word)
-    terms.push(Term {
-      offset,
-      place_count: entry.place_count,
-      first_key: shelves.key_of(shelves.list_of(row, 0), 0),
-      end_key: shelves.key_of(shelves.list_of(row, last_tier) + 1, 0),
-      shelves: stored.shelves_of(entry.word),
-    })
+    terms.push(Term { offset, entry, shelves: stored.shelves_of(entry.word) })
   }
 
-  terms.sorted_by(term => term.place_count)
+  terms.sort_by(term => term.entry.place_count)
+
+  segments = List.filled_by(terms[0].shelves.size, segment => segment)
+  work = estimate_postings(terms)
+  if work > many_postings { cores.use_huge_pages() }
+  found = if work <= few_postings {
+    segments.map(segment => find_in(stored, terms, segment, allowance))
+  } else {
+    cores.map(segments, segment => find_in(stored, terms, segment, allowance))
+  }
+
+  var runs = List<Run>()
+  for more in take found { runs.append(more) }
+
+  // The sort is stable, so ties stay in reading order.
+  runs.sort_by_int(run => run.total)
+  runs
 }
 
-// After the first two words there are usually few starts left.
+// After the first two words there are usually few places left. A word by itself matches at every
+// place, and printing one takes far longer than reading it.
 fn estimate_postings(terms: [Term]) -> Int {
-  rarest = terms[0].place_count
-  second = terms.get(1) else return 8 * rarest
-  rarest + min(second.place_count, rarest * blocks.max_count)
+  rarest = Int(terms[0].entry.place_count)
+  second = terms.get(1) else return 20 * rarest
+  3 * rarest + min(Int(second.entry.place_count), rarest * 1000)
 }
 
 // Returns the matches that have the rarest word in this segment.
-fn find_in(stored: Index, terms: [Term], segment: Size, allowance: Allowance) -> Matches {
+fn find_in(stored: Index, terms: [Term], segment: Size, allowance: Allowance) -> List<Run> {
   var unpacker = Unpacker.new()
-  proposed = propose(stored, terms[0], segment, allowance, edit unpacker)
-  if terms.size == 1 { return matches.of_word(proposed) }
-  if proposed.is_empty() { return Matches {} }
-
-  var words = List.filled(terms.size, List<Offer>()), last = terms[0].offset
-  words[last] = proposed
-  for term in terms[1..] {
-    offers = offers_among(stored, term, Starts.of(words[last], term), allowance, edit unpacker)
-    if offers.is_empty() { return Matches {} }
-    last = term.offset
-    words[last] = offers
+  if terms.size == 1 {
+    return find_word(stored, terms[0], segment, allowance, edit unpacker)
   }
 
-  matches.of_phrase(words, last, allowance)
+  proposed = propose(stored, terms[0], segment, allowance, edit unpacker)
+  if proposed.places.is_empty() { return [] }
+  var partial = join_first_two(stored, terms, proposed, allowance, edit unpacker)
+  for term in terms[2..] {
+    if partial.hits.is_empty() { break }
+    add_word(stored, edit partial, term, term.offset - terms[0].offset, allowance, edit unpacker)
+  }
+
+  partial.runs(terms.map(term => term.offset))
+}
+
+// A word's offers are grouped this many at a time, while they're still in the cache.
+const offers_per_batch = 8192
+
+simd fn find_word(
+  stored: Index,
+  term: Term,
+  segment: Size,
+  allowance: Allowance,
+  edit unpacker: Unpacker,
+) -> List<Run> {
+  var runs = List<Run>(), offers = Offers {}
+  each_block(
+    stored,
+    term,
+    segment,
+    allowance,
+    edit unpacker,
+    (_, _) => true,
+    block => {
+      add_all(edit offers, block)
+      if offers.places.size >= offers_per_batch {
+        offers.add_runs(edit runs, allowance)
+        offers.clear()
+      }
+    },
+  )
+
+  offers.add_runs(edit runs, allowance)
+  runs
 }
 
 simd fn propose(
@@ -111,110 +129,165 @@ simd fn propose(
   segment: Size,
   allowance: Allowance,
   edit unpacker: Unpacker,
-) -> List<Offer> {
-  var offers = List<Offer>()
-  add_offers(
-    edit offers,
+) -> Offers {
+  var offers = Offers {}
+  each_block(
     stored,
     term,
     segment,
     allowance,
     edit unpacker,
     (_, _) => true,
-    _ => true,
+    block => add_all(edit offers, block),
   )
   offers
 }
 
-// The starts that are still possible. If they're too many for any block to be skipped, they aren't
-// worth sorting.
-type Starts { filter: Filter, lowest: Size, highest: Size, sorted: List<u32>? }
-
-fn Starts.of(offers: [Offer], next: Term) -> Starts {
-  var lowest = offers[0].start, highest = lowest
-  for offer in offers {
-    (lowest, highest) = (min(lowest, offer.start), max(highest, offer.start))
-  }
-
-  block_count = next.place_count / next.shelves.size / blocks.max_count
-  sorted: List<u32>? = if offers.size < block_count {
-    offers.map(offer => offer.start).sorted()
-  } else {
-    none
-  }
-
-  Starts { filter: Filter.of(offers), lowest, highest, sorted }
+inline fn add_all(edit offers: Offers, block: Unpacker) {
+  offers.places.extend(block.places[block.first..block.end])
+  block.add_penalties(edit offers.penalties)
+  block.add_departures(edit offers.departures)
 }
 
-inline fn Starts.may_be_between(self, low: Int, high: Int) -> Bool {
+simd fn join_first_two(
+  stored: Index,
+  terms: [Term],
+  proposed: Offers,
+  allowance: Allowance,
+  edit unpacker: Unpacker,
+) -> Partial {
+  second = terms[1]
+  distance = second.offset - terms[0].offset
+  places = proposed.places[..]
+  if places.size < second.entry.place_count / second.shelves.size / blocks.max_count {
+    var partial = Partial.of(proposed, none, allowance)
+    if not partial.hits.is_empty() {
+      add_word(stored, edit partial, second, distance, allowance, edit unpacker)
+    }
+
+    return partial
+  }
+
+  // There are too many places for any block to be skipped, so only those that survive are sorted.
+  var lowest = places[0], highest = lowest
+  for place in places {
+    (lowest, highest) = (min(lowest, place), max(highest, place))
+  }
+
+  filter = Filter.of(places.size, distance, i => places[i])
+  wanted = Wanted {
+    filter,
+    lowest: lowest + distance,
+    highest: highest + distance,
+    hits: [],
+    distance,
+  }
+
+  offers = offers_among(stored, second, wanted, allowance, edit unpacker)
+
+  survivors = Filter.of(offers.places.size, -distance, i => offers.places[i])
+  var partial = Partial.of(proposed, survivors, allowance)
+  partial.extend(offers, distance, allowance)
+  partial
+}
+
+fn add_word(
+  stored: Index,
+  edit partial: Partial,
+  term: Term,
+  distance: Int,
+  allowance: Allowance,
+  edit unpacker: Unpacker,
+) {
+  hits = partial.hits[..]
+  wanted = Wanted {
+    filter: Filter.of(hits.size, distance, i => hits[i].place),
+    lowest: hits[0].place + distance,
+    highest: hits[hits.size - 1].place + distance,
+    hits,
+    distance,
+  }
+
+  spent = hits.min_by(hit => hit.total)?.total else 0
+  offers = offers_among(stored, term, wanted, allowance - spent, edit unpacker)
+  partial.extend(offers, distance, allowance)
+}
+
+// The places at which a word is wanted. They're `distance` past the hits, if those have been
+// sorted.
+data Wanted { filter: Filter, lowest: Int, highest: Int, hits: [Hit], distance: Int }
+
+inline fn Wanted.may_be_between(self, low: Int, high: Int) -> Bool {
   if high < @lowest or @highest < low { return false }
-  some(sorted) = @sorted else return true
-  sorted[sorted.partition_point(start => start < low)] <= high
+  if @hits.is_empty() { return true }
+  @hits[@hits.partition_point(hit => hit.place < low - @distance)].place <= high - @distance
 }
 
-// Returns the word's offers for these starts, and perhaps for a few others between them.
+// Returns the word's offers at the wanted places, and perhaps at a few others.
 simd fn offers_among(
   stored: Index,
   term: Term,
-  starts: Starts,
-  allowance: Allowance,
+  wanted: Wanted,
+  budget: Allowance,
   edit unpacker: Unpacker,
-) -> List<Offer> {
-  var offers = List<Offer>()
+) -> Offers {
+  var offers = Offers {}
   size = stored.root.segment_size
-  last_segment = min((starts.highest + term.offset) / size, term.shelves.size - 1)
-  for segment in (starts.lowest + term.offset) / size..=last_segment {
-    add_offers(
-      edit offers,
+  for segment in max(wanted.lowest, 0) / size..min(wanted.highest / size + 1, term.shelves.size) {
+    each_block(
       stored,
       term,
       segment,
-      allowance,
+      budget,
       edit unpacker,
-      (low, high) => starts.may_be_between(low, high),
-      start => starts.filter.admits(start),
+      (low, high) => wanted.may_be_between(low, high),
+      block => {
+        for at in block.first / 64 * 64..block.end by 64 {
+          var admitted = u64(wanted.filter.admitted(block.places[at..at + 32]))
+            | (u64(wanted.filter.admitted(block.places[at + 32..at + 64])) << 32)
+          while admitted != 0 {
+            i = at + masks.first_set_bit(admitted)
+            admitted = masks.clear_first_set_bit(admitted)
+            if block.first <= i < block.end {
+              offers.push(block.places[i], block.penalty(i), block.departure(i))
+            }
+          }
+        }
+      },
     )
   }
 
   offers
 }
 
-// Adds the word's affordable offers in one segment, by tier and then in reading order. Blocks are
-// skipped by `may_be_between`, and offers by `is_wanted`. Both are given starts.
-inline fn add_offers(
-  edit offers: List<Offer>,
+// Visits the blocks of the word's affordable tiers in one segment, by tier and then in reading
+// order. It skips a block if `may_be_between` is false of the places that it could have.
+inline fn each_block(
   stored: Index,
   term: Term,
   segment: Size,
-  allowance: Allowance,
+  budget: Allowance,
   edit unpacker: Unpacker,
   may_be_between: fn(Int, Int) -> Bool,
-  is_wanted: fn(Int) -> Bool,
+  visit: fn(Unpacker) fails BadIndex | io.Error,
 ) {
-  origin = segment * stored.root.segment_size - term.offset
-  (first_key, key_count) = (term.first_key, u64(term.end_key - term.first_key))
+  row = shelves.row_of(term.entry.word)
+  last_tier = shelves.tier_of(Penalty.of(budget) else u32.max_value())
+  keys = blocks.Wanted {
+    first: shelves.key_of(shelves.list_of(row, 0), 0),
+    end: shelves.key_of(shelves.list_of(row, last_tier), 0) + shelves.max_segment_size,
+    first_place: SegmentStart.of(segment * stored.root.segment_size) else fail BadIndex.malformed,
+  }
+
   shelves.each_block(
     stored.file,
     term.shelves[segment],
-    (first, end) => shelves.any_places(
-      max(first, first_key),
-      min(end, term.end_key),
-      (low, high) => { may_be_between(origin + low, origin + high) },
-    ),
-    (block_key, block) => unpacker.each(
-      block,
-      block_key,
-      key => (u64.wrap(key -% first_key) < key_count) & is_wanted(origin + shelves.place_in(key)),
-      (key, penalty, departure) => {
-        start = origin + shelves.place_in(key)
-        if penalty <= allowance and start >= 0 {
-          offers.push(Offer {
-            start: u32.of(start) else fail BadIndex.malformed,
-            penalty: Penalty.of(penalty) else fail BadIndex.malformed,
-            departure,
-          })
-        }
-      },
-    ),
+    (first, end) => shelves.any_places(max(first, keys.first), min(end, keys.end), (low, high) => {
+      may_be_between(keys.first_place + low, keys.first_place + high)
+    }),
+    (first_key, block) => {
+      unpacker.load(block, first_key, keys)
+      visit(unpacker)
+    },
   )
 }

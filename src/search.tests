@@ -11,11 +11,7 @@ fn one_page(places: Str) -> Index {
 // Returns each match as (start, penalty). The first page's places are numbered from 1.
 fn found_in(stored: Index, phrase: Str, allowance: Allowance) -> List<(Int, Int)> {
   entries = look_up(stored, phrase.words().list()) else return []
-  found = find(stored, entries, allowance)
-  found.ranked.flat_map(ranked => List.filled_by(ranked.run.end - ranked.run.first, i => {
-    row = found.segments[ranked.segment].rows.chunk(ranked.run.first + i, 1 + entries.size)
-    (Int(row[0]), ranked.run.total)
-  }))
+  find(stored, entries, allowance).flat_map(run => run.starts.map(start => (Int(start), run.total)))
 }
 
 test "the allowance is for the whole phrase, and may be met exactly" {

@@ -13,18 +13,16 @@
 // The numbers take 8 bytes each. An empty shelf has no contents.
 import io
 import ./bad_index { BadIndex }
-import ./blocks { Penalty, Posting, WordId }
-import ./packing { Packable }
+import ./blocks { Key, Penalty, Posting, WordId, place_in, place_width }
 import ./parts { Part, PartFile, Range, load_size }
 
 pub const count = 256
 pub const tier_count = 8
-const place_bits = 22
-pub const max_segment_size = 1 << place_bits
+pub const max_segment_size = 1 << place_width
 
 const skip_size = 16
 const skips_per_group = 64
-const end_key = 1 << 56
+const end_key = 1 << blocks.key_width
 
 // A list that's at least this long doesn't share its blocks.
 const long_list_size = 32
@@ -40,11 +38,9 @@ pub inline fn tier_of(penalty: Penalty) -> Size { u64(min(penalty, 64)).bit_widt
 pub inline fn list_of(row: Size, tier: Size) -> Size { row * tier_count + tier }
 
 // The place is counted from the start of its segment.
-pub inline fn key_of(list: Size, place: Size) -> Packable { list * max_segment_size + place }
+pub inline fn key_of(list: Size, place: Size) -> Key { list * max_segment_size + place }
 
-pub inline fn list_in(key: Int) -> Int { key >> place_bits }
-
-pub inline fn place_in(key: Int) -> Size { key & (max_segment_size - 1) }
+pub inline fn list_in(key: Int) -> Int { key >> place_width }
 
 // Whether `has_any` is true of the places that these keys could have, from the first key up to but
 // not including the second. It's given the lowest and the highest place of a stretch.
@@ -108,7 +104,7 @@ pub inline fn each_block<E>(
   file: PartFile,
   shelf: Part,
   is_wanted: fn(Size, Size) -> Bool,
-  visit: fn(Size, [u8]) fails E | BadIndex | io.Error,
+  visit: fn(Key, [u8]) fails E | BadIndex | io.Error,
 ) {
   if shelf.size == 0 { return }
 
@@ -118,12 +114,12 @@ pub inline fn each_block<E>(
     if is_wanted(first_key, top.keys.get(group + 1) else end_key) { groups.push(top.group(group)) }
   }
 
-  var first_keys = List<Size>(), ranges = List<Range>()
+  var first_keys = List<Key>(), ranges = List<Range>()
   file.read_each(shelf, groups, (_, skips) => {
     for at in 0..skips.size - skip_size by skip_size {
       first_key = load_size(skips, at)
       if not is_wanted(first_key, load_size(skips, at + skip_size)) { continue }
-      first_keys.push(first_key)
+      first_keys.push(Key.of(first_key) else fail BadIndex.malformed)
       ranges.push(Range { start: load_size(skips, at + 8), end: load_size(skips, at + 24) })
     }
   })

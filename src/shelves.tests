@@ -11,23 +11,31 @@ fn stored(postings: [Posting]) -> (PartFile, Part) {
   (PartFile.new(file), shelf)
 }
 
+// Returns the postings from the first key up to the second.
 fn between(file: PartFile, shelf: Part, low: Int, high: Int) -> List<Posting> {
   var unpacker = Unpacker.new(), found = List<Posting>()
-  each_block(
-    file,
-    shelf,
-    (first, end) => first < high and low < end,
-    (first_key, block) => {
-      unpacker.each(
-        block,
-        first_key,
-        key => low <= key < high,
-        (key, penalty, departure) => {
-          found.push(Posting { key, penalty: u32(penalty), departure })
-        },
-      )
-    },
-  )
+  for list in list_in(low)..=list_in(high - 1) {
+    wanted = blocks.Wanted { first: key_of(list, 0), end: key_of(list + 1, 0), first_place: 0 }
+    start = max(low, wanted.first)
+    each_block(
+      file,
+      shelf,
+      (first, end) => first < min(high, wanted.end) and start < end,
+      (first_key, block) => {
+        unpacker.load(block, first_key, wanted)
+        for i in unpacker.first..unpacker.end {
+          key = key_of(list, unpacker.places[i])
+          if low <= key < high {
+            found.push(Posting {
+              key,
+              penalty: unpacker.penalty(i),
+              departure: unpacker.departure(i),
+            })
+          }
+        }
+      },
+    )
+  }
 
   found
 }
@@ -54,7 +62,7 @@ test tier_of {
 }
 
 test "the format, worked by hand" {
-  numbers = [u64(9), 0, 1 << 56, 5, 9, 1].flat_map(number => copy number.le_bytes()[..])
+  numbers = [u64(9), 0, 1 << 49, 5, 9, 1].flat_map(number => copy number.le_bytes()[..])
   expect encode([Posting { key: 9, penalty: 3 }]) == concat([[u8(1), 0, 0, 3, 0], numbers])
   expect encode([]) == []
 }
@@ -69,7 +77,7 @@ test "any range of keys reads back" (seed: u32, list_count: u8) {
   var rng = random.new(seed)
   postings = lists_of(List.filled_by(list_count % 12, _ => rng.below(1 << rng.below(10))))
   (file, shelf) = stored(postings)
-  expect between(file, shelf, 0, end_key) == postings
+  expect between(file, shelf, 0, key_of(12, 0)) == postings
   for _ in 0..5 {
     low = key_of(rng.below(12), rng.below(600))
     high = low + rng.below(1 << rng.below(25))
@@ -89,5 +97,5 @@ test "a search reads only the blocks that it needs, however many groups there ar
       == postings.chunk(list, long_list_size)
   }
 
-  expect between(file, shelf, 0, end_key) fails BadIndex.bad_checksum
+  expect between(file, shelf, 0, key_of(12, 0)) fails BadIndex.bad_checksum
 }
