@@ -28,17 +28,20 @@ pub fn Offers.clear(edit self) {
 // A set of places. It may admit others too, so it only serves to save work.
 pub type Filter { bits: List<u32> }
 
-// The filter has the places that are `distance` past these.
-pub inline fn Filter.of(count: Size, distance: Int, place: fn(Size) -> u32) -> Filter {
+// It works best with about this many places.
+pub fn Filter.new(count: Size) -> Filter {
   // At the most there's a bit for each place of a segment, and then it's exact.
-  var bits = List.filled(1 << min(u64(count).bit_width() + 1, 17), u32(0))
+  Filter { bits: List.filled(1 << (u64(count).bit_width() + 1).clamp(8, 17), u32(0)) }
+}
+
+// Adds the places that are `distance` past these.
+pub inline fn Filter.add(edit self, count: Size, distance: Int, place: fn(Size) -> u32) {
+  edit bits = @bits[..]
   last = u32(bits.size - 1)
   for i in 0..count {
     moved = place(i) +% u32.wrap(distance)  // Only its low bits are used.
     bits[(moved / 32) & last] |= u32(1) << (moved % 32)
   }
-
-  Filter { bits }
 }
 
 // Returns a bit for each of these 32 places, which is set if it's admitted.
@@ -54,28 +57,15 @@ pub inline fn Filter.admitted(self, places: [u32]) -> u32 {
   masks.bitmask_x32(k => (words[k] >> (places[k] % 32)) & 1 == 1)
 }
 
-// Returns a number for each offer that's admitted, with its place above its position, in order.
-simd fn sort_by_place(places: [u32], filter: read Filter?) -> List<u64> {
-  var order = List<u64>(), at = 0
-  if filter is some(only) {
-    while at + 32 <= places.size {
-      var admitted = u64(only.admitted(places[at..at + 32]))
-      while admitted != 0 {
-        i = at + masks.first_set_bit(admitted)
-        order.push((u64(places[i]) << 32) | u64(i))
-        admitted = masks.clear_first_set_bit(admitted)
-      }
-
-      at += 32
-    }
-  }
-
-  for i in at..places.size { order.push((u64(places[i]) << 32) | u64(i)) }
+// Returns a number for each offer, with its place above its position, in order.
+fn sort_by_place(places: [u32]) -> List<u64> {
+  var order = List.filled_by(places.size, i => (u64(places[i]) << 32) | u64(i))
   numbers.sort_u64s(edit order)
   order
 }
 
-// A place of the rarest word, and the total penalty of the words that have been found around it.
+// A place of the word that was taken first, and the total penalty of the words that have been found
+// around it.
 pub data Hit { place: u32, total: Allowance }
 
 // A hit's departure for one word, and which of the hits it was before that word was added.
@@ -87,10 +77,12 @@ pub type Partial {
   links: List<List<Link>>,       // For each word, in the order that they were added.
 }
 
-// Begins with those of the rarest word's offers that are affordable, and that the filter admits.
-pub fn Partial.of(offers: Offers, filter: read Filter?, allowance: Allowance) -> Partial {
+// Begins with one word's affordable offers.
+pub fn Partial.of(offers: Offers, allowance: Allowance) -> Partial {
   var hits = List<Hit>(), links = List<Link>()
-  for sorted in sort_by_place(offers.places, filter) {
+  hits.reserve(offers.places.size)
+  links.reserve(offers.places.size)
+  for sorted in sort_by_place(offers.places) {
     i = u32.wrap(sorted)
     if offers.penalties[i] > allowance { continue }
     hits.push(Hit { place: offers.places[i], total: offers.penalties[i] })
@@ -100,11 +92,13 @@ pub fn Partial.of(offers: Offers, filter: read Filter?, allowance: Allowance) ->
   Partial { hits, links: [links] }
 }
 
-// Adds the word that's `distance` past the rarest. It keeps the hits that are offered it there, and
+// Adds the word that's `distance` past the first. It keeps the hits that are offered it there, and
 // are then still within the allowance.
 pub fn Partial.extend(edit self, offers: Offers, distance: Int, allowance: Allowance) {
   var hits = List<Hit>(), links = List<Link>(), at = 0
-  for sorted in sort_by_place(offers.places, none) {
+  hits.reserve(offers.places.size)
+  links.reserve(offers.places.size)
+  for sorted in sort_by_place(offers.places) {
     (place, i) = (Int(sorted >> 32) - distance, u32.wrap(sorted))
     while at < @hits.size and @hits[at].place < place { at += 1 }
     hit = @hits.get(at) else break

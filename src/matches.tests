@@ -48,7 +48,6 @@ table Scale | max_penalty: Int {
   largest   | 4_294_967_295
 }
 
-// To a filter, many of these places look alike.
 fn draw_offers(edit rng: random.Rng, scale: Scale) -> List<Offer> {
   places = List.filled_by(80, i => u32(((i / 10) << 29) + i % 10))
   last_word = rng.below(9)
@@ -63,10 +62,8 @@ test "joining and grouping lose no match and invent none" (seed: u32, scale: Sca
   var rng = random.new(seed), offsets = List<Size>.filled_by(rng.between(2, 4), i => i)
   words = offsets.map(_ => draw_offers(edit rng, scale))
   rng.shuffle(edit offsets)
-  second = words[offsets[1]]
-  filter = Filter.of(second.size, offsets[0] - offsets[1], i => second[i].place)
   for allowance in [0, scale.max_penalty, Int.max_value()] {
-    var partial = Partial.of(offers_of(words[offsets[0]]), filter, allowance)
+    var partial = Partial.of(offers_of(words[offsets[0]]), allowance)
     for offset in offsets[1..] {
       partial.extend(offers_of(words[offset]), offset - offsets[0], allowance)
     }
@@ -81,6 +78,7 @@ test "joining and grouping lose no match and invent none" (seed: u32, scale: Sca
 }
 
 test "a filter admits every place that it was given" (places: [u32; 32], distance: i8) {
-  filter = Filter.of(32, distance, i => places[i])
+  var filter = Filter.new(each(0, 1 << 20))
+  filter.add(32, distance, i => places[i])
   expect filter.admitted(places.map(place => place +% u32.wrap(distance))) == ~u32(0)
 }

@@ -30,7 +30,7 @@ pub const reference_size = 20
 const max_gap = 4096
 
 // Reads this long stay in the cache while they're checked and used.
-const max_joined_size = 64 * 1024
+const max_joined_size = 28 * 1024
 
 pub data Part { at: Size = 0, size: Size = 0, seed: u32 = 0 }
 
@@ -157,8 +157,12 @@ pub fn PartFile.read(self, part: Part, range: Range) -> List<u8> {
   if range.start == range.end { return [] }
   first = range.start / chunk_size
   size = min(range.end.round_up(chunk_size), part.size) - first * chunk_size
-  var bytes = @file.read_exact(part.at + first * stored_chunk_size, stored_size(size))
-    else fail BadIndex.wrong_size
+  var bytes = buffer_of(stored_size(size))
+  count = @file.handle.read(part.at + first * stored_chunk_size, edit bytes) catch reason {
+    fail @file.error(reason)
+  }
+
+  if count != bytes.size { fail BadIndex.wrong_size }
 
   // Each chunk is checked, and then moved down over the checksums.
   var unwanted = range.start % chunk_size, kept = 0
@@ -172,6 +176,15 @@ pub fn PartFile.read(self, part: Part, range: Range) -> List<u8> {
   }
 
   bytes.truncate(range.end - range.start)
+  bytes
+}
+
+// Buffers come in few capacities, so that a freed one is used again. New memory costs more in page
+// faults than the read itself does.
+inline fn buffer_of(size: Size) -> List<u8> {
+  var bytes = List<u8>()
+  bytes.reserve_exact(if size <= 4096 { 4096 } else { max(size, max_joined_size + 4096) })
+  bytes.grow_to(size, 0)
   bytes
 }
 

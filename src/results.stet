@@ -9,7 +9,7 @@ import hint
 import io
 import printf
 import ./bad_index { BadIndex }
-import ./blocks { WordId, no_word }
+import ./blocks { WordId }
 import ./index { Index, texts_per_record }
 import ./matches { Run }
 import ./pages
@@ -18,7 +18,7 @@ import ./strings
 import ./transcript
 
 // The lines are made in pieces of about this many bytes, each on any core.
-const piece_size = 256 * 1024
+const piece_size = 64 * 1024
 
 // Text is copied this many bytes at a time, even if that's more than it has.
 const stride = 32
@@ -61,9 +61,7 @@ pub fn Printer.new(stored: Index, spellings: [Str], take runs: List<Run>) -> Pri
   for run in runs {
     line_count += run.starts.size
     ends.push(line_count)
-    for departure in run.departures {
-      if departure != no_word { texts.add(departure / texts_per_record) }
-    }
+    for departure in run.departures { texts.add(departure / texts_per_record) }
   }
 
   if line_count > stored.root.pages.count {
@@ -147,6 +145,9 @@ simd fn Printer.add_lines(
 ) -> Size {
   var at = from, next = 0
   word_count = @words.size
+
+  // Fetching these first, in a loop that has no surprises, lets their cache misses overlap.
+  likeliest = departures.map(departure => @text_of(departure))
   while next < starts.size {
     // A page's first line is the model for its others, as far as the word's number.
     page = @page_at(starts[next])
@@ -166,7 +167,7 @@ simd fn Printer.add_lines(
       at = if departures.is_empty() {
         put(edit out, at, @plain_phrase.bytes, @plain_phrase.size)
       } else {
-        @put_words(edit out, at, departures.chunk(next, word_count))
+        @put_words(edit out, at, likeliest.chunk(next, word_count))
       }
 
       next += 1
@@ -178,8 +179,23 @@ simd fn Printer.add_lines(
   at
 }
 
+// A word's text is the first `size` of these bytes. That of `no_word` is empty.
+data WordText { bytes: [u8], size: Size }
+
+inline fn Printer.text_of(self, word: WordId) -> WordText {
+  table = @texts.bytes_from(word / texts_per_record)
+  range = strings.range_of(table, word % texts_per_record)
+  table.prefetch(range.start)
+  table.prefetch(range.start + stride - 1)
+  WordText { bytes: table[range.start..], size: range.end - range.start }
+}
+
 inline fn Printer.page_at(self, place: u32) -> pages.Found {
-  pages.find(@pages.bytes_from(pages.record_of(place)), place)
+  record = @pages.bytes_from(pages.record_of(place))
+
+  // The records that come next are the likeliest to be wanted next.
+  for ahead in [768, 832, 896] { record.prefetch(ahead) }
+  pages.find(record, place)
 }
 
 fn Printer.put_ending(self, edit out: List<u8>, at: Size, last: Size) -> Size {
@@ -195,16 +211,14 @@ inline fn put_page(edit out: List<u8>, at: Size, page: pages.Found) -> Size {
   put_short(edit out, put_string(edit out, at, page.names, page.name), " word ")
 }
 
-inline fn Printer.put_words(self, edit out: List<u8>, from: Size, departures: [WordId]) -> Size {
+inline fn Printer.put_words(self, edit out: List<u8>, from: Size, likeliest: [WordText]) -> Size {
   var at = from
   for i, word in @words {
-    likeliest = departures[i]
-    if likeliest == no_word {
+    if likeliest[i].size == 0 {
       at = put(edit out, at, word.plain.bytes, word.plain.size)
     } else {
       at = put(edit out, at, word.before_likeliest.bytes, word.before_likeliest.size)
-      texts = @texts.bytes_from(likeliest / texts_per_record)
-      at = put_short(edit out, put_string(edit out, at, texts, likeliest % texts_per_record), "]")
+      at = put_short(edit out, put(edit out, at, likeliest[i].bytes, likeliest[i].size), "]")
     }
   }
 

@@ -70,6 +70,24 @@ test "raising the allowance only adds results, at the end, that cost just that m
   }
 }
 
+test "a search prints what the model does, when every word is too common to sort" {
+  set_time_limit(120s)
+  var rng = random.new(3)
+  lines = draw_lines(edit rng, 6000, 9)
+  stored = index_of(model.transcript_of(lines), Sizes { segment: 3000 })
+  phrase: List<Text> = each(["a", "b"], ["b", "a", "a"])
+  rarest = try stored.look_up("b")
+  expect rarest.place_count / stored.shelves_of(rarest.word).size >= 1000
+  expect output_of(stored, phrase, 5) == model.expected_output(lines, phrase, 5)
+}
+
+test "a phrase of common words is found once, even across the end of a segment" {
+  set_time_limit(120s)
+  stored = index_of("manuscript M\npage 1\n" + "a:0\n".repeat(3100), Sizes { segment: 1040 })
+  expect output_of(stored, ["a", "a", "a"], 0)
+    == List.filled_by(3098, i => "0\tM\t1 word {i + 1}\ta a a\n").join("")
+}
+
 test "a phrase may span many segments" {
   stored = index_of("manuscript M\npage 1\n" + "a:0\n".repeat(6) + "b:1 c:0", Sizes {
     segment: each(1, 2),

@@ -26,9 +26,6 @@ data Term { offset: Size, entry: Entry, shelves: List<Part> }
 // Starting the other cores takes about as long as reading this many postings.
 const few_postings = 400_000
 
-// With this many, huge pages save more in page faults than they cost to clear.
-const many_postings = 5_000_000
-
 // Returns every match, with lower penalties first, and then in reading order.
 pub fn find(stored: Index, phrase: [Entry], allowance: Allowance) -> List<Run> {
   require phrase.size > 0
@@ -50,9 +47,7 @@ pub fn find(stored: Index, phrase: [Entry], allowance: Allowance) -> List<Run> {
   terms.sort_by(term => term.entry.place_count)
 
   segments = List.filled_by(terms[0].shelves.size, segment => segment)
-  work = estimate_postings(terms)
-  if work > many_postings { cores.use_huge_pages() }
-  found = if work <= few_postings {
+  found = if estimate_postings(terms) <= few_postings {
     segments.map(segment => find_in(stored, terms, segment, allowance))
   } else {
     cores.map(segments, segment => find_in(stored, terms, segment, allowance))
@@ -81,16 +76,34 @@ fn find_in(stored: Index, terms: [Term], segment: Size, allowance: Allowance) ->
     return find_word(stored, terms[0], segment, allowance, edit unpacker)
   }
 
-  proposed = propose(stored, terms[0], segment, allowance, edit unpacker)
-  if proposed.places.is_empty() { return [] }
-  var partial = join_first_two(stored, terms, proposed, allowance, edit unpacker)
-  for term in terms[2..] {
-    if partial.hits.is_empty() { break }
-    add_word(stored, edit partial, term, term.offset - terms[0].offset, allowance, edit unpacker)
+  (rarest, second) = (terms[0], terms[1])
+  var order = List.filled_by(terms.size, i => i)
+  offers = if rarest.usual_count() < max(second.usual_count() / blocks.max_count, few_places) {
+    propose(stored, rarest, segment, allowance, edit unpacker)
+  } else {
+    // There are too many places to sort, or for any block to be skipped. So the second word goes
+    // first, at just the places where the rarest may be beside it.
+    order.swap(0, 1)
+    distance = second.offset - rarest.offset
+    wanted = places_past(stored, rarest, segment, distance, allowance, edit unpacker)
+    offers_among(stored, second, wanted, allowance, edit unpacker)
   }
 
-  partial.runs(terms.map(term => term.offset))
+  var partial = Partial.of(offers, allowance)
+  offsets = order.map(i => terms[i].offset)
+  for i in order[1..] {
+    if partial.hits.is_empty() { return [] }
+    add_word(stored, edit partial, terms[i], terms[i].offset - offsets[0], allowance, edit unpacker)
+  }
+
+  partial.runs(offsets)
 }
+
+// Sorting this many takes no longer than reading them again.
+const few_places = 1000
+
+// How many places it has in a segment.
+fn Term.usual_count(self) -> Size { @entry.place_count / @shelves.size }
 
 // A word's offers are grouped this many at a time, while they're still in the cache.
 const offers_per_batch = 8192
@@ -149,46 +162,34 @@ inline fn add_all(edit offers: Offers, block: Unpacker) {
   block.add_departures(edit offers.departures)
 }
 
-simd fn join_first_two(
+// Returns the places that are `distance` past the word's in this segment.
+simd fn places_past(
   stored: Index,
-  terms: [Term],
-  proposed: Offers,
+  term: Term,
+  segment: Size,
+  distance: Int,
   allowance: Allowance,
   edit unpacker: Unpacker,
-) -> Partial {
-  second = terms[1]
-  distance = second.offset - terms[0].offset
-  places = proposed.places[..]
-  if places.size < second.entry.place_count / second.shelves.size / blocks.max_count {
-    var partial = Partial.of(proposed, none, allowance)
-    if not partial.hits.is_empty() {
-      add_word(stored, edit partial, second, distance, allowance, edit unpacker)
-    }
+) -> Wanted {
+  var filter = Filter.new(term.usual_count()), lowest = u32.max_value(), highest: u32 = 0
+  each_block(
+    stored,
+    term,
+    segment,
+    allowance,
+    edit unpacker,
+    (_, _) => true,
+    block => {
+      places = block.places[block.first..block.end]
+      for place in places {
+        (lowest, highest) = (min(lowest, place), max(highest, place))
+      }
 
-    return partial
-  }
+      filter.add(places.size, distance, i => places[i])
+    },
+  )
 
-  // There are too many places for any block to be skipped, so only those that survive are sorted.
-  var lowest = places[0], highest = lowest
-  for place in places {
-    (lowest, highest) = (min(lowest, place), max(highest, place))
-  }
-
-  filter = Filter.of(places.size, distance, i => places[i])
-  wanted = Wanted {
-    filter,
-    lowest: lowest + distance,
-    highest: highest + distance,
-    hits: [],
-    distance,
-  }
-
-  offers = offers_among(stored, second, wanted, allowance, edit unpacker)
-
-  survivors = Filter.of(offers.places.size, -distance, i => offers.places[i])
-  var partial = Partial.of(proposed, survivors, allowance)
-  partial.extend(offers, distance, allowance)
-  partial
+  Wanted { filter, lowest: lowest + distance, highest: highest + distance, hits: [], distance }
 }
 
 fn add_word(
@@ -200,8 +201,10 @@ fn add_word(
   edit unpacker: Unpacker,
 ) {
   hits = partial.hits[..]
+  var filter = Filter.new(hits.size)
+  filter.add(hits.size, distance, i => hits[i].place)
   wanted = Wanted {
-    filter: Filter.of(hits.size, distance, i => hits[i].place),
+    filter,
     lowest: hits[0].place + distance,
     highest: hits[hits.size - 1].place + distance,
     hits,
@@ -223,7 +226,7 @@ inline fn Wanted.may_be_between(self, low: Int, high: Int) -> Bool {
   @hits[@hits.partition_point(hit => hit.place < low - @distance)].place <= high - @distance
 }
 
-// Returns the word's offers at the wanted places, and perhaps at a few others.
+// Returns the word's offers at the wanted places, and perhaps at a few others between them.
 simd fn offers_among(
   stored: Index,
   term: Term,
@@ -248,7 +251,7 @@ simd fn offers_among(
           while admitted != 0 {
             i = at + masks.first_set_bit(admitted)
             admitted = masks.clear_first_set_bit(admitted)
-            if block.first <= i < block.end {
+            if block.first <= i < block.end and wanted.lowest <= block.places[i] <= wanted.highest {
               offers.push(block.places[i], block.penalty(i), block.departure(i))
             }
           }
