@@ -2,11 +2,45 @@
 //
 // It's a counting sort in two steps, each of which works within one core's cache. `deal` sorts a
 // run of places by shelf. Once a segment has all of its batches, `gather` sorts one shelf by list.
+import masks
 import ./blocks { Penalty, Posting, WordId, no_word }
 import ./shelves
 
-// Places are counted from the start of a piece of a transcript.
-pub data Reading { word: WordId = no_word, penalty: Penalty = 0, place: u32 = 0 }
+// Each reading's word, penalty and place, in order of place. Places are counted from the start of a
+// piece of a transcript.
+pub data Readings {
+  words: List<WordId> = [],
+  penalties: List<Penalty> = [],
+  places: List<u32> = [],
+}
+
+pub inline fn Readings.count(self) -> Size { @words.size }
+
+pub fn Readings.reserve(edit self, more: Size) {
+  @words.reserve(more)
+  @penalties.reserve(more)
+  @places.reserve(more)
+}
+
+pub inline fn Readings.push(edit self, word: WordId, penalty: Penalty, place: u32) {
+  @words.push(word)
+  @penalties.push(penalty)
+  @places.push(place)
+}
+
+pub inline fn Readings.extend(edit self, words: [WordId], penalties: [Penalty], places: [u32]) {
+  @words.extend(words)
+  @penalties.extend(penalties)
+  @places.extend(places)
+}
+
+pub fn Readings.split_off(edit self, at: Size) -> Readings {
+  Readings {
+    words: @words.split_off(at),
+    penalties: @penalties.split_off(at),
+    places: @places.split_off(at),
+  }
+}
 
 // The postings of a run of places, by shelf and then in order of place.
 pub type Batch {
@@ -38,143 +72,212 @@ inline fn Layout.widen(self, narrow: u64) -> Posting {
 
 inline fn bits_below(number: u64, end: Shift) -> u64 { number & ((u64(1) << end) - 1) }
 
-inline fn list_of(reading: Reading) -> Size {
-  shelves.list_of(shelves.row_of(reading.word), shelves.tier_of(reading.penalty))
+// It's `shelves.list_of` for a reading, in a form that's quick in vector code.
+inline fn list_of(word: WordId, penalty: Penalty) -> u32 {
+  var tier: u32 = 0
+  for bits in 0..shelves.tier_count - 1 { tier += u32(penalty >> bits != 0) }
+  word / shelves.count * shelves.tier_count + tier
 }
 
-// The readings have to be in order of place, and in one segment. `first_place` is where the first
-// of them is in that segment.
-pub simd fn deal(edit readings: [Reading], first_place: Size) -> Batch {
-  require readings.size > 0
+// The readings have to be in one segment. `first_place` is where the first of them is in that
+// segment.
+pub simd fn deal(take all: Readings, first_place: Size) -> Batch {
+  require all.count() > 0
 
-  survey = Survey.of(edit readings)
+  var readings = all
+  departures = settle_rivals(edit readings)
+  count = readings.count()
+  (words, penalties, places) =
+    (readings.words[..count], readings.penalties[..count], readings.places[..count])
+
+  var counts = [u32(0); shelves.count]
+  var word_bits = no_word
+  var penalty_bits: Penalty = 0
+  var dropped: u32 = 0
+  for i in 0..count {
+    word_bits |= words[i]
+    penalty_bits |= penalties[i]
+    dropped += u32(words[i] == no_word)
+  }
+
+  for word in words { counts[shelves.shelf_of(word)] += 1 }
+  counts[shelves.shelf_of(no_word)] -= dropped
   var bounds = [u32(0); shelves.count + 1]
-  for shelf in 0..shelves.count { bounds[shelf + 1] = bounds[shelf] + survey.counts[shelf] }
+  for shelf in 0..shelves.count { bounds[shelf + 1] = bounds[shelf] + counts[shelf] }
 
-  departure_at = u64(survey.penalty_bits).bit_width()
-  place_at = departure_at + u64(survey.word_bits).bit_width()
-  list_at = place_at + u64(survey.likeliest.size - 1).bit_width()
-  last_list = shelves.list_of(shelves.row_of(survey.word_bits), shelves.tier_count - 1)
-  if list_at + u64(last_list).bit_width() > 64 {
-    var wide = List.filled(bounds[shelves.count], Posting {})
-    survey.scatter(readings, bounds, (at, reading, place, departure) => {
-      key = shelves.key_of(list_of(reading), first_place + place)
-      wide[at] = Posting { key, penalty: reading.penalty, departure }
+  first = places[0]
+  departure_at = u64(penalty_bits).bit_width()
+  place_at = departure_at + u64(word_bits).bit_width()
+  list_at = place_at + u64(places[count - 1] - first).bit_width()
+  if list_at + u64(list_of(word_bits, u32.max_value())).bit_width() > 64 {
+    wide = scatter(words, bounds, Posting {}, i => Posting {
+      key: shelves.key_of(list_of(words[i], penalties[i]), first_place + places[i] - first),
+      penalty: penalties[i],
+      departure: departures[i],
     })
 
     return Batch { bounds, layout: Layout { first_place }, wide }
   }
 
+  // The layout has room for every field, so nothing is shifted out.
   layout = Layout { first_place, departure_at, place_at, list_at }
-  var narrow = List.filled(bounds[shelves.count], u64(0))
-  survey.scatter(readings, bounds, (at, reading, place, departure) => {
-    narrow[at] = u64(reading.penalty)
-      | (u64(departure) << layout.departure_at)
-      | (u64(place) << layout.place_at)
-      | (u64(list_of(reading)) << layout.list_at)
-  })
-
-  Batch { bounds, layout, narrow }
-}
-
-type Survey {
-  counts: [u32; shelves.count],
-  likeliest: List<u32>,  // For each place, which reading is the first with the lowest penalty.
-  word_bits: WordId,     // These have every bit that any reading does.
-  penalty_bits: Penalty,
-}
-
-// A word that's offered twice at one place keeps its lower penalty, and its other reading is
-// changed to `no_word`.
-inline fn Survey.of(edit readings: [Reading]) -> Survey {
-  first = readings[0].place
-  var counts = [u32(0); shelves.count], word_bits = no_word, penalty_bits: Penalty = 0
-  var likeliest = List.filled(readings[readings.size - 1].place - first + 1, u32(0))
-
-  // Places have different numbers of readings, so a loop for each would often be mispredicted. In
-  // its place, `best` is reset by arithmetic, and a repeat is spotted by a hash of its word.
-  var best = ~u64(0), previous = first, last_places = [~u32(0); 1024], suspects = List<u32>()
-  for i, reading in readings {
-    reset = u64(0) -% u64(reading.place != previous)
-    best = min(best | reset, (u64(reading.penalty) << 32) | u64(u32(i)))
-    likeliest[reading.place - first] = u32.wrap(best)
-    previous = reading.place
-
-    if last_places[reading.word % 1024] == reading.place { suspects.push(u32(i)) }
-    last_places[reading.word % 1024] = reading.place
-    counts[shelves.shelf_of(reading.word)] += 1
-    word_bits |= reading.word
-    penalty_bits |= reading.penalty
+  var packed = List.filled(count, u64(0))
+  for i, departure in departures[..count] {
+    packed[i] = u64(penalties[i])
+      | (u64(departure) <<% layout.departure_at)
+      | (u64(places[i] -% first) <<% layout.place_at)
+      | (u64(list_of(words[i], penalties[i])) <<% layout.list_at)
   }
 
+  Batch { bounds, layout, narrow: scatter(words, bounds, u64(0), i => packed[i]) }
+}
+
+// Returns the items of the readings that weren't dropped, by shelf.
+inline fn scatter<T: Plain>(
+  words: [WordId],
+  bounds: [u32; shelves.count + 1],
+  blank: T,
+  item: fn(Size) -> T,
+) -> List<T> {
+  var next = bounds, sorted = List.filled(bounds[shelves.count], blank)
+  for i, word in words {
+    if word == no_word { continue }
+    edit at = next[shelves.shelf_of(word)]
+    sorted[at] = item(i)
+    at += 1
+  }
+
+  sorted
+}
+
+// A place usually has no more rivals than this for each reading.
+const reach = 4
+
+// Returns each reading's departure. A word that's offered twice at one place keeps its lower
+// penalty, and its other reading is changed to `no_word`.
+//
+// Places have different numbers of readings, so a loop for each would often be mispredicted. In its
+// place, 16 readings at a time are compared with those just before and after them. That leaves only
+// the places that have a repeat or many readings, and those at the two ends.
+inline fn settle_rivals(edit readings: Readings) -> List<WordId> {
+  count = readings.count()
+  var departures = List.filled(count, no_word), unsettled = List<Size>(), at = min(reach + 1, count)
+  for i in 0..at { unsettled.push(i) }
+  while at + 16 + reach <= count {
+    (from, to) = (at - reach - 1, at + 16 + reach)
+    var doubts = compare_neighbors(
+      readings.words[from..to],
+      readings.penalties[from..to],
+      readings.places[from..to],
+      edit departures[at..at + 16],
+    )
+    while doubts != 0 {
+      unsettled.push(at + masks.first_set_bit(doubts))
+      doubts = masks.clear_first_set_bit(doubts)
+    }
+
+    at += 16
+  }
+
+  for i in at..count { unsettled.push(i) }
   var end = 0
-  for suspect in suspects {
-    if suspect >= end { end = drop_repeats(edit readings, suspect, edit counts) }
+  for i in unsettled {
+    if i >= end { end = settle_place(edit readings, edit departures, i) }
   }
 
-  Survey { counts, likeliest, word_bits, penalty_bits }
+  departures
 }
 
-// Does so at the place of this reading, and returns where that place's readings end.
-fn drop_repeats(
-  edit readings: [Reading],
-  suspect: Size,
-  edit counts: [u32; shelves.count],
-) -> Size {
-  var start = suspect, end = suspect
-  while start > 0 and readings[start - 1].place == readings[suspect].place { start -= 1 }
-  while end < readings.size and readings[end].place == readings[suspect].place { end += 1 }
+// Finds the departures of 16 readings, given with `reach + 1` before them and `reach` after.
+// Returns a bit for each that shows its place to need more work.
+inline fn compare_neighbors(
+  words: [WordId],
+  penalties: [Penalty],
+  places: [u32],
+  edit departures: [WordId],
+) -> u64 {
+  require words.size == 17 + 2 * reach,
+    penalties.size == words.size,
+    places.size == words.size,
+    departures.size == 16
 
-  edit rivals = readings[start..end]
-  if rivals.size <= 16 {
-    for later in 1..rivals.size {
-      word = rivals[later].word
-      earlier = rivals[..later].find_where(rival => rival.word == word) else continue
-      _ = drop_dearer(edit rivals, earlier, later, edit counts)
+  var best = [no_word; 16], lowest = [u32(0); 16], doubts = [u32(0); 16]
+  for k in 0..16 {
+    own = k + reach + 1
+    lowest[k] = penalties[own]
+    doubts[k] = u32(places[k] == places[own])
+  }
+
+  // An earlier reading wins a tie.
+  for distance in 1..=reach {
+    for k in 0..16 {
+      (own, other) = (k + reach + 1, k + reach + 1 - distance)
+      is_rival = places[other] == places[own]
+      is_better = is_rival & (penalties[other] <= lowest[k])
+      best[k] = if is_better { words[other] } else { best[k] }
+      lowest[k] = if is_better { penalties[other] } else { lowest[k] }
+      doubts[k] = if is_rival & (words[other] == words[own]) { 1 } else { doubts[k] }
+    }
+  }
+
+  for distance in 1..=reach {
+    for k in 0..16 {
+      (own, other) = (k + reach + 1, k + reach + 1 + distance)
+      is_better = (places[other] == places[own]) & (penalties[other] < lowest[k])
+      best[k] = if is_better { words[other] } else { best[k] }
+      lowest[k] = if is_better { penalties[other] } else { lowest[k] }
+    }
+  }
+
+  for k in 0..16 { departures[k] = best[k] }
+  masks.bitmask_x16(k => doubts[k] != 0)
+}
+
+// Settles the place of this reading, and returns where that place's readings end.
+fn settle_place(edit readings: Readings, edit departures: [WordId], reading: Size) -> Size {
+  places = readings.places[..]
+  var start = reading, end = reading
+  while start > 0 and places[start - 1] == places[reading] { start -= 1 }
+  while places.get(end) == places[reading] { end += 1 }
+
+  edit words = readings.words[start..end]
+  penalties = readings.penalties[start..end]
+  var best = 0
+  for i in 1..penalties.size {
+    best = if penalties[i] < penalties[best] { i } else { best }
+  }
+
+  for i, word in words {
+    departures[start + i] = if word == words[best] { no_word } else { words[best] }
+  }
+
+  if words.size <= 16 {
+    for later in 1..words.size {
+      for earlier in 0..later {
+        if words[earlier] == words[later] { _ = drop_dearer(edit words, penalties, earlier, later) }
+      }
     }
   } else {
     var kept = Map<WordId, Size>()
-    for later in 0..rivals.size {
-      edit earlier = kept.get_or_insert(rivals[later].word, later)
-      if earlier != later {
-        earlier = drop_dearer(edit rivals, earlier, later, edit counts)
-      }
+    for later in 0..words.size {
+      edit earlier = kept.get_or_insert(words[later], later)
+      if earlier != later { earlier = drop_dearer(edit words, penalties, earlier, later) }
     }
   }
 
   end
 }
 
-// Returns the one that's kept. A tie keeps the earlier, so the likeliest reading is never dropped.
+// Returns the one that's kept.
 inline fn drop_dearer(
-  edit rivals: [Reading],
+  edit words: [WordId],
+  penalties: [Penalty],
   earlier: Size,
   later: Size,
-  edit counts: [u32; shelves.count],
 ) -> Size {
-  is_cheaper = rivals[later].penalty < rivals[earlier].penalty
-  counts[shelves.shelf_of(rivals[later].word)] -= 1
-  rivals[if is_cheaper { earlier } else { later }].word = no_word
+  is_cheaper = penalties[later] < penalties[earlier]
+  words[if is_cheaper { earlier } else { later }] = no_word
   if is_cheaper { later } else { earlier }
-}
-
-// Gives `put` each reading's position in the batch, the reading, its place and its departure.
-inline fn Survey.scatter(
-  self,
-  readings: [Reading],
-  bounds: [u32; shelves.count + 1],
-  put: fn(u32, Reading, u32, WordId),
-) {
-  var next = bounds
-  first = readings[0].place
-  for reading in readings {
-    if reading.word == no_word { continue }
-    likeliest = readings[@likeliest[reading.place - first]].word
-    departure = likeliest & (u32(0) -% u32(likeliest != reading.word))
-    shelf = shelves.shelf_of(reading.word)
-    put(next[shelf], reading, reading.place - first, departure)
-    next[shelf] += 1
-  }
 }
 
 pub fn Batch.count_on(self, shelf: Size) -> Size { @bounds[shelf + 1] - @bounds[shelf] }

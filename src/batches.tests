@@ -1,5 +1,13 @@
 import random
 
+data Reading { word: WordId, penalty: Penalty = 0, place: u32 = 0 }
+
+fn columns(all: [Reading]) -> Readings {
+  var readings = Readings {}
+  for reading in all { readings.push(reading.word, reading.penalty, reading.place) }
+  readings
+}
+
 // A slow and obvious version of `deal` and `gather` together.
 fn plain_postings(readings: [Reading], shelf: Size) -> List<Posting> {
   var postings = List<Posting>()
@@ -30,9 +38,9 @@ test "dealing and gathering sorts as the plain version does" (seed: u32, scale: 
   var rng = random.new(seed), all = List<Reading>(), dealt = List<Batch>(), place: u32 = 0
   for _ in 0..3 {
     var readings = List<Reading>()
-    for _ in 0..rng.between(1, 20) {
+    for _ in 0..rng.between(1, 40) {
       place += u32(1 + rng.below(3))
-      for _ in 0..if rng.below(10) == 0 { 30 } else { rng.between(1, 5) } {
+      for _ in 0..if rng.below(10) == 0 { rng.between(6, 30) } else { rng.between(1, 5) } {
         word = u32(1 + rng.below(20) * scale.word_step)
         readings.push(Reading { word, penalty: u32(rng.between(0, scale.max_penalty)), place })
       }
@@ -40,7 +48,7 @@ test "dealing and gathering sorts as the plain version does" (seed: u32, scale: 
 
     all.extend(readings)
     first_place = readings[0].place
-    dealt.push(deal(edit readings, first_place))
+    dealt.push(deal(columns(readings), first_place))
   }
 
   for shelf in [0, 1, 4, 7] {
@@ -56,8 +64,8 @@ test "dealing and gathering sorts as the plain version does" (seed: u32, scale: 
 
 test "postings are narrow just when they fit" {
   (penalty, is_narrow) = each((u32(1) << 18, true), (u32(1) << 19, false))
-  var readings = [Reading { word: 1 << 20, penalty }, Reading { word: 5, place: 255 }]
-  batch = deal(edit readings, 0)
+  readings = [Reading { word: 1 << 20, penalty }, Reading { word: 5, place: 255 }]
+  batch = deal(columns(readings), 0)
   expect batch.wide.is_empty() == is_narrow
   expect gather([batch], 0, 4097).postings == plain_postings(readings, 0)
 }

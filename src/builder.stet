@@ -7,7 +7,7 @@
 import cores
 import file_changes { Writer }
 import io
-import ./batches { Batch, Reading }
+import ./batches { Batch, Readings }
 import ./catalog { BadLine, Catalog }
 import ./index { Root, SegmentSize }
 import ./lexicon { Lexicon, TooManyWords }
@@ -190,18 +190,18 @@ fn Shelved.deal(
 }
 
 fn deal_by_segment(
-  take all: List<Reading>,
+  take all: Readings,
   first_place: Size,
   segment_size: SegmentSize,
 ) -> List<(Size, Batch)> {
-  var readings = all, dealt = List<(Size, Batch)>(), start = 0
-  while start < readings.size {
-    place = first_place + readings[start].place
+  var readings = all, dealt = List<(Size, Batch)>()
+  while readings.places.first() is some(first) {
+    place = first_place + first
     segment = place / segment_size
     end_place = (segment + 1) * segment_size - first_place
-    end = readings.partition_point(reading => reading.place < end_place)
-    dealt.push((segment, batches.deal(edit readings[start..end], place % segment_size)))
-    start = end
+    later = readings.split_off(readings.places.partition_point(other => other < end_place))
+    dealt.push((segment, batches.deal(readings, place % segment_size)))
+    readings = later
   }
 
   dealt

@@ -31,8 +31,8 @@ pub fn Lexicon.learn(edit self, edit piece: Piece) {
     if piece.unknowns.get(i + 12) is some(later) { @spellings.prefetch(piece.spelling_of(later)) }
     unknown = piece.unknowns[i]
     word = @word_for(piece.spelling_of(unknown), piece.key_of(unknown))
-      else fail TooManyWords { line: piece.line_of(piece.readings[unknown.reading].place) }
-    piece.readings[unknown.reading].word = word
+      else fail TooManyWords { line: piece.line_of(piece.readings.places[unknown.reading]) }
+    piece.readings.words[unknown.reading] = word
   }
 }
 

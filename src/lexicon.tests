@@ -3,7 +3,7 @@ import ./transcript { Lines }
 fn words_of(edit lexicon: Lexicon, text: Str) -> List<Int> {
   var piece = transcript.parse(Lines.of(text), lexicon.spellings)
   lexicon.learn(edit piece)
-  piece.readings.map(reading => Int(reading.word))
+  piece.readings.words.map(word => Int(word))
 }
 
 test "words are numbered as they first appear, whatever their case or how an accent is typed" {

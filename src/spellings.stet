@@ -8,58 +8,57 @@ import ./blocks { WordId, no_word }
 pub const max_short_size = 12
 
 // A short spelling's bytes, padded with spaces. Each is XORed with a space, so the padding is 0.
-pub data Code { head: u64 = 0, tail: u32 = 0 }
+// It's in three numbers so that vector code can work on many at once.
+pub data Code { a: u32 = 0, b: u32 = 0, c: u32 = 0 }
 
-const spaces: u64 = 0x2020_2020_2020_2020
+// Takes the 12 bytes that begin with the spelling. A size of 0 gives a code that no spelling has.
+pub inline fn Code.of(a: u32, b: u32, c: u32, size: u32) -> Code {
+  Code { a: coded(a, size), b: coded(b, max(size, 4) - 4), c: coded(c, max(size, 8) - 8) }
+}
 
-const code_masks: List<Code> = List.filled_by(max_short_size + 1, size => Code {
-  head: if size >= 8 { ~u64(0) } else { (u64(1) << (8 * size)) - 1 },
-  tail: u32((1 << (8 * max(size - 8, 0))) - 1),
-})
-
-// Takes the 12 bytes that begin with the spelling.
-pub inline fn Code.of(head: u64, tail: u32, size: Size) -> Code {
-  mask = code_masks[size]
-  Code { head: (head ^ spaces) & mask.head, tail: (tail ^ u32.wrap(spaces)) & mask.tail }
+inline fn coded(bytes: u32, size: u32) -> u32 {
+  (bytes ^ 0x2020_2020) & if size >= 4 { ~u32(0) } else { ~(~u32(0) <<% (8 * (size & 3))) }
 }
 
 inline fn code_for(spelling: [u8]) -> Code {
-  tail = if spelling.size > 8 { u32(spelling[8..].load_le64_padded()) } else { 0 }
-  Code.of(spelling.load_le64_padded(), tail, spelling.size)
+  head = spelling.load_le64_padded()
+  tail = if spelling.size > 8 { spelling[8..].load_le64_padded() } else { 0 }
+  Code.of(u32.wrap(head), u32(head >> 32), u32.wrap(tail), u32(spelling.size))
 }
 
-const golden_ratio: u64 = 0x9e37_79b9_7f4a_7c15
+inline fn mix(hash: u32, more: u32) -> u32 { (hash ^ (hash >> 15) ^ more) *% 0x9e37_79b1 }
 
-inline fn mix(a: u64, b: u64) -> u64 { ((a *% golden_ratio).rotate_left(32) ^ b) *% golden_ratio }
-
-pub inline fn Code.hash(self) -> u64 { mix(@head, @tail) }
+pub inline fn Code.hash(self) -> u32 { mix(mix(mix(0, @a), @b), @c) }
 
 fn long_hash(spelling: [u8]) -> u32 {
-  var hash = u64(spelling.size)
-  for at in 0..spelling.size - 8 by 8 { hash = mix(hash, spelling.load_le64(at)) }
-  u32(mix(hash, spelling.load_le64(spelling.size - 8)) >> 32)
+  var hash = u32.wrap(spelling.size)
+  for at in 0..spelling.size - 4 by 4 { hash = mix(hash, spelling.load_le32(at)) }
+  mix(hash, spelling.load_le32(spelling.size - 4))
 }
 
-// For a long spelling, `tail` is its hash, and `head` is where it is in `long_bytes`.
-data Slot { head: u64 = 0, tail: u32 = 0, word: WordId = no_word }
+// For a long spelling, the code has where it is in `long_bytes`, and then its hash.
+data Slot { code: Code = Code {}, word: WordId = no_word }
 
 type Table { slots: List<Slot> = List.filled(1024, Slot {}), used: Size = 0 }
 
-inline fn Table.home(self, hash: u64) -> Int { Int(hash.mul_high(u64(@slots.size))) }
+inline fn Table.home(self, hash: u32) -> Int { Int((u64(hash) << 32).mul_high(u64(@slots.size))) }
 
-// Returns the slot that matches, or else the empty one where it belongs.
-inline fn Table.position(self, hash: u64, matches: fn(Slot) -> Bool) -> Int {
+inline fn Table.after(self, position: Int) -> Int {
+  if position + 1 == @slots.size { 0 } else { position + 1 }
+}
+
+inline fn Table.find(self, hash: u32, matches: fn(Slot) -> Bool) -> WordId {
   var position = @home(hash)
-  while not matches(@slots[position]) and @slots[position].word != no_word {
-    position = if position + 1 == @slots.size { 0 } else { position + 1 }
+  loop {
+    slot = @slots[position]
+    if matches(slot) or slot.word == no_word { return slot.word }
+    position = @after(position)
   }
-
-  position
 }
 
 // Homes keep their order as a table grows, so the copy is made in one sweep. The common words come
 // first, and so they stay in their homes.
-inline fn Table.add(edit self, slot: Slot, hash_of: fn(Slot) -> u64) {
+inline fn Table.add(edit self, slot: Slot, hash_of: fn(Slot) -> u32) {
   @place(slot, hash_of(slot))
   @used += 1
   if 4 * @used <= 3 * @slots.size { return }
@@ -70,8 +69,9 @@ inline fn Table.add(edit self, slot: Slot, hash_of: fn(Slot) -> u64) {
   }
 }
 
-inline fn Table.place(edit self, slot: Slot, hash: u64) {
-  position = @position(hash, _ => false)
+inline fn Table.place(edit self, slot: Slot, hash: u32) {
+  var position = @home(hash)
+  while @slots[position].word != no_word { position = @after(position) }
   @slots[position] = slot
 }
 
@@ -83,17 +83,19 @@ pub type Spellings {
 
 pub fn Spellings.new() -> Spellings { Spellings {} }
 
-pub inline fn Spellings.prefetch_short(self, hash: u64) { @short.slots.prefetch(@short.home(hash)) }
+pub inline fn Spellings.prefetch_short(self, hash: u32) { @short.slots.prefetch(@short.home(hash)) }
 
 pub inline fn Spellings.prefetch(self, spelling: [u8]) {
   if spelling.size <= max_short_size { return @prefetch_short(code_for(spelling).hash()) }
-  @long.slots.prefetch(@long.home(u64(long_hash(spelling)) << 32))
+  @long.slots.prefetch(@long.home(long_hash(spelling)))
 }
 
 // These return `no_word` for a spelling that isn't here.
-pub inline fn Spellings.find_short(self, code: Code, hash: u64) -> WordId {
-  position = @short.position(hash, slot => (slot.head == code.head) & (slot.tail == code.tail))
-  @short.slots[position].word
+pub inline fn Spellings.find_short(self, code: Code, hash: u32) -> WordId {
+  @short.find(
+    hash,
+    slot => slot.code.a == code.a and slot.code.b == code.b and slot.code.c == code.c,
+  )
 }
 
 pub inline fn Spellings.find(self, spelling: [u8]) -> WordId {
@@ -104,14 +106,13 @@ pub inline fn Spellings.find(self, spelling: [u8]) -> WordId {
 
 fn Spellings.find_long(self, spelling: [u8]) -> WordId {
   hash = long_hash(spelling)
-  position = @long.position(u64(hash) << 32, slot => {
-    slot.tail == hash and slot.word != no_word and @long_spelling(Size(slot.head)) == spelling
+  @long.find(hash, slot => {
+    slot.code.c == hash and slot.word != no_word and @long_spelling(slot.code) == spelling
   })
-
-  @long.slots[position].word
 }
 
-inline fn Spellings.long_spelling(self, at: Size) -> [u8] {
+inline fn Spellings.long_spelling(self, code: Code) -> [u8] {
+  at = Int(code.a) + (Int(code.b) << 32)
   @long_bytes[at + 8..][..Int(@long_bytes.load_le64(at))]
 }
 
@@ -120,13 +121,12 @@ pub fn Spellings.add(edit self, spelling: [u8], word: WordId) {
   require word != no_word, spelling.size > 0
 
   if spelling.size <= max_short_size {
-    code = code_for(spelling)
-    slot = Slot { head: code.head, tail: code.tail, word }
-    return @short.add(slot, added => mix(added.head, added.tail))
+    return @short.add(Slot { code: code_for(spelling), word }, added => added.code.hash())
   }
 
-  slot = Slot { head: u64(@long_bytes.size), tail: long_hash(spelling), word }
-  @long.add(slot, added => u64(added.tail) << 32)
+  at = @long_bytes.size
+  code = Code { a: u32.wrap(at), b: u32(at >> 32), c: long_hash(spelling) }
+  @long.add(Slot { code, word }, added => added.code.c)
   @long_bytes.put_le64(u64(spelling.size))
   @long_bytes.extend(spelling)
 }

@@ -9,10 +9,12 @@
 // A transcript is read in pieces of whole lines, each on any core. What depends on the pieces
 // before is left for later: numbering new words (lexicon.stet), and checking headings
 // (catalog.stet).
+import hint
 import masks
 import unicode
-import ./batches { Reading }
-import ./blocks { Penalty, no_word }
+import cpu/simd
+import ./batches { Readings }
+import ./blocks { Penalty, WordId, no_word }
 import ./spellings { Code, Spellings, max_short_size }
 
 pub table Mistake     | message: Str {
@@ -41,7 +43,7 @@ pub data Unknown { reading: Size, start: Size, key_start: Size, end: Size }
 
 // A manuscript's heading counts as a place that offers no word, so no phrase can run through it.
 pub data Piece {
-  readings: List<Reading> = [],
+  readings: Readings = Readings {},
   place_count: Size = 0,
   marks: List<Mark> = [],        // Only the last can be a mistake, since that ends the piece.
   other_lines: List<Size> = [],  // For each line that isn't a place, how many places precede it.
@@ -63,72 +65,75 @@ const margin = 64
 
 pub fn Lines.of(text: [u8]) -> Lines {
   var bytes = List<u8>()
-  bytes.reserve_exact(text.size + 2 * margin + 1)
+  bytes.reserve_exact(text.size + view_size + 1)
   bytes.grow_by(margin, 0)
   bytes.extend(text)
   if text.last() is some(last) and last != '\n' { bytes.push('\n') }
   end = bytes.size
-  bytes.grow_by(margin, 0)
+  bytes.grow_to((end - margin).round_up(window_size) + 2 * margin, 0)
   Lines { bytes, end }
 }
 
 // The text is handled a window at a time, in three passes. The first finds the spaces. The second
-// parses the fields between them, and prefetches their slots. The third looks up the spellings.
-const window_size = 2048
+// parses the fields between them, 16 at a time, as if each were a common one: a spelling and a
+// penalty of one or two digits. The third looks up the spellings, and parses the other fields
+// properly.
+const window_size = 4096
+const view_size = window_size + 2 * margin
+const max_fields = window_size + 64
 
-// A reading whose spelling is still to be looked up. Only a short one has a code and a hash.
-data Pending { code: Code = Code {}, hash: u64 = 0, start: Size = 0, size: Size = 0 }
+// What the second pass finds. A long spelling has a code that no spelling has, and so does a field
+// that isn't common, whose size is 0.
+type Fields {
+  count: Size = 0,
+
+  // Field i is between the spaces at i and i + 1. They're offsets from `margin` before the window.
+  spaces: [u16; max_fields] = [0; max_fields],
+  sizes: [u32; max_fields] = [0; max_fields],
+  a: [u32; max_fields] = [0; max_fields],
+  b: [u32; max_fields] = [0; max_fields],
+  c: [u32; max_fields] = [0; max_fields],
+  hashes: [u32; max_fields] = [0; max_fields],
+  penalties: [Penalty; max_fields] = [0; max_fields],
+  line_ends: [u32; max_fields] = [0; max_fields],  // 1 if the field ends its line.
+
+  // These are the third pass's.
+  words: [WordId; max_fields] = [0; max_fields],
+  places: [u32; max_fields] = [0; max_fields],
+}
 
 // After a mistake, the readings are incomplete.
 pub simd fn parse(lines: Lines, known: Spellings) -> Piece {
   text = lines.bytes[..]
-  var piece = Piece {}, start: Size = margin, count: Size = 0, is_stopped = false
-  var spaces = [u16(0); window_size + 16], pending = [Pending {}; window_size / 2 + 1]
+  var piece = Piece {}, fields = Fields {}, start: Size = margin
   piece.readings.reserve(text.size / 8)
-
   for window in margin..lines.end by window_size {
-    space_count = find_spaces(text, window, min(window + window_size, lines.end), edit spaces)
-    piece.readings.grow_to(count + space_count, Reading {})
-    var waiting = 0, next = 0
-    while next < space_count and not is_stopped {
-      (next, start, waiting, piece.place_count) = parse_common_fields(
-        text,
-        window,
-        spaces[..space_count],
-        Progress { next, start, waiting, place: u32(piece.place_count) },
-        known,
-        edit piece.readings[count..],
-        edit pending,
-      )
+    origin = window - margin
+    view = text[origin..origin + view_size]
+    fields.spaces[0] = u16((start - 1 - origin).clamp(0, margin - 1))
+    fields.count = find_spaces(view, min(window_size, lines.end - window), edit fields.spaces[1..])
+    fields.parse_as_common(view, known)
 
-      if next == space_count { break }
-      end = window + spaces[next]
-      next += 1
-      if end < start { continue }  // The rest of this line has been read already.
-
-      start = piece.parse_field(text, start, end, count + waiting, found => {
-        known.prefetch(text[found.start..found.start + found.size])
-        pending[waiting] = found
-        waiting += 1
-      }) else {
-        is_stopped = true
-        break
-      }
+    var next = 0
+    loop {
+      // The rest of a heading or a comment has been read already.
+      while next < fields.count and origin + fields.spaces[next + 1] < start { next += 1 }
+      end = piece.add_common(edit fields, next, view, known) else return piece
+      if end > next { start = origin + fields.spaces[end] + 1 }
+      if end == fields.count { break }
+      start = piece.add_field(text, start, origin + fields.spaces[end + 1], known) else return piece
+      next = end + 1
     }
-
-    if not piece.look_up(text, pending[..waiting], count, known) or is_stopped { return piece }
-    count += waiting
   }
 
-  piece.readings.truncate(count)
   piece
 }
 
-// Returns how many there are. Their offsets from `start` are put in `spaces`.
-inline fn find_spaces(text: [u8], start: Size, end: Size, edit spaces: [u16]) -> Size {
+// Returns how many there are. Their offsets in the view are put in `spaces`.
+inline fn find_spaces(view: [u8], size: Size, edit spaces: [u16]) -> Size {
   var count = 0
-  for at in start..end by 64 {
-    block = text[at..at + 64]
+  for at in margin..margin + size by 64 {
+    block = view[at..at + 64]
     var bits = masks.bitmask_x64(k => {
       (block[k] == ' ') | ((block[k] -% '\t' <= '\r' - '\t') & (block[k] != 11))
     })
@@ -139,7 +144,7 @@ inline fn find_spaces(text: [u8], start: Size, end: Size, edit spaces: [u16]) ->
     loop {
       edit batch = spaces[count + stored..count + stored + 10]
       for k in 0..10 {
-        batch[k] = u16.wrap(at - start + masks.first_set_bit(bits))
+        batch[k] = u16.wrap(at + masks.first_set_bit(bits))
         bits = masks.clear_first_set_bit(bits)
       }
 
@@ -153,57 +158,113 @@ inline fn find_spaces(text: [u8], start: Size, end: Size, edit spaces: [u16]) ->
   count
 }
 
-// The next space, where its field starts, how many readings are pending, and the place.
-data Progress { next: Size, start: Size, waiting: Size, place: u32 }
+inline fn Fields.parse_as_common(edit self, view: [u8], known: Spellings) {
+  require view.size == view_size
 
-// Parses fields for as long as each is a short spelling with a penalty of one or two digits. It
-// takes no branch that depends on which, or on where a line ends.
-inline fn parse_common_fields(
-  text: [u8],
-  window: Size,
-  spaces: [u16],
-  from: Progress,
-  known: Spellings,
-  edit readings: [Reading],
-  edit pending: [Pending],
-) -> (Size, Size, Size, Size) {
-  var next = from.next, start = from.start, waiting = from.waiting, place = from.place
-  while next < spaces.size {
-    end = window + spaces[next]
-    ending = text.load_le32(end - 3)
-    ones = u8.wrap(ending >> 16) -% '0'
-    tens = u8.wrap(ending >> 8) -% '0'
-    has_tens = tens <= 9
-    colon = u8.wrap(ending >> (8 * Int(not has_tens)))
-    size = end - start - 2 - Int(has_tens)
-    if ones > 9 or colon != ':' or not (1 <= size <= max_short_size) { break }
+  simd.enable_gathers()
+  for at in 0..min(@count, window_size) by 16 {
+    var starts = [u32(0); 16], ends = [u32(0); 16]
+    for k in 0..16 {
+      // These limits only change the lanes that are past the last field.
+      starts[k] = min(u32(@spaces[at + k]) + 1, view_size - 12)
+      ends[k] = u32(@spaces[at + k + 1]).clamp(3, view_size - 1)
+    }
 
-    code = Code.of(text.load_le64(start), text.load_le32(start + 8), size)
-    hash = code.hash()
-    known.prefetch_short(hash)
-    pending[waiting] = Pending { code, hash, start, size }
-    readings[waiting] = Reading { penalty: 10 * u32(tens) * u32(has_tens) + ones, place }
-    waiting += 1
-    place += u32(ending >> 24 == '\n')
-    start = end + 1
-    next += 1
+    var endings = [u32(0); 16], a = [u32(0); 16], b = [u32(0); 16], c = [u32(0); 16]
+    for k in 0..16 { endings[k] = view.load_le32(ends[k] - 3) }
+    for k in 0..16 { a[k] = view.load_le32(starts[k]) }
+    for k in 0..16 { b[k] = view.load_le32(starts[k] + 4) }
+    for k in 0..16 { c[k] = view.load_le32(starts[k] + 8) }
+    for k in 0..16 {
+      (ones, tens) = (((endings[k] >> 16) & 255) -% '0', ((endings[k] >> 8) & 255) -% '0')
+      has_tens = tens <= 9
+      colon = (if has_tens { endings[k] } else { endings[k] >> 8 }) & 255
+      size = ends[k] -% starts[k] -% if has_tens { 3 } else { 2 }
+
+      // A field that began in the window before isn't all in view.
+      is_common = (ones <= 9) & (colon == ':') & (size < view_size) & (starts[k] > 1)
+      code = Code.of(a[k], b[k], c[k], if is_common & (size <= max_short_size) { size } else { 0 })
+      @sizes[at + k] = if is_common { size } else { 0 }
+      (@a[at + k], @b[at + k], @c[at + k]) = (code.a, code.b, code.c)
+      @hashes[at + k] = code.hash()
+      @penalties[at + k] = if has_tens { 10 *% tens +% ones } else { ones }
+      @line_ends[at + k] = u32(endings[k] >> 24 == '\n')
+    }
   }
 
-  (next, start, waiting, place)
+  for i in 0..lookahead { known.prefetch_short(@hashes[i]) }
 }
 
-// Parses any field, or the whole line if it isn't one of readings. Returns where the next field
+// A spelling's slot is fetched this many fields ahead.
+const lookahead = 32
+
+// Adds the readings from this field on, and returns the first that isn't common, or none after a
+// mistake.
+inline fn Piece.add_common(
+  edit self,
+  edit fields: Fields,
+  first: Size,
+  view: [u8],
+  known: Spellings,
+) -> Size? {
+  var end = first, place = u32(@place_count)
+  count = min(fields.count, window_size)
+  while end < count {
+    known.prefetch_short(fields.hashes[end + lookahead])
+    code = Code { a: fields.a[end], b: fields.b[end], c: fields.c[end] }
+    var word = if code.a | code.b | code.c == 0 {
+      no_word
+    } else {
+      known.find_short(code, fields.hashes[end])
+    }
+
+    if word == no_word {
+      hint.cold_path()
+      size = fields.sizes[end]
+      if size == 0 { break }
+      @place_count = place
+      spelling = view[fields.spaces[end] + 1..][..size]
+      word = try @look_up_slowly(spelling, @readings.count() + end - first, known)
+    }
+
+    fields.words[end] = word
+    fields.places[end] = place
+    place += fields.line_ends[end]
+    end += 1
+  }
+
+  @place_count = place
+  @readings.extend(
+    fields.words[first..end],
+    fields.penalties[first..end],
+    fields.places[first..end],
+  )
+  end
+}
+
+// Returns `no_word` for a spelling that's new, and none after a mistake.
+fn Piece.look_up_slowly(edit self, spelling: [u8], reading: Size, known: Spellings) -> WordId? {
+  word = known.find(spelling)
+  if word != no_word { return word }
+  @add_unknown(reading, spelling) catch mistake {
+    @mark(:mistake(mistake))
+    return none
+  }
+
+  no_word
+}
+
+// Adds any field, or its whole line if that isn't one of readings. Returns where the next field
 // starts, or none after a mistake.
-inline fn Piece.parse_field(
+inline fn Piece.add_field(
   edit self,
   text: [u8],
   start: Size,
   end: Size,
-  count: Size,
-  defer: fn(Pending),
+  known: Spellings,
 ) -> Size? {
   field = text[start..end]
-  has_readings = count > 0 and @readings[count - 1].place == @place_count
+  has_readings = @readings.places.last() is some(last) and last == @place_count
   if field.is_empty() {
     if text[end] == '\n' {
       if has_readings { @place_count += 1 } else { @other_lines.push(@place_count) }
@@ -223,8 +284,8 @@ inline fn Piece.parse_field(
     number = digits.parse_digits(10) else fail Mistake.bad_penalty
     penalty = Penalty.of(number) else fail Mistake.bad_penalty
     if spelling.is_empty() { fail Mistake.blank_word }
-    @readings[count] = Reading { penalty, place: u32(@place_count) }
-    defer(Pending.of(text, start, spelling.size))
+    word = try @look_up_slowly(spelling, @readings.count(), known)
+    @readings.push(word, penalty, u32(@place_count))
   } catch Mistake(mistake) {
     @mark(:mistake(mistake))
     return none
@@ -232,12 +293,6 @@ inline fn Piece.parse_field(
 
   @place_count += Int(text[end] == '\n')
   end + 1
-}
-
-inline fn Pending.of(text: [u8], start: Size, size: Size) -> Pending {
-  if size > max_short_size { return Pending { start, size } }
-  code = Code.of(text.load_le64(start), text.load_le32(start + 8), size)
-  Pending { code, hash: code.hash(), start, size }
 }
 
 // Returns false for a bad manuscript heading, which is a mistake wherever it is.
@@ -274,36 +329,6 @@ fn heading_name(line: [u8]) -> Text {
   words = text.words().list()
   if words.size < 2 { fail Mistake.no_name }
   words[1..].join(" ")
-}
-
-// Gives the readings from `first` on their words. Returns false after a mistake.
-inline fn Piece.look_up(
-  edit self,
-  text: [u8],
-  pending: [Pending],
-  first: Size,
-  known: Spellings,
-) -> Bool {
-  for i, waiting in pending {
-    word = if waiting.size <= max_short_size {
-      known.find_short(waiting.code, waiting.hash)
-    } else {
-      known.find(text[waiting.start..waiting.start + waiting.size])
-    }
-
-    @readings[first + i].word = word
-    if word != no_word { continue }
-    @add_unknown(first + i, text[waiting.start..waiting.start + waiting.size]) catch mistake {
-      // This comes before whatever the second pass found on later lines, or later on this one.
-      place = @readings[first + i].place
-      line = @line_of(place)
-      @marks.retain(mark => mark.line < line)
-      @marks.push(Mark { line, place, event: :mistake(mistake) })
-      return false
-    }
-  }
-
-  true
 }
 
 const own_key_bytes = ascii_set_where(c => c is '!'..='@' | '['..='~')

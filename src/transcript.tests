@@ -3,10 +3,11 @@ fn parsed(text: [u8]) -> Piece { parse(Lines.of(text), Spellings.new()) }
 // Lists each reading as KEY PLACE:PENALTY. No spelling is known, so each has its key.
 fn readings_in(text: Str) -> List<Text> {
   piece = parsed(text)
-  expect piece.unknowns.size == piece.readings.size
+  expect piece.unknowns.size == piece.readings.count()
   piece.unknowns.map(unknown => {
-    reading = piece.readings[unknown.reading]
-    "{piece.key_of(unknown).utf8_lossy()} {reading.place}:{reading.penalty}"
+    (place, penalty) =
+      (piece.readings.places[unknown.reading], piece.readings.penalties[unknown.reading])
+    "{piece.key_of(unknown).utf8_lossy()} {place}:{penalty}"
   })
 }
 
@@ -29,7 +30,7 @@ test "a new spelling comes with its key, and a known one with its word" {
   known.add("King", 7)
   known.add("extraordinarily", 8)
   piece = parse(Lines.of("King:1 KING:1 extraordinarily:1 King:100"), known)
-  expect piece.readings.map(reading => Int(reading.word)) == [7, 0, 8, 7]
+  expect piece.readings.words == [7, 0, 8, 7]
   expect piece.unknowns.map(unknown => piece.spelling_of(unknown).utf8_lossy()) == ["KING"]
 }
 
