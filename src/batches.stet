@@ -57,20 +57,30 @@ type Shift = Int where 0 <= it < 64
 
 // From the lowest bit, a narrow posting has its penalty, departure, place and list. Its place is
 // counted from `first_place`.
-data Layout { first_place: Size, departure_at: Shift = 0, place_at: Shift = 0, list_at: Shift = 0 }
+data Layout { first_place: u32, departure_at: Shift = 0, place_at: Shift = 0, list_at: Shift = 0 }
 
-inline fn Layout.list(self, narrow: u64) -> Size { Size(narrow >> @list_at) }
+inline fn Layout.list(self, narrow: u64) -> u32 { field(narrow, @list_at, mask_of(list_width)) }
 
-inline fn Layout.widen(self, narrow: u64) -> Posting {
-  place = Size(bits_below(narrow, @list_at) >> @place_at)
-  Posting {
-    key: shelves.key_of(@list(narrow), @first_place + place),
-    penalty: Penalty(bits_below(narrow, @departure_at)),
-    departure: WordId(bits_below(narrow, @place_at) >> @departure_at),
+const list_width = blocks.key_width - blocks.place_width
+
+inline fn field(narrow: u64, at: Shift, mask: u32) -> u32 { u32((narrow >> at) & u64(mask)) }
+
+inline fn mask_of(width: Int) -> u32 { u32((1 << width) - 1) }
+
+// Visits the list and the posting that each of these stands for.
+inline fn Layout.widen(self, all: [u64], visit: fn(u32, Posting)) {
+  penalty_mask = mask_of(@departure_at)
+  (departure_mask, place_mask) = (mask_of(@place_at - @departure_at), mask_of(@list_at - @place_at))
+  for narrow in all {
+    list = @list(narrow)
+    place = Int(@first_place) + field(narrow, @place_at, place_mask)
+    visit(list, Posting {
+      key: shelves.key_of(list, place),
+      penalty: field(narrow, 0, penalty_mask),
+      departure: field(narrow, @departure_at, departure_mask),
+    })
   }
 }
-
-inline fn bits_below(number: u64, end: Shift) -> u64 { number & ((u64(1) << end) - 1) }
 
 // It's `shelves.list_of` for a reading, in a form that's quick in vector code.
 inline fn list_of(word: WordId, penalty: Penalty) -> u32 {
@@ -85,8 +95,9 @@ pub simd fn deal(take all: Readings, first_place: Size) -> Batch {
   require all.count() > 0
 
   var readings = all
-  departures = settle_rivals(edit readings)
+  settled = settle_rivals(edit readings)
   count = readings.count()
+  departures = settled[..count]
   (words, penalties, places) =
     (readings.words[..count], readings.penalties[..count], readings.places[..count])
 
@@ -116,18 +127,17 @@ pub simd fn deal(take all: Readings, first_place: Size) -> Batch {
       departure: departures[i],
     })
 
-    return Batch { bounds, layout: Layout { first_place }, wide }
+    return Batch { bounds, layout: Layout { first_place: u32(first_place) }, wide }
   }
 
   // The layout has room for every field, so nothing is shifted out.
-  layout = Layout { first_place, departure_at, place_at, list_at }
-  var packed = List.filled(count, u64(0))
-  for i, departure in departures[..count] {
-    packed[i] = u64(penalties[i])
-      | (u64(departure) <<% layout.departure_at)
+  layout = Layout { first_place: u32(first_place), departure_at, place_at, list_at }
+  packed = List.filled_by(count, i => {
+    u64(penalties[i])
+      | (u64(departures[i]) <<% layout.departure_at)
       | (u64(places[i] -% first) <<% layout.place_at)
       | (u64(list_of(words[i], penalties[i])) <<% layout.list_at)
-  }
+  })
 
   Batch { bounds, layout, narrow: scatter(words, bounds, u64(0), i => packed[i]) }
 }
@@ -311,13 +321,14 @@ pub simd fn gather(batches: [Batch], shelf: Size, row_count: Size) -> Gathered {
   }
 
   var postings = List.filled(total, Posting {})
-  for batch in batches {
+  for number, batch in batches {
+    if batches.get(number + 2) is some(later) { later.prefetch(shelf) }
     layout = batch.layout
-    for narrow in batch.narrow_on(shelf) {
-      edit at = next[layout.list(narrow)]
-      postings[at] = layout.widen(narrow)
+    layout.widen(batch.narrow_on(shelf), (list, posting) => {
+      edit at = next[list]
+      postings[at] = posting
       at += 1
-    }
+    })
 
     for posting in batch.wide_on(shelf) {
       edit at = next[shelves.list_in(posting.key)]
@@ -330,5 +341,5 @@ pub simd fn gather(batches: [Batch], shelf: Size, row_count: Size) -> Gathered {
 }
 
 inline fn Batch.prefetch(self, shelf: Size) {
-  for line in 0..12 { @narrow.prefetch(@bounds[shelf] + 8 * line) }
+  for line in 0..16 { @narrow.prefetch(@bounds[shelf] + 8 * line) }
 }

@@ -38,50 +38,136 @@ pub data Posting {
   departure: WordId = no_word,
 }
 
-// The postings have to be in order of key.
-pub simd fn write(edit out: List<u8>, postings: [Posting]) {
+// Packs one block after another. A block is split into columns, so that vector code can work on
+// them.
+pub type Packer {
+  gaps: [u64; max_count] = [0; max_count],
+  penalties: [u32; max_count] = [0; max_count],
+  departures: [u32; max_count] = [0; max_count],
+  bytes: [u8; 4096] = [0; 4096],
+}
+
+pub fn Packer.new() -> Packer { Packer {} }
+
+// The postings have to be in order of key. Each field's width is found from its values, so the
+// conversions and shifts that pack them lose nothing.
+pub inline fn Packer.write(edit self, edit out: List<u8>, postings: [Posting]) {
   require 1 <= postings.size <= max_count
 
-  var gaps = [0; max_count], previous = postings[0].key, gap_bits = 0
-  var base: Penalty = 255, highest: Penalty = 0, departure_bits: WordId = 0
+  count = Count(postings.size)
+  var previous = postings[0].key
   for i, posting in postings {
-    gaps[i] = posting.key - previous
+    @gaps[i] = u64(posting.key - previous)
+    @penalties[i] = posting.penalty
+    @departures[i] = posting.departure
     previous = posting.key
-    gap_bits |= gaps[i]
-    base = min(base, posting.penalty)
-    highest = max(highest, posting.penalty)
-    departure_bits |= posting.departure
+  }
+
+  var gap_bits: u64 = 0, base: Penalty = 255, highest: Penalty = 0, departure_bits = no_word
+  for i in 0..count { gap_bits |= @gaps[i] }
+  for i in 0..count {
+    base = min(base, @penalties[i])
+    highest = max(highest, @penalties[i])
+    departure_bits |= @departures[i]
+  }
+
+  for i in count..max_count {
+    (@gaps[i], @penalties[i], @departures[i]) = (0, base, no_word)
   }
 
   // Narrow fields are widened to those that vector code can pack and unpack.
-  var gap_width = packing.width_for(gap_bits), penalty_width = packing.width_for(highest - base)
+  var gap_width = gap_bits.bit_width(), penalty_width = u64(highest - base).bit_width()
   if gap_width <= 16 { gap_width = gap_width.round_up(8) }
   if penalty_width <= 4 { penalty_width = penalty_width.round_up(4) }
   unit = u64(departure_bits).bit_width().ceil_div(24)
-  out.extend([u8(postings.size), u8(gap_width), u8(penalty_width), u8(base), u8(unit)])
-  packing.pack(edit out, postings.size, gap_width, i => gaps[i])
-  packing.pack(edit out, postings.size, penalty_width, i => postings[i].penalty - base)
-  if unit == 1 { write_departures(edit out, postings, 1) }
-  if unit == 2 { write_departures(edit out, postings, 2) }
+  @bytes[..header_size].copy_from([u8(count), u8(gap_width), u8(penalty_width), u8(base), u8(unit)])
+
+  @pack_gaps(count, gap_width)
+  var size = header_size + packing.packed_size(count, gap_width)
+  @pack_penalties(size, count, penalty_width, base)
+  size += packing.packed_size(count, penalty_width)
+  if unit == 1 { size = @pack_departures(size, count, 1) }
+  if unit == 2 { size = @pack_departures(size, count, 2) }
+  out.extend(@bytes[..size])
 }
 
-inline fn write_departures(edit out: List<u8>, postings: [Posting], unit: Int) {
-  sizes_at = out.size
-  var at = sizes_at + packing.packed_size(postings.size, 2), sizes = [0; max_count]
-  out.grow_to(at + 4 * postings.size, 0)
-  for i, posting in postings {
-    units = (u64(posting.departure).bit_width() + 8 * unit - 1) / (8 * unit)
-    out.store_le32(at, posting.departure)
-    at += units * unit
-    sizes[i] = units
+inline fn Packer.pack_gaps(edit self, count: Count, width: GapWidth) {
+  edit out = @bytes[header_size..]
+  gaps = @gaps[..]
+  match width {
+    0 => {}
+    8 => for i in 0..max_count { out[i] = u8.wrap(gaps[i]) }
+    16 => for i in 0..max_count { out.store_le16(2 * i, u16.wrap(gaps[i])) }
+    1..=28 =>
+      pack(edit out, count.ceil_div(2), 2 * width, i => gaps[2 * i] | (gaps[2 * i + 1] <<% width))
+    else => pack(edit out, count, width, i => gaps[i])
+  }
+}
+
+inline fn Packer.pack_penalties(
+  edit self,
+  at: Size,
+  count: Count,
+  width: PenaltyWidth,
+  base: Penalty,
+) {
+  if width == 0 { return }
+
+  edit out = @bytes[at..at + 1024]
+  edit penalties = @penalties[..]
+  for i in 0..max_count { penalties[i] -= base }
+  if width == 4 {
+    for i in 0..max_count / 2 {
+      out[i] = u8.wrap(penalties[2 * i] | (penalties[2 * i + 1] <<% 4))
+    }
+  } else if width <= 14 {
+    pack(edit out, count.ceil_div(4), 4 * width, i => {
+      var four: u64 = 0
+      for k in 0..4 { four |= u64(penalties[4 * i + k]) <<% (k * width) }
+      four
+    })
+  } else {
+    pack(edit out, count, width, i => penalties[i])
+  }
+}
+
+// The values have to fit in the width. Up to 8 bytes after them are overwritten.
+inline fn pack(edit out: [u8], count: Count, width: Width, value: fn(Size) -> u64) {
+  var at = 0, pending = u64(0), pending_bits = 0
+  for i in 0..count {
+    pending |= value(i) <<% pending_bits
+    pending_bits += width
+    out.store_le64(at, pending)
+    at += pending_bits / 8
+    pending >>= pending_bits / 8 * 8
+    pending_bits %= 8
+  }
+}
+
+// Returns where they end.
+inline fn Packer.pack_departures(edit self, sizes_at: Size, count: Count, unit: Unit) -> Size {
+  edit out = @bytes[sizes_at..sizes_at + 1024]
+  var sizes = [u8(0); max_count]
+  for i in 0..max_count {
+    departure = u64(@departures[i])
+    sizes[i] =
+      u8(departure != 0) + u8(departure >> (8 * unit) != 0) + u8(departure >> (16 * unit) != 0)
   }
 
-  for i in 0..postings.size.ceil_div(4) {
-    out[sizes_at + i] =
-      u8(sizes[4 * i] | (sizes[4 * i + 1] << 2) | (sizes[4 * i + 2] << 4) | (sizes[4 * i + 3] << 6))
+  for i in 0..max_count / 4 {
+    four = sizes.load_le32(4 * i)
+    out[i] = u8.wrap(four | (four >> 6) | (four >> 12) | (four >> 18))
   }
 
-  out.truncate(at)
+  var at = packing.packed_size(count, 2)
+  for group in 0..count.ceil_div(8) {
+    for i in 8 * group..8 * group + 8 {
+      out.store_le32(at, @departures[i])
+      at += unit * sizes[i]
+    }
+  }
+
+  sizes_at + at
 }
 
 const max_bytes = header_size + (max_count * (key_width + 32 + 2 + 32)) / 8

@@ -2,7 +2,8 @@ import random
 
 fn packed(postings: [Posting]) -> List<u8> {
   var out = List<u8>()
-  write(edit out, postings)
+  var packer = Packer.new()
+  packer.write(edit out, postings)
   out
 }
 

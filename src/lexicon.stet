@@ -28,7 +28,11 @@ pub data TooManyWords { line: Size }
 // words get the same numbers however the text was cut.
 pub fn Lexicon.learn(edit self, edit piece: Piece) {
   for i in 0..piece.unknowns.size {
-    if piece.unknowns.get(i + 12) is some(later) { @spellings.prefetch(piece.spelling_of(later)) }
+    if piece.unknowns.get(i + 12) is some(later) {
+      @spellings.prefetch_new(piece.spelling_of(later))
+      piece.readings.words.prefetch(later.reading)
+    }
+
     unknown = piece.unknowns[i]
     word = @word_for(piece.spelling_of(unknown), piece.key_of(unknown))
       else fail TooManyWords { line: piece.line_of(piece.readings.places[unknown.reading]) }

@@ -55,17 +55,18 @@ pub inline fn any_places(first: Size, end: Size, has_any: fn(Size, Size) -> Bool
 }
 
 // The postings have to be in order of key.
-pub fn encode(postings: [Posting]) -> List<u8> {
+pub simd fn encode(postings: [Posting]) -> List<u8> {
   if postings.is_empty() { return [] }
 
   var out = List<u8>(), skips = List<u8>(), top = List<u8>(), block_count = 0, at = 0
+  var packer = blocks.Packer.new()
   out.reserve(8 * postings.size)
   while at < postings.size {
     if block_count % skips_per_group == 0 { top.put_le64(u64(postings[at].key)) }
     skips.put_le64(u64(postings[at].key))
     skips.put_le64(u64(out.size))
     size = first_block_size(postings[at..])
-    blocks.write(edit out, postings[at..at + size])
+    packer.write(edit out, postings[at..at + size])
     block_count += 1
     at += size
   }
@@ -78,7 +79,7 @@ pub fn encode(postings: [Posting]) -> List<u8> {
   out
 }
 
-fn first_block_size(postings: [Posting]) -> Size {
+inline fn first_block_size(postings: [Posting]) -> Size {
   block = postings.first_items(blocks.max_count)
   if starts_long_list(postings, 0) {
     list = list_in(block[0].key)

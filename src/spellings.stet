@@ -30,7 +30,7 @@ inline fn mix(hash: u32, more: u32) -> u32 { (hash ^ (hash >> 15) ^ more) *% 0x9
 
 pub inline fn Code.hash(self) -> u32 { mix(mix(mix(0, @a), @b), @c) }
 
-fn long_hash(spelling: [u8]) -> u32 {
+pub fn long_hash(spelling: [u8]) -> u32 {
   var hash = u32.wrap(spelling.size)
   for at in 0..spelling.size - 4 by 4 { hash = mix(hash, spelling.load_le32(at)) }
   mix(hash, spelling.load_le32(spelling.size - 4))
@@ -47,11 +47,12 @@ inline fn Table.after(self, position: Int) -> Int {
   if position + 1 == @slots.size { 0 } else { position + 1 }
 }
 
-inline fn Table.find(self, hash: u32, matches: fn(Slot) -> Bool) -> WordId {
+// Returns the slot that matches, or else an empty one.
+inline fn Table.slot_for(self, hash: u32, matches: fn(Slot) -> Bool) -> Slot {
   var position = @home(hash)
   loop {
     slot = @slots[position]
-    if matches(slot) or slot.word == no_word { return slot.word }
+    if matches(slot) or slot.word == no_word { return slot }
     position = @after(position)
   }
 }
@@ -85,17 +86,36 @@ pub fn Spellings.new() -> Spellings { Spellings {} }
 
 pub inline fn Spellings.prefetch_short(self, hash: u32) { @short.slots.prefetch(@short.home(hash)) }
 
-pub inline fn Spellings.prefetch(self, spelling: [u8]) {
-  if spelling.size <= max_short_size { return @prefetch_short(code_for(spelling).hash()) }
-  @long.slots.prefetch(@long.home(long_hash(spelling)))
+pub inline fn Spellings.prefetch_long(self, hash: u32) { @long.slots.prefetch(@long.home(hash)) }
+
+// Once a long spelling's slot has been fetched, this fetches its bytes.
+pub inline fn Spellings.prefetch_long_bytes(self, hash: u32) {
+  at = offset_in(@long.slot_for(hash, slot => slot.code.c == hash).code)
+  @long_bytes.prefetch(at)
+  @long_bytes.prefetch(at + 24)
+}
+
+inline fn offset_in(code: Code) -> Int { Int(code.a) + (Int(code.b) << 32) }
+
+// A search for a new spelling goes on to an empty slot, so this fetches more than its home.
+pub inline fn Spellings.prefetch_new(self, spelling: [u8]) {
+  is_short = spelling.size <= max_short_size
+  slots = if is_short { @short.slots[..] } else { @long.slots[..] }
+  home = if is_short {
+    @short.home(code_for(spelling).hash())
+  } else {
+    @long.home(long_hash(spelling))
+  }
+
+  for ahead in [0, 4, 8] { slots.prefetch(home + ahead) }
 }
 
 // These return `no_word` for a spelling that isn't here.
 pub inline fn Spellings.find_short(self, code: Code, hash: u32) -> WordId {
-  @short.find(
+  @short.slot_for(
     hash,
     slot => slot.code.a == code.a and slot.code.b == code.b and slot.code.c == code.c,
-  )
+  ).word
 }
 
 pub inline fn Spellings.find(self, spelling: [u8]) -> WordId {
@@ -106,13 +126,13 @@ pub inline fn Spellings.find(self, spelling: [u8]) -> WordId {
 
 fn Spellings.find_long(self, spelling: [u8]) -> WordId {
   hash = long_hash(spelling)
-  @long.find(hash, slot => {
+  @long.slot_for(hash, slot => {
     slot.code.c == hash and slot.word != no_word and @long_spelling(slot.code) == spelling
-  })
+  }).word
 }
 
 inline fn Spellings.long_spelling(self, code: Code) -> [u8] {
-  at = Int(code.a) + (Int(code.b) << 32)
+  at = offset_in(code)
   @long_bytes[at + 8..][..Int(@long_bytes.load_le64(at))]
 }
 

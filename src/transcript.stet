@@ -105,14 +105,15 @@ type Fields {
 // After a mistake, the readings are incomplete.
 pub simd fn parse(lines: Lines, known: Spellings) -> Piece {
   text = lines.bytes[..]
-  var piece = Piece {}, fields = Fields {}, start: Size = margin
+  var piece = Piece {}, fields = Fields {}, long_hashes = List<u32>(), start: Size = margin
   piece.readings.reserve(text.size / 8)
   for window in margin..lines.end by window_size {
     origin = window - margin
     view = text[origin..origin + view_size]
     fields.spaces[0] = u16((start - 1 - origin).clamp(0, margin - 1))
     fields.count = find_spaces(view, min(window_size, lines.end - window), edit fields.spaces[1..])
-    fields.parse_as_common(view, known)
+    fields.parse_as_common(view)
+    fields.prefetch(view, known, edit long_hashes)
 
     var next = 0
     loop {
@@ -158,7 +159,7 @@ inline fn find_spaces(view: [u8], size: Size, edit spaces: [u16]) -> Size {
   count
 }
 
-inline fn Fields.parse_as_common(edit self, view: [u8], known: Spellings) {
+inline fn Fields.parse_as_common(edit self, view: [u8]) {
   require view.size == view_size
 
   simd.enable_gathers()
@@ -191,9 +192,25 @@ inline fn Fields.parse_as_common(edit self, view: [u8], known: Spellings) {
       @line_ends[at + k] = u32(endings[k] >> 24 == '\n')
     }
   }
+}
+
+inline fn Fields.prefetch(self, view: [u8], known: Spellings, edit long_hashes: List<u32>) {
+  long_hashes.clear()
+  for at in 0..min(@count, window_size) by 64 {
+    var long = masks.bitmask_x64(k => @sizes[at + k] > max_short_size)
+    while long != 0 and at + masks.first_set_bit(long) < @count {
+      hash = spellings.long_hash(@spelling(view, at + masks.first_set_bit(long)))
+      known.prefetch_long(hash)
+      long_hashes.push(hash)
+      long = masks.clear_first_set_bit(long)
+    }
+  }
 
   for i in 0..lookahead { known.prefetch_short(@hashes[i]) }
+  for hash in long_hashes { known.prefetch_long_bytes(hash) }
 }
+
+inline fn Fields.spelling(self, view: [u8], i: Size) -> [u8] { view[@spaces[i] + 1..][..@sizes[i]] }
 
 // A spelling's slot is fetched this many fields ahead.
 const lookahead = 32
@@ -220,10 +237,9 @@ inline fn Piece.add_common(
 
     if word == no_word {
       hint.cold_path()
-      size = fields.sizes[end]
-      if size == 0 { break }
+      if fields.sizes[end] == 0 { break }
       @place_count = place
-      spelling = view[fields.spaces[end] + 1..][..size]
+      spelling = fields.spelling(view, end)
       word = try @look_up_slowly(spelling, @readings.count() + end - first, known)
     }
 
