@@ -10,10 +10,11 @@ import io
 import ./batches { Batch, Readings }
 import ./catalog { BadLine, Catalog }
 import ./index { Root, SegmentSize }
-import ./lexicon { Lexicon, TooManyWords }
+import ./lexicon { Keys, Lexicon, TooManyWords }
 import ./pages
 import ./parts { Part }
 import ./shelves
+import ./spellings { Spellings }
 import ./transcript { Lines, Mistake, Piece }
 import ./vocabulary
 
@@ -30,23 +31,17 @@ pub data BadTranscript { source: Size, line: Size, mistake: Mistake }
 // A path of none is standard input.
 pub fn build(paths: [Path?], to: Path, sizes: Sizes = Sizes {}) {
   parts.save(to, (edit out) => {
-    var input = Input {}, progress = Progress {}, lexicon = Lexicon.new(), shelved = Shelved {}
-
-    // At first most spellings are new, which is slow until they've been learned.
-    var round_size = sizes.piece
+    var input = Input { round_size: sizes.piece }, progress = Progress {}
+    var lexicon = Lexicon.new(), shelved = Shelved {}
     while not input.is_finished(paths) {
-      input.budget = round_size
-      round_size = min(2 * round_size, sizes.round)
-      (progress, input) = cores.fold_stream(
-        input,
-        (edit from) => from.next(paths, sizes.piece),
-        :in_order,
-        progress,
-        (take chunk) => (transcript.parse(chunk.lines, lexicon.spellings), chunk.source),
-        (edit so_far, take parsed) => so_far.add(parsed),
-      )
+      parts.while_syncing(edit out, () => {
+        while progress.catalog.place_count / sizes.segment == shelved.written
+            and not input.is_finished(paths) {
+          pieces = parse_round(edit input, edit progress, lexicon.spellings, paths, sizes)
+          shelved.deal(pieces, edit lexicon, sizes.segment)
+        }
+      })
 
-      lexicon = shelved.deal(progress.pieces.take(), lexicon, sizes.segment)
       shelved.write_until(
         edit out,
         progress.catalog.place_count / sizes.segment,
@@ -54,22 +49,61 @@ pub fn build(paths: [Path?], to: Path, sizes: Sizes = Sizes {}) {
       )
     }
 
-    catalog = progress.catalog
-    keys = lexicon.into_keys()
-    shelved.write_until(edit out, catalog.place_count.ceil_div(sizes.segment), keys.count())
-    root = Root {
-      segment_size: sizes.segment,
-      place_count: catalog.place_count,
-      shelves: parts.seal(shelved.references.flatten()).write(edit out),
-      texts: index.write_texts(edit out, keys),
-      pages: pages.write(edit out, catalog.pages, catalog.manuscripts, catalog.place_count),
-      levels: vocabulary.write(edit out, keys, word => {
-        shelved.place_counts[shelves.shelf_of(word)][shelves.row_of(word)]
-      }),
-    }
-
-    root.encode()
+    finish(edit out, shelved, lexicon.into_keys(), progress.catalog, sizes.segment).encode()
   })
+}
+
+fn parse_round(
+  edit input: Input,
+  edit progress: Progress,
+  known: Spellings,
+  paths: [Path?],
+  sizes: Sizes,
+) -> List<Located> {
+  // At first most spellings are new, which is slow until they've been learned. So rounds start
+  // small.
+  input.budget = input.round_size
+  input.round_size = min(2 * input.round_size, sizes.round)
+  (progress, input) = cores.fold_stream(
+    replace(edit input, Input {}),
+    (edit from) => from.next(paths, sizes.piece),
+    :in_order,
+    replace(edit progress, Progress {}),
+    (take chunk) => (transcript.parse(chunk.lines, known), chunk.source),
+    (edit so_far, take parsed) => so_far.add(parsed),
+  )
+
+  progress.pieces.take()
+}
+
+// Writes the last segment, and all that comes after it.
+fn finish(
+  edit out: Writer,
+  take unfinished: Shelved,
+  keys: Keys,
+  catalog: Catalog,
+  segment_size: SegmentSize,
+) -> Root {
+  var shelved = unfinished, sorted = List<vocabulary.Sortable>()
+  shelved.write_until(edit out, catalog.place_count.ceil_div(segment_size), keys.count())
+  references = parts.seal(shelved.references.flatten()).write(edit out)
+  texts = index.write_texts(edit out, keys)
+  page_records = pages.write(edit out, catalog.pages, catalog.manuscripts, catalog.place_count)
+  parts.while_syncing(edit out, () => {
+    sorted = vocabulary.sort(
+      keys,
+      word => shelved.place_counts[shelves.shelf_of(word)][shelves.row_of(word)],
+    )
+  })
+
+  Root {
+    segment_size,
+    place_count: catalog.place_count,
+    shelves: references,
+    texts,
+    pages: page_records,
+    levels: vocabulary.write(edit out, keys, sorted),
+  }
 }
 
 data Chunk { lines: Lines, source: Size }
@@ -77,6 +111,7 @@ data Chunk { lines: Lines, source: Size }
 type Input {
   opened: Size = 0,  // How many of the paths have been.
   reader: io.Reader? = none,
+  round_size: Size = 0,
   budget: Int = 0,  // How many more bytes this round may read.
 }
 
@@ -163,13 +198,13 @@ type Shelved {
 fn Shelved.deal(
   edit self,
   take pieces: List<Located>,
-  take lexicon: Lexicon,
+  edit lexicon: Lexicon,
   segment_size: SegmentSize,
-) -> Lexicon {
+) {
   var to_learn = pieces
   to_learn.reverse()
   (dealt, source) = cores.fold_stream(
-    (lexicon, to_learn),
+    (replace(edit lexicon, Lexicon.new()), to_learn),
     (edit learner) => {
       var located = try learner.1.pop()
       learner.0.learn(edit located.piece) catch TooManyWords(bad) {
@@ -186,7 +221,7 @@ fn Shelved.deal(
   )
 
   for (segment, batch) in take dealt { @waiting.get_or_insert(segment, []).push(batch) }
-  take source.0
+  lexicon = take source.0
 }
 
 fn deal_by_segment(

@@ -26,17 +26,20 @@ pub data TooManyWords { line: Size }
 
 // Gives each of the piece's unknown readings its word. Pieces have to come in order, so that the
 // words get the same numbers however the text was cut.
-pub fn Lexicon.learn(edit self, edit piece: Piece) {
-  for i in 0..piece.unknowns.size {
-    if piece.unknowns.get(i + 12) is some(later) {
-      @spellings.prefetch_new(piece.spelling_of(later))
-      piece.readings.words.prefetch(later.reading)
+pub simd fn Lexicon.learn(edit self, edit piece: Piece) {
+  unknowns = piece.unknowns.take()
+  for batch in unknowns.chunks(32) {
+    // In a loop of their own, the cache misses overlap.
+    for unknown in batch {
+      @spellings.prefetch_new(unknown.hash, unknown.is_long)
+      piece.readings.words.prefetch(unknown.reading)
     }
 
-    unknown = piece.unknowns[i]
-    word = @word_for(piece.spelling_of(unknown), piece.key_of(unknown))
-      else fail TooManyWords { line: piece.line_of(piece.readings.places[unknown.reading]) }
-    piece.readings.words[unknown.reading] = word
+    for unknown in batch {
+      word = @word_for(piece.spelling_of(unknown), piece.key_of(unknown))
+        else fail TooManyWords { line: piece.line_of(piece.readings.places[unknown.reading]) }
+      piece.readings.words[unknown.reading] = word
+    }
   }
 }
 
@@ -52,7 +55,7 @@ inline fn Lexicon.word_for(edit self, spelling: [u8], key: [u8]) -> WordId? {
   word
 }
 
-fn Lexicon.add_word(edit self, key: [u8]) -> WordId? {
+inline fn Lexicon.add_word(edit self, key: [u8]) -> WordId? {
   word = try WordId.of(@keys.count())
   @keys.bytes.extend(key)
   @keys.bounds.push(@keys.bytes.size)

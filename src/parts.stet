@@ -18,6 +18,7 @@ import cores
 import crc
 import file_changes { Writer }
 import io
+import tasks
 import ./bad_index { BadIndex }
 
 const signature = "HANDIDX2"
@@ -96,6 +97,33 @@ pub inline fn write_all<T: Any>(
 
   out = writer
   references
+}
+
+// Sends what's been written to the disk while `work` runs, so that little is left for the last
+// sync.
+pub inline fn while_syncing<E>(edit out: Writer, work: fn() fails E | io.Error) {
+  if out.position() < worth_syncing { return work() }
+
+  with Handoff = Held { writer: out.take() } {
+    (_, synced) = tasks.all(() => work(), () => sync(Handoff.take_writer()))
+    out = synced
+  }
+}
+
+// Only the first function of `tasks.all` can take what it captures, and only that one can start
+// cores.
+shared port Handoff = Held { take_writer }
+
+type Held { writer: Writer }
+
+fn Held.take_writer(edit self) -> Writer { @writer.take() }
+
+const worth_syncing = 1024 * 1024
+
+fn sync(take writer: Writer) -> Writer {
+  var out = writer
+  out.sync()
+  out
 }
 
 // Whether saving here would lose nothing but an index, which may be damaged or of another version.

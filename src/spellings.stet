@@ -3,6 +3,7 @@
 // caller can have that slot fetched well before it asks.
 //
 // A spelling can't be empty, or end with a space.
+import hint
 import ./blocks { WordId, no_word }
 
 pub const max_short_size = 12
@@ -59,14 +60,15 @@ inline fn Table.slot_for(self, hash: u32, matches: fn(Slot) -> Bool) -> Slot {
 
 // Homes keep their order as a table grows, so the copy is made in one sweep. The common words come
 // first, and so they stay in their homes.
-inline fn Table.add(edit self, slot: Slot, hash_of: fn(Slot) -> u32) {
-  @place(slot, hash_of(slot))
+inline fn Table.add(edit self, slot: Slot, hash_in: fn(Slot) -> u32) {
+  @place(slot, hash_in(slot))
   @used += 1
   if 4 * @used <= 3 * @slots.size { return }
 
+  hint.cold_path()
   smaller = replace(edit @slots, List.filled(2 * @slots.size, Slot {}))
   for moved in smaller {
-    if moved.word != no_word { @place(moved, hash_of(moved)) }
+    if moved.word != no_word { @place(moved, hash_in(moved)) }
   }
 }
 
@@ -98,16 +100,14 @@ pub inline fn Spellings.prefetch_long_bytes(self, hash: u32) {
 inline fn offset_in(code: Code) -> Int { Int(code.a) + (Int(code.b) << 32) }
 
 // A search for a new spelling goes on to an empty slot, so this fetches more than its home.
-pub inline fn Spellings.prefetch_new(self, spelling: [u8]) {
-  is_short = spelling.size <= max_short_size
-  slots = if is_short { @short.slots[..] } else { @long.slots[..] }
-  home = if is_short {
-    @short.home(code_for(spelling).hash())
-  } else {
-    @long.home(long_hash(spelling))
-  }
+pub inline fn Spellings.prefetch_new(self, hash: u32, is_long: Bool) {
+  table = if is_long { @long } else { @short }
+  table.slots.prefetch(table.home(hash))
+  table.slots.prefetch(table.home(hash) + 4)
+}
 
-  for ahead in [0, 4, 8] { slots.prefetch(home + ahead) }
+pub fn hash_of(spelling: [u8]) -> u32 {
+  if spelling.size > max_short_size { long_hash(spelling) } else { code_for(spelling).hash() }
 }
 
 // These return `no_word` for a spelling that isn't here.
@@ -137,7 +137,7 @@ inline fn Spellings.long_spelling(self, code: Code) -> [u8] {
 }
 
 // The spelling has to be new.
-pub fn Spellings.add(edit self, spelling: [u8], word: WordId) {
+pub inline fn Spellings.add(edit self, spelling: [u8], word: WordId) {
   require word != no_word, spelling.size > 0
 
   if spelling.size <= max_short_size {

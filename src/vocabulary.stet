@@ -19,10 +19,9 @@ const node_size = 64
 pub data Entry { word: WordId, place_count: u32 }
 
 // Most keys can be put in order by their first 8 bytes alone.
-data Sortable { prefix: u64, entry: Entry }
+pub data Sortable { prefix: u64, entry: Entry }
 
-// Returns the levels, from the top down.
-pub inline fn write(edit out: Writer, keys: Keys, place_count: fn(WordId) -> u32) -> List<Records> {
+pub inline fn sort(keys: Keys, place_count: fn(WordId) -> u32) -> List<Sortable> {
   var sorted = List.filled_by(keys.count() - 1, i => {
     word = WordId(i + 1)
     prefix = keys.get(word).load_le64_padded().swap_bytes()
@@ -37,10 +36,11 @@ pub inline fn write(edit out: Writer, keys: Keys, place_count: fn(WordId) -> u32
     }
   })
 
-  write_levels(edit out, keys, sorted)
+  sorted
 }
 
-fn write_levels(edit out: Writer, keys: Keys, take words: List<Sortable>) -> List<Records> {
+// Returns the levels, from the top down.
+pub fn write(edit out: Writer, keys: Keys, take words: List<Sortable>) -> List<Records> {
   var levels = List<Records>(), level = words
   while not level.is_empty() {
     node_count = level.size.ceil_div(node_size)

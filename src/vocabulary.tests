@@ -18,7 +18,7 @@ test "just the words that it has are found, however many levels there are" {
   var piece = transcript.parse(Lines.of(text), lexicon.spellings)
   lexicon.learn(edit piece)
   parts.save("file", (edit out) => {
-    levels = write(edit out, lexicon.keys, word => 2 * word)
+    levels = write(edit out, lexicon.keys, sort(lexicon.keys, word => 2 * word))
     []
   })
 
