@@ -1,12 +1,14 @@
 // Builds an index from transcripts, on all cores, in memory that grows only with the vocabulary and
 // the pages.
 //
-// It works in rounds of some megabytes. First the round's pieces are parsed, while nothing changes
-// the lexicon. Then the lexicon learns their new words, and their readings are dealt into batches.
-// Once a segment has all of its batches, its shelves are written and the batches are dropped.
+// It works in rounds of some megabytes. First the round's pieces are parsed, and their new words
+// are numbered in order. Then their readings are dealt into batches, while those words join the
+// table that parsers read. Once a segment has all of its batches, its shelves are written and the
+// batches are dropped.
 import cores
 import file_changes { Writer }
 import io
+import parallel
 import ./batches { Batch, Readings }
 import ./catalog { BadLine, Catalog }
 import ./index { Root, SegmentSize }
@@ -32,24 +34,31 @@ pub data BadTranscript { source: Size, line: Size, mistake: Mistake }
 pub fn build(paths: [Path?], to: Path, sizes: Sizes = Sizes {}) {
   parts.save(to, (edit out) => {
     var input = Input { round_size: sizes.piece }, progress = Progress {}
-    var lexicon = Lexicon.new(), shelved = Shelved {}
+    var known = Spellings.new(), shelved = Shelved {}
     while not input.is_finished(paths) {
       parts.while_syncing(edit out, () => {
         while progress.catalog.place_count / sizes.segment == shelved.written
             and not input.is_finished(paths) {
-          pieces = parse_round(edit input, edit progress, lexicon.spellings, paths, sizes)
-          shelved.deal(pieces, edit lexicon, sizes.segment)
+          var pieces = parse_round(edit input, edit progress, known, paths, sizes)
+          _ = parallel.both_complete(
+            () => progress.lexicon.publish(edit known),
+            () => pieces.parallel_each((_, edit piece) => piece.deal(sizes.segment)),
+          )
+
+          for piece in take pieces { shelved.add(piece.batches) }
         }
       })
 
       shelved.write_until(
         edit out,
         progress.catalog.place_count / sizes.segment,
-        lexicon.keys.count(),
+        progress.lexicon.keys.count(),
       )
     }
 
-    finish(edit out, shelved, lexicon.into_keys(), progress.catalog, sizes.segment).encode()
+    known = Spellings.new()  // Its memory is free for the sort.
+    Progress { catalog, lexicon, .. } = take progress
+    finish(edit out, shelved, lexicon.into_keys(), catalog, sizes.segment).encode()
   })
 }
 
@@ -70,7 +79,7 @@ fn parse_round(
     :in_order,
     replace(edit progress, Progress {}),
     (take chunk) => (transcript.parse(chunk.lines, known), chunk.source),
-    (edit so_far, take parsed) => so_far.add(parsed),
+    (edit so_far, take parsed) => so_far.add(parsed, known),
   )
 
   progress.pieces.take()
@@ -158,30 +167,46 @@ fn whole_lines_size(edit reader: io.Reader, size: Size) -> Size {
   reader.buffered().size
 }
 
-// A piece, with where it is in its transcript and in the archive.
-data Located { piece: Piece, source: Size, lines_before: Size, first_place: Size }
+// A piece's readings, until they're dealt into a batch for each segment that they're in.
+data Located { readings: Readings, first_place: Size, batches: List<(Size, Batch)> = [] }
+
+fn Located.deal(edit self, segment_size: SegmentSize) {
+  while @readings.places.first() is some(first) {
+    place = @first_place + first
+    segment = place / segment_size
+    end_place = (segment + 1) * segment_size - @first_place
+    later = @readings.split_off(@readings.places.partition_point(other => other < end_place))
+    @batches.push((segment, batches.deal(replace(edit @readings, later), place % segment_size)))
+  }
+}
 
 type Progress {
   catalog: Catalog = Catalog.new(),
+  lexicon: Lexicon = Lexicon.new(),
   source: Size? = none,
   line_count: Size = 0,        // Of that source.
   pieces: List<Located> = [],  // This round's.
 }
 
-fn Progress.add(edit self, take parsed: (Piece, Size)) {
-  (piece, source) = take parsed
+fn Progress.add(edit self, take parsed: (Piece, Size), known: Spellings) {
+  var piece = take parsed.0
+  source = parsed.1
   if @source != source {
     @catalog.begin_transcript()
     (@source, @line_count) = (source, 0)
   }
 
-  (lines_before, first_place) = (@line_count, @catalog.place_count)
+  first_place = @catalog.place_count
   @catalog.add(piece) catch BadLine(bad) {
-    fail BadTranscript { source, line: lines_before + bad.line, mistake: bad.mistake }
+    fail BadTranscript { source, line: @line_count + bad.line, mistake: bad.mistake }
+  }
+
+  @lexicon.learn(edit piece, known) catch TooManyWords(bad) {
+    fail BadTranscript { source, line: @line_count + bad.line, mistake: :too_large }
   }
 
   @line_count += piece.line_count()
-  @pieces.push(Located { piece, source, lines_before, first_place })
+  @pieces.push(Located { readings: take piece.readings, first_place })
 }
 
 // The segments that have been written, and the batches of those that haven't.
@@ -194,52 +219,8 @@ type Shelved {
   place_counts: List<List<u32>> = List.filled(shelves.count, List<u32>()),
 }
 
-// Each piece is dealt as soon as its words have been learned, while the next piece's are.
-fn Shelved.deal(
-  edit self,
-  take pieces: List<Located>,
-  edit lexicon: Lexicon,
-  segment_size: SegmentSize,
-) {
-  var to_learn = pieces
-  to_learn.reverse()
-  (dealt, source) = cores.fold_stream(
-    (replace(edit lexicon, Lexicon.new()), to_learn),
-    (edit learner) => {
-      var located = try learner.1.pop()
-      learner.0.learn(edit located.piece) catch TooManyWords(bad) {
-        line = located.lines_before + bad.line
-        fail BadTranscript { source: located.source, line, mistake: :too_large }
-      }
-
-      located
-    },
-    :in_order,
-    List<(Size, Batch)>(),
-    (take located) => deal_by_segment(located.piece.readings, located.first_place, segment_size),
-    (edit all, take more) => all.append(more),
-  )
-
+fn Shelved.add(edit self, take dealt: List<(Size, Batch)>) {
   for (segment, batch) in take dealt { @waiting.get_or_insert(segment, []).push(batch) }
-  lexicon = take source.0
-}
-
-fn deal_by_segment(
-  take all: Readings,
-  first_place: Size,
-  segment_size: SegmentSize,
-) -> List<(Size, Batch)> {
-  var readings = all, dealt = List<(Size, Batch)>()
-  while readings.places.first() is some(first) {
-    place = first_place + first
-    segment = place / segment_size
-    end_place = (segment + 1) * segment_size - first_place
-    later = readings.split_off(readings.places.partition_point(other => other < end_place))
-    dealt.push((segment, batches.deal(readings, place % segment_size)))
-    readings = later
-  }
-
-  dealt
 }
 
 data EncodedShelf { shelf: Size, sealed: parts.Sealed, row_counts: List<u32> }

@@ -40,7 +40,7 @@ pub fn long_hash(spelling: [u8]) -> u32 {
 // For a long spelling, the code has where it is in `long_bytes`, and then its hash.
 data Slot { code: Code = Code {}, word: WordId = no_word }
 
-type Table { slots: List<Slot> = List.filled(1024, Slot {}), used: Size = 0 }
+type Table { slots: List<Slot>, used: Size = 0 }
 
 inline fn Table.home(self, hash: u32) -> Int { Int((u64(hash) << 32).mul_high(u64(@slots.size))) }
 
@@ -58,18 +58,50 @@ inline fn Table.slot_for(self, hash: u32, matches: fn(Slot) -> Bool) -> Slot {
   }
 }
 
+fn Table.new(count: Size) -> Table { Table { slots: List.filled(size_for(count), Slot {}) } }
+
+// A table is at most three quarters full.
+fn size_for(count: Size) -> Size { max(1 << u64(count * 4 / 3).bit_width(), 64) }
+
 // Homes keep their order as a table grows, so the copy is made in one sweep. The common words come
 // first, and so they stay in their homes.
-inline fn Table.add(edit self, slot: Slot, hash_in: fn(Slot) -> u32) {
-  @place(slot, hash_in(slot))
-  @used += 1
+inline fn Table.make_room(edit self, more: Size, hash_in: fn(Slot) -> u32) {
+  @used += more
   if 4 * @used <= 3 * @slots.size { return }
 
   hint.cold_path()
-  smaller = replace(edit @slots, List.filled(2 * @slots.size, Slot {}))
+  smaller = replace(edit @slots, List.filled(size_for(@used), Slot {}))
   for moved in smaller {
     if moved.word != no_word { @place(moved, hash_in(moved)) }
   }
+}
+
+inline fn Table.add(edit self, slot: Slot, hash_in: fn(Slot) -> u32) {
+  @make_room(1, hash_in)
+  @place(slot, hash_in(slot))
+}
+
+inline fn Table.add_all(edit self, slots: [Slot], hash_in: fn(Slot) -> u32) {
+  @make_room(slots.size, hash_in)
+  for i, slot in slots {
+    if slots.get(i + 16) is some(later) {
+      @slots.prefetch(@home(hash_in(later)))
+      @slots.prefetch(@home(hash_in(later)) + 4)
+    }
+
+    @place(slot, hash_in(slot))
+  }
+}
+
+fn Table.used_slots(self) -> List<Slot> {
+  var used = List.filled(@used + 1, Slot {}), count = 0
+  for slot in @slots {
+    used[count] = slot
+    count += Int(slot.word != no_word)
+  }
+
+  used.truncate(count)
+  used
 }
 
 inline fn Table.place(edit self, slot: Slot, hash: u32) {
@@ -79,8 +111,8 @@ inline fn Table.place(edit self, slot: Slot, hash: u32) {
 }
 
 pub type Spellings {
-  short: Table = Table {},
-  long: Table = Table {},
+  short: Table = Table.new(0),
+  long: Table = Table.new(0),
   long_bytes: List<u8> = [],  // Each has its size in front, in 8 bytes.
 }
 
@@ -97,17 +129,15 @@ pub inline fn Spellings.prefetch_long_bytes(self, hash: u32) {
   @long_bytes.prefetch(at + 24)
 }
 
-inline fn offset_in(code: Code) -> Int { Int(code.a) + (Int(code.b) << 32) }
-
-// A search for a new spelling goes on to an empty slot, so this fetches more than its home.
-pub inline fn Spellings.prefetch_new(self, hash: u32, is_long: Bool) {
-  table = if is_long { @long } else { @short }
-  table.slots.prefetch(table.home(hash))
-  table.slots.prefetch(table.home(hash) + 4)
+inline fn long_code(at: Size, hash: u32) -> Code {
+  Code { a: u32.wrap(at), b: u32(at >> 32), c: hash }
 }
 
-pub fn hash_of(spelling: [u8]) -> u32 {
-  if spelling.size > max_short_size { long_hash(spelling) } else { code_for(spelling).hash() }
+inline fn offset_in(code: Code) -> Int { Int(code.a) + (Int(code.b) << 32) }
+
+pub inline fn Spellings.prefetch(self, spelling: [u8]) {
+  if spelling.size > max_short_size { return @prefetch_long(long_hash(spelling)) }
+  @prefetch_short(code_for(spelling).hash())
 }
 
 // These return `no_word` for a spelling that isn't here.
@@ -144,9 +174,22 @@ pub inline fn Spellings.add(edit self, spelling: [u8], word: WordId) {
     return @short.add(Slot { code: code_for(spelling), word }, added => added.code.hash())
   }
 
-  at = @long_bytes.size
-  code = Code { a: u32.wrap(at), b: u32(at >> 32), c: long_hash(spelling) }
-  @long.add(Slot { code, word }, added => added.code.c)
+  @long.add(
+    Slot { code: long_code(@long_bytes.size, long_hash(spelling)), word },
+    added => added.code.c,
+  )
   @long_bytes.put_le64(u64(spelling.size))
   @long_bytes.extend(spelling)
+}
+
+// Moves the other's spellings here. They have to be new. It's left with room for as many again.
+pub fn Spellings.take_from(edit self, edit other: Spellings) {
+  @short.add_all(other.short.used_slots(), added => added.code.hash())
+  long = other.long.used_slots().map(slot => {
+    Slot { ..slot, code: long_code(@long_bytes.size + offset_in(slot.code), slot.code.c) }
+  })
+
+  @long.add_all(long, added => added.code.c)
+  @long_bytes.extend(other.long_bytes)
+  other = Spellings { short: Table.new(other.short.used), long: Table.new(other.long.used) }
 }

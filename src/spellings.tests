@@ -39,3 +39,16 @@ test "both tables keep their spellings as they grow" {
   all = List.filled_by(4000, i => "{prefix}{i}".into_bytes())
   check_against_map(all[..3500], all[3500..])
 }
+
+test "one table takes in another's spellings, again and again" {
+  var large = Spellings.new(), small = Spellings.new()
+  all = List.filled_by(3000, i => if i % 3 == 0 { "a rather long {i}" } else { "{i}" })
+  for i, spelling in all {
+    small.add(spelling, u32(i + 1))
+    if [0, 1, 10, 2000, 2999].has(i) { large.take_from(edit small) }
+  }
+
+  for i, spelling in all {
+    expect large.find(spelling) == i + 1 and small.find(spelling) == no_word
+  }
+}

@@ -39,14 +39,7 @@ pub type Event = manuscript(Text) | page(Text) | bad_manuscript(Mistake) | mista
 pub data Mark { line: Size, place: Size, event: Event }
 
 // A reading whose spelling wasn't known. That and then its key are in `Piece.unknown_bytes`.
-pub data Unknown {
-  reading: Size,
-  start: Size,
-  key_start: Size,
-  end: Size,
-  hash: u32,
-  is_long: Bool,
-}
+pub data Unknown { reading: Size, start: Size, key_start: Size, end: Size }
 
 // A manuscript's heading counts as a place that offers no word, so no phrase can run through it.
 pub data Piece {
@@ -367,14 +360,7 @@ fn Piece.add_unknown(edit self, reading: Size, spelling: [u8]) {
     @unknown_bytes.extend(key)
   }
 
-  @unknowns.push(Unknown {
-    reading,
-    start,
-    key_start,
-    end: @unknown_bytes.size,
-    hash: spellings.hash_of(spelling),
-    is_long: spelling.size > max_short_size,
-  })
+  @unknowns.push(Unknown { reading, start, key_start, end: @unknown_bytes.size })
 }
 
 pub inline fn Piece.spelling_of(self, unknown: Unknown) -> [u8] {

@@ -1,6 +1,7 @@
 import io
 import system { FakeDisk }
 import ./lexicon { Lexicon }
+import ./spellings { Spellings }
 import ./transcript { Lines }
 
 with Fs, Disk, FileInfo, FileControl = FakeDisk.new()
@@ -15,8 +16,8 @@ test "just the words that it has are found, however many levels there are" {
   (count, level_count) = each((0, 0), (1, 1), (64, 1), (65, 2), (4097, 3))
   var lexicon = Lexicon.new(), levels = List<Records>()
   text = List.filled_by(count, i => "{sample(i)}:0\n").join("")
-  var piece = transcript.parse(Lines.of(text), lexicon.spellings)
-  lexicon.learn(edit piece)
+  var piece = transcript.parse(Lines.of(text), Spellings.new())
+  lexicon.learn(edit piece, Spellings.new())
   parts.save("file", (edit out) => {
     levels = write(edit out, lexicon.keys, sort(lexicon.keys, word => 2 * word))
     []
