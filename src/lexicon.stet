@@ -1,19 +1,34 @@
 // The words that a build has met so far.
 import ./blocks { WordId, no_word }
+import ./offsets { Offsets }
 import ./spellings { Spellings }
 import ./transcript { Piece }
 
 // Each word's key, by its number. That of `no_word` is empty.
-pub type Keys { bytes: List<u8> = [], bounds: List<Size> = [0, 0] }
+pub type Keys { bytes: List<u8> = [], bounds: Offsets }
 
-pub fn Keys.count(self) -> Size { @bounds.size - 1 }
+fn Keys.new() -> Keys {
+  var keys = Keys { bounds: Offsets.new() }
+  keys.bounds.push(0)
+  keys.push([])
+  keys
+}
 
-pub inline fn Keys.get(self, word: Size) -> [u8] { @bytes[@bounds[word]..@bounds[word + 1]] }
+inline fn Keys.push(edit self, key: [u8]) {
+  @bytes.extend(key)
+  @bounds.push(@bytes.size)
+}
+
+pub fn Keys.count(self) -> Size { @bounds.count() - 1 }
+
+pub inline fn Keys.get(self, word: Size) -> [u8] {
+  @bytes[@bounds.get(word)..@bounds.get(word + 1)]
+}
 
 // The spellings are in two tables. Parsers read the large one, `known`, on all cores, while new
 // spellings go into `recent`, which is small enough to stay in the cache. Between them they have
 // each word's key, and each spelling that's been seen, so that it's only converted once.
-pub type Lexicon { pub readonly keys: Keys = Keys {}, recent: Spellings = Spellings.new() }
+pub type Lexicon { pub readonly keys: Keys = Keys.new(), recent: Spellings = Spellings.new() }
 
 pub fn Lexicon.new() -> Lexicon { Lexicon {} }
 
@@ -60,8 +75,7 @@ inline fn Lexicon.word_for(edit self, spelling: [u8], key: [u8], known: Spelling
 
 inline fn Lexicon.add_word(edit self, key: [u8]) -> WordId? {
   word = try WordId.of(@keys.count())
-  @keys.bytes.extend(key)
-  @keys.bounds.push(@keys.bytes.size)
+  @keys.push(key)
   @recent.add(key, word)
   word
 }

@@ -18,25 +18,43 @@ const node_size = 64
 
 pub data Entry { word: WordId, place_count: u32 }
 
-// Most keys can be put in order by their first 8 bytes alone.
+// Most keys can be put in order by their first few bytes alone.
 pub data Sortable { prefix: u64, entry: Entry }
 
+// The words are first divided by their first two bytes. Then each part is sorted in a core's cache.
 pub inline fn sort(keys: Keys, place_count: fn(WordId) -> u32) -> List<Sortable> {
-  var sorted = List.filled_by(keys.count() - 1, i => {
-    word = WordId(i + 1)
-    prefix = keys.get(word).load_le64_padded().swap_bytes()
-    Sortable { prefix, entry: Entry { word, place_count: place_count(word) } }
-  })
+  part_count = if keys.count() < 1 << 12 { 1 } else { 1 << 16 }
+  var next = List.filled(part_count, 0), total = 0
+  for word in 1..keys.count() { next[part_of(prefix_of(keys, word), part_count)] += 1 }
+  for edit count in next { total += replace(edit count, total) }
 
-  parallel.sort_with(edit sorted, (a, b) => {
-    if a.prefix != b.prefix {
-      a.prefix < b.prefix
-    } else {
-      keys.get(a.entry.word).less(keys.get(b.entry.word))
-    }
-  })
+  bounds = next + [total]
+  var sorted = List.filled(total, Sortable { prefix: 0, entry: Entry { word: 0, place_count: 0 } })
+  for number in 1..keys.count() {
+    (word, prefix) = (WordId(number), prefix_of(keys, number))
+    edit at = next[part_of(prefix, part_count)]
+    sorted[at] = Sortable { prefix, entry: Entry { word, place_count: place_count(word) } }
+    at += 1
+  }
 
+  parallel.parts(edit sorted, bounds, (_, edit part) => sort_part(edit part, keys))
   sorted
+}
+
+inline fn prefix_of(keys: Keys, word: Size) -> u64 {
+  keys.get(word).load_le64_padded().swap_bytes()
+}
+
+inline fn part_of(prefix: u64, part_count: Size) -> Int { Int(prefix >> 48) & (part_count - 1) }
+
+fn sort_part(edit part: [Sortable], keys: Keys) {
+  part.sort_by_int(word => Int(word.prefix >> 8))
+  var start = 0
+  for end in 1..=part.size {
+    if end < part.size and part[end].prefix >> 8 == part[start].prefix >> 8 { continue }
+    if end - start > 1 { part[start..end].sort_by(word => keys.get(word.entry.word)) }
+    start = end
+  }
 }
 
 // Returns the levels, from the top down.
