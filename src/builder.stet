@@ -206,7 +206,24 @@ fn Progress.add(edit self, take parsed: (Piece, Size), known: Spellings) {
   }
 
   @line_count += piece.line_count()
-  @pieces.push(Located { readings: take piece.readings, first_place })
+  @keep(take piece.readings, first_place)
+}
+
+// A batch costs about as much as this many readings, so those of short transcripts are put
+// together.
+const few_readings = 2000
+
+fn Progress.keep(edit self, take readings: Readings, first_place: Size) {
+  if edit @pieces.last() is some(last) and last.readings.count() + readings.count() < few_readings {
+    distance = u32(first_place - last.first_place)
+    last.readings.extend(
+      readings.words,
+      readings.penalties,
+      readings.places.map(place => place + distance),
+    )
+  } else {
+    @pieces.push(Located { readings, first_place })
+  }
 }
 
 // The segments that have been written, and the batches of those that haven't.

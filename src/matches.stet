@@ -78,7 +78,7 @@ pub type Partial {
 }
 
 // Begins with one word's affordable offers.
-pub fn Partial.of(offers: Offers, allowance: Allowance) -> Partial {
+pub fn Partial.of(take offers: Offers, allowance: Allowance) -> Partial {
   var hits = List<Hit>(), links = List<Link>()
   hits.reserve(offers.places.size)
   links.reserve(offers.places.size)
