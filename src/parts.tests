@@ -87,3 +87,32 @@ test "a chunk from elsewhere in the file, or from another file, is refused" {
   expect contents_of(concat([good[..1060], good[32..1060]])) fails BadIndex.bad_checksum
   expect contents_of(concat([good[..1060], other[1060..]])) fails BadIndex.bad_checksum
 }
+
+test "what's written around a sync in the background reads back" {
+  set_time_limit(120s)
+  var worked = false, first = Part {}
+  save("file", (edit out) => {
+    first = seal(List.filled(worth_syncing, u8(7))).write(edit out)
+    while_syncing(edit out, () => { worked = true })
+    expect Disk.sync_yielding.calls.size == 1
+    sample(10)
+  })
+
+  (file, root) = open_root()
+  expect worked and file.read(root, Range { start: 0, end: 10 }) == sample(10)
+  expect file.read(first, Range { start: first.size - 1, end: first.size }) == [7]
+}
+
+test "if a sync in the background fails, or the work beside it does, the old file is kept" {
+  set_time_limit(120s)
+  before = saved(sample(10))
+  sync_fails = each(true, false)
+  expect save("file", (edit out) => {
+    out.add(List.filled(worth_syncing, u8(7)))
+    if sync_fails { Disk.sync_yielding.answer_next(:failed(:full)) }
+    while_syncing(edit out, () => if not sync_fails { fail io.error("input", :full) })
+    []
+  }) fails io.Error { reason: :full, .. }
+
+  expect io.read("file") == before and io.list_names(".") == ["file"]
+}
