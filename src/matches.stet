@@ -77,8 +77,14 @@ pub type Partial {
   links: List<List<Link>>,       // For each word, in the order that they were added.
 }
 
+pub spec fn Partial.is_within(self, allowance: Int) -> Bool {
+  every hit in @hits { hit.total <= allowance }
+}
+
 // Begins with one word's affordable offers.
 pub fn Partial.of(take offers: Offers, allowance: Allowance) -> Partial {
+  claim result.is_within(allowance)
+
   var hits = List<Hit>(), links = List<Link>()
   hits.reserve(offers.places.size)
   links.reserve(offers.places.size)
@@ -95,6 +101,8 @@ pub fn Partial.of(take offers: Offers, allowance: Allowance) -> Partial {
 // Adds the word that's `distance` past the first. It keeps the hits that are offered it there, and
 // are then still within the allowance.
 pub fn Partial.extend(edit self, offers: Offers, distance: Int, allowance: Allowance) {
+  claim @is_within(allowance)
+
   var hits = List<Hit>(), links = List<Link>(), at = 0
   hits.reserve(offers.places.size)
   links.reserve(offers.places.size)
@@ -116,8 +124,16 @@ pub fn Partial.extend(edit self, offers: Offers, distance: Int, allowance: Allow
 // match, or may be empty if there are none.
 pub data Run { total: Int, starts: List<u32>, departures: List<WordId> }
 
+pub spec fn are_within(runs: [Run], allowance: Int) -> Bool {
+  every run in runs { run.total <= allowance }
+}
+
 // `offsets` has each word's position in the phrase, in the order that they were added.
 pub fn Partial.runs(self, offsets: [Size]) -> List<Run> {
+  claim every run in result {
+    any hit in @hits { run.total == hit.total }
+  }
+
   var runs = List<Run>()
   each_group(
     @hits.size,
@@ -144,6 +160,8 @@ pub fn Partial.runs(self, offsets: [Size]) -> List<Run> {
 // Adds the affordable offers of a phrase's only word. Those of one penalty have to be in reading
 // order.
 pub simd fn Offers.add_runs(self, edit runs: List<Run>, allowance: Allowance) {
+  claim if are_within(old runs, allowance) { are_within(runs, allowance) }
+
   first = @penalties.first() else return
   if @penalties.count(penalty => penalty != first) == 0 {
     if first <= allowance {

@@ -29,13 +29,13 @@ const few_postings = 400_000
 // Returns every match, with lower penalties first, and then in reading order.
 pub fn find(stored: Index, phrase: [Entry], allowance: Allowance) -> List<Run> {
   require phrase.size > 0
-  tested claim if succeeds {
+  claim if succeeds {
     every i in 0..result.size {
       every j in i..result.size { result[i].total <= result[j].total }
     }
   }
 
-  tested claim if succeeds {
+  claim if succeeds {
     every run in result { run.total <= allowance }
   }
 
@@ -53,11 +53,23 @@ pub fn find(stored: Index, phrase: [Entry], allowance: Allowance) -> List<Run> {
     cores.map(segments, segment => find_in(stored, terms, segment, allowance))
   }
 
-  var runs = List<Run>()
-  for more in take found { runs.append(more) }
+  prove every i in 0..found.size { matches.are_within(found[i], allowance) }
+  var runs = concatenate(found)
 
   // The sort is stable, so ties stay in reading order.
   runs.sort_by_int(run => run.total)
+  runs
+}
+
+fn concatenate(take lists: List<List<Run>>) -> List<Run> {
+  claim every allowance: Int {
+    if every i in 0..lists.size { matches.are_within(lists[i], allowance) } {
+      matches.are_within(result, allowance)
+    }
+  }
+
+  var runs = List<Run>()
+  for more in take lists { runs.append(more) }
   runs
 }
 
@@ -71,6 +83,8 @@ fn estimate_postings(terms: [Term]) -> Int {
 
 // Returns the matches that have the rarest word in this segment.
 fn find_in(stored: Index, terms: [Term], segment: Size, allowance: Allowance) -> List<Run> {
+  claim if succeeds { matches.are_within(result, allowance) }
+
   var unpacker = Unpacker.new()
   if terms.size == 1 {
     return find_word(stored, terms[0], segment, allowance, edit unpacker)
@@ -115,6 +129,8 @@ simd fn find_word(
   allowance: Allowance,
   edit unpacker: Unpacker,
 ) -> List<Run> {
+  claim if succeeds { matches.are_within(result, allowance) }
+
   var runs = List<Run>(), offers = Offers {}
   each_block(
     stored,
@@ -200,6 +216,8 @@ fn add_word(
   allowance: Allowance,
   edit unpacker: Unpacker,
 ) {
+  claim if succeeds { partial.is_within(allowance) }
+
   hits = partial.hits[..]
   var filter = Filter.new(hits.size)
   filter.add(hits.size, distance, i => hits[i].place)
