@@ -11,7 +11,8 @@ import subprocess
 import sys
 import time
 
-PLACES = int(sys.argv[1]) if len(sys.argv) > 1 else 3_000_000
+# That's more than one segment of the index holds.
+PLACES = int(sys.argv[1]) if len(sys.argv) > 1 else 4_500_000
 PAGE = 250
 MANUSCRIPT = 200 * PAGE
 

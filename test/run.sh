@@ -31,5 +31,15 @@ expect_exit 1 "$PROGRAM" search index ring king -a 99
 expect_exit 2 "$PROGRAM" build missing -o index
 expect_text err 'no such file or folder'
 
+# These results are printed in many pieces, from several cores.
+{ printf 'manuscript Long\npage 1\n'; yes 'the:0' | head -n 200000; } > long.txt
+expect_exit 0 "$PROGRAM" build long.txt -o long
+{ "$PROGRAM" search long the || echo $? > code; } | head -n 1 > out
+expect_text code 141
+if [ -w /dev/full ]; then
+  expect_exit 2 sh -c '"$PROGRAM" search long the > /dev/full'
+  expect_text err 'the disk is full'
+fi
+
 expect_exit 0 "$PROGRAM" --help
 expect_text out usage
