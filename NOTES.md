@@ -4,6 +4,7 @@
 - **Does a phrase run on from one page to the next?** For now it does within a manuscript, since sentences do, and never from one manuscript into another. A `?` place marks a lost leaf, and stops a phrase.
 - **Are penalties counted as given, or from each place's likeliest reading?** For now as given. So if a place's likeliest reading has a penalty of 2, a phrase through it needs an allowance of at least 2.
 - **Which reading is the likeliest when several share the lowest penalty?** For now the first one listed, so a match through any of the others is marked as a departure.
+- **Does "a sorted vocabulary in front" mean at the start of the file?** For now it means that every search goes through the vocabulary to reach the lists. It's stored after them, because they're written while the transcripts are still being read.
 
 ## Rules that must always hold
 1. A phrase is found exactly when consecutive places offer its words, with penalties that add up to no more than the allowance.
@@ -23,7 +24,9 @@
 - Matches may overlap, and each is listed.
 - Two manuscripts can't share a name, and nor can two pages of one manuscript, since a reference would be ambiguous. So a manuscript that's in several files has to be joined and piped in.
 - The first mistake in a transcript stops the build, which names its file and line.
-- A build only replaces an index or an empty file. It holds the whole archive in memory, and can't add to an existing index.
+- A build only replaces an index or an empty file. It can't add to an existing index.
+- A build writes to a hidden file beside the index, whose name ends in `.saving~`. If the build is killed, that file may be left, and can be deleted.
+- The same transcripts in the same order give the same index, byte for byte, whether they're files or piped in.
 - The format holds penalties up to 4,294,967,295, and 4,294,967,296 places, of which each manuscript uses one extra. A build refuses more.
-- A search only notices damage in the parts that it reads. If it meets some while printing, the lines so far are right, and it exits with 2.
+- A search only notices damage in the parts that it reads. It reads them all before it prints, and exits with 2 if any is damaged. With an index from an earlier version it reads as it prints, and the lines before the damage are right.
 - Control characters in a name or a word are printed as U+FFFD.

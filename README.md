@@ -24,17 +24,32 @@ A transcript is UTF-8 text, like [example/letters.txt](example/letters.txt). Bla
 | `# TEXT` | A comment |
 
 ## The index
-A sorted vocabulary comes first. Each word's places are split into tiers by penalty (0, 1, 2 to 3, 4 to 7 and so on), and each tier is bit-packed in blocks of 128 behind a skip table. A search starts from its rarest word, opens only the tiers that it can afford, and reads only the blocks that could hold a match. Every 4 KB has a checksum, which is checked as it's read. The tops of src/index.stet, src/postings.stet, src/tables.stet and src/checked_file.stet give the format.
+A search looks its words up in a sorted vocabulary, which leads to their places. The archive is cut into segments of about four million places. In each, a word's places are split into tiers by penalty (0, 1, 2 to 3, 4 to 7 and so on, up to 64 or more), and packed in blocks of up to 128 behind a skip table. A search starts from its rarest words, opens only the tiers that it can afford, and reads only the blocks that could hold a match. Every 1 KB has a checksum, which is checked as it's read. The top of src/index.stet gives the format, and names the modules that have the rest.
 
-On a made-up archive of 200,000 pages (50 million places, 1.1 GB of text), a build took 23 s and 2.5 GB of memory, and wrote 441 MB. A phrase with an uncommon word took 5 to 40 ms, and one of only the commonest words up to 0.6 s. Long lists of results print at about a million lines a second.
+An index that an earlier version wrote can still be searched, at that version's speed, by the code in src/v1. Build it again to get the speed below. The code there that wrote such an index is now only used by the tests, as a plain version to compare with.
+
+## Speed
+These times are for a made-up archive of 200,000 pages (50 million places, 3 million spellings, 1 GB of text), on four shared cores. They vary by about a quarter from run to run.
+
+| | Time | Memory | Before tuning |
+|-|-|-|-|
+| A build, which writes 521 MB | 1.5 s | 265 MB | 21 s and 2,500 MB, writing 470 MB |
+| 1,000 searches, with their 38 million results read from a pipe | 2.1 s | up to 45 MB | 34 s and 260 MB |
+
+Half of the searches take under 1 ms, most of which is starting the program. The slowest, with four million results, takes about 80 ms. A build's memory grows with the vocabulary and the pages, and a search's with its results. Both use every core, unless STET_CORES sets a limit. To repeat the measurements:
+
+    $ stet build -o tmp/handsearch && stet build bench/make_load.stet -o tmp/make_load
+    $ cd tmp && ./make_load
+    $ python3 ../bench/time_load.py ./handsearch build index
+    $ python3 ../bench/time_load.py ./handsearch pipe index
 
 ## What's proved
-- The matches that a search returns have lower totals first, and none has a total above the allowance.
-- When a word is added to the partial matches, given its penalties from the index, exactly those that are offered it and can afford it are kept, and each is charged that penalty.
-- Merging the tiers' matches and ranking the results lose none and invent none.
+- The matches that a search returns have lower totals first, and none has a total above the allowance. That each total is the right one, and that no match is missing, is only tested.
+- Only for an index that an earlier version wrote: when a word is added to the partial matches, given its penalties from the index, exactly those that are offered it and can afford it are kept, and each is charged that penalty. Merging the tiers' matches and ranking the results lose none and invent none.
 
 ## What's only tested
-- That a phrase is found exactly where it's offered, that rival readings are never neighbors, and that the totals, references and marks are right. Reading transcripts, packing and skipping lists, choosing tiers and printing aren't proved. The whole output is compared with a plain scan, on generated archives and on one of three million places.
+- That a phrase is found exactly where it's offered, that rival readings are never neighbors, and that the totals, references and marks are right. Reading transcripts, packing and skipping lists, choosing tiers, joining words and printing aren't proved. The whole output is compared with a plain scan, on generated archives and on one of 4.5 million places.
+- That odd and faulty transcripts give the same results, or the same mistake and line, as in the earlier version.
 - That raising the allowance only adds results, after those already found.
 - That damage to an index is reported. The checksums are checked on every read from the file. An index that's forged with matching checksums can give wrong answers, and is only tested not to crash a search.
 - That a failed or killed build leaves the old index or the new one, and that builds and searches can run at once.

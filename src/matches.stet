@@ -50,6 +50,8 @@ pub inline fn Filter.admitted(self, places: [u32]) -> u32 {
 
   simd.enable_gathers()
   bits = @bits[..]
+
+  // This test and the `min` change nothing, but a gather needs its indexes to be known to fit.
   if not (1 <= bits.size <= 1 << 17) { panic("a filter's size is a power of two") }
   last = u32(bits.size - 1)
   var words = [u32(0); 32]

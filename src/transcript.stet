@@ -171,6 +171,7 @@ inline fn Fields.parse_as_common(edit self, view: [u8]) {
       ends[k] = u32(@spaces[at + k + 1]).clamp(3, view_size - 1)
     }
 
+    // For a field that isn't common the sums may wrap, and then their results aren't used.
     var endings = [u32(0); 16], a = [u32(0); 16], b = [u32(0); 16], c = [u32(0); 16]
     for k in 0..16 { endings[k] = view.load_le32(ends[k] - 3) }
     for k in 0..16 { a[k] = view.load_le32(starts[k]) }

@@ -1,4 +1,5 @@
-// The index file. Its contents are these tables, in this order:
+// The first format of the index file. The program still searches it, but only the tests write it,
+// as the plain version of what they check. Its contents are these tables, in this order:
 //
 //   vocabulary        strings  the words, sorted. Below, a word is its position here
 //   lists             strings  each word's places (postings.stet)
