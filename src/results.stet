@@ -5,7 +5,6 @@
 // They're the total penalty, the manuscript, where the phrase is, and its words. Where the match
 // departs from the likeliest reading, the word is shown as [MATCHED|LIKELIEST].
 import cores
-import hint
 import io
 import printf
 import ./bad_index { BadIndex }
@@ -226,10 +225,7 @@ inline fn Printer.put_words(self, edit out: List<u8>, from: Size, likeliest: [Wo
 }
 
 inline fn make_room(edit out: List<u8>, end: Int) {
-  if end > out.size {
-    hint.cold_path()
-    out.grow_to(end + end / 4, 0)
-  }
+  if end > out.size { out.grow_to(end + end / 4, 0) }
 }
 
 // Adds the first `size` of these bytes.
@@ -237,7 +233,6 @@ inline fn put(edit out: List<u8>, at: Size, bytes: [u8], size: Size) -> Size {
   if size <= stride and bytes.size >= stride and at + stride <= out.size {
     out[at..at + stride].copy_from(bytes[..stride])
   } else {
-    hint.cold_path()
     put_exactly(edit out, at, bytes[..size])
   }
 

@@ -3,7 +3,6 @@
 // caller can have that slot fetched well before it asks.
 //
 // A spelling can't be empty, or end with a space.
-import hint
 import ./blocks { WordId, no_word }
 
 pub const max_short_size = 12
@@ -69,7 +68,6 @@ inline fn Table.make_room(edit self, more: Size, hash_in: fn(Slot) -> u32) {
   @used += more
   if 4 * @used <= 3 * @slots.size { return }
 
-  hint.cold_path()
   smaller = replace(edit @slots, List.filled(size_for(@used), Slot {}))
   for moved in smaller {
     if moved.word != no_word { @place(moved, hash_in(moved)) }

@@ -9,7 +9,6 @@
 // A transcript is read in pieces of whole lines, each on any core. What depends on the pieces
 // before is left for later: numbering new words (lexicon.stet), and checking headings
 // (catalog.stet).
-import hint
 import masks
 import unicode
 import cpu/simd
@@ -237,7 +236,6 @@ inline fn Piece.add_common(
     }
 
     if word == no_word {
-      hint.cold_path()
       if fields.sizes[end] == 0 { break }
       @place_count = place
       spelling = fields.spelling(view, end)
