@@ -2,15 +2,34 @@
 import masks
 import cpu/simd
 import sorted/numbers
-import ./blocks { Penalty, WordId, no_word }
+import ./blocks { Penalty, Unpacker, WordId, no_word }
 
 pub type Allowance = Int where it >= 0
 
 // Places that offer one of the phrase's words, with its penalty and its departure at each.
-pub data Offers {
-  places: List<u32> = [],
-  penalties: List<Penalty> = [],
+pub type Offers {
+  pub readonly places: List<u32> = [],
+  pub readonly penalties: List<Penalty> = [],
   departures: List<WordId> = [],
+}
+  claim @penalties.size == @places.size
+
+pub fn Offers.new() -> Offers { Offers {} }
+
+pub spec fn Offers.has(self, place: Int, penalty: Int) -> Bool {
+  any i in 0..@places.size { @places[i] == place and @penalties[i] == penalty }
+}
+
+pub spec fn are_distinct(places: [u32]) -> Bool {
+  every j in 0..places.size {
+    every i in 0..j { places[i] != places[j] }
+  }
+}
+
+pub inline fn Offers.add_block(edit self, block: Unpacker) {
+  block.add_penalties(edit @penalties)
+  @places.extend(block.places[block.first..block.end])
+  block.add_departures(edit @departures)
 }
 
 pub inline fn Offers.push(edit self, place: u32, penalty: Penalty, departure: WordId) {
@@ -59,10 +78,54 @@ pub inline fn Filter.admitted(self, places: [u32]) -> u32 {
   masks.bitmask_x32(k => (words[k] >> (places[k] % 32)) & 1 == 1)
 }
 
-// Returns a number for each offer, with its place above its position, in order.
-fn sort_by_place(places: [u32]) -> List<u64> {
-  var order = List.filled_by(places.size, i => (u64(places[i]) << 32) | u64(i))
+// An offer's place, above its position among the offers.
+type Numbered = u64
+
+inline fn numbered(place: u32, position: u32) -> Numbered {
+  claim place_of(result) == place and position_of(result) == position
+
+  (u64(place) << 32) | u64(position)
+}
+
+inline fn place_of(offer: Numbered) -> Int { Int(offer >> 32) }
+
+inline fn position_of(offer: Numbered) -> u32 { u32.wrap(offer) }
+
+// Returns each offer once, in order of place.
+fn sort_by_place(places: [u32]) -> List<Numbered> {
+  require places.size <= 1 << 32
+  claim every offer in result {
+    position_of(offer) < places.size and place_of(offer) == places[position_of(offer)]
+  }
+
+  claim every i in 0..places.size {
+    any offer in result { position_of(offer) == i }
+  }
+
+  claim every j in 0..result.size {
+    every i in 0..j {
+      place_of(result[i]) <= place_of(result[j])
+        and position_of(result[i]) != position_of(result[j])
+    }
+  }
+
+  var order = List.filled_by(places.size, i => numbered(places[i], u32(i)))
+  spec unsorted = order
+  prove every i in 0..places.size {
+    position_of(unsorted[i]) == i and place_of(unsorted[i]) == places[i]
+  }
+
   numbers.sort_u64s(edit order)
+  proof permutation_has_same_items(order, unsorted)
+  proof permutation_distinct(order, unsorted, offer => position_of(offer))
+  prove every j in 0..order.size {
+    every i in 0..j { order[i] <= order[j] }
+  }
+
+  prove every i in 0..places.size {
+    any offer in order { offer == unsorted[i] }
+  }
+
   order
 }
 
@@ -83,15 +146,44 @@ pub spec fn Partial.is_within(self, allowance: Int) -> Bool {
   every hit in @hits { hit.total <= allowance }
 }
 
+pub spec fn has_hit(hits: [Hit], place: Int, total: Int) -> Bool {
+  any hit in hits { hit.place == place and hit.total == total }
+}
+
+// So no place is there twice.
+pub spec fn is_in_reading_order(hits: [Hit]) -> Bool {
+  every j in 0..hits.size {
+    every i in 0..j { hits[i].place < hits[j].place }
+  }
+}
+
 // Begins with one word's affordable offers.
 pub fn Partial.of(take offers: Offers, allowance: Allowance) -> Partial {
   claim result.is_within(allowance)
+  claim every hit in result.hits { offers.has(hit.place, hit.total) }
+  claim every i, place in offers.places {
+    if offers.penalties[i] <= allowance { has_hit(result.hits, place, offers.penalties[i]) }
+  }
+
+  claim if are_distinct(offers.places) { is_in_reading_order(result.hits) }
 
   var hits = List<Hit>(), links = List<Link>()
   hits.reserve(offers.places.size)
   links.reserve(offers.places.size)
-  for sorted in sort_by_place(offers.places) {
-    i = u32.wrap(sorted)
+  order = sort_by_place(offers.places)
+  for done, offer in order {
+    invariant every earlier in order[..done] {
+      penalty = offers.penalties[position_of(earlier)]
+      if penalty <= allowance { has_hit(hits, place_of(earlier), penalty) }
+    }
+
+    invariant if are_distinct(offers.places) {
+      is_in_reading_order(hits) and every hit in hits {
+        every k in done..order.size { hit.place < place_of(order[k]) }
+      }
+    }
+
+    i = position_of(offer)
     if offers.penalties[i] > allowance { continue }
     hits.push(Hit { place: offers.places[i], total: offers.penalties[i] })
     links.push(Link { earlier: 0, departure: offers.departures[i] })
@@ -105,11 +197,54 @@ pub fn Partial.of(take offers: Offers, allowance: Allowance) -> Partial {
 pub fn Partial.extend(edit self, offers: Offers, distance: Int, allowance: Allowance) {
   claim @is_within(allowance)
 
+  // Each hit that's kept has been charged the word's penalty at its place.
+  claim every hit in @hits {
+    any shorter in old @hits {
+      shorter.place == hit.place and offers.has(hit.place + distance, hit.total - shorter.total)
+    }
+  }
+
+  // None that's offered the word and can afford it is lost.
+  claim if is_in_reading_order(old @hits) {
+    every shorter in old @hits {
+      every i, place in offers.places {
+        total = shorter.total + offers.penalties[i]
+        if place == shorter.place + distance and total <= allowance {
+          has_hit(@hits, shorter.place, total)
+        }
+      }
+    }
+  }
+
+  claim if are_distinct(offers.places) { is_in_reading_order(@hits) }
+
   var hits = List<Hit>(), links = List<Link>(), at = 0
   hits.reserve(offers.places.size)
   links.reserve(offers.places.size)
-  for sorted in sort_by_place(offers.places) {
-    (place, i) = (Int(sorted >> 32) - distance, u32.wrap(sorted))
+  order = sort_by_place(offers.places)
+  for done, offer in order {
+    invariant every h in 0..at {
+      every k in done..order.size { @hits[h].place + distance < place_of(order[k]) }
+    }
+
+    invariant if is_in_reading_order(@hits) {
+      every shorter in @hits {
+        every earlier in order[..done] {
+          total = shorter.total + offers.penalties[position_of(earlier)]
+          if place_of(earlier) == shorter.place + distance and total <= allowance {
+            has_hit(hits, shorter.place, total)
+          }
+        }
+      }
+    }
+
+    invariant if are_distinct(offers.places) {
+      is_in_reading_order(hits) and every hit in hits {
+        every k in done..order.size { hit.place + distance < place_of(order[k]) }
+      }
+    }
+
+    (place, i) = (place_of(offer) - distance, position_of(offer))
     while at < @hits.size and @hits[at].place < place { at += 1 }
     hit = @hits.get(at) else break
     if hit.place == place and offers.penalties[i] <= allowance - hit.total {

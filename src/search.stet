@@ -131,7 +131,7 @@ simd fn find_word(
 ) -> List<Run> {
   claim if succeeds { matches.are_within(result, allowance) }
 
-  var runs = List<Run>(), offers = Offers {}
+  var runs = List<Run>(), offers = Offers.new()
   each_block(
     stored,
     term,
@@ -140,7 +140,7 @@ simd fn find_word(
     edit unpacker,
     (_, _) => true,
     block => {
-      add_all(edit offers, block)
+      offers.add_block(block)
       if offers.places.size >= offers_per_batch {
         offers.add_runs(edit runs, allowance)
         offers.clear()
@@ -159,7 +159,7 @@ simd fn propose(
   allowance: Allowance,
   edit unpacker: Unpacker,
 ) -> Offers {
-  var offers = Offers {}
+  var offers = Offers.new()
   each_block(
     stored,
     term,
@@ -167,15 +167,9 @@ simd fn propose(
     allowance,
     edit unpacker,
     (_, _) => true,
-    block => add_all(edit offers, block),
+    block => offers.add_block(block),
   )
   offers
-}
-
-inline fn add_all(edit offers: Offers, block: Unpacker) {
-  offers.places.extend(block.places[block.first..block.end])
-  block.add_penalties(edit offers.penalties)
-  block.add_departures(edit offers.departures)
 }
 
 // Returns the places that are `distance` past the word's in this segment.
@@ -252,7 +246,7 @@ simd fn offers_among(
   budget: Allowance,
   edit unpacker: Unpacker,
 ) -> Offers {
-  var offers = Offers {}
+  var offers = Offers.new()
   size = stored.root.segment_size
   for segment in max(wanted.lowest, 0) / size..min(wanted.highest / size + 1, term.shelves.size) {
     each_block(
