@@ -3,6 +3,7 @@ import masks
 import cpu/simd
 import sorted/numbers
 import ./blocks { Penalty, Unpacker, WordId, no_word }
+import ./groups
 
 pub type Allowance = Int where it >= 0
 
@@ -265,89 +266,186 @@ pub spec fn are_within(runs: [Run], allowance: Int) -> Bool {
   every run in runs { run.total <= allowance }
 }
 
+pub spec fn has_match(runs: [Run], start: Int, total: Int) -> Bool {
+  any run in runs {
+    run.total == total and any each in run.starts { each == start }
+  }
+}
+
+// Matches that have the same total are in reading order, so none is there twice.
+pub spec fn are_ties_in_order(runs: [Run]) -> Bool {
+  (every run in runs { groups.is_rising(run.starts) }) and every j in 0..runs.size {
+    every i in 0..j { is_ahead_if_tied(runs[i], runs[j]) }
+  }
+}
+
+pub spec fn is_ahead_if_tied(first: Run, second: Run) -> Bool {
+  first.total != second.total or every a in first.starts {
+    every b in second.starts { a < b }
+  }
+}
+
 // `offsets` has each word's position in the phrase, in the order that they were added.
 pub fn Partial.runs(self, offsets: [Size]) -> List<Run> {
+  require offsets.size > 0
   claim every run in result {
     any hit in @hits { run.total == hit.total }
   }
 
-  var runs = List<Run>()
-  each_group(
-    @hits.size,
-    i => @hits[i].total,
-    (total, members) => {
-      var departures = List.filled(members.size * offsets.size, no_word)
-      for row, member in members {
-        var at = member
-        for step in reverse 0..offsets.size {
-          link = @links[step][at]
-          departures[row * offsets.size + offsets[step]] = link.departure
-          at = link.earlier
-        }
-      }
+  claim every run in result {
+    every start in run.starts { has_hit(@hits, start + offsets[0], run.total) }
+  }
 
-      starts = members.map(i => u32(@hits[i].place - offsets[0]))
-      runs.push(Run { total, starts, departures: unless_none(departures) })
-    },
-  )
+  claim every hit in @hits { has_match(result, hit.place - offsets[0], hit.total) }
+  claim if is_in_reading_order(@hits) { are_ties_in_order(result) }
+
+  all = groups.by_total(@hits.map(hit => hit.total))
+  runs = all.map(group => Run {
+    total: group.total,
+    starts: group.members.map(i => u32(@hits[i].place - offsets[0])),
+    departures: @departures_of(group.members, offsets),
+  })
+
+  prove every g, group in all {
+    runs[g].total == group.total
+      and runs[g].starts.size == group.members.size
+      and every k, i in group.members { runs[g].starts[k] == @hits[i].place - offsets[0] }
+  }
 
   runs
 }
 
-// Adds the affordable offers of a phrase's only word. Those of one penalty have to be in reading
-// order.
-pub simd fn Offers.add_runs(self, edit runs: List<Run>, allowance: Allowance) {
-  claim if are_within(old runs, allowance) { are_within(runs, allowance) }
-
-  first = @penalties.first() else return
-  if @penalties.count(penalty => penalty != first) == 0 {
-    if first <= allowance {
-      runs.push(Run { total: first, starts: @places, departures: unless_none(@departures) })
+inline fn Partial.departures_of(self, members: [u32], offsets: [Size]) -> List<WordId> {
+  var departures = List.filled(members.size * offsets.size, no_word)
+  for row, member in members {
+    var at = member
+    for step in reverse 0..offsets.size {
+      link = @links[step][at]
+      departures[row * offsets.size + offsets[step]] = link.departure
+      at = link.earlier
     }
-
-    return
   }
 
-  each_group(
-    @places.size,
-    i => @penalties[i],
-    (total, members) => {
-      if total <= allowance {
-        starts = members.map(i => @places[i])
-        runs.push(Run { total, starts, departures: members.map(i => @departures[i]) })
-      }
-    },
-  )
+  unless_none(departures)
+}
+
+pub spec fn Offers.are_ties_in_order(self) -> Bool {
+  every j in 0..@places.size {
+    every i in 0..j { @penalties[i] != @penalties[j] or @places[i] < @places[j] }
+  }
+}
+
+// Returns the affordable offers of a phrase's only word.
+pub simd fn Offers.runs(self, allowance: Allowance) -> List<Run> {
+  claim are_within(result, allowance)
+  claim every run in result {
+    every start in run.starts { @has(start, run.total) }
+  }
+
+  claim every i, place in @places {
+    if @penalties[i] <= allowance { has_match(result, place, @penalties[i]) }
+  }
+
+  claim if @are_ties_in_order() { are_ties_in_order(result) }
+
+  first = @penalties.first() else return []
+  if @penalties.count(penalty => penalty != first) == 0 {
+    if first > allowance { return [] }
+    return [Run { total: first, starts: @places, departures: unless_none(@departures) }]
+  }
+
+  all = groups.by_total(@penalties.map(penalty => groups.Total(penalty)))
+  affordable = all[..all.partition_point(group => group.total <= allowance)]
+  runs = affordable.map(group => Run {
+    total: group.total,
+    starts: group.members.map(i => @places[i]),
+    departures: group.members.map(i => @departures[i]),
+  })
+
+  prove every g, group in all {
+    if group.total <= allowance { g < runs.size }
+  }
+
+  prove every g in 0..runs.size {
+    runs[g].total == all[g].total
+      and runs[g].starts.size == all[g].members.size
+      and every k, i in all[g].members { runs[g].starts[k] == @places[i] }
+  }
+
+  runs
 }
 
 inline fn unless_none(departures: [WordId]) -> List<WordId> {
   if departures.all(departure => departure == no_word) { [] } else { departures }
 }
 
-// Visits each total, and the positions that have it, in order.
-inline fn each_group(count: Size, total_of: fn(Size) -> Allowance, visit: fn(Int, [u32])) {
-  var highest = 0
-  for i in 0..count { highest = max(highest, total_of(i)) }
+// Every match in the first list is before every match in the second that has the same total.
+pub spec fn are_ahead_if_tied(first: [Run], second: [Run]) -> Bool {
+  every a in first {
+    every b in second { is_ahead_if_tied(a, b) }
+  }
+}
 
-  var order = List.filled_by(count, i => u32(i))
-  if highest < 256 {
-    var next = [u32(0); 256], before: u32 = 0
-    for i in 0..count { next[total_of(i)] += 1 }
-    for edit slot in next[..highest + 1] { before += replace(edit slot, before) }
-    for i in 0..count {
-      edit at = next[total_of(i)]
-      order[at] = u32(i)
-      at += 1
-    }
-  } else {
-    order.sort_by_int(i => total_of(i))
+pub spec fn has_run(runs: [Run], run: Run) -> Bool {
+  any each in runs { identical(each, run) }
+}
+
+pub spec fn are_all_in_order(lists: [List<Run>]) -> Bool {
+  (every list in lists { are_ties_in_order(list) }) and every j in 0..lists.size {
+    every i in 0..j { are_ahead_if_tied(lists[i], lists[j]) }
+  }
+}
+
+pub fn concatenate(take lists: List<List<Run>>) -> List<Run> {
+  claim every run in result {
+    any list in lists { has_run(list, run) }
   }
 
-  var rest = order[..]
-  while rest.first() is some(first) {
-    total = total_of(first)
-    size = rest.partition_point(i => total_of(i) == total)
-    visit(total, rest[..size])
-    rest = rest[size..]
+  claim every list in lists {
+    every run in list { has_run(result, run) }
+  }
+
+  claim if are_all_in_order(lists) { are_ties_in_order(result) }
+
+  var runs = List<Run>()
+  for done, more in take lists {
+    invariant every run in runs {
+      any i in 0..done { has_run((old lists)[i], run) }
+    }
+
+    invariant every i in 0..done {
+      every run in (old lists)[i] { has_run(runs, run) }
+    }
+
+    invariant if are_all_in_order(old lists) {
+      are_ties_in_order(runs)
+        and every j in done..(old lists).size { are_ahead_if_tied(runs, (old lists)[j]) }
+    }
+
+    runs.append(more)
+  }
+
+  runs
+}
+
+pub spec fn is_cheapest_first(runs: [Run]) -> Bool {
+  every i in 0..runs.size {
+    every j in i..runs.size { runs[i].total <= runs[j].total }
+  }
+}
+
+// The sort is stable, so ties stay in reading order.
+pub fn rank(edit runs: List<Run>) {
+  claim is_cheapest_first(runs)
+  claim is_permutation(runs, old runs)
+  claim every run in runs { has_run(old runs, run) }
+  claim every run in old runs { has_run(runs, run) }
+  claim if are_ties_in_order(old runs) { are_ties_in_order(runs) }
+
+  runs.sort_by_int(run => run.total)
+  prove every j in 0..runs.size {
+    every i in 0..j {
+      if runs[i].total == runs[j].total { appears_before(old runs, runs[i], runs[j]) }
+    }
   }
 }

@@ -70,10 +70,8 @@ test "joining and grouping lose no match and invent none" (seed: u32, scale: Sca
 
     expect listed(partial.runs(offsets), words.size) == plain_matches(words, allowance)
 
-    var runs = List<Run>()
     word = words[0].sorted_by(offer => offer.place)
-    offers_of(word).add_runs(edit runs, allowance)
-    expect listed(runs, 1) == plain_matches([word], allowance)
+    expect listed(offers_of(word).runs(allowance), 1) == plain_matches([word], allowance)
   }
 }
 

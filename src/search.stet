@@ -54,22 +54,8 @@ pub fn find(stored: Index, phrase: [Entry], allowance: Allowance) -> List<Run> {
   }
 
   prove every i in 0..found.size { matches.are_within(found[i], allowance) }
-  var runs = concatenate(found)
-
-  // The sort is stable, so ties stay in reading order.
-  runs.sort_by_int(run => run.total)
-  runs
-}
-
-fn concatenate(take lists: List<List<Run>>) -> List<Run> {
-  claim every allowance: Int {
-    if every i in 0..lists.size { matches.are_within(lists[i], allowance) } {
-      matches.are_within(result, allowance)
-    }
-  }
-
-  var runs = List<Run>()
-  for more in take lists { runs.append(more) }
+  var runs = matches.concatenate(found)
+  matches.rank(edit runs)
   runs
 }
 
@@ -142,13 +128,13 @@ simd fn find_word(
     block => {
       offers.add_block(block)
       if offers.places.size >= offers_per_batch {
-        offers.add_runs(edit runs, allowance)
+        runs.append(offers.runs(allowance))
         offers.clear()
       }
     },
   )
 
-  offers.add_runs(edit runs, allowance)
+  runs.append(offers.runs(allowance))
   runs
 }
 

@@ -1,0 +1,213 @@
+// Groups matches by their total penalty.
+
+pub type Total = Int where it >= 0
+
+// The positions that have one total.
+pub data Group { total: Int, members: List<u32> }
+
+pub spec fn is_rising(numbers: [u32]) -> Bool {
+  every j in 0..numbers.size {
+    every i in 0..j { numbers[i] < numbers[j] }
+  }
+}
+
+// Puts each position in the one group that has its total.
+pub fn by_total(totals: [Total]) -> List<Group> {
+  claim every group in result {
+    group.members.size > 0
+      and is_rising(group.members)
+      and every i in group.members { i < totals.size and totals[i] == group.total }
+  }
+
+  claim every i in 0..totals.size {
+    any group in result {
+      any member in group.members { member == i }
+    }
+  }
+
+  claim every j in 0..result.size {
+    every i in 0..j { result[i].total < result[j].total }
+  }
+
+  order = order_by_total(totals)
+  var groups = List<Group>(), at = 0
+  while at < order.size {
+    invariant 0 <= at <= order.size
+    invariant every group in groups {
+      group.members.size > 0
+        and is_rising(group.members)
+        and every i in group.members { i < totals.size and totals[i] == group.total }
+    }
+
+    invariant every k in 0..at {
+      any group in groups {
+        any member in group.members { member == order[k] }
+      }
+    }
+
+    invariant every group in groups {
+      every k in at..order.size { group.total < totals[order[k]] }
+    }
+
+    invariant every j in 0..groups.size {
+      every i in 0..j { groups[i].total < groups[j].total }
+    }
+
+    total = totals[order[at]]
+    prove order[at..].is_partitioned(i => totals[i] <= total)
+    end = at + order[at..].partition_point(i => totals[i] <= total)
+    prove end > at
+    prove totals[order[end - 1]] == total
+    prove if end < order.size { totals[order[end]] > total }
+    prove every k in at..end { totals[order[k]] == total }
+    prove every k in end..order.size { totals[order[k]] > total }
+    groups.push(Group { total, members: order[at..end] })
+    prove every k in at..end { groups[groups.size - 1].members[k - at] == order[k] }
+    at = end
+  }
+
+  groups
+}
+
+// Returns each position once, by total and then by position.
+fn order_by_total(totals: [Total]) -> List<u32> {
+  claim every i in result { i < totals.size }
+  claim every i in 0..totals.size {
+    any each in result { each == i }
+  }
+
+  claim every j in 0..result.size {
+    every i in 0..j {
+      totals[result[i]] < totals[result[j]]
+        or (totals[result[i]] == totals[result[j]] and result[i] < result[j])
+    }
+  }
+
+  highest = totals.max() else 0
+  var order = List.filled_by(totals.size, i => u32(i))
+  if highest >= 256 {
+    spec unsorted = order
+    order.sort_by_int(i => totals[i])
+    proof permutation_has_same_items(order, unsorted)
+    prove every i in 0..totals.size {
+      any each in order { each == unsorted[i] }
+    }
+
+    prove every j in 0..totals.size {
+      every i in 0..j {
+        if totals[order[i]] == totals[order[j]] { order[i] < order[j] }
+      }
+    } by {
+      tied_items_kept_order(order, unsorted, i, j, (a, b) => totals[a] < totals[b])
+    }
+
+    prove every j in 0..totals.size {
+      every i in 0..j { totals[order[i]] <= totals[order[j]] }
+    }
+
+    return order
+  }
+
+  var next = [u32(0); 256], before: u32 = 0
+  for i in 0..totals.size {
+    invariant every total in 0..256 { next[total] == totals[..i].count_of(total) }
+
+    next[totals[i]] += 1
+  }
+
+  for total in 0..highest + 1 {
+    invariant before == count_below(totals, total)
+    invariant every t in 0..256 {
+      next[t] == if t < total { count_below(totals, t) } else { totals.count_of(t) }
+    }
+
+    before += replace(edit next[total], before)
+    proof count_below_next(totals, total)
+  }
+
+  for i in 0..totals.size {
+    invariant every t in 0..highest + 1 {
+      next[t] == count_below(totals, t) + totals[..i].count_of(t)
+    }
+
+    invariant every k in 0..i { order[rank(totals, k)] == k }
+
+    prove next[totals[i]] == rank(totals, i)
+    prove every k in 0..i { rank(totals, k) != rank(totals, i) } by {
+      ranks_rise(totals, k, i)
+      ranks_rise(totals, i, k)
+    }
+
+    edit at = next[totals[i]]
+    order[at] = u32(i)
+    at += 1
+  }
+
+  prove every slot in 0..totals.size {
+    order[slot] < totals.size and rank(totals, order[slot]) == slot
+  } by {
+    every_rank_is_taken(totals, slot)
+  }
+
+  prove every j in 0..totals.size {
+    every i in 0..j { is_before(totals, order[i], order[j]) }
+  } by {
+    ranks_rise(totals, order[j], order[i])
+  }
+
+  prove every i in 0..totals.size { order[rank(totals, i)] == i }
+  order
+}
+
+spec fn count_below(totals: [Int], total: Int) -> Int { totals.count(each => each < total) }
+
+proof fn count_below_next(totals: [Int], total: Int) {
+  claim count_below(totals, total + 1) == count_below(totals, total) + totals.count_of(total)
+}
+
+proof fn count_below_rises(totals: [Int], low: Int, high: Int) {
+  require low < high
+  claim count_below(totals, low) + totals.count_of(low) <= count_below(totals, high)
+}
+
+// Where the counting sort puts this position.
+spec fn rank(totals: [Int], i: Int) -> Int {
+  require 0 <= i < totals.size
+  claim 0 <= result < totals.size by {
+    count_below_next(totals, totals[i])
+    prove totals[..i].count_of(totals[i]) < totals.count_of(totals[i])
+  }
+
+  count_below(totals, totals[i]) + totals[..i].count_of(totals[i])
+}
+
+spec fn is_before(totals: [Int], i: Int, j: Int) -> Bool {
+  require 0 <= i < totals.size, 0 <= j < totals.size
+
+  totals[i] < totals[j] or (totals[i] == totals[j] and i < j)
+}
+
+proof fn ranks_rise(totals: [Int], i: Int, j: Int) {
+  require 0 <= i < totals.size, 0 <= j < totals.size
+  claim if is_before(totals, i, j) { rank(totals, i) < rank(totals, j) }
+
+  if totals[i] < totals[j] {
+    count_below_rises(totals, totals[i], totals[j])
+    prove totals[..i].count_of(totals[i]) < totals.count_of(totals[i])
+  }
+}
+
+proof fn every_rank_is_taken(totals: [Int], slot: Int) {
+  require 0 <= slot < totals.size
+  claim any i in 0..totals.size { rank(totals, i) == slot }
+
+  prove every j in 0..totals.size {
+    every i in 0..j { rank(totals, i) != rank(totals, j) }
+  } by {
+    ranks_rise(totals, i, j)
+    ranks_rise(totals, j, i)
+  }
+
+  ranks = range_list(0, totals.size).map(i => rank(totals, i))
+  pigeonhole_in_range(ranks, each => each, 0, totals.size)
+}
