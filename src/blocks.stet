@@ -9,6 +9,8 @@
 //
 // The last two are left out if the unit is 0, which means that no posting is a departure.
 import ./bad_index { BadIndex }
+import ./departures { Unit, has_departures }
+import ./fields { field_at, has_fields }
 import ./packing { Packable, Width }
 
 pub const max_count = 128
@@ -38,6 +40,48 @@ pub data Posting {
   departure: WordId = no_word,
 }
 
+// The format above: these bytes begin with a block that has these postings. It doesn't store the
+// first one's key.
+pub spec fn holds(bytes: [u8], postings: [Posting]) -> Bool {
+  opaque
+  if not (1 <= postings.size <= max_count and bytes.size >= header_size) { return false }
+  (gap_width, penalty_width, base, unit) = (bytes[1], bytes[2], bytes[3], bytes[4])
+  bytes[0] == postings.size
+    and gap_width <= key_width
+    and penalty_width <= 32
+    and unit <= 2
+    and departures_start(bytes) <= bytes.size
+    and has_fields(bytes[header_size..], gap_width, gaps_of(postings))
+    and has_fields(bytes[penalties_start(bytes)..], penalty_width, penalties_of(postings, base))
+    and has_departures(bytes[departures_start(bytes)..], unit, departures_of(postings))
+}
+
+spec fn penalties_start(bytes: [u8]) -> Int {
+  require bytes.size >= header_size
+  claim result >= header_size
+
+  header_size + fields.size_of(bytes[0], bytes[1])
+}
+
+spec fn departures_start(bytes: [u8]) -> Int {
+  require bytes.size >= header_size
+  claim result >= penalties_start(bytes)
+
+  penalties_start(bytes) + fields.size_of(bytes[0], bytes[2])
+}
+
+spec fn gaps_of(postings: [Posting]) -> [Int] {
+  range_list(0, postings.size).map(i => postings[i].key - postings[max(i - 1, 0)].key)
+}
+
+spec fn penalties_of(postings: [Posting], base: Int) -> [Int] {
+  postings.map(posting => Int(posting.penalty) - base)
+}
+
+spec fn departures_of(postings: [Posting]) -> [WordId] {
+  postings.map(posting => posting.departure)
+}
+
 // Packs one block after another. A block is split into columns, so that vector code can work on
 // them.
 pub type Packer {
@@ -49,134 +93,264 @@ pub type Packer {
 
 pub fn Packer.new() -> Packer { Packer {} }
 
-// The postings have to be in order of key. Each field's width is found from its values, so the
-// conversions and shifts that pack them lose nothing.
+// The postings have to be in order of key.
 pub inline fn Packer.write(edit self, edit out: List<u8>, postings: [Posting]) {
   require 1 <= postings.size <= max_count
+  claim (old out).is_prefix_of(out) and holds(out[old out.size..], postings)
+  claim out.size - old out.size <= max_bytes
 
   count = Count(postings.size)
+  @split(postings)
+  gap_width = width_of_gaps(@gaps, count)
+  (base, penalty_width, unit) = measure(@penalties, @departures, count)
+  @bytes[..header_size].copy_from([u8(count), u8(gap_width), u8(penalty_width), u8(base), u8(unit)])
+
+  prove @gaps[..count] == gaps_of(postings)
+  prove @departures[..count] == departures_of(postings)
+  pack_gaps(edit @bytes[header_size..], @gaps, count, gap_width)
+  spec with_gaps = @bytes
+  prove has_fields(with_gaps[header_size..], gap_width, gaps_of(postings))
+  penalties_at = header_size + packing.packed_size(count, gap_width)
+  if penalty_width != 0 {
+    for i in 0..count {
+      invariant every k in 0..count {
+        @penalties[k] == postings[k].penalty - if k < i { base } else { 0 }
+      }
+
+      invariant every k in count..max_count { @penalties[k] == 0 }
+
+      @penalties[i] -= base
+    }
+
+    prove @penalties[..count] == penalties_of(postings, base)
+    pack_penalties(edit @bytes[penalties_at..], @penalties, count, penalty_width)
+  }
+
+  spec with_penalties = @bytes
+  prove has_fields(with_penalties[penalties_at..], penalty_width, penalties_of(postings, base))
+  departures_at = penalties_at + packing.packed_size(count, penalty_width)
+  var size = departures_at
+  if unit == 1 {
+    size += departures.pack(edit @bytes[size..size + 1024], @departures, count, 1)
+  }
+
+  if unit == 2 {
+    size += departures.pack(edit @bytes[size..size + 1024], @departures, count, 2)
+  }
+
+  proof {
+    block = @bytes[..size]
+    prove penalties_start(block) == penalties_at and departures_start(block) == departures_at
+    fields.fields_stay(with_gaps[header_size..], block[header_size..], gap_width, gaps_of(postings))
+    fields.fields_stay(
+      with_penalties[penalties_at..],
+      block[penalties_at..],
+      penalty_width,
+      penalties_of(postings, base),
+    )
+    departures.departures_stay(
+      @bytes[departures_at..departures_at + 1024],
+      block[departures_at..],
+      unit,
+      departures_of(postings),
+    )
+    prove holds(block, postings) by { unfold holds(block, postings) }
+  }
+
+  out.extend(@bytes[..size])
+  prove out[old out.size..] == @bytes[..size]
+}
+
+// Fills the columns, and pads them with zeros.
+inline fn Packer.split(edit self, postings: [Posting]) {
+  require 1 <= postings.size <= max_count
+  claim every i in 0..postings.size { @has_at(postings, i) }
+  claim every i in postings.size..max_count {
+    @gaps[i] == 0 and @penalties[i] == 0 and @departures[i] == no_word
+  }
+
   var previous = postings[0].key
   for i, posting in postings {
+    invariant previous == postings[max(i - 1, 0)].key and every k in 0..i { @has_at(postings, k) }
+
     @gaps[i] = u64(posting.key - previous)
     @penalties[i] = posting.penalty
     @departures[i] = posting.departure
     previous = posting.key
   }
 
-  var gap_bits: u64 = 0, base: Penalty = 255, highest: Penalty = 0, departure_bits = no_word
-  for i in 0..count { gap_bits |= @gaps[i] }
-  for i in 0..count {
-    base = min(base, @penalties[i])
-    highest = max(highest, @penalties[i])
-    departure_bits |= @departures[i]
+  for i in postings.size..max_count {
+    invariant every k in 0..postings.size { @has_at(postings, k) }
+
+    (@gaps[i], @penalties[i], @departures[i]) = (0, 0, no_word)
   }
-
-  for i in count..max_count {
-    (@gaps[i], @penalties[i], @departures[i]) = (0, base, no_word)
-  }
-
-  // Narrow fields are widened to those that vector code can pack and unpack.
-  var gap_width = gap_bits.bit_width(), penalty_width = u64(highest - base).bit_width()
-  if gap_width <= 16 { gap_width = gap_width.round_up(8) }
-  if penalty_width <= 4 { penalty_width = penalty_width.round_up(4) }
-  unit = u64(departure_bits).bit_width().ceil_div(24)
-  @bytes[..header_size].copy_from([u8(count), u8(gap_width), u8(penalty_width), u8(base), u8(unit)])
-
-  @pack_gaps(count, gap_width)
-  var size = header_size + packing.packed_size(count, gap_width)
-  @pack_penalties(size, count, penalty_width, base)
-  size += packing.packed_size(count, penalty_width)
-  if unit == 1 { size = @pack_departures(size, count, 1) }
-  if unit == 2 { size = @pack_departures(size, count, 2) }
-  out.extend(@bytes[..size])
 }
 
-inline fn Packer.pack_gaps(edit self, count: Count, width: GapWidth) {
-  edit out = @bytes[header_size..]
-  gaps = @gaps[..]
+spec fn Packer.has_at(self, postings: [Posting], i: Int) -> Bool {
+  require 0 <= i < postings.size <= max_count
+
+  @gaps[i] == postings[i].key - postings[max(i - 1, 0)].key
+    and @penalties[i] == postings[i].penalty
+    and @departures[i] == postings[i].departure
+}
+
+// Here and below, narrow fields are widened to those that vector code can pack and unpack.
+inline fn width_of_gaps(gaps: [u64; max_count], count: Count) -> GapWidth {
+  claim every i in 0..count { gaps[i] >> result == 0 }
+
+  var bits: u64 = 0
+  for i in 0..count {
+    invariant every k in 0..i { gaps[k] <= bits }
+
+    bits |= gaps[i]
+  }
+
+  width = bits.bit_width()
+  rounded = GapWidth(if width <= 16 { width.round_up(8) } else { width })
+  prove every i in 0..count { gaps[i] >> rounded == 0 } by { fields.fits(gaps[i], bits, rounded) }
+  rounded
+}
+
+// Returns the penalties' base and their width, and the departures' unit.
+inline fn measure(
+  penalties: [Penalty; max_count],
+  words: [WordId; max_count],
+  count: Count,
+) -> (Penalty, PenaltyWidth, Unit) {
+  claim every i in 0..count {
+    result.0 <= penalties[i] and u64(penalties[i] - result.0) >> result.1 == 0
+  }
+
+  claim every i in 0..count {
+    (result.2 > 0 or words[i] == no_word) and (result.2 > 1 or words[i] < 1 << 24)
+  }
+
+  var base: Penalty = 255, highest: Penalty = 0, word_bits = no_word
+  for i in 0..count {
+    invariant every k in 0..i { base <= penalties[k] <= highest and words[k] <= word_bits }
+
+    base = min(base, penalties[i])
+    highest = max(highest, penalties[i])
+    word_bits |= words[i]
+  }
+
+  width = u64(highest - base).bit_width()
+  rounded = PenaltyWidth(if width <= 4 { width.round_up(4) } else { width })
+  prove every i in 0..count { u64(penalties[i] - base) >> rounded == 0 } by {
+    fields.fits(u64(penalties[i] - base), u64(highest - base), rounded)
+  }
+
+  (base, rounded, Int(word_bits != no_word) + Int(word_bits >= 1 << 24))
+}
+
+inline fn pack_gaps(edit out: [u8], gaps: [u64; max_count], count: Count, width: GapWidth) {
+  require out.size >= 1024
+  proved require every i in 0..max_count { gaps[i] >> width == 0 }
+  claim has_fields(out, width, gaps[..count])
+
   match width {
     0 => {}
-    8 => for i in 0..max_count { out[i] = u8.wrap(gaps[i]) }
-    16 => for i in 0..max_count { out.store_le16(2 * i, u16.wrap(gaps[i])) }
-    1..=28 =>
-      pack(edit out, count.ceil_div(2), 2 * width, i => gaps[2 * i] | (gaps[2 * i + 1] <<% width))
-    else => pack(edit out, count, width, i => gaps[i])
+    8 => {
+      for i in 0..max_count { out[i] = u8.wrap(gaps[i]) }
+      prove every i in 0..count { field_at(out, 8, i) == gaps[i] } by {
+        fields.byte_is_field(out, i)
+      }
+    }
+    16 => {
+      for i in 0..max_count {
+        invariant every k in 0..i { out[2 * k] + 256 * out[2 * k + 1] == gaps[k] }
+
+        out.store_le16(2 * i, u16.wrap(gaps[i]))
+      }
+
+      prove every i in 0..count { field_at(out, 16, i) == gaps[i] } by {
+        fields.two_bytes_are_field(out, i)
+      }
+    }
+    1..=28 => {
+      prove every i in 0..max_count / 2 {
+        fields.pair(gaps[2 * i], gaps[2 * i + 1], width) >> (2 * width) == 0
+      }
+
+      fields.pack(
+        edit out,
+        count.ceil_div(2),
+        2 * width,
+        i => fields.pair(gaps[2 * i], gaps[2 * i + 1], width),
+      )
+      prove every i in 0..count { field_at(out, width, i) == gaps[i] } by {
+        fields.pair_splits(out, width, i / 2, gaps[2 * (i / 2)], gaps[2 * (i / 2) + 1])
+      }
+    }
+    else => fields.pack(edit out, count, width, i => gaps[i])
   }
 }
 
-inline fn Packer.pack_penalties(
-  edit self,
-  at: Size,
+inline fn pack_penalties(
+  edit out: [u8],
+  penalties: [Penalty; max_count],
   count: Count,
   width: PenaltyWidth,
-  base: Penalty,
 ) {
-  if width == 0 { return }
+  require out.size >= 1024
+  proved require every i in 0..max_count { u64(penalties[i]) >> width == 0 }
+  claim has_fields(out, width, penalties[..count])
 
-  edit out = @bytes[at..at + 1024]
-  edit penalties = @penalties[..]
-  for i in 0..max_count { penalties[i] -= base }
   if width == 4 {
     for i in 0..max_count / 2 {
+      invariant every k in 0..i {
+        out[k] & 15 == penalties[2 * k] and out[k] >> 4 == penalties[2 * k + 1]
+      }
+
       out[i] = u8.wrap(penalties[2 * i] | (penalties[2 * i + 1] <<% 4))
     }
-  } else if width <= 14 {
-    pack(edit out, count.ceil_div(4), 4 * width, i => {
-      var four: u64 = 0
-      for k in 0..4 { four |= u64(penalties[4 * i + k]) <<% (k * width) }
-      four
-    })
-  } else {
-    pack(edit out, count, width, i => penalties[i])
-  }
-}
 
-// The values have to fit in the width. Up to 8 bytes after them are overwritten.
-inline fn pack(edit out: [u8], count: Count, width: Width, value: fn(Size) -> u64) {
-  var at = 0, pending = u64(0), pending_bits = 0
-  for i in 0..count {
-    pending |= value(i) <<% pending_bits
-    pending_bits += width
-    out.store_le64(at, pending)
-    at += pending_bits / 8
-    pending >>= pending_bits / 8 * 8
-    pending_bits %= 8
-  }
-}
-
-// Returns where they end.
-inline fn Packer.pack_departures(edit self, sizes_at: Size, count: Count, unit: Unit) -> Size {
-  edit out = @bytes[sizes_at..sizes_at + 1024]
-  var sizes = [u8(0); max_count]
-  for i in 0..max_count {
-    departure = u64(@departures[i])
-    sizes[i] =
-      u8(departure != 0) + u8(departure >> (8 * unit) != 0) + u8(departure >> (16 * unit) != 0)
-  }
-
-  for i in 0..max_count / 4 {
-    four = sizes.load_le32(4 * i)
-    out[i] = u8.wrap(four | (four >> 6) | (four >> 12) | (four >> 18))
-  }
-
-  var at = packing.packed_size(count, 2)
-  for group in 0..count.ceil_div(8) {
-    for i in 8 * group..8 * group + 8 {
-      out.store_le32(at, @departures[i])
-      at += unit * sizes[i]
+    prove every i in 0..count { field_at(out, 4, i) == penalties[i] } by {
+      fields.byte_is_field(out, i / 2)
     }
-  }
+  } else if width <= 14 {
+    prove every i in 0..max_count / 2 { two_of(penalties, i, width) >> (2 * width) == 0 }
+    fields.pack(
+      edit out,
+      count.ceil_div(4),
+      4 * width,
+      i => fields.pair(
+        two_of(penalties, 2 * i, width),
+        two_of(penalties, 2 * i + 1, width),
+        2 * width,
+      ),
+    )
+    prove every i in 0..count.ceil_div(2) {
+      field_at(out, 2 * width, i) == two_of(penalties, i, width)
+    } by {
+      fields.pair_splits(
+        out,
+        2 * width,
+        i / 2,
+        two_of(penalties, 2 * (i / 2), width),
+        two_of(penalties, 2 * (i / 2) + 1, width),
+      )
+    }
 
-  sizes_at + at
+    prove every i in 0..count { field_at(out, width, i) == penalties[i] } by {
+      fields.pair_splits(out, width, i / 2, penalties[2 * (i / 2)], penalties[2 * (i / 2) + 1])
+    }
+  } else {
+    fields.pack(edit out, count, width, i => penalties[i])
+  }
+}
+
+inline fn two_of(penalties: [Penalty; max_count], i: PairPosition, width: Width) -> u64 {
+  fields.pair(penalties[2 * i], penalties[2 * i + 1], width)
 }
 
 const max_bytes = header_size + (max_count * (key_width + 32 + 2 + 32)) / 8
 
-type Count = Int where 0 <= it <= max_count
+pub type Count = Int where 0 <= it <= max_count
 type GapWidth = Int where 0 <= it <= key_width
 type PenaltyWidth = Int where 0 <= it <= 32
-type Unit = Int where 0 <= it <= 2
-type Position = Int where 0 <= it < max_count
+type PairPosition = Int where 0 <= it < max_count / 2
+pub type Position = Int where 0 <= it < max_count
 
 // Reads one block after another. Keys are unpacked first, so that the rest of a posting is only
 // unpacked if it's wanted.

@@ -1,0 +1,206 @@
+// A block's column of departures (blocks.stet): first their sizes, and then their bytes.
+import ./blocks { Count, Position, WordId, max_count, no_word }
+
+// How many bytes a size counts at a time. It's 0 if no posting is a departure.
+pub type Unit = Int where 0 <= it <= 2
+
+// How many units the departure at this position takes.
+spec fn size_at(bytes: [u8], i: Int) -> Int {
+  claim 0 <= result <= 3
+
+  if 0 <= i < 4 * bytes.size { Int((bytes[i / 4] >> (2 * (i % 4))) & 3) } else { 0 }
+}
+
+spec fn units_before(bytes: [u8], i: Int) -> Int {
+  claim 0 <= result <= 3 * max(i, 0)
+
+  if i <= 0 { 0 } else { units_before(bytes, i - 1) + size_at(bytes, i - 1) }
+}
+
+// Where the departure at this position begins, in a column of `count`.
+pub spec fn offset_of(bytes: [u8], count: Int, unit: Int, i: Int) -> Int {
+  (count + 3) / 4 + if unit == 2 { 2 * units_before(bytes, i) } else { units_before(bytes, i) }
+}
+
+// The bytes from `start` up to `end` are this number, lowest first.
+spec fn has_number(bytes: [u8], start: Int, end: Int, number: u32) -> Bool {
+  0 <= start <= end <= min(start + 4, bytes.size)
+    and u8.wrap(number) == (if start < end { bytes[start] } else { 0 })
+    and u8.wrap(number >> 8) == (if start + 1 < end { bytes[start + 1] } else { 0 })
+    and u8.wrap(number >> 16) == (if start + 2 < end { bytes[start + 2] } else { 0 })
+    and u8.wrap(number >> 24) == (if start + 3 < end { bytes[start + 3] } else { 0 })
+}
+
+spec fn has_departure(bytes: [u8], count: Int, unit: Int, i: Int, word: WordId) -> Bool {
+  has_number(bytes, offset_of(bytes, count, unit, i), offset_of(bytes, count, unit, i + 1), word)
+}
+
+// The bytes begin with this column.
+pub spec fn has_departures(bytes: [u8], unit: Int, words: [WordId]) -> Bool {
+  if unit == 0 {
+    return every word in words { word == no_word }
+  }
+
+  every i in 0..words.size { has_departure(bytes, words.size, unit, i, words[i]) }
+}
+
+pub spec fn size_of(bytes: [u8], count: Int, unit: Int) -> Int {
+  if unit == 0 { 0 } else { offset_of(bytes, count, unit, count) }
+}
+
+spec fn units_in(word: WordId, unit: Int) -> Int {
+  if word == 0 {
+    0
+  } else if unit == 2 {
+    if word < 1 << 16 { 1 } else { 2 }
+  } else if word < 1 << 8 {
+    1
+  } else if word < 1 << 16 {
+    2
+  } else {
+    3
+  }
+}
+
+// Returns the column's size. The words after the first `count` are only padding.
+pub inline fn pack(edit out: [u8], words: [WordId; max_count], count: Count, unit: Unit) -> Size {
+  require out.size == 1024
+  proved require unit == 2 or (unit == 1 and every word in words { word < 1 << 24 })
+  claim has_departures(out, unit, words[..count])
+  claim size_of(out, count, unit) <= result <= 32 + 4 * max_count
+  proved require every i in count..max_count { words[i] == no_word }
+
+  var sizes = [u8(0); max_count]
+  for i in 0..max_count {
+    invariant every k in 0..i { sizes[k] == units_in(words[k], unit) }
+
+    word = u64(words[i])
+    sizes[i] = u8(word != 0) + u8(word >> (8 * unit) != 0) + u8(word >> (16 * unit) != 0)
+    prove sizes[i] == units_in(words[i], unit) by { cases unit }
+  }
+
+  for i in 0..max_count / 4 {
+    invariant every k in 0..4 * i { size_at(out, k) == sizes[k] }
+
+    spec before = out
+    out[i] = squeeze(sizes[4 * i..4 * i + 4])
+    prove every k in 0..4 * i { size_at(out, k) == size_at(before, k) }
+    prove size_at(out, 4 * i) == sizes[4 * i]
+      and size_at(out, 4 * i + 1) == sizes[4 * i + 1]
+      and size_at(out, 4 * i + 2) == sizes[4 * i + 2]
+      and size_at(out, 4 * i + 3) == sizes[4 * i + 3]
+  }
+
+  spec sized = out
+  var at = (count + 3) / 4
+  for group in 0..count.ceil_div(8) {
+    invariant is_packed_up_to(out, sized, words, count, unit, 8 * group, at)
+
+    for i in 8 * group..8 * group + 8 {
+      invariant is_packed_up_to(out, sized, words, count, unit, i, at)
+
+      spec before = out
+      out.store_le32(at, words[i])
+      proof packed_one_more(before, out, sized, words, count, unit, i, at)
+      at += unit * sizes[i]
+    }
+  }
+
+  proof offsets_stay(sized, out, count)
+  proof units_rise(sized, count, 8 * count.ceil_div(8))
+  at
+}
+
+// Puts four sizes into one byte.
+inline fn squeeze(sizes: [u8]) -> u8 {
+  require sizes.size == 4
+  proved require sizes[0] <= 3 and sizes[1] <= 3 and sizes[2] <= 3 and sizes[3] <= 3
+  claim result & 3 == sizes[0]
+    and (result >> 2) & 3 == sizes[1]
+    and (result >> 4) & 3 == sizes[2]
+    and (result >> 6) & 3 == sizes[3]
+
+  four = sizes.load_le32(0)
+  u8.wrap(four | (four >> 6) | (four >> 12) | (four >> 18))
+}
+
+// `sized` is what `out` had once the sizes were written.
+spec fn is_packed_up_to(
+  out: [u8],
+  sized: [u8],
+  words: [WordId],
+  count: Int,
+  unit: Int,
+  done: Int,
+  at: Int,
+) -> Bool {
+  0 <= count <= words.size
+    and 0 <= done <= words.size
+    and (count + 3) / 4 <= min(out.size, sized.size)
+    and at == offset_of(sized, count, unit, done)
+    and at <= (count + 3) / 4 + 4 * done
+    and (every k in 0..(count + 3) / 4 { out[k] == sized[k] })
+    and every i in 0..done {
+      has_number(
+        out,
+        offset_of(sized, count, unit, i),
+        offset_of(sized, count, unit, i + 1),
+        words[i],
+      )
+    }
+}
+
+proof fn packed_one_more(
+  before: [u8],
+  out: [u8],
+  sized: [u8],
+  words: [WordId],
+  count: Int,
+  unit: Int,
+  i: Int,
+  at: Int,
+) {
+  require is_packed_up_to(before, sized, words, count, unit, i, at), i < words.size
+  require unit == 2 or (unit == 1 and words[i] < 1 << 24)
+  require size_at(sized, i) == units_in(words[i], unit)
+  require has_number(out, at, at + 4, words[i]),
+    out.size == before.size,
+    every k in 0..at { out[k] == before[k] }
+  claim is_packed_up_to(out, sized, words, count, unit, i + 1, at + unit * size_at(sized, i))
+
+  prove every k in 0..i { offset_of(sized, count, unit, k + 1) <= at } by {
+    units_rise(sized, k + 1, i)
+  }
+
+  prove has_number(out, at, at + unit * size_at(sized, i), words[i]) by { cases unit }
+}
+
+proof fn units_rise(bytes: [u8], low: Int, high: Int) {
+  require low <= high
+  claim units_before(bytes, low) <= units_before(bytes, high)
+}
+
+proof fn offsets_stay(before: [u8], after: [u8], count: Int) {
+  require 0 <= count, (count + 3) / 4 <= min(before.size, after.size)
+  require every k in 0..(count + 3) / 4 { after[k] == before[k] }
+  claim every i in 0..count + 1 { units_before(after, i) == units_before(before, i) }
+
+  prove every i in 0..count { size_at(after, i) == size_at(before, i) }
+}
+
+// The column doesn't depend on the bytes that come after it.
+pub proof fn departures_stay(before: [u8], after: [u8], unit: Int, words: [WordId]) {
+  spec size = size_of(before, words.size, unit)
+
+  require has_departures(before, unit, words), size <= min(before.size, after.size)
+  require every k in 0..size { after[k] == before[k] }
+
+  claim has_departures(after, unit, words) and size_of(after, words.size, unit) == size
+
+  if unit != 0 {
+    offsets_stay(before, after, words.size)
+    prove every i in 0..words.size { offset_of(before, words.size, unit, i + 1) <= size } by {
+      units_rise(before, i + 1, words.size)
+    }
+  }
+}

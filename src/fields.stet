@@ -1,0 +1,151 @@
+// A column of a block (blocks.stet): numbers of one width, side by side, lowest bit first.
+import cursor/low_bits { bit_at, is_clean_word, low_mask, number_at, word_at, word_matches }
+import ./packing { Width }
+
+pub spec fn field_at(bytes: [u8], width: Int, i: Int) -> Int { number_at(bytes, i * width, width) }
+
+// The bytes begin with this column.
+pub spec fn has_fields(bytes: [u8], width: Int, values: [Int]) -> Bool {
+  0 <= width
+    and values.size * width <= 8 * bytes.size
+    and every i in 0..values.size { field_at(bytes, width, i) == values[i] }
+}
+
+// Up to 8 bytes after the values are overwritten.
+pub inline fn pack(edit out: [u8], count: Size, width: Width, value: fn(Size) -> u64) {
+  proved require every i in 0..count { value(i) >> width == 0 }
+  claim every i in 0..count { field_at(out, width, i) == value(i) }
+
+  var tail = Tail {}
+  for i in 0..count {
+    invariant tail.ends(out, i * width)
+    invariant every k in 0..i { field_at(out, width, k) == value(k) }
+
+    spec before = out
+    tail.add(edit out, value(i), width)
+    proof fields_stay_in_bits(before, out, width, i)
+  }
+}
+
+// Joins two numbers, so that they can be packed as one of twice the width.
+pub inline fn pair(low: u64, high: u64, width: Width) -> u64 {
+  claim if width <= 28 and low >> width == 0 and high >> width == 0 { result >> (2 * width) == 0 }
+
+  low | (high <<% width)
+}
+
+// The end of what's been packed. Its last byte, at `at`, has just these bits so far.
+type Tail { at: Size = 0, bits: u64 = 0, bit_count: Size = 0 }
+
+spec fn Tail.ends(self, out: [u8], position: Int) -> Bool {
+  @bit_count < 8
+    and 8 * @at + @bit_count == position
+    and is_clean_word(@bits, @bit_count)
+    and word_matches(@bits, out, 8 * @at, 0, @bit_count)
+}
+
+inline fn Tail.add(edit self, edit out: [u8], value: u64, width: Width) {
+  spec position = 8 * old @at + old @bit_count
+  proved require @ends(out, position) and value >> width == 0
+  claim @ends(out, position + width)
+  claim number_at(out, position, width) == value
+  claim every bit in 0..position { bit_at(out, bit) == bit_at(old out, bit) }
+
+  spec (at, bits, bit_count) = (@at, @bits, @bit_count)
+  @bits |= value <<% @bit_count
+  @bit_count += width
+  out.store_le64(@at, @bits)
+  proof {
+    low_bits.stored_word_matches(@bits, out, at)
+    low_bits.field_is_number(@bits, out, 8 * at, bit_count, width)
+    joined_splits(bits, bit_count, value, width)
+    prove every k in 0..bit_count { has_bit(@bits, k) == has_bit(bits, k) }
+    prove every bit in 0..8 * at { bit_at(out, bit) == bit_at(old out, bit) }
+    prove every bit in 8 * at..position { bit_at(out, bit) == Int(has_bit(@bits, bit - 8 * at)) }
+    prove every bit in 8 * at..position { bit_at(old out, bit) == Int(has_bit(bits, bit - 8 * at)) }
+    low_bits.right_shift_matches(@bits, out, 8 * at, 64, @bit_count / 8 * 8)
+    shifted_is_clean(@bits, @bit_count)
+  }
+
+  @at += @bit_count / 8
+  @bits >>= @bit_count / 8 * 8
+  @bit_count %= 8
+}
+
+proof fn shifted_is_clean(bits: u64, count: Int) {
+  require is_clean_word(bits, count)
+  claim is_clean_word(bits >> (count / 8 * 8), count % 8) by bits
+}
+
+proof fn joined_splits(low: u64, low_width: Int, high: u64, high_width: Int) {
+  require 0 <= low_width, 0 <= high_width, low_width + high_width < 64
+  require low >> low_width == 0, high >> high_width == 0
+
+  spec joined = low | (high <<% low_width)
+  claim joined >> (low_width + high_width) == 0 by bits
+  claim joined & low_mask(low_width) == low by bits
+  claim joined >> low_width == high by bits
+  claim high & low_mask(high_width) == high by bits
+}
+
+// Two numbers that were packed as one are there side by side.
+pub proof fn pair_splits(bytes: [u8], width: Width, i: Int, low: u64, high: u64) {
+  require width <= 28, low >> width == 0, high >> width == 0
+  require field_at(bytes, 2 * width, i) == low | (high <<% width)
+  claim field_at(bytes, width, 2 * i) == low and field_at(bytes, width, 2 * i + 1) == high
+
+  position = i * (2 * width)
+  word = word_at(bytes, position)
+  low_bits.number_is_in_word(bytes, position, 0, 2 * width)
+  low_bits.number_is_in_word(bytes, position, 0, width)
+  low_bits.number_is_in_word(bytes, position, width, width)
+  joined_splits(low, width, high, width)
+  prove (word & low_mask(2 * width)) & low_mask(width) == word & low_mask(width) by bits
+  prove (word & low_mask(2 * width)) >> width == (word >> width) & low_mask(width) by bits
+}
+
+proof fn fields_stay_in_bits(before: [u8], after: [u8], width: Int, count: Int) {
+  require 0 <= width, every bit in 0..count * width { bit_at(after, bit) == bit_at(before, bit) }
+  claim every i in 0..count { field_at(after, width, i) == field_at(before, width, i) } by {
+    prove 0 <= i * width and i * width + width <= count * width
+    low_bits.same_bits_give_same_number(after, i * width, before, i * width, width)
+  }
+}
+
+// A column doesn't depend on the bytes that come after it.
+pub proof fn fields_stay(before: [u8], after: [u8], width: Int, values: [Int]) {
+  spec size = (values.size * width + 7) / 8
+
+  require has_fields(before, width, values), size <= after.size
+  require every k in 0..size { after[k] == before[k] }
+
+  claim has_fields(after, width, values)
+
+  fields_stay_in_bits(before, after, width, values.size)
+}
+
+pub proof fn byte_is_field(bytes: [u8], i: Int) {
+  require 0 <= i < bytes.size
+  claim field_at(bytes, 8, i) == bytes[i]
+  claim field_at(bytes, 4, 2 * i) == bytes[i] & 15
+    and field_at(bytes, 4, 2 * i + 1) == bytes[i] >> 4
+
+  low_bits.byte_is_number(bytes, i)
+  low_bits.number_splits(bytes, 8 * i, 4, 4)
+}
+
+pub proof fn two_bytes_are_field(bytes: [u8], i: Int) {
+  require 0 <= i, 2 * i + 2 <= bytes.size
+  claim field_at(bytes, 16, i) == bytes[2 * i] + 256 * bytes[2 * i + 1]
+
+  low_bits.byte_is_number(bytes, 2 * i)
+  low_bits.byte_is_number(bytes, 2 * i + 1)
+  low_bits.number_splits(bytes, 16 * i, 8, 8)
+}
+
+pub spec fn size_of(count: Int, width: Int) -> Int { (count * width + 7) / 8 }
+
+pub proof fn fits(value: u64, largest: u64, width: Int) {
+  require value <= largest, largest.bit_width() <= width < 64
+  claim value >> width == 0 by bits
+}
