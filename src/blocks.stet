@@ -8,10 +8,11 @@
 //   departures   little-endian, side by side
 //
 // The last two are left out if the unit is 0, which means that no posting is a departure.
+import cursor/low_bits { number_at }
 import ./bad_index { BadIndex }
 import ./departures { Unit, has_departures }
 import ./fields { field_at, has_fields }
-import ./packing { Packable, Width }
+import ./packing { Width }
 
 pub const max_count = 128
 const header_size = 5
@@ -44,6 +45,11 @@ pub data Posting {
 // first one's key.
 pub spec fn holds(bytes: [u8], postings: [Posting]) -> Bool {
   opaque
+
+  claim if result {
+    1 <= postings.size <= max_count and bytes.size >= header_size
+  }
+
   if not (1 <= postings.size <= max_count and bytes.size >= header_size) { return false }
   (gap_width, penalty_width, base, unit) = (bytes[1], bytes[2], bytes[3], bytes[4])
   bytes[0] == postings.size
@@ -264,7 +270,7 @@ inline fn pack_gaps(edit out: [u8], gaps: [u64; max_count], count: Count, width:
       }
 
       prove every i in 0..count { field_at(out, 16, i) == gaps[i] } by {
-        fields.two_bytes_are_field(out, i)
+        fields.two_bytes_are_number(out, 2 * i)
       }
     }
     1..=28 => {
@@ -376,8 +382,35 @@ pub data Wanted { first: Key, end: Int, first_place: SegmentStart }
 
 pub type SegmentStart = Int where 0 <= it <= (1 << 32) - (1 << place_width)
 
+// It has loaded a block that has these postings.
+pub spec fn Unpacker.has(self, postings: [Posting]) -> Bool {
+  holds(@bytes, postings)
+    and @count == @bytes[0]
+    and @gap_width == @bytes[1]
+    and @penalty_width == @bytes[2]
+    and @unit == @bytes[4]
+}
+
+pub spec fn Wanted.has(self, key: Int) -> Bool { @first <= key < @end }
+
 // Unpacks the places of the postings that have these keys.
 pub inline fn Unpacker.load(edit self, block: [u8], first_key: Key, wanted: Wanted) {
+  proved require place_in(wanted.end) == 0
+  claim every postings: List<Posting> {
+    if holds(block, postings) and block.size <= max_bytes { succeeds }
+  }
+
+  claim every postings: List<Posting> {
+    if succeeds and holds(block, postings) and postings[0].key == first_key {
+      @has(postings) and @end <= postings.size and every i, posting in postings {
+        (@first <= i < @end) == wanted.has(posting.key)
+          and (not wanted.has(posting.key)
+            or @places[i] == wanted.first_place + place_in(posting.key))
+          and @penalty_at(i) == posting.penalty
+      }
+    }
+  }
+
   if not (header_size <= block.size <= max_bytes) { fail BadIndex.malformed }
   @bytes[..block.size].copy_from(block)
   @count = Count.of(block[0]) else fail BadIndex.malformed
@@ -385,24 +418,100 @@ pub inline fn Unpacker.load(edit self, block: [u8], first_key: Key, wanted: Want
   @penalty_width = PenaltyWidth.of(block[2]) else fail BadIndex.malformed
   @unit = Unit.of(block[4]) else fail BadIndex.malformed
 
-  // Most of the postings that are read are in full blocks of one list, with gaps of whole bytes.
-  place = place_in(first_key)
-  if @count == max_count and wanted.first <= first_key < wanted.end and @gap_width is 8 | 16 {
-    start = u32(wanted.first_place + place)
-    gaps = @bytes[header_size..header_size + 2 * max_count]
-    if @gap_width == 8 {
-      add_up_gaps(edit @places, start, i => gaps[i])
-    } else {
-      add_up_gaps(edit @places, start, i => gaps.load_le16(2 * i))
+  if not @unpack_one_list(first_key, wanted) { @unpack_keys(first_key, wanted) }
+  prove every postings: List<Posting> {
+    if holds(block, postings) and postings[0].key == first_key {
+      @has(postings) and @count == postings.size and every i, posting in postings {
+        key_at(@bytes, @gap_width, first_key, i) == posting.key
+          and @penalty_at(i) == posting.penalty
+      }
     }
-
-    (@first, @end) = (0, max_count)
-    if place + (@places[max_count - 1] -% start) < 1 << place_width { return }
+  } by {
+    block_stays(block, @bytes, postings)
+    keys_read_back(@bytes, postings)
+    penalties_read_back(self, postings)
   }
+}
+
+spec fn key_at(bytes: [u8], gap_width: Int, first_key: Int, i: Int) -> Int {
+  decreases i + 1
+  claim result >= first_key
+
+  if i < 0 { return first_key }
+  key_at(bytes, gap_width, first_key, i - 1)
+    + number_at(bytes, 8 * header_size + i * gap_width, gap_width)
+}
+
+spec fn Unpacker.has_places(self, first_key: Int, wanted: Wanted) -> Bool {
+  @end <= @count and every i in 0..@count {
+    key = key_at(@bytes, @gap_width, first_key, i)
+    (@first <= i < @end) == wanted.has(key)
+      and @places[i] == wanted.first_place + key % (1 << place_width)
+  }
+}
+
+// Most of the postings that are read are in full blocks of one list, with gaps of whole bytes.
+// Returns false for any other block.
+inline fn Unpacker.unpack_one_list(edit self, first_key: Key, wanted: Wanted) -> Bool {
+  proved require place_in(wanted.end) == 0
+  claim if result { @has_places(first_key, wanted) }
+
+  if not (@count == max_count and wanted.first <= first_key < wanted.end and @gap_width is 8 | 16) {
+    return false
+  }
+
+  place = place_in(first_key)
+  start = u32(wanted.first_place + place)
+  gaps = @bytes[header_size..header_size + 2 * max_count]
+  if @gap_width == 8 {
+    add_up_gaps(edit @places, start, i => gaps[i])
+    prove every i in 0..max_count { number_at(@bytes, 8 * header_size + i * 8, 8) == gaps[i] } by {
+      fields.byte_is_field(@bytes, header_size + i)
+    }
+  } else {
+    add_up_gaps(edit @places, start, i => gaps.load_le16(2 * i))
+    prove every i in 0..max_count {
+      number_at(@bytes, 8 * header_size + i * 16, 16) == gaps.load_le16(2 * i)
+    } by {
+      fields.two_bytes_are_number(@bytes, header_size + 2 * i)
+    }
+  }
+
+  prove every i in 0..max_count {
+    past = key_at(@bytes, @gap_width, first_key, i) - first_key
+    past <= 65_535 * (i + 1) and @places[i] == (start + past) % (1 << 32)
+  }
+
+  prove every i in 0..max_count {
+    key_at(@bytes, @gap_width, first_key, i) <= key_at(@bytes, @gap_width, first_key, max_count - 1)
+  } by {
+    keys_rise(@bytes, @gap_width, first_key, i, max_count - 1)
+  }
+
+  prove @places[max_count - 1] -% start
+    == key_at(@bytes, @gap_width, first_key, max_count - 1) - first_key
+  (@first, @end) = (0, max_count)
+  place + (@places[max_count - 1] -% start) < 1 << place_width
+}
+
+inline fn Unpacker.unpack_keys(edit self, first_key: Key, wanted: Wanted) {
+  claim @has_places(first_key, wanted)
 
   var key: Int = first_key, first = 0, end = 0
   for i in 0..@count {
-    key += @field(8 * header_size + i * @gap_width, @gap_width)
+    invariant key == key_at(@bytes, @gap_width, first_key, i - 1)
+      and 0 <= first <= i
+      and 0 <= end <= i
+    invariant (first == i or key >= wanted.first) and (end == i or key >= wanted.end)
+    invariant every k in 0..i {
+      earlier = key_at(@bytes, @gap_width, first_key, k)
+      earlier <= key
+        and (k < first) == (earlier < wanted.first)
+        and (k < end) == (earlier < wanted.end)
+        and @places[k] == wanted.first_place + earlier % (1 << place_width)
+    }
+
+    key += fields.read(@bytes, 8 * header_size + i * @gap_width, @gap_width)
     @places[i] = u32(wanted.first_place + place_in(key))
     first += Int(key < wanted.first)
     end += Int(key < wanted.end)
@@ -412,18 +521,51 @@ pub inline fn Unpacker.load(edit self, block: [u8], first_key: Key, wanted: Want
 }
 
 // The sums can only wrap if the block has several lists, and then they aren't used.
-inline fn add_up_gaps(edit places: [u32; max_count], start: u32, gap: fn(Position) -> u32) {
+inline fn add_up_gaps(edit places: [u32; max_count], start: u32, gap: fn(Position) -> u16) {
+  claim every i in 0..max_count {
+    places[i] == ((if i == 0 { start } else { places[i - 1] }) + gap(i)) % (1 << 32)
+  }
+
   var total = start
-  for at in 0..max_count by 16 {
+  for group in 0..max_count / 16 {
+    invariant total == if group == 0 { start } else { places[16 * group - 1] }
+    invariant every i in 0..16 * group {
+      places[i] == ((if i == 0 { start } else { places[i - 1] }) + gap(i)) % (1 << 32)
+    }
+
+    at = 16 * group
     var row = [u32(0); 16]
     for k in 0..16 { row[k] = gap(at + k) }
-    row = plus_earlier<8>(plus_earlier<4>(plus_earlier<2>(plus_earlier<1>(row))))
-    for k in 0..16 { places[at + k] = total +% row[k] }
-    total = total +% row[15]
+    sums = running_sums(row)
+    for k in 0..16 { places[at + k] = total +% sums[k] }
+    prove places[at] == (total + gap(at)) % (1 << 32)
+    prove every i in at + 1..at + 16 { places[i] == (places[i - 1] + gap(i)) % (1 << 32) } by {
+      prove sums[i - at] == sums[i - at - 1] + gap(i)
+    }
+
+    total = total +% sums[15]
   }
 }
 
+inline fn running_sums(row: [u32; 16]) -> [u32; 16] {
+  proved require every gap in row { gap < 1 << 16 }
+  claim result[0] == row[0] and every k in 1..16 { result[k] == result[k - 1] + row[k] }
+
+  twos = plus_earlier<1>(row)
+  prove every sum in twos { sum < 1 << 17 }
+  fours = plus_earlier<2>(twos)
+  prove every sum in fours { sum < 1 << 18 }
+  eights = plus_earlier<4>(fours)
+  prove every sum in eights { sum < 1 << 19 }
+  plus_earlier<8>(eights)
+}
+
 inline fn plus_earlier<distance>(row: [u32; 16]) -> [u32; 16] {
+  proved require every sum in row { sum < 1 << 31 }
+  claim every k in 0..16 {
+    result[k] == row[k] + if k >= distance { row[k - distance] } else { 0 }
+  }
+
   var earlier = [u32(0); 16], sums = [u32(0); 16]
   for k in 0..16 {
     earlier[k] = if k >= distance { row[k - distance] } else { 0 }
@@ -433,79 +575,148 @@ inline fn plus_earlier<distance>(row: [u32; 16]) -> [u32; 16] {
   sums
 }
 
-inline fn Unpacker.field(self, first_bit: Size, width: Width) -> Packable {
-  Int((@bytes.load_le64(first_bit / 8) >> (first_bit % 8)) & ((u64(1) << width) - 1))
-}
-
 inline fn Unpacker.penalties_at(self) -> Size {
   header_size + packing.packed_size(@count, @gap_width)
 }
 
-inline fn Unpacker.sizes_at(self) -> Size {
+inline fn Unpacker.departures_at(self) -> Size {
   @penalties_at() + packing.packed_size(@count, @penalty_width)
 }
 
+// `load` says that this is the posting's penalty.
+pub spec fn Unpacker.penalty_at(self, i: Int) -> Int {
+  start = header_size + fields.size_of(@count, @gap_width)
+  @bytes[3] + number_at(@bytes, 8 * start + i * @penalty_width, @penalty_width)
+}
+
 pub inline fn Unpacker.penalty(self, i: Position) -> Penalty {
-  field = @field(8 * @penalties_at() + i * @penalty_width, @penalty_width)
+  claim if @penalty_at(i) < 1 << 32 { succeeds and result == @penalty_at(i) } else { fails }
+
+  field = fields.read(@bytes, 8 * @penalties_at() + i * @penalty_width, @penalty_width)
   Penalty.of(@bytes[3] + field) else fail BadIndex.malformed
 }
 
 pub inline fn Unpacker.departure(self, i: Position) -> WordId {
-  if @unit == 0 { return no_word }
-
-  // The sizes before this one's are added up 32 at a time.
-  sizes_at = @sizes_at()
-  var units = 0
-  for group in 0..i / 32 {
-    units += sum_of_pairs(@bytes.load_le64(sizes_at + 8 * group))
+  claim every postings: List<Posting> {
+    if @has(postings) and i < postings.size { result == postings[i].departure }
   }
 
-  (sizes, shift) = (@bytes.load_le64(sizes_at + 8 * (i / 32)), 2 * (i % 32))
-  units += sum_of_pairs(sizes & ((u64(1) << shift) - 1))
-  at = sizes_at + packing.packed_size(@count, 2) + @unit * units
-  @bytes.load_le32(at) & size_masks[@unit * Int((sizes >> shift) & 3)]
-}
+  prove every postings: List<Posting> {
+    if @has(postings) {
+      @count == postings.size
+        and has_departures(@bytes[@departures_at()..], @unit, departures_of(postings))
+    }
+  } by {
+    unfold holds(@bytes, postings)
+  }
 
-const size_masks: [u32; 7] = [0, 0xff, 0xffff, 0xff_ffff, 0xffff_ffff, 0, 0]
-
-// Adds up the 32 numbers of 2 bits each.
-inline fn sum_of_pairs(pairs: u64) -> Int {
-  pairs.count_ones() + (pairs & 0xaaaa_aaaa_aaaa_aaaa).count_ones()
+  departures.get(@bytes[@departures_at()..], @count, @unit, i)
 }
 
 // These append those of all the postings that were asked for.
 pub inline fn Unpacker.add_penalties(self, edit out: List<Penalty>) {
+  claim if fails {
+    out == old out and any i in @first..@end { @penalty_at(i) >= 1 << 32 }
+  }
+
+  claim if succeeds {
+    out == old out + range_list(@first, @end).map(i => @penalty_at(i))
+  }
+
   (at, base) = (@penalties_at(), Penalty(@bytes[3]))
   var all = [base; max_count]
   if @penalty_width == 4 {
     for i in 0..max_count / 2 {
+      invariant every k in 0..2 * i { all[k] == @penalty_at(k) }
+
       pair = @bytes[at + i]
       all[2 * i] = base + (pair & 15)
       all[2 * i + 1] = base + (pair >> 4)
+      proof fields.byte_is_field(@bytes, at + i)
+      prove all[2 * i] == @penalty_at(2 * i) and all[2 * i + 1] == @penalty_at(2 * i + 1)
     }
   } else if @penalty_width != 0 {
-    for i in @first..@end { all[i] = @penalty(i) }
+    for i in @first..@end {
+      invariant every k in @first..i { all[k] == @penalty_at(k) }
+
+      all[i] = @penalty(i)
+    }
   }
 
+  prove every k in @first..@end { all[k] == @penalty_at(k) }
   out.extend(all[@first..@end])
 }
 
 pub inline fn Unpacker.add_departures(self, edit out: List<WordId>) {
-  var all = [no_word; max_count]
-  if @unit == 1 {
-    sizes_at = @sizes_at()
-    var at = sizes_at + packing.packed_size(@count, 2)
-    for group in 0..@end.ceil_div(4) {
-      sizes = @bytes[sizes_at + group]
-      for k in 0..4 {
-        size = (sizes >> (2 * k)) & 3
-        all[4 * group + k] = @bytes.load_le32(at) & size_masks[size]
-        at += size
-      }
+  claim every postings: List<Posting> {
+    if @has(postings) and @end <= postings.size {
+      out == old out + departures_of(postings)[@first..@end]
     }
-  } else if @unit == 2 {
-    for i in @first..@end { all[i] = @departure(i) }
   }
 
-  out.extend(all[@first..@end])
+  prove every postings: List<Posting> {
+    if @has(postings) {
+      @count == postings.size
+        and has_departures(@bytes[@departures_at()..], @unit, departures_of(postings))
+    }
+  } by {
+    unfold holds(@bytes, postings)
+  }
+
+  departures.add_all(@bytes[@departures_at()..], @count, @unit, @first, @end, edit out)
+}
+
+// A block doesn't depend on the bytes that come after it.
+proof fn block_stays(block: [u8], bytes: [u8], postings: [Posting]) {
+  require holds(block, postings), block.is_prefix_of(bytes)
+  claim holds(bytes, postings) and bytes[0] == postings.size
+
+  unfold holds(block, postings)
+  unfold holds(bytes, postings)
+  prove penalties_start(bytes) == penalties_start(block)
+    and departures_start(bytes) == departures_start(block)
+  fields.fields_stay(block[header_size..], bytes[header_size..], block[1], gaps_of(postings))
+  fields.fields_stay(
+    block[penalties_start(block)..],
+    bytes[penalties_start(block)..],
+    block[2],
+    penalties_of(postings, block[3]),
+  )
+  departures.departures_stay(
+    block[departures_start(block)..],
+    bytes[departures_start(block)..],
+    block[4],
+    departures_of(postings),
+  )
+}
+
+proof fn keys_rise(bytes: [u8], gap_width: Int, first_key: Int, low: Int, high: Int) {
+  require low <= high
+  claim key_at(bytes, gap_width, first_key, low) <= key_at(bytes, gap_width, first_key, high)
+}
+
+proof fn keys_read_back(bytes: [u8], postings: [Posting]) {
+  require holds(bytes, postings)
+  claim every i in 0..postings.size {
+    key_at(bytes, bytes[1], postings[0].key, i) == postings[i].key
+  }
+
+  unfold holds(bytes, postings)
+  prove every i in 0..postings.size {
+    number_at(bytes, 8 * header_size + i * bytes[1], bytes[1])
+      == postings[i].key - postings[max(i - 1, 0)].key
+  } by {
+    prove field_at(bytes[header_size..], bytes[1], i) == gaps_of(postings)[i]
+    low_bits.slice_has_same_number(bytes, header_size, bytes.size, i * bytes[1], bytes[1])
+  }
+}
+
+proof fn penalties_read_back(block: Unpacker, postings: [Posting]) {
+  require block.has(postings)
+  claim every i in 0..postings.size { block.penalty_at(i) == postings[i].penalty } by {
+    unfold holds(block.bytes, postings)
+    (bytes, width) = (block.bytes, block.penalty_width)
+    prove field_at(bytes[penalties_start(bytes)..], width, i) == penalties_of(postings, bytes[3])[i]
+    low_bits.slice_has_same_number(bytes, penalties_start(bytes), bytes.size, i * width, width)
+  }
 }

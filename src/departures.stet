@@ -1,4 +1,5 @@
 // A block's column of departures (blocks.stet): first their sizes, and then their bytes.
+import cursor/low_bits { low_mask }
 import ./blocks { Count, Position, WordId, max_count, no_word }
 
 // How many bytes a size counts at a time. It's 0 if no posting is a departure.
@@ -122,6 +123,165 @@ inline fn squeeze(sizes: [u8]) -> u8 {
 
   four = sizes.load_le32(0)
   u8.wrap(four | (four >> 6) | (four >> 12) | (four >> 18))
+}
+
+pub inline fn get(bytes: [u8], count: Count, unit: Unit, i: Position) -> WordId {
+  require bytes.size >= 1024
+  claim every words: List<WordId> {
+    if has_departures(bytes, unit, words) and words.size == count and i < count {
+      result == words[i]
+    }
+  }
+
+  if unit == 0 { return no_word }
+
+  // The sizes before this one's are added up 32 at a time.
+  var units = 0
+  for group in 0..i / 32 {
+    invariant units == units_before(bytes, 32 * group)
+
+    proof pairs_add_up(bytes, group, 32)
+    units += sum_of_pairs(bytes.load_le64(8 * group))
+  }
+
+  (sizes, shift) = (bytes.load_le64(8 * (i / 32)), 2 * (i % 32))
+  proof pairs_add_up(bytes, i / 32, i % 32)
+  proof pair_is_size(bytes, i / 32, i % 32)
+  units += sum_of_pairs(sizes & ((u64(1) << shift) - 1))
+  size = Int((sizes >> shift) & 3)
+  prove units == units_before(bytes, i) and size == size_at(bytes, i)
+  at = (count + 3) / 4 + unit * units
+  prove at == offset_of(bytes, count, unit, i)
+      and at + unit * size == offset_of(bytes, count, unit, i + 1) by {
+    cases unit
+  }
+
+  load(bytes, at, unit * size)
+}
+
+// Appends those from `first` up to `end`.
+pub inline fn add_all(
+  bytes: [u8],
+  count: Count,
+  unit: Unit,
+  first: Count,
+  end: Count,
+  edit out: List<WordId>,
+) {
+  require bytes.size >= 1024
+  claim every words: List<WordId> {
+    if has_departures(bytes, unit, words) and words.size == count and end <= count {
+      out == old out + words[first..end]
+    }
+  }
+
+  var all = [no_word; max_count]
+  if unit == 1 {
+    var at = (count + 3) / 4
+    for group in 0..end.ceil_div(4) {
+      invariant at == offset_of(bytes, count, 1, 4 * group)
+      invariant every i in 0..4 * group { has_departure(bytes, count, 1, i, all[i]) }
+
+      sizes = bytes[group]
+      for k in 0..4 {
+        invariant at == offset_of(bytes, count, 1, 4 * group + k)
+        invariant every i in 0..4 * group + k { has_departure(bytes, count, 1, i, all[i]) }
+
+        size = (sizes >> (2 * k)) & 3
+        prove size == size_at(bytes, 4 * group + k)
+        all[4 * group + k] = load(bytes, at, size)
+        at += size
+      }
+    }
+
+    prove every words: List<WordId> {
+      if has_departures(bytes, unit, words) and words.size == count and end <= count {
+        every i in first..end { all[i] == words[i] }
+      }
+    } by {
+      prove every i in first..end { all[i] == words[i] } by {
+        one_number(
+          bytes,
+          offset_of(bytes, count, 1, i),
+          offset_of(bytes, count, 1, i + 1),
+          all[i],
+          words[i],
+        )
+      }
+    }
+  } else if unit == 2 {
+    for i in first..end {
+      invariant every words: List<WordId> {
+        if has_departures(bytes, unit, words) and words.size == count and end <= count {
+          every k in first..i { all[k] == words[k] }
+        }
+      }
+
+      all[i] = get(bytes, count, unit, i)
+    }
+  }
+
+  out.extend(all[first..end])
+}
+
+const size_masks: [u32; 7] = [0, 0xff, 0xffff, 0xff_ffff, 0xffff_ffff, 0, 0]
+
+inline fn load(bytes: [u8], at: Size, size: Size) -> u32 {
+  claim if size <= 4 { has_number(bytes, at, at + size, result) }
+  claim every number: u32 {
+    if has_number(bytes, at, at + size, number) { result == number }
+  }
+
+  loaded = bytes.load_le32(at) & size_masks[size]
+  prove if size <= 4 { has_number(bytes, at, at + size, loaded) } by { cases size }
+  prove every number: u32 {
+    if has_number(bytes, at, at + size, number) { loaded == number }
+  } by {
+    one_number(bytes, at, at + size, loaded, number)
+  }
+
+  loaded
+}
+
+// Adds up the 32 numbers of 2 bits each.
+inline fn sum_of_pairs(pairs: u64) -> Int {
+  pairs.count_ones() + (pairs & 0xaaaa_aaaa_aaaa_aaaa).count_ones()
+}
+
+proof fn one_number(bytes: [u8], start: Int, end: Int, a: u32, b: u32) {
+  require has_number(bytes, start, end, a), has_number(bytes, start, end, b)
+  claim a == b
+}
+
+proof fn pair_is_size(bytes: [u8], group: Int, k: Int) {
+  require 0 <= group, 8 * group + 8 <= bytes.size, 0 <= k < 32
+  claim (bytes.load_le64(8 * group) >> (2 * k)) & 3 == size_at(bytes, 32 * group + k)
+
+  word = bytes.load_le64(8 * group)
+  loaded_word_has_bytes(bytes, 8 * group)
+  prove (word >> (2 * k)) & 3 == (byte_of(word, k / 4) >> (2 * (k % 4))) & 3 by bits
+  prove (32 * group + k) / 4 == 8 * group + k / 4 and (32 * group + k) % 4 == k % 4
+}
+
+proof fn one_more_pair(word: u64, k: Int) {
+  require 0 <= k < 32
+  claim sum_of_pairs(word & low_mask(2 * k + 2))
+      == sum_of_pairs(word & low_mask(2 * k)) + ((word >> (2 * k)) & 3) by {
+    cases k
+  }
+}
+
+proof fn pairs_add_up(bytes: [u8], group: Int, k: Int) {
+  require 0 <= group, 8 * group + 8 <= bytes.size, 0 <= k <= 32
+  decreases k
+  claim units_before(bytes, 32 * group + k)
+    == units_before(bytes, 32 * group) + sum_of_pairs(bytes.load_le64(8 * group) & low_mask(2 * k))
+
+  if k > 0 {
+    pairs_add_up(bytes, group, k - 1)
+    one_more_pair(bytes.load_le64(8 * group), k - 1)
+    pair_is_size(bytes, group, k - 1)
+  }
 }
 
 // `sized` is what `out` had once the sizes were written.

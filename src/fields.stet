@@ -1,6 +1,6 @@
 // A column of a block (blocks.stet): numbers of one width, side by side, lowest bit first.
 import cursor/low_bits { bit_at, is_clean_word, low_mask, number_at, word_at, word_matches }
-import ./packing { Width }
+import ./packing { Packable, Width }
 
 pub spec fn field_at(bytes: [u8], width: Int, i: Int) -> Int { number_at(bytes, i * width, width) }
 
@@ -72,6 +72,18 @@ inline fn Tail.add(edit self, edit out: [u8], value: u64, width: Width) {
   @bit_count %= 8
 }
 
+pub inline fn read(bytes: [u8], first_bit: Size, width: Width) -> Packable {
+  claim result == number_at(bytes, first_bit, width)
+
+  word = bytes.load_le64(first_bit / 8) >> (first_bit % 8)
+  proof {
+    low_bits.shifted_load_matches(bytes, first_bit)
+    low_bits.field_is_number(word, bytes, first_bit, 0, width)
+  }
+
+  Int(word & ((u64(1) << width) - 1))
+}
+
 proof fn shifted_is_clean(bits: u64, count: Int) {
   require is_clean_word(bits, count)
   claim is_clean_word(bits >> (count / 8 * 8), count % 8) by bits
@@ -134,13 +146,13 @@ pub proof fn byte_is_field(bytes: [u8], i: Int) {
   low_bits.number_splits(bytes, 8 * i, 4, 4)
 }
 
-pub proof fn two_bytes_are_field(bytes: [u8], i: Int) {
-  require 0 <= i, 2 * i + 2 <= bytes.size
-  claim field_at(bytes, 16, i) == bytes[2 * i] + 256 * bytes[2 * i + 1]
+pub proof fn two_bytes_are_number(bytes: [u8], at: Int) {
+  require 0 <= at, at + 2 <= bytes.size
+  claim number_at(bytes, 8 * at, 16) == bytes[at] + 256 * bytes[at + 1]
 
-  low_bits.byte_is_number(bytes, 2 * i)
-  low_bits.byte_is_number(bytes, 2 * i + 1)
-  low_bits.number_splits(bytes, 16 * i, 8, 8)
+  low_bits.byte_is_number(bytes, at)
+  low_bits.byte_is_number(bytes, at + 1)
+  low_bits.number_splits(bytes, 8 * at, 8, 8)
 }
 
 pub spec fn size_of(count: Int, width: Int) -> Int { (count * width + 7) / 8 }
