@@ -1,6 +1,4 @@
 // The steps of a search that don't read the index.
-import masks
-import cpu/simd
 import sorted/numbers
 import ./blocks { Penalty, Unpacker, WordId, no_word }
 import ./groups
@@ -43,40 +41,6 @@ pub fn Offers.clear(edit self) {
   @places.clear()
   @penalties.clear()
   @departures.clear()
-}
-
-// A set of places. It may admit others too, so it only serves to save work.
-pub type Filter { bits: List<u32> }
-
-// It works best with about this many places.
-pub fn Filter.new(count: Size) -> Filter {
-  // At the most there's a bit for each place of a segment, and then it's exact.
-  Filter { bits: List.filled(1 << (u64(count).bit_width() + 1).clamp(8, 17), u32(0)) }
-}
-
-// Adds the places that are `distance` past these.
-pub inline fn Filter.add(edit self, count: Size, distance: Int, place: fn(Size) -> u32) {
-  edit bits = @bits[..]
-  last = u32(bits.size - 1)
-  for i in 0..count {
-    moved = place(i) +% u32.wrap(distance)  // Only its low bits are used.
-    bits[(moved / 32) & last] |= u32(1) << (moved % 32)
-  }
-}
-
-// Returns a bit for each of these 32 places, which is set if it's admitted.
-pub inline fn Filter.admitted(self, places: [u32]) -> u32 {
-  require places.size == 32
-
-  simd.enable_gathers()
-  bits = @bits[..]
-
-  // This test and the `min` change nothing, but a gather needs its indexes to be known to fit.
-  if not (1 <= bits.size <= 1 << 17) { panic("a filter's size is a power of two") }
-  last = u32(bits.size - 1)
-  var words = [u32(0); 32]
-  for k in 0..32 { words[k] = bits[min((places[k] / 32) & last, last)] }
-  masks.bitmask_x32(k => (words[k] >> (places[k] % 32)) & 1 == 1)
 }
 
 // An offer's place, above its position among the offers.

@@ -74,9 +74,3 @@ test "joining and grouping lose no match and invent none" (seed: u32, scale: Sca
     expect listed(offers_of(word).runs(allowance), 1) == plain_matches([word], allowance)
   }
 }
-
-test "a filter admits every place that it was given" (places: [u32; 32], distance: i8) {
-  var filter = Filter.new(each(0, 1 << 20))
-  filter.add(32, distance, i => places[i])
-  expect filter.admitted(places.map(place => place +% u32.wrap(distance))) == ~u32(0)
-}

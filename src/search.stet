@@ -8,10 +8,11 @@ import masks
 import ./bad_index { BadIndex }
 import ./blocks { Penalty, SegmentStart, Unpacker }
 import ./index { Index }
-import ./matches { Allowance, Filter, Hit, Offers, Partial, Run }
+import ./matches { Allowance, Offers, Partial, Run }
 import ./parts { Part }
 import ./shelves
 import ./vocabulary { Entry }
+import ./wanted { Filter, Span }
 
 // Returns the phrase's words, or none if the archive never offers one of them.
 pub fn look_up(stored: Index, spellings: [Str]) -> List<Entry>? {
@@ -185,7 +186,7 @@ simd fn places_past(
     },
   )
 
-  Wanted { filter, lowest: lowest + distance, highest: highest + distance, hits: [], distance }
+  Wanted { filter, span: Span { lowest: lowest + distance, highest: highest + distance } }
 }
 
 fn add_word(
@@ -201,28 +202,16 @@ fn add_word(
   hits = partial.hits[..]
   var filter = Filter.new(hits.size)
   filter.add(hits.size, distance, i => hits[i].place)
-  wanted = Wanted {
-    filter,
-    lowest: hits[0].place + distance,
-    highest: hits[hits.size - 1].place + distance,
-    hits,
-    distance,
-  }
+  (lowest, highest) = (hits[0].place + distance, hits[hits.size - 1].place + distance)
+  wanted = Wanted { filter, span: Span { lowest, highest, hits, distance } }
 
   spent = hits.min_by(hit => hit.total)?.total else 0
   offers = offers_among(stored, term, wanted, allowance - spent, edit unpacker)
   partial.extend(offers, distance, allowance)
 }
 
-// The places at which a word is wanted. They're `distance` past the hits, if those have been
-// sorted.
-data Wanted { filter: Filter, lowest: Int, highest: Int, hits: [Hit], distance: Int }
-
-inline fn Wanted.may_be_between(self, low: Int, high: Int) -> Bool {
-  if high < @lowest or @highest < low { return false }
-  if @hits.is_empty() { return true }
-  @hits[@hits.partition_point(hit => hit.place < low - @distance)].place <= high - @distance
-}
+// The places at which a word is wanted: those in the span that the filter admits.
+data Wanted { filter: Filter, span: Span }
 
 // Returns the word's offers at the wanted places, and perhaps at a few others between them.
 simd fn offers_among(
@@ -234,14 +223,15 @@ simd fn offers_among(
 ) -> Offers {
   var offers = Offers.new()
   size = stored.root.segment_size
-  for segment in max(wanted.lowest, 0) / size..min(wanted.highest / size + 1, term.shelves.size) {
+  for segment in max(wanted.span.lowest, 0) / size
+      ..min(wanted.span.highest / size + 1, term.shelves.size) {
     each_block(
       stored,
       term,
       segment,
       budget,
       edit unpacker,
-      (low, high) => wanted.may_be_between(low, high),
+      (low, high) => wanted.span.may_be_between(low, high),
       block => {
         for at in block.first / 64 * 64..block.end by 64 {
           var admitted = u64(wanted.filter.admitted(block.places[at..at + 32]))
@@ -249,7 +239,8 @@ simd fn offers_among(
           while admitted != 0 {
             i = at + masks.first_set_bit(admitted)
             admitted = masks.clear_first_set_bit(admitted)
-            if block.first <= i < block.end and wanted.lowest <= block.places[i] <= wanted.highest {
+            if block.first <= i < block.end
+                and wanted.span.lowest <= block.places[i] <= wanted.span.highest {
               offers.push(block.places[i], block.penalty(i), block.departure(i))
             }
           }

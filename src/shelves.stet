@@ -32,7 +32,27 @@ pub inline fn shelf_of(word: WordId) -> Size { word % count }
 // A word's position among those of its shelf.
 pub inline fn row_of(word: WordId) -> Size { word / count }
 
-pub inline fn tier_of(penalty: Penalty) -> Size { u64(min(penalty, 64)).bit_width() }
+pub inline fn tier_of(penalty: Penalty) -> Size {
+  claim result == tier(penalty)
+
+  u64(min(penalty, 64)).bit_width()
+}
+
+// A higher penalty is never in a lower tier, so the tiers up to a budget's have all that it allows.
+pub spec fn tier(penalty: Int) -> Int {
+  claim 0 <= result < tier_count
+
+  match penalty {
+    _ if penalty <= 0 => 0
+    1 => 1
+    2..=3 => 2
+    4..=7 => 3
+    8..=15 => 4
+    16..=31 => 5
+    32..=63 => 6
+    else => 7
+  }
+}
 
 // The number of the list, among its shelf's, that has this row's places in this tier.
 pub inline fn list_of(row: Size, tier: Size) -> Size { row * tier_count + tier }
