@@ -47,8 +47,15 @@ pub fn Part.read(reference: [u8]) -> Part {
   Part { at: load_size(reference, 0), size: load_size(reference, 8), seed: reference.load_le32(16) }
 }
 
+// The number that 8 bytes stand for, or -1 if they aren't all there.
+pub spec fn number_at(bytes: [u8], at: Int) -> Int {
+  if 0 <= at <= bytes.size - 8 { little_endian(bytes[at..at + 8]) } else { -1 }
+}
+
 // Reads an offset or a count of 8 bytes.
 pub inline fn load_size(bytes: [u8], at: Int) -> Size {
+  claim if succeeds { result == number_at(bytes, at) }
+
   Size.of(bytes.le64(at) else fail BadIndex.malformed) else fail BadIndex.malformed
 }
 

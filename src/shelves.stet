@@ -14,7 +14,7 @@
 import io
 import ./bad_index { BadIndex }
 import ./blocks { Key, Penalty, Posting, WordId, place_in, place_width }
-import ./parts { Part, PartFile, Range, load_size }
+import ./parts { Part, PartFile, Range, load_size, number_at }
 
 pub const count = 256
 pub const tier_count = 8
@@ -74,29 +74,224 @@ pub inline fn any_places(first: Size, end: Size, has_any: fn(Size, Size) -> Bool
   }
 }
 
+// A shelf's contents, and the postings that they stand for. Block `b` has those from `bounds[b]` up
+// to `bounds[b + 1]`.
+pub spec data Shelf { bytes: List<u8>, postings: List<Posting>, bounds: List<Int> }
+
+// The format above.
+pub spec fn Shelf.is_laid_out(self) -> Bool {
+  if not @is_cut_into_blocks() { return false }
+  if @postings.size == 0 { return @bytes.size == 0 }
+  number_at(@bytes, @bytes.size - 8) == @block_count()
+    and (every group in 0..@group_count() {
+      number_at(@bytes, @top_at() + 8 * group) == @first_key(group * skips_per_group)
+    })
+    and (every b in 0..@block_count() + 1 {
+      number_at(@bytes, @skips_at() + skip_size * b) == @first_key(b)
+    })
+    and every b in 0..@block_count() {
+      has_block(@bytes, @start_of(b), @start_of(b + 1), @block(b))
+    }
+}
+
+pub spec fn Shelf.is_cut_into_blocks(self) -> Bool {
+  @bounds.size > 0
+    and @bounds[0] == 0
+    and @bounds[@block_count()] == @postings.size
+    and every c in 0..@bounds.size {
+      0 <= @bounds[c] <= @postings.size and every b in 0..c { @bounds[b] < @bounds[c] }
+    }
+}
+
+pub spec fn Shelf.block_count(self) -> Int { @bounds.size - 1 }
+
+pub spec fn Shelf.group_count(self) -> Int { @block_count().ceil_div(skips_per_group) }
+
+pub spec fn Shelf.top_at(self) -> Int { @bytes.size - 8 - 8 * @group_count() }
+
+pub spec fn Shelf.skips_at(self) -> Int { @top_at() - skip_size * (@block_count() + 1) }
+
+pub spec fn Shelf.start_of(self, b: Int) -> Int {
+  number_at(@bytes, @skips_at() + skip_size * b + 8)
+}
+
+pub spec fn Shelf.first_key(self, b: Int) -> Int {
+  if @bounds.get(b) is some(at) and @postings.get(at) is some(first) { first.key } else { end_key }
+}
+
+pub spec fn Shelf.block(self, b: Int) -> [Posting] {
+  if 0 <= b < @block_count() and 0 <= @bounds[b] <= @bounds[b + 1] <= @postings.size {
+    @postings[@bounds[b]..@bounds[b + 1]]
+  } else {
+    []
+  }
+}
+
+pub spec fn has_block(bytes: [u8], start: Int, end: Int, postings: [Posting]) -> Bool {
+  0 <= start <= end <= bytes.size and blocks.holds(bytes[start..end], postings)
+}
+
 // The postings have to be in order of key.
 pub simd fn encode(postings: [Posting]) -> List<u8> {
-  if postings.is_empty() { return [] }
+  claim any bounds: List<Int> { Shelf { bytes: result, postings, bounds }.is_laid_out() }
 
-  var out = List<u8>(), skips = List<u8>(), top = List<u8>(), block_count = 0, at = 0
-  var packer = blocks.Packer.new()
-  out.reserve(8 * postings.size)
-  while at < postings.size {
-    if block_count % skips_per_group == 0 { top.put_le64(u64(postings[at].key)) }
-    skips.put_le64(u64(postings[at].key))
-    skips.put_le64(u64(out.size))
-    size = first_block_size(postings[at..])
-    packer.write(edit out, postings[at..at + size])
-    block_count += 1
-    at += size
+  if postings.is_empty() {
+    prove Shelf { bytes: [], postings, bounds: [0] }.is_laid_out()
+    return []
   }
 
-  skips.put_le64(end_key)
-  skips.put_le64(u64(out.size))
-  out.extend(skips)
-  out.extend(top)
-  out.put_le64(u64(block_count))
+  var out = List<u8>(), skips = List<Skip>(), at = 0
+  var packer = blocks.Packer.new()
+  spec var bounds: List<Int> = [0]
+  out.reserve(8 * postings.size)
+  while at < postings.size {
+    invariant 0 <= at <= postings.size and has_blocks(out, skips, postings[..at], bounds)
+
+    size = first_block_size(postings[at..])
+    spec before = out
+    spec earlier = skips
+    skips.push(Skip { first_key: postings[at].key, start: out.size })
+    packer.write(edit out, postings[at..at + size])
+    proof one_more_block(before, out, earlier, postings[..at + size], bounds)
+    prove postings[..at + size][..at] == postings[..at]
+    at += size
+    spec bounds = bounds + [at]
+  }
+
+  prove postings[..at] == postings
+  spec blocks_only = out
+  add_tables(edit out, skips)
+  proof tables_finish_shelf(blocks_only, out, skips, postings, bounds)
   out
+}
+
+data Skip { first_key: Key, start: Size }
+
+inline fn add_tables(edit out: List<u8>, skips: [Skip]) {
+  claim has_tables(old out, out, skips)
+
+  end = out.size
+  for b, skip in skips {
+    invariant (old out).is_prefix_of(out) and out.size == end + skip_size * b
+    invariant every k in 0..b {
+      has_skip(out, end + skip_size * k, skips[k].first_key, skips[k].start)
+    }
+
+    put_number(edit out, skip.first_key)
+    put_number(edit out, skip.start)
+  }
+
+  put_number(edit out, end_key)
+  put_number(edit out, end)
+  spec with_skips = out
+  for group in 0..skips.size.ceil_div(skips_per_group) {
+    invariant with_skips.is_prefix_of(out) and out.size == with_skips.size + 8 * group
+    invariant every at in 0..with_skips.size - 7 { number_at(out, at) == number_at(with_skips, at) }
+    invariant every k in 0..group {
+      number_at(out, with_skips.size + 8 * k) == skips[k * skips_per_group].first_key
+    }
+
+    put_number(edit out, skips[group * skips_per_group].first_key)
+  }
+
+  put_number(edit out, skips.size)
+}
+
+inline fn put_number(edit out: List<u8>, number: Size) {
+  claim (old out).is_prefix_of(out) and out.size == old out.size + 8
+  claim number_at(out, old out.size) == number
+  claim every at in 0..old out.size - 7 { number_at(out, at) == number_at(old out, at) }
+
+  out.put_le64(u64(number))
+}
+
+spec fn has_skip(bytes: [u8], at: Int, first_key: Int, start: Int) -> Bool {
+  number_at(bytes, at) == first_key and number_at(bytes, at + 8) == start
+}
+
+spec fn has_tables(blocks_only: [u8], bytes: [u8], skips: [Skip]) -> Bool {
+  end = blocks_only.size
+  top_at = end + skip_size * (skips.size + 1)
+  group_count = skips.size.ceil_div(skips_per_group)
+  blocks_only.is_prefix_of(bytes)
+    and bytes.size == top_at + 8 * group_count + 8
+    and (every b in 0..skips.size {
+      has_skip(bytes, end + skip_size * b, skips[b].first_key, skips[b].start)
+    })
+    and has_skip(bytes, end + skip_size * skips.size, end_key, end)
+    and (every group in 0..group_count {
+      number_at(bytes, top_at + 8 * group) == skips[group * skips_per_group].first_key
+    })
+    and number_at(bytes, bytes.size - 8) == skips.size
+}
+
+spec fn has_blocks(bytes: [u8], skips: [Skip], postings: [Posting], bounds: [Int]) -> Bool {
+  shelf = Shelf { bytes, postings, bounds }
+  shelf.is_cut_into_blocks() and bounds.size == skips.size + 1 and every b, skip in skips {
+    skip.first_key == shelf.first_key(b)
+      and has_block(bytes, skip.start, end_of(bytes, skips, b), shelf.block(b))
+  }
+}
+
+spec fn end_of(bytes: [u8], skips: [Skip], b: Int) -> Int {
+  skips.get(b + 1)?.start else bytes.size
+}
+
+proof fn one_more_block(
+  before: [u8],
+  bytes: [u8],
+  skips: [Skip],
+  postings: [Posting],
+  bounds: [Int],
+) {
+  require bounds.size > 0
+
+  spec at = bounds[bounds.size - 1]
+
+  require 0 <= at < postings.size,
+    before.size <= 1 << 56,
+    has_blocks(before, skips, postings[..at], bounds)
+  require before.is_prefix_of(bytes), blocks.holds(bytes[before.size..], postings[at..])
+
+  spec more = skips + [Skip { first_key: postings[at].key, start: before.size }]
+  claim has_blocks(bytes, more, postings, bounds + [postings.size])
+
+  shorter = Shelf { bytes: before, postings: postings[..at], bounds }
+  longer = Shelf { bytes, postings, bounds: bounds + [postings.size] }
+  prove longer.is_cut_into_blocks()
+  prove every b, skip in skips {
+    longer.block(b) == shorter.block(b)
+      and longer.first_key(b) == shorter.first_key(b)
+      and end_of(bytes, more, b) == end_of(before, skips, b)
+      and bytes[skip.start..end_of(before, skips, b)]
+        == before[skip.start..end_of(before, skips, b)]
+  }
+
+  prove longer.block(skips.size) == postings[at..]
+}
+
+proof fn tables_finish_shelf(
+  blocks_only: [u8],
+  bytes: [u8],
+  skips: [Skip],
+  postings: [Posting],
+  bounds: [Int],
+) {
+  require postings.size > 0,
+    has_blocks(blocks_only, skips, postings, bounds),
+    has_tables(blocks_only, bytes, skips)
+  claim Shelf { bytes, postings, bounds }.is_laid_out()
+
+  shelf = Shelf { bytes, postings, bounds }
+  prove shelf.skips_at() == blocks_only.size
+  prove every b, skip in skips {
+    shelf.start_of(b) == skip.start and shelf.start_of(b + 1) == end_of(blocks_only, skips, b)
+  }
+
+  prove every b, skip in skips {
+    bytes[skip.start..end_of(blocks_only, skips, b)]
+      == blocks_only[skip.start..end_of(blocks_only, skips, b)]
+  }
 }
 
 inline fn first_block_size(postings: [Posting]) -> Size {
