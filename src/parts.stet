@@ -237,18 +237,55 @@ pub inline fn PartFile.read_each<E>(
   ranges: [Range],
   visit: fn(Int, [u8]) fails E | BadIndex | io.Error,
 ) {
-  var first = 0
-  while first < ranges.size {
-    count = joinable_count(ranges[first..])
-    start = ranges[first].start
-    bytes = @read(part, Range { start, end: ranges[first + count - 1].end })
-    for i in first..first + count {
-      piece = bytes.slice(ranges[i].start - start, ranges[i].end - start)
-      visit(i, piece else fail BadIndex.malformed)
-    }
-
-    first += count
+  var sweep = Sweep {}
+  for i, range in ranges {
+    sweep.reach(self, part, ranges, i)
+    visit(i, sweep.bytes_of(range))
   }
+}
+
+// The part has these contents, as far as all of its reads have shown.
+pub spec fn Part.holds(self, contents: [u8]) -> Bool {
+  @size == contents.size
+    and every PartFile.read(_, part, range) returned bytes {
+      part != self or is_range_of(contents, range, bytes)
+    }
+}
+
+pub spec fn is_range_of(contents: [u8], range: Range, bytes: [u8]) -> Bool {
+  0 <= range.start <= range.end <= contents.size and bytes == contents[range.start..range.end]
+}
+
+// Reads a list of ranges in turn. Those that follow each other closely are read together.
+pub type Sweep {
+  range: Range = Range { start: 0, end: 0 },
+  bytes: List<u8> = [],
+  reached: Size = 0,  // How many of the ranges have been read.
+}
+
+pub fn Sweep.new() -> Sweep { Sweep {} }
+
+pub spec fn Sweep.is_over(self, contents: [u8]) -> Bool { is_range_of(contents, @range, @bytes) }
+
+pub inline fn Sweep.reach(edit self, file: PartFile, part: Part, ranges: [Range], i: Size) {
+  claim every contents: List<u8> {
+    if succeeds and part.holds(contents) and (old self).is_over(contents) { @is_over(contents) }
+  }
+
+  if i < @reached { return }
+  reached = i + joinable_count(ranges[i..])
+  range = Range { start: ranges[i].start, end: ranges[reached - 1].end }
+  @bytes = []  // Its buffer is free for this read.
+  self = Sweep { range, bytes: file.read(part, range), reached }
+}
+
+// Returns one of the ranges that was last reached.
+pub inline fn Sweep.bytes_of(self, range: Range) -> [u8] {
+  claim every contents: List<u8> {
+    if succeeds and @is_over(contents) { is_range_of(contents, range, result) }
+  }
+
+  @bytes.slice(range.start - @range.start, range.end - @range.start) else fail BadIndex.malformed
 }
 
 fn joinable_count(ranges: [Range]) -> Size {
@@ -260,4 +297,9 @@ fn joinable_count(ranges: [Range]) -> Size {
   }
 
   count
+}
+
+pub proof fn numbers_in_range(contents: [u8], start: Int, bytes: [u8]) {
+  require 0 <= start <= contents.size - bytes.size, bytes == contents[start..start + bytes.size]
+  claim every at in 0..bytes.size - 7 { number_at(bytes, at) == number_at(contents, start + at) }
 }

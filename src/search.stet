@@ -11,6 +11,7 @@ import ./index { Index }
 import ./matches { Allowance, Offers, Partial, Run }
 import ./parts { Part }
 import ./shelves
+import ./skips { Sought }
 import ./vocabulary { Entry }
 import ./wanted { Filter, Span }
 
@@ -119,21 +120,13 @@ simd fn find_word(
   claim if succeeds { matches.are_within(result, allowance) }
 
   var runs = List<Run>(), offers = Offers.new()
-  each_block(
-    stored,
-    term,
-    segment,
-    allowance,
-    edit unpacker,
-    (_, _) => true,
-    block => {
-      offers.add_block(block)
-      if offers.places.size >= offers_per_batch {
-        runs.append(offers.runs(allowance))
-        offers.clear()
-      }
-    },
-  )
+  each_block(stored, term, segment, allowance, edit unpacker, Span.everywhere(), block => {
+    offers.add_block(block)
+    if offers.places.size >= offers_per_batch {
+      runs.append(offers.runs(allowance))
+      offers.clear()
+    }
+  })
 
   runs.append(offers.runs(allowance))
   runs
@@ -153,7 +146,7 @@ simd fn propose(
     segment,
     allowance,
     edit unpacker,
-    (_, _) => true,
+    Span.everywhere(),
     block => offers.add_block(block),
   )
   offers
@@ -169,22 +162,14 @@ simd fn places_past(
   edit unpacker: Unpacker,
 ) -> Wanted {
   var filter = Filter.new(term.usual_count()), lowest = u32.max_value(), highest: u32 = 0
-  each_block(
-    stored,
-    term,
-    segment,
-    allowance,
-    edit unpacker,
-    (_, _) => true,
-    block => {
-      places = block.places[block.first..block.end]
-      for place in places {
-        (lowest, highest) = (min(lowest, place), max(highest, place))
-      }
+  each_block(stored, term, segment, allowance, edit unpacker, Span.everywhere(), block => {
+    places = block.places[block.first..block.end]
+    for place in places {
+      (lowest, highest) = (min(lowest, place), max(highest, place))
+    }
 
-      filter.add(places.size, distance, i => places[i])
-    },
-  )
+    filter.add(places.size, distance, i => places[i])
+  })
 
   Wanted { filter, span: Span { lowest: lowest + distance, highest: highest + distance } }
 }
@@ -225,42 +210,34 @@ simd fn offers_among(
   size = stored.root.segment_size
   for segment in max(wanted.span.lowest, 0) / size
       ..min(wanted.span.highest / size + 1, term.shelves.size) {
-    each_block(
-      stored,
-      term,
-      segment,
-      budget,
-      edit unpacker,
-      (low, high) => wanted.span.may_be_between(low, high),
-      block => {
-        for at in block.first / 64 * 64..block.end by 64 {
-          var admitted = u64(wanted.filter.admitted(block.places[at..at + 32]))
-            | (u64(wanted.filter.admitted(block.places[at + 32..at + 64])) << 32)
-          while admitted != 0 {
-            i = at + masks.first_set_bit(admitted)
-            admitted = masks.clear_first_set_bit(admitted)
-            if block.first <= i < block.end
-                and wanted.span.lowest <= block.places[i] <= wanted.span.highest {
-              offers.push(block.places[i], block.penalty(i), block.departure(i))
-            }
+    each_block(stored, term, segment, budget, edit unpacker, wanted.span, block => {
+      for at in block.first / 64 * 64..block.end by 64 {
+        var admitted = u64(wanted.filter.admitted(block.places[at..at + 32]))
+          | (u64(wanted.filter.admitted(block.places[at + 32..at + 64])) << 32)
+        while admitted != 0 {
+          i = at + masks.first_set_bit(admitted)
+          admitted = masks.clear_first_set_bit(admitted)
+          if block.first <= i < block.end
+              and wanted.span.lowest <= block.places[i] <= wanted.span.highest {
+            offers.push(block.places[i], block.penalty(i), block.departure(i))
           }
         }
-      },
-    )
+      }
+    })
   }
 
   offers
 }
 
 // Visits the blocks of the word's affordable tiers in one segment, by tier and then in reading
-// order. It skips a block if `may_be_between` is false of the places that it could have.
+// order. It skips those that can't have a place in the span.
 inline fn each_block(
   stored: Index,
   term: Term,
   segment: Size,
   budget: Allowance,
   edit unpacker: Unpacker,
-  may_be_between: fn(Int, Int) -> Bool,
+  span: Span,
   visit: fn(Unpacker) fails BadIndex | io.Error,
 ) {
   row = shelves.row_of(term.entry.word)
@@ -271,15 +248,9 @@ inline fn each_block(
     first_place: SegmentStart.of(segment * stored.root.segment_size) else fail BadIndex.malformed,
   }
 
-  shelves.each_block(
-    stored.file,
-    term.shelves[segment],
-    (first, end) => shelves.any_places(max(first, keys.first), min(end, keys.end), (low, high) => {
-      may_be_between(keys.first_place + low, keys.first_place + high)
-    }),
-    (first_key, block) => {
-      unpacker.load(block, first_key, keys)
-      visit(unpacker)
-    },
-  )
+  located = skips.locate(stored.file, term.shelves[segment], Sought { keys, span })
+  stored.file.read_each(term.shelves[segment], located.ranges, (i, block) => {
+    unpacker.load(block, located.first_keys[i], keys)
+    visit(unpacker)
+  })
 }

@@ -11,18 +11,16 @@
 //   count       how many blocks there are
 //
 // The numbers take 8 bytes each. An empty shelf has no contents.
-import io
-import ./bad_index { BadIndex }
-import ./blocks { Key, Penalty, Posting, WordId, place_in, place_width }
-import ./parts { Part, PartFile, Range, load_size, number_at }
+import ./blocks { Key, Penalty, Posting, WordId, place_width }
+import ./parts { number_at }
 
 pub const count = 256
 pub const tier_count = 8
 pub const max_segment_size = 1 << place_width
 
-const skip_size = 16
-const skips_per_group = 64
-const end_key = 1 << blocks.key_width
+pub const skip_size = 16
+pub const skips_per_group = 64
+pub const end_key = 1 << blocks.key_width
 
 // A list that's at least this long doesn't share its blocks.
 const long_list_size = 32
@@ -62,18 +60,6 @@ pub inline fn key_of(list: Size, place: Size) -> Key { list * max_segment_size +
 
 pub inline fn list_in(key: Int) -> Int { key >> place_width }
 
-// Whether `has_any` is true of the places that these keys could have, from the first key up to but
-// not including the second. It's given the lowest and the highest place of a stretch.
-pub inline fn any_places(first: Size, end: Size, has_any: fn(Size, Size) -> Bool) -> Bool {
-  if first >= end { return false }
-  (low, high) = (place_in(first), place_in(end - 1))
-  match list_in(end - 1) - list_in(first) {
-    0 => has_any(low, high)
-    1 => has_any(low, max_segment_size - 1) or has_any(0, high)
-    else => has_any(0, max_segment_size - 1)
-  }
-}
-
 // A shelf's contents, and the postings that they stand for. Block `b` has those from `bounds[b]` up
 // to `bounds[b + 1]`.
 pub spec data Shelf { bytes: List<u8>, postings: List<Posting>, bounds: List<Int> }
@@ -101,6 +87,12 @@ pub spec fn Shelf.is_cut_into_blocks(self) -> Bool {
     and every c in 0..@bounds.size {
       0 <= @bounds[c] <= @postings.size and every b in 0..c { @bounds[b] < @bounds[c] }
     }
+}
+
+pub spec fn Shelf.is_sorted(self) -> Bool {
+  every j in 0..@postings.size {
+    every i in 0..j { @postings[i].key < @postings[j].key }
+  }
 }
 
 pub spec fn Shelf.block_count(self) -> Int { @bounds.size - 1 }
@@ -312,59 +304,4 @@ inline fn first_block_size(postings: [Posting]) -> Size {
 inline fn starts_long_list(postings: [Posting], at: Size) -> Bool {
   postings.get(at + long_list_size - 1) is some(later)
     and list_in(later.key) == list_in(postings[at].key)
-}
-
-// Visits the first key and the bytes of each block that could have a wanted key, in order. Given
-// two keys, `is_wanted` says whether any is, from the first up to but not including the second.
-pub inline fn each_block<E>(
-  file: PartFile,
-  shelf: Part,
-  is_wanted: fn(Size, Size) -> Bool,
-  visit: fn(Key, [u8]) fails E | BadIndex | io.Error,
-) {
-  if shelf.size == 0 { return }
-
-  top = Top.read(file, shelf)
-  var groups = List<Range>()
-  for group, first_key in top.keys {
-    if is_wanted(first_key, top.keys.get(group + 1) else end_key) { groups.push(top.group(group)) }
-  }
-
-  var first_keys = List<Key>(), ranges = List<Range>()
-  file.read_each(shelf, groups, (_, skips) => {
-    for at in 0..skips.size - skip_size by skip_size {
-      first_key = load_size(skips, at)
-      if not is_wanted(first_key, load_size(skips, at + skip_size)) { continue }
-      first_keys.push(Key.of(first_key) else fail BadIndex.malformed)
-      ranges.push(Range { start: load_size(skips, at + 8), end: load_size(skips, at + 24) })
-    }
-  })
-
-  file.read_each(shelf, ranges, (i, block) => visit(first_keys[i], block))
-}
-
-type Top { keys: List<Size>, block_count: Size, skips_at: Int }
-
-fn Top.read(file: PartFile, shelf: Part) -> Top {
-  // One read is usually enough for the count and the table.
-  var tail = file.read(shelf, Range { start: max(shelf.size - 256, 0), end: shelf.size })
-  block_count = load_size(tail, tail.size - 8)
-  group_count = block_count.ceil_div(skips_per_group)
-  size = 8 * group_count + 8
-  if size > tail.size {
-    tail = file.read(shelf, Range { start: shelf.size - size, end: shelf.size })
-  }
-
-  Top {
-    keys: List.filled_by(group_count, group => load_size(tail, tail.size - size + 8 * group)),
-    block_count,
-    skips_at: shelf.size - size - skip_size * (block_count + 1),
-  }
-}
-
-// Returns where a group of the skip table is, along with the pair that ends its last block.
-fn Top.group(self, group: Size) -> Range {
-  first = group * skips_per_group
-  end = min(first + skips_per_group, @block_count) + 1
-  Range { start: @skips_at + skip_size * first, end: @skips_at + skip_size * end }
 }

@@ -1,6 +1,11 @@
+import io
 import random
 import system { FakeDisk }
+import ./bad_index { BadIndex }
 import ./blocks { Unpacker }
+import ./parts { Part, PartFile }
+import ./skips { Sought }
+import ./wanted { Span }
 
 with Fs, Disk, FileInfo, FileControl = FakeDisk.new()
 
@@ -16,25 +21,21 @@ fn between(file: PartFile, shelf: Part, low: Int, high: Int) -> List<Posting> {
   var unpacker = Unpacker.new(), found = List<Posting>()
   for list in list_in(low)..=list_in(high - 1) {
     wanted = blocks.Wanted { first: key_of(list, 0), end: key_of(list + 1, 0), first_place: 0 }
-    start = max(low, wanted.first)
-    each_block(
-      file,
-      shelf,
-      (first, end) => first < min(high, wanted.end) and start < end,
-      (first_key, block) => {
-        unpacker.load(block, first_key, wanted)
-        for i in unpacker.first..unpacker.end {
-          key = key_of(list, unpacker.places[i])
-          if low <= key < high {
-            found.push(Posting {
-              key,
-              penalty: unpacker.penalty(i),
-              departure: unpacker.departure(i),
-            })
-          }
+    span = Span { lowest: low - wanted.first, highest: high - 1 - wanted.first }
+    located = skips.locate(file, shelf, Sought { keys: wanted, span })
+    file.read_each(shelf, located.ranges, (n, block) => {
+      unpacker.load(block, located.first_keys[n], wanted)
+      for i in unpacker.first..unpacker.end {
+        key = key_of(list, unpacker.places[i])
+        if low <= key < high {
+          found.push(Posting {
+            key,
+            penalty: unpacker.penalty(i),
+            departure: unpacker.departure(i),
+          })
         }
-      },
-    )
+      }
+    })
   }
 
   found

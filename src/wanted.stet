@@ -68,6 +68,8 @@ pub inline fn Filter.admitted(self, places: [u32]) -> u32 {
 // past one.
 pub data Span { lowest: Int, highest: Int, hits: [Hit] = [], distance: Int = 0 }
 
+pub fn Span.everywhere() -> Span { Span { lowest: 0, highest: u32.max_value() } }
+
 pub spec fn Span.has(self, place: Int) -> Bool {
   @lowest <= place <= @highest
     and (@hits.size == 0
