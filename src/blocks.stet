@@ -373,6 +373,7 @@ pub type Unpacker {
   pub readonly end: Count = 0,
   pub readonly places: [u32; max_count] = [0; max_count],
 }
+  claim @first <= @end
 
 pub fn Unpacker.new() -> Unpacker { Unpacker {} }
 
@@ -393,6 +394,22 @@ pub spec fn Unpacker.has(self, postings: [Posting]) -> Bool {
 
 pub spec fn Wanted.has(self, key: Int) -> Bool { @first <= key < @end }
 
+// From `first` up to `end`, it has exactly the wanted postings.
+pub spec fn Unpacker.has_unpacked(self, postings: [Posting], wanted: Wanted) -> Bool {
+  @has(postings) and @end <= postings.size and every i, posting in postings {
+    place = wanted.first_place + posting.key % (1 << place_width)
+    (@first <= i < @end) == wanted.has(posting.key)
+      and @places[i] == place
+      and @penalty_at(i) == posting.penalty
+  }
+}
+
+pub spec fn Unpacker.wanted_places(self) -> [u32] { @places[@first..@end] }
+
+pub spec fn Unpacker.wanted_penalties(self) -> [Int] {
+  range_list(@first, @end).map(i => @penalty_at(i))
+}
+
 // Unpacks the places of the postings that have these keys.
 pub inline fn Unpacker.load(edit self, block: [u8], first_key: Key, wanted: Wanted) {
   proved require place_in(wanted.end) == 0
@@ -402,12 +419,7 @@ pub inline fn Unpacker.load(edit self, block: [u8], first_key: Key, wanted: Want
 
   claim every postings: List<Posting> {
     if succeeds and holds(block, postings) and postings[0].key == first_key {
-      @has(postings) and @end <= postings.size and every i, posting in postings {
-        (@first <= i < @end) == wanted.has(posting.key)
-          and (not wanted.has(posting.key)
-            or @places[i] == wanted.first_place + place_in(posting.key))
-          and @penalty_at(i) == posting.penalty
-      }
+      @has_unpacked(postings, wanted)
     }
   }
 
@@ -619,9 +631,7 @@ pub inline fn Unpacker.add_penalties(self, edit out: List<Penalty>) {
     out == old out and any i in @first..@end { @penalty_at(i) >= 1 << 32 }
   }
 
-  claim if succeeds {
-    out == old out + range_list(@first, @end).map(i => @penalty_at(i))
-  }
+  claim if succeeds { out == old out + @wanted_penalties() }
 
   (at, base) = (@penalties_at(), Penalty(@bytes[3]))
   var all = [base; max_count]

@@ -26,6 +26,11 @@ pub spec fn are_distinct(places: [u32]) -> Bool {
 }
 
 pub inline fn Offers.add_block(edit self, block: Unpacker) {
+  claim if succeeds {
+    @places == old @places + block.wanted_places()
+      and @penalties == old @penalties + block.wanted_penalties()
+  }
+
   block.add_penalties(edit @penalties)
   @places.extend(block.places[block.first..block.end])
   block.add_departures(edit @departures)

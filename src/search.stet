@@ -6,12 +6,11 @@ import cores
 import io
 import masks
 import ./bad_index { BadIndex }
-import ./blocks { Penalty, SegmentStart, Unpacker }
+import ./blocks { SegmentStart, Unpacker }
 import ./index { Index }
+import ./lists { Reader, Request }
 import ./matches { Allowance, Offers, Partial, Run }
 import ./parts { Part }
-import ./shelves
-import ./skips { Sought }
 import ./vocabulary { Entry }
 import ./wanted { Filter, Span }
 
@@ -229,8 +228,17 @@ simd fn offers_among(
   offers
 }
 
-// Visits the blocks of the word's affordable tiers in one segment, by tier and then in reading
-// order. It skips those that can't have a place in the span.
+inline fn Term.request(
+  self,
+  stored: Index,
+  segment: Size,
+  budget: Allowance,
+  span: Span,
+) -> Request {
+  first_place = SegmentStart.of(segment * stored.root.segment_size) else fail BadIndex.malformed
+  Request { word: @entry.word, shelf: @shelves[segment], first_place, budget, span }
+}
+
 inline fn each_block(
   stored: Index,
   term: Term,
@@ -240,17 +248,9 @@ inline fn each_block(
   span: Span,
   visit: fn(Unpacker) fails BadIndex | io.Error,
 ) {
-  row = shelves.row_of(term.entry.word)
-  last_tier = shelves.tier_of(Penalty.of(budget) else u32.max_value())
-  keys = blocks.Wanted {
-    first: shelves.key_of(shelves.list_of(row, 0), 0),
-    end: shelves.key_of(shelves.list_of(row, last_tier), 0) + shelves.max_segment_size,
-    first_place: SegmentStart.of(segment * stored.root.segment_size) else fail BadIndex.malformed,
-  }
-
-  located = skips.locate(stored.file, term.shelves[segment], Sought { keys, span })
-  stored.file.read_each(term.shelves[segment], located.ranges, (i, block) => {
-    unpacker.load(block, located.first_keys[i], keys)
+  var reader = Reader.open(stored.file, term.request(stored, segment, budget, span))
+  while reader.has_more() {
+    reader.load(stored.file, edit unpacker)
     visit(unpacker)
-  })
+  }
 }

@@ -1,0 +1,330 @@
+// Reads one word's lists in one segment, a block at a time.
+import ./blocks { Penalty, SegmentStart, Unpacker, WordId }
+import ./index { Index }
+import ./matches { Allowance }
+import ./parts { Part, PartFile, Sweep }
+import ./rules { Archive }
+import ./shelves { Shelf, end_key, max_segment_size, tier_count }
+import ./skips { Located, Sought }
+import ./wanted { Span }
+
+// What an index holds: an archive, cut into segments, and the shelves that it was written to.
+pub spec data Contents { archive: Archive, segment_size: Int, shelves: SpecMap<Part, Shelf> }
+
+// Each read so far has found the shelves as they were written.
+pub spec fn Contents.are_read(self) -> Bool {
+  every part, shelf in @shelves { skips.is_shelf(part, shelf) }
+}
+
+// The key that the word's posting for this place has, in the segment that begins at `first_place`.
+pub spec fn Contents.key_of(self, word: WordId, first_place: Int, place: Int) -> Int {
+  first_key_of(word, shelves.tier(@archive.penalty(word, place))) + place - first_place
+}
+
+spec fn first_key_of(word: WordId, tier: Int) -> Int {
+  (Int(word) / shelves.count * tier_count + tier) * max_segment_size
+}
+
+// The word's postings on this shelf are exactly its offers in the segment that begins at
+// `first_place`.
+pub spec fn Contents.is_shelved(self, word: WordId, first_place: Int, part: Part) -> Bool {
+  1 <= @segment_size <= max_segment_size
+    and @shelves.get(part) is some(shelf)
+    and (every posting in shelf.postings {
+      place = first_place + posting.key % max_segment_size
+      if first_key_of(word, 0) <= posting.key < first_key_of(word, tier_count) {
+        place < first_place + @segment_size
+          and @archive.offers(word, place)
+          and posting.penalty == @archive.penalty(word, place)
+          and posting.key == @key_of(word, first_place, place)
+      }
+    })
+    and every place in first_place..first_place + @segment_size {
+      if @archive.offers(word, place) {
+        any posting in shelf.postings { posting.key == @key_of(word, first_place, place) }
+      }
+    }
+}
+
+// Asks for a word's offers in one segment that are within the budget and the span.
+pub data Request {
+  word: WordId,
+  shelf: Part,
+  first_place: SegmentStart,
+  budget: Allowance,
+  span: Span,
+}
+
+pub spec fn Request.is_in(self, contents: Contents) -> Bool {
+  contents.are_read() and contents.is_shelved(@word, @first_place, @shelf)
+}
+
+pub spec fn Request.key_of(self, contents: Contents, place: Int) -> Int {
+  contents.key_of(@word, @first_place, place)
+}
+
+// The segment has this place, which offers the word.
+pub spec fn Request.covers(self, contents: Contents, place: Int) -> Bool {
+  @first_place <= place < @first_place + contents.segment_size
+    and contents.archive.offers(@word, place)
+}
+
+pub spec fn Request.needs(self, contents: Contents, place: Int) -> Bool {
+  @covers(contents, place)
+    and contents.archive.penalty(@word, place) <= @budget
+    and @span.has(place)
+}
+
+// These are offers of the word whose keys are from `from` up to `to`, in order of key. They include
+// all such offers that were asked for.
+pub spec fn Request.is_met(
+  self,
+  contents: Contents,
+  places: [u32],
+  penalties: [Int],
+  from: Int,
+  to: Int,
+) -> Bool {
+  from <= to
+    and penalties.size == places.size
+    and (every i, place in places {
+      @covers(contents, place)
+        and penalties[i] == contents.archive.penalty(@word, place)
+        and from <= @key_of(contents, place) < to
+    })
+    and (every j in 0..places.size {
+      every i in 0..j { @key_of(contents, places[i]) < @key_of(contents, places[j]) }
+    })
+    and every place in @first_place..@first_place + contents.segment_size {
+      if @needs(contents, place) and from <= @key_of(contents, place) < to {
+        any each in places { each == place }
+      }
+    }
+}
+
+// The keys of the tiers that the budget allows.
+inline fn Request.sought(self) -> Sought {
+  claim result.keys.first == first_key_of(@word, 0)
+  claim result.keys.end == first_key_of(@word, shelves.tier(@budget) + 1)
+  claim result.keys.first_place == @first_place and result.span == @span
+
+  row = shelves.row_of(@word)
+  last_tier = shelves.tier_of(Penalty.of(@budget) else u32.max_value())
+  keys = blocks.Wanted {
+    first: shelves.key_of(shelves.list_of(row, 0), 0),
+    end: shelves.key_of(shelves.list_of(row, last_tier), 0) + max_segment_size,
+    first_place: @first_place,
+  }
+
+  Sought { keys, span: @span }
+}
+
+// Goes through the blocks that could have what was asked for, by tier and then in reading order.
+pub type Reader {
+  pub readonly request: Request,
+  sought: Sought,
+  located: Located,
+  next: Size,
+  sweep: Sweep,
+}
+  claim is_sought_for(@sought, @request)
+
+spec fn is_sought_for(sought: Sought, request: Request) -> Bool {
+  sought.keys.first == first_key_of(request.word, 0)
+    and sought.keys.end == first_key_of(request.word, shelves.tier(request.budget) + 1)
+    and sought.keys.first_place == request.first_place
+    and identical(sought.span, request.span)
+}
+
+// It has gone through the keys below this one.
+pub spec fn Reader.position(self) -> Int { @located.first_keys.get(@next) else end_key }
+
+pub spec fn Reader.is_reading(self, contents: Contents) -> Bool {
+  contents.shelves.get(@request.shelf) is some(shelf)
+    and @located.is_right(shelf, @sought, shelf.block_count())
+    and @sweep.is_over(shelf.bytes)
+}
+
+pub inline fn Reader.open(file: PartFile, request: Request) -> Reader {
+  claim if succeeds { identical(result.request, request) }
+  claim every contents: Contents {
+    if succeeds and request.is_in(contents) {
+      result.is_reading(contents) and request.is_met(contents, [], [], 0, result.position())
+    }
+  }
+
+  sought = request.sought()
+  located = skips.locate(file, request.shelf, sought)
+  reader = Reader { request, sought, located, next: 0, sweep: Sweep.new() }
+  prove every contents: Contents {
+    if request.is_in(contents) {
+      reader.is_reading(contents) and request.is_met(contents, [], [], 0, reader.position())
+    }
+  } by {
+    shelf = contents.shelves[request.shelf]
+    prove skips.is_shelf(request.shelf, shelf)
+    prove reader.is_reading(contents)
+    prove every place in request.first_place..request.first_place + contents.segment_size {
+      if request.needs(contents, place) { request.key_of(contents, place) >= reader.position() }
+    } by {
+      needed_is_located(reader, contents, shelf, place)
+    }
+  }
+
+  reader
+}
+
+pub inline fn Reader.has_more(self) -> Bool {
+  claim result or @position() == end_key
+
+  @next < @located.first_keys.size
+}
+
+// Loads the next block.
+pub inline fn Reader.load(edit self, file: PartFile, edit block: Unpacker) {
+  claim identical(@request, old @request)
+  claim every contents: Contents {
+    if succeeds and @request.is_in(contents) and (old self).is_reading(contents) {
+      @is_reading(contents)
+        and @request.is_met(
+          contents,
+          block.wanted_places(),
+          block.wanted_penalties(),
+          (old self).position(),
+          @position(),
+        )
+    }
+  }
+
+  @sweep.reach(file, @request.shelf, @located.ranges, @next)
+  bytes = @sweep.bytes_of(@located.ranges[@next])
+  block.load(bytes, @located.first_keys[@next], @sought.keys)
+  prove every contents: Contents {
+    if @request.is_in(contents) and (old self).is_reading(contents) {
+      @is_reading(contents)
+        and @request.is_met(
+          contents,
+          block.wanted_places(),
+          block.wanted_penalties(),
+          @position(),
+          @located.first_keys.get(@next + 1) else end_key,
+        )
+    }
+  } by {
+    shelf = contents.shelves[@request.shelf]
+    prove skips.is_shelf(@request.shelf, shelf)
+    prove @is_reading(contents)
+    postings = shelf.block(@located.numbers[@next])
+    prove blocks.holds(bytes, postings) and postings[0].key == @position()
+    prove block.has_unpacked(postings, @sought.keys)
+    block_meets_request(self, contents, shelf, block)
+  }
+
+  @next += 1
+}
+
+spec fn Reader.is_on(self, contents: Contents, shelf: Shelf) -> Bool {
+  contents.is_shelved(@request.word, @request.first_place, @request.shelf)
+    and contents.shelves.get(@request.shelf) == shelf
+    and shelf.is_cut_into_blocks()
+    and shelf.is_sorted()
+    and @located.is_right(shelf, @sought, shelf.block_count())
+}
+
+// Neither the choice of tiers nor the skip tables lose an offer that was asked for.
+proof fn needed_is_located(reader: Reader, contents: Contents, shelf: Shelf, place: Int) {
+  spec key = reader.request.key_of(contents, place)
+  spec located = reader.located
+
+  require reader.is_on(contents, shelf), reader.request.needs(contents, place)
+
+  claim reader.sought.has(key) and key % max_segment_size == place - reader.request.first_place
+  claim any j, b in located.numbers {
+    located.first_keys[j] <= key < (located.first_keys.get(j + 1) else end_key)
+      and located.first_keys[0] <= key
+      and any posting in shelf.block(b) { posting.key == key }
+  }
+
+  prove key % max_segment_size == place - reader.request.first_place
+  prove reader.sought.has(key)
+  if shelf.postings.find_where(posting => posting.key == key) is some(at) {
+    b = block_of(shelf.bounds, at, shelf.block_count())
+    prove shelf.block(b)[at - shelf.bounds[b]].key == key
+    prove skips.is_needed(shelf, reader.sought, b)
+    if located.numbers.find_where(number => number == b) is some(j) {
+      skips.keys_are_between(shelf, located.numbers[0], b, b + 1)
+      skips.keys_are_between(shelf, b, b, located.numbers.get(j + 1) else shelf.block_count())
+    }
+  }
+}
+
+// The block, among the first `count`, that has the posting at this position.
+spec fn block_of(bounds: [Int], at: Int, count: Int) -> Int {
+  require 0 <= count < bounds.size, bounds[0] <= at < bounds[count]
+  claim 0 <= result < count and bounds[result] <= at < bounds[result + 1]
+
+  if bounds[count - 1] <= at { count - 1 } else { block_of(bounds, at, count - 1) }
+}
+
+proof fn block_meets_request(reader: Reader, contents: Contents, shelf: Shelf, block: Unpacker) {
+  spec (request, located) = (reader.request, reader.located)
+
+  require reader.is_on(contents, shelf), reader.next < located.numbers.size
+
+  spec b = located.numbers[reader.next]
+  spec postings = shelf.block(b)
+  spec (from, to) = (reader.position(), located.first_keys.get(reader.next + 1) else end_key)
+  spec (places, penalties) = (block.wanted_places(), block.wanted_penalties())
+
+  require block.has_unpacked(postings, reader.sought.keys)
+
+  claim request.is_met(contents, places, penalties, from, to)
+
+  skips.keys_are_between(shelf, b, b, located.numbers.get(reader.next + 1) else shelf.block_count())
+  prove from <= postings[0].key < to
+  prove every i, place in places {
+    posting = shelf.postings[shelf.bounds[b] + block.first + i]
+    posting == postings[block.first + i]
+      and request.covers(contents, place)
+      and penalties[i] == contents.archive.penalty(request.word, place)
+      and request.key_of(contents, place) == posting.key
+      and from <= posting.key < to
+  }
+
+  prove every j in 0..located.numbers.size {
+    every i in 0..j { located.first_keys[i] < located.first_keys[j] }
+  }
+
+  prove every place in request.first_place..request.first_place + contents.segment_size {
+    if request.needs(contents, place) and from <= request.key_of(contents, place) < to {
+      any each in places { each == place }
+    }
+  } by {
+    needed_is_located(reader, contents, shelf, place)
+    prove any posting in postings { posting.key == request.key_of(contents, place) }
+    if postings.find_where(posting => posting.key == request.key_of(contents, place)) is some(i) {
+      prove block.first <= i < block.end and places[i - block.first] == place
+    }
+  }
+}
+
+pub proof fn stretches_join(
+  request: Request,
+  contents: Contents,
+  places: [u32],
+  penalties: [Int],
+  block: Unpacker,
+  from: Int,
+  middle: Int,
+  to: Int,
+) {
+  require request.is_met(contents, places, penalties, from, middle)
+  require request.is_met(contents, block.wanted_places(), block.wanted_penalties(), middle, to)
+  claim request.is_met(
+    contents,
+    places + block.wanted_places(),
+    penalties + block.wanted_penalties(),
+    from,
+    to,
+  )
+}
