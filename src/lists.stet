@@ -63,10 +63,13 @@ pub spec fn Request.key_of(self, contents: Contents, place: Int) -> Int {
   contents.key_of(@word, @first_place, place)
 }
 
-// The segment has this place, which offers the word.
-pub spec fn Request.covers(self, contents: Contents, place: Int) -> Bool {
+// The segment has this place.
+pub spec fn Request.is_over(self, contents: Contents, place: Int) -> Bool {
   @first_place <= place < @first_place + contents.segment_size
-    and contents.archive.offers(@word, place)
+}
+
+pub spec fn Request.covers(self, contents: Contents, place: Int) -> Bool {
+  @is_over(contents, place) and contents.archive.offers(@word, place)
 }
 
 pub spec fn Request.needs(self, contents: Contents, place: Int) -> Bool {
@@ -137,7 +140,7 @@ spec fn is_sought_for(sought: Sought, request: Request) -> Bool {
 }
 
 // It has gone through the keys below this one.
-pub spec fn Reader.position(self) -> Int { @located.first_keys.get(@next) else end_key }
+pub spec fn Reader.position(self) -> Size { @located.first_keys.get(@next) else end_key }
 
 pub spec fn Reader.is_reading(self, contents: Contents) -> Bool {
   contents.shelves.get(@request.shelf) is some(shelf)
@@ -306,25 +309,4 @@ proof fn block_meets_request(reader: Reader, contents: Contents, shelf: Shelf, b
       prove block.first <= i < block.end and places[i - block.first] == place
     }
   }
-}
-
-pub proof fn stretches_join(
-  request: Request,
-  contents: Contents,
-  places: [u32],
-  penalties: [Int],
-  block: Unpacker,
-  from: Int,
-  middle: Int,
-  to: Int,
-) {
-  require request.is_met(contents, places, penalties, from, middle)
-  require request.is_met(contents, block.wanted_places(), block.wanted_penalties(), middle, to)
-  claim request.is_met(
-    contents,
-    places + block.wanted_places(),
-    penalties + block.wanted_penalties(),
-    from,
-    to,
-  )
 }

@@ -42,6 +42,18 @@ pub inline fn Offers.push(edit self, place: u32, penalty: Penalty, departure: Wo
   @departures.push(departure)
 }
 
+pub fn Offers.append(edit self, take more: Offers) {
+  claim @places == old @places + more.places and @penalties == old @penalties + more.penalties
+
+  if @places.is_empty() {
+    self = more
+  } else {
+    @places.extend(more.places)
+    @penalties.extend(more.penalties)
+    @departures.extend(more.departures)
+  }
+}
+
 pub fn Offers.clear(edit self) {
   @places.clear()
   @penalties.clear()

@@ -85,3 +85,10 @@ pub inline fn Span.may_be_between(self, low: Int, high: Int) -> Bool {
   if @hits.is_empty() { return true }
   @hits[@hits.partition_point(hit => hit.place < low - @distance)].place <= high - @distance
 }
+
+// The places at which a word is wanted: those in the span that the filter admits.
+pub data Wanted { filter: Filter, span: Span }
+
+pub spec fn Wanted.has(self, place: Int) -> Bool {
+  @span.has(place) and (not (0 <= place < 1 << 32) or @filter.admits(u32(place)))
+}

@@ -1,0 +1,375 @@
+// The four ways in which a search goes through one word's offers in one segment.
+import masks
+import ./blocks { Unpacker }
+import ./lists { Contents, Reader, Request }
+import ./matches { Offers, Run, are_distinct, are_ties_in_order, are_within, has_match }
+import ./parts { PartFile }
+import ./shelves { end_key }
+import ./wanted { Filter, Span, Wanted }
+
+// Each is one of the word's offers in the segment, and none is there twice.
+pub spec fn are_real(offers: Offers, request: Request, contents: Contents) -> Bool {
+  are_distinct(offers.places) and every i, place in offers.places {
+    request.covers(contents, place)
+      and offers.penalties[i] == contents.archive.penalty(request.word, place)
+  }
+}
+
+// Returns the offers that were asked for, and perhaps some that cost more.
+pub simd fn all(file: PartFile, request: Request, edit block: Unpacker) -> Offers {
+  claim every contents: Contents {
+    if succeeds and request.is_in(contents) {
+      are_real(result, request, contents) and every place: u32 {
+        if request.needs(contents, place) {
+          any each in result.places { each == place }
+        }
+      }
+    }
+  }
+
+  var reader = Reader.open(file, request), offers = Offers.new()
+  while reader.has_more() {
+    invariant identical(reader.request, request)
+    invariant every contents: Contents {
+      if request.is_in(contents) {
+        reader.is_reading(contents)
+          and request.is_met(contents, offers.places, offers.penalties, 0, reader.position())
+      }
+    }
+
+    add_block(edit offers, edit reader, file, edit block)
+  }
+
+  offers
+}
+
+inline fn add_block(
+  edit offers: Offers,
+  edit reader: Reader,
+  file: PartFile,
+  edit block: Unpacker,
+) {
+  spec request = (old reader).request
+  claim identical(reader.request, request)
+  claim every contents: Contents {
+    if succeeds and request.is_in(contents) and (old reader).is_reading(contents) {
+      reader.is_reading(contents) and every from: Size {
+        if request.is_met(
+          contents,
+          old offers.places,
+          old offers.penalties,
+          from,
+          (old reader).position(),
+        ) {
+          request.is_met(contents, offers.places, offers.penalties, from, reader.position())
+        }
+      }
+    }
+  }
+
+  reader.load(file, edit block)
+  offers.add_block(block)
+}
+
+// A word's offers are grouped this many at a time, while they're still in the cache.
+const offers_per_batch = 8192
+
+// These are the word's affordable offers whose keys are below `end`.
+pub spec fn are_runs_of(runs: [Run], request: Request, contents: Contents, end: Int) -> Bool {
+  are_ties_in_order(runs)
+    and (every run in runs {
+      every place in run.starts {
+        request.covers(contents, place)
+          and run.total == contents.archive.penalty(request.word, place)
+          and request.key_of(contents, place) < end
+      }
+    })
+    and every place: u32 {
+      if request.needs(contents, place) and request.key_of(contents, place) < end {
+        has_match(runs, place, contents.archive.penalty(request.word, place))
+      }
+    }
+}
+
+// Returns the matches of a phrase that has just this word.
+pub simd fn runs_of(file: PartFile, request: Request, edit block: Unpacker) -> List<Run> {
+  claim if succeeds { are_within(result, request.budget) }
+  claim every contents: Contents {
+    if succeeds and request.is_in(contents) { are_runs_of(result, request, contents, end_key) }
+  }
+
+  var reader = Reader.open(file, request), offers = Offers.new(), runs = List<Run>()
+  spec var grouped: Size = 0
+  while reader.has_more() {
+    invariant identical(reader.request, request) and are_within(runs, request.budget)
+    invariant every contents: Contents {
+      if request.is_in(contents) {
+        reader.is_reading(contents)
+          and are_runs_of(runs, request, contents, grouped)
+          and request.is_met(contents, offers.places, offers.penalties, grouped, reader.position())
+      }
+    }
+
+    add_block(edit offers, edit reader, file, edit block)
+    if offers.places.size >= offers_per_batch {
+      add_runs(edit runs, offers, request)
+      offers.clear()
+      spec grouped = reader.position()
+    }
+  }
+
+  add_runs(edit runs, offers, request)
+  runs
+}
+
+inline fn add_runs(edit runs: List<Run>, offers: Offers, request: Request) {
+  claim if are_within(old runs, request.budget) { are_within(runs, request.budget) }
+  claim every contents: Contents {
+    every from: Size {
+      every to: Size {
+        if are_runs_of(old runs, request, contents, from)
+            and request.is_met(contents, offers.places, offers.penalties, from, to) {
+          are_runs_of(runs, request, contents, to)
+        }
+      }
+    }
+  }
+
+  runs.append(offers.runs(request.budget))
+}
+
+// Returns the places that are `distance` past the word's. It has about `count` of them.
+pub simd fn places_past(
+  file: PartFile,
+  request: Request,
+  count: Size,
+  distance: Int,
+  edit block: Unpacker,
+) -> Wanted {
+  claim every contents: Contents {
+    if succeeds and request.is_in(contents) {
+      (every place: u32 {
+        if request.needs(contents, place) { result.has(place + distance) }
+      })
+        and every place in result.span.lowest..result.span.highest + 1 {
+          request.is_over(contents, place - distance)
+        }
+    }
+  }
+
+  var reader = Reader.open(file, request)
+  var filter = Filter.new(count), lowest = u32.max_value(), highest: u32 = 0
+  while reader.has_more() {
+    invariant identical(reader.request, request)
+    invariant every contents: Contents {
+      if request.is_in(contents) {
+        reader.is_reading(contents)
+          and ((lowest == u32.max_value() and highest == 0)
+            or (request.is_over(contents, lowest) and request.is_over(contents, highest)))
+          and every place: u32 {
+            if request.needs(contents, place)
+                and request.key_of(contents, place) < reader.position() {
+              lowest <= place <= highest and filter.admits(place +% u32.wrap(distance))
+            }
+          }
+      }
+    }
+
+    reader.load(file, edit block)
+    places = block.places[block.first..block.end]
+    widen(edit lowest, edit highest, places)
+    filter.add(places.size, distance, i => places[i])
+  }
+
+  Wanted { filter, span: Span { lowest: lowest + distance, highest: highest + distance } }
+}
+
+inline fn widen(edit lowest: u32, edit highest: u32, places: [u32]) {
+  claim lowest <= old lowest
+    and old highest <= highest
+    and every place in places { lowest <= place <= highest }
+  claim lowest == old lowest or places.has(lowest)
+  claim highest == old highest or places.has(highest)
+
+  for place in places {
+    (lowest, highest) = (min(lowest, place), max(highest, place))
+  }
+}
+
+// Returns the offers that were asked for and that the filter admits, and perhaps a few others
+// between the span's ends.
+pub simd fn admitted(
+  file: PartFile,
+  request: Request,
+  filter: Filter,
+  edit block: Unpacker,
+) -> Offers {
+  claim if succeeds {
+    every place in result.places { request.span.lowest <= place <= request.span.highest }
+  }
+
+  claim every contents: Contents {
+    if succeeds and request.is_in(contents) {
+      are_real(result, request, contents) and every place: u32 {
+        if request.needs(contents, place) and filter.admits(place) {
+          any each in result.places { each == place }
+        }
+      }
+    }
+  }
+
+  var reader = Reader.open(file, request), offers = Offers.new()
+  while reader.has_more() {
+    invariant identical(reader.request, request)
+    invariant every place in offers.places { request.span.lowest <= place <= request.span.highest }
+    invariant every contents: Contents {
+      if request.is_in(contents) {
+        reader.is_reading(contents)
+          and are_admitted(offers, request, filter, contents, reader.position())
+      }
+    }
+
+    spec (before, from) = (offers, reader.position())
+    reader.load(file, edit block)
+    pick(edit offers, block, filter, request.span)
+    prove every contents: Contents {
+      if request.is_in(contents) {
+        are_admitted(offers, request, filter, contents, reader.position())
+      }
+    } by {
+      picks_join(before, offers, block, request, filter, contents, from, reader.position())
+    }
+  }
+
+  offers
+}
+
+spec fn are_admitted(
+  offers: Offers,
+  request: Request,
+  filter: Filter,
+  contents: Contents,
+  end: Int,
+) -> Bool {
+  are_real(offers, request, contents)
+    and (every place in offers.places { request.key_of(contents, place) < end })
+    and every place: u32 {
+      if request.needs(contents, place)
+          and filter.admits(place)
+          and request.key_of(contents, place) < end {
+        any each in offers.places { each == place }
+      }
+    }
+}
+
+// Adds the block's offers that the filter admits, and that are between the span's ends.
+inline fn pick(edit offers: Offers, block: Unpacker, filter: Filter, span: Span) {
+  claim if succeeds {
+    any picked: List<Int> {
+      are_picked(old offers, offers, picked, block, filter, span, block.end)
+    }
+  }
+
+  spec var picked = List<Int>()
+  for half in block.first / 64..block.end.ceil_div(64) {
+    invariant are_picked(old offers, offers, picked, block, filter, span, 64 * half)
+
+    at = 64 * half
+    var bits = admitted_bits(filter, block.places[at..at + 64])
+    while bits != 0 {
+      invariant are_picked(
+        old offers,
+        offers,
+        picked,
+        block,
+        filter,
+        span,
+        at + masks.first_set_bit(bits),
+      )
+      invariant every k in masks.first_set_bit(bits)..64 {
+        has_bit(bits, k) == filter.admits(block.places[at + k])
+      }
+
+      i = at + masks.first_set_bit(bits)
+      bits = masks.clear_first_set_bit(bits)
+      prove i < at + masks.first_set_bit(bits)
+      prove every k in i + 1..at + masks.first_set_bit(bits) { not filter.admits(block.places[k]) }
+      if block.first <= i < block.end and span.lowest <= block.places[i] <= span.highest {
+        offers.push(block.places[i], block.penalty(i), block.departure(i))
+        spec picked = picked + [i]
+      }
+    }
+  }
+
+  prove are_picked(old offers, offers, picked, block, filter, span, block.end)
+}
+
+inline fn admitted_bits(filter: Filter, places: [u32]) -> u64 {
+  require places.size == 64
+  claim every k in 0..64 { has_bit(result, k) == filter.admits(places[k]) }
+
+  (low, high) = (filter.admitted(places[..32]), filter.admitted(places[32..]))
+  bits = u64(low) | (u64(high) << 32)
+  prove every k in 0..32 { has_bit(bits, k) == has_bit(low, k) }
+  prove every k in 32..64 { has_bit(bits, k) == has_bit(high, k - 32) }
+  bits
+}
+
+// The offers have gained the block's at these positions, which are all before `end` that pass.
+spec fn are_picked(
+  before: Offers,
+  offers: Offers,
+  picked: [Int],
+  block: Unpacker,
+  filter: Filter,
+  span: Span,
+  end: Int,
+) -> Bool {
+  count = before.places.size
+  offers.places.size == count + picked.size
+    and (every k in 0..count {
+      offers.places[k] == before.places[k] and offers.penalties[k] == before.penalties[k]
+    })
+    and (every k in count..offers.places.size {
+      i = picked[k - count]
+      block.first <= i < min(block.end, end)
+        and offers.places[k] == block.places[i]
+        and offers.penalties[k] == block.penalty_at(i)
+        and span.lowest <= block.places[i] <= span.highest
+    })
+    and (every j in 0..picked.size {
+      every i in 0..j { picked[i] < picked[j] }
+    })
+    and every i in block.first..min(block.end, end) {
+      place = block.places[i]
+      if filter.admits(place) and span.lowest <= place <= span.highest {
+        any each in offers.places { each == place }
+      }
+    }
+}
+
+proof fn picks_join(
+  before: Offers,
+  offers: Offers,
+  block: Unpacker,
+  request: Request,
+  filter: Filter,
+  contents: Contents,
+  from: Int,
+  to: Int,
+) {
+  require are_admitted(before, request, filter, contents, from)
+  require request.is_met(contents, block.wanted_places(), block.wanted_penalties(), from, to)
+  require any picked: List<Int> {
+    are_picked(before, offers, picked, block, filter, request.span, block.end)
+  }
+
+  claim are_admitted(offers, request, filter, contents, to)
+
+  prove every i in block.first..block.end {
+    block.wanted_places()[i - block.first] == block.places[i]
+      and block.wanted_penalties()[i - block.first] == block.penalty_at(i)
+  }
+
+  prove every k, place in before.places { offers.places[k] == place }
+}
