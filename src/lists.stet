@@ -46,6 +46,23 @@ pub spec fn Contents.is_shelved(self, word: WordId, first_place: Int, part: Part
     }
 }
 
+pub spec fn Contents.first_place(self, segment: Int) -> Int { segment * @segment_size }
+
+pub spec fn Contents.segment_of(self, place: Int) -> Int {
+  require @segment_size >= 1
+  claim @first_place(result) <= place < @first_place(result) + @segment_size
+
+  place.floor_div(@segment_size)
+}
+
+// These shelves, one in each segment, have all of the word's offers.
+pub spec fn Contents.has_word(self, word: WordId, parts: [Part]) -> Bool {
+  (every segment, part in parts { @is_shelved(word, @first_place(segment), part) })
+    and every (each, place), _ in @archive.penalties {
+      each != word or 0 <= place < min(@first_place(parts.size), 1 << 32)
+    }
+}
+
 // Asks for a word's offers in one segment that are within the budget and the span.
 pub data Request {
   word: WordId,

@@ -1,5 +1,6 @@
 // The spec's rules, in words that know nothing of the index.
 import ./blocks { WordId }
+import ./matches { Run, are_ties_in_order, has_match, is_cheapest_first }
 
 // The penalty of each word at each place that offers it. Places are numbered in reading order.
 pub spec data Archive { penalties: SpecMap<(WordId, Int), Size> }
@@ -10,4 +11,71 @@ pub spec fn Archive.penalty(self, word: WordId, place: Int) -> Int {
   claim result >= 0
 
   @penalties.get((word, place)) else 0
+}
+
+// Consecutive places from `start` on offer the words, one each.
+pub spec fn Archive.has_phrase(self, words: [WordId], start: Int) -> Bool {
+  every k, word in words { @offers(word, start + k) }
+}
+
+pub spec fn Archive.total(self, words: [WordId], start: Int) -> Int {
+  range_list(0, words.size).sum(k => @penalty(words[k], start + k))
+}
+
+pub spec fn Archive.is_match(self, words: [WordId], allowance: Int, start: Int) -> Bool {
+  @has_phrase(words, start) and @total(words, start) <= allowance
+}
+
+// The runs have each match once, with its total, and nothing else. Lower totals come first, and
+// ties are in reading order.
+pub spec fn Archive.is_answer(self, words: [WordId], allowance: Int, runs: [Run]) -> Bool {
+  (every run in runs {
+    every start in run.starts {
+      @is_match(words, allowance, start) and run.total == @total(words, start)
+    }
+  })
+    and (every start: Int {
+      if @is_match(words, allowance, start) { has_match(runs, start, @total(words, start)) }
+    })
+    and is_cheapest_first(runs)
+    and are_ties_in_order(runs)
+}
+
+// Raising the allowance never loses a result, or changes its total.
+pub proof fn raising_loses_nothing(
+  archive: Archive,
+  words: [WordId],
+  low: Int,
+  high: Int,
+  before: [Run],
+  after: [Run],
+) {
+  require low <= high, archive.is_answer(words, low, before), archive.is_answer(words, high, after)
+  claim every run in before {
+    every start in run.starts { has_match(after, start, run.total) }
+  }
+}
+
+// If two of the phrase's words are only offered as rivals at one place, nothing is found.
+pub proof fn rivals_are_not_neighbors(
+  archive: Archive,
+  words: [WordId],
+  i: Int,
+  j: Int,
+  place: Int,
+  allowance: Int,
+  runs: [Run],
+) {
+  require 0 <= i < j < words.size, archive.is_answer(words, allowance, runs)
+  require every (word, other), _ in archive.penalties {
+    if word == words[i] or word == words[j] { other == place }
+  }
+
+  claim every run in runs { run.starts.size == 0 }
+
+  prove every run in runs {
+    if run.starts.size > 0 {
+      archive.offers(words[i], run.starts[0] + i) and archive.offers(words[j], run.starts[0] + j)
+    }
+  }
 }
