@@ -52,6 +52,20 @@ fn build_index(transcripts: [cli.FileOrDash], out: cli.File) {
 
 // Returns whether there were any.
 fn print_matches(path: Path, text: Str, allowance: Allowance) -> Bool {
+  // What's printed is what a search with this allowance found.
+  claim before search.find(_, _, given) { given == allowance }
+  claim before Printer.new(_, _, runs) {
+    last search.find returned found and identical(runs, found)
+  }
+
+  claim if succeeds {
+    every search.find returned found { result == not found.is_empty() }
+  }
+
+  claim if succeeds and result {
+    Printer.print returned _ or v1_results.print_matches returned true
+  }
+
   spellings = text.words().list()
   if spellings.is_empty() { fail Problem { message: "the phrase has no words" } }
 
@@ -62,7 +76,7 @@ fn print_matches(path: Path, text: Str, allowance: Allowance) -> Bool {
   found = search.find(stored, phrase, allowance)
   if found.is_empty() { return false }
 
-  Printer.new(stored, spellings, found).print()
+  _ = Printer.new(stored, spellings, found).print()
   true
 }
 

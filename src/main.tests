@@ -104,6 +104,23 @@ test "a search prints references, best first, and marks departures" with scenari
   })
 }
 
+test "results that take many pieces are printed cheapest first" with scenarios {
+  set_time_limit(120s)
+  with_tool(() => {
+    // There are enough for the search to use several cores too.
+    penalties = List.filled_by(21_000, i => i * i % 11)
+    write_file(
+      "long",
+      "manuscript M\npage 1\n" + penalties.map(penalty => "a:{penalty}\n").join(""),
+    )
+    expect run_command("build long -o index") == CommandResult {}
+
+    order = List.filled_by(penalties.size, i => i).sorted_by(i => penalties[i])
+    stdout = order.map(i => "{penalties[i]}\tM\t1 word {i + 1}\ta\n").join("")
+    expect run_command("search index a -a 10") == CommandResult { stdout }
+  })
+}
+
 test "a search that finds nothing exits with 1" with scenarios {
   with_index(() => {
     for phrase in ["ring king -a 99", "of france", "queen", "spain the -a 99"] {

@@ -10,7 +10,8 @@ import printf
 import ./bad_index { BadIndex }
 import ./blocks { WordId }
 import ./index { Index, texts_per_record }
-import ./matches { Run }
+import ./lines { has_lines, heading, totals_of }
+import ./matches { Run, is_cheapest_first }
 import ./pages
 import ./records { Loaded, Wanted }
 import ./strings
@@ -25,7 +26,11 @@ const stride = 32
 // Text with `stride` more bytes after it.
 type Padded { bytes: List<u8>, size: Size }
 
+spec fn Padded.has(self, text: [u8]) -> Bool { @size == text.size and text.is_prefix_of(@bytes) }
+
 fn Padded.of(text: Str) -> Padded {
+  claim result.has(text)
+
   Padded { bytes: concat([text, [u8(0); stride]]), size: text.size }
 }
 
@@ -42,8 +47,18 @@ pub type Printer {
   texts: Loaded,
   pages: Loaded,
 }
+  claim is_cheapest_first(@runs)
+  claim @ends.size == @runs.size and every i, end in @ends { end == totals_of(@runs[..i + 1]).size }
+  claim 0 < @plain_phrase.size <= @plain_phrase.bytes.size
+    and @plain_phrase.bytes[@plain_phrase.size - 1] == '\n'
+
+// The total of each match that it's to print, in order.
+pub spec fn Printer.totals(self) -> [Int] { totals_of(@runs) }
 
 pub fn Printer.new(stored: Index, spellings: [Str], take runs: List<Run>) -> Printer {
+  proved require is_cheapest_first(runs)
+  claim if succeeds { result.totals() == totals_of(runs) }
+
   var words = List<Shown>(), plain_phrase = ""
   for spelling in spellings {
     before = if words.is_empty() { "\t" } else { " " }
@@ -57,7 +72,11 @@ pub fn Printer.new(stored: Index, spellings: [Str], take runs: List<Run>) -> Pri
 
   var ends = List<Size>(), line_count = 0
   var texts = Wanted.new(stored.root.texts), on_pages = Wanted.new(stored.root.pages)
-  for run in runs {
+  for done, run in runs {
+    invariant line_count == totals_of(runs[..done]).size and ends.size == done
+    invariant every i, end in ends { end == totals_of(runs[..i + 1]).size }
+
+    proof lines.run_has_its_lines(runs, done)
     line_count += run.starts.size
     ends.push(line_count)
     for departure in run.departures { texts.add(departure / texts_per_record) }
@@ -84,23 +103,67 @@ pub fn Printer.new(stored: Index, spellings: [Str], take runs: List<Run>) -> Pri
   }
 }
 
-pub fn Printer.print(self) {
+// Returns what it printed, for proofs.
+pub fn Printer.print(self) -> Output {
+  claim if succeeds {
+    has_lines(result.text, @totals()) and lines.never_fall(@totals())
+  }
+
+  claim if succeeds { Output.write.calls.size == @piece_count() }
+  claim never uses Stdout except [Output.write, io.with_stdout]
+
   numbers = List.filled_by(@piece_count(), number => number)
+  var output = Output.new()
 
   // Any core may print, which `with_stdout`'s own function can't. It still reports lost output.
   io.with_stdout(_ => {
-    if numbers.size == 1 { return Stdout.write(@piece(0)) }
-    _ = cores.fold(
+    if numbers.size == 1 { return output.write(@piece(0)) }
+    output = cores.fold(
       numbers,
       :in_order,
-      0,
+      Output.new(),
       number => @piece(number),
-      (edit _, take piece) => Stdout.write(piece),
+      (edit so_far, take piece) => so_far.write(piece),
     )
   })
+
+  prove output.totals
+    == numbers.flat_map(number => lines.piece_of(@totals(), @lines_per_piece(), number))
+  prove numbers == range_list(0, @piece_count())
+  proof lines.pieces_join(@totals(), @lines_per_piece(), @piece_count())
+  proof lines.totals_never_fall(@runs)
+  prove output.totals == @totals()
+  output
 }
 
-fn Printer.line_count(self) -> Size { @ends.last() else 0 }
+// Some whole lines.
+type Piece { text: List<u8>, totals: ProofOnly<List<Int>> }
+  claim has_lines(@text, @totals)
+
+pub type Output { pub readonly text: ProofOnly<List<u8>>, totals: ProofOnly<List<Int>> }
+  claim has_lines(@text, @totals)
+
+fn Output.new() -> Output {
+  proof lines.no_lines()
+  Output { text: proof_only([]), totals: proof_only([]) }
+}
+
+fn Output.write(edit self, piece: Piece) {
+  claim io.printed() == piece.text
+    and @text == old @text + piece.text
+    and @totals == old @totals + piece.totals
+
+  Stdout.write(piece.text)
+  proof lines.lines_join(@text, @totals, piece.text, piece.totals)
+  self = Output { text: proof_only(@text + piece.text), totals: proof_only(@totals + piece.totals) }
+}
+
+fn Printer.line_count(self) -> Size {
+  claim result == @totals().size
+
+  prove @runs[..@runs.size] == @runs
+  @ends.last() else 0
+}
 
 fn Printer.usual_line_size(self) -> Size { 40 + @plain_phrase.size }
 
@@ -108,12 +171,33 @@ fn Printer.lines_per_piece(self) -> Size { piece_size.ceil_div(@usual_line_size(
 
 fn Printer.piece_count(self) -> Size { @line_count().ceil_div(@lines_per_piece()) }
 
-fn Printer.piece(self, number: Size) -> List<u8> {
-  var line = number * @lines_per_piece()
-  end = min(line + @lines_per_piece(), @line_count())
-  var out = List.filled((end - line) * @usual_line_size() + 2 * stride, u8(0)), size = 0
-  var position = @ends.partition_point(run_end => run_end <= line)
+fn Printer.piece(self, number: Size) -> Piece {
+  require number < @piece_count()
+  claim if succeeds {
+    result.totals == lines.piece_of(@totals(), @lines_per_piece(), number)
+  }
+
+  first = number * @lines_per_piece()
+  end = min(first + @lines_per_piece(), @line_count())
+  Piece { text: @text_of_lines(first, end), totals: proof_only(@totals()[first..end]) }
+}
+
+fn Printer.text_of_lines(self, start: Size, end: Size) -> List<u8> {
+  require start < end <= @line_count()
+  claim if succeeds { has_lines(result, @totals()[start..end]) }
+
+  var out = List.filled((end - start) * @usual_line_size() + 2 * stride, u8(0)), size = 0
+  var line = start, position = @ends.partition_point(run_end => run_end <= line)
+  proof lines.no_lines()
   while line < end {
+    invariant start <= line <= end
+      and 0 <= size <= out.size
+      and has_lines(out[..size], @totals()[start..line])
+    invariant line == end
+      or (0 <= position < @runs.size
+        and totals_of(@runs[..position]).size <= line <= @ends[position])
+
+    proof lines.run_has_its_lines(@runs, position)
     run = @runs[position]
     first = run.starts.size - (@ends[position] - line)
     count = min(@ends[position], end) - line
@@ -123,8 +207,15 @@ fn Printer.piece(self, number: Size) -> List<u8> {
       run.departures[first * @words.size..(first + count) * @words.size]
     }
 
-    total = Padded.of("{run.total}\t")
-    size = @add_lines(edit out, size, total, run.starts[first..first + count], departures)
+    spec (text, totals) = (out[..size], @totals()[start..line])
+    size = @add_lines(edit out, size, run.total, run.starts[first..first + count], departures)
+    proof {
+      lines.lines_join(text, totals, out[text.size..size], lines.repeated(run.total, count))
+      prove out[..size] == text + out[text.size..size]
+      prove @totals()[start..line + count] == totals + lines.repeated(run.total, count)
+      if position + 1 < @runs.size { lines.run_has_its_lines(@runs, position + 1) }
+    }
+
     line += count
     position += 1
   }
@@ -134,29 +225,56 @@ fn Printer.piece(self, number: Size) -> List<u8> {
 }
 
 // Here and below, the text is the bytes of `out` before `at`, and the result is its new end.
+spec fn adds_to(before: [u8], at: Int, out: [u8], end: Int) -> Bool {
+  0 <= at <= end <= out.size and at <= before.size and every k in 0..at { out[k] == before[k] }
+}
+
 simd fn Printer.add_lines(
   self,
   edit out: List<u8>,
   from: Size,
-  total: Padded,
+  total: Int,
   starts: [u32],
   departures: [WordId],
 ) -> Size {
+  proved require from <= out.size
+  claim if succeeds {
+    adds_to(old out, from, out, result)
+      and has_lines(out[from..result], lines.repeated(total, starts.size))
+  }
+
   var at = from, next = 0
-  word_count = @words.size
+  (word_count, first_column) = (@words.size, Padded.of("{total}\t"))
+  prove first_column.has(heading(total))
+  proof lines.no_lines()
 
   // Fetching these first, in a loop that has no surprises, lets their cache misses overlap.
   likeliest = departures.map(departure => @text_of(departure))
   while next < starts.size {
+    invariant 0 <= next <= starts.size
+      and adds_to(old out, from, out, at)
+      and has_lines(out[from..at], lines.repeated(total, next))
+
     // A page's first line is the model for its others, as far as the word's number.
     page = @page_at(starts[next])
     model_at = at
-    at = put(edit out, at, total.bytes, total.size)
+    spec var done = out[from..at]
+    at = put(edit out, at, first_column.bytes, first_column.size)
     at = put_string(edit out, at, page.names, page.manuscript)
     at = put_short(edit out, at, "\t")
     at = put_page(edit out, at, page)
     model_size = at - model_at
     loop {
+      invariant 0 <= next < starts.size
+        and adds_to(old out, from, out, at)
+        and has_lines(done, lines.repeated(total, next))
+      invariant model_at <= at - model_size
+        and from + done.size == at - model_size
+        and heading(total).size <= model_size
+      invariant every k in 0..done.size { out[from + k] == done[k] }
+      invariant has_heading(out, model_at, total) and has_heading(out, at - model_size, total)
+
+      spec line_at = at - model_size
       start = Int(starts[next])
       at = put_number(edit out, at, start - page.before)
       if start + word_count - 1 > page.last {
@@ -169,13 +287,38 @@ simd fn Printer.add_lines(
         @put_words(edit out, at, likeliest.chunk(next, word_count))
       }
 
+      proof {
+        prove has_heading(out, line_at, total) and out[at - 1] == '\n' and line_at + model_size < at
+        prove out[from..line_at] == done
+        line_is_added(out, from, line_at, at, total, next)
+      }
+
       next += 1
       if next == starts.size or starts[next] > page.last { break }
+      spec done = out[from..at]
       at = repeat(edit out, at, model_at, model_size)
     }
   }
 
   at
+}
+
+spec fn has_heading(out: [u8], at: Int, total: Int) -> Bool {
+  0 <= at <= out.size - heading(total).size
+    and every k in 0..heading(total).size { out[at + k] == heading(total)[k] }
+}
+
+proof fn line_is_added(out: [u8], from: Int, at: Int, end: Int, total: Int, count: Int) {
+  require 0 <= from <= at, at + heading(total).size <= end <= out.size, 0 <= count
+  require has_lines(out[from..at], lines.repeated(total, count)),
+    has_heading(out, at, total),
+    out[end - 1] == '\n'
+  claim has_lines(out[from..end], lines.repeated(total, count + 1))
+
+  lines.one_line(out[at..end], total)
+  lines.lines_join(out[from..at], lines.repeated(total, count), out[at..end], [total])
+  prove out[from..end] == out[from..at] + out[at..end]
+  prove lines.repeated(total, count + 1) == lines.repeated(total, count) + [total]
 }
 
 // A word's text is the first `size` of these bytes. That of `no_word` is empty.
@@ -198,6 +341,9 @@ inline fn Printer.page_at(self, place: u32) -> pages.Found {
 }
 
 fn Printer.put_ending(self, edit out: List<u8>, at: Size, last: Size) -> Size {
+  proved require at <= out.size
+  claim if succeeds { adds_to(old out, at, out, result) }
+
   page = @page_at(u32.of(last) else fail BadIndex.malformed)
   put_number(
     edit out,
@@ -207,12 +353,20 @@ fn Printer.put_ending(self, edit out: List<u8>, at: Size, last: Size) -> Size {
 }
 
 inline fn put_page(edit out: List<u8>, at: Size, page: pages.Found) -> Size {
+  proved require at <= out.size
+  claim if succeeds { adds_to(old out, at, out, result) }
+
   put_short(edit out, put_string(edit out, at, page.names, page.name), " word ")
 }
 
 inline fn Printer.put_words(self, edit out: List<u8>, from: Size, likeliest: [WordText]) -> Size {
+  proved require from <= out.size
+  claim adds_to(old out, from, out, result) and from < result and out[result - 1] == '\n'
+
   var at = from
   for i, word in @words {
+    invariant adds_to(old out, from, out, at)
+
     if likeliest[i].size == 0 {
       at = put(edit out, at, word.plain.bytes, word.plain.size)
     } else {
@@ -230,6 +384,10 @@ inline fn make_room(edit out: List<u8>, end: Int) {
 
 // Adds the first `size` of these bytes.
 inline fn put(edit out: List<u8>, at: Size, bytes: [u8], size: Size) -> Size {
+  proved require at <= out.size
+  claim adds_to(old out, at, out, result)
+  claim result == at + size and every k in 0..size { out[at + k] == bytes[k] }
+
   if size <= stride and bytes.size >= stride and at + stride <= out.size {
     out[at..at + stride].copy_from(bytes[..stride])
   } else {
@@ -240,24 +398,44 @@ inline fn put(edit out: List<u8>, at: Size, bytes: [u8], size: Size) -> Size {
 }
 
 fn put_exactly(edit out: List<u8>, at: Size, bytes: [u8]) {
+  proved require at <= out.size
+  claim adds_to(old out, at, out, at + bytes.size)
+    and every k, byte in bytes { out[at + k] == byte }
+
   make_room(edit out, at + bytes.size + stride)
   out[at..at + bytes.size].copy_from(bytes)
 }
 
 // Adds a copy of some of the text.
 inline fn repeat(edit out: List<u8>, at: Size, from: Size, size: Size) -> Size {
+  proved require from + size <= at <= out.size
+  claim adds_to(old out, at, out, result) and result == at + size
+  claim every k in 0..size { out[at + k] == out[from + k] }
+
   make_room(edit out, at + size + stride)
-  for offset in 0..size by stride { out.copy32(from + offset, at + offset) }
+  for offset in 0..size by stride {
+    invariant adds_to(old out, at, out, at + size + stride)
+      and every k in 0..min(offset, size) { out[at + k] == out[from + k] }
+
+    out.copy32(from + offset, at + offset)
+  }
+
   at + size
 }
 
 inline fn put_string(edit out: List<u8>, at: Size, table: [u8], position: Size) -> Size {
+  proved require at <= out.size
+  claim if succeeds { adds_to(old out, at, out, result) }
+
   range = strings.range_of(table, position)
   put(edit out, at, table[range.start..], range.end - range.start)
 }
 
 // The text has at most 8 bytes.
 inline fn put_short(edit out: List<u8>, at: Size, text: Str) -> Size {
+  proved require at <= out.size and 1 <= text.size <= 8
+  claim adds_to(old out, at, out, result) and result == at + text.size and out[at] == text[0]
+
   make_room(edit out, at + 8)
   out.store_le64(at, text.bytes.load_le64_padded())
   at + text.size
@@ -270,6 +448,9 @@ const small_numbers: List<u32> = List.filled_by(1000, number => {
 })
 
 inline fn put_number(edit out: List<u8>, at: Size, number: Int) -> Size {
+  proved require at <= out.size
+  claim adds_to(old out, at, out, result)
+
   digits = small_numbers.get(number) else {
     text = "{number}"
     put_exactly(edit out, at, text)

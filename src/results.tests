@@ -15,7 +15,7 @@ fn output_of(stored: Index, words: [Text], allowance: Int) -> Text {
   spellings = words.map(word => word[..])
   phrase = search.look_up(stored, spellings) else return ""
   printer = Printer.new(stored, spellings, search.find(stored, phrase, allowance))
-  List.filled_by(printer.piece_count(), number => printer.piece(number)).flatten().utf8_lossy()
+  List.filled_by(printer.piece_count(), number => printer.piece(number).text).flatten().utf8_lossy()
 }
 
 // Segments are small, so that phrases often cross them.
