@@ -3,6 +3,7 @@
 //
 // Like grep, it exits with 0 if all went well, 1 if a search found nothing, and 2 for a failure.
 import cli
+import file_changes
 import io
 import system
 import ./bad_index { BadIndex }
@@ -40,6 +41,8 @@ SearchOptions is cli.Cli { allowance as "-a --allowance N" }
 type Problem { message: Text }
 
 fn build_index(transcripts: [cli.FileOrDash], out: cli.File) {
+  claim before parts.save(_, _) { parts.is_safe_to_replace returned true }
+
   // Otherwise a slip such as `build -o *.txt` would destroy a transcript.
   if not parts.is_safe_to_replace(out.path()) {
     fail Problem { message: "{out.text()}: this isn't an index, so it won't be replaced" }
@@ -97,6 +100,15 @@ fn run(command: Command) -> u8 {
 }
 
 fn main() -> u8 {
+  // A file is only written by replacing it whole, so a build that fails leaves the old index.
+  claim never uses files except [
+    files.read,
+    file_changes.save_by_writer,
+    file_changes.Writer.add,
+    file_changes.Writer.rewrite,
+    file_changes.Writer.sync,
+  ]
+
   options = cli.read<Options>("handsearch") catch e { return cli.report(e) }
   run(options.command) catch e {
     message = match e {

@@ -60,6 +60,8 @@ test "a build that's refused says why, and leaves the old files" with scenarios 
         == failure("./ledger: this isn't an index, so it won't be replaced")
     }
 
+    expect run_command("build letters -o .")
+      == failure(".: this isn't an index, so it won't be replaced")
     expect run_command(each("build -o index", "build letters", "")).exit_code == 2
     expect read_file_bytes("index") == before and read_file("ledger") == ledger
   })
@@ -145,6 +147,27 @@ test "a search that can't be made says why" with scenarios {
     write_file("index", stored)
     expect run_command("search index the")
       == failure("index: the index is damaged: a checksum doesn't match")
+  })
+}
+
+test "whichever byte of the index is damaged, a search is right or prints nothing" with scenarios {
+  set_time_limit(120s)
+  with_index(() => {
+    search = "search index the king of -a 3"
+    (right, good) = (run_command(search), read_file_bytes("index") else panic("it was just built"))
+    var refused = 0
+    for at in 0..good.size {
+      var stored = copy good
+      stored[at] ^= 3  // This turns the format's version into the earlier one, too.
+      write_file("index", stored)
+      result = run_command(search)
+      if result == right { continue }
+      expect result.exit_code == 2 and result.stdout == ""
+      expect result.stderr.contains("is damaged") or result.stderr.contains("isn't an index")
+      refused += 1
+    }
+
+    expect right.stdout.lines().size == 3 and refused > 500
   })
 }
 

@@ -61,6 +61,22 @@ pub inline fn load_size(bytes: [u8], at: Int) -> Size {
 
 fn stored_size(size: Size) -> Int { size + 4 * size.ceil_div(chunk_size) }
 
+// Where this byte of a part's contents is stored, counted from the part's start.
+spec fn stored_at(position: Int) -> Int { position + 4 * (position / chunk_size) }
+
+// The bytes from `start` up to `end` are a chunk and then its checksum.
+spec fn is_intact(bytes: [u8], start: Int, end: Int, seed: u32, number: Int) -> Bool {
+  0 <= start <= end - 4
+    and end <= bytes.size
+    and bytes.load_le32(end - 4) == crc.crc32c_of(seed +% u32.wrap(number), bytes[start..end - 4])
+}
+
+// The file has this chunk of the part, and its checksum matches.
+spec fn Part.has_intact(self, file: [u8], number: Int) -> Bool {
+  start = @at + number * stored_chunk_size
+  is_intact(file, start, start + min(@size - number * chunk_size, chunk_size) + 4, @seed, number)
+}
+
 fn checksum(seed: u32, number: Int, chunk: [u8]) -> u32 {
   crc.crc32c(seed +% u32.wrap(number), chunk)
 }
@@ -69,10 +85,18 @@ fn checksum(seed: u32, number: Int, chunk: [u8]) -> u32 {
 pub type Sealed { stored: List<u8>, size: Size, seed: u32 }
 
 pub fn seal(contents: [u8]) -> Sealed {
+  claim result.size == contents.size and result.stored.size == stored_size(contents.size)
+  claim every k, byte in contents { result.stored[stored_at(k)] == byte }
+
   seed = crc.crc32c(0, contents)
   var stored = List<u8>()
   stored.reserve_exact(stored_size(contents.size))
   for number in 0..contents.size.ceil_div(chunk_size) {
+    invariant stored.size == min(number * chunk_size, contents.size) + 4 * number
+    invariant every k in 0..min(number * chunk_size, contents.size) {
+      stored[stored_at(k)] == contents[k]
+    }
+
     chunk = contents.chunk_up_to(number, chunk_size)
     stored.extend(chunk)
     stored.put_le32(checksum(seed, number, chunk))
@@ -184,6 +208,18 @@ pub fn PartFile.new(take file: io.File) -> PartFile {
 }
 
 pub fn PartFile.read(self, part: Part, range: Range) -> List<u8> {
+  claim never uses files except [files.read]
+
+  // Each byte comes from its own place in the file, in a chunk whose checksum matches.
+  claim every file: List<u8> {
+    if succeeds and io.holds(@file.name, file) {
+      result.size == range.end - range.start and every k in range.start..range.end {
+        part.has_intact(file, k / chunk_size)
+          and result[k - range.start] == file.get(part.at + stored_at(k))
+      }
+    }
+  }
+
   // Both may have come from the file, so they're checked before anything is allocated.
   if not (0 <= range.start <= range.end <= part.size) or part.at + stored_size(part.size) > @size {
     fail BadIndex.malformed
@@ -193,25 +229,93 @@ pub fn PartFile.read(self, part: Part, range: Range) -> List<u8> {
   first = range.start / chunk_size
   size = min(range.end.round_up(chunk_size), part.size) - first * chunk_size
   var bytes = buffer_of(stored_size(size))
-  count = @file.handle.read(part.at + first * stored_chunk_size, edit bytes) catch reason {
-    fail @file.error(reason)
+  at = part.at + first * stored_chunk_size
+  if @file.read_at(at, edit bytes) != bytes.size { fail BadIndex.wrong_size }
+
+  spec stored = bytes
+  unseal(edit bytes, part.seed, first, range.start % chunk_size)
+  bytes.truncate(range.end - range.start)
+  prove every file: List<u8> {
+    if io.holds(@file.name, file) {
+      every k in range.start..range.end {
+        part.has_intact(file, k / chunk_size)
+          and bytes[k - range.start] == file.get(part.at + stored_at(k))
+      }
+    }
+  } by {
+    prove at + stored.size <= file.size and stored == file[at..at + stored.size]
+    prove every n in 0..stored.size.ceil_div(stored_chunk_size) {
+      part.has_intact(file, first + n)
+    } by {
+      (start, end) = (n * stored_chunk_size, min((n + 1) * stored_chunk_size, stored.size))
+      prove end - start == min(part.size - (first + n) * chunk_size, chunk_size) + 4
+      prove is_intact(stored, start, end, part.seed, first + n)
+      prove stored[start..end - 4] == file[at + start..at + end - 4]
+    }
+
+    prove every k in range.start..range.end {
+      bytes[k - range.start] == stored[stored_at(k - first * chunk_size)]
+    }
   }
 
-  if count != bytes.size { fail BadIndex.wrong_size }
+  bytes
+}
 
-  // Each chunk is checked, and then moved down over the checksums.
-  var unwanted = range.start % chunk_size, kept = 0
-  for at in 0..bytes.size by stored_chunk_size {
+// Checks each chunk, and then moves it down over the checksums. The chunks are numbered from
+// `first`, and the first `skipped` bytes are dropped.
+inline fn unseal(edit bytes: [u8], seed: u32, first: Size, skipped: Size) {
+  spec stored = old bytes
+  spec count = stored.size.ceil_div(stored_chunk_size)
+  proved require skipped < chunk_size
+  claim if succeeds {
+    every n in 0..count {
+      is_intact(
+        stored,
+        n * stored_chunk_size,
+        min((n + 1) * stored_chunk_size, stored.size),
+        seed,
+        first + n,
+      )
+    }
+  }
+
+  claim if succeeds {
+    every k in skipped..stored.size - 4 * count { bytes[k - skipped] == stored[stored_at(k)] }
+  }
+
+  var unwanted = skipped, kept = 0
+  for number in 0..bytes.size.ceil_div(stored_chunk_size) {
+    invariant if number == 0 {
+      kept == 0 and unwanted == skipped
+    } else {
+      unwanted == 0
+        and 0 <= kept
+        and kept + skipped == min(number * stored_chunk_size, stored.size) - 4 * number
+    }
+
+    invariant every k in number * stored_chunk_size..stored.size { bytes[k] == stored[k] }
+    invariant every k in skipped..skipped + kept { bytes[k - skipped] == stored[stored_at(k)] }
+    invariant every n in 0..number {
+      is_intact(
+        stored,
+        n * stored_chunk_size,
+        min((n + 1) * stored_chunk_size, stored.size),
+        seed,
+        first + n,
+      )
+    }
+
+    at = number * stored_chunk_size
     end = min(at + stored_chunk_size, bytes.size) - 4
-    expected = checksum(part.seed, first + at / stored_chunk_size, bytes[at..end])
-    if bytes.load_le32(end) != expected { fail BadIndex.bad_checksum }
+    if bytes.load_le32(end) != checksum(seed, first + number, bytes[at..end]) {
+      fail BadIndex.bad_checksum
+    }
+
+    prove bytes[at..end] == stored[at..end]
     bytes.copy_items(at + unwanted, kept, end - at - unwanted)
     kept += end - at - unwanted
     unwanted = 0
   }
-
-  bytes.truncate(range.end - range.start)
-  bytes
 }
 
 // Buffers come in few capacities, so that a freed one is used again. New memory costs more in page

@@ -81,6 +81,13 @@ test "a file that's been cut short or added to is refused" {
   expect contents_of(concat([good, "x"])) fails BadIndex.wrong_size
 }
 
+test "a file that's cut short after it was opened is refused" {
+  good = saved(sample(2000))
+  (file, root) = open_root()
+  Fs.files["file"] = copy good[..each(32, 1060, good.size - 1)]
+  expect file.read(root, Range { start: 0, end: 2000 }) fails BadIndex.wrong_size
+}
+
 test "a chunk from elsewhere in the file, or from another file, is refused" {
   good = saved(sample(2048))
   other = saved(List.filled(2048, u8(7)))
