@@ -84,6 +84,8 @@ inline fn Layout.widen(self, all: [u64], visit: fn(u32, Posting)) {
 
 // It's `shelves.list_of` for a reading, in a form that's quick in vector code.
 inline fn list_of(word: WordId, penalty: Penalty) -> u32 {
+  claim result == Int(word) / shelves.count * shelves.tier_count + shelves.tier(penalty)
+
   var tier: u32 = 0
   for bits in 0..shelves.tier_count - 1 { tier += u32(penalty >> bits != 0) }
   word / shelves.count * shelves.tier_count + tier

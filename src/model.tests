@@ -86,3 +86,14 @@ pub fn draw_lines(edit rng: random.Rng, count: Size, max_penalty: Int) -> List<L
     }))
   })
 }
+
+// Swaps about half of the words for rare ones, so that there are more words than shelves.
+pub fn with_rare_words(edit rng: random.Rng, lines: [Line]) -> List<Line> {
+  lines.map(line => {
+    :place(rivals) = line else return line
+    Line.place(rivals.map(rival => Rival {
+      ..rival,
+      word: if rng.chance(0.5) { rival.word } else { "w{rng.below(900)}" },
+    }))
+  })
+}

@@ -55,6 +55,21 @@ test "a search prints what the model does, when tiers have many blocks" {
   check_against_model(1, 4000, each(Scale.all).max_penalty)
 }
 
+test "a search prints what the model does, when many words share each shelf" (seed: u32) {
+  var rng = random.new(seed)
+  lines = model.with_rare_words(edit rng, draw_lines(edit rng, 500, 9))
+  stored = draw_index(edit rng, lines)
+
+  // A phrase is quoted from the archive, since few others would be found.
+  quotable =
+    lines.filter_map(line => if line is :place(rivals) { rng.choice(rivals)?.word } else { none })
+  for length in [1, 1, 1, 2, 2, 2, 3, 4] {
+    start = rng.below(quotable.size - length)
+    (phrase, allowance) = (quotable[start..start + length], rng.below(9 * length))
+    expect output_of(stored, phrase, allowance) == model.expected_output(lines, phrase, allowance)
+  }
+}
+
 // This doesn't use the model's answers, so it would catch a mistake that the two shared.
 test "raising the allowance only adds results, at the end, that cost just that much" (seed: u32) {
   var rng = random.new(seed)
