@@ -658,6 +658,7 @@ pub inline fn Unpacker.add_penalties(self, edit out: List<Penalty>) {
 }
 
 pub inline fn Unpacker.add_departures(self, edit out: List<WordId>) {
+  claim out.size == old out.size + @end - @first
   claim every postings: List<Posting> {
     if @has(postings) and @end <= postings.size {
       out == old out + departures_of(postings)[@first..@end]

@@ -28,6 +28,11 @@ test "the vocabulary has each word's number, and its count of places in all segm
     == if stored.root.segment_size == 100 { 1 } else { 2 }
 }
 
+test "two words that differ only after their first seven bytes are both found" {
+  stored = index_of("manuscript A\npage 1\nhandwritten:0\nhandwriting:0")
+  expect stored.look_up("handwritten")?.word == 1 and stored.look_up("handwriting")?.word == 2
+}
+
 test "the index is the same however the text is cut, and with a byte-order mark or CR LF" {
   expected = built(sample, Sizes { segment: 3 })
   text = each(sample, "\u{feff}" + sample.replace("\n", "\r\n"))

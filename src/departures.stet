@@ -169,6 +169,7 @@ pub inline fn add_all(
   edit out: List<WordId>,
 ) {
   require bytes.size >= 1024
+  claim out.size == old out.size + end - first
   claim every words: List<WordId> {
     if has_departures(bytes, unit, words) and words.size == count and end <= count {
       out == old out + words[first..end]

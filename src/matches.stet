@@ -11,7 +11,7 @@ pub type Offers {
   pub readonly penalties: List<Penalty> = [],
   departures: List<WordId> = [],
 }
-  claim @penalties.size == @places.size
+  claim @penalties.size == @places.size and @departures.size == @places.size
 
 pub fn Offers.new() -> Offers { Offers {} }
 

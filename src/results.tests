@@ -103,6 +103,27 @@ test "a phrase of common words is found once, even across the end of a segment" 
     == List.filled_by(3098, i => "0\tM\t1 word {i + 1}\ta a a\n").join("")
 }
 
+test "a common word's departures are marked, across batches and pieces" {
+  set_time_limit(120s)
+  places = List.filled_by(9000, i => if i % 7 == 0 { "a:1\n" } else { "r{i % 100}:0 a:1\n" })
+  lines = List.filled_by(
+    9000,
+    i => "1\tM\t1 word {i + 1}\t{if i % 7 == 0 { "a" } else { "[a|r{i % 100}]" }}\n",
+  )
+  expect output_of(index_of("manuscript M\npage 1\n" + places.join("")), ["a"], 1) == lines.join("")
+}
+
+test "a lone match may begin in one record of pages and end in the next" {
+  // The manuscript's heading is place 0, so "b" is place 2,048.
+  stored = index_of("manuscript M\npage 1\n" + "?\n".repeat(2046) + "a:0\npage 2\nb:0")
+  expect output_of(stored, ["a", "b"], 0) == "0\tM\t1 word 2047 to 2 word 1\ta b\n"
+}
+
+test "no control character in a likeliest word is printed" {
+  stored = index_of("manuscript M\npage 1\nx{each("\u{0}", "\u{1f}", "\u{7f}", "\u{9b}")}x:0 y:1")
+  expect output_of(stored, ["y"], 1) == "1\tM\t1 word 1\t[y|x\u{fffd}x]\n"
+}
+
 test "a phrase may span many segments" {
   stored = index_of("manuscript M\npage 1\n" + "a:0\n".repeat(6) + "b:1 c:0", Sizes {
     segment: each(1, 2),
@@ -151,6 +172,7 @@ const bad_fields = [
   ":1",
   ":",
   "a:1x",
+  "a::",
   "a:-1",
   "a:4294967296",
   "\u{a0}:1",

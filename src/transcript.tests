@@ -23,6 +23,11 @@ test "a word may look like a heading or a comment, or have a colon or a control 
     == ["page 0:1", "# 1:2", "? 2:3", "viz: 3:4", "1:2 3:3", "a\u{b}\u{0}b 3:5"]
 }
 
+test "the characters on either side of the digits aren't taken for a penalty" {
+  piece = parsed("a:0\n" + each("a::", "a:/", "a:1:", "a:1/", "a:/1"))
+  expect piece.marks.map(mark => mark.event) == [Event.mistake(:bad_penalty)]
+}
+
 test "a new spelling comes with its key, and a known one with its word" {
   expect readings_in("King:5 cafe\u{301}:0 CAFÉ:1") == ["king 0:5", "café 0:0", "café 0:1"]
 
