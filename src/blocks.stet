@@ -111,29 +111,17 @@ pub inline fn Packer.write(edit self, edit out: List<u8>, postings: [Posting]) {
   (base, penalty_width, unit) = measure(@penalties, @departures, count)
   @bytes[..header_size].copy_from([u8(count), u8(gap_width), u8(penalty_width), u8(base), u8(unit)])
 
-  prove @gaps[..count] == gaps_of(postings)
   prove @departures[..count] == departures_of(postings)
   pack_gaps(edit @bytes[header_size..], @gaps, count, gap_width)
   spec with_gaps = @bytes
   prove has_fields(with_gaps[header_size..], gap_width, gaps_of(postings))
   penalties_at = header_size + packing.packed_size(count, gap_width)
   if penalty_width != 0 {
-    for i in 0..count {
-      invariant every k in 0..count {
-        @penalties[k] == postings[k].penalty - if k < i { base } else { 0 }
-      }
-
-      invariant every k in count..max_count { @penalties[k] == 0 }
-
-      @penalties[i] -= base
-    }
-
-    prove @penalties[..count] == penalties_of(postings, base)
+    for i in 0..count { @penalties[i] -= base }
     pack_penalties(edit @bytes[penalties_at..], @penalties, count, penalty_width)
   }
 
   spec with_penalties = @bytes
-  prove has_fields(with_penalties[penalties_at..], penalty_width, penalties_of(postings, base))
   departures_at = penalties_at + packing.packed_size(count, penalty_width)
   var size = departures_at
   if unit == 1 {
@@ -160,11 +148,9 @@ pub inline fn Packer.write(edit self, edit out: List<u8>, postings: [Posting]) {
       unit,
       departures_of(postings),
     )
-    prove holds(block, postings) by { unfold holds(block, postings) }
   }
 
   out.extend(@bytes[..size])
-  prove out[old out.size..] == @bytes[..size]
 }
 
 // Fills the columns, and pads them with zeros.
@@ -177,19 +163,13 @@ inline fn Packer.split(edit self, postings: [Posting]) {
 
   var previous = postings[0].key
   for i, posting in postings {
-    invariant previous == postings[max(i - 1, 0)].key and every k in 0..i { @has_at(postings, k) }
-
     @gaps[i] = u64(posting.key - previous)
     @penalties[i] = posting.penalty
     @departures[i] = posting.departure
     previous = posting.key
   }
 
-  for i in postings.size..max_count {
-    invariant every k in 0..postings.size { @has_at(postings, k) }
-
-    (@gaps[i], @penalties[i], @departures[i]) = (0, 0, no_word)
-  }
+  for i in postings.size..max_count { (@gaps[i], @penalties[i], @departures[i]) = (0, 0, no_word) }
 }
 
 spec fn Packer.has_at(self, postings: [Posting], i: Int) -> Bool {
@@ -212,9 +192,7 @@ inline fn width_of_gaps(gaps: [u64; max_count], count: Count) -> GapWidth {
   }
 
   width = bits.bit_width()
-  rounded = GapWidth(if width <= 16 { width.round_up(8) } else { width })
-  prove every i in 0..count { gaps[i] >> rounded == 0 } by { fields.fits(gaps[i], bits, rounded) }
-  rounded
+  GapWidth(if width <= 16 { width.round_up(8) } else { width })
 }
 
 // Returns the penalties' base and their width, and the departures' unit.
@@ -242,10 +220,6 @@ inline fn measure(
 
   width = u64(highest - base).bit_width()
   rounded = PenaltyWidth(if width <= 4 { width.round_up(4) } else { width })
-  prove every i in 0..count { u64(penalties[i] - base) >> rounded == 0 } by {
-    fields.fits(u64(penalties[i] - base), u64(highest - base), rounded)
-  }
-
   (base, rounded, Int(word_bits != no_word) + Int(word_bits >= 1 << 24))
 }
 
@@ -274,10 +248,6 @@ inline fn pack_gaps(edit out: [u8], gaps: [u64; max_count], count: Count, width:
       }
     }
     1..=28 => {
-      prove every i in 0..max_count / 2 {
-        fields.pair(gaps[2 * i], gaps[2 * i + 1], width) >> (2 * width) == 0
-      }
-
       fields.pack(
         edit out,
         count.ceil_div(2),
@@ -315,7 +285,6 @@ inline fn pack_penalties(
       fields.byte_is_field(out, i / 2)
     }
   } else if width <= 14 {
-    prove every i in 0..max_count / 2 { two_of(penalties, i, width) >> (2 * width) == 0 }
     fields.pack(
       edit out,
       count.ceil_div(4),
@@ -412,7 +381,7 @@ pub spec fn Unpacker.wanted_penalties(self) -> [Int] {
 
 // Unpacks the places of the postings that have these keys.
 pub inline fn Unpacker.load(edit self, block: [u8], first_key: Key, wanted: Wanted) {
-  proved require place_in(wanted.end) == 0
+  proved require wanted.end % (1 << place_width) == 0
   claim every postings: List<Posting> {
     if holds(block, postings) and block.size <= max_bytes { succeeds }
   }
@@ -465,7 +434,7 @@ spec fn Unpacker.has_places(self, first_key: Int, wanted: Wanted) -> Bool {
 // Most of the postings that are read are in full blocks of one list, with gaps of whole bytes.
 // Returns false for any other block.
 inline fn Unpacker.unpack_one_list(edit self, first_key: Key, wanted: Wanted) -> Bool {
-  proved require place_in(wanted.end) == 0
+  proved require wanted.end % (1 << place_width) == 0
   claim if result { @has_places(first_key, wanted) }
 
   if not (@count == max_count and wanted.first <= first_key < wanted.end and @gap_width is 8 | 16) {
@@ -477,15 +446,11 @@ inline fn Unpacker.unpack_one_list(edit self, first_key: Key, wanted: Wanted) ->
   gaps = @bytes[header_size..header_size + 2 * max_count]
   if @gap_width == 8 {
     add_up_gaps(edit @places, start, i => gaps[i])
-    prove every i in 0..max_count { number_at(@bytes, 8 * header_size + i * 8, 8) == gaps[i] } by {
-      fields.byte_is_field(@bytes, header_size + i)
-    }
+    prove every i in 0..max_count { number_at(@bytes, 8 * header_size + i * 8, 8) == gaps[i] }
   } else {
     add_up_gaps(edit @places, start, i => gaps.load_le16(2 * i))
     prove every i in 0..max_count {
       number_at(@bytes, 8 * header_size + i * 16, 16) == gaps.load_le16(2 * i)
-    } by {
-      fields.two_bytes_are_number(@bytes, header_size + 2 * i)
     }
   }
 
@@ -494,14 +459,6 @@ inline fn Unpacker.unpack_one_list(edit self, first_key: Key, wanted: Wanted) ->
     past <= 65_535 * (i + 1) and @places[i] == (start + past) % (1 << 32)
   }
 
-  prove every i in 0..max_count {
-    key_at(@bytes, @gap_width, first_key, i) <= key_at(@bytes, @gap_width, first_key, max_count - 1)
-  } by {
-    keys_rise(@bytes, @gap_width, first_key, i, max_count - 1)
-  }
-
-  prove @places[max_count - 1] -% start
-    == key_at(@bytes, @gap_width, first_key, max_count - 1) - first_key
   (@first, @end) = (0, max_count)
   place + (@places[max_count - 1] -% start) < 1 << place_width
 }
@@ -515,13 +472,6 @@ inline fn Unpacker.unpack_keys(edit self, first_key: Key, wanted: Wanted) {
       and 0 <= first <= i
       and 0 <= end <= i
     invariant (first == i or key >= wanted.first) and (end == i or key >= wanted.end)
-    invariant every k in 0..i {
-      earlier = key_at(@bytes, @gap_width, first_key, k)
-      earlier <= key
-        and (k < first) == (earlier < wanted.first)
-        and (k < end) == (earlier < wanted.end)
-        and @places[k] == wanted.first_place + earlier % (1 << place_width)
-    }
 
     key += fields.read(@bytes, 8 * header_size + i * @gap_width, @gap_width)
     @places[i] = u32(wanted.first_place + place_in(key))
@@ -532,7 +482,8 @@ inline fn Unpacker.unpack_keys(edit self, first_key: Key, wanted: Wanted) {
   (@first, @end) = (min(first, end), end)
 }
 
-// The sums can only wrap if the block has several lists, and then they aren't used.
+// Each place is its gap past the one before. The sums can only wrap if the block has several lists,
+// and then they aren't used.
 inline fn add_up_gaps(edit places: [u32; max_count], start: u32, gap: fn(Position) -> u16) {
   claim every i in 0..max_count {
     places[i] == ((if i == 0 { start } else { places[i - 1] }) + gap(i)) % (1 << 32)
@@ -541,16 +492,12 @@ inline fn add_up_gaps(edit places: [u32; max_count], start: u32, gap: fn(Positio
   var total = start
   for group in 0..max_count / 16 {
     invariant total == if group == 0 { start } else { places[16 * group - 1] }
-    invariant every i in 0..16 * group {
-      places[i] == ((if i == 0 { start } else { places[i - 1] }) + gap(i)) % (1 << 32)
-    }
 
     at = 16 * group
     var row = [u32(0); 16]
     for k in 0..16 { row[k] = gap(at + k) }
     sums = running_sums(row)
     for k in 0..16 { places[at + k] = total +% sums[k] }
-    prove places[at] == (total + gap(at)) % (1 << 32)
     prove every i in at + 1..at + 16 { places[i] == (places[i - 1] + gap(i)) % (1 << 32) } by {
       prove sums[i - at] == sums[i - at - 1] + gap(i)
     }
@@ -563,13 +510,7 @@ inline fn running_sums(row: [u32; 16]) -> [u32; 16] {
   proved require every gap in row { gap < 1 << 16 }
   claim result[0] == row[0] and every k in 1..16 { result[k] == result[k - 1] + row[k] }
 
-  twos = plus_earlier<1>(row)
-  prove every sum in twos { sum < 1 << 17 }
-  fours = plus_earlier<2>(twos)
-  prove every sum in fours { sum < 1 << 18 }
-  eights = plus_earlier<4>(fours)
-  prove every sum in eights { sum < 1 << 19 }
-  plus_earlier<8>(eights)
+  plus_earlier<8>(plus_earlier<4>(plus_earlier<2>(plus_earlier<1>(row))))
 }
 
 inline fn plus_earlier<distance>(row: [u32; 16]) -> [u32; 16] {
@@ -613,15 +554,6 @@ pub inline fn Unpacker.departure(self, i: Position) -> WordId {
     if @has(postings) and i < postings.size { result == postings[i].departure }
   }
 
-  prove every postings: List<Posting> {
-    if @has(postings) {
-      @count == postings.size
-        and has_departures(@bytes[@departures_at()..], @unit, departures_of(postings))
-    }
-  } by {
-    unfold holds(@bytes, postings)
-  }
-
   departures.get(@bytes[@departures_at()..], @count, @unit, i)
 }
 
@@ -643,7 +575,6 @@ pub inline fn Unpacker.add_penalties(self, edit out: List<Penalty>) {
       all[2 * i] = base + (pair & 15)
       all[2 * i + 1] = base + (pair >> 4)
       proof fields.byte_is_field(@bytes, at + i)
-      prove all[2 * i] == @penalty_at(2 * i) and all[2 * i + 1] == @penalty_at(2 * i + 1)
     }
   } else if @penalty_width != 0 {
     for i in @first..@end {
@@ -653,7 +584,6 @@ pub inline fn Unpacker.add_penalties(self, edit out: List<Penalty>) {
     }
   }
 
-  prove every k in @first..@end { all[k] == @penalty_at(k) }
   out.extend(all[@first..@end])
 }
 
@@ -665,15 +595,6 @@ pub inline fn Unpacker.add_departures(self, edit out: List<WordId>) {
     }
   }
 
-  prove every postings: List<Posting> {
-    if @has(postings) {
-      @count == postings.size
-        and has_departures(@bytes[@departures_at()..], @unit, departures_of(postings))
-    }
-  } by {
-    unfold holds(@bytes, postings)
-  }
-
   departures.add_all(@bytes[@departures_at()..], @count, @unit, @first, @end, edit out)
 }
 
@@ -682,10 +603,6 @@ proof fn block_stays(block: [u8], bytes: [u8], postings: [Posting]) {
   require holds(block, postings), block.is_prefix_of(bytes)
   claim holds(bytes, postings) and bytes[0] == postings.size
 
-  unfold holds(block, postings)
-  unfold holds(bytes, postings)
-  prove penalties_start(bytes) == penalties_start(block)
-    and departures_start(bytes) == departures_start(block)
   fields.fields_stay(block[header_size..], bytes[header_size..], block[1], gaps_of(postings))
   fields.fields_stay(
     block[penalties_start(block)..],
@@ -701,23 +618,16 @@ proof fn block_stays(block: [u8], bytes: [u8], postings: [Posting]) {
   )
 }
 
-proof fn keys_rise(bytes: [u8], gap_width: Int, first_key: Int, low: Int, high: Int) {
-  require low <= high
-  claim key_at(bytes, gap_width, first_key, low) <= key_at(bytes, gap_width, first_key, high)
-}
-
 proof fn keys_read_back(bytes: [u8], postings: [Posting]) {
   require holds(bytes, postings)
   claim every i in 0..postings.size {
     key_at(bytes, bytes[1], postings[0].key, i) == postings[i].key
   }
 
-  unfold holds(bytes, postings)
   prove every i in 0..postings.size {
     number_at(bytes, 8 * header_size + i * bytes[1], bytes[1])
       == postings[i].key - postings[max(i - 1, 0)].key
   } by {
-    prove field_at(bytes[header_size..], bytes[1], i) == gaps_of(postings)[i]
     low_bits.slice_has_same_number(bytes, header_size, bytes.size, i * bytes[1], bytes[1])
   }
 }
@@ -725,9 +635,7 @@ proof fn keys_read_back(bytes: [u8], postings: [Posting]) {
 proof fn penalties_read_back(block: Unpacker, postings: [Posting]) {
   require block.has(postings)
   claim every i in 0..postings.size { block.penalty_at(i) == postings[i].penalty } by {
-    unfold holds(block.bytes, postings)
     (bytes, width) = (block.bytes, block.penalty_width)
-    prove field_at(bytes[penalties_start(bytes)..], width, i) == penalties_of(postings, bytes[3])[i]
     low_bits.slice_has_same_number(bytes, penalties_start(bytes), bytes.size, i * width, width)
   }
 }

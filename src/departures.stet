@@ -73,33 +73,20 @@ pub inline fn pack(edit out: [u8], words: [WordId; max_count], count: Count, uni
 
   var sizes = [u8(0); max_count]
   for i in 0..max_count {
-    invariant every k in 0..i { sizes[k] == units_in(words[k], unit) }
-
     word = u64(words[i])
     sizes[i] = u8(word != 0) + u8(word >> (8 * unit) != 0) + u8(word >> (16 * unit) != 0)
-    prove sizes[i] == units_in(words[i], unit) by { cases unit }
   }
 
   for i in 0..max_count / 4 {
     invariant every k in 0..4 * i { size_at(out, k) == sizes[k] }
 
-    spec before = out
     out[i] = squeeze(sizes[4 * i..4 * i + 4])
-    prove every k in 0..4 * i { size_at(out, k) == size_at(before, k) }
-    prove size_at(out, 4 * i) == sizes[4 * i]
-      and size_at(out, 4 * i + 1) == sizes[4 * i + 1]
-      and size_at(out, 4 * i + 2) == sizes[4 * i + 2]
-      and size_at(out, 4 * i + 3) == sizes[4 * i + 3]
   }
 
   spec sized = out
   var at = (count + 3) / 4
   for group in 0..count.ceil_div(8) {
-    invariant is_packed_up_to(out, sized, words, count, unit, 8 * group, at)
-
     for i in 8 * group..8 * group + 8 {
-      invariant is_packed_up_to(out, sized, words, count, unit, i, at)
-
       spec before = out
       out.store_le32(at, words[i])
       proof packed_one_more(before, out, sized, words, count, unit, i, at)
@@ -108,7 +95,6 @@ pub inline fn pack(edit out: [u8], words: [WordId; max_count], count: Count, uni
   }
 
   proof offsets_stay(sized, out, count)
-  proof units_rise(sized, count, 8 * count.ceil_div(8))
   at
 }
 
@@ -152,9 +138,7 @@ pub inline fn get(bytes: [u8], count: Count, unit: Unit, i: Position) -> WordId 
   prove units == units_before(bytes, i) and size == size_at(bytes, i)
   at = (count + 3) / 4 + unit * units
   prove at == offset_of(bytes, count, unit, i)
-      and at + unit * size == offset_of(bytes, count, unit, i + 1) by {
-    cases unit
-  }
+    and at + unit * size == offset_of(bytes, count, unit, i + 1)
 
   load(bytes, at, unit * size)
 }
@@ -181,7 +165,6 @@ pub inline fn add_all(
     var at = (count + 3) / 4
     for group in 0..end.ceil_div(4) {
       invariant at == offset_of(bytes, count, 1, 4 * group)
-      invariant every i in 0..4 * group { has_departure(bytes, count, 1, i, all[i]) }
 
       sizes = bytes[group]
       for k in 0..4 {
@@ -199,27 +182,9 @@ pub inline fn add_all(
       if has_departures(bytes, unit, words) and words.size == count and end <= count {
         every i in first..end { all[i] == words[i] }
       }
-    } by {
-      prove every i in first..end { all[i] == words[i] } by {
-        one_number(
-          bytes,
-          offset_of(bytes, count, 1, i),
-          offset_of(bytes, count, 1, i + 1),
-          all[i],
-          words[i],
-        )
-      }
     }
   } else if unit == 2 {
-    for i in first..end {
-      invariant every words: List<WordId> {
-        if has_departures(bytes, unit, words) and words.size == count and end <= count {
-          every k in first..i { all[k] == words[k] }
-        }
-      }
-
-      all[i] = get(bytes, count, unit, i)
-    }
+    for i in first..end { all[i] = get(bytes, count, unit, i) }
   }
 
   out.extend(all[first..end])
@@ -234,12 +199,6 @@ inline fn load(bytes: [u8], at: Size, size: Size) -> u32 {
   }
 
   loaded = bytes.load_le32(at) & size_masks[size]
-  prove if size <= 4 { has_number(bytes, at, at + size, loaded) } by { cases size }
-  prove every number: u32 {
-    if has_number(bytes, at, at + size, number) { loaded == number }
-  } by {
-    one_number(bytes, at, at + size, loaded, number)
-  }
 
   loaded
 }
@@ -249,19 +208,12 @@ inline fn sum_of_pairs(pairs: u64) -> Int {
   pairs.count_ones() + (pairs & 0xaaaa_aaaa_aaaa_aaaa).count_ones()
 }
 
-proof fn one_number(bytes: [u8], start: Int, end: Int, a: u32, b: u32) {
-  require has_number(bytes, start, end, a), has_number(bytes, start, end, b)
-  claim a == b
-}
-
 proof fn pair_is_size(bytes: [u8], group: Int, k: Int) {
   require 0 <= group, 8 * group + 8 <= bytes.size, 0 <= k < 32
   claim (bytes.load_le64(8 * group) >> (2 * k)) & 3 == size_at(bytes, 32 * group + k)
 
   word = bytes.load_le64(8 * group)
-  loaded_word_has_bytes(bytes, 8 * group)
   prove (word >> (2 * k)) & 3 == (byte_of(word, k / 4) >> (2 * (k % 4))) & 3 by bits
-  prove (32 * group + k) / 4 == 8 * group + k / 4 and (32 * group + k) % 4 == k % 4
 }
 
 proof fn one_more_pair(word: u64, k: Int) {
@@ -329,24 +281,13 @@ proof fn packed_one_more(
     every k in 0..at { out[k] == before[k] }
   claim is_packed_up_to(out, sized, words, count, unit, i + 1, at + unit * size_at(sized, i))
 
-  prove every k in 0..i { offset_of(sized, count, unit, k + 1) <= at } by {
-    units_rise(sized, k + 1, i)
-  }
-
-  prove has_number(out, at, at + unit * size_at(sized, i), words[i]) by { cases unit }
-}
-
-proof fn units_rise(bytes: [u8], low: Int, high: Int) {
-  require low <= high
-  claim units_before(bytes, low) <= units_before(bytes, high)
+  prove every k in 0..i { offset_of(sized, count, unit, k + 1) <= at }
 }
 
 proof fn offsets_stay(before: [u8], after: [u8], count: Int) {
   require 0 <= count, (count + 3) / 4 <= min(before.size, after.size)
   require every k in 0..(count + 3) / 4 { after[k] == before[k] }
   claim every i in 0..count + 1 { units_before(after, i) == units_before(before, i) }
-
-  prove every i in 0..count { size_at(after, i) == size_at(before, i) }
 }
 
 // The column doesn't depend on the bytes that come after it.
@@ -360,8 +301,6 @@ pub proof fn departures_stay(before: [u8], after: [u8], unit: Int, words: [WordI
 
   if unit != 0 {
     offsets_stay(before, after, words.size)
-    prove every i in 0..words.size { offset_of(before, words.size, unit, i + 1) <= size } by {
-      units_rise(before, i + 1, words.size)
-    }
+    prove every i in 0..words.size { offset_of(before, words.size, unit, i + 1) <= size }
   }
 }

@@ -21,9 +21,7 @@ pub inline fn pack(edit out: [u8], count: Size, width: Width, value: fn(Size) ->
     invariant tail.ends(out, i * width)
     invariant every k in 0..i { field_at(out, width, k) == value(k) }
 
-    spec before = out
     tail.add(edit out, value(i), width)
-    proof fields_stay_in_bits(before, out, width, i)
   }
 }
 
@@ -59,11 +57,6 @@ inline fn Tail.add(edit self, edit out: [u8], value: u64, width: Width) {
     low_bits.stored_word_matches(@bits, out, at)
     low_bits.field_is_number(@bits, out, 8 * at, bit_count, width)
     joined_splits(bits, bit_count, value, width)
-    prove every k in 0..bit_count { has_bit(@bits, k) == has_bit(bits, k) }
-    prove every bit in 0..8 * at { bit_at(out, bit) == bit_at(old out, bit) }
-    prove every bit in 8 * at..position { bit_at(out, bit) == Int(has_bit(@bits, bit - 8 * at)) }
-    prove every bit in 8 * at..position { bit_at(old out, bit) == Int(has_bit(bits, bit - 8 * at)) }
-    low_bits.right_shift_matches(@bits, out, 8 * at, 64, @bit_count / 8 * 8)
     shifted_is_clean(@bits, @bit_count)
   }
 
@@ -116,14 +109,6 @@ pub proof fn pair_splits(bytes: [u8], width: Width, i: Int, low: u64, high: u64)
   prove (word & low_mask(2 * width)) >> width == (word >> width) & low_mask(width) by bits
 }
 
-proof fn fields_stay_in_bits(before: [u8], after: [u8], width: Int, count: Int) {
-  require 0 <= width, every bit in 0..count * width { bit_at(after, bit) == bit_at(before, bit) }
-  claim every i in 0..count { field_at(after, width, i) == field_at(before, width, i) } by {
-    prove 0 <= i * width and i * width + width <= count * width
-    low_bits.same_bits_give_same_number(after, i * width, before, i * width, width)
-  }
-}
-
 // A column doesn't depend on the bytes that come after it.
 pub proof fn fields_stay(before: [u8], after: [u8], width: Int, values: [Int]) {
   spec size = (values.size * width + 7) / 8
@@ -132,8 +117,6 @@ pub proof fn fields_stay(before: [u8], after: [u8], width: Int, values: [Int]) {
   require every k in 0..size { after[k] == before[k] }
 
   claim has_fields(after, width, values)
-
-  fields_stay_in_bits(before, after, width, values.size)
 }
 
 pub proof fn byte_is_field(bytes: [u8], i: Int) {
@@ -141,23 +124,11 @@ pub proof fn byte_is_field(bytes: [u8], i: Int) {
   claim field_at(bytes, 8, i) == bytes[i]
   claim field_at(bytes, 4, 2 * i) == bytes[i] & 15
     and field_at(bytes, 4, 2 * i + 1) == bytes[i] >> 4
-
-  low_bits.byte_is_number(bytes, i)
-  low_bits.number_splits(bytes, 8 * i, 4, 4)
 }
 
 pub proof fn two_bytes_are_number(bytes: [u8], at: Int) {
   require 0 <= at, at + 2 <= bytes.size
   claim number_at(bytes, 8 * at, 16) == bytes[at] + 256 * bytes[at + 1]
-
-  low_bits.byte_is_number(bytes, at)
-  low_bits.byte_is_number(bytes, at + 1)
-  low_bits.number_splits(bytes, 8 * at, 8, 8)
 }
 
 pub spec fn size_of(count: Int, width: Int) -> Int { (count * width + 7) / 8 }
-
-pub proof fn fits(value: u64, largest: u64, width: Int) {
-  require value <= largest, largest.bit_width() <= width < 64
-  claim value >> width == 0 by bits
-}

@@ -32,7 +32,6 @@ pub fn by_total(totals: [Total]) -> List<Group> {
   order = order_by_total(totals)
   var groups = List<Group>(), at = 0
   while at < order.size {
-    invariant 0 <= at <= order.size
     invariant every group in groups {
       group.members.size > 0
         and is_rising(group.members)
@@ -49,20 +48,9 @@ pub fn by_total(totals: [Total]) -> List<Group> {
       every k in at..order.size { group.total < totals[order[k]] }
     }
 
-    invariant every j in 0..groups.size {
-      every i in 0..j { groups[i].total < groups[j].total }
-    }
-
     total = totals[order[at]]
-    prove order[at..].is_partitioned(i => totals[i] <= total)
     end = at + order[at..].partition_point(i => totals[i] <= total)
-    prove end > at
-    prove totals[order[end - 1]] == total
-    prove if end < order.size { totals[order[end]] > total }
-    prove every k in at..end { totals[order[k]] == total }
-    prove every k in end..order.size { totals[order[k]] > total }
     groups.push(Group { total, members: order[at..end] })
-    prove every k in at..end { groups[groups.size - 1].members[k - at] == order[k] }
     at = end
   }
 
@@ -86,28 +74,11 @@ fn order_by_total(totals: [Total]) -> List<u32> {
   highest = totals.max() else 0
   var order = List.filled_by(totals.size, i => u32(i))
   if highest >= 256 {
-    spec unsorted = order
     order.sort_by_int(i => totals[i])
-    proof permutation_has_same_items(order, unsorted)
-    prove every i in 0..totals.size {
-      any each in order { each == unsorted[i] }
-    }
-
-    prove every j in 0..totals.size {
-      every i in 0..j {
-        if totals[order[i]] == totals[order[j]] { order[i] < order[j] }
-      }
-    } by {
-      tied_items_kept_order(order, unsorted, i, j, (a, b) => totals[a] < totals[b])
-    }
-
-    prove every j in 0..totals.size {
-      every i in 0..j { totals[order[i]] <= totals[order[j]] }
-    }
-
     return order
   }
 
+  // Totals are usually small, so this is a counting sort.
   var next = [u32(0); 256], before: u32 = 0
   for i in 0..totals.size {
     invariant every total in 0..256 { next[total] == totals[..i].count_of(total) }
@@ -122,7 +93,6 @@ fn order_by_total(totals: [Total]) -> List<u32> {
     }
 
     before += replace(edit next[total], before)
-    proof count_below_next(totals, total)
   }
 
   for i in 0..totals.size {
@@ -155,7 +125,6 @@ fn order_by_total(totals: [Total]) -> List<u32> {
     ranks_rise(totals, order[j], order[i])
   }
 
-  prove every i in 0..totals.size { order[rank(totals, i)] == i }
   order
 }
 
@@ -191,10 +160,7 @@ proof fn ranks_rise(totals: [Int], i: Int, j: Int) {
   require 0 <= i < totals.size, 0 <= j < totals.size
   claim if is_before(totals, i, j) { rank(totals, i) < rank(totals, j) }
 
-  if totals[i] < totals[j] {
-    count_below_rises(totals, totals[i], totals[j])
-    prove totals[..i].count_of(totals[i]) < totals.count_of(totals[i])
-  }
+  if totals[i] < totals[j] { count_below_rises(totals, totals[i], totals[j]) }
 }
 
 proof fn every_rank_is_taken(totals: [Int], slot: Int) {

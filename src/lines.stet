@@ -29,11 +29,7 @@ pub spec fn has_lines(text: [u8], totals: [Int]) -> Bool {
   any cut: Cut { cut.is_of(text, totals) }
 }
 
-pub proof fn no_lines() {
-  claim has_lines([], [])
-
-  prove Cut { lines: [] }.is_of([], [])
-}
+pub proof fn no_lines() { claim has_lines([], []) }
 
 pub proof fn one_line(line: [u8], total: Int) {
   require is_line(line, total)
@@ -46,8 +42,6 @@ pub proof fn lines_join(first: [u8], first_totals: [Int], second: [u8], second_t
   require has_lines(first, first_totals), has_lines(second, second_totals)
   claim has_lines(first + second, first_totals + second_totals)
 
-  unfold has_lines(first, first_totals)
-  unfold has_lines(second, second_totals)
   prove every a: Cut {
     every b: Cut {
       if a.is_of(first, first_totals) and b.is_of(second, second_totals) {
@@ -84,11 +78,8 @@ pub proof fn run_has_its_lines(runs: [Run], position: Int) {
   claim end == start + runs[position].starts.size and end <= totals_of(runs).size
   claim every line in start..end { totals_of(runs)[line] == runs[position].total }
 
-  prove runs[..position + 1][..position] == runs[..position]
   if position < runs.size - 1 {
     shorter = runs[..runs.size - 1]
-    prove shorter[..position] == runs[..position]
-      and shorter[..position + 1] == runs[..position + 1]
     run_has_its_lines(shorter, position)
   }
 }

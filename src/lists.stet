@@ -182,8 +182,6 @@ pub inline fn Reader.open(file: PartFile, request: Request) -> Reader {
     }
   } by {
     shelf = contents.shelves[request.shelf]
-    prove skips.is_shelf(request.shelf, shelf)
-    prove reader.is_reading(contents)
     prove every place in request.first_place..request.first_place + contents.segment_size {
       if request.needs(contents, place) { request.key_of(contents, place) >= reader.position() }
     } by {
@@ -232,11 +230,6 @@ pub inline fn Reader.load(edit self, file: PartFile, edit block: Unpacker) {
     }
   } by {
     shelf = contents.shelves[@request.shelf]
-    prove skips.is_shelf(@request.shelf, shelf)
-    prove @is_reading(contents)
-    postings = shelf.block(@located.numbers[@next])
-    prove blocks.holds(bytes, postings) and postings[0].key == @position()
-    prove block.has_unpacked(postings, @sought.keys)
     block_meets_request(self, contents, shelf, block)
   }
 
@@ -300,8 +293,6 @@ proof fn block_meets_request(reader: Reader, contents: Contents, shelf: Shelf, b
 
   claim request.is_met(contents, places, penalties, from, to)
 
-  skips.keys_are_between(shelf, b, b, located.numbers.get(reader.next + 1) else shelf.block_count())
-  prove from <= postings[0].key < to
   prove every i, place in places {
     posting = shelf.postings[shelf.bounds[b] + block.first + i]
     posting == postings[block.first + i]
@@ -311,19 +302,11 @@ proof fn block_meets_request(reader: Reader, contents: Contents, shelf: Shelf, b
       and from <= posting.key < to
   }
 
-  prove every j in 0..located.numbers.size {
-    every i in 0..j { located.first_keys[i] < located.first_keys[j] }
-  }
-
   prove every place in request.first_place..request.first_place + contents.segment_size {
     if request.needs(contents, place) and from <= request.key_of(contents, place) < to {
       any each in places { each == place }
     }
   } by {
     needed_is_located(reader, contents, shelf, place)
-    prove any posting in postings { posting.key == request.key_of(contents, place) }
-    if postings.find_where(posting => posting.key == request.key_of(contents, place)) is some(i) {
-      prove block.first <= i < block.end and places[i - block.first] == place
-    }
   }
 }

@@ -98,11 +98,7 @@ fn sort_by_place(places: [u32]) -> List<Numbered> {
   }
 
   numbers.sort_u64s(edit order)
-  proof permutation_has_same_items(order, unsorted)
   proof permutation_distinct(order, unsorted, offer => position_of(offer))
-  prove every j in 0..order.size {
-    every i in 0..j { order[i] <= order[j] }
-  }
 
   prove every i in 0..places.size {
     any offer in order { offer == unsorted[i] }
@@ -287,12 +283,6 @@ pub fn Partial.runs(self, offsets: [Size]) -> List<Run> {
     departures: @departures_of(group.members, offsets),
   })
 
-  prove every g, group in all {
-    runs[g].total == group.total
-      and runs[g].starts.size == group.members.size
-      and every k, i in group.members { runs[g].starts[k] == @hits[i].place - offsets[0] }
-  }
-
   runs
 }
 
@@ -343,16 +333,6 @@ pub simd fn Offers.runs(self, allowance: Allowance) -> List<Run> {
     departures: group.members.map(i => @departures[i]),
   })
 
-  prove every g, group in all {
-    if group.total <= allowance { g < runs.size }
-  }
-
-  prove every g in 0..runs.size {
-    runs[g].total == all[g].total
-      and runs[g].starts.size == all[g].members.size
-      and every k, i in all[g].members { runs[g].starts[k] == @places[i] }
-  }
-
   runs
 }
 
@@ -394,15 +374,6 @@ pub fn concatenate(take lists: List<List<Run>>) -> List<Run> {
       any i in 0..done { has_run((old lists)[i], run) }
     }
 
-    invariant every i in 0..done {
-      every run in (old lists)[i] { has_run(runs, run) }
-    }
-
-    invariant if are_all_in_order(old lists) {
-      are_ties_in_order(runs)
-        and every j in done..(old lists).size { are_ahead_if_tied(runs, (old lists)[j]) }
-    }
-
     runs.append(more)
   }
 
@@ -424,9 +395,4 @@ pub fn rank(edit runs: List<Run>) {
   claim if are_ties_in_order(old runs) { are_ties_in_order(runs) }
 
   runs.sort_by_int(run => run.total)
-  prove every j in 0..runs.size {
-    every i in 0..j {
-      if runs[i].total == runs[j].total { appears_before(old runs, runs[i], runs[j]) }
-    }
-  }
 }

@@ -249,12 +249,6 @@ pub fn PartFile.read(self, part: Part, range: Range) -> List<u8> {
     } by {
       (start, end) = (n * stored_chunk_size, min((n + 1) * stored_chunk_size, stored.size))
       prove end - start == min(part.size - (first + n) * chunk_size, chunk_size) + 4
-      prove is_intact(stored, start, end, part.seed, first + n)
-      prove stored[start..end - 4] == file[at + start..at + end - 4]
-    }
-
-    prove every k in range.start..range.end {
-      bytes[k - range.start] == stored[stored_at(k - first * chunk_size)]
     }
   }
 
@@ -295,15 +289,6 @@ inline fn unseal(edit bytes: [u8], seed: u32, first: Size, skipped: Size) {
 
     invariant every k in number * stored_chunk_size..stored.size { bytes[k] == stored[k] }
     invariant every k in skipped..skipped + kept { bytes[k - skipped] == stored[stored_at(k)] }
-    invariant every n in 0..number {
-      is_intact(
-        stored,
-        n * stored_chunk_size,
-        min((n + 1) * stored_chunk_size, stored.size),
-        seed,
-        first + n,
-      )
-    }
 
     at = number * stored_chunk_size
     end = min(at + stored_chunk_size, bytes.size) - 4
@@ -311,7 +296,6 @@ inline fn unseal(edit bytes: [u8], seed: u32, first: Size, skipped: Size) {
       fail BadIndex.bad_checksum
     }
 
-    prove bytes[at..end] == stored[at..end]
     bytes.copy_items(at + unwanted, kept, end - at - unwanted)
     kept += end - at - unwanted
     unwanted = 0

@@ -74,9 +74,7 @@ pub fn Printer.new(stored: Index, spellings: [Str], take runs: List<Run>) -> Pri
   var texts = Wanted.new(stored.root.texts), on_pages = Wanted.new(stored.root.pages)
   for done, run in runs {
     invariant line_count == totals_of(runs[..done]).size and ends.size == done
-    invariant every i, end in ends { end == totals_of(runs[..i + 1]).size }
 
-    proof lines.run_has_its_lines(runs, done)
     line_count += run.starts.size
     ends.push(line_count)
     for departure in run.departures { texts.add(departure / texts_per_record) }
@@ -132,7 +130,6 @@ pub fn Printer.print(self) -> Output {
   prove numbers == range_list(0, @piece_count())
   proof lines.pieces_join(@totals(), @lines_per_piece(), @piece_count())
   proof lines.totals_never_fall(@runs)
-  prove output.totals == @totals()
   output
 }
 
@@ -143,10 +140,7 @@ type Piece { text: List<u8>, totals: ProofOnly<List<Int>> }
 pub type Output { pub readonly text: ProofOnly<List<u8>>, totals: ProofOnly<List<Int>> }
   claim has_lines(@text, @totals)
 
-fn Output.new() -> Output {
-  proof lines.no_lines()
-  Output { text: proof_only([]), totals: proof_only([]) }
-}
+fn Output.new() -> Output { Output { text: proof_only([]), totals: proof_only([]) } }
 
 fn Output.write(edit self, piece: Piece) {
   claim io.printed() == piece.text
@@ -161,7 +155,6 @@ fn Output.write(edit self, piece: Piece) {
 fn Printer.line_count(self) -> Size {
   claim result == @totals().size
 
-  prove @runs[..@runs.size] == @runs
   @ends.last() else 0
 }
 
@@ -190,9 +183,6 @@ fn Printer.text_of_lines(self, start: Size, end: Size) -> List<u8> {
   var line = start, position = @ends.partition_point(run_end => run_end <= line)
   proof lines.no_lines()
   while line < end {
-    invariant start <= line <= end
-      and 0 <= size <= out.size
-      and has_lines(out[..size], @totals()[start..line])
     invariant line == end
       or (0 <= position < @runs.size
         and totals_of(@runs[..position]).size <= line <= @ends[position])
@@ -211,9 +201,6 @@ fn Printer.text_of_lines(self, start: Size, end: Size) -> List<u8> {
     size = @add_lines(edit out, size, run.total, run.starts[first..first + count], departures)
     proof {
       lines.lines_join(text, totals, out[text.size..size], lines.repeated(run.total, count))
-      prove out[..size] == text + out[text.size..size]
-      prove @totals()[start..line + count] == totals + lines.repeated(run.total, count)
-      if position + 1 < @runs.size { lines.run_has_its_lines(@runs, position + 1) }
     }
 
     line += count
@@ -245,16 +232,10 @@ simd fn Printer.add_lines(
 
   var at = from, next = 0
   (word_count, first_column) = (@words.size, Padded.of("{total}\t"))
-  prove first_column.has(heading(total))
-  proof lines.no_lines()
 
   // Fetching these first, in a loop that has no surprises, lets their cache misses overlap.
   likeliest = departures.map(departure => @text_of(departure))
   while next < starts.size {
-    invariant 0 <= next <= starts.size
-      and adds_to(old out, from, out, at)
-      and has_lines(out[from..at], lines.repeated(total, next))
-
     // A page's first line is the model for its others, as far as the word's number.
     page = @page_at(starts[next])
     model_at = at
@@ -271,7 +252,6 @@ simd fn Printer.add_lines(
       invariant model_at <= at - model_size
         and from + done.size == at - model_size
         and heading(total).size <= model_size
-      invariant every k in 0..done.size { out[from + k] == done[k] }
       invariant has_heading(out, model_at, total) and has_heading(out, at - model_size, total)
 
       spec line_at = at - model_size
@@ -288,7 +268,6 @@ simd fn Printer.add_lines(
       }
 
       proof {
-        prove has_heading(out, line_at, total) and out[at - 1] == '\n' and line_at + model_size < at
         prove out[from..line_at] == done
         line_is_added(out, from, line_at, at, total, next)
       }
@@ -317,8 +296,6 @@ proof fn line_is_added(out: [u8], from: Int, at: Int, end: Int, total: Int, coun
 
   lines.one_line(out[at..end], total)
   lines.lines_join(out[from..at], lines.repeated(total, count), out[at..end], [total])
-  prove out[from..end] == out[from..at] + out[at..end]
-  prove lines.repeated(total, count + 1) == lines.repeated(total, count) + [total]
 }
 
 // A word's text is the first `size` of these bytes. That of `no_word` is empty.
@@ -365,8 +342,6 @@ inline fn Printer.put_words(self, edit out: List<u8>, from: Size, likeliest: [Wo
 
   var at = from
   for i, word in @words {
-    invariant adds_to(old out, from, out, at)
-
     if likeliest[i].size == 0 {
       at = put(edit out, at, word.plain.bytes, word.plain.size)
     } else {
@@ -413,12 +388,7 @@ inline fn repeat(edit out: List<u8>, at: Size, from: Size, size: Size) -> Size {
   claim every k in 0..size { out[at + k] == out[from + k] }
 
   make_room(edit out, at + size + stride)
-  for offset in 0..size by stride {
-    invariant adds_to(old out, at, out, at + size + stride)
-      and every k in 0..min(offset, size) { out[at + k] == out[from + k] }
-
-    out.copy32(from + offset, at + offset)
-  }
+  for offset in 0..size by stride { out.copy32(from + offset, at + offset) }
 
   at + size
 }

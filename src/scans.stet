@@ -29,7 +29,6 @@ pub simd fn all(file: PartFile, request: Request, edit block: Unpacker) -> Offer
 
   var reader = Reader.open(file, request), offers = Offers.new()
   while reader.has_more() {
-    invariant identical(reader.request, request)
     invariant every contents: Contents {
       if request.is_in(contents) {
         reader.is_reading(contents)
@@ -221,7 +220,6 @@ pub simd fn admitted(
   var reader = Reader.open(file, request), offers = Offers.new()
   while reader.has_more() {
     invariant identical(reader.request, request)
-    invariant every place in offers.places { request.span.lowest <= place <= request.span.highest }
     invariant every contents: Contents {
       if request.is_in(contents) {
         reader.is_reading(contents)
@@ -293,15 +291,12 @@ inline fn pick(edit offers: Offers, block: Unpacker, filter: Filter, span: Span)
       i = at + masks.first_set_bit(bits)
       bits = masks.clear_first_set_bit(bits)
       prove i < at + masks.first_set_bit(bits)
-      prove every k in i + 1..at + masks.first_set_bit(bits) { not filter.admits(block.places[k]) }
       if block.first <= i < block.end and span.lowest <= block.places[i] <= span.highest {
         offers.push(block.places[i], block.penalty(i), block.departure(i))
         spec picked = picked + [i]
       }
     }
   }
-
-  prove are_picked(old offers, offers, picked, block, filter, span, block.end)
 }
 
 inline fn admitted_bits(filter: Filter, places: [u32]) -> u64 {
@@ -310,8 +305,6 @@ inline fn admitted_bits(filter: Filter, places: [u32]) -> u64 {
 
   (low, high) = (filter.admitted(places[..32]), filter.admitted(places[32..]))
   bits = u64(low) | (u64(high) << 32)
-  prove every k in 0..32 { has_bit(bits, k) == has_bit(low, k) }
-  prove every k in 32..64 { has_bit(bits, k) == has_bit(high, k - 32) }
   bits
 }
 
@@ -365,11 +358,4 @@ proof fn picks_join(
   }
 
   claim are_admitted(offers, request, filter, contents, to)
-
-  prove every i in block.first..block.end {
-    block.wanted_places()[i - block.first] == block.places[i]
-      and block.wanted_penalties()[i - block.first] == block.penalty_at(i)
-  }
-
-  prove every k, place in before.places { offers.places[k] == place }
 }

@@ -92,7 +92,6 @@ pub fn find(stored: Index, phrase: [Entry], allowance: Allowance) -> List<Run> {
 
   spec shares = found
   var runs = matches.concatenate(found)
-  spec unranked = runs
   matches.rank(edit runs)
   prove every contents: Contents {
     if is_index_of(stored, contents) {
@@ -204,11 +203,6 @@ proof fn order_is_ignored(
   require every k, term in in_order { term.offset == k and term.entry.word == words[k] }
   claim are_offered(archive, terms, start) == archive.has_phrase(words, start)
   claim total_of(archive, terms, start) == archive.total(words, start)
-
-  permutation_has_same_items(terms, in_order)
-  permutation_sum(terms, in_order, term => archive.penalty(term.entry.word, start + term.offset))
-  prove are_offered(archive, in_order, start) == archive.has_phrase(words, start)
-  prove total_of(archive, in_order, start) == archive.total(words, start)
 }
 
 proof fn shares_are_in_order(
@@ -223,12 +217,6 @@ proof fn shares_are_in_order(
     }
 
   claim matches.are_all_in_order(shares)
-
-  prove every j in 0..shares.size {
-    every i in 0..j {
-      contents.first_place(i) + contents.segment_size <= contents.first_place(j)
-    }
-  }
 }
 
 proof fn shares_make_answer(
@@ -277,10 +265,7 @@ proof fn shares_make_answer(
   } by {
     order_is_ignored(archive, words, terms, in_order, start)
     segment = contents.segment_of(start + terms[0].offset)
-    prove archive.offers(terms[0].entry.word, start + terms[0].offset)
     prove 0 <= segment < shares.size
-    prove is_match_in(contents, terms, allowance, segment, start)
-    prove has_match(shares[segment], start, archive.total(words, start))
   }
 }
 
@@ -342,11 +327,9 @@ fn find_in(stored: Index, terms: [Term], segment: Size, allowance: Allowance) ->
         before,
         partial.hits,
       )
-      prove terms[..i + 1] == terms[..i] + [terms[i]]
     }
   }
 
-  prove terms[..terms.size] == terms
   partial.runs(offsets)
 }
 
@@ -366,25 +349,7 @@ inline fn find_word(
   }
 
   request = terms[0].request(stored, segment, allowance, Span.everywhere())
-  runs = scans.runs_of(stored.file, request, edit unpacker)
-  prove every contents: Contents {
-    if are_terms_of(stored, terms, contents) { is_share(contents, terms, allowance, segment, runs) }
-  } by {
-    prove request.is_in(contents) and request.first_place == contents.first_place(segment)
-    prove every start: Int {
-      total_of(contents.archive, terms, start) == contents.archive.penalty(request.word, start)
-    }
-
-    prove every start: Int {
-      if is_match_in(contents, terms, allowance, segment, start) {
-        0 <= start < 1 << 32
-          and request.needs(contents, u32(start))
-          and request.key_of(contents, start) < shelves.end_key
-      }
-    }
-  }
-
-  runs
+  scans.runs_of(stored.file, request, edit unpacker)
 }
 
 // Joins the two rarest words. Returns their hits, and their offsets in the order that they were
@@ -410,25 +375,6 @@ inline fn find_pair(
   if rarest.usual_count() < max(second.usual_count() / blocks.max_count, few_places) {
     var partial = Partial.of(scans.all(stored.file, request, edit unpacker), allowance)
     spec before = partial.hits
-    prove every contents: Contents {
-      if are_terms_of(stored, terms, contents) {
-        are_hits(contents, [rarest], allowance, segment, rarest.offset, before)
-      }
-    } by {
-      prove request.is_in(contents) and request.first_place == contents.first_place(segment)
-      prove every start: Int {
-        total_of(contents.archive, [rarest], start)
-          == contents.archive.penalty(request.word, start + rarest.offset)
-      }
-
-      prove every start: Int {
-        if is_match_in(contents, [rarest], allowance, segment, start) {
-          0 <= start + rarest.offset < 1 << 32
-            and request.needs(contents, u32(start + rarest.offset))
-        }
-      }
-    }
-
     add_word(stored, edit partial, second, distance, allowance, edit unpacker)
     prove every contents: Contents {
       if are_terms_of(stored, terms, contents) {
@@ -445,7 +391,6 @@ inline fn find_pair(
         before,
         partial.hits,
       )
-      prove terms == [rarest] + [second]
     }
 
     return (partial, [rarest.offset, second.offset])
@@ -477,7 +422,6 @@ inline fn find_pair(
         and request.is_over(contents, hit.place - distance)
     }
 
-    prove matches.is_in_reading_order(before)
     prove every start: Int {
       if is_match_in(contents, terms, allowance, segment, start) {
         has_hit(
@@ -489,8 +433,6 @@ inline fn find_pair(
     } by {
       prove archive.offers(rarest.entry.word, start + rarest.offset)
         and archive.offers(second.entry.word, start + second.offset)
-      prove 0 <= start + rarest.offset < 1 << 32
-        and request.needs(contents, u32(start + rarest.offset))
       prove 0 <= start + second.offset < 1 << 32 and wanted.has(u32(start + second.offset))
     }
   }
@@ -541,25 +483,6 @@ proof fn one_more_term(
     after,
   )
   claim are_hits(contents, terms + [term], allowance, segment, offset, after)
-
-  archive = contents.archive
-  prove every hit in after {
-    total_of(archive, terms + [term], hit.place - offset)
-      == total_of(archive, terms, hit.place - offset)
-        + archive.penalty(term.entry.word, hit.place - offset + term.offset)
-  }
-
-  prove every start: Int {
-    total_of(archive, terms + [term], start)
-      == total_of(archive, terms, start) + archive.penalty(term.entry.word, start + term.offset)
-  }
-
-  prove every start: Int {
-    if is_match_in(contents, terms + [term], allowance, segment, start) {
-      is_match_in(contents, terms, allowance, segment, start)
-        and archive.offers(term.entry.word, start + term.offset)
-    }
-  }
 }
 
 // Sorting this many takes no longer than reading them again.
@@ -598,25 +521,9 @@ fn add_word(
   (lowest, highest) = (hits[0].place + distance, hits[hits.size - 1].place + distance)
   wanted = Wanted { filter, span: Span { lowest, highest, hits, distance } }
 
+  // The word can cost no more than the cheapest hit has left.
   spent = hits.min_by(hit => hit.total)?.total else 0
   offers = offers_among(stored, term, wanted, allowance - spent, edit unpacker)
-  prove every hit in hits { spent <= hit.total }
-  prove if matches.is_in_reading_order(hits) {
-    every hit in hits { wanted.has(hit.place + distance) }
-  }
-
-  prove every contents: Contents {
-    if term.is_in(stored, contents) and matches.is_in_reading_order(hits) {
-      every hit in hits {
-        place = hit.place + distance
-        if contents.archive.offers(term.entry.word, place)
-            and hit.total + contents.archive.penalty(term.entry.word, place) <= allowance {
-          0 <= place < 1 << 32 and any each in offers.places { each == u32(place) }
-        }
-      }
-    }
-  }
-
   partial.extend(offers, distance, allowance)
 }
 

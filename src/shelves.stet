@@ -137,20 +137,13 @@ pub simd fn encode(postings: [Posting]) -> List<u8> {
   spec var bounds: List<Int> = [0]
   out.reserve(8 * postings.size)
   while at < postings.size {
-    invariant 0 <= at <= postings.size and has_blocks(out, skips, postings[..at], bounds)
-
     size = first_block_size(postings[at..])
-    spec before = out
-    spec earlier = skips
     skips.push(Skip { first_key: postings[at].key, start: out.size })
     packer.write(edit out, postings[at..at + size])
-    proof one_more_block(before, out, earlier, postings[..at + size], bounds)
-    prove postings[..at + size][..at] == postings[..at]
     at += size
     spec bounds = bounds + [at]
   }
 
-  prove postings[..at] == postings
   spec blocks_only = out
   add_tables(edit out, skips)
   proof tables_finish_shelf(blocks_only, out, skips, postings, bounds)
@@ -178,7 +171,6 @@ inline fn add_tables(edit out: List<u8>, skips: [Skip]) {
   spec with_skips = out
   for group in 0..skips.size.ceil_div(skips_per_group) {
     invariant with_skips.is_prefix_of(out) and out.size == with_skips.size + 8 * group
-    invariant every at in 0..with_skips.size - 7 { number_at(out, at) == number_at(with_skips, at) }
     invariant every k in 0..group {
       number_at(out, with_skips.size + 8 * k) == skips[k * skips_per_group].first_key
     }
@@ -229,39 +221,6 @@ spec fn end_of(bytes: [u8], skips: [Skip], b: Int) -> Int {
   skips.get(b + 1)?.start else bytes.size
 }
 
-proof fn one_more_block(
-  before: [u8],
-  bytes: [u8],
-  skips: [Skip],
-  postings: [Posting],
-  bounds: [Int],
-) {
-  require bounds.size > 0
-
-  spec at = bounds[bounds.size - 1]
-
-  require 0 <= at < postings.size,
-    before.size <= 1 << 56,
-    has_blocks(before, skips, postings[..at], bounds)
-  require before.is_prefix_of(bytes), blocks.holds(bytes[before.size..], postings[at..])
-
-  spec more = skips + [Skip { first_key: postings[at].key, start: before.size }]
-  claim has_blocks(bytes, more, postings, bounds + [postings.size])
-
-  shorter = Shelf { bytes: before, postings: postings[..at], bounds }
-  longer = Shelf { bytes, postings, bounds: bounds + [postings.size] }
-  prove longer.is_cut_into_blocks()
-  prove every b, skip in skips {
-    longer.block(b) == shorter.block(b)
-      and longer.first_key(b) == shorter.first_key(b)
-      and end_of(bytes, more, b) == end_of(before, skips, b)
-      and bytes[skip.start..end_of(before, skips, b)]
-        == before[skip.start..end_of(before, skips, b)]
-  }
-
-  prove longer.block(skips.size) == postings[at..]
-}
-
 proof fn tables_finish_shelf(
   blocks_only: [u8],
   bytes: [u8],
@@ -273,17 +232,6 @@ proof fn tables_finish_shelf(
     has_blocks(blocks_only, skips, postings, bounds),
     has_tables(blocks_only, bytes, skips)
   claim Shelf { bytes, postings, bounds }.is_laid_out()
-
-  shelf = Shelf { bytes, postings, bounds }
-  prove shelf.skips_at() == blocks_only.size
-  prove every b, skip in skips {
-    shelf.start_of(b) == skip.start and shelf.start_of(b + 1) == end_of(blocks_only, skips, b)
-  }
-
-  prove every b, skip in skips {
-    bytes[skip.start..end_of(blocks_only, skips, b)]
-      == blocks_only[skip.start..end_of(blocks_only, skips, b)]
-  }
 }
 
 inline fn first_block_size(postings: [Posting]) -> Size {

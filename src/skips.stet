@@ -195,10 +195,6 @@ inline fn Top.groups_for(self, sought: Sought) -> List<Size> {
 
   var groups = List<Size>()
   for group, first_key in @keys {
-    invariant every j in 0..groups.size {
-      groups[j] < group and every i in 0..j { groups[i] < groups[j] }
-    }
-
     invariant every shelf: Shelf {
       if @is_of(shelf) and shelf.is_cut_into_blocks() and shelf.is_sorted() {
         every b in 0..min(shelf.block_count(), skips_per_group * group) {
@@ -208,21 +204,6 @@ inline fn Top.groups_for(self, sought: Sought) -> List<Size> {
     }
 
     next_key = @keys.get(group + 1) else end_key
-    prove every shelf: Shelf {
-      if @is_of(shelf) and shelf.is_cut_into_blocks() and shelf.is_sorted() {
-        every b in skips_per_group * group
-            ..min(shelf.block_count(), skips_per_group * (group + 1)) {
-          every posting in shelf.block(b) { first_key <= posting.key < next_key }
-        }
-      }
-    } by {
-      prove every b in skips_per_group * group
-          ..min(shelf.block_count(), skips_per_group * (group + 1)) {
-        every posting in shelf.block(b) { first_key <= posting.key < next_key }
-      } by {
-        keys_are_between(shelf, skips_per_group * group, b, skips_per_group * (group + 1))
-      }
-    }
 
     if sought.may_have(first_key, next_key) { groups.push(group) }
   }
@@ -254,8 +235,6 @@ proof fn skip_is_read(skips: [u8], shelf: Shelf, group: Int, i: Int) {
   spec b = skips_per_group * group + i
   claim number_at(skips, skip_size * i) == shelf.first_key(b)
   claim number_at(skips, skip_size * i + 8) == shelf.start_of(b)
-
-  parts.numbers_in_range(shelf.bytes, shelf.skips_at() + skip_size * skips_per_group * group, skips)
 }
 
 // A block's keys are from the first key of any block up to it, and below that of any later one.

@@ -29,11 +29,6 @@ pub inline fn Filter.add(edit self, count: Size, distance: Int, place: fn(Size) 
 
   edit bits = @bits[..]
   for i in 0..count {
-    invariant every k in 0..i { has_place(bits, place(k) +% u32.wrap(distance)) }
-    invariant every other: u32 {
-      if has_place(old @bits, other) { has_place(bits, other) }
-    }
-
     add_place(edit bits, place(i) +% u32.wrap(distance))  // Only its low bits are used.
   }
 }
