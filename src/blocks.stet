@@ -8,6 +8,8 @@
 //   departures   little-endian, side by side
 //
 // The last two are left out if the unit is 0, which means that no posting is a departure.
+part proofs/blocks
+
 import cursor/low_bits { number_at }
 import ./bad_index { BadIndex }
 import ./departures { Unit, has_departures }
@@ -170,14 +172,6 @@ inline fn Packer.split(edit self, postings: [Posting]) {
   }
 
   for i in postings.size..max_count { (@gaps[i], @penalties[i], @departures[i]) = (0, 0, no_word) }
-}
-
-spec fn Packer.has_at(self, postings: [Posting], i: Int) -> Bool {
-  require 0 <= i < postings.size <= max_count
-
-  @gaps[i] == postings[i].key - postings[max(i - 1, 0)].key
-    and @penalties[i] == postings[i].penalty
-    and @departures[i] == postings[i].departure
 }
 
 // Here and below, narrow fields are widened to those that vector code can pack and unpack.
@@ -414,23 +408,6 @@ pub inline fn Unpacker.load(edit self, block: [u8], first_key: Key, wanted: Want
   }
 }
 
-spec fn key_at(bytes: [u8], gap_width: Int, first_key: Int, i: Int) -> Int {
-  decreases i + 1
-  claim result >= first_key
-
-  if i < 0 { return first_key }
-  key_at(bytes, gap_width, first_key, i - 1)
-    + number_at(bytes, 8 * header_size + i * gap_width, gap_width)
-}
-
-spec fn Unpacker.has_places(self, first_key: Int, wanted: Wanted) -> Bool {
-  @end <= @count and every i in 0..@count {
-    key = key_at(@bytes, @gap_width, first_key, i)
-    (@first <= i < @end) == wanted.has(key)
-      and @places[i] == wanted.first_place + key % (1 << place_width)
-  }
-}
-
 // Most of the postings that are read are in full blocks of one list, with gaps of whole bytes.
 // Returns false for any other block.
 inline fn Unpacker.unpack_one_list(edit self, first_key: Key, wanted: Wanted) -> Bool {
@@ -596,46 +573,4 @@ pub inline fn Unpacker.add_departures(self, edit out: List<WordId>) {
   }
 
   departures.add_all(@bytes[@departures_at()..], @count, @unit, @first, @end, edit out)
-}
-
-// A block doesn't depend on the bytes that come after it.
-proof fn block_stays(block: [u8], bytes: [u8], postings: [Posting]) {
-  require holds(block, postings), block.is_prefix_of(bytes)
-  claim holds(bytes, postings) and bytes[0] == postings.size
-
-  fields.fields_stay(block[header_size..], bytes[header_size..], block[1], gaps_of(postings))
-  fields.fields_stay(
-    block[penalties_start(block)..],
-    bytes[penalties_start(block)..],
-    block[2],
-    penalties_of(postings, block[3]),
-  )
-  departures.departures_stay(
-    block[departures_start(block)..],
-    bytes[departures_start(block)..],
-    block[4],
-    departures_of(postings),
-  )
-}
-
-proof fn keys_read_back(bytes: [u8], postings: [Posting]) {
-  require holds(bytes, postings)
-  claim every i in 0..postings.size {
-    key_at(bytes, bytes[1], postings[0].key, i) == postings[i].key
-  }
-
-  prove every i in 0..postings.size {
-    number_at(bytes, 8 * header_size + i * bytes[1], bytes[1])
-      == postings[i].key - postings[max(i - 1, 0)].key
-  } by {
-    low_bits.slice_has_same_number(bytes, header_size, bytes.size, i * bytes[1], bytes[1])
-  }
-}
-
-proof fn penalties_read_back(block: Unpacker, postings: [Posting]) {
-  require block.has(postings)
-  claim every i in 0..postings.size { block.penalty_at(i) == postings[i].penalty } by {
-    (bytes, width) = (block.bytes, block.penalty_width)
-    low_bits.slice_has_same_number(bytes, penalties_start(bytes), bytes.size, i * width, width)
-  }
 }
