@@ -44,12 +44,25 @@ Half of the searches take under 1 ms, most of which is starting the program. The
     $ python3 ../bench/time_load.py ./handsearch pipe index
 
 ## What's proved
-- The matches that a search returns have lower totals first, and none has a total above the allowance. That each total is the right one, and that no match is missing, is only tested.
-- Only for an index that an earlier version wrote: when a word is added to the partial matches, given its penalties from the index, exactly those that are offered it and can afford it are kept, and each is charged that penalty. Merging the tiers' matches and ranking the results lose none and invent none.
+These are about calls that succeed. That a search of a good index does succeed is only tested.
+
+- **A search returns exactly the right matches, if the index holds the archive.** A phrase is found exactly where consecutive places offer its words within the allowance. Each match is there once, with the right total. Lower totals come first, and ties are in reading order. This covers the choice of tiers, the skip tables, the filter, unpacking, joining the words and putting the segments together. [src/rules.stet](src/rules.stet) states the rule, and `search.find` claims it.
+  - It follows that raising the allowance loses no result, and that words which are only offered as rivals at one place are never found as a phrase.
+  - The proof starts from the words' numbers, and supposes that each read of a shelf gives the packed offers of its words. Looking words up, and that a build writes those shelves, are only tested.
+  - Whatever the index holds, lower totals come first, and none is above the allowance.
+- **A packed block reads back as it was written,** with its places, penalties and departures. A shelf's blocks and skip tables are laid out as the search's proof supposes, and a build works out a penalty's tier as a search does.
+- **The results are printed cheapest first.** What's printed has a line for each match that the search returned, and the lines begin with those matches' totals, in order, however they're cut into pieces. This relies on std handing the pieces over in order from its cores. The rest of each line is only tested, and so is the order of lines that tie.
+- **Each byte that a search reads from a part of the index** comes from its own place in the file, in a chunk whose checksum matched. That checksums notice damage, and the check of the file's header, are only tested.
+- **The program only writes a file by std's all-or-nothing save,** and only after its check that the file may be replaced has passed. That check is only tested.
+
+The first four don't cover an index that an earlier version wrote. For such an index, it's proved that a search's matches have lower totals first, and none above the allowance. When a word is added to the partial matches, given its penalties from the index, exactly those that are offered it and can afford it are kept, and each is charged that penalty. Merging the tiers' matches and ranking the results lose none and invent none.
+
+The longer proofs' lemmas are in src/proofs.
 
 ## What's only tested
-- That a phrase is found exactly where it's offered, that rival readings are never neighbors, and that the totals, references and marks are right. Reading transcripts, packing and skipping lists, choosing tiers, joining words and printing aren't proved. The whole output is compared with a plain scan, on generated archives and on one of 4.5 million places.
+- That a build reads transcripts rightly, gives rivals one place and neighbors consecutive ones, and shelves each offer once. Every shelf of generated archives is compared with what their transcripts offer.
+- That words are found in the vocabulary, and that references and marks are right. The whole output is compared with a plain scan, on generated archives and on one of 4.5 million places.
 - That odd and faulty transcripts give the same results, or the same mistake and line, as in the earlier version.
-- That raising the allowance only adds results, after those already found.
-- That damage to an index is reported. The checksums are checked on every read from the file. An index that's forged with matching checksums can give wrong answers, and is only tested not to crash a search.
+- That raising the allowance only adds lines, after those already printed.
+- That damage to an index is reported: with any one byte of a small index changed, a search prints the right answer, or nothing but the failure. An index that's forged with matching checksums can give wrong answers, and is only tested not to crash a search.
 - That a failed or killed build leaves the old index or the new one, and that builds and searches can run at once.

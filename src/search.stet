@@ -45,6 +45,7 @@ pub fn find(stored: Index, phrase: [Entry], allowance: Allowance) -> List<Run> {
     matches.is_cheapest_first(result) and are_within(result, allowance)
   }
 
+  // That a build writes such contents is only tested (lists.tests), and so are the departures.
   claim every contents: Contents {
     if succeeds and is_index_of(stored, contents) {
       contents.archive.is_answer(phrase.map(entry => entry.word), allowance, result)
