@@ -52,7 +52,7 @@ These are about calls that succeed. That a search of a good index does succeed i
   - Whatever the index holds, lower totals come first, and none is above the allowance.
 - **A packed block reads back as it was written,** with its places, penalties and departures. A shelf's blocks and skip tables are laid out as the search's proof supposes, and a build works out a penalty's tier as a search does.
 - **The results are printed cheapest first.** What's printed has a line for each match that the search returned, and the lines begin with those matches' totals, in order, however they're cut into pieces. This relies on std handing the pieces over in order from its cores. The rest of each line is only tested, and so is the order of lines that tie.
-- **Each byte that a search reads from a part of the index** comes from its own place in the file, in a chunk whose checksum matched. That checksums notice damage, and the check of the file's header, are only tested.
+- **Each byte that a search reads from a part of the index** comes from its own place in the file, in a chunk whose checksum matched, if the file doesn't change meanwhile. That checksums notice damage, and the check of the file's header, are only tested.
 - **The program only writes a file by std's all-or-nothing save,** and only after its check that the file may be replaced has passed. That check is only tested.
 
 The first four don't cover an index that an earlier version wrote. For such an index, it's proved that a search's matches have lower totals first, and none above the allowance. When a word is added to the partial matches, given its penalties from the index, exactly those that are offered it and can afford it are kept, and each is charged that penalty. Merging the tiers' matches and ranking the results lose none and invent none.

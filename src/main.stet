@@ -41,8 +41,6 @@ SearchOptions is cli.Cli { allowance as "-a --allowance N" }
 type Problem { message: Text }
 
 fn build_index(transcripts: [cli.FileOrDash], out: cli.File) {
-  claim before parts.save(_, _) { parts.is_safe_to_replace returned true }
-
   // Otherwise a slip such as `build -o *.txt` would destroy a transcript.
   if not parts.is_safe_to_replace(out.path()) {
     fail Problem { message: "{out.text()}: this isn't an index, so it won't be replaced" }
@@ -56,6 +54,12 @@ fn build_index(transcripts: [cli.FileOrDash], out: cli.File) {
 // Returns whether there were any.
 fn print_matches(path: Path, text: Str, allowance: Allowance) -> Bool {
   // What's printed is what a search with this allowance found.
+  claim never uses Stdout except [Printer.print, v1_results.print_matches]
+  claim Printer.print.calls.size <= 1
+  claim before Printer.print(printer) {
+    last Printer.new returned made and identical(printer, made)
+  }
+
   claim before search.find(_, _, given) { given == allowance }
   claim before Printer.new(_, _, runs) {
     last search.find returned found and identical(runs, found)
@@ -101,6 +105,7 @@ fn run(command: Command) -> u8 {
 
 fn main() -> u8 {
   // A file is only written by replacing it whole, so a build that fails leaves the old index.
+  claim before file_changes.save_by_writer { parts.is_safe_to_replace returned true }
   claim never uses files except [
     files.read,
     file_changes.save_by_writer,
