@@ -48,6 +48,14 @@ test "transcripts give the same index from files or from standard input" with sc
   })
 }
 
+test "files that begin with a byte-order mark may be joined and piped in" with scenarios {
+  with_tool(() => {
+    files = ["manuscript A\npage 1\nthe:0\n", "king:0\n"].map(text => "\u{feff}" + text)
+    expect run_command("build - -o index", input: files.join("")) == CommandResult {}
+    expect run_command("search index the king") == printed(["0\tA\t1 word 1\tthe king"])
+  })
+}
+
 test "a build that's refused says why, and leaves the old files" with scenarios {
   with_tool(() => {
     expect run_command("build ledger -o index") == CommandResult {}
