@@ -1,5 +1,7 @@
+import random
 import system { FakeDisk }
 import ./fixtures { built, index_of }
+import ./model
 import ./vocabulary { Entry }
 
 with Fs, Disk, FileInfo, FileControl = FakeDisk.new()
@@ -37,6 +39,28 @@ test "the index is the same however the text is cut, and with a byte-order mark 
   expected = built(sample, Sizes { segment: 3 })
   text = each(sample, "\u{feff}" + sample.replace("\n", "\r\n"))
   expect built(text, Sizes { segment: 3, piece: each(1, 20), round: each(1, 50) }) == expected
+}
+
+// Saves the text as several files, which may be empty, in the ways that editors do. Then joins
+// them.
+fn saved_and_joined(edit rng: random.Rng, text: Str) -> Text {
+  var joined = "", rest = text.lines()[..]
+  while not rest.is_empty() {
+    count = min(rng.below(4), rest.size)
+    joined.add(if rng.chance(0.5) { "\u{feff}" } else { "" })
+    ending = if rng.chance(0.5) { "\r\n" } else { "\n" }
+    for line in rest[..count] { joined.add(line + ending) }
+    rest = rest[count..]
+  }
+
+  joined
+}
+
+test "the index is the same however a transcript's files were saved and joined" (seed: u32) {
+  var rng = random.new(seed)
+  text = "# A comment\n\n" + model.transcript_of(model.draw_lines(edit rng, 30, 9))
+  sizes = Sizes { piece: rng.between(1, 500) }
+  expect built(saved_and_joined(edit rng, text), sizes) == built(text)
 }
 
 test "an archive may be empty" {
