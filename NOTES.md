@@ -23,6 +23,7 @@
 - A page's words are numbered from 1, and a `?` place takes a number too. A blank page doesn't stop a phrase.
 - Matches may overlap, and each is listed.
 - Two manuscripts can't share a name, and nor can two pages of one manuscript, since a reference would be ambiguous. So a manuscript that's in several files has to be joined and piped in.
+- A byte-order mark is ignored before any word of a transcript, so files that begin with one can be joined. Each has to end with a line ending.
 - The first mistake in a transcript stops the build, which names its file and line.
 - A build only replaces an index or an empty file. It can't add to an existing index.
 - A build writes to a hidden file beside the index, whose name ends in `.saving~`. If the build is killed, that file may be left, and can be deleted.

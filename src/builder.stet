@@ -78,7 +78,7 @@ fn parse_round(
     (edit from) => from.next(paths, sizes.piece),
     :in_order,
     replace(edit progress, Progress {}),
-    (take chunk) => (transcript.parse(chunk.lines, known), chunk.source),
+    (take chunk) => (transcript.parse(take chunk.lines, known), chunk.source),
     (edit so_far, take parsed) => so_far.add(parsed, known),
   )
 
@@ -140,20 +140,12 @@ fn Input.next(edit self, paths: [Path?], size: Size) -> Chunk? {
 
       @reader = none
     } else {
-      @reader = open_transcript(paths[@opened])
+      @reader = io.reader_or_stdin(paths[@opened])
       @opened += 1
     }
   }
 
   none
-}
-
-fn open_transcript(path: Path?) -> io.Reader {
-  byte_order_mark = "\u{feff}"
-  var reader = io.reader_or_stdin(path)
-  _ = reader.fill(byte_order_mark.size)
-  if reader.buffered().starts_with(byte_order_mark) { reader.skip(byte_order_mark.size) }
-  reader
 }
 
 // Buffers at least one whole line, unless the input has ended, and returns where the last one ends.

@@ -73,6 +73,18 @@ pub fn Lines.of(text: [u8]) -> Lines {
   Lines { bytes, end }
 }
 
+const byte_order_mark = "\u{feff}"
+
+// Files may have been joined, so any line may begin with byte-order marks. They become spaces.
+fn Lines.blank_byte_order_marks(edit self) {
+  var at: Size = margin
+  while @bytes[at..@end].find_bytes(byte_order_mark) is some(offset) {
+    start = at + offset
+    at = start + byte_order_mark.size
+    if start == margin or @bytes[start - 1].is_space() { @bytes[start..at].fill(' ') }
+  }
+}
+
 // The text is handled a window at a time, in three passes. The first finds the spaces. The second
 // parses the fields between them, 16 at a time, as if each were a common one: a spelling and a
 // penalty of one or two digits. The third looks up the spellings, and parses the other fields
@@ -102,7 +114,10 @@ type Fields {
 }
 
 // After a mistake, the readings are incomplete.
-pub simd fn parse(lines: Lines, known: Spellings) -> Piece {
+pub simd fn parse(take given: Lines, known: Spellings) -> Piece {
+  var lines = given
+  lines.blank_byte_order_marks()
+
   text = lines.bytes[..]
   var piece = Piece {}, fields = Fields {}, long_hashes = List<u32>(), start: Size = margin
   piece.readings.reserve(text.size / 8)

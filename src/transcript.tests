@@ -23,6 +23,11 @@ test "a word may look like a heading or a comment, or have a colon or a control 
     == ["page 0:1", "# 1:2", "? 2:3", "viz: 3:4", "1:2 3:3", "a\u{b}\u{0}b 3:5"]
 }
 
+test "a byte-order mark is ignored before a word, but not inside one" {
+  expect readings_in("\u{feff}a:0\n\u{feff}\u{feff}b:1 \u{feff}c\u{feff}d:2\n\u{feff}")
+    == ["a 0:0", "b 1:1", "c\u{feff}d 1:2"]
+}
+
 test "the characters on either side of the digits aren't taken for a penalty" {
   piece = parsed("a:0\n" + each("a::", "a:/", "a:1:", "a:1/", "a:/1"))
   expect piece.marks.map(mark => mark.event) == [Event.mistake(:bad_penalty)]
