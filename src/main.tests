@@ -75,6 +75,14 @@ test "a build that's refused says why, and leaves the old files" with scenarios 
   })
 }
 
+test "a transcript whose lines end with CR alone is refused, and not left out" with scenarios {
+  with_tool(() => {
+    write_file("old_mac", letters.replace("\n", "\r"))
+    expect run_command("build ledger old_mac -o index")
+      == failure("old_mac:1: a line has to end with LF or CR LF, and not with CR alone")
+  })
+}
+
 test "a build replaces an empty file, or what's left of any index" with scenarios {
   with_tool(() => {
     write_file("index", each("", "HANDIDX1", "HANDIDX2", "HANDIDX3 from a later version"))
