@@ -63,6 +63,26 @@ test "the index is the same however a transcript's files were saved and joined" 
   expect built(saved_and_joined(edit rng, text), sizes) == built(text)
 }
 
+test "no two lines are taken for one, whichever mix of CR and LF ends them" (seed: u32) {
+  var rng = random.new(seed)
+  plain = "# A comment\n" + model.transcript_of(model.draw_lines(edit rng, 12, 9))
+  lines = plain.lines()
+  endings = lines.map(_ => match rng.below(20) {
+    0 => rng.choice(["\r", "\r\r", " \r\t"]) else panic("there are some")
+    else => rng.choice(["\n", "\r\n", "\r\r\n", "\n\r", "\r \n"]) else panic("there are some")
+  })
+
+  text = List.filled_by(lines.size, i => lines[i] + endings[i]).join("")
+  sizes = Sizes { piece: rng.between(1, 500) }
+  if endings[..lines.size - 1].find_where(ending => not ending.has('\n')) is some(joined) {
+    expect built(text, sizes) fails BadTranscript { line, mistake, .. }
+      and line == joined + 1
+      and mistake.message.contains("CR alone")
+  } else {
+    expect built(text, sizes) == built(plain)
+  }
+}
+
 test "an archive may be empty" {
   expect index_of(each("", "\u{feff}", "manuscript A")).look_up("a") is none
 }
