@@ -13,7 +13,7 @@ The columns are the total penalty, the manuscript, the page reference and the ph
 `build` takes any number of transcripts, or `-` for standard input. The exit code is 0 for success, 1 if a search found nothing, and 2 for a failure.
 
 ## Transcripts
-A transcript is UTF-8 text, like [example/letters.txt](example/letters.txt). Blank lines are ignored, and each other line is one of these:
+A transcript is UTF-8 text, like [example/letters.txt](example/letters.txt). Its lines end with LF or CR LF, and one that ends with CR alone is refused. Blank lines are ignored, and each other line is one of these:
 
 | Line | Meaning |
 |-|-|

@@ -37,6 +37,7 @@ pub fn Catalog.add(edit self, piece: Piece) {
         @begin_manuscript(name)
       }
       :bad_manuscript(found) => found
+      :mistake(:lone_cr) => :lone_cr  // The heading may be there, in the same line.
       :page(_) | :mistake(_) if not @has_manuscript => :no_manuscript
       :page(name) => @begin_page(name)
       :mistake(found) => found

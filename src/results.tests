@@ -164,7 +164,7 @@ const odd_words = [
 
 const odd_penalties = ["0", "0", "0", "1", "7", "15", "64", "09", "300", "0000000001", "4294967295"]
 const odd_allowances = [0, 8, 64, 400, 1 << 40]
-const odd_spaces = [" ", " ", " ", "  ", "\t", "\u{c}", "\r"]
+const odd_spaces = [" ", " ", " ", "  ", "\t", "\u{c}"]
 
 const bad_fields = [
   "a",
@@ -174,6 +174,8 @@ const bad_fields = [
   "a:1x",
   "a::",
   "a:-1",
+  "a:1\rb:2",
+  "\r",
   "a:4294967296",
   "\u{a0}:1",
   "?",
@@ -203,7 +205,7 @@ fn draw_odd_transcript(edit rng: random.Rng, line_count: Size) -> List<u8> {
       }
     }
 
-    text.extend(pick(edit rng, ["\n", "\n", "\n", "\r\n", " \n"]))
+    text.extend(pick(edit rng, ["\n", "\n", "\n", "\r\n", " \n", "\r\r\n", "\n\r"]))
   }
 
   text.truncate(max(text.size - rng.below(2), 0))

@@ -21,6 +21,7 @@ pub table Mistake     | message: Str {
   bad_reading         | "expected WORD:PENALTY"
   bad_penalty         | "a penalty is a whole number from 0 to 4,294,967,295"
   not_utf8            | "the line isn't UTF-8"
+  lone_cr             | "a line has to end with LF or CR LF, and not with CR alone"
   blank_word          | "a reading has no word"
   repeated_manuscript | "there's already a manuscript of this name"
   repeated_page       | "this manuscript already has a page of this name"
@@ -85,6 +86,28 @@ fn Lines.blank_byte_order_marks(edit self) {
   }
 }
 
+// A CR between two words may have been meant to end the line. Taking it for a space would make
+// neighbors into rivals, or hide them in a name or a comment. So this drops the first line that has
+// one, and all after it, and returns whether there was such a line.
+fn Lines.cut_at_lone_cr(edit self) -> Bool {
+  var at: Size = margin
+  while @bytes[at..@end].find('\r') is some(offset) {
+    cr = at + offset
+    at = cr + 1
+    if @bytes[at] == '\n' { continue }
+
+    start = if @bytes[..cr].find_last('\n') is some(before) { before + 1 } else { margin }
+    at += @bytes[at..].find_or_end('\n')
+    if @bytes[start..at].trim().has('\r') {
+      @bytes[start..].fill(0)
+      @end = start
+      return true
+    }
+  }
+
+  false
+}
+
 // The text is handled a window at a time, in three passes. The first finds the spaces. The second
 // parses the fields between them, 16 at a time, as if each were a common one: a spelling and a
 // penalty of one or two digits. The third looks up the spellings, and parses the other fields
@@ -117,6 +140,7 @@ type Fields {
 pub simd fn parse(take given: Lines, known: Spellings) -> Piece {
   var lines = given
   lines.blank_byte_order_marks()
+  has_lone_cr = lines.cut_at_lone_cr()
 
   text = lines.bytes[..]
   var piece = Piece {}, fields = Fields {}, long_hashes = List<u32>(), start: Size = margin
@@ -141,6 +165,7 @@ pub simd fn parse(take given: Lines, known: Spellings) -> Piece {
     }
   }
 
+  if has_lone_cr { piece.mark(:mistake(:lone_cr)) }
   piece
 }
 

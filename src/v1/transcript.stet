@@ -9,6 +9,7 @@ import ./archive { Archive, Penalty, Reading, Refusal }
 
 pub table Mistake | message: Str {
   no_name         | "expected a name"
+  lone_cr         | "a line has to end with LF or CR LF, and not with CR alone"
   bad_reading     | "expected WORD:PENALTY"
   bad_penalty     | "a penalty is a whole number from 0 to 4,294,967,295"
 }
@@ -38,6 +39,7 @@ pub fn Parser.add_line(edit self, edit into: Archive, line: [u8]) fails BadLine 
 }
 
 fn Parser.parse(edit self, edit into: Archive, line: [u8]) {
+  if line.trim().has('\r') { fail Mistake.lone_cr }
   first = line.words().first() else return
   if first == "#".bytes { return }
 
