@@ -91,6 +91,21 @@ test "a build replaces an empty file, or what's left of any index" with scenario
   })
 }
 
+test "a transcript that's saved in the index's place during a build is kept" with scenarios {
+  with_tool(() => {
+    // This is what `… | tee copy | handsearch build - -o copy` does.
+    write_file("copy", "")
+    process = start_command("build - -o copy")
+    expect process.wait_for_exit(1s) is none
+    write_file("copy", ledger)
+    process.type_text(ledger)
+    process.close_input()
+
+    expect process.wait_for_exit(1m) == 2 and read_file("copy") == ledger
+    expect process.stderr() == "handsearch: copy: this isn't an index, so it won't be replaced\n"
+  })
+}
+
 test "whatever fails during a build, the index is the old one or the new one" with scenarios {
   with_tool(() => {
     expect run_command("build ledger -o index") == CommandResult {}
