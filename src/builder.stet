@@ -32,6 +32,11 @@ pub data BadTranscript { source: Size, line: Size, mistake: Mistake }
 
 // A path of none is standard input.
 pub fn build(paths: [Path?], to: Path, sizes: Sizes = Sizes {}) {
+  // Another file may be saved there while this one is written, so the check has to follow that.
+  claim if succeeds {
+    after Writer.add returned _ { parts.is_safe_to_replace(to) returned true }
+  }
+
   parts.save(to, (edit out) => {
     var input = Input { round_size: sizes.piece }, progress = Progress {}
     var known = Spellings.new(), shelved = Shelved {}

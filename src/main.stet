@@ -105,7 +105,7 @@ fn run(command: Command) -> u8 {
 
 fn main() -> u8 {
   // A file is only written by replacing it whole, so a build that fails leaves the old index.
-  claim before file_changes.save_by_writer { parts.is_safe_to_replace returned true }
+  claim before file_changes.save_by_writer(path) { parts.is_safe_to_replace(path) returned true }
   claim never uses files except [
     files.read,
     file_changes.save_by_writer,
