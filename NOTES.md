@@ -25,7 +25,7 @@
 - Two manuscripts can't share a name, and nor can two pages of one manuscript, since a reference would be ambiguous. So a manuscript that's in several files has to be joined and piped in.
 - A byte-order mark is ignored before any word of a transcript, so files that begin with one can be joined. Each has to end with a line ending.
 - The first mistake in a transcript stops the build, which names its file and line.
-- A build only replaces an index or an empty file. It can't add to an existing index.
+- A build only replaces an index or an empty file. It checks before it starts, and again just before it replaces it. It can't add to an existing index.
 - A build writes to a hidden file beside the index, whose name ends in `.saving~`. If the build is killed, that file may be left, and can be deleted.
 - The same transcripts in the same order give the same index, byte for byte, whether they're files or piped in.
 - The format holds penalties up to 4,294,967,295, and 4,294,967,296 places, of which each manuscript uses one extra. A build refuses more.

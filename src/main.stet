@@ -41,13 +41,14 @@ SearchOptions is cli.Cli { allowance as "-a --allowance N" }
 type Problem { message: Text }
 
 fn build_index(transcripts: [cli.FileOrDash], out: cli.File) {
-  // Otherwise a slip such as `build -o *.txt` would destroy a transcript.
-  if not parts.is_safe_to_replace(out.path()) {
-    fail Problem { message: "{out.text()}: this isn't an index, so it won't be replaced" }
-  }
+  builder.build(transcripts.map(source => source.path()), out.path()) catch e {
+    message = match e {
+      BadTranscript(bad) => "{transcripts[bad.source].text()}:{bad.line}: {bad.mistake.message}"
+      parts.InTheWay(_) => "{out.text()}: this isn't an index, so it won't be replaced"
+      io.Error(error) => fail error
+    }
 
-  builder.build(transcripts.map(source => source.path()), out.path()) catch BadTranscript(bad) {
-    fail Problem { message: "{transcripts[bad.source].text()}:{bad.line}: {bad.mistake.message}" }
+    fail Problem { message }
   }
 }
 

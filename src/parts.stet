@@ -167,13 +167,22 @@ pub fn is_safe_to_replace(path: Path) -> Bool fails io.Error {
     or (io.open(path).read_exact(0, any_version.size) is some(start) and start == any_version)
 }
 
+// The file that's there isn't safe to replace.
+pub data InTheWay {}
+
 // Replaces the file, all or nothing. `fill` writes the other parts, and returns the root's
 // contents.
 pub inline fn save<E>(path: Path, fill: fn(edit Writer) -> List<u8> fails E | io.Error) {
+  // Otherwise a slip such as `build -o *.txt` would destroy a transcript.
+  if not is_safe_to_replace(path) { fail InTheWay {} }
+
   file_changes.save_by_writer(path, (edit out) => {
     out.add([u8(0); header_size])
     root = seal(fill(edit out)).write(edit out)
     out.rewrite(0, header_for(root))
+
+    // Another file may have been saved there meanwhile.
+    if not is_safe_to_replace(path) { fail InTheWay {} }
   })
 }
 
