@@ -62,6 +62,10 @@ fn print_matches(path: Path, text: Str, allowance: Allowance) -> Bool {
   }
 
   claim before search.find(_, _, given) { given == allowance }
+  claim before search.find(_, sought, _) {
+    last search.look_up returned entries and entries is some(all) and all == sought
+  }
+
   claim before Printer.new(_, _, runs) {
     last search.find returned found and identical(runs, found)
   }
@@ -72,6 +76,13 @@ fn print_matches(path: Path, text: Str, allowance: Allowance) -> Bool {
 
   claim if succeeds and result {
     Printer.print returned _ or v1_results.print_matches returned true
+  }
+
+  // It only says that there are none after it has looked.
+  claim if succeeds and not result {
+    search.find returned _
+      or search.look_up returned none
+      or v1_results.print_matches returned false
   }
 
   spellings = text.words().list()
