@@ -36,7 +36,7 @@ These times are for a made-up archive of 200,000 pages (50 million places, 3 mil
 | A build, which writes 521 MB | 1.5 s | 265 MB | 21 s and 2,500 MB, writing 470 MB |
 | 1,000 searches, with their 38 million results read from a pipe | 2.1 s | up to 45 MB | 34 s and 260 MB |
 
-Half of the searches take under 1 ms, most of which is starting the program. The slowest, with four million results, takes about 80 ms. A build's memory grows with the vocabulary and the pages, and a search's with its results. Both use every core, unless STET_CORES sets a limit. To repeat the measurements:
+Half of the searches take under 1 ms, most of which is starting the program. The slowest, with four million results, takes about 80 ms. A build's memory grows with the vocabulary, the pages and the number of rivals at a place: with 30 at each it's about 1.5 GB. A search's grows with its results, and with the places where part of the phrase fits. Both use every core, unless STET_CORES sets a limit. To repeat the measurements:
 
     $ stet build -o tmp/handsearch && stet build bench/make_load.stet -o tmp/make_load
     $ cd tmp && ./make_load
@@ -48,12 +48,12 @@ These are about calls that succeed. That a search of a good index does succeed i
 
 - **A search returns exactly the right matches, if the index holds the archive.** A phrase is found exactly where consecutive places offer its words within the allowance. Each match is there once, with the right total. Lower totals come first, and ties are in reading order. This covers the choice of tiers, the skip tables, the filter, unpacking, joining the words and putting the segments together. [src/rules.stet](src/rules.stet) states the rule, and `search.find` claims it.
   - It follows that raising the allowance loses no result, and that words which are only offered as rivals at one place are never found as a phrase.
-  - The proof starts from the words' numbers, and supposes that each read of a shelf gives the packed offers of its words. Looking words up, and that a build writes those shelves, are only tested.
+  - The proof starts from the words' numbers, and supposes that each read of a shelf gives the packed offers of its words. Reading the command line, looking words up, and that a build writes those shelves, are only tested.
   - Whatever the index holds, lower totals come first, and none is above the allowance.
 - **A packed block reads back as it was written,** with its places, penalties and departures. A shelf's blocks and skip tables are laid out as the search's proof supposes, and a build works out a penalty's tier as a search does.
-- **The results are printed cheapest first.** What's printed has a line for each match that the search returned, and the lines begin with those matches' totals, in order, however they're cut into pieces. This relies on std handing the pieces over in order from its cores. The rest of each line is only tested, and so is the order of lines that tie.
+- **The results are printed cheapest first.** What's printed has a line for each match that the search returned, and the lines begin with those matches' totals, in order, however they're cut into pieces. This relies on std handing the pieces over in order from its cores. The rest of each line is only tested, including that no name or word breaks it in two, and so is the order of lines that tie.
 - **Each byte that a search reads from a part of the index** comes from its own place in the file, in a chunk whose checksum matched, if the file doesn't change meanwhile. That checksums notice damage, and the check of the file's header, are only tested.
-- **The program only writes a file by std's all-or-nothing save,** and only after its check that the file may be replaced has passed. That check is only tested.
+- **The program only writes a file by std's all-or-nothing save,** and only after its check that this file may be replaced has passed. A build only succeeds if the check passed again once the new index was written. That the check tells an index from other files is only tested, and a file that's saved in the moment after the second check would still be replaced.
 
 The first four don't cover an index that an earlier version wrote. For such an index, it's proved that a search's matches have lower totals first, and none above the allowance. When a word is added to the partial matches, given its penalties from the index, exactly those that are offered it and can afford it are kept, and each is charged that penalty. Merging the tiers' matches and ranking the results lose none and invent none.
 
@@ -62,7 +62,7 @@ The longer proofs' lemmas are in src/proofs.
 ## What's only tested
 - That a build reads transcripts rightly, gives rivals one place and neighbors consecutive ones, and shelves each offer once. Every shelf of generated archives is compared with what their transcripts offer.
 - That words are found in the vocabulary, and that references and marks are right. The whole output is compared with a plain scan, on generated archives and on one of 4.5 million places.
-- That odd and faulty transcripts give the same results, or the same mistake and line, as in the earlier version.
+- That odd and faulty transcripts give the same results, or the same mistake and line, as the plain reader in src/v1. That byte-order marks and line endings don't change the index, or else are refused.
 - That raising the allowance only adds lines, after those already printed.
 - That damage to an index is reported: with any one byte of a small index changed, a search prints the right answer, or nothing but the failure. An index that's forged with matching checksums can give wrong answers, and is only tested not to crash a search.
 - That a failed or killed build leaves the old index or the new one, and that builds and searches can run at once.
