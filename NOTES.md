@@ -1,13 +1,8 @@
 # Notes
 
 ## Open questions about the spec
-- **Does a phrase run on from one page to the next?** For now it does within a manuscript, since sentences do, and never from one manuscript into another. A `?` place marks a lost leaf, and stops a phrase.
-- **Are penalties counted as given, or from each place's likeliest reading?** For now as given. So if a place's likeliest reading has a penalty of 2, a phrase through it needs an allowance of at least 2.
-- **Which reading is the likeliest when several share the lowest penalty?** For now the first one listed, so a match through any of the others is marked as a departure.
-- **Does "a sorted vocabulary in front" mean at the start of the file?** For now it means that every search goes through the vocabulary to reach the lists. It's stored after them, because they're written while the transcripts are still being read.
 - **Should a build that's given no manuscript at all be refused?** For now it writes an empty index and succeeds. So if the first command of `zcat letters.gz | handsearch build - -o index` fails, a good index is replaced by one that finds nothing. Refusing would catch that, though not a pipe that breaks partway.
 - **Should characters that can't be seen count as part of a word?** For now they do. So a word with a soft hyphen or a direction mark in it is only found if the search has it too, and a no-break space doesn't divide a phrase. They could be ignored, but every index would have to be built again.
-- **Can transcribed words contain `[`, `|` or `]`?** For now they can, and they're printed as they are. So the word `[a|b]` looks like a departure. They could be escaped.
 
 ## Rules that must always hold
 1. A phrase is found exactly when consecutive places offer its words, with penalties that add up to no more than the allowance.
@@ -19,6 +14,11 @@
 7. A build that fails leaves the old index as it was.
 
 ## Other rules
+- A phrase runs on from one page to the next, and never from one manuscript into another.
+- Penalties count as given. So if a place's likeliest reading has a penalty of 2, a phrase through it needs an allowance of at least 2.
+- Of readings that share the lowest penalty, the first listed is the likeliest. A match through any of the others is marked as a departure.
+- The vocabulary may be stored anywhere in the index's file, so long as every search goes through it to reach the lists.
+- A word may contain `[`, `|` and `]`, which are printed as they are. So the word `[a|b]` looks like a departure.
 - Words match whatever their case, and however an accent was typed. Accents and punctuation still count. A long s (ſ) matches s, and ß matches ss. Turkish İ and ı don't match i and I. Results show words in that folded form.
 - A reading's penalty follows its last colon, so a word may contain colons. It can't contain a space.
 - A word that's offered twice at one place counts once, with its lower penalty.

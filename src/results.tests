@@ -124,6 +124,12 @@ test "no control character in a likeliest word is printed" {
   expect output_of(stored, ["y"], 1) == "1\tM\t1 word 1\t[y|x\u{fffd}x]\n"
 }
 
+test "brackets and bars in a word are printed as they are" {
+  stored = index_of("manuscript M\npage 1\n[a|b]:0 c|:1")
+  expect output_of(stored, ["[a|b]"], 0) == "0\tM\t1 word 1\t[a|b]\n"
+  expect output_of(stored, ["c|"], 1) == "1\tM\t1 word 1\t[c||[a|b]]\n"
+}
+
 test "a phrase may span many segments" {
   stored = index_of("manuscript M\npage 1\n" + "a:0\n".repeat(6) + "b:1 c:0", Sizes {
     segment: each(1, 2),
