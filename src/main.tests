@@ -83,6 +83,20 @@ test "a transcript whose lines end with CR alone is refused, and not left out" w
   })
 }
 
+test "a dead pipe or an empty file fails the build, and leaves the old index" with scenarios {
+  with_index(() => {
+    before = read_file_bytes("index")
+    write_file("notes", "# to be read next week\n\n")
+    for out in ["index", "new"] {
+      expect run_command("build - -o {out}") == failure("-: there's no manuscript in it")
+      expect run_command("build letters ./notes -o {out}")
+        == failure("./notes: there's no manuscript in it")
+    }
+
+    expect read_file_bytes("index") == before and read_file_bytes("new") is none
+  })
+}
+
 test "a build replaces an empty file, or what's left of any index" with scenarios {
   with_tool(() => {
     write_file("index", each("", "HANDIDX1", "HANDIDX2", "HANDIDX3 from a later version"))
