@@ -1,5 +1,6 @@
 // These tests run the real main on a simulated machine.
 import codec
+import random
 import server/scenarios { CommandResult, check_all_or_nothing, read_file, read_file_bytes }
 import server/scenarios { check_concurrent, run_command, start_command, write_file }
 
@@ -94,6 +95,58 @@ test "a dead pipe or an empty file fails the build, and leaves the old index" wi
     }
 
     expect read_file_bytes("index") == before and read_file_bytes("new") is none
+  })
+}
+
+type Source = whole | heading_only | no_manuscript | mistaken | missing
+
+// Draws lines that say nothing, though some look as if they did.
+fn draw_filler(edit rng: random.Rng) -> Text {
+  lines = ["\n", " \t\r\n", "\u{feff}", "\u{feff}\n", "#\n", "# manuscript M\n"]
+  List.filled_by(rng.below(4), _ => lines[rng.below(lines.size)]).join("")
+}
+
+test "a build has a manuscript from every transcript, or names the first faulty one" (
+  sources: [Source; 3],
+  seed: u32,
+) with scenarios {
+  with_index(() => {
+    var rng = random.new(seed), names = List<Text>(), input = "", problems = List<Text>()
+    (given, piped) = (sources[..1 + rng.below(3)], rng.below(4))
+    for i, source in given {
+      name: Text = if i == piped and source is not :missing { "-" } else { "t{i}" }
+      names.push(name)
+      filler = draw_filler(edit rng)
+      text: Text = match source {
+        :whole => "{filler}manuscript M{i}\npage 1\nw{i}:0\n{draw_filler(edit rng)}"
+        :heading_only => "{filler}manuscript M{i}"
+        :no_manuscript => {
+          problems.push("{name}: there's no manuscript in it")
+          filler
+        }
+        :mistaken => {
+          problems.push("{name}:1: expected `manuscript NAME` first")
+          "page 1\n{filler}"
+        }
+        :missing => {
+          problems.push("{name}: no such file or folder")
+          continue
+        }
+      }
+
+      if name == "-" { input = text } else { write_file(name, text) }
+    }
+
+    before = read_file_bytes("index")
+    result = run_command("build {names.join(" ")} -o index", input: input)
+    if problems.first() is some(first) {
+      expect result == failure(first) and read_file_bytes("index") == before
+    } else {
+      expect result == CommandResult {}
+      for i, source in given {
+        expect run_command("search index w{i}").exit_code == if source is :whole { 0 } else { 1 }
+      }
+    }
   })
 }
 
