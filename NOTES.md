@@ -1,7 +1,6 @@
 # Notes
 
 ## Open questions about the spec
-- **Should a build that's given no manuscript at all be refused?** For now it writes an empty index and succeeds. So if the first command of `zcat letters.gz | handsearch build - -o index` fails, a good index is replaced by one that finds nothing. Refusing would catch that, though not a pipe that breaks partway.
 - **Should characters that can't be seen count as part of a word?** For now they do. So a word with a soft hyphen or a direction mark in it is only found if the search has it too, and a no-break space doesn't divide a phrase. They could be ignored, but every index would have to be built again.
 
 ## Rules that must always hold
@@ -12,6 +11,7 @@
 5. A result names the page that it's really on, and marks exactly the words that depart from the likeliest reading.
 6. A damaged index is reported, and never gives a wrong answer.
 7. A build that fails leaves the old index as it was.
+8. A build that's given a transcript with no manuscript fails.
 
 ## Other rules
 - A phrase runs on from one page to the next, and never from one manuscript into another.
@@ -27,7 +27,8 @@
 - Matches may overlap, and each is listed.
 - Two manuscripts can't share a name, and nor can two pages of one manuscript, since a reference would be ambiguous. So a manuscript that's in several files has to be joined and piped in.
 - A byte-order mark is ignored before any word of a transcript, so files that begin with one can be joined. Each has to end with a line ending.
-- The first mistake in a transcript stops the build, which names its file and line.
+- The first mistake in a transcript stops the build, which names its file and line. Of several faulty transcripts, the first given is reported.
+- A manuscript may have no pages or places.
 - A build only replaces an index or an empty file. It checks before it starts, and again just before it replaces it. It can't add to an existing index.
 - A build writes to a hidden file beside the index, whose name ends in `.saving~`. If the build is killed, that file may be left, and can be deleted.
 - The same transcripts in the same order give the same index, byte for byte, whether they're files or piped in.

@@ -12,6 +12,8 @@ The columns are the total penalty, the manuscript, the page reference and the ph
 
 `build` takes any number of transcripts, or `-` for standard input. The exit code is 0 for success, 1 if a search found nothing, and 2 for a failure.
 
+Each transcript has to have a `manuscript` line. One that's empty, or has only blank lines, comments and byte-order marks, fails the build, and any old index stays. So a dead pipe, as when `zcat` can't open its file in `zcat letters.gz | handsearch build - -o index`, does no harm. But a pipe that breaks partway can't be told from a short transcript, and the index is then replaced by one of the part that arrived. If that could happen, unpack to a file first.
+
 ## Transcripts
 A transcript is UTF-8 text, like [example/letters.txt](example/letters.txt). Its lines end with LF or CR LF, and one that ends with CR alone is refused. Blank lines are ignored, and each other line is one of these:
 
@@ -63,6 +65,7 @@ The longer proofs' lemmas are in src/proofs.
 - That a build reads transcripts rightly, gives rivals one place and neighbors consecutive ones, and shelves each offer once. Every shelf of generated archives is compared with what their transcripts offer.
 - That words are found in the vocabulary, and that references and marks are right. The whole output is compared with a plain scan, on generated archives and on one of 4.5 million places.
 - That odd and faulty transcripts give the same results, or the same mistake and line, as the plain reader in src/v1. That byte-order marks and line endings don't change the index, or else are refused.
+- That a transcript with no manuscript fails the build, and that the first faulty transcript is the one reported.
 - That raising the allowance only adds lines, after those already printed.
 - That damage to an index is reported: with any one byte of a small index changed, a search prints the right answer, or nothing but the failure. An index that's forged with matching checksums can give wrong answers, and is only tested not to crash a search.
 - That a failed or killed build leaves the old index or the new one, and that builds and searches can run at once.

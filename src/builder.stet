@@ -27,8 +27,9 @@ pub data Sizes {
   round: Size = 16 * 1024 * 1024,
 }
 
-// The source is a position among the paths.
+// In these failures, the source is a position among the paths.
 pub data BadTranscript { source: Size, line: Size, mistake: Mistake }
+pub data NoManuscript { source: Size }
 
 // A path of none is standard input.
 pub fn build(paths: [Path?], to: Path, sizes: Sizes = Sizes {}) {
@@ -83,7 +84,10 @@ fn parse_round(
     (edit from) => from.next(paths, sizes.piece),
     :in_order,
     replace(edit progress, Progress {}),
-    (take chunk) => (transcript.parse(take chunk.lines, known), chunk.source),
+    (take chunk) => Parsed {
+      piece: transcript.parse(take chunk.lines, known),
+      is_last: chunk.is_last,
+    },
     (edit so_far, take parsed) => so_far.add(parsed, known),
   )
 
@@ -120,7 +124,9 @@ fn finish(
   }
 }
 
-data Chunk { lines: Lines, source: Size }
+// Every transcript has a last chunk, even if it's empty.
+data Chunk { lines: Lines, is_last: Bool }
+data Parsed { piece: Piece, is_last: Bool }
 
 type Input {
   opened: Size = 0,  // How many of the paths have been.
@@ -135,33 +141,32 @@ fn Input.is_finished(self, paths: [Path?]) -> Bool { @reader is none and @opened
 fn Input.next(edit self, paths: [Path?], size: Size) -> Chunk? {
   while @budget > 0 and not @is_finished(paths) {
     if edit @reader is some(reader) {
-      taken = whole_lines_size(edit reader, size)
-      if taken > 0 {
-        lines = Lines.of(reader.buffered()[..taken])
-        reader.skip(taken)
-        @budget -= taken
-        return Chunk { lines, source: @opened - 1 }
-      }
-
-      @reader = none
-    } else {
-      @reader = io.reader_or_stdin(paths[@opened])
-      @opened += 1
+      cut = whole_lines_size(edit reader, size)
+      taken = cut else reader.buffered().size
+      chunk = Chunk { lines: Lines.of(reader.buffered()[..taken]), is_last: cut is none }
+      reader.skip(taken)
+      @budget -= taken
+      if chunk.is_last { @reader = none }
+      return chunk
     }
+
+    @reader = io.reader_or_stdin(paths[@opened])
+    @opened += 1
   }
 
   none
 }
 
-// Buffers at least one whole line, unless the input has ended, and returns where the last one ends.
-fn whole_lines_size(edit reader: io.Reader, size: Size) -> Size {
+// Buffers at least one whole line, and returns where the last one ends. If the input ends first, it
+// returns none, with all the rest buffered.
+fn whole_lines_size(edit reader: io.Reader, size: Size) -> Size? {
   var wanted = size
   while reader.fill(wanted) >= wanted {
     if reader.buffered()[..wanted].find_last('\n') is some(at) { return at + 1 }
     wanted *= 2
   }
 
-  reader.buffered().size
+  none
 }
 
 // A piece's readings, until they're dealt into a batch for each segment that they're in.
@@ -180,19 +185,14 @@ fn Located.deal(edit self, segment_size: SegmentSize) {
 type Progress {
   catalog: Catalog = Catalog.new(),
   lexicon: Lexicon = Lexicon.new(),
-  source: Size? = none,
+  source: Size = 0,            // The one that the next piece is from.
   line_count: Size = 0,        // Of that source.
   pieces: List<Located> = [],  // This round's.
 }
 
-fn Progress.add(edit self, take parsed: (Piece, Size), known: Spellings) {
-  var piece = take parsed.0
-  source = parsed.1
-  if @source != source {
-    @catalog.begin_transcript()
-    (@source, @line_count) = (source, 0)
-  }
-
+fn Progress.add(edit self, take parsed: Parsed, known: Spellings) {
+  var piece = take parsed.piece
+  source = @source
   first_place = @catalog.place_count
   @catalog.add(piece) catch BadLine(bad) {
     fail BadTranscript { source, line: @line_count + bad.line, mistake: bad.mistake }
@@ -204,6 +204,11 @@ fn Progress.add(edit self, take parsed: (Piece, Size), known: Spellings) {
 
   @line_count += piece.line_count()
   @keep(take piece.readings, first_place)
+
+  if parsed.is_last {
+    if not @catalog.end_transcript() { fail NoManuscript { source } }
+    (@source, @line_count) = (source + 1, 0)
+  }
 }
 
 // A batch costs about as much as this many readings, so those of short transcripts are put

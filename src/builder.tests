@@ -83,8 +83,17 @@ test "no two lines are taken for one, whichever mix of CR and LF ends them" (see
   }
 }
 
-test "an archive may be empty" {
-  expect index_of(each("", "\u{feff}", "manuscript A")).look_up("a") is none
+test "a manuscript may have no pages or places" {
+  expect index_of(each("manuscript A", "manuscript A\npage 1\n")).look_up("a") is none
+}
+
+test "a transcript with no manuscript is refused, wherever its pieces and rounds end" {
+  io.save("good", "#\nmanuscript A\n#\n")
+  io.save("empty", each("", "\u{feff}", "#\n\n#\n", "#\n# a"))
+  sizes = Sizes { piece: each(1, 2, 5, 17, 1000), round: each(1, 1000) }
+  expect build(["empty", "good"], "index", sizes) fails NoManuscript { source: 0 }
+  expect build(["good", "empty"], "index", sizes) fails NoManuscript { source: 1 }
+  expect not io.exists("index")
 }
 
 test "the first mistake is reported with its source and line, however the text is cut" {

@@ -21,9 +21,9 @@ pub type Catalog {
 
 pub fn Catalog.new() -> Catalog { Catalog {} }
 
-// Each transcript has to name its own manuscript, so that a file which lacks that line isn't taken
-// for more of the file before it.
-pub fn Catalog.begin_transcript(edit self) { @has_manuscript = false }
+// Returns whether the transcript named a manuscript. The next has to name its own, so that a file
+// which lacks that line isn't taken for more of the file before it.
+pub fn Catalog.end_transcript(edit self) -> Bool { replace(edit @has_manuscript, false) }
 
 // Fails with the piece's first mistake.
 pub fn Catalog.add(edit self, piece: Piece) {

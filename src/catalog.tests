@@ -3,8 +3,8 @@ import ./transcript { Lines }
 
 fn add_all(edit catalog: Catalog, transcripts: [Str]) {
   for text in transcripts {
-    catalog.begin_transcript()
     catalog.add(transcript.parse(Lines.of(text), Spellings.new()))
+    expect catalog.end_transcript()
   }
 }
 

@@ -7,7 +7,7 @@ import file_changes
 import io
 import system
 import ./bad_index { BadIndex }
-import ./builder { BadTranscript }
+import ./builder { BadTranscript, NoManuscript }
 import ./index { Index }
 import ./matches { Allowance }
 import ./parts
@@ -44,6 +44,7 @@ fn build_index(transcripts: [cli.FileOrDash], out: cli.File) {
   builder.build(transcripts.map(source => source.path()), out.path()) catch e {
     message = match e {
       BadTranscript(bad) => "{transcripts[bad.source].text()}:{bad.line}: {bad.mistake.message}"
+      NoManuscript(empty) => "{transcripts[empty.source].text()}: there's no manuscript in it"
       parts.InTheWay(_) => "{out.text()}: this isn't an index, so it won't be replaced"
       io.Error(error) => fail error
     }

@@ -323,3 +323,18 @@ test "an index in the first format can still be searched, and replaced" with sce
     expect run_command("search index king") == printed(["0\tLedger\t1 word 3\tking"])
   })
 }
+
+// Earlier versions made this from an empty transcript.
+const empty_index: List<Text> = [
+  "48414e444944583251000000000000005c00000000000000dc3cceea3764a35d1000000000000000150000000000",
+  "00000205000500387287d0200000000000000015000000000000004bc71d654fa1df970000400000000000000000",
+  "00000000002000000000000000000000000000000000000000390000000000000014000000000000007ca1f10901",
+  "0000000000000051000000000000000000000000000000000000000000000000000000e8bbd7f3",
+]
+
+test "an index of no manuscripts can still be searched" with scenarios {
+  with_tool(() => {
+    write_file("index", codec.from_hex(empty_index.join("")) else panic("it's hex"))
+    expect run_command("search index king") == CommandResult { exit_code: 1 }
+  })
+}

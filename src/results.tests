@@ -2,7 +2,7 @@
 import io
 import random
 import system { FakeDisk }
-import ./builder { BadTranscript, Sizes }
+import ./builder { BadTranscript, NoManuscript, Sizes }
 import ./fixtures { built, first_chunks, forged, index_of, open_index }
 import ./model { Line, draw_lines, draw_word }
 import ./search
@@ -227,10 +227,17 @@ test "odd transcripts give the first format's results, or its mistake" (seed: u3
     round: rng.between(1, 9000),
   }
 
-  var plain = v1.index_of(text) catch v1_transcript.BadLine(expected) {
-    expect index_of(text, sizes) fails BadTranscript { line, mistake, .. }
-      and line == expected.number
-      and mistake.message == expected.message
+  var plain = v1.index_of(text) catch e {
+    match e {
+      v1_transcript.BadLine(expected) => {
+        expect index_of(text, sizes) fails BadTranscript { line, mistake, .. }
+          and line == expected.number
+          and mistake.message == expected.message
+      }
+      v1_transcript.NoManuscript(_) => { expect index_of(text, sizes) fails NoManuscript { .. } }
+      else => fail e
+    }
+
     return
   }
 

@@ -31,6 +31,10 @@ expect_exit 1 "$PROGRAM" search index ring king -a 99
 expect_exit 2 "$PROGRAM" build missing -o index
 expect_text err 'no such file or folder'
 
+false | expect_exit 2 "$PROGRAM" build - -o index
+expect_text err "handsearch: -: there's no manuscript in it"
+cmp index piped
+
 # These results are printed in many pieces, from several cores.
 { printf 'manuscript Long\npage 1\n'; yes 'the:0' | head -n 200000; } > long.txt
 expect_exit 0 "$PROGRAM" build long.txt -o long

@@ -10,6 +10,7 @@ import ./transcript { Parser }
 pub fn contents_for(text: [u8]) -> List<u8> {
   var all = Archive.new(), parser = Parser.new()
   for line in text.lines() { parser.add_line(edit all, line) }
+  parser.finish()
   index.encode(all)
 }
 

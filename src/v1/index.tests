@@ -41,7 +41,7 @@ test "a place is on its own page, and not on a blank one beside it" {
 }
 
 test "an archive may be empty" {
-  var stored = index_of("")
+  var stored = open_contents(encode(Archive.new()))
   expect stored.look_up("a") is none
 }
 

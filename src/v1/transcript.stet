@@ -15,6 +15,7 @@ pub table Mistake | message: Str {
 }
 
 pub data BadLine { number: Int, message: Text }
+pub data NoManuscript {}
 
 // Reads one transcript. Each has to name its own manuscript, so that a file which lacks that line
 // isn't taken for more of the file before it.
@@ -36,6 +37,10 @@ pub fn Parser.add_line(edit self, edit into: Archive, line: [u8]) fails BadLine 
 
     fail BadLine { number: @line_number, message }
   }
+}
+
+pub fn Parser.finish(self) {
+  if not @has_manuscript { fail NoManuscript {} }
 }
 
 fn Parser.parse(edit self, edit into: Archive, line: [u8]) {
