@@ -269,6 +269,34 @@ test "whichever byte of the index is damaged, a search is right or prints nothin
   })
 }
 
+test "a soft hyphen or a direction mark doesn't hide a word" with scenarios {
+  with_tool(() => {
+    input = """
+      manuscript Letters 12
+      page f.3r
+      the:0
+      king\u{ad}dom:0 kingdom:4 ringdom:1
+      if:0 \u{200f}of:2 of:5
+      page f.3v
+      ring\u{ad}dom:0 kingdom:1
+      """
+
+    expect run_command("build - -o index", input: input) == CommandResult {}
+    expect run_command("search index 'the kingdom of' -a 2")
+      == printed(["2\tLetters 12\tf.3r word 1\tthe kingdom [of|if]"])
+    expect run_command("search index kingdom -a 4") == printed([
+      "0\tLetters 12\tf.3r word 2\tkingdom",
+      "1\tLetters 12\tf.3v word 1\t[kingdom|ringdom]",
+    ])
+
+    expect run_command("search index '\u{200e}The \u{200b} king\u{ad}dom'")
+      == printed(["0\tLetters 12\tf.3r word 1\tthe kingdom"])
+    expect run_command("search index '\u{200e} \u{ad}'") == failure("the phrase has no words")
+    expect run_command("build - -o index", input: "manuscript A\npage 1\na:0 \u{ad}\u{200e}:1")
+      == failure("-:3: a reading has no word")
+  })
+}
+
 test "control characters in a transcript don't reach the terminal" with scenarios {
   with_tool(() => {
     input = "manuscript A\u{1b}\npage 1\u{7}\nx\u{1b}:0 y:1"
