@@ -83,6 +83,21 @@ test "no two lines are taken for one, whichever mix of CR and LF ends them" (see
   }
 }
 
+// Some are the same word, some look like other kinds of line, and some have an accent to compose.
+const words = ["a", "A", "é", "e\u{301}", "ß", "page", "#", "?", "c:1", "a\u{200d}", "twelve_bytes"]
+
+test "the index is the same whatever unseen characters its words have" (seed: u32) {
+  var rng = random.new(seed), plain = "manuscript M\npage 1\n", marked = copy plain
+  for _ in 0..40 {
+    word = words[rng.below(words.size)]
+    ending = ":{rng.below(3)}{if rng.chance(0.5) { " " } else { "\n" }}"
+    plain.add(word + ending)
+    marked.add(model.with_unseen(edit rng, word) + ending)
+  }
+
+  expect built(marked, Sizes { piece: rng.between(1, 500) }) == built(plain)
+}
+
 test "a manuscript may have no pages or places" {
   expect index_of(each("manuscript A", "manuscript A\npage 1\n")).look_up("a") is none
 }

@@ -3,6 +3,7 @@ import codec
 import random
 import server/scenarios { CommandResult, check_all_or_nothing, read_file, read_file_bytes }
 import server/scenarios { check_concurrent, run_command, start_command, write_file }
+import ./model
 
 const letters = """
   manuscript Letters 12
@@ -349,6 +350,28 @@ test "an index in the first format can still be searched, and replaced" with sce
     expect run_command("search index queen") == CommandResult { exit_code: 1 }
     expect run_command("build ledger -o index") == CommandResult {}
     expect run_command("search index king") == printed(["0\tLedger\t1 word 3\tking"])
+  })
+}
+
+// Runs the scene on an index of `letters` in each format.
+fn with_either_format(scene: fn()) {
+  with_tool(() => {
+    write_file("index", codec.from_hex(first_format.join("")) else panic("it's hex"))
+    scene()
+    expect run_command("build letters -o index") == CommandResult {}
+    scene()
+  })
+}
+
+const phrases = ["the king of", " The  KING ", "of france", "ring king", "kingdom", " ", ""]
+
+test "unseen characters in a phrase never change what a search prints" (seed: u32) with scenarios {
+  var rng = random.new(seed)
+  phrase = phrases[rng.below(phrases.size)]
+  marked = model.with_unseen(edit rng, phrase)
+  with_either_format(() => {
+    expect run_command("search index '{marked}' -a 3")
+      == run_command("search index '{phrase}' -a 3")
   })
 }
 

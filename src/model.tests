@@ -97,3 +97,26 @@ pub fn with_rare_words(edit rng: random.Rng, lines: [Line]) -> List<Line> {
     }))
   })
 }
+
+// The characters that words and phrases are read without.
+pub const unseen: List<Char> = [
+  '\u{ad}', '\u{61c}', '\u{200b}', '\u{200e}', '\u{200f}', '\u{202a}', '\u{202b}', '\u{202c}',
+  '\u{202d}', '\u{202e}', '\u{2060}', '\u{2066}', '\u{2067}', '\u{2068}', '\u{2069}', '\u{feff}',
+]
+
+// Puts some of them before, between and after the text's characters.
+pub fn with_unseen(edit rng: random.Rng, text: Str) -> Text {
+  var marked = draw_unseen(edit rng)
+  for c in text.chars {
+    marked.push_char(c)
+    marked.add(draw_unseen(edit rng))
+  }
+
+  marked
+}
+
+fn draw_unseen(edit rng: random.Rng) -> Text {
+  var run = ""
+  while rng.chance(0.3) { run.push_char(unseen[rng.below(unseen.size)]) }
+  run
+}
