@@ -25,6 +25,11 @@ A transcript is UTF-8 text, like [example/letters.txt](example/letters.txt). Its
 | `?` | A place where nothing could be read. No phrase runs through it |
 | `# TEXT` | A comment |
 
+## Characters that can't be seen
+A reading's word and a phrase are read as if these weren't there, and results show words without them: the soft hyphen (U+00AD), spaces of no width (U+200B, U+2060, U+FEFF) and direction marks (U+061C, U+200E, U+200F, U+202A to U+202E, U+2066 to U+2069). A reading or a phrase that's left with no word is refused. The joiners U+200C and U+200D still count, and names of manuscripts and pages are left as they are.
+
+Earlier versions kept those characters in an index's words. Such an index still opens, but until you build it again, those words may not be found, and are shown as before where they're the likeliest reading.
+
 ## The index
 A search looks its words up in a sorted vocabulary, which leads to their places. The archive is cut into segments of about four million places. In each, a word's places are split into tiers by penalty (0, 1, 2 to 3, 4 to 7 and so on, up to 64 or more), and packed in blocks of up to 128 behind a skip table. A search starts from its rarest words, opens only the tiers that it can afford, and reads only the blocks that could hold a match. Every 1 KB has a checksum, which is checked as it's read. The top of src/index.stet gives the format, and names the modules that have the rest.
 

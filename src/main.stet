@@ -13,6 +13,7 @@ import ./matches { Allowance }
 import ./parts
 import ./results { Printer }
 import ./search
+import ./unseen
 import ./v1/results as v1_results
 
 // Searches machine-read manuscripts, through all the rival readings of their words.
@@ -86,7 +87,8 @@ fn print_matches(path: Path, text: Str, allowance: Allowance) -> Bool {
       or v1_results.print_matches returned false
   }
 
-  spellings = text.words().list()
+  seen = unseen.remove(text)
+  spellings = seen.words().list()
   if spellings.is_empty() { fail Problem { message: "the phrase has no words" } }
 
   file = io.open(path)

@@ -166,6 +166,9 @@ const odd_words = [
   "thirteen_byte",
   "Thirteen_BYTE",
   "\u{a0}a",
+  "\u{feff}a\u{200f}",
+  "e\u{ad}\u{301}",
+  "a\u{200d}",
 ]
 
 const odd_penalties = ["0", "0", "0", "1", "7", "15", "64", "09", "300", "0000000001", "4294967295"]
@@ -184,6 +187,8 @@ const bad_fields = [
   "\r",
   "a:4294967296",
   "\u{a0}:1",
+  "\u{ad}\u{feff}:1",
+  "a:1\u{200e}",
   "?",
   "page",
   "manuscript",

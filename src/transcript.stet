@@ -15,6 +15,7 @@ import cpu/simd
 import ./batches { Readings }
 import ./blocks { Penalty, WordId, no_word }
 import ./spellings { Code, Spellings, max_short_size }
+import ./unseen
 
 pub table Mistake     | message: Str {
   no_name             | "expected a name"
@@ -30,8 +31,9 @@ pub table Mistake     | message: Str {
   too_large           | "an index holds at most 4,294,967,296 places, and as many different words"
 }
 
-// The form in which a word is stored and looked up. It ignores case, and how an accent was typed.
-pub fn word_key(spelling: Str) -> Text { unicode.name_key(spelling) }
+// The form in which a word is stored and looked up. It ignores case, how an accent was typed, and
+// unseen characters. Those go first, since one may stand between a letter and its accent.
+pub fn word_key(spelling: Str) -> Text { unicode.name_key(unseen.remove(spelling)) }
 
 pub type Event = manuscript(Text) | page(Text) | bad_manuscript(Mistake) | mistake(Mistake)
 

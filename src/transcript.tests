@@ -23,9 +23,18 @@ test "a word may look like a heading or a comment, or have a colon or a control 
     == ["page 0:1", "# 1:2", "? 2:3", "viz: 3:4", "1:2 3:3", "a\u{b}\u{0}b 3:5"]
 }
 
-test "a byte-order mark is ignored before a word, but not inside one" {
+test "a byte-order mark is ignored before a word, and inside one" {
   expect readings_in("\u{feff}a:0\n\u{feff}\u{feff}b:1 \u{feff}c\u{feff}d:2\n\u{feff}")
-    == ["a 0:0", "b 1:1", "c\u{feff}d 1:2"]
+    == ["a 0:0", "b 1:1", "cd 1:2"]
+}
+
+test "a joiner is part of its word" {
+  expect readings_in("a\u{200c}b:0 a\u{200d}\u{ad}b:1") == ["a\u{200c}b 0:0", "a\u{200d}b 0:1"]
+}
+
+test "a name keeps its unseen characters" {
+  expect parsed("manuscript A\u{ad}B\u{feff}\npage \u{200f}1").marks.map(mark => mark.event)
+    == [Event.manuscript("A\u{ad}B\u{feff}"), Event.page("\u{200f}1")]
 }
 
 test "the characters on either side of the digits aren't taken for a penalty" {

@@ -49,8 +49,16 @@ pub table Refusal     | message: Str {
   too_large           | "an index holds at most 4,294,967,296 places, and as many different words"
 }
 
-// The form in which a word is stored and looked up. It ignores case, and how an accent was typed.
-pub fn word_key(spelling: Str) -> Text { unicode.name_key(spelling) }
+const unseen = "\u{ad}\u{61c}\u{200b}\u{200e}\u{200f}\u{202a}\u{202b}\u{202c}\u{202d}\u{202e}"
+  + "\u{2060}\u{2066}\u{2067}\u{2068}\u{2069}\u{feff}"
+
+// The form in which a word is stored and looked up. It ignores case, how an accent was typed, and
+// the unseen characters.
+pub fn word_key(spelling: Str) -> Text {
+  var seen = copy spelling
+  for c in unseen.chars { seen = seen.replace("{c}", "") }
+  unicode.name_key(seen)
+}
 
 pub fn Archive.new() -> Archive { Archive {} }
 
