@@ -298,6 +298,25 @@ test "a soft hyphen or a direction mark doesn't hide a word" with scenarios {
   })
 }
 
+test "a no-break space divides a phrase" with scenarios {
+  with_index(() => {
+    expect run_command("search index '\u{200e}The\u{a0}ki\u{ad}ng of'")
+      == printed(["0\tLedger\t1 word 2\tthe king of"])
+  })
+}
+
+test "a no-break space between readings is refused, though a name may have one" with scenarios {
+  with_tool(() => {
+    start = "manuscript Roll\u{a0}7\npage m.\u{a0}1\nthe:0\n"
+    write_file("pasted", start + "ring:0\u{a0}king:1\n")
+    expect run_command("build pasted -o index")
+      == failure("pasted:4: a word can't hold white space, such as a no-break space")
+
+    expect run_command("build - -o index", input: start + "# a\u{a0}note") == CommandResult {}
+    expect run_command("search index the") == printed(["0\tRoll\u{a0}7\tm.\u{a0}1 word 1\tthe"])
+  })
+}
+
 test "control characters in a transcript don't reach the terminal" with scenarios {
   with_tool(() => {
     input = "manuscript A\u{1b}\npage 1\u{7}\nx\u{1b}:0 y:1"
