@@ -394,6 +394,45 @@ test "unseen characters in a phrase never change what a search prints" (seed: u3
   })
 }
 
+test "any white space divides a phrase as a space does" with scenarios {
+  with_either_format(() => {
+    plain = run_command("search index the king of -a 3")
+    for c in model.white_space {
+      expect run_command("search index '{c}the{c}king{c}{c}of{c}' -a 3") == plain
+      expect run_command("search index '{c}'") == failure("the phrase has no words")
+    }
+  })
+}
+
+fn draw_char(edit rng: random.Rng, other: Char) -> Char {
+  choices: List<Char> = match rng.below(5) {
+    0 => model.white_space.filter(c => not " \t\n\r\u{c}".contains("{c}"))  // Those part readings.
+    1 => model.unseen
+    2 if Int(other) > 127 => [other]
+    else => "aÉ:1[|\u{301}\u{a8}\u{1c}\u{180e}\u{200c}\u{200d}".char_list()
+  }
+
+  choices[rng.below(choices.size)]
+}
+
+test "a word is found whole, unless it's blank or has white space, and then it's refused" (
+  others: [Char; 4],
+  seed: u32,
+) with scenarios {
+  var rng = random.new(seed)
+  chars = others[..1 + rng.below(4)].map(other => draw_char(edit rng, other))
+  word = chars.map(c => "{c}").join("")
+  with_tool(() => {
+    build = run_command("build - -o index", input: "manuscript M\npage 1\nx:0 {word}:1\n")
+    if chars.any(c => model.white_space.has(c)) or chars.all(c => model.unseen.has(c)) {
+      expect build.exit_code == 2 and build.stderr.starts_with("handsearch: -:3: ")
+    } else {
+      expect build == CommandResult {}
+      expect run_command("search index '{word}' -a 1").stdout.starts_with("1\tM\t1 word 1\t[")
+    }
+  })
+}
+
 // Earlier versions made this from an empty transcript.
 const empty_index: List<Text> = [
   "48414e444944583251000000000000005c00000000000000dc3cceea3764a35d1000000000000000150000000000",

@@ -120,3 +120,10 @@ fn draw_unseen(edit rng: random.Rng) -> Text {
   while rng.chance(0.3) { run.push_char(unseen[rng.below(unseen.size)]) }
   run
 }
+
+// Unicode's White_Space characters.
+pub const white_space: List<Char> = [
+  '\t', '\n', '\u{b}', '\u{c}', '\r', ' ', '\u{85}', '\u{a0}', '\u{1680}', '\u{2000}', '\u{2001}',
+  '\u{2002}', '\u{2003}', '\u{2004}', '\u{2005}', '\u{2006}', '\u{2007}', '\u{2008}', '\u{2009}',
+  '\u{200a}', '\u{2028}', '\u{2029}', '\u{202f}', '\u{205f}', '\u{3000}',
+]
