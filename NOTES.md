@@ -1,7 +1,7 @@
 # Notes
 
 ## Open questions about the spec
-- **Should a no-break space divide a phrase?** For now it doesn't.
+None.
 
 ## Rules that must always hold
 1. A phrase is found exactly when consecutive places offer its words, with penalties that add up to no more than the allowance.
@@ -13,6 +13,7 @@
 7. A build that fails leaves the old index as it was.
 8. A build that's given a transcript with no manuscript fails.
 9. Adding the unseen characters that README.md lists to the words of a transcript or a phrase never changes the results.
+10. A word that a build accepts is never cut in two when it's searched for.
 
 ## Other rules
 - A phrase runs on from one page to the next, and never from one manuscript into another.
@@ -21,7 +22,7 @@
 - The vocabulary may be stored anywhere in the index's file, so long as every search goes through it to reach the lists.
 - A word may contain `[`, `|` and `]`, which are printed as they are. So the word `[a|b]` looks like a departure.
 - Words match whatever their case, and however an accent was typed. Accents and punctuation still count. A long s (ſ) matches s, and ß matches ss. Turkish İ and ı don't match i and I. Results show words in that folded form.
-- A reading's penalty follows its last colon, so a word may contain colons. It can't contain a space.
+- A reading's penalty follows its last colon, so a word may contain colons.
 - A word that's offered twice at one place counts once, with its lower penalty. So do two readings that differ only in case or in unseen characters.
 - Unseen characters are only ignored in a reading's word and in a phrase. One that stands alone on a line of readings, is in a penalty, or touches the `manuscript`, `page`, `?` or `#` that begins a line is a mistake, apart from a byte-order mark before a word.
 - A phrase may be one argument or several. Put `--` before a word that begins with a hyphen.

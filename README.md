@@ -25,10 +25,12 @@ A transcript is UTF-8 text, like [example/letters.txt](example/letters.txt). Its
 | `?` | A place where nothing could be read. No phrase runs through it |
 | `# TEXT` | A comment |
 
-## Characters that can't be seen
+## Unseen characters and white space
 A reading's word and a phrase are read as if these weren't there, and results show words without them: the soft hyphen (U+00AD), spaces of no width (U+200B, U+2060, U+FEFF) and direction marks (U+061C, U+200E, U+200F, U+202A to U+202E, U+2066 to U+2069). A reading or a phrase that's left with no word is refused. The joiners U+200C and U+200D still count, and names of manuscripts and pages are left as they are.
 
-Earlier versions kept those characters in an index's words. Such an index still opens, but until you build it again, those words may not be found, and are shown as before where they're the likeliest reading.
+A phrase is divided at any Unicode white space, such as a no-break space. In a transcript, only spaces, tabs and form feeds part the readings, and a reading whose word holds any other white space is refused. Names and comments may hold it.
+
+Earlier versions kept all of these characters in an index's words. Such an index still opens, but words that hold them may not be found until you build it again. Until then, one that's shown as the likeliest reading is shown as it was before.
 
 ## The index
 A search looks its words up in a sorted vocabulary, which leads to their places. The archive is cut into segments of about four million places. In each, a word's places are split into tiers by penalty (0, 1, 2 to 3, 4 to 7 and so on, up to 64 or more), and packed in blocks of up to 128 behind a skip table. A search starts from its rarest words, opens only the tiers that it can afford, and reads only the blocks that could hold a match. Every 1 KB has a checksum, which is checked as it's read. The top of src/index.stet gives the format, and names the modules that have the rest.
@@ -71,6 +73,7 @@ The longer proofs' lemmas are in src/proofs.
 - That words are found in the vocabulary, and that references and marks are right. The whole output is compared with a plain scan, on generated archives and on one of 4.5 million places.
 - That odd and faulty transcripts give the same results, or the same mistake and line, as the plain reader in src/v1. That byte-order marks and line endings don't change the index, or else are refused.
 - That a transcript with no manuscript fails the build, and that the first faulty transcript is the one reported.
+- That unseen characters change neither an index nor what a search prints, that any white space divides a phrase, and that a word which a build accepts is found whole. Phrases are tried on both formats.
 - That raising the allowance only adds lines, after those already printed.
 - That damage to an index is reported: with any one byte of a small index changed, a search prints the right answer, or nothing but the failure. An index that's forged with matching checksums can give wrong answers, and is only tested not to crash a search.
 - That a failed or killed build leaves the old index or the new one, and that builds and searches can run at once.

@@ -6,6 +6,7 @@ import cli
 import file_changes
 import io
 import system
+import unicode
 import ./bad_index { BadIndex }
 import ./builder { BadTranscript, NoManuscript }
 import ./index { Index }
@@ -88,7 +89,7 @@ fn print_matches(path: Path, text: Str, allowance: Allowance) -> Bool {
   }
 
   seen = unseen.remove(text)
-  spellings = seen.words().list()
+  spellings = unicode.words(seen)
   if spellings.is_empty() { fail Problem { message: "the phrase has no words" } }
 
   file = io.open(path)

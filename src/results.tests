@@ -161,11 +161,10 @@ const odd_words = [
   "ſ",
   "s",
   "x\u{1b}",
-  "\u{b}",
+  "\u{e}",
   "twelve_bytes",
   "thirteen_byte",
   "Thirteen_BYTE",
-  "\u{a0}a",
   "\u{feff}a\u{200f}",
   "e\u{ad}\u{301}",
   "a\u{200d}",
@@ -187,6 +186,10 @@ const bad_fields = [
   "\r",
   "a:4294967296",
   "\u{a0}:1",
+  "\u{b}:1",
+  "\u{a0}a:1",
+  "a\u{b}b:1",
+  "a:0\u{2003}b:300",
   "\u{ad}\u{feff}:1",
   "a:1\u{200e}",
   "?",

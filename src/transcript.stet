@@ -24,6 +24,7 @@ pub table Mistake     | message: Str {
   not_utf8            | "the line isn't UTF-8"
   lone_cr             | "a line has to end with LF or CR LF, and not with CR alone"
   blank_word          | "a reading has no word"
+  space_in_word       | "a word can't hold white space, such as a no-break space"
   repeated_manuscript | "there's already a manuscript of this name"
   repeated_page       | "this manuscript already has a page of this name"
   no_manuscript       | "expected `manuscript NAME` first"
@@ -34,6 +35,14 @@ pub table Mistake     | message: Str {
 // The form in which a word is stored and looked up. It ignores case, how an accent was typed, and
 // unseen characters. Those go first, since one may stand between a letter and its accent.
 pub fn word_key(spelling: Str) -> Text { unicode.name_key(unseen.remove(spelling)) }
+
+// Refuses a word that no search could find, since a phrase is divided at any white space.
+fn reading_key(spelling: Str) -> Text {
+  key = word_key(spelling)
+  if key.is_empty() { fail Mistake.blank_word }
+  if spelling.chars.any(c => c.is_space()) { fail Mistake.space_in_word }
+  key
+}
 
 pub type Event = manuscript(Text) | page(Text) | bad_manuscript(Mistake) | mistake(Mistake)
 
@@ -395,8 +404,7 @@ fn Piece.add_unknown(edit self, reading: Size, spelling: [u8]) {
   @unknown_bytes.extend(spelling)
   var key_start = start
   if spelling.skip(0, own_key_bytes) < spelling.size {
-    key = word_key(spelling.utf8() else fail Mistake.not_utf8)
-    if key.is_empty() { fail Mistake.blank_word }
+    key = reading_key(spelling.utf8() else fail Mistake.not_utf8)
     key_start = @unknown_bytes.size
     @unknown_bytes.extend(key)
   }

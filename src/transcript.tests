@@ -19,8 +19,8 @@ test "rival readings share a place, however they're spaced" {
 }
 
 test "a word may look like a heading or a comment, or have a colon or a control character" {
-  expect readings_in("page:1\n#:2\n?:3\nviz::4 1:2:3 a\u{b}\u{0}b:5")
-    == ["page 0:1", "# 1:2", "? 2:3", "viz: 3:4", "1:2 3:3", "a\u{b}\u{0}b 3:5"]
+  expect readings_in("page:1\n#:2\n?:3\nviz::4 1:2:3 a\u{e}\u{0}b:5")
+    == ["page 0:1", "# 1:2", "? 2:3", "viz: 3:4", "1:2 3:3", "a\u{e}\u{0}b 3:5"]
 }
 
 test "a byte-order mark is ignored before a word, and inside one" {
@@ -55,7 +55,7 @@ test "a new spelling comes with its key, and a known one with its word" {
 
 test "a spelling that skips the conversion would have been its own key" {
   text = "a{Char(u8(each(0..128)))}"
-  if own_key_bytes.has(text[1]) { expect word_key(text) == text }
+  if own_key_bytes.has(text[1]) { expect reading_key(text) == text }
 }
 
 test "headings are marked, and a manuscript's takes a place" {
@@ -82,6 +82,10 @@ fn mistake_in(text: [u8]) -> Text {
 test "the first mistake ends the piece" {
   expect mistake_in("\n" + each("a", "a:0 b", "? a:0", "a:0 #", "a:0 page 1")) == "2: bad_reading"
   expect mistake_in(each(":0", "\u{a0}:0", "\u{a0}:0 b", "\u{a0}:0\npage 1\nb")) == "1: blank_word"
+  for spaced in ["a\u{b}b:0", "\u{a0}a:0", "a:0 b\u{2003}:100", "a:0\u{2028}b:0", "a\u{85}b:0 c"] {
+    expect mistake_in(spaced) == "1: space_in_word"
+  }
+
   expect mistake_in(each("page", "manuscript \npage 1")) == "1: no_name"
   for bad in ["a:", "a:-1", "a:1.5", "a:4294967296", "a:99999999999999999999", ":"] {
     expect mistake_in("?\n{bad}") == "2: bad_penalty"

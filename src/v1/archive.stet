@@ -46,6 +46,7 @@ pub table Refusal     | message: Str {
   no_page             | "expected `page NAME` first"
   not_utf8            | "the line isn't UTF-8"
   blank_word          | "a reading has no word"
+  space_in_word       | "a word can't hold white space, such as a no-break space"
   too_large           | "an index holds at most 4,294,967,296 places, and as many different words"
 }
 
@@ -100,8 +101,10 @@ pub fn Archive.word_id(edit self, spelling: [u8]) -> WordId {
     return id
   }
 
-  key = word_key(spelling.utf8() else fail Refusal.not_utf8)
+  text = spelling.utf8() else fail Refusal.not_utf8
+  key = word_key(text)
   if key.is_empty() { fail Refusal.blank_word }
+  if unicode.words(text) != [text] { fail Refusal.space_in_word }
   id = @ids.get(key) else @add_word(key)
   @ids.put(spelling, id)
   id
