@@ -63,6 +63,7 @@ These are about calls that succeed. That a search of a good index does succeed i
 - **The results are printed cheapest first.** What's printed has a line for each match that the search returned, and the lines begin with those matches' totals, in order, however they're cut into pieces. This relies on std handing the pieces over in order from its cores. The rest of each line is only tested, including that no name or word breaks it in two, and so is the order of lines that tie.
 - **Each byte that a search reads from a part of the index** comes from its own place in the file, in a chunk whose checksum matched, if the file doesn't change meanwhile. That checksums notice damage, and the check of the file's header, are only tested.
 - **The program only writes a file by std's all-or-nothing save,** and only after its check that this file may be replaced has passed. A build only succeeds if the check passed again once the new index was written. That the check tells an index from other files is only tested, and a file that's saved in the moment after the second check would still be replaced.
+- **Removing unseen characters removes just those that are listed above,** so adding one anywhere in a text leaves the same text. A phrase is only divided after that, and an index of either format is asked for all of the same words. That a build removes them, and where a phrase is divided, are only tested.
 
 The first four don't cover an index that an earlier version wrote. For such an index, it's proved that a search's matches have lower totals first, and none above the allowance. When a word is added to the partial matches, given its penalties from the index, exactly those that are offered it and can afford it are kept, and each is charged that penalty. Merging the tiers' matches and ranking the results lose none and invent none.
 

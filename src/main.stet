@@ -57,6 +57,13 @@ fn build_index(transcripts: [cli.FileOrDash], out: cli.File) {
 
 // Returns whether there were any.
 fn print_matches(path: Path, text: Str, allowance: Allowance) -> Bool {
+  // The phrase is read the same way for both formats, and without its unseen characters.
+  claim before unicode.words(divided) { last unseen.remove(text) returned seen and seen == divided }
+  claim before search.look_up(_, given) { last unicode.words returned all and all == given }
+  claim before v1_results.print_matches(_, given, _) {
+    last unicode.words returned all and all == given
+  }
+
   // What's printed is what a search with this allowance found.
   claim never uses Stdout except [Printer.print, v1_results.print_matches]
   claim Printer.print.calls.size <= 1
