@@ -35,6 +35,7 @@ pub proof fn adding_changes_nothing(marked: Str, plain: Str, before: Str, c: Cha
   require utf8_chars(marked) == utf8_chars(before) + [Int(c)] + utf8_chars(after)
   claim remove(marked) == remove(plain)
 
+  // The two have the same characters, and characters decide a text's bytes.
   unicode.utf8_round_trips_text(remove(marked))
   unicode.utf8_round_trips_text(remove(plain))
 }
