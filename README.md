@@ -74,7 +74,7 @@ The longer proofs' lemmas are in src/proofs.
 - That words are found in the vocabulary, and that references and marks are right. The whole output is compared with a plain scan, on generated archives and on one of 4.5 million places.
 - That odd and faulty transcripts give the same results, or the same mistake and line, as the plain reader in src/v1. That byte-order marks and line endings don't change the index, or else are refused.
 - That a transcript with no manuscript fails the build, and that the first faulty transcript is the one reported.
-- That unseen characters change neither an index nor what a search prints, that any white space divides a phrase, and that a word which a build accepts is found whole. Phrases are tried on both formats.
+- That unseen characters change neither an index nor what a search prints, that any white space divides a phrase, and that a word which a build accepts is found whole. Every character is tried inside a word, and phrases are tried on both formats.
 - That raising the allowance only adds lines, after those already printed.
 - That damage to an index is reported: with any one byte of a small index changed, a search prints the right answer, or nothing but the failure. An index that's forged with matching checksums can give wrong answers, and is only tested not to crash a search.
 - That a failed or killed build leaves the old index or the new one, and that builds and searches can run at once.

@@ -1,3 +1,5 @@
+import ./model
+
 fn parsed(text: [u8]) -> Piece { parse(Lines.of(text), Spellings.new()) }
 
 // Lists each reading as KEY PLACE:PENALTY. No spelling is known, so each has its key.
@@ -56,6 +58,26 @@ test "a new spelling comes with its key, and a known one with its word" {
 test "a spelling that skips the conversion would have been its own key" {
   text = "a{Char(u8(each(0..128)))}"
   if own_key_bytes.has(text[1]) { expect reading_key(text) == text }
+}
+
+test "any character but white space may be in a word, and then a phrase doesn't divide there" {
+  set_time_limit(120s)
+  var refused = List<Char>()
+  for code in 0..=0x10_ffff {
+    c = Char.of(u32(code)) else continue
+    word = "a{c}b"
+    key = reading_key(word) catch :space_in_word {
+      refused.push(c)
+      continue
+    }
+
+    // A result shows the key, which may be searched for in its turn.
+    for phrase in [word, key] {
+      expect unicode.words(unseen.remove(phrase)).map(part => word_key(part)) == [key]
+    }
+  }
+
+  expect refused == model.white_space
 }
 
 test "headings are marked, and a manuscript's takes a place" {
