@@ -14,6 +14,8 @@ None.
 8. A build that's given a transcript with no manuscript fails.
 9. Adding the unseen characters that README.md lists to the words of a transcript or a phrase never changes the results.
 10. A word that a build accepts is never cut in two when it's searched for.
+11. A pattern search finds exactly the starting places that plain searches for every combination of the fitting words would find, each once, at the lowest of their totals.
+12. Raising a pattern search's allowance only adds lines, after those already printed, and never changes one.
 
 ## Other rules
 - A phrase runs on from one page to the next, and never from one manuscript into another.
@@ -21,11 +23,15 @@ None.
 - Of readings that share the lowest penalty, the first listed is the likeliest. A match through any of the others is marked as a departure.
 - The vocabulary may be stored anywhere in the index's file, so long as every search goes through it to reach the lists.
 - A word may contain `[`, `|` and `]`, which are printed as they are. So the word `[a|b]` looks like a departure.
-- Words match whatever their case, and however an accent was typed. Accents and punctuation still count. A long s (ſ) matches s, and ß matches ss. Turkish İ and ı don't match i and I. Results show words in that folded form.
+- Words match whatever their case, and however an accent was typed. Accents still count, and so does punctuation, apart from the marks that a pattern may pass over. A long s (ſ) matches s, and ß matches ss. Turkish İ and ı don't match i and I. Results show words in that folded form.
 - A reading's penalty follows its last colon, so a word may contain colons.
 - A word that's offered twice at one place counts once, with its lower penalty. So do two readings that differ only in case or in unseen characters.
 - Unseen characters are only ignored in a reading's word and in a phrase. One that stands alone on a line of readings, is in a penalty, or touches the `manuscript`, `page`, `?` or `#` that begins a line is a mistake, apart from a byte-order mark before a word.
 - A phrase may be one argument or several. Put `--` before a word that begins with a hyphen.
+- A pattern is folded before it's read, as any word of a phrase is. So an accent that's typed after `*`, `?` or a bracket is a character of its own.
+- A bad pattern is reported before the index is opened. It's quoted as it was typed, less any unseen characters, along with its first fault from the left.
+- `()` and `(|)` are good patterns, though they fit no word.
+- A pattern is tried on a word's own characters, and not on the U+FFFD that's printed for a control character.
 - A page's words are numbered from 1, and a `?` place takes a number too. A blank page doesn't stop a phrase.
 - Matches may overlap, and each is listed.
 - Two manuscripts can't share a name, and nor can two pages of one manuscript, since a reference would be ambiguous. So a manuscript that's in several files has to be joined and piped in.
@@ -36,5 +42,5 @@ None.
 - A build writes to a hidden file beside the index, whose name ends in `.saving~`. If the build is killed, that file may be left, and can be deleted.
 - The same transcripts in the same order give the same index, byte for byte, whether they're files or piped in.
 - The format holds penalties up to 4,294,967,295, and 4,294,967,296 places, of which each manuscript uses one extra. A build refuses more.
-- A search only notices damage in the parts that it reads. It reads them all before it prints, and exits with 2 if any is damaged. With an index from an earlier version it reads as it prints, and the lines before the damage are right.
+- A search only notices damage in the parts that it reads. It reads them all before it prints, and exits with 2 if any is damaged. A pattern search reads every word of the vocabulary. With an index in the first format, a search reads as it prints, and the lines before the damage are right.
 - Control characters in a name or a word are printed as U+FFFD.
