@@ -127,3 +127,88 @@ pub const white_space: List<Char> = [
   '\u{2002}', '\u{2003}', '\u{2004}', '\u{2005}', '\u{2006}', '\u{2007}', '\u{2008}', '\u{2009}',
   '\u{200a}', '\u{2028}', '\u{2029}', '\u{202f}', '\u{205f}', '\u{3000}',
 ]
+
+// A pattern, before it's written as text. It has choices, and each is a list of items.
+pub type Atom = plain(Char) | any_one | any_run
+pub type Item = atom(Atom) | brackets(List<List<Atom>>)
+pub data Pattern { choices: List<List<Item>> }
+
+fn Atom.text(self) -> Text {
+  match self {
+    :plain(c) => if "*?|()\\".contains("{c}") { "\\{c}" } else { "{c}" }
+    :any_one => "?"
+    :any_run => "*"
+  }
+}
+
+fn Item.text(self) -> Text {
+  match self {
+    :atom(atom) => atom.text()
+    :brackets(choices) =>
+      "(" + choices.map(atoms => atoms.map(atom => atom.text()).join("")).join("|") + ")"
+  }
+}
+
+pub fn Pattern.text(self) -> Text {
+  @choices.map(items => items.map(item => item.text()).join("")).join("|")
+}
+
+pub const marks = ".,;:!?/()[]\"'\u{2018}\u{2019}\u{201c}\u{201d}\u{ab}\u{bb}\u{b7}\u{b6}"
+
+// Tries every way to drop marks, to choose, and to share the characters among the stars.
+pub fn Pattern.fits(self, word: Str) -> Bool {
+  chars = word.char_list()
+  for start in 0..chars.size {
+    for end in start + 1..=chars.size {
+      if not (chars[..start] + chars[end..]).all(c => marks.contains("{c}")) { continue }
+      if @choices.any(items => spells(items, chars[start..end])) { return true }
+    }
+  }
+
+  false
+}
+
+fn spells(items: [Item], chars: [Char]) -> Bool {
+  first = items.first() else return chars.is_empty()
+  rest = items[1..]
+  match first {
+    :atom(:plain(c)) => chars.first() == c and spells(rest, chars[1..])
+    :atom(:any_one) => chars.size > 0 and spells(rest, chars[1..])
+    :atom(:any_run) => spells(rest, chars) or (chars.size > 0 and spells(items, chars[1..]))
+    :brackets(choices) =>
+      choices.any(atoms => spells(atoms.map(atom => Item.atom(atom)) + rest, chars))
+  }
+}
+
+// They're all folded already, and some are marks or have a meaning in a pattern.
+fn draw_char(edit rng: random.Rng) -> Char {
+  chars = "abé,“?(*|\\𐐨".char_list()
+  chars[rng.below(1 + rng.below(chars.size))]
+}
+
+pub fn draw_spelling(edit rng: random.Rng, max_size: Size) -> Text {
+  List.filled_by(1 + rng.below(max_size), _ => "{draw_char(edit rng)}").join("")
+}
+
+fn draw_atom(edit rng: random.Rng) -> Atom {
+  match rng.below(5) {
+    0 => :any_one
+    1 => :any_run
+    else => :plain(draw_char(edit rng))
+  }
+}
+
+fn draw_item(edit rng: random.Rng) -> Item {
+  if rng.chance(0.7) { return :atom(draw_atom(edit rng)) }
+  :brackets(List.filled_by(1 + rng.below(3), _ => {
+    List.filled_by(rng.below(3), _ => draw_atom(edit rng))
+  }))
+}
+
+pub fn draw_pattern(edit rng: random.Rng, max_items: Size) -> Pattern {
+  Pattern {
+    choices: List.filled_by(1 + rng.below(3), _ => {
+      List.filled_by(1 + rng.below(max_items), _ => draw_item(edit rng))
+    }),
+  }
+}

@@ -1,0 +1,84 @@
+import random
+import ./model
+
+// Returns those of the words that fit.
+fn fitting(spelling: Str, words: Str) -> Text {
+  pattern = parse(spelling)
+  words.words().filter(word => pattern.fits(word)).join(" ")
+}
+
+test "stars, question marks, choices and brackets" {
+  words = "king kyng kynge kng rex kingdom"
+  expect fitting("king|rex", words) == "king rex"
+  expect fitting("k(i|y)ng(e|)", words) == "king kyng kynge"
+  expect fitting("k?ng", words) == "king kyng"
+  expect fitting("k*ng", words) == "king kyng kng"
+  expect fitting("k(*m|?ng?)|?e*", words) == "kynge rex kingdom"
+  expect fitting("*", words) == words
+}
+
+test "a pattern is folded, and a question mark is one code point" {
+  expect fitting("CAF?", "café cafe caf cafés") == "café cafe"
+  expect fitting("CAFE\u{301}", "café cafe") == "café"
+  expect fitting("stra?e", "strasse") == "" and fitting("Stra??e", "strasse") == "strasse"
+  expect fitting(each("Straße", "Stra\\ße", "ſtra\u{ad}sse"), "strasse") == "strasse"
+  expect fitting(each("*Σ", "λογος", "ΛΟΓΟΣ*"), transcript.word_key("λογος")) != ""
+}
+
+test "a backslash makes the next character plain, and others stand for themselves" {
+  expect fitting(`why\?`, "why whys why? why?!") == "why? why?!"
+  expect fitting(`a\|b|\(\*\\\)`, `a b a|b (*\) (x\)`) == `a|b (*\)`
+  expect fitting("[ab].+", "a a. ab [ab].+") == "[ab].+"
+}
+
+test "marks may be dropped from a word's ends, but the pattern's own count" {
+  expect fitting("king", "king king, “king!” king's kingdom k.ing -king") == "king king, “king!”"
+  expect fitting("king,", `"king," king king.,`) == `"king,"`
+}
+
+test "dropping marks has to leave a character" {
+  expect fitting(each("()", "(|)", "(a|)"), ". ... b") == ""
+  expect fitting(each("*", "?", ",|."), ". .,;") == ". .,;"
+}
+
+test "just the listed characters are marks" {
+  for code in 0..0x3100 {
+    c = Char.of(u32(code)) else continue
+    expect is_mark(c) == model.marks.contains("{c}")
+  }
+}
+
+test "a bad pattern is refused with its first fault" {
+  (spellings, fault) = each(
+    (`K(i|yng ( a(| a(\) (a\`, Fault.unclosed),
+    (`) a)( (a)) \(a)`, Fault.unopened),
+    ("((a)) (a|(b)) a((", Fault.nested),
+    ("| |a a| a||b (a)| |)", Fault.empty_choice),
+    (`\ a\ a\\\ a|\`, Fault.lone_escape),
+  )
+
+  for spelling in spellings.words() {
+    expect parse(spelling) fails BadPattern { spelling: quoted, fault: found }
+      and quoted == spelling
+      and found == fault
+  }
+}
+
+test "a pattern fits just the words that the model says" (seed: u32) {
+  var rng = random.new(seed)
+  drawn = model.draw_pattern(edit rng, 4)
+  pattern = parse(drawn.text())
+  for _ in 0..40 {
+    word = model.draw_spelling(edit rng, 6)
+    expect pattern.fits(word) == drawn.fits(word)
+  }
+}
+
+test "many stars or brackets don't stall it" {
+  long = "a".repeat(200)
+  for piece in ["*a", "(a|)", "(a|a)", "(*|*a)"] {
+    expect fitting(piece.repeat(40) + "b", long) == ""
+  }
+
+  expect fitting("*a".repeat(40), long) == long
+}
