@@ -124,9 +124,80 @@ fn Pattern.reach(self, take from: List<Size>) -> List<Size> {
   reached
 }
 
-// Whether it fits the folded word, or what's left once some marks are dropped from its ends.
-pub fn Pattern.fits(self, word: Str) -> Bool {
-  var state = @start()
-  for c in word.chars { state = @after(state, c) }
-  state.fits
+// Tries a pattern on one word after another. It numbers the states that it meets, and remembers
+// where each character led from each, so that most characters take a single lookup.
+pub type Matcher {
+  pattern: read Pattern,
+  capacity: Size,
+  used: Size = 0,  // Like the capacity, it's roughly how many numbers are remembered.
+  states: List<State> = [],
+  numbers: Map<State, u32> = Map(),
+  ascii_moves: List<u32> = [],  // By state and then by character.
+  other_moves: Map<(u32, Char), u32> = Map(),
+}
+
+// The numbers of the state from which no word can fit and of the first state, and then one that no
+// state has.
+const hopeless: u32 = 0
+const beginning: u32 = 1
+const unknown = u32.max_value()
+
+// Some patterns have millions of states, so it forgets them all whenever it's over its capacity.
+pub fn Matcher.new(pattern: Pattern, capacity: Size = 1 << 21) -> Matcher {
+  var matcher = Matcher { pattern, capacity }
+  matcher.forget()
+  matcher
+}
+
+fn Matcher.forget(edit self) {
+  self = Matcher { pattern: @pattern, capacity: @capacity }
+  _ = @number_of(State { next: [], is_all_marks: false, fits: false })
+  _ = @number_of(@pattern.start())
+}
+
+fn Matcher.number_of(edit self, take state: State) -> u32 {
+  if @numbers.get(state) is some(known) { return known }
+
+  number = u32(@states.size)
+  @used += 128 + 2 * state.next.size
+  @ascii_moves.grow_by(128, unknown)
+  @numbers[state] = number
+  @states.push(state)
+  number
+}
+
+// Whether the pattern fits the folded word, or what's left once some marks are dropped from its
+// ends.
+pub inline fn Matcher.fits(edit self, word: Str) -> Bool {
+  var state = beginning
+  for c in word.chars {
+    known = if Int(c) < 128 {
+      @ascii_moves[128 * Int(state) + Int(c)]
+    } else {
+      @other_moves.get((state, c)) else unknown
+    }
+
+    state = if known != unknown { known } else { @learn_move(state, c) }
+    if state == hopeless { return false }
+  }
+
+  @states[state].fits
+}
+
+fn Matcher.learn_move(edit self, from: u32, c: Char) -> u32 {
+  state = @pattern.after(@states[from], c)
+  if @used > @capacity {
+    @forget()
+    return @number_of(state)
+  }
+
+  to = @number_of(state)
+  if Int(c) < 128 {
+    @ascii_moves[128 * Int(from) + Int(c)] = to
+  } else {
+    @other_moves[(from, c)] = to
+    @used += 4
+  }
+
+  to
 }

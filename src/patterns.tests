@@ -4,7 +4,8 @@ import ./model
 // Returns those of the words that fit.
 fn fitting(spelling: Str, words: Str) -> Text {
   pattern = parse(spelling)
-  words.words().filter(word => pattern.fits(word)).join(" ")
+  var matcher = Matcher.new(pattern)
+  words.words().filter(word => matcher.fits(word)).join(" ")
 }
 
 test "stars, question marks, choices and brackets" {
@@ -64,13 +65,14 @@ test "a bad pattern is refused with its first fault" {
   }
 }
 
-test "a pattern fits just the words that the model says" (seed: u32) {
+test "a pattern fits just the words that the model says, however little is remembered" (seed: u32) {
   var rng = random.new(seed)
   drawn = model.draw_pattern(edit rng, 4)
   pattern = parse(drawn.text())
+  var matcher = Matcher.new(pattern, rng.below(4000))
   for _ in 0..40 {
     word = model.draw_spelling(edit rng, 6)
-    expect pattern.fits(word) == drawn.fits(word)
+    expect matcher.fits(word) == drawn.fits(word)
   }
 }
 
@@ -81,4 +83,14 @@ test "many stars or brackets don't stall it" {
   }
 
   expect fitting("*a".repeat(40), long) == long
+}
+
+test "a pattern with very many states is matched in bounded memory" {
+  pattern = parse("*a" + "?".repeat(20))
+  var matcher = Matcher.new(pattern, 5000), rng = random.new(1)
+  for _ in 0..50 {
+    word = List.filled_by(40, _ => if rng.chance(0.5) { "a" } else { "é" })
+    expect matcher.fits(word.join("")) == (word[19] == "a")
+    expect matcher.states.size < 50
+  }
 }

@@ -4,6 +4,7 @@
 // 8 bytes each, and then the records. Another part has the references to the groups.
 import cores
 import file_changes { Writer }
+import io
 import masks
 import ./bad_index { BadIndex }
 import ./parts { Part, PartFile, Range, load_size, reference_size }
@@ -63,6 +64,24 @@ pub fn Records.read(self, file: PartFile, number: Int) -> List<u8> {
   file.read(group, range_at(file.read(group, Range { start: at, end: at + 16 }), 0))
 }
 
+pub fn Records.group_count(self) -> Size { @count.ceil_div(group_size) }
+
+// Visits each record of one group, in order.
+pub inline fn Records.read_group<E>(
+  self,
+  file: PartFile,
+  group: Size,
+  visit: fn([u8]) fails E | BadIndex | io.Error,
+) {
+  require group < @group_count()
+
+  part = file.part_at(@groups, group)
+  size = min(group_size, @count - group * group_size)
+  offsets = file.read(part, Range { start: 0, end: 8 * size + 8 })
+  ranges = List.filled_by(size, position => range_at(offsets, position))
+  file.read_each(part, ranges, (_, record) => visit(record))
+}
+
 fn range_at(offsets: [u8], position: Int) -> Range {
   Range { start: load_size(offsets, 8 * position), end: load_size(offsets, 8 * position + 8) }
 }
@@ -111,7 +130,7 @@ pub type Loaded { groups: List<Group> }
 const few_records = 500
 
 pub fn Records.load(self, file: PartFile, wanted: Wanted) -> Loaded {
-  numbers = List.filled_by(@count.ceil_div(group_size), group => group)
+  numbers = List.filled_by(@group_count(), group => group)
   if wanted.bits.sum(bits => Int(bits.count_ones())) <= few_records {
     return Loaded { groups: numbers.map(group => @load_group(file, wanted, group)) }
   }

@@ -5,12 +5,14 @@
 // It has their count in 1 byte, a word's number and its count of places for each, in 4 bytes each,
 // and then the keys (strings.stet). The lowest level has every word, and each level above has the
 // first word of each node below it. The top level has one node.
+import cores
 import file_changes { Writer }
 import parallel
 import ./bad_index { BadIndex }
 import ./blocks { WordId }
 import ./lexicon { Keys }
 import ./parts { PartFile }
+import ./patterns { Matcher, Pattern }
 import ./records { Records }
 import ./strings
 
@@ -85,16 +87,27 @@ fn write_node(edit out: List<u8>, keys: Keys, words: [Sortable]) {
   strings.write(edit out, texts)
 }
 
+data Node { record: [u8], count: Size, texts: [u8] }
+
+inline fn Node.of(record: [u8]) -> Node {
+  count = Int(record.first() else fail BadIndex.malformed)
+  texts = record.slice(1 + 8 * count, record.size) else fail BadIndex.malformed
+  Node { record, count, texts }
+}
+
+inline fn Node.entry(self, position: Size) -> Entry {
+  at = 1 + 8 * position
+  Entry { word: @record.load_le32(at), place_count: @record.load_le32(at + 4) }
+}
+
 pub fn find(file: PartFile, levels: [Records], key: [u8]) -> Entry? {
   var number = 0
   for depth, level in levels {
-    node = level.read(file, number)
-    count = Int(node.first() else fail BadIndex.malformed)
-    texts = node.slice(1 + 8 * count, node.size) else fail BadIndex.malformed
-    position = try last_up_to(texts, count, key)
-    if depth == levels.size - 1 and strings.get(texts, position) == key {
-      at = 1 + 8 * position
-      return Entry { word: node.load_le32(at), place_count: node.load_le32(at + 4) }
+    record = level.read(file, number)
+    node = Node.of(record)
+    position = try last_up_to(node.texts, node.count, key)
+    if depth == levels.size - 1 and strings.get(node.texts, position) == key {
+      return node.entry(position)
     }
 
     number = Size.of(number * node_size + position) else fail BadIndex.malformed
@@ -112,4 +125,40 @@ fn last_up_to(texts: [u8], count: Size, key: [u8]) -> Size? {
   }
 
   Size.of(low - 1)
+}
+
+// Returns the words that each pattern fits, in code-point order. It tries every word, with a
+// stretch of them on each core.
+pub fn fitting(file: PartFile, levels: [Records], patterns: [Pattern]) -> List<List<Entry>> {
+  lowest = levels.last() else return List.filled(patterns.size, List<Entry>())
+  groups: List<Size> = List.filled_by(lowest.group_count(), group => group)
+  stretches = groups.chunks(max(groups.size.ceil_div(cores.count()), 1)).list()
+  found = cores.map(stretches, stretch => fitting_in(file, lowest, stretch, patterns))
+  List.filled_by(patterns.size, k => found.flat_map(in_stretch => in_stretch[k]))
+}
+
+fn fitting_in(
+  file: PartFile,
+  lowest: Records,
+  groups: [Size],
+  patterns: [Pattern],
+) -> List<List<Entry>> {
+  var matchers = patterns.map(pattern => Matcher.new(pattern))
+  var found = List.filled(patterns.size, List<Entry>())
+  for group in groups {
+    lowest.read_group(file, group, record => {
+      node = Node.of(record)
+      keys = List.filled_by(node.count, position => {
+        strings.get(node.texts, position).utf8() else fail BadIndex.malformed
+      })
+
+      for k, edit matcher in matchers {
+        for position, key in keys {
+          if matcher.fits(key) { found[k].push(node.entry(position)) }
+        }
+      }
+    })
+  }
+
+  found
 }
