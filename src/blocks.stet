@@ -513,6 +513,11 @@ inline fn Unpacker.departures_at(self) -> Size {
   @penalties_at() + packing.packed_size(@count, @penalty_width)
 }
 
+// How far the posting's key is past the one before.
+pub inline fn Unpacker.gap(self, i: Position) -> Int {
+  fields.read(@bytes, 8 * header_size + i * @gap_width, @gap_width)
+}
+
 // `load` says that this is the posting's penalty.
 pub spec fn Unpacker.penalty_at(self, i: Int) -> Int {
   start = header_size + fields.size_of(@count, @gap_width)

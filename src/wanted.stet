@@ -14,6 +14,8 @@ pub fn Filter.new(count: Size) -> Filter {
   Filter { bits: List.filled(1 << (u64(count).bit_width() + 1).clamp(8, 17), u32(0)) }
 }
 
+pub fn Filter.open() -> Filter { Filter { bits: [u32.max_value()] } }
+
 pub spec fn Filter.admits(self, place: u32) -> Bool { has_place(@bits, place) }
 
 spec fn has_place(bits: [u32], place: u32) -> Bool {
@@ -86,4 +88,11 @@ pub data Wanted { filter: Filter, span: Span }
 
 pub spec fn Wanted.has(self, place: Int) -> Bool {
   @span.has(place) and (not (0 <= place < 1 << 32) or @filter.admits(u32(place)))
+}
+
+// It's true of each wanted place, and perhaps of others between the span's ends.
+pub inline fn Wanted.lets_through(self, place: u32) -> Bool {
+  bits = @filter.bits[..]
+  (bits[(place / 32) & u32(bits.size - 1)] >> (place % 32)) & 1 == 1
+    and @span.lowest <= place <= @span.highest
 }
