@@ -236,8 +236,9 @@ pub fn Partial.extend(edit self, offers: Offers, distance: Int, allowance: Allow
 }
 
 // Matches with the same total penalty, in reading order. `departures` has one for each word of each
-// match, or may be empty if there are none.
-pub data Run { total: Int, starts: List<u32>, departures: List<WordId> }
+// match, or may be empty if there are none. So has `words`, which is empty in a plain search, where
+// every match has the phrase's own.
+pub data Run { total: Int, starts: List<u32>, departures: List<WordId>, words: List<WordId> = [] }
 
 pub spec fn are_within(runs: [Run], allowance: Int) -> Bool {
   every run in runs { run.total <= allowance }

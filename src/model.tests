@@ -212,3 +212,34 @@ pub fn draw_pattern(edit rng: random.Rng, max_items: Size) -> Pattern {
     }),
   }
 }
+
+// Of the readings that fit, it's the cheapest. A tie goes to the likeliest, or else to the first in
+// code-point order.
+fn word_used(rivals: [Rival], pattern: Pattern) -> Text? {
+  likeliest = try rivals.first_where(r => rivals.all(other => r.penalty <= other.penalty))
+  fitting = rivals.filter(r => pattern.fits(r.word))
+  fitting.min_by(r => (r.penalty, r.word != likeliest.word, r.word.char_list()))?.word
+}
+
+pub fn expected_pattern_output(lines: [Line], phrase: [Pattern], allowance: Int) -> Text {
+  spots = spots_of(lines)
+  var found = List<(Int, Text)>()
+  for start in 0..spots.size - phrase.size + 1 {
+    run = spots[start..start + phrase.size]
+    used = List.filled_by(run.size, i => word_used(run[i].rivals, phrase[i])).filter_map(w => w)
+    if used.size < phrase.size { continue }
+    one = match_at(run, used) else continue
+    if one.0 <= allowance { found.push(one) }
+  }
+
+  found.sorted_by(one => one.0).map(one => one.1).join("")
+}
+
+// Gives each reading one of `count` drawn spellings.
+pub fn with_spellings(edit rng: random.Rng, lines: [Line], count: Size) -> List<Line> {
+  spellings = List.filled_by(count, _ => draw_spelling(edit rng, 2 + count / 200))
+  lines.map(line => {
+    :place(rivals) = line else return line
+    Line.place(rivals.map(rival => Rival { ..rival, word: spellings[rng.below(count)] }))
+  })
+}

@@ -78,6 +78,7 @@ pub fn Printer.new(stored: Index, spellings: [Str], take runs: List<Run>) -> Pri
     line_count += run.starts.size
     ends.push(line_count)
     for departure in run.departures { texts.add(departure / texts_per_record) }
+    for word in run.words { texts.add(word / texts_per_record) }
   }
 
   if line_count > stored.root.pages.count {
@@ -99,6 +100,15 @@ pub fn Printer.new(stored: Index, spellings: [Str], take runs: List<Run>) -> Pri
     texts: stored.root.texts.load(stored.file, texts),
     pages: stored.root.pages.load(stored.file, on_pages),
   }
+}
+
+// For the matches of this many patterns, which have their own words.
+pub fn Printer.for_patterns(stored: Index, count: Size, take runs: List<Run>) -> Printer {
+  proved require is_cheapest_first(runs)
+  claim if succeeds { result.totals() == totals_of(runs) }
+
+  // These spellings only serve to guess how long a line is.
+  Printer.new(stored, List<Str>.filled(count, "any_word"), runs)
 }
 
 // Returns what it printed, for proofs.
@@ -191,14 +201,11 @@ fn Printer.text_of_lines(self, start: Size, end: Size) -> List<u8> {
     run = @runs[position]
     first = run.starts.size - (@ends[position] - line)
     count = min(@ends[position], end) - line
-    departures = if run.departures.is_empty() {
-      run.departures[..]
-    } else {
-      run.departures[first * @words.size..(first + count) * @words.size]
-    }
+    starts = run.starts[first..first + count]
+    (departures, used) = (@rows_of(run.departures, first, count), @rows_of(run.words, first, count))
 
     spec (text, totals) = (out[..size], @totals()[start..line])
-    size = @add_lines(edit out, size, run.total, run.starts[first..first + count], departures)
+    size = @add_lines(edit out, size, run.total, starts, departures, used)
     proof {
       lines.lines_join(text, totals, out[text.size..size], lines.repeated(run.total, count))
     }
@@ -209,6 +216,11 @@ fn Printer.text_of_lines(self, start: Size, end: Size) -> List<u8> {
 
   out.truncate(size)
   out
+}
+
+// Returns some matches' share of a run's departures or words.
+inline fn Printer.rows_of(self, all: [WordId], first: Int, count: Int) -> [WordId] {
+  if all.is_empty() { all } else { all[first * @words.size..(first + count) * @words.size] }
 }
 
 // Here and below, the text is the bytes of `out` before `at`, and the result is its new end.
@@ -223,6 +235,7 @@ simd fn Printer.add_lines(
   total: Int,
   starts: [u32],
   departures: [WordId],
+  used: [WordId],
 ) -> Size {
   proved require from <= out.size
   claim if succeeds {
@@ -235,6 +248,7 @@ simd fn Printer.add_lines(
 
   // Fetching these first, in a loop that has no surprises, lets their cache misses overlap.
   likeliest = departures.map(departure => @text_of(departure))
+  used_texts = used.map(word => @text_of(word))
   while next < starts.size {
     // A page's first line is the model for its others, as far as the word's number.
     page = @page_at(starts[next])
@@ -261,7 +275,9 @@ simd fn Printer.add_lines(
         at = @put_ending(edit out, at, start + word_count - 1)
       }
 
-      at = if departures.is_empty() {
+      at = if not used.is_empty() {
+        put_used(edit out, at, used_texts.chunk(next, word_count), likeliest, next * word_count)
+      } else if departures.is_empty() {
         put(edit out, at, @plain_phrase.bytes, @plain_phrase.size)
       } else {
         @put_words(edit out, at, likeliest.chunk(next, word_count))
@@ -347,6 +363,33 @@ inline fn Printer.put_words(self, edit out: List<u8>, from: Size, likeliest: [Wo
     } else {
       at = put(edit out, at, word.before_likeliest.bytes, word.before_likeliest.size)
       at = put_short(edit out, put(edit out, at, likeliest[i].bytes, likeliest[i].size), "]")
+    }
+  }
+
+  put_short(edit out, at, "\n")
+}
+
+// Adds the words that a match of patterns used. Their departures, if there are any, are those of
+// `likeliest` from `first` on.
+fn put_used(
+  edit out: List<u8>,
+  from: Size,
+  used: [WordText],
+  likeliest: [WordText],
+  first: Size,
+) -> Size {
+  proved require from <= out.size
+  claim adds_to(old out, from, out, result) and from < result and out[result - 1] == '\n'
+
+  var at = from
+  for i, word in used {
+    at = if i == 0 { put_short(edit out, at, "\t") } else { put_short(edit out, at, " ") }
+    if likeliest.get(first + i) is some(other) and other.size > 0 {
+      at = put(edit out, put_short(edit out, at, "["), word.bytes, word.size)
+      at = put(edit out, put_short(edit out, at, "|"), other.bytes, other.size)
+      at = put_short(edit out, at, "]")
+    } else {
+      at = put(edit out, at, word.bytes, word.size)
     }
   }
 

@@ -5,6 +5,8 @@ import system { FakeDisk }
 import ./builder { BadTranscript, NoManuscript, Sizes }
 import ./fixtures { built, first_chunks, forged, index_of, open_index }
 import ./model { Line, draw_lines, draw_word }
+import ./pattern_search
+import ./patterns
 import ./search
 import ./v1/fixtures as v1
 import ./v1/transcript as v1_transcript
@@ -14,7 +16,18 @@ with Fs, Disk, FileInfo, FileControl = FakeDisk.new()
 fn output_of(stored: Index, words: [Text], allowance: Int) -> Text {
   spellings = words.map(word => word[..])
   phrase = search.look_up(stored, spellings) else return ""
-  printer = Printer.new(stored, spellings, search.find(stored, phrase, allowance))
+  text_from(Printer.new(stored, spellings, search.find(stored, phrase, allowance)))
+}
+
+fn pattern_output_of(stored: Index, spellings: [Text], allowance: Int) -> Text {
+  parsed = spellings.map(spelling => patterns.parse(spelling))
+  phrase = pattern_search.look_up(stored, parsed) else return ""
+  text_from(
+    Printer.for_patterns(stored, phrase.size, pattern_search.find(stored, phrase, allowance))
+  )
+}
+
+fn text_from(printer: Printer) -> Text {
   List.filled_by(printer.piece_count(), number => printer.piece(number).text).flatten().utf8_lossy()
 }
 
@@ -276,9 +289,110 @@ test "an index that's been altered and given new checksums can't crash or hang a
           expect bad is :malformed | :bad_checksum
           refused += Int(bad is :malformed)
         }
+
+        _ = pattern_output_of(open_index(), ["a|b", "*"], 99) catch BadIndex(bad) {
+          expect bad is :malformed | :bad_checksum
+        }
       }
     }
   }
 
   expect refused > tried / 10
+}
+
+fn check_patterns_against_model(edit rng: random.Rng, lines: [Line], max_penalty: Int) {
+  stored = draw_index(edit rng, lines)
+  for length in [1, 2, 2, 3, 4] {
+    phrase = List.filled_by(length, _ => model.draw_pattern(edit rng, 2))
+    spellings = phrase.map(pattern => pattern.text())
+    for allowance in [rng.below(length * max_penalty / 2 + 1), Int.max_value()] {
+      expect pattern_output_of(stored, spellings, allowance)
+        == model.expected_pattern_output(lines, phrase, allowance)
+    }
+  }
+}
+
+test "a pattern search prints what the model does" (seed: u32, line_count: u8, scale: Scale) {
+  var rng = random.new(seed)
+  lines = draw_lines(edit rng, line_count, scale.max_penalty)
+  check_patterns_against_model(
+    edit rng,
+    model.with_spellings(edit rng, lines, 12),
+    scale.max_penalty,
+  )
+}
+
+test "a pattern search prints what the model does, with long lists or many words to a shelf" {
+  set_time_limit(120s)
+  var rng = random.new(5)
+  (spelling_count, max_penalty) = each((4, 2), (4, 100), (1500, 9))
+  lines = model.with_spellings(edit rng, draw_lines(edit rng, 2000, max_penalty), spelling_count)
+  check_patterns_against_model(edit rng, lines, max_penalty)
+}
+
+// Returns the total of each line, by its manuscript and its reference.
+fn totals_in(output: Str) -> Map<Text, Int> {
+  var totals = Map<Text, Int>()
+  for line in output.lines() {
+    [total, manuscript, reference, _] = line.split('\t').list() else panic("it has four columns")
+    expect not totals.has("{manuscript} {reference}")
+    totals["{manuscript} {reference}"] = total.to_int() else panic("a total is a number")
+  }
+
+  totals
+}
+
+// Neither this nor the next uses the model's answers.
+test "a pattern search finds what plain searches for all the combinations do" (seed: u32) {
+  var rng = random.new(seed), combinations: List<List<Text>> = [[]], spellings = List<Text>()
+  stored = draw_index(edit rng, draw_lines(edit rng, 80, 9))
+  for _ in 0..1 + rng.below(3) {
+    words = List.filled_by(1 + rng.below(3), _ => draw_word(edit rng))
+    spellings.push(words.join("|"))
+    combinations = combinations.flat_map(shorter => words.map(word => shorter + [word]))
+  }
+
+  var lowest = Map<Text, Int>()
+  allowance = rng.below(12)
+  for combination in combinations {
+    for start, total in totals_in(output_of(stored, combination, allowance)) {
+      lowest[start] = min(total, lowest.get(start) else total)
+    }
+  }
+
+  expect totals_in(pattern_output_of(stored, spellings, allowance)) == lowest
+}
+
+test "raising a pattern search's allowance only adds lines, at the end" (seed: u32) {
+  var rng = random.new(seed), before = ""
+  stored = draw_index(edit rng, model.with_spellings(edit rng, draw_lines(edit rng, 60, 6), 12))
+  spellings = List.filled_by(1 + rng.below(3), _ => model.draw_pattern(edit rng, 2).text())
+  for allowance in 0..19 {
+    after = pattern_output_of(stored, spellings, allowance)
+    expect after.starts_with(before)
+    expect after[before.size..].lines().all(line => line.starts_with("{allowance}\t"))
+    before = after
+  }
+}
+
+test "a lone star takes a place's likeliest reading, and stops where nothing was read" {
+  text = "manuscript M\npage 1\nb:2 a:2 c:3\n.:0\n?\nd:0\nmanuscript N\npage 1\ne:0"
+  stored = index_of(text, Sizes { segment: each(1, 2, 100) })
+  expect pattern_output_of(stored, ["*", "*"], 1) == ""
+  expect pattern_output_of(stored, ["*", "*"], 99) == "2\tM\t1 word 1\tb .\n"
+}
+
+test "a pattern is tried on a control character, though that isn't printed" {
+  stored = index_of("manuscript M\npage 1\nx\u{1b}:0")
+  expect pattern_output_of(stored, ["x\u{1b}"], 0) == "0\tM\t1 word 1\tx\u{fffd}\n"
+  expect pattern_output_of(stored, ["x\u{fffd}"], 0) == ""
+}
+
+test "each match of a pattern has its own words, across pieces" {
+  set_time_limit(120s)
+  long = "x".repeat(each(1, 40))
+  places = List.filled_by(3000, i => "r{i % 7}:0 {long}{i}:1\n")
+  lines = List.filled_by(3000, i => "1\tM\t1 word {i + 1}\t[{long}{i}|r{i % 7}]\n")
+  expect pattern_output_of(index_of("manuscript M\npage 1\n" + places.join("")), ["x*"], 1)
+    == lines.join("")
 }
