@@ -1,5 +1,5 @@
 // handsearch build TRANSCRIPT... -o INDEX
-// handsearch search INDEX WORD... [-a N]
+// handsearch search INDEX WORD... [-a N] [-p]
 //
 // Like grep, it exits with 0 if all went well, 1 if a search found nothing, and 2 for a failure.
 import cli
@@ -12,9 +12,12 @@ import ./builder { BadTranscript, NoManuscript }
 import ./index { Index }
 import ./matches { Allowance }
 import ./parts
+import ./pattern_search
+import ./patterns { BadPattern }
 import ./results { Printer }
 import ./search
 import ./unseen
+import ./v1/checked_file { CheckedFile }
 import ./v1/results as v1_results
 
 // Searches machine-read manuscripts, through all the rival readings of their words.
@@ -33,14 +36,17 @@ data BuildOptions {
 
 data SearchOptions {
   allowance: Allowance = 0,  // the most that a match's penalties may add up to
+  pattern: Bool,             // read each word as a pattern, such as 'k(i|y)ng*'
 }
 
 Options is cli.Cli { command as "COMMAND" }
 BuildOptions is cli.Cli { out as "-o --out INDEX" }
-SearchOptions is cli.Cli { allowance as "-a --allowance N" }
+SearchOptions is cli.Cli { allowance as "-a --allowance N", pattern as "-p --pattern" }
 
 // A failure, worded for the user.
 type Problem { message: Text }
+
+fn no_words() -> Problem { Problem { message: "the phrase has no words" } }
 
 fn build_index(transcripts: [cli.FileOrDash], out: cli.File) {
   builder.build(transcripts.map(source => source.path()), out.path()) catch e {
@@ -97,7 +103,7 @@ fn print_matches(path: Path, text: Str, allowance: Allowance) -> Bool {
 
   seen = unseen.remove(text)
   spellings = unicode.words(seen)
-  if spellings.is_empty() { fail Problem { message: "the phrase has no words" } }
+  if spellings.is_empty() { fail no_words() }
 
   file = io.open(path)
   root = parts.root_of(file) else return v1_results.print_matches(file, spellings, allowance)
@@ -110,6 +116,31 @@ fn print_matches(path: Path, text: Str, allowance: Allowance) -> Bool {
   true
 }
 
+// Does the same for a phrase of patterns.
+fn print_pattern_matches(path: Path, text: Str, allowance: Allowance) -> Bool {
+  seen = unseen.remove(text)
+  spellings = unicode.words(seen)
+  if spellings.is_empty() { fail no_words() }
+
+  parsed = spellings.map(spelling => patterns.parse(spelling)) catch BadPattern(bad) {
+    fail Problem { message: "bad pattern '{bad.spelling}': {bad.fault.message}" }
+  }
+
+  file = io.open(path)
+  root = parts.root_of(file) else {
+    _ = CheckedFile.open(file)  // This fails unless it's in the first format.
+    fail BadIndex.first_format
+  }
+
+  stored = Index.open(file, root)
+  phrase = pattern_search.look_up(stored, parsed) else return false
+  found = pattern_search.find(stored, phrase, allowance)
+  if found.is_empty() { return false }
+
+  _ = Printer.for_patterns(stored, phrase.size, found).print()
+  true
+}
+
 fn run(command: Command) -> u8 {
   match command {
     :build(transcripts, options) => {
@@ -117,7 +148,12 @@ fn run(command: Command) -> u8 {
       0
     }
     :search(file, words, options) => {
-      has_any = print_matches(file.path(), words.join(" "), options.allowance) catch BadIndex(bad) {
+      text = words.join(" ")
+      has_any = (if options.pattern {
+        print_pattern_matches(file.path(), text, options.allowance)
+      } else {
+        print_matches(file.path(), text, options.allowance)
+      }) catch BadIndex(bad) {
         fail Problem { message: "{file.text()}: {bad.message}" }
       }
 
