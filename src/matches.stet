@@ -15,6 +15,15 @@ pub type Offers {
 
 pub fn Offers.new() -> Offers { Offers {} }
 
+// Each offer has its number, counted from 1, in place of a departure. So a run's departures say
+// which offers its matches used.
+pub fn Offers.numbered(take places: List<u32>, take penalties: List<Penalty>) -> Offers {
+  require penalties.size == places.size
+
+  departures = List.filled_by(places.size, i => u32(i + 1))
+  Offers { places, penalties, departures }
+}
+
 pub spec fn Offers.has(self, place: Int, penalty: Int) -> Bool {
   any i in 0..@places.size { @places[i] == place and @penalties[i] == penalty }
 }
@@ -61,7 +70,7 @@ pub fn Offers.clear(edit self) {
 }
 
 // An offer's place, above its position among the offers.
-type Numbered = u64
+pub type Numbered = u64
 
 inline fn numbered(place: u32, position: u32) -> Numbered {
   claim place_of(result) == place and position_of(result) == position
@@ -69,12 +78,12 @@ inline fn numbered(place: u32, position: u32) -> Numbered {
   (u64(place) << 32) | u64(position)
 }
 
-inline fn place_of(offer: Numbered) -> Int { Int(offer >> 32) }
+pub inline fn place_of(offer: Numbered) -> Int { Int(offer >> 32) }
 
-inline fn position_of(offer: Numbered) -> u32 { u32.wrap(offer) }
+pub inline fn position_of(offer: Numbered) -> u32 { u32.wrap(offer) }
 
 // Returns each offer once, in order of place.
-fn sort_by_place(places: [u32]) -> List<Numbered> {
+pub fn sort_by_place(places: [u32]) -> List<Numbered> {
   require places.size <= 1 << 32
   claim every offer in result {
     position_of(offer) < places.size and place_of(offer) == places[position_of(offer)]

@@ -3,13 +3,13 @@
 // Each pattern becomes the set of words that it fits, which has at most one chosen offer at each
 // place. Those are joined as a plain search's words are (search.stet), from the rarest set up.
 import cores
-import ./blocks { WordId }
+import ./blocks { WordId, no_word }
 import ./index { Index }
-import ./matches { Allowance, Hit, Partial, Run }
+import ./matches { Allowance, Hit, Offers, Partial, Run }
 import ./patterns { Pattern }
 import ./vocabulary
 import ./wanted { Filter, Span, Wanted }
-import ./word_sets { Chosen, WordSet }
+import ./word_sets { Reading, WordSet }
 
 // Returns the words that each pattern fits, or none if one of them fits no word.
 pub fn look_up(stored: Index, phrase: [Pattern]) -> List<WordSet>? {
@@ -43,20 +43,30 @@ fn find_in(
 ) -> List<Run> {
   size = stored.root.segment_size
   span = Span { lowest: segment * size, highest: (segment + 1) * size - 1 }
-  first = phrase[offsets[0]].choose(stored, Wanted { filter: Filter.open(), span }, allowance)
-  var partial = Partial.of(first.offers, allowance), chosen: List<Chosen> = [first]
+  var chosen = List.filled(phrase.size, List<Reading>())
+  first = offsets[0]
+  chosen[first] = phrase[first].choose(stored, Wanted { filter: Filter.open(), span }, allowance)
+  var partial = Partial.of(offers_of(chosen[first]), allowance)
   for offset in offsets[1..] {
     if partial.hits.is_empty() { return [] }
-    distance = offset - offsets[0]
-    more = choose_past(stored, phrase[offset], partial.hits, distance, allowance)
-    partial.extend(more.offers, distance, allowance)
-    chosen.push(more)
+    chosen[offset] = choose_past(stored, phrase[offset], partial.hits, offset - first, allowance)
+    partial.extend(offers_of(chosen[offset]), offset - first, allowance)
   }
 
   var runs = partial.runs(offsets)
-  for edit run in runs { run.words = words_of(run.starts, offsets, chosen) }
+  for edit run in runs {
+    run.words = look_up_readings(edit run.departures, phrase, chosen)
+  }
+
   runs
 }
+
+fn offers_of(readings: [Reading]) -> Offers {
+  Offers.numbered(readings.map(reading => reading.place), readings.map(reading => reading.penalty))
+}
+
+// With more hits than this in a segment, hardly a block could be skipped.
+const few_hits = 30_000
 
 // Chooses for the places that are `distance` past the hits.
 fn choose_past(
@@ -65,20 +75,29 @@ fn choose_past(
   hits: [Hit],
   distance: Int,
   allowance: Allowance,
-) -> Chosen {
+) -> List<Reading> {
   require hits.size > 0
 
   var filter = Filter.new(hits.size)
   filter.add(hits.size, distance, i => hits[i].place)
   (lowest, highest) = (hits[0].place + distance, hits[hits.size - 1].place + distance)
-  set.choose(stored, Wanted { filter, span: Span { lowest, highest, hits, distance } }, allowance)
+  guides = if hits.size <= few_hits { hits } else { hits[..0] }
+  span = Span { lowest, highest, hits: guides, distance }
+  set.choose(stored, Wanted { filter, span }, allowance)
 }
 
-fn words_of(starts: [u32], offsets: [Size], chosen: [Chosen]) -> List<WordId> {
-  var words = List.filled(starts.size * offsets.size, blocks.no_word)
-  for step, offset in offsets {
-    for row, start in starts {
-      words[row * offsets.size + offset] = chosen[step].word_at(start + offset)
+// Takes the numbers of the chosen readings that some matches used. Replaces each with its reading's
+// departure, and returns the readings' words.
+fn look_up_readings(
+  edit numbers: [WordId],
+  phrase: [WordSet],
+  chosen: [List<Reading>],
+) -> List<WordId> {
+  var words = List.filled(numbers.size, no_word)
+  for offset, set in phrase {
+    for at in offset..numbers.size by phrase.size {
+      reading = chosen[offset][numbers[at] - 1]
+      (words[at], numbers[at]) = (set.word_of(reading), reading.departure)
     }
   }
 

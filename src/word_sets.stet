@@ -5,7 +5,7 @@
 import ./bad_index { BadIndex }
 import ./blocks { Key, Penalty, SegmentStart, Unpacker, WordId, no_word }
 import ./index { Index, texts_per_record }
-import ./matches { Allowance, Offers }
+import ./matches { Allowance, position_of }
 import ./parts { Part, PartFile, Sweep }
 import ./shelves { end_key, list_in, tier_count }
 import ./skips { Sought }
@@ -46,45 +46,41 @@ pub fn WordSet.new(stored: Index, entries: [Entry]) -> WordSet {
 }
 
 // One place that offers one of the set's words.
-data Candidate { place: u32, penalty: Penalty, rank: Rank, departure: WordId }
+pub data Reading { place: u32, penalty: Penalty, rank: Rank, departure: WordId }
 
 // The lower penalty wins, then the place's likeliest reading, and then the earlier word.
-inline fn Candidate.beats(self, other: Candidate) -> Bool {
+inline fn Reading.beats(self, other: Reading) -> Bool {
   if @penalty != other.penalty { return @penalty < other.penalty }
   other.departure != no_word and (@departure == no_word or @rank < other.rank)
 }
 
-// The offer that's used at each place, in order of place, and the word of each.
-pub data Chosen { offers: Offers, words: List<WordId> }
+pub inline fn WordSet.word_of(self, reading: Reading) -> WordId { @words[reading.rank - 1] }
 
-// The place has to be one of those that were chosen for.
-pub inline fn Chosen.word_at(self, place: Int) -> WordId {
-  @words[@offers.places.partition_point(other => other < place)]
+// Returns the reading that's used at each wanted place that offers any of the words within the
+// budget, and perhaps at a few others between the span's ends. They're in order of place.
+pub fn WordSet.choose(self, stored: Index, wanted: Wanted, budget: Allowance) -> List<Reading> {
+  best_at_each_place(@gather(stored, wanted, budget))
 }
 
-// Chooses for each wanted place that offers any of the words within the budget, and perhaps for a
-// few others between the span's ends.
-pub fn WordSet.choose(self, stored: Index, wanted: Wanted, budget: Allowance) -> Chosen {
-  var candidates = @gather(stored, wanted, budget)
-  candidates.sort_by_int(candidate => candidate.place)
-
-  var chosen = Chosen { offers: Offers.new(), words: [] }, at = 0
-  while at < candidates.size {
-    var best = candidates[at]
-    while at < candidates.size and candidates[at].place == best.place {
-      if candidates[at].beats(best) { best = candidates[at] }
-      at += 1
+fn best_at_each_place(readings: [Reading]) -> List<Reading> {
+  order = matches.sort_by_place(readings.map(reading => reading.place))
+  var best = List<Reading>()
+  best.reserve(order.size)
+  for done, next in order {
+    if order.get(done + 32) is some(later) { readings.prefetch(position_of(later)) }
+    reading = readings[position_of(next)]
+    if edit best.last() is some(rival) and rival.place == reading.place {
+      if reading.beats(rival) { rival = reading }
+    } else {
+      best.push(reading)
     }
-
-    chosen.offers.push(best.place, best.penalty, best.departure)
-    chosen.words.push(@words[best.rank - 1])
   }
 
-  chosen
+  best
 }
 
-fn WordSet.gather(self, stored: Index, wanted: Wanted, budget: Allowance) -> List<Candidate> {
-  var candidates = List<Candidate>(), block = Unpacker.new()
+fn WordSet.gather(self, stored: Index, wanted: Wanted, budget: Allowance) -> List<Reading> {
+  var readings = List<Reading>(), block = Unpacker.new()
   size = stored.root.segment_size
   for rows in @by_shelf {
     (first, end) =
@@ -92,11 +88,11 @@ fn WordSet.gather(self, stored: Index, wanted: Wanted, budget: Allowance) -> Lis
     for segment in first..end {
       first_place = SegmentStart.of(segment * size) else fail BadIndex.malformed
       request = Request { ranks: rows.ranks, first_place, wanted, budget }
-      request.add_shelf(edit candidates, stored.file, rows.parts[segment], edit block)
+      request.add_shelf(edit readings, stored.file, rows.parts[segment], edit block)
     }
   }
 
-  candidates
+  readings
 }
 
 // Asks one shelf of one segment for its ranked rows' offers that are wanted and within the budget.
@@ -104,7 +100,7 @@ data Request { ranks: [Rank], first_place: SegmentStart, wanted: read Wanted, bu
 
 simd fn Request.add_shelf(
   self,
-  edit candidates: List<Candidate>,
+  edit readings: List<Reading>,
   file: PartFile,
   part: Part,
   edit block: Unpacker,
@@ -120,7 +116,7 @@ simd fn Request.add_shelf(
   for i, j in needed {
     sweep.reach(file, part, ranges, i)
     block.load(sweep.bytes_of(ranges[i]), located.first_keys[j], keys)
-    @add_block(edit candidates, block, located.first_keys[j])
+    @add_block(edit readings, block, located.first_keys[j])
   }
 }
 
@@ -137,12 +133,7 @@ inline fn Request.may_be_between(self, from: Key, to: Size) -> Bool {
   false
 }
 
-inline fn Request.add_block(
-  self,
-  edit candidates: List<Candidate>,
-  block: Unpacker,
-  first_key: Key,
-) {
+inline fn Request.add_block(self, edit readings: List<Reading>, block: Unpacker, first_key: Key) {
   var key: Int = first_key
   for i in 0..block.end {
     key += block.gap(i)
@@ -150,7 +141,7 @@ inline fn Request.add_block(
     if not @wanted.lets_through(place) { continue }
     rank = @ranks.get(row_in(key)) else continue
     if rank != not_in_set and block.penalty(i) <= @budget {
-      candidates.push(Candidate {
+      readings.push(Reading {
         place,
         penalty: block.penalty(i),
         rank,

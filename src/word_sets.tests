@@ -9,14 +9,12 @@ with Fs, Disk, FileInfo, FileControl = FakeDisk.new()
 fn chosen_from(places: Str, words: [Str], budget: Allowance, span: Span) -> Text {
   stored = index_of("manuscript M\npage 1\n{places}", Sizes { segment: each(1, 3, 1000) })
   entries = words.map(word => stored.look_up(word) else panic("each word is offered"))
-  chosen =
-    WordSet.new(stored, entries).choose(stored, Wanted { filter: Filter.open(), span }, budget)
-  List
-    .filled_by(chosen.words.size, i => {
-      place = chosen.offers.places[i]
-      word =
-        words[entries.map(entry => entry.word).find(chosen.word_at(place)) else panic("no word")]
-      "{place}:{word}:{chosen.offers.penalties[i]}"
+  set = WordSet.new(stored, entries)
+  set.choose(stored, Wanted { filter: Filter.open(), span }, budget)
+    .map(reading => {
+      position =
+        entries.find_where(entry => entry.word == set.word_of(reading)) else panic("no word")
+      "{reading.place}:{words[position]}:{reading.penalty}"
     })
     .join(" ")
 }
