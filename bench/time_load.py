@@ -4,7 +4,9 @@
     time_load.py PROGRAM pipe INDEX     runs the searches, and reads their results from a pipe
     time_load.py PROGRAM null INDEX     runs the searches, with their results sent to /dev/null
     time_load.py PROGRAM digest INDEX   prints a checksum of each search, to compare two programs
+    time_load.py PROGRAM patterns INDEX times some searches for patterns, one by one
 """
+import collections
 import glob
 import os
 import sys
@@ -38,6 +40,20 @@ def run(arguments):
 if mode == "build":
     took, peak = run(["build", *sorted(glob.glob("ms*.txt")), "-o", index])
     print(f"build: {took:.2f} s, {peak} MB of memory, {os.path.getsize(index) >> 20} MB of index")
+elif mode == "patterns":
+    counts = collections.Counter(line.split(":")[0] for line in open("ms000.txt") if ":" in line)
+    common = [word for word, _ in counts.most_common(300)]
+    for phrase in [
+        f"{common[0]} *qx(y|z)",
+        "?? ??",
+        "|".join(common) + " " + "|".join(common),
+        f"{common[0]} * {common[1]}",
+        "*a" * 20,
+        "(a|b|)" * 20,
+        "*",
+    ]:
+        took, peak = run(["search", index, "-p", phrase, "-a", "20"])
+        print(f"{took:5.2f} s {peak:5} MB  {phrase[:60]}")
 else:
     runs = [run(["search", index, *line.split()]) for line in open("searches")]
     times = sorted(took for took, _ in runs)

@@ -4,9 +4,11 @@
 It writes into the current folder, and prints how long each command took. An argument sets the
 number of places.
 """
+import functools
 import itertools
 import os
 import random
+import re
 import subprocess
 import sys
 import time
@@ -85,3 +87,47 @@ for phrase, allowance in [
     expected = scan(phrase, allowance)
     assert expected, f"{phrase} should have matches"
     assert run("search", "index", *phrase, "-a", str(allowance)) == (0, expected), phrase
+
+
+@functools.cache
+def readings_used(pattern):
+    """These words have no punctuation, so a pattern is just a regular expression."""
+    fitting = set(filter(re.compile(pattern.replace("?", ".").replace("*", ".*")).fullmatch, words))
+    return [None if fitting.isdisjoint(place) else
+            min((place[word], word != min(place, key=place.get), word)
+                for word in place.keys() & fitting)
+            for place in pool]
+
+
+def scan_patterns(phrase, allowance):
+    used = [readings_used(pattern) for pattern in phrase]
+    found = []
+    for start in itertools.compress(range(PLACES), map(used[0].__getitem__, drawn)):
+        last = start + len(phrase) - 1
+        if last >= PLACES or start // MANUSCRIPT != last // MANUSCRIPT:
+            continue
+        readings = [own[drawn[start + i]] for i, own in enumerate(used)]
+        if None in readings or (total := sum(reading[0] for reading in readings)) > allowance:
+            continue
+        places = [pool[i] for i in drawn[start:last + 1]]
+        shown = " ".join(f"[{word}|{min(place, key=place.get)}]" if departs else word
+                         for (_, departs, word), place in zip(readings, places))
+        where = position(start) + ("" if start // PAGE == last // PAGE else f" to {position(last)}")
+        found.append((total, start, f"{total}\tMS {start // MANUSCRIPT}\t{where}\t{shown}\n"))
+    return "".join(line for _, _, line in sorted(found))
+
+
+# The last runs across the end of the first segment, if there's more than one.
+edge = min((1 << 22) - (1 << 22) // MANUSCRIPT - 1, PLACES - 2)  # Each heading takes a place too.
+across = [max(pool[i], key=pool[i].get) for i in drawn[edge - 2:edge + 2]]
+across[1:3] = ["*", "*"]
+for phrase, allowance in [
+    ("*777".split(), 40),
+    ("w1? w(1|2|)0|*99".split(), 30),
+    ("w0 * w1".split(), 50),
+    (["w" + "(1|2|)" * 20 + "7", "w3"], 10),
+    (across, 160),
+]:
+    expected = scan_patterns(phrase, allowance)
+    assert expected, f"{phrase} should have matches"
+    assert run("search", "index", "-p", *phrase, "-a", str(allowance)) == (0, expected), phrase
