@@ -515,6 +515,14 @@ inline fn Unpacker.departures_at(self) -> Size {
 
 // How far the posting's key is past the one before.
 pub inline fn Unpacker.gap(self, i: Position) -> Int {
+  claim every postings: List<Posting> {
+    if @has(postings) and i < postings.size {
+      result == postings[i].key - postings[max(i - 1, 0)].key
+    }
+  } by {
+    keys_read_back(@bytes, postings)
+  }
+
   fields.read(@bytes, 8 * header_size + i * @gap_width, @gap_width)
 }
 

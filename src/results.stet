@@ -383,6 +383,8 @@ fn put_used(
 
   var at = from
   for i, word in used {
+    invariant adds_to(old out, from, out, at)
+
     at = if i == 0 { put_short(edit out, at, "\t") } else { put_short(edit out, at, " ") }
     if likeliest.get(first + i) is some(other) and other.size > 0 {
       at = put(edit out, put_short(edit out, at, "["), word.bytes, word.size)

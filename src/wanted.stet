@@ -14,7 +14,11 @@ pub fn Filter.new(count: Size) -> Filter {
   Filter { bits: List.filled(1 << (u64(count).bit_width() + 1).clamp(8, 17), u32(0)) }
 }
 
-pub fn Filter.open() -> Filter { Filter { bits: [u32.max_value()] } }
+pub fn Filter.open() -> Filter {
+  claim every place: u32 { result.admits(place) }
+
+  Filter { bits: [u32.max_value()] }
+}
 
 pub spec fn Filter.admits(self, place: u32) -> Bool { has_place(@bits, place) }
 
@@ -92,6 +96,8 @@ pub spec fn Wanted.has(self, place: Int) -> Bool {
 
 // It's true of each wanted place, and perhaps of others between the span's ends.
 pub inline fn Wanted.lets_through(self, place: u32) -> Bool {
+  claim result == (@filter.admits(place) and @span.lowest <= place <= @span.highest)
+
   bits = @filter.bits[..]
   (bits[(place / 32) & u32(bits.size - 1)] >> (place % 32)) & 1 == 1
     and @span.lowest <= place <= @span.highest

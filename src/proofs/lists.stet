@@ -37,7 +37,7 @@ proof fn needed_is_located(reader: Reader, contents: Contents, shelf: Shelf, pla
 }
 
 // The block, among the first `count`, that has the posting at this position.
-spec fn block_of(bounds: [Int], at: Int, count: Int) -> Int {
+pub spec fn block_of(bounds: [Int], at: Int, count: Int) -> Int {
   require 0 <= count < bounds.size, bounds[0] <= at < bounds[count]
   claim 0 <= result < count and bounds[result] <= at < bounds[result + 1]
 
