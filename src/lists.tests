@@ -1,5 +1,6 @@
-// The search is proved right for an index whose shelves hold the archive (`search.is_index_of`).
-// This tests that a build writes such an index.
+// The search is proved right for an index whose shelves hold the archive (`search.is_index_of`),
+// and so is a pattern search (`pattern_search.is_index_of`). This tests that a build writes such an
+// index.
 import random
 import system { FakeDisk }
 import ./blocks { Posting }
@@ -60,6 +61,7 @@ fn check_shelves(stored: Index, lines: [Line]) -> List<List<Written>> {
   (penalties, likeliest) = offers_in(stored, lines)
   var expected = Map<(Int, Int), List<Posting>>(), all = List<List<Written>>()
   for (word, place), penalty in penalties {
+    expect place < stored.root.place_count
     tier = [1, 2, 4, 8, 16, 32, 64].count(lowest => penalty >= lowest)
     expected.get_or_insert((word % 256, place / size), []).push(Posting {
       key: (Int(word) / 256 * 8 + tier) * (1 << 22) + place % size,

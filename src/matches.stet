@@ -19,6 +19,7 @@ pub fn Offers.new() -> Offers { Offers {} }
 // which offers its matches used.
 pub fn Offers.numbered(take places: List<u32>, take penalties: List<Penalty>) -> Offers {
   require penalties.size == places.size
+  claim result.places == old places and result.penalties == old penalties
 
   departures = List.filled_by(places.size, i => u32(i + 1))
   Offers { places, penalties, departures }

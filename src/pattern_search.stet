@@ -2,104 +2,247 @@
 //
 // Each pattern becomes the set of words that it fits, which has at most one chosen offer at each
 // place. Those are joined as a plain search's words are (search.stet), from the rarest set up.
+part proofs/pattern_search
+
 import cores
 import ./blocks { WordId, no_word }
 import ./index { Index }
-import ./matches { Allowance, Hit, Offers, Partial, Run }
+import ./lists { Contents }
+import ./matches { Allowance, Hit, Offers, Partial, Run, are_within, has_hit, has_match }
 import ./patterns { Pattern }
-import ./vocabulary
+import ./rules { Archive }
+import ./vocabulary { Entry }
 import ./wanted { Filter, Span, Wanted }
 import ./word_sets { Reading, WordSet }
 
 // Returns the words that each pattern fits, or none if one of them fits no word.
-pub fn look_up(stored: Index, phrase: [Pattern]) -> List<WordSet>? {
+pub fn look_up(stored: Index, phrase: [Pattern]) -> List<List<Entry>>? {
   fitting = vocabulary.fitting(stored.file, stored.root.levels, phrase)
-  if fitting.any(entries => entries.is_empty()) { return none }
-  fitting.map(entries => WordSet.new(stored, entries))
+  if fitting.any(entries => entries.is_empty()) { none } else { fitting }
+}
+
+// One pattern of the phrase.
+data Term { offset: Size, set: WordSet }
+
+// The index holds these contents, as far as its reads have shown, and has room for their places.
+pub spec fn is_index_of(stored: Index, contents: Contents) -> Bool {
+  word_sets.is_index_of(stored, contents)
+    and every (_, place), _ in contents.archive.penalties { place < stored.root.place_count }
+}
+
+pub spec fn sets_of(phrase: [List<Entry>]) -> [List<WordId>] {
+  phrase.map(entries => entries.map(entry => entry.word))
 }
 
 // Returns every match, with lower penalties first, and then in reading order.
-pub fn find(stored: Index, phrase: [WordSet], allowance: Allowance) -> List<Run> {
+pub fn find(stored: Index, phrase: [List<Entry>], allowance: Allowance) -> List<Run> {
   require phrase.size > 0
+  claim never uses files except [files.read]
+  claim if succeeds {
+    matches.is_cheapest_first(result) and are_within(result, allowance)
+  }
 
-  var offsets: List<Size> = List.filled_by(phrase.size, offset => offset)
-  offsets.sort_by_int(offset => phrase[offset].place_count)
+  // Which words a match shows, and their departures, are only tested.
+  claim every contents: Contents {
+    if succeeds and is_index_of(stored, contents) {
+      contents.archive.is_pattern_answer(sets_of(phrase), allowance, result)
+    }
+  }
+
+  var terms = List<Term>()
+  for offset, entries in phrase {
+    invariant terms.size == offset
+      and every k, term in terms { term.offset == k and term.set.words == sets_of(phrase)[k] }
+    invariant every contents: Contents {
+      if is_index_of(stored, contents) { are_terms_of(stored, terms, contents) }
+    }
+
+    terms.push(Term { offset, set: WordSet.new(stored, entries) })
+  }
+
+  spec in_order = terms
+  terms.sort_by(term => term.set.place_count)
+  prove is_permutation(terms, in_order)
+  prove every contents: Contents {
+    if is_index_of(stored, contents) { are_terms_of(stored, terms, contents) }
+  }
+
   segment_count = stored.root.place_count.ceil_div(stored.root.segment_size)
   segments = List.filled_by(segment_count, segment => segment)
-  found = cores.map(segments, segment => find_in(stored, phrase, offsets, segment, allowance))
+  found = cores.map(segments, segment => find_in(stored, terms, segment, allowance))
+  prove found.size == segment_count
+  prove every i in 0..found.size { are_within(found[i], allowance) }
+  prove every contents: Contents {
+    if is_index_of(stored, contents) {
+      every segment in 0..found.size {
+        is_share(contents, terms, allowance, segment, found[segment])
+      }
+    }
+  }
+
+  spec shares = found
   var runs = matches.concatenate(found)
   matches.rank(edit runs)
+  prove every contents: Contents {
+    if is_index_of(stored, contents) {
+      contents.archive.is_pattern_answer(sets_of(phrase), allowance, runs)
+    }
+  } by {
+    shares_are_in_order(contents, terms, allowance, shares)
+    prove every run in runs {
+      any segment in 0..shares.size { matches.has_run(shares[segment], run) }
+    }
+
+    prove every segment in 0..shares.size {
+      every run in shares[segment] { matches.has_run(runs, run) }
+    }
+
+    prove stored.root.place_count <= contents.first_place(shares.size)
+    shares_make_answer(contents, sets_of(phrase), terms, in_order, allowance, shares, runs)
+  }
+
   runs
 }
 
-// Takes the sets in the order of `offsets`. Returns the matches that have the first of them in this
-// segment.
-fn find_in(
+// Returns the matches that have the first term in this segment.
+fn find_in(stored: Index, terms: [Term], segment: Size, allowance: Allowance) -> List<Run> {
+  require terms.size > 0
+  claim if succeeds { are_within(result, allowance) }
+  claim every contents: Contents {
+    if succeeds and are_terms_of(stored, terms, contents) {
+      is_share(contents, terms, allowance, segment, result)
+    }
+  }
+
+  first = terms[0]
+  var (partial, readings) = begin(stored, first, segment, allowance)
+  var chosen: List<List<Reading>> = [readings]
+  for i in 1..terms.size {
+    invariant partial.is_within(allowance)
+    invariant every contents: Contents {
+      if are_terms_of(stored, terms, contents) {
+        are_hits(contents, terms[..i], allowance, segment, partial.hits)
+      }
+    }
+
+    spec before = partial.hits
+    chosen.push(
+      add_set(stored, edit partial, terms[i].set, terms[i].offset - first.offset, allowance)
+    )
+    prove every contents: Contents {
+      if are_terms_of(stored, terms, contents) {
+        are_hits(contents, terms[..i + 1], allowance, segment, partial.hits)
+      }
+    } by {
+      one_more_term(contents, terms[..i], terms[i], allowance, segment, before, partial.hits)
+    }
+  }
+
+  var runs = partial.runs(terms.map(term => term.offset))
+  prove are_within(runs, allowance)
+  prove every contents: Contents {
+    if are_terms_of(stored, terms, contents) { is_share(contents, terms, allowance, segment, runs) }
+  }
+
+  look_up_readings(edit runs, terms, chosen)
+  runs
+}
+
+// Returns the term's hits in this segment, and the readings that were chosen.
+fn begin(
   stored: Index,
-  phrase: [WordSet],
-  offsets: [Size],
+  term: Term,
   segment: Size,
   allowance: Allowance,
-) -> List<Run> {
+) -> (Partial, List<Reading>) {
+  claim if succeeds { result.0.is_within(allowance) }
+  claim every contents: Contents {
+    if succeeds and term.set.is_in(stored, contents) {
+      are_hits(contents, [term], allowance, segment, result.0.hits)
+    }
+  }
+
   size = stored.root.segment_size
-  span = Span { lowest: segment * size, highest: (segment + 1) * size - 1 }
-  var chosen = List.filled(phrase.size, List<Reading>())
-  first = offsets[0]
-  chosen[first] = phrase[first].choose(stored, Wanted { filter: Filter.open(), span }, allowance)
-  var partial = Partial.of(offers_of(chosen[first]), allowance)
-  for offset in offsets[1..] {
-    if partial.hits.is_empty() { return [] }
-    chosen[offset] = choose_past(stored, phrase[offset], partial.hits, offset - first, allowance)
-    partial.extend(offers_of(chosen[offset]), offset - first, allowance)
+  span = Span { lowest: segment * size, highest: segment * size + size - 1 }
+  wanted = Wanted { filter: Filter.open(), span }
+  readings = term.set.choose(stored, wanted, allowance)
+  offers = offers_of(readings)
+  prove every contents: Contents {
+    if term.set.is_in(stored, contents) {
+      are_lowest(contents.archive, term.set.words, wanted, allowance, offers)
+    }
+  } by {
+    chosen_are_lowest(contents.archive, term.set.words, wanted, allowance, readings, offers)
   }
 
-  var runs = partial.runs(offsets)
-  for edit run in runs {
-    run.words = look_up_readings(edit run.departures, phrase, chosen)
-  }
-
-  runs
-}
-
-fn offers_of(readings: [Reading]) -> Offers {
-  Offers.numbered(readings.map(reading => reading.place), readings.map(reading => reading.penalty))
+  partial = Partial.of(offers, allowance)
+  (partial, readings)
 }
 
 // With more hits than this in a segment, hardly a block could be skipped.
 const few_hits = 30_000
 
-// Chooses for the places that are `distance` past the hits.
-fn choose_past(
+// Adds the set that's `distance` past the first. Returns the readings that were chosen.
+fn add_set(
   stored: Index,
+  edit partial: Partial,
   set: WordSet,
-  hits: [Hit],
   distance: Int,
   allowance: Allowance,
 ) -> List<Reading> {
-  require hits.size > 0
+  claim if succeeds { partial.is_within(allowance) }
+  claim every contents: Contents {
+    if succeeds and set.is_in(stored, contents) and matches.is_in_reading_order(old partial.hits) {
+      is_extension(contents.archive, set.words, distance, allowance, old partial.hits, partial.hits)
+    }
+  }
+
+  hits = partial.hits[..]
+  if hits.is_empty() { return [] }
 
   var filter = Filter.new(hits.size)
   filter.add(hits.size, distance, i => hits[i].place)
   (lowest, highest) = (hits[0].place + distance, hits[hits.size - 1].place + distance)
   guides = if hits.size <= few_hits { hits } else { hits[..0] }
-  span = Span { lowest, highest, hits: guides, distance }
-  set.choose(stored, Wanted { filter, span }, allowance)
-}
-
-// Takes the numbers of the chosen readings that some matches used. Replaces each with its reading's
-// departure, and returns the readings' words.
-fn look_up_readings(
-  edit numbers: [WordId],
-  phrase: [WordSet],
-  chosen: [List<Reading>],
-) -> List<WordId> {
-  var words = List.filled(numbers.size, no_word)
-  for offset, set in phrase {
-    for at in offset..numbers.size by phrase.size {
-      reading = chosen[offset][numbers[at] - 1]
-      (words[at], numbers[at]) = (set.word_of(reading), reading.departure)
-    }
+  wanted = Wanted { filter, span: Span { lowest, highest, hits: guides, distance } }
+  prove if matches.is_in_reading_order(hits) {
+    every hit in hits { wanted.has(hit.place + distance) }
   }
 
-  words
+  readings = set.choose(stored, wanted, allowance)
+  offers = offers_of(readings)
+  prove every contents: Contents {
+    if set.is_in(stored, contents) {
+      are_lowest(contents.archive, set.words, wanted, allowance, offers)
+    }
+  } by {
+    chosen_are_lowest(contents.archive, set.words, wanted, allowance, readings, offers)
+  }
+
+  partial.extend(offers, distance, allowance)
+  readings
+}
+
+fn offers_of(readings: [Reading]) -> Offers {
+  claim are_offers_of(result, readings)
+
+  Offers.numbered(readings.map(reading => reading.place), readings.map(reading => reading.penalty))
+}
+
+// In place of their departures, the runs come with the numbers of the readings that they used. This
+// gives them those readings' departures and words.
+fn look_up_readings(edit runs: List<Run>, terms: [Term], chosen: [List<Reading>]) {
+  claim runs.size == old runs.size and every i, run in runs {
+    run.total == (old runs)[i].total and run.starts == (old runs)[i].starts
+  }
+
+  for edit run in runs {
+    run.words = List.filled(run.departures.size, no_word)
+    for step, term in terms {
+      for at in term.offset..run.words.size by terms.size {
+        reading = chosen[step][run.departures[at] - 1]
+        (run.words[at], run.departures[at]) = (term.set.word_of(reading), reading.departure)
+      }
+    }
+  }
 }

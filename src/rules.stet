@@ -79,3 +79,83 @@ pub proof fn rivals_are_not_neighbors(
     }
   }
 }
+
+// From here on, each of a phrase's `sets` has the words that one pattern fits.
+pub spec fn is_combination(words: [WordId], sets: [List<WordId>]) -> Bool {
+  words.size == sets.size and every k, word in words { sets[k].has(word) }
+}
+
+// Some combination of the words is offered from `start` on with this total, and none with less.
+pub spec fn Archive.is_lowest_total(self, sets: [List<WordId>], start: Int, total: Int) -> Bool {
+  (any words: List<WordId> {
+    is_combination(words, sets) and @has_phrase(words, start) and @total(words, start) == total
+  })
+    and every words: List<WordId> {
+      if is_combination(words, sets) and @has_phrase(words, start) { total <= @total(words, start) }
+    }
+}
+
+// The runs have each start at which any combination is a match, with the lowest of their totals,
+// and nothing else. They're in the same order as a plain search's, so no start is there twice.
+pub spec fn Archive.is_pattern_answer(
+  self,
+  sets: [List<WordId>],
+  allowance: Int,
+  runs: [Run],
+) -> Bool {
+  (every run in runs {
+    every start in run.starts {
+      run.total <= allowance and @is_lowest_total(sets, start, run.total)
+    }
+  })
+    and (every words: List<WordId> {
+      every start: Int {
+        if is_combination(words, sets) and @is_match(words, allowance, start) {
+          has_start(runs, start)
+        }
+      }
+    })
+    and is_cheapest_first(runs)
+    and are_ties_in_order(runs)
+}
+
+pub spec fn has_start(runs: [Run], start: Int) -> Bool {
+  any run in runs { has_match(runs, start, run.total) }
+}
+
+// A starting place gives at most one line, however many of the combinations are offered there.
+pub proof fn no_start_is_repeated(
+  archive: Archive,
+  sets: [List<WordId>],
+  allowance: Int,
+  runs: [Run],
+) {
+  require archive.is_pattern_answer(sets, allowance, runs)
+  claim every run in runs { matches.are_distinct(run.starts) }
+  claim every j in 0..runs.size {
+    every i in 0..j {
+      every start in runs[i].starts { not runs[j].starts.has(start) }
+    }
+  }
+}
+
+// Raising the allowance keeps each result with its total, and any that it adds costs more than the
+// old allowance, so it comes after them.
+pub proof fn raising_only_adds(
+  archive: Archive,
+  sets: [List<WordId>],
+  low: Int,
+  high: Int,
+  before: [Run],
+  after: [Run],
+) {
+  require low <= high
+  require archive.is_pattern_answer(sets, low, before), archive.is_pattern_answer(sets, high, after)
+  claim every run in before {
+    every start in run.starts { has_match(after, start, run.total) }
+  }
+
+  claim every run in after {
+    every start in run.starts { run.total > low or has_match(before, start, run.total) }
+  }
+}
