@@ -118,11 +118,47 @@ fn print_matches(path: Path, text: Str, allowance: Allowance) -> Bool {
 
 // Does the same for a phrase of patterns.
 fn print_pattern_matches(path: Path, text: Str, allowance: Allowance) -> Bool {
+  claim before unicode.words(divided) { last unseen.remove(text) returned seen and seen == divided }
+  claim before patterns.parse_all(given) { last unicode.words returned all and all == given }
+
+  // So a bad pattern is reported whatever the index has, and nothing is printed.
+  claim before io.open(_) { patterns.parse_all returned _ }
+  claim before pattern_search.look_up(_, given) {
+    last patterns.parse_all returned all and identical(all[..], given)
+  }
+
+  // What's printed is what a search with this allowance found.
+  claim never uses Stdout except [Printer.print]
+  claim Printer.print.calls.size <= 1
+  claim before Printer.print(printer) {
+    last Printer.for_patterns returned made and identical(printer, made)
+  }
+
+  claim before pattern_search.find(_, sought, given) {
+    given == allowance
+      and last pattern_search.look_up returned entries
+      and entries is some(all)
+      and all == sought
+  }
+
+  claim before Printer.for_patterns(_, _, runs) {
+    last pattern_search.find returned found and identical(runs, found)
+  }
+
+  claim if succeeds {
+    every pattern_search.find returned found { result == not found.is_empty() }
+  }
+
+  claim if succeeds and result { Printer.print returned _ }
+  claim if succeeds and not result {
+    pattern_search.find returned _ or pattern_search.look_up returned none
+  }
+
   seen = unseen.remove(text)
   spellings = unicode.words(seen)
   if spellings.is_empty() { fail no_words() }
 
-  parsed = spellings.map(spelling => patterns.parse(spelling)) catch BadPattern(bad) {
+  parsed = patterns.parse_all(spellings) catch BadPattern(bad) {
     fail Problem { message: "bad pattern '{bad.spelling}': {bad.fault.message}" }
   }
 

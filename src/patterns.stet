@@ -25,6 +25,9 @@ type Step =
 // The first step jumps to each choice.
 pub type Pattern { steps: List<Step> }
 
+// Fails with the first that's bad.
+pub fn parse_all(spellings: [Str]) -> List<Pattern> { spellings.map(spelling => parse(spelling)) }
+
 // The spelling is one word of a phrase. It's folded first, as the archive's words were.
 pub fn parse(spelling: Str) -> Pattern {
   compile(transcript.word_key(spelling)) catch Fault(fault) { fail BadPattern { spelling, fault } }
