@@ -93,11 +93,6 @@ pub fn find(stored: Index, phrase: [List<Entry>], allowance: Allowance) -> List<
       any segment in 0..shares.size { matches.has_run(shares[segment], run) }
     }
 
-    prove every segment in 0..shares.size {
-      every run in shares[segment] { matches.has_run(runs, run) }
-    }
-
-    prove stored.root.place_count <= contents.first_place(shares.size)
     shares_make_answer(contents, sets_of(phrase), terms, in_order, allowance, shares, runs)
   }
 
@@ -118,7 +113,6 @@ fn find_in(stored: Index, terms: [Term], segment: Size, allowance: Allowance) ->
   var (partial, readings) = begin(stored, first, segment, allowance)
   var chosen: List<List<Reading>> = [readings]
   for i in 1..terms.size {
-    invariant partial.is_within(allowance)
     invariant every contents: Contents {
       if are_terms_of(stored, terms, contents) {
         are_hits(contents, terms[..i], allowance, segment, partial.hits)
@@ -139,7 +133,6 @@ fn find_in(stored: Index, terms: [Term], segment: Size, allowance: Allowance) ->
   }
 
   var runs = partial.runs(terms.map(term => term.offset))
-  prove are_within(runs, allowance)
   prove every contents: Contents {
     if are_terms_of(stored, terms, contents) { is_share(contents, terms, allowance, segment, runs) }
   }

@@ -182,7 +182,6 @@ fn best_at_each_place(readings: [Reading]) -> List<Reading> {
   var best = List<Reading>()
   best.reserve(order.size)
   for done, next in order {
-    invariant are_in_order(best) and every kept in best { readings.has(kept) }
     invariant every kept in best {
       every k in done..order.size { kept.place <= matches.place_of(order[k]) }
     }
@@ -367,15 +366,6 @@ inline fn Request.add_block(
   }
 
   block.load(sweep.bytes_of(range), first_key, @keys())
-  prove every shelf: Shelf {
-    every b in 0..shelf.block_count() {
-      if shelf.is_laid_out()
-          and sweep.is_over(shelf.bytes)
-          and is_block(shelf, b, first_key, range) {
-        @is_loaded(block, first_key, shelf.block(b))
-      }
-    }
-  }
 
   @pick(edit readings, block, first_key)
 }

@@ -150,11 +150,6 @@ proof fn chosen_are_lowest(
       word_sets.has_reading(readings, place, lowest_of(archive, words, place))
     }
   }
-
-  prove every reading in readings {
-    offers_any(archive, words, reading.place)
-      and lowest_of(archive, words, reading.place) <= reading.penalty
-  }
 }
 
 // These are the hits that are left once the set `distance` past them has been added.
@@ -242,8 +237,6 @@ proof fn no_combination_is_cheaper(
     offers_any(archive, sets[k], start + k)
       and lowest_of(archive, sets[k], start + k) <= archive.penalty(word, start + k)
   }
-
-  prove total_of(archive, terms, start) == total_of(archive, in_order, start)
 }
 
 // The cheapest word at each place makes a combination that has the terms' total.
@@ -258,10 +251,11 @@ proof fn total_is_lowest(
   claim archive.is_lowest_total(sets, start, total_of(archive, terms, start))
 
   best = in_order.map(term => cheapest(archive, term.set.words, start + term.offset))
-  prove are_offered(archive, in_order, start)
   prove rules.is_combination(best, sets) and archive.has_phrase(best, start)
-  prove total_of(archive, terms, start) == total_of(archive, in_order, start)
+
+  // The order in which the terms are added up makes no difference.
   prove archive.total(best, start) == total_of(archive, in_order, start)
+    and total_of(archive, in_order, start) == total_of(archive, terms, start)
   prove every words: List<WordId> {
     if rules.is_combination(words, sets) and archive.has_phrase(words, start) {
       total_of(archive, terms, start) <= archive.total(words, start)

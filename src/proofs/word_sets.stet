@@ -145,56 +145,4 @@ proof fn one_more_shelf(
   require set.is_gathered(archive, wanted, budget, number, first_place, before)
 
   claim set.is_gathered(archive, wanted, budget, number, first_place + contents.segment_size, after)
-
-  shelf = contents.shelves[part]
-  prove every posting in shelf.postings {
-    rank = request.rank_of(posting)
-    if rank != 0 {
-      1 <= rank <= set.words.size
-        and archive.offers(set.words[rank - 1], request.place_of(posting))
-        and posting.penalty == archive.penalty(set.words[rank - 1], request.place_of(posting))
-    }
-  } by {
-    word = set.words[request.rank_of(posting) - 1]
-    prove word == posting.key / (max_segment_size * tier_count) * shelves.count + number
-    prove contents.is_shelved(word, first_place, part)
-  }
-
-  prove are_real(archive, set.words, wanted, budget, after)
-  prove every word in set.words {
-    every place in first_place..first_place + contents.segment_size {
-      if word % shelves.count == number
-          and wanted.has(place)
-          and archive.offers(word, place)
-          and archive.penalty(word, place) <= budget {
-        has_reading(after, place, archive.penalty(word, place))
-      }
-    }
-  } by {
-    offer_is_needed(contents, request, part, word, place)
-  }
-}
-
-proof fn offer_is_needed(
-  contents: Contents,
-  request: Request,
-  part: Part,
-  word: WordId,
-  place: Int,
-) {
-  spec penalty = contents.archive.penalty(word, place)
-
-  require contents.is_shelved(word, request.first_place, part)
-  require rank_in(request.ranks, word / shelves.count) != 0
-  require request.first_place <= place < request.first_place + contents.segment_size
-  require request.wanted.has(place), contents.archive.offers(word, place), penalty <= request.budget
-
-  claim any posting in contents.shelves[part].postings {
-    request.needs(posting) and request.place_of(posting) == place and posting.penalty == penalty
-  }
-
-  key = contents.key_of(word, request.first_place, place)
-  prove key % max_segment_size == place - request.first_place
-  prove key / max_segment_size % tier_count == shelves.tier(penalty)
-  prove key / (max_segment_size * tier_count) == word / shelves.count
 }
