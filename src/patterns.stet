@@ -172,8 +172,16 @@ fn Matcher.number_of(edit self, take state: State) -> u32 {
 // Whether the pattern fits the folded word, or what's left once some marks are dropped from its
 // ends.
 pub inline fn Matcher.fits(edit self, word: Str) -> Bool {
+  state = @state_after(word)
+  @states[state].fits
+}
+
+// If this is false, the pattern fits no word that begins so.
+pub fn Matcher.may_fit(edit self, prefix: Str) -> Bool { @state_after(prefix) != hopeless }
+
+inline fn Matcher.state_after(edit self, text: Str) -> u32 {
   var state = beginning
-  for c in word.chars {
+  for c in text.chars {
     known = if Int(c) < 128 {
       @ascii_moves[128 * Int(state) + Int(c)]
     } else {
@@ -181,10 +189,10 @@ pub inline fn Matcher.fits(edit self, word: Str) -> Bool {
     }
 
     state = if known != unknown { known } else { @learn_move(state, c) }
-    if state == hopeless { return false }
+    if state == hopeless { break }
   }
 
-  @states[state].fits
+  state
 }
 
 fn Matcher.learn_move(edit self, from: u32, c: Char) -> u32 {

@@ -73,6 +73,7 @@ test "a pattern fits just the words that the model says, however little is remem
   for _ in 0..40 {
     word = model.draw_spelling(edit rng, 6)
     expect matcher.fits(word) == drawn.fits(word)
+    expect matcher.may_fit(word.first_bytes(rng.below(word.size + 1))) or not drawn.fits(word)
   }
 }
 

@@ -127,7 +127,7 @@ fn last_up_to(texts: [u8], count: Size, key: [u8]) -> Size? {
   Size.of(low - 1)
 }
 
-// Returns the words that each pattern fits, in code-point order. It tries every word, with a
+// Returns the words that each pattern fits, in code-point order. It reads every word, with a
 // stretch of them on each core.
 pub fn fitting(file: PartFile, levels: [Records], patterns: [Pattern]) -> List<List<Entry>> {
   lowest = levels.last() else return List.filled(patterns.size, List<Entry>())
@@ -152,7 +152,9 @@ fn fitting_in(
         strings.get(node.texts, position).utf8() else fail BadIndex.malformed
       })
 
+      prefix = shared_prefix(keys)
       for k, edit matcher in matchers {
+        if not matcher.may_fit(prefix) { continue }
         for position, key in keys {
           if matcher.fits(key) { found[k].push(node.entry(position)) }
         }
@@ -161,4 +163,12 @@ fn fitting_in(
   }
 
   found
+}
+
+// The keys are sorted, so what the first and the last begin with, they all do.
+fn shared_prefix(keys: [Str]) -> Str {
+  [first, .., last] = keys else return ""
+  var size = 0
+  while size < first.size and first[size] == last.get(size) { size += 1 }
+  first.first_bytes(size)
 }

@@ -45,10 +45,16 @@ test "each pattern gets all the words that it fits, in order, however many group
   count = each(0, 1, 65, 2 * 256 * node_size + 1)
   levels = write_samples(count)
   in_order = List.filled_by(count, i => i).sorted_by(i => sample(i))
-  expected = [in_order, in_order.filter(i => sample(i).ends_with("7")), []].map(samples => {
+  ending = in_order.filter(i => sample(i).ends_with("7"))
+  beginning = in_order.filter(i => sample(i).starts_with("longword12"))
+  expected = [in_order, ending, beginning, []].map(samples => {
     samples.map(i => Entry { word: u32(i + 1), place_count: u32(2 * i + 2) })
   })
 
-  sought = ["*", "*7", "z*"].map(spelling => patterns.parse(spelling))
+  sought = ["*", "*7", "longword12*", "z*"].map(spelling => patterns.parse(spelling))
   expect fitting(PartFile.new(io.open("file")), levels, sought) == expected
+}
+
+test "a shared prefix ends between characters" {
+  expect shared_prefix(["abè", "abèx", "abé"]) == "ab" and shared_prefix(["ab", "abc"]) == "ab"
 }
