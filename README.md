@@ -14,6 +14,33 @@ The columns are the total penalty, the manuscript, the page reference and the ph
 
 Each transcript has to have a `manuscript` line. One that's empty, or has only blank lines, comments and byte-order marks, fails the build, and any old index stays. So a dead pipe, as when `zcat` can't open its file in `zcat letters.gz | handsearch build - -o index`, does no harm. But a pipe that breaks partway can't be told from a short transcript, and the index is then replaced by one of the part that arrived. If that could happen, unpack to a file first.
 
+## Patterns
+With `--pattern` (`-p`), each word of the phrase is a pattern for exactly one place, so one search finds every spelling.
+
+    $ out/handsearch search out/letters.idx -p 'the (k|r)(i|y)ng(e|) of' -a 3
+    0	Letters 12	f.3r word 1	the ring of
+    1	Letters 12	f.3r word 6 to f.3v word 2	the king [of|if]
+
+| Write | For |
+|-|-|
+| `*` | Any run of characters, or none |
+| `?` | Exactly one code point of the folded word, so é is one and ß is two |
+| `king\|rex` | Either choice |
+| `k(i\|y)ng(e\|)` | Choices for part of a word, which may be empty. Any choice may have `*` and `?` |
+| `why\?` | The character after the `\`, as a plain one. Every other character stands for itself |
+
+**Put the phrase in single quotes,** or the shell will take `*` and `?` for file names, `|` for a pipe, and the brackets and `\` for its own. For an apostrophe, use double quotes, as in `"k?ng's"`. Inside those, write `\\\\` for a plain backslash, and take care with `$`, `` ` `` and `!`.
+
+A pattern is bad if its round brackets are unmatched or nested, if a choice outside them is empty, or if it ends in a lone `\`. The search then prints nothing, quotes the first bad pattern and exits with 2.
+
+A pattern fits a reading if it fits its whole word, or what's left once any number of these marks are dropped from its start and its end, leaving at least one character:
+
+    . , ; : ! ? / ( ) [ ] " ' ‘ ’ “ ” « » · ¶
+
+So `king` fits `king,` and `“king!”`, but not `king's` or `kingdom`. The pattern's own marks count, so `king,` fits `"king,"` and not `king`. A lone `*` fits any place that has a reading.
+
+Where several readings of a place fit, the one with the lowest penalty is used. On a tie it's the likeliest reading if that fits, and else the first in code-point order. So a starting place gives at most one line, which shows the words that were used, folded and with their punctuation, as in `the [kyng,|ring] of`. All else is as for a plain search. Without the option, no character is special and punctuation counts.
+
 ## Transcripts
 A transcript is UTF-8 text, like [example/letters.txt](example/letters.txt). Its lines end with LF or CR LF, and one that ends with CR alone is refused. Blank lines are ignored, and each other line is one of these:
 
@@ -35,7 +62,9 @@ Earlier versions kept all of these characters in an index's words. Such an index
 ## The index
 A search looks its words up in a sorted vocabulary, which leads to their places. The archive is cut into segments of about four million places. In each, a word's places are split into tiers by penalty (0, 1, 2 to 3, 4 to 7 and so on, up to 64 or more), and packed in blocks of up to 128 behind a skip table. A search starts from its rarest words, opens only the tiers that it can afford, and reads only the blocks that could hold a match. Every 1 KB has a checksum, which is checked as it's read. The top of src/index.stet gives the format, and names the modules that have the rest.
 
-An index that an earlier version wrote can still be searched, at that version's speed, by the code in src/v1. Build it again to get the speed below. The code there that wrote such an index is now only used by the tests, as a plain version to compare with.
+A pattern search reads the whole vocabulary to find the words that fit, however many there are, and then the blocks that could hold any of them. It needs nothing more in the index.
+
+An index in the first format, which early versions wrote, still serves plain searches, at those versions' speed, by the code in src/v1. Build it again to use `--pattern`, or to get the speed below. The code there that wrote such an index is now only used by the tests, as a plain version to compare with.
 
 ## Speed
 These times are for a made-up archive of 200,000 pages (50 million places, 3 million spellings, 1 GB of text), on four shared cores. They vary by about a quarter from run to run.
@@ -45,27 +74,47 @@ These times are for a made-up archive of 200,000 pages (50 million places, 3 mil
 | A build, which writes 521 MB | 1.5 s | 265 MB | 21 s and 2,500 MB, writing 470 MB |
 | 1,000 searches, with their 38 million results read from a pipe | 2.1 s | up to 45 MB | 34 s and 260 MB |
 
-Half of the searches take under 1 ms, most of which is starting the program. The slowest, with four million results, takes about 80 ms. A build's memory grows with the vocabulary, the pages and the number of rivals at a place: with 30 at each it's about 1.5 GB. A search's grows with its results, and with the places where part of the phrase fits. Both use every core, unless STET_CORES sets a limit. To repeat the measurements:
+Half of the searches take under 1 ms, most of which is starting the program. The slowest, with four million results, takes about 80 ms. A build's memory grows with the vocabulary, the pages and the number of rivals at a place: with 30 at each it's about 1.5 GB. A search's grows with its results, and with the places where part of the phrase fits. Both use every core, unless STET_CORES sets a limit.
+
+These pattern searches are on the same archive, with an allowance of 20 and their results read from a pipe. Its commonest words are `ok` and `bj`.
+
+| Phrase | Time | Memory |
+|-|-|-|
+| `ok *qx(y\|z)`, whose second pattern fits some 200 words | 0.08 s | 25 MB |
+| `?? ??`, where each fits 676 words, with 1.8 million results | 0.45 s | 215 MB |
+| The 300 commonest words as choices, twice over, with 16 million results | 2 s | 750 MB |
+| `ok * bj` | 0.4 s | 110 MB |
+| A pattern with twenty stars, or twenty pairs of brackets | 0.04 s | under 20 MB |
+| `*` alone, with 50 million results | 3.3 s | 1,300 MB |
+
+Reading the vocabulary takes about 0.02 s. Beyond that, time and memory grow with the number of places that offer a fitting word, and with the results. So patterns that fit most of the text take over a second, even if that's only a few hundred words. Each lone `*` adds about 0.25 s and 50 MB.
+
+To repeat the measurements:
 
     $ stet build -o tmp/handsearch && stet build bench/make_load.stet -o tmp/make_load
     $ cd tmp && ./make_load
     $ python3 ../bench/time_load.py ./handsearch build index
     $ python3 ../bench/time_load.py ./handsearch pipe index
+    $ python3 ../bench/time_load.py ./handsearch patterns index
 
 ## What's proved
 These are about calls that succeed. That a search of a good index does succeed is only tested.
 
-- **A search returns exactly the right matches, if the index holds the archive.** A phrase is found exactly where consecutive places offer its words within the allowance. Each match is there once, with the right total. Lower totals come first, and ties are in reading order. This covers the choice of tiers, the skip tables, the filter, unpacking, joining the words and putting the segments together. [src/rules.stet](src/rules.stet) states the rule, and `search.find` claims it.
+- **A plain search returns exactly the right matches, if the index holds the archive.** A phrase is found exactly where consecutive places offer its words within the allowance. Each match is there once, with the right total. Lower totals come first, and ties are in reading order. This covers the choice of tiers, the skip tables, the filter, unpacking, joining the words and putting the segments together. [src/rules.stet](src/rules.stet) states the rule, and `search.find` claims it.
   - It follows that raising the allowance loses no result, and that words which are only offered as rivals at one place are never found as a phrase.
   - The proof starts from the words' numbers, and supposes that each read of a shelf gives the packed offers of its words. Reading the command line, looking words up, and that a build writes those shelves, are only tested.
   - Whatever the index holds, lower totals come first, and none is above the allowance.
+- **A pattern search returns exactly the right starting places, given the words that each pattern fits, if the index holds the archive.** They're those where a plain search for any combination of the words would find a match. Each is there once, with the lowest of their totals, and they're in a plain search's order. `pattern_search.find` claims it, and supposes the same of the shelves.
+  - It follows that raising the allowance keeps each result and its total, and only adds results that cost more than the old allowance.
+  - Which words a pattern fits is only tested, and so are the words and departures that a line shows.
+  - The index is only opened once all of the patterns have been accepted. Which patterns are bad is only tested.
 - **A packed block reads back as it was written,** with its places, penalties and departures. A shelf's blocks and skip tables are laid out as the search's proof supposes, and a build works out a penalty's tier as a search does.
 - **The results are printed cheapest first.** What's printed has a line for each match that the search returned, and the lines begin with those matches' totals, in order, however they're cut into pieces. This relies on std handing the pieces over in order from its cores. The rest of each line is only tested, including that no name or word breaks it in two, and so is the order of lines that tie.
 - **Each byte that a search reads from a part of the index** comes from its own place in the file, in a chunk whose checksum matched, if the file doesn't change meanwhile. That checksums notice damage, and the check of the file's header, are only tested.
 - **The program only writes a file by std's all-or-nothing save,** and only after its check that this file may be replaced has passed. A build only succeeds if the check passed again once the new index was written. That the check tells an index from other files is only tested, and a file that's saved in the moment after the second check would still be replaced.
 - **Removing unseen characters removes just those that are listed above,** so adding one anywhere in a text leaves the same text. A phrase is only divided after that, and an index of either format is asked for all of the same words. That a build removes them, and where a phrase is divided, are only tested.
 
-The first four don't cover an index that an earlier version wrote. For such an index, it's proved that a search's matches have lower totals first, and none above the allowance. When a word is added to the partial matches, given its penalties from the index, exactly those that are offered it and can afford it are kept, and each is charged that penalty. Merging the tiers' matches and ranking the results lose none and invent none.
+The first five don't cover an index in the first format. For such an index, it's proved that a search's matches have lower totals first, and none above the allowance. When a word is added to the partial matches, given its penalties from the index, exactly those that are offered it and can afford it are kept, and each is charged that penalty. Merging the tiers' matches and ranking the results lose none and invent none.
 
 The longer proofs' lemmas are in src/proofs.
 
@@ -75,6 +124,7 @@ The longer proofs' lemmas are in src/proofs.
 - That odd and faulty transcripts give the same results, or the same mistake and line, as the plain reader in src/v1. That byte-order marks and line endings don't change the index, or else are refused.
 - That a transcript with no manuscript fails the build, and that the first faulty transcript is the one reported.
 - That unseen characters change neither an index nor what a search prints, that any white space divides a phrase, and that a word which a build accepts is found whole. Every character is tried inside a word, and phrases are tried on both formats.
-- That raising the allowance only adds lines, after those already printed.
+- That raising the allowance only adds lines, after those already printed, and changes none.
+- That a pattern fits the right words, and that a line shows the right ones. Generated patterns are compared with a model that tries every way to match. A pattern search's whole output is compared with a plain scan, and its places and totals with those of plain searches for every combination.
 - That damage to an index is reported: with any one byte of a small index changed, a search prints the right answer, or nothing but the failure. An index that's forged with matching checksums can give wrong answers, and is only tested not to crash a search.
 - That a failed or killed build leaves the old index or the new one, and that builds and searches can run at once.
