@@ -1,7 +1,7 @@
 # Notes
 
 ## Open questions about the spec
-None.
+- Should a phrase whose patterns fit a few hundred words take under a second even if they're the commonest words, and it has millions of results? We took it to mean spellings of ordinary words. The 300 commonest as choices, twice over, match at a third of the large archive's places and take about 2 s.
 
 ## Rules that must always hold
 1. A phrase is found exactly when consecutive places offer its words, with penalties that add up to no more than the allowance.
