@@ -1,7 +1,7 @@
 # Notes
 
 ## Open questions about the spec
-- Should a phrase whose patterns fit a few hundred words take under a second even if they're the commonest words, and it has millions of results? We took it to mean spellings of ordinary words. The 300 commonest as choices, twice over, match at a third of the large archive's places and take about 2 s.
+- Is a page's "first match", for `--one-per-page`, the first that the search lists or the first in reading order? The ticket's cases fit both. We took it to be the first listed: the cheapest, and of those the earliest. In reading order, a higher allowance could swap a page's line for a dearer match further up the page, which would break rules 3 and 12.
 
 ## Rules that must always hold
 1. A phrase is found exactly when consecutive places offer its words, with penalties that add up to no more than the allowance.
@@ -16,6 +16,8 @@
 10. A word that a build accepts is never cut in two when it's searched for.
 11. A pattern search finds exactly the starting places that plain searches for every combination of the fitting words would find, each once, at the lowest of their totals.
 12. Raising a pattern search's allowance only adds lines, after those already printed, and never changes one.
+13. `--one-per-page` only chooses which of the matches that were found are listed. Every page on which one starts is listed exactly once, and no other page is. Rules 3, 4 and 12 hold of its lines too.
+14. Every line that a search prints with `--one-per-page` is one that it prints without it.
 
 ## Other rules
 - A phrase runs on from one page to the next, and never from one manuscript into another.
@@ -33,7 +35,8 @@
 - `()` and `(|)` are good patterns, though they fit no word.
 - A pattern is tried on a word's own characters, and not on the U+FFFD that's printed for a control character.
 - A page's words are numbered from 1, and a `?` place takes a number too. A blank page doesn't stop a phrase.
-- Matches may overlap, and each is listed.
+- Matches may overlap, and each is listed, unless `--one-per-page` leaves it out.
+- If an index in the first format is given both `--pattern` and `--one-per-page`, its refusal names both.
 - Two manuscripts can't share a name, and nor can two pages of one manuscript, since a reference would be ambiguous. So a manuscript that's in several files has to be joined and piped in.
 - A byte-order mark is ignored before any word of a transcript, so files that begin with one can be joined. Each has to end with a line ending.
 - The first mistake in a transcript stops the build, which names its file and line. Of several faulty transcripts, the first given is reported.
