@@ -243,3 +243,14 @@ pub fn with_spellings(edit rng: random.Rng, lines: [Line], count: Size) -> List<
     Line.place(rivals.map(rival => Rival { ..rival, word: spellings[rng.below(count)] }))
   })
 }
+
+// Strikes out each line that starts on the same page as one above it, as a reader would by hand.
+pub fn one_per_page(output: Str) -> Text {
+  var kept = "", called_up = Set<(Text, Text)>()
+  for line in output.lines() {
+    [_, manuscript, reference, _] = line.split('\t').list() else panic("it has four columns")
+    if called_up.add((manuscript, reference.cut_text(" word ").0)) { kept.add("{line}\n") }
+  }
+
+  kept
+}

@@ -12,6 +12,7 @@ import ./blocks { WordId }
 import ./index { Index, texts_per_record }
 import ./lines { has_lines, heading, totals_of }
 import ./matches { Run, is_cheapest_first }
+import ./page_firsts
 import ./pages
 import ./records { Loaded, Wanted }
 import ./strings
@@ -55,9 +56,14 @@ pub type Printer {
 // The total of each match that it's to print, in order.
 pub spec fn Printer.totals(self) -> [Int] { totals_of(@runs) }
 
-pub fn Printer.new(stored: Index, spellings: [Str], take runs: List<Run>) -> Printer {
-  proved require is_cheapest_first(runs)
-  claim if succeeds { result.totals() == totals_of(runs) }
+pub fn Printer.new(
+  stored: Index,
+  spellings: [Str],
+  take found: List<Run>,
+  one_per_page: Bool = false,
+) -> Printer {
+  proved require is_cheapest_first(found)
+  claim if succeeds and not one_per_page { result.totals() == totals_of(found) }
 
   var words = List<Shown>(), plain_phrase = ""
   for spelling in spellings {
@@ -70,8 +76,10 @@ pub fn Printer.new(stored: Index, spellings: [Str], take runs: List<Run>) -> Pri
     })
   }
 
-  var ends = List<Size>(), line_count = 0
-  var texts = Wanted.new(stored.root.texts), on_pages = Wanted.new(stored.root.pages)
+  on_pages = load_pages(stored, found, words.size)
+  runs = if one_per_page { page_firsts.keep(found, words.size, on_pages) } else { found }
+
+  var ends = List<Size>(), line_count = 0, texts = Wanted.new(stored.root.texts)
   for done, run in runs {
     invariant line_count == totals_of(runs[..done]).size and ends.size == done
 
@@ -81,34 +89,45 @@ pub fn Printer.new(stored: Index, spellings: [Str], take runs: List<Run>) -> Pri
     for word in run.words { texts.add(word / texts_per_record) }
   }
 
-  if line_count > stored.root.pages.count {
-    on_pages.add_all()
-  } else {
-    for run in runs {
-      for start in run.starts {
-        on_pages.add(pages.record_of(start))
-        on_pages.add(pages.record_of(start + words.size - 1))
-      }
-    }
-  }
-
   Printer {
     runs,
     ends,
     words,
     plain_phrase: Padded.of(plain_phrase + "\n"),
     texts: stored.root.texts.load(stored.file, texts),
-    pages: stored.root.pages.load(stored.file, on_pages),
+    pages: on_pages,
   }
 }
 
+// Loads the records of the pages on which the matches start and end.
+fn load_pages(stored: Index, runs: [Run], word_count: Size) -> Loaded {
+  var wanted = Wanted.new(stored.root.pages)
+  if runs.sum(run => Int(run.starts.size)) > stored.root.pages.count {
+    wanted.add_all()
+  } else {
+    for run in runs {
+      for start in run.starts {
+        wanted.add(pages.record_of(start))
+        wanted.add(pages.record_of(start + word_count - 1))
+      }
+    }
+  }
+
+  stored.root.pages.load(stored.file, wanted)
+}
+
 // For the matches of this many patterns, which have their own words.
-pub fn Printer.for_patterns(stored: Index, count: Size, take runs: List<Run>) -> Printer {
-  proved require is_cheapest_first(runs)
-  claim if succeeds { result.totals() == totals_of(runs) }
+pub fn Printer.for_patterns(
+  stored: Index,
+  count: Size,
+  take found: List<Run>,
+  one_per_page: Bool = false,
+) -> Printer {
+  proved require is_cheapest_first(found)
+  claim if succeeds and not one_per_page { result.totals() == totals_of(found) }
 
   // These spellings only serve to guess how long a line is.
-  Printer.new(stored, List<Str>.filled(count, "any_word"), runs)
+  Printer.new(stored, List<Str>.filled(count, "any_word"), found, one_per_page)
 }
 
 // Returns what it printed, for proofs.

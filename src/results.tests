@@ -13,18 +13,22 @@ import ./v1/transcript as v1_transcript
 
 with Fs, Disk, FileInfo, FileControl = FakeDisk.new()
 
-fn output_of(stored: Index, words: [Text], allowance: Int) -> Text {
+fn output_of(stored: Index, words: [Text], allowance: Int, one_per_page: Bool = false) -> Text {
   spellings = words.map(word => word[..])
   phrase = search.look_up(stored, spellings) else return ""
-  text_from(Printer.new(stored, spellings, search.find(stored, phrase, allowance)))
+  text_from(Printer.new(stored, spellings, search.find(stored, phrase, allowance), one_per_page))
 }
 
-fn pattern_output_of(stored: Index, spellings: [Text], allowance: Int) -> Text {
+fn pattern_output_of(
+  stored: Index,
+  spellings: [Text],
+  allowance: Int,
+  one_per_page: Bool = false,
+) -> Text {
   parsed = spellings.map(spelling => patterns.parse(spelling))
   phrase = pattern_search.look_up(stored, parsed) else return ""
-  text_from(
-    Printer.for_patterns(stored, phrase.size, pattern_search.find(stored, phrase, allowance))
-  )
+  found = pattern_search.find(stored, phrase, allowance)
+  text_from(Printer.for_patterns(stored, phrase.size, found, one_per_page))
 }
 
 fn text_from(printer: Printer) -> Text {
@@ -48,7 +52,10 @@ fn check_against_model(seed: u32, line_count: Size, max_penalty: Int) {
   for length in 1..=5 {
     phrase = List.filled_by(length, _ => draw_word(edit rng))
     for allowance in [0, rng.below(length * max_penalty / 2 + 1), Int.max_value()] {
-      expect output_of(stored, phrase, allowance) == model.expected_output(lines, phrase, allowance)
+      expected = model.expected_output(lines, phrase, allowance)
+      expect output_of(stored, phrase, allowance) == expected
+      expect output_of(stored, phrase, allowance, one_per_page: true)
+        == model.one_per_page(expected)
     }
   }
 }
@@ -88,13 +95,15 @@ test "raising the allowance only adds results, at the end, that cost just that m
   var rng = random.new(seed)
   lines = draw_lines(edit rng, 60, 9)
   stored = draw_index(edit rng, lines)
-  var before = ""
   phrase = List.filled_by(1 + rng.below(3), _ => draw_word(edit rng))
-  for allowance in 0..28 {
-    after = output_of(stored, phrase, allowance)
-    expect after.starts_with(before)
-    expect after[before.size..].lines().all(line => line.starts_with("{allowance}\t"))
-    before = after
+  for one_per_page in [false, true] {
+    var before = ""
+    for allowance in 0..28 {
+      after = output_of(stored, phrase, allowance, one_per_page)
+      expect after.starts_with(before)
+      expect after[before.size..].lines().all(line => line.starts_with("{allowance}\t"))
+      before = after
+    }
   }
 }
 
@@ -293,6 +302,10 @@ test "an index that's been altered and given new checksums can't crash or hang a
         _ = pattern_output_of(open_index(), ["a|b", "*"], 99) catch BadIndex(bad) {
           expect bad is :malformed | :bad_checksum
         }
+
+        _ = output_of(open_index(), ["a"], 99, one_per_page: true) catch BadIndex(bad) {
+          expect bad is :malformed | :bad_checksum
+        }
       }
     }
   }
@@ -306,8 +319,10 @@ fn check_patterns_against_model(edit rng: random.Rng, lines: [Line], max_penalty
     phrase = List.filled_by(length, _ => model.draw_pattern(edit rng, 2))
     spellings = phrase.map(pattern => pattern.text())
     for allowance in [rng.below(length * max_penalty / 2 + 1), Int.max_value()] {
-      expect pattern_output_of(stored, spellings, allowance)
-        == model.expected_pattern_output(lines, phrase, allowance)
+      expected = model.expected_pattern_output(lines, phrase, allowance)
+      expect pattern_output_of(stored, spellings, allowance) == expected
+      expect pattern_output_of(stored, spellings, allowance, one_per_page: true)
+        == model.one_per_page(expected)
     }
   }
 }
@@ -364,14 +379,17 @@ test "a pattern search finds what plain searches for all the combinations do" (s
 }
 
 test "raising a pattern search's allowance only adds lines, at the end" (seed: u32) {
-  var rng = random.new(seed), before = ""
+  var rng = random.new(seed)
   stored = draw_index(edit rng, model.with_spellings(edit rng, draw_lines(edit rng, 60, 6), 12))
   spellings = List.filled_by(1 + rng.below(3), _ => model.draw_pattern(edit rng, 2).text())
-  for allowance in 0..19 {
-    after = pattern_output_of(stored, spellings, allowance)
-    expect after.starts_with(before)
-    expect after[before.size..].lines().all(line => line.starts_with("{allowance}\t"))
-    before = after
+  for one_per_page in [false, true] {
+    var before = ""
+    for allowance in 0..19 {
+      after = pattern_output_of(stored, spellings, allowance, one_per_page)
+      expect after.starts_with(before)
+      expect after[before.size..].lines().all(line => line.starts_with("{allowance}\t"))
+      before = after
+    }
   }
 }
 
@@ -395,4 +413,43 @@ test "each match of a pattern has its own words, across pieces" {
   lines = List.filled_by(3000, i => "1\tM\t1 word {i + 1}\t[{long}{i}|r{i % 7}]\n")
   expect pattern_output_of(index_of("manuscript M\npage 1\n" + places.join("")), ["x*"], 1)
     == lines.join("")
+}
+
+test "a page's one line is its cheapest match, and of those the earliest" {
+  stored = index_of("manuscript M\npage 1\na:2\nb:0 a:1\na:1\npage 2\na:0\na:0")
+  expect output_of(stored, ["a"], each(1, 2), one_per_page: true)
+    == "0\tM\t2 word 1\ta\n1\tM\t1 word 2\t[a|b]\n"
+}
+
+test "a match that runs on neither stands for the next page nor hides it" {
+  text = "manuscript M\npage 1\na:0\npage blank\npage 2\na:0\n"
+  first = "0\tM\t1 word 1 to 2 word 1\ta a\n"
+  expect output_of(index_of(text), ["a", "a"], 1, one_per_page: true) == first
+  expect output_of(index_of(text + "a:1"), ["a", "a"], 1, one_per_page: true)
+    == first + "1\tM\t2 word 1\ta a\n"
+}
+
+test "pages are told apart, even if their names are the same or are printed the same" {
+  stored = index_of("manuscript M\npage 1\na:0\nmanuscript N\npage 1\na:0")
+  expect output_of(stored, ["a"], 0, one_per_page: true) == "0\tM\t1 word 1\ta\n0\tN\t1 word 1\ta\n"
+
+  alike = index_of("manuscript M\npage \u{1}\na:0\na:0\npage \u{2}\na:0")
+  expect output_of(alike, ["a"], 0, one_per_page: true) == "0\tM\t\u{fffd} word 1\ta\n".repeat(2)
+}
+
+test "a page is listed once, though it spans several segments and records of pages" {
+  set_time_limit(120s)
+  gap = "?\n".repeat(2100)
+  text = "manuscript M\npage 1\na:1\n{gap}a:0\n{gap}a:0\npage 2\na:1\n{gap}a:1"
+  stored = index_of(text, Sizes { segment: each(1000, 10_000) })
+  expect output_of(stored, ["a"], 1, one_per_page: true)
+    == "0\tM\t1 word 2102\ta\n1\tM\t2 word 1\ta\n"
+}
+
+test "each short page has its own line, across pieces and past totals that have none left" {
+  set_time_limit(120s)
+  text = List.filled_by(3000, i => "page {i}\nr{i % 7}:0 a:{1 + i % 2 * 2}\na:{2 + i % 2 * 2}\n")
+  order = List.filled_by(3000, i => i).sorted_by(i => i % 2)
+  expect output_of(index_of("manuscript M\n" + text.join("")), ["a"], 4, one_per_page: true)
+    == order.map(i => "{1 + i % 2 * 2}\tM\t{i} word 1\t[a|r{i % 7}]\n").join("")
 }
