@@ -5,5 +5,4 @@ pub table BadIndex | message: Str {
   wrong_size       | "the index is damaged: it isn't the size that it was written with"
   bad_checksum     | "the index is damaged: a checksum doesn't match"
   malformed        | "the index is damaged: its parts don't fit together"
-  first_format     | "this index is too old for --pattern, so build it again"
 }

@@ -1,5 +1,5 @@
 // handsearch build TRANSCRIPT... -o INDEX
-// handsearch search INDEX WORD... [-a N] [-p]
+// handsearch search INDEX WORD... [-a N] [-p] [--one-per-page]
 //
 // Like grep, it exits with 0 if all went well, 1 if a search found nothing, and 2 for a failure.
 import cli
@@ -37,6 +37,7 @@ data BuildOptions {
 data SearchOptions {
   allowance: Allowance = 0,  // the most that a match's penalties may add up to
   pattern: Bool,             // read each word as a pattern, such as 'k(i|y)ng*'
+  one_per_page: Bool,        // list only the first result that starts on each page
 }
 
 Options is cli.Cli { command as "COMMAND" }
@@ -47,6 +48,14 @@ SearchOptions is cli.Cli { allowance as "-a --allowance N", pattern as "-p --pat
 type Problem { message: Text }
 
 fn no_words() -> Problem { Problem { message: "the phrase has no words" } }
+
+// The index is in the first format, which can't serve these options.
+type TooOld { options: Text }
+
+fn refuse_first_format(take file: io.File, options: Str) -> never {
+  _ = CheckedFile.open(file)  // This fails unless it's in the first format.
+  fail TooOld { options }
+}
 
 fn build_index(transcripts: [cli.FileOrDash], out: cli.File) {
   builder.build(transcripts.map(source => source.path()), out.path()) catch e {
@@ -62,7 +71,7 @@ fn build_index(transcripts: [cli.FileOrDash], out: cli.File) {
 }
 
 // Returns whether there were any.
-fn print_matches(path: Path, text: Str, allowance: Allowance) -> Bool {
+fn print_matches(path: Path, text: Str, allowance: Allowance, one_per_page: Bool) -> Bool {
   // The phrase is read the same way for both formats, and without its unseen characters.
   claim before unicode.words(divided) { last unseen.remove(text) returned seen and seen == divided }
   claim before search.look_up(_, given) { last unicode.words returned all and all == given }
@@ -82,9 +91,11 @@ fn print_matches(path: Path, text: Str, allowance: Allowance) -> Bool {
     last search.look_up returned entries and entries is some(all) and all == sought
   }
 
-  claim before Printer.new(_, _, runs) {
-    last search.find returned found and identical(runs, found)
+  claim before Printer.new(_, _, runs, given) {
+    given == one_per_page and last search.find returned found and identical(runs, found)
   }
+
+  claim if one_per_page { v1_results.print_matches never called }
 
   claim if succeeds {
     every search.find returned found { result == not found.is_empty() }
@@ -106,18 +117,22 @@ fn print_matches(path: Path, text: Str, allowance: Allowance) -> Bool {
   if spellings.is_empty() { fail no_words() }
 
   file = io.open(path)
-  root = parts.root_of(file) else return v1_results.print_matches(file, spellings, allowance)
+  root = parts.root_of(file) else {
+    if one_per_page { refuse_first_format(file, "--one-per-page") }
+    return v1_results.print_matches(file, spellings, allowance)
+  }
+
   stored = Index.open(file, root)
   phrase = search.look_up(stored, spellings) else return false
   found = search.find(stored, phrase, allowance)
   if found.is_empty() { return false }
 
-  _ = Printer.new(stored, spellings, found).print()
+  _ = Printer.new(stored, spellings, found, one_per_page).print()
   true
 }
 
 // Does the same for a phrase of patterns.
-fn print_pattern_matches(path: Path, text: Str, allowance: Allowance) -> Bool {
+fn print_pattern_matches(path: Path, text: Str, allowance: Allowance, one_per_page: Bool) -> Bool {
   claim before unicode.words(divided) { last unseen.remove(text) returned seen and seen == divided }
   claim before patterns.parse_all(given) { last unicode.words returned all and all == given }
 
@@ -141,8 +156,8 @@ fn print_pattern_matches(path: Path, text: Str, allowance: Allowance) -> Bool {
       and all == sought
   }
 
-  claim before Printer.for_patterns(_, _, runs) {
-    last pattern_search.find returned found and identical(runs, found)
+  claim before Printer.for_patterns(_, _, runs, given) {
+    given == one_per_page and last pattern_search.find returned found and identical(runs, found)
   }
 
   claim if succeeds {
@@ -164,8 +179,10 @@ fn print_pattern_matches(path: Path, text: Str, allowance: Allowance) -> Bool {
 
   file = io.open(path)
   root = parts.root_of(file) else {
-    _ = CheckedFile.open(file)  // This fails unless it's in the first format.
-    fail BadIndex.first_format
+    refuse_first_format(
+      file,
+      if one_per_page { "--pattern or --one-per-page" } else { "--pattern" },
+    )
   }
 
   stored = Index.open(file, root)
@@ -173,7 +190,7 @@ fn print_pattern_matches(path: Path, text: Str, allowance: Allowance) -> Bool {
   found = pattern_search.find(stored, phrase, allowance)
   if found.is_empty() { return false }
 
-  _ = Printer.for_patterns(stored, phrase.size, found).print()
+  _ = Printer.for_patterns(stored, phrase.size, found, one_per_page).print()
   true
 }
 
@@ -186,11 +203,17 @@ fn run(command: Command) -> u8 {
     :search(file, words, options) => {
       text = words.join(" ")
       has_any = (if options.pattern {
-        print_pattern_matches(file.path(), text, options.allowance)
+        print_pattern_matches(file.path(), text, options.allowance, options.one_per_page)
       } else {
-        print_matches(file.path(), text, options.allowance)
-      }) catch BadIndex(bad) {
-        fail Problem { message: "{file.text()}: {bad.message}" }
+        print_matches(file.path(), text, options.allowance, options.one_per_page)
+      }) catch e {
+        message: Text = match e {
+          BadIndex(bad) => bad.message
+          TooOld(index) => "this index is too old for {index.options}, so build it again"
+          else => fail e
+        }
+
+        fail Problem { message: "{file.text()}: {message}" }
       }
 
       if has_any { 0 } else { 1 }

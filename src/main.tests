@@ -252,7 +252,11 @@ test "a search that can't be made says why" with scenarios {
 test "whichever byte of the index is damaged, a search is right or prints nothing" with scenarios {
   set_time_limit(120s)
   with_index(() => {
-    search = each("search index the king of -a 3", "search index -p the k?ng '*f' -a 3")
+    search = each(
+      "search index the king of -a 3",
+      "search index -p the k?ng '*f' -a 3",
+      "search index king -a 3 --one-per-page",
+    )
     (right, good) = (run_command(search), read_file_bytes("index") else panic("it was just built"))
     var refused = 0
     for at in 0..good.size {
@@ -339,6 +343,7 @@ table Concurrent | arguments: Str {
   build_ledger   | "build ledger -o index"
   search         | "search index the king -a 3"
   pattern_search | "search index -p the '*ing' -a 3"
+  one_per_page   | "search index the -a 3 --one-per-page"
 }
 
 test "two commands at once act as if one ran after the other" (
@@ -546,6 +551,109 @@ test "an index in the first format refuses patterns, and says to build it again"
     expect run_command("search index -p king")
       == failure("index: this index is too old for --pattern, so build it again")
     expect run_command("search letters -p king")
+      == failure("letters: this isn't an index that this version can read")
+  })
+}
+
+const registers = """
+  manuscript Register A
+  page f.1r
+  the:0
+  ring:0 king:1
+  and:0
+  the:0
+  king:1
+  the:0
+  page f.1v
+  kind:0 king:2
+  the:0
+  king:0
+  the:0
+  Kyng,:0 king:3
+  page f.2r
+  ?
+  the:0
+  page f.2v
+  king:2
+  the:0
+  kynge:0
+  page f.3r
+  amen:0
+  amen:0
+  amen:0
+  manuscript Register B
+  page f.1r
+  the:0
+  king:0
+  the:0
+  king:0
+  """
+
+fn with_registers(scene: fn()) {
+  with_tool(() => {
+    expect run_command("build - -o index", input: registers) == CommandResult {}
+    scene()
+  })
+}
+
+test "--one-per-page lists only the first of the matches that start on each page" with scenarios {
+  with_registers(() => {
+    expect run_command("search index 'the king' -a 3") == printed([
+      "0\tRegister A\tf.1v word 2\tthe king",
+      "0\tRegister B\tf.1r word 1\tthe king",
+      "0\tRegister B\tf.1r word 3\tthe king",
+      "1\tRegister A\tf.1r word 1\tthe [king|ring]",
+      "1\tRegister A\tf.1r word 4\tthe king",
+      "2\tRegister A\tf.1r word 6 to f.1v word 1\tthe [king|kind]",
+      "2\tRegister A\tf.2r word 2 to f.2v word 1\tthe king",
+      "3\tRegister A\tf.1v word 4\tthe [king|kyng,]",
+    ])
+
+    expect run_command("search index 'the king' -a 3 --one-per-page") == printed([
+      "0\tRegister A\tf.1v word 2\tthe king",
+      "0\tRegister B\tf.1r word 1\tthe king",
+      "1\tRegister A\tf.1r word 1\tthe [king|ring]",
+      "2\tRegister A\tf.2r word 2 to f.2v word 1\tthe king",
+    ])
+
+    expect run_command("search index 'the king' --one-per-page")
+      == printed(["0\tRegister A\tf.1v word 2\tthe king", "0\tRegister B\tf.1r word 1\tthe king"])
+
+    expect run_command("search index 'amen amen' --one-per-page")
+      == printed(["0\tRegister A\tf.3r word 1\tamen amen"])
+    expect run_command("search index 'king of' -a 9 --one-per-page")
+      == CommandResult { exit_code: 1 }
+  })
+}
+
+test "--one-per-page works with patterns" with scenarios {
+  with_registers(() => {
+    expect run_command("search index 'the k(i|y)ng(e|)' -p -a 3 --one-per-page") == printed([
+      "0\tRegister A\tf.1v word 2\tthe king",
+      "0\tRegister A\tf.2v word 2\tthe kynge",
+      "0\tRegister B\tf.1r word 1\tthe king",
+      "1\tRegister A\tf.1r word 1\tthe [king|ring]",
+      "2\tRegister A\tf.2r word 2 to f.2v word 1\tthe king",
+    ])
+
+    expect run_command("search index '* the' -p --one-per-page") == printed([
+      "0\tRegister A\tf.1r word 3\tand the",
+      "0\tRegister A\tf.1v word 1\tkind the",
+      "0\tRegister B\tf.1r word 2\tking the",
+    ])
+
+    expect run_command("search index -p 'k* of' --one-per-page") == CommandResult { exit_code: 1 }
+  })
+}
+
+test "an index in the first format refuses --one-per-page, whatever is sought" with scenarios {
+  with_tool(() => {
+    write_file("index", codec.from_hex(first_format.join("")) else panic("it's hex"))
+    expect run_command("search index {each("king", "queen")} --one-per-page")
+      == failure("index: this index is too old for --one-per-page, so build it again")
+    expect run_command("search index -p king --one-per-page")
+      == failure("index: this index is too old for --pattern or --one-per-page, so build it again")
+    expect run_command("search letters king --one-per-page")
       == failure("letters: this isn't an index that this version can read")
   })
 }
