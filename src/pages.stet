@@ -10,7 +10,7 @@ import file_changes { Writer }
 import masks
 import printf
 import ./bad_index { BadIndex }
-import ./records { Records }
+import ./records { Loaded, Records }
 import ./strings
 
 const window_size = 2048
@@ -76,4 +76,27 @@ pub inline fn find(record: [u8], place: u32) -> Found {
     name: page,
     manuscript: record.load_le16(6 + 4 * count + 2 * page),
   }
+}
+
+// The place's record is among those that were loaded.
+pub inline fn at(loaded: Loaded, place: u32) -> Found {
+  record = loaded.bytes_from(record_of(place))
+
+  // The records that come next are the likeliest to be wanted next.
+  for ahead in [768, 832, 896] { record.prefetch(ahead) }
+  find(record, place)
+}
+
+// Tells a page from every other in the index, which its name doesn't. Ids are close together, so a
+// set of them takes few bits.
+pub type Id = u32
+
+// An id is made of the record in which the page ends, and its position there. That's 0 if it began
+// in an earlier record, so the later one needn't be loaded.
+pub inline fn id_at(loaded: Loaded, place: u32) -> Id {
+  page = at(loaded, place)
+  last_record = record_of(page.last)
+  position = if last_record == record_of(place) { page.name } else { 0 }
+  if last_record >= loaded.count or position >= window_size { fail BadIndex.malformed }
+  Id.of(position * loaded.count + last_record) else fail BadIndex.malformed
 }

@@ -29,3 +29,45 @@ test "each place is found on its own page, whether pages are short or span recor
     expect strings.get(page.names, page.manuscript) == [u8('A' + i / 2)]
   }
 }
+
+// These often end a page at the edge of a record, or just beside it.
+table PageSize | places: Size {
+  single       | 1
+  usual        | 250
+  almost_full  | 2047
+  full         | 2048
+  long         | 4097
+}
+
+fn check_ids(sizes: [Size]) {
+  var all = List<Page>(), place_count = 1
+  for size in sizes {
+    all.push(Page { name: "p", manuscript: 0, first_place: place_count })
+    place_count += size
+  }
+
+  var written = List<Records>()
+  parts.save("file", (edit out) => {
+    written.push(write(edit out, all, ["A"], place_count))
+    []
+  })
+
+  var wanted = records.Wanted.new(written[0]), seen = Set<Id>()
+  wanted.add_all()
+  loaded = written[0].load(PartFile.new(io.open("file")), wanted)
+  for i, page in all {
+    id = id_at(loaded, u32(page.first_place))
+    expect seen.add(id)
+    for place in page.first_place..page.first_place + sizes[i] {
+      expect id_at(loaded, u32(place)) == id
+    }
+  }
+}
+
+test "two places have the same id just if they're on the same page" (sizes: [PageSize; 6]) {
+  check_ids(sizes.map(size => size.places))
+}
+
+test "pages have their own ids, even if each place of a record is a page" {
+  check_ids(List.filled(4200, 1))
+}

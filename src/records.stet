@@ -124,18 +124,23 @@ const padding = 64
 
 data Group { bytes: List<u8> = [], starts: List<Size> = [] }
 
-pub type Loaded { groups: List<Group> }
+pub type Loaded {
+  groups: List<Group>,
+  pub readonly count: Size,  // How many records there are, wanted or not.
+}
 
 // Starting the other cores takes about as long as loading this many records.
 const few_records = 500
 
 pub fn Records.load(self, file: PartFile, wanted: Wanted) -> Loaded {
   numbers = List.filled_by(@group_count(), group => group)
-  if wanted.bits.sum(bits => Int(bits.count_ones())) <= few_records {
-    return Loaded { groups: numbers.map(group => @load_group(file, wanted, group)) }
+  groups = if wanted.bits.sum(bits => Int(bits.count_ones())) <= few_records {
+    numbers.map(group => @load_group(file, wanted, group))
+  } else {
+    cores.map(numbers, group => @load_group(file, wanted, group))
   }
 
-  Loaded { groups: cores.map(numbers, group => @load_group(file, wanted, group)) }
+  Loaded { groups, count: @count }
 }
 
 fn Records.load_group(self, file: PartFile, wanted: Wanted, number: Size) -> Group {

@@ -270,7 +270,7 @@ simd fn Printer.add_lines(
   used_texts = used.map(word => @text_of(word))
   while next < starts.size {
     // A page's first line is the model for its others, as far as the word's number.
-    page = @page_at(starts[next])
+    page = pages.at(@pages, starts[next])
     model_at = at
     spec var done = out[from..at]
     at = put(edit out, at, first_column.bytes, first_column.size)
@@ -344,19 +344,11 @@ inline fn Printer.text_of(self, word: WordId) -> WordText {
   WordText { bytes: table[range.start..], size: range.end - range.start }
 }
 
-inline fn Printer.page_at(self, place: u32) -> pages.Found {
-  record = @pages.bytes_from(pages.record_of(place))
-
-  // The records that come next are the likeliest to be wanted next.
-  for ahead in [768, 832, 896] { record.prefetch(ahead) }
-  pages.find(record, place)
-}
-
 fn Printer.put_ending(self, edit out: List<u8>, at: Size, last: Size) -> Size {
   proved require at <= out.size
   claim if succeeds { adds_to(old out, at, out, result) }
 
-  page = @page_at(u32.of(last) else fail BadIndex.malformed)
+  page = pages.at(@pages, u32.of(last) else fail BadIndex.malformed)
   put_number(
     edit out,
     put_page(edit out, put_short(edit out, at, " to "), page),
