@@ -5,6 +5,8 @@
     time_load.py PROGRAM null INDEX     runs the searches, with their results sent to /dev/null
     time_load.py PROGRAM digest INDEX   prints a checksum of each search, to compare two programs
     time_load.py PROGRAM patterns INDEX times some searches for patterns, one by one
+
+Any arguments after INDEX, such as --one-per-page, are given to each search.
 """
 import collections
 import glob
@@ -13,7 +15,7 @@ import sys
 import time
 import zlib
 
-program, mode, index = sys.argv[1:]
+program, mode, index, *options = sys.argv[1:]
 buffer = bytearray(1 << 20)
 
 
@@ -52,10 +54,10 @@ elif mode == "patterns":
         "(a|b|)" * 20,
         "*",
     ]:
-        took, peak = run(["search", index, "-p", phrase, "-a", "20"])
+        took, peak = run(["search", index, "-p", phrase, "-a", "20", *options])
         print(f"{took:5.2f} s {peak:5} MB  {phrase[:60]}")
 else:
-    runs = [run(["search", index, *line.split()]) for line in open("searches")]
+    runs = [run(["search", index, *line.split(), *options]) for line in open("searches")]
     times = sorted(took for took, _ in runs)
     print(f"searches: {sum(times):.2f} s, median {times[len(times) // 2] * 1000:.2f} ms, "
           f"slowest {times[-1] * 1000:.0f} ms, {max(peak for _, peak in runs)} MB of memory",

@@ -71,6 +71,18 @@ def scan(phrase, allowance):
     return "".join(line for _, _, line in sorted(found))
 
 
+def check(arguments, expected):
+    assert expected, f"{arguments} should have matches"
+    assert run("search", "index", *arguments) == (0, expected), arguments
+
+    firsts = {}
+    for line in expected.splitlines(keepends=True):
+        _, manuscript, reference, _ = line.split("\t")
+        firsts.setdefault((manuscript, reference.split()[0]), line)
+    expected = "".join(firsts.values())
+    assert run("search", "index", *arguments, "--one-per-page") == (0, expected), arguments
+
+
 assert run("build", "archive.txt", "-o", "index") == (0, "")
 print(f"{os.path.getsize('archive.txt'):,} bytes of text, {os.path.getsize('index'):,} of index")
 
@@ -84,9 +96,7 @@ for phrase, allowance in [
     ("w0 w1 w0 w2".split(), 60),
     (["w0"], 40),
 ]:
-    expected = scan(phrase, allowance)
-    assert expected, f"{phrase} should have matches"
-    assert run("search", "index", *phrase, "-a", str(allowance)) == (0, expected), phrase
+    check([*phrase, "-a", str(allowance)], scan(phrase, allowance))
 
 
 @functools.cache
@@ -128,6 +138,4 @@ for phrase, allowance in [
     (["w" + "(1|2|)" * 20 + "7", "w3"], 10),
     (across, 160),
 ]:
-    expected = scan_patterns(phrase, allowance)
-    assert expected, f"{phrase} should have matches"
-    assert run("search", "index", "-p", *phrase, "-a", str(allowance)) == (0, expected), phrase
+    check(["-p", *phrase, "-a", str(allowance)], scan_patterns(phrase, allowance))
