@@ -15,6 +15,7 @@ import ./matches { Run, is_cheapest_first }
 import ./page_firsts
 import ./pages
 import ./records { Loaded, Wanted }
+import ./rules { Paging }
 import ./strings
 import ./transcript
 
@@ -56,6 +57,15 @@ pub type Printer {
 // The total of each match that it's to print, in order.
 pub spec fn Printer.totals(self) -> [Int] { totals_of(@runs) }
 
+// It's to print the first match that was found on each page, just as it was found.
+pub spec fn Printer.lists_firsts_of(self, found: [Run], word_count: Int) -> Bool {
+  page_firsts.are_copies(@runs, found, word_count) and every paging: Paging {
+    if page_firsts.are_pages_of(@pages, paging) and matches.are_ties_in_order(found) {
+      paging.is_one_per_page(found, @runs)
+    }
+  }
+}
+
 pub fn Printer.new(
   stored: Index,
   spellings: [Str],
@@ -64,6 +74,7 @@ pub fn Printer.new(
 ) -> Printer {
   proved require is_cheapest_first(found)
   claim if succeeds and not one_per_page { result.totals() == totals_of(found) }
+  claim if succeeds and one_per_page { result.lists_firsts_of(found, spellings.size) }
 
   var words = List<Shown>(), plain_phrase = ""
   for spelling in spellings {
@@ -125,6 +136,7 @@ pub fn Printer.for_patterns(
 ) -> Printer {
   proved require is_cheapest_first(found)
   claim if succeeds and not one_per_page { result.totals() == totals_of(found) }
+  claim if succeeds and one_per_page { result.lists_firsts_of(found, count) }
 
   // These spellings only serve to guess how long a line is.
   Printer.new(stored, List<Str>.filled(count, "any_word"), found, one_per_page)

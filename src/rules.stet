@@ -41,6 +41,17 @@ pub spec fn Archive.is_answer(self, words: [WordId], allowance: Int, runs: [Run]
     and are_ties_in_order(runs)
 }
 
+// What a search found at a higher allowance has all that it found at `low`, and only dearer matches
+// besides.
+pub spec fn only_adds(low: Int, before: [Run], after: [Run]) -> Bool {
+  (every run in before {
+    every start in run.starts { run.total <= low and has_match(after, start, run.total) }
+  })
+    and every run in after {
+      every start in run.starts { run.total > low or has_match(before, start, run.total) }
+    }
+}
+
 // Raising the allowance never loses a result, or changes its total.
 pub proof fn raising_loses_nothing(
   archive: Archive,
@@ -54,6 +65,8 @@ pub proof fn raising_loses_nothing(
   claim every run in before {
     every start in run.starts { has_match(after, start, run.total) }
   }
+
+  claim only_adds(low, before, after)
 }
 
 // If two of the phrase's words are only offered as rivals at one place, nothing is found.
@@ -158,4 +171,71 @@ pub proof fn raising_only_adds(
   claim every run in after {
     every start in run.starts { run.total > low or has_match(before, start, run.total) }
   }
+
+  claim only_adds(low, before, after)
+}
+
+// Which page each place is on. Two places have the same number just if they're on the same page.
+pub spec data Paging { numbers: SpecMap<Int, Int> }
+
+pub spec fn Paging.page_of(self, place: Int) -> Int { @numbers.get(place) else -1 }
+
+// No match that starts on the same page is cheaper, or as cheap and earlier.
+pub spec fn Paging.is_first(self, runs: [Run], start: Int, total: Int) -> Bool {
+  every run in runs {
+    every other in run.starts {
+      if @page_of(other) == @page_of(start) {
+        total < run.total or (total == run.total and start <= other)
+      }
+    }
+  }
+}
+
+pub spec fn Paging.has_page(self, runs: [Run], page: Int) -> Bool {
+  any run in runs {
+    any start in run.starts { @page_of(start) == page }
+  }
+}
+
+// What's listed is the first match that was found on each page, and nothing else. It's in a
+// search's order.
+pub spec fn Paging.is_one_per_page(self, found: [Run], listed: [Run]) -> Bool {
+  (every run in listed {
+    every start in run.starts {
+      has_match(found, start, run.total) and @is_first(found, start, run.total)
+    }
+  })
+    and (every run in found {
+      every start in run.starts { @has_page(listed, @page_of(start)) }
+    })
+    and is_cheapest_first(listed)
+    and are_ties_in_order(listed)
+}
+
+// A reader is never sent to the same page twice.
+pub proof fn no_page_is_repeated(paging: Paging, found: [Run], listed: [Run]) {
+  require paging.is_one_per_page(found, listed)
+  claim every i, first in listed {
+    every j, second in listed {
+      every a, one in first.starts {
+        every b, other in second.starts {
+          if paging.page_of(one) == paging.page_of(other) { i == j and a == b }
+        }
+      }
+    }
+  }
+}
+
+// Raising the allowance never drops a page, or swaps its match for another.
+pub proof fn raising_only_adds_pages(
+  paging: Paging,
+  low: Int,
+  found_before: [Run],
+  found_after: [Run],
+  before: [Run],
+  after: [Run],
+) {
+  require only_adds(low, found_before, found_after)
+  require paging.is_one_per_page(found_before, before), paging.is_one_per_page(found_after, after)
+  claim only_adds(low, before, after)
 }
