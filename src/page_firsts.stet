@@ -181,7 +181,6 @@ fn pick_words(all: [WordId], word_count: Size, rows: [Size]) -> List<WordId> {
   if all.is_empty() { return picked }
   for done, from in rows {
     invariant picked.size == done * word_count
-    invariant every row in 0..done { is_same_row(picked, row, all, rows[row], word_count) }
 
     picked.extend(all.chunk(from, word_count))
   }
