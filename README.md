@@ -41,6 +41,17 @@ So `king` fits `king,` and `“king!”`, but not `king's` or `kingdom`. The pat
 
 Where several readings of a place fit, the one with the lowest penalty is used. On a tie it's the likeliest reading if that fits, and else the first in code-point order. So a starting place gives at most one line, which shows the words that were used, folded and with their punctuation, as in `the [kyng,|ring] of`. All else is as for a plain search. Without the option, no character is special and punctuation counts.
 
+## One line for each page
+With `--one-per-page`, a search lists only the first of its results that start on each page. That's the page's cheapest match, and of those the earliest, so raising the allowance only adds pages.
+
+    $ out/handsearch search out/letters.idx the king -a 3
+    0	Letters 12	f.3r word 6 to f.3v word 1	the king
+    3	Letters 12	f.3r word 1	the [king|ring]
+    $ out/handsearch search out/letters.idx the king -a 3 --one-per-page
+    0	Letters 12	f.3r word 6 to f.3v word 1	the king
+
+A match belongs to the page where it starts. So this line stands for f.3r alone, and f.3v would have its own if a match started there. Pages of different manuscripts are different pages, even if they have the same name. The lines that are kept, their order and the exit codes are as without the option. It works with `--pattern` too.
+
 ## Transcripts
 A transcript is UTF-8 text, like [example/letters.txt](example/letters.txt). Its lines end with LF or CR LF, and one that ends with CR alone is refused. Blank lines are ignored, and each other line is one of these:
 
@@ -64,7 +75,7 @@ A search looks its words up in a sorted vocabulary, which leads to their places.
 
 A pattern search reads the whole vocabulary to find the words that fit, however many there are, and then the blocks that could hold any of them. It needs nothing more in the index.
 
-An index in the first format, which early versions wrote, still serves plain searches, at those versions' speed, by the code in src/v1. Build it again to use `--pattern`, or to get the speed below. The code there that wrote such an index is now only used by the tests, as a plain version to compare with.
+An index in the first format, which early versions wrote, still serves plain searches, at those versions' speed, by the code in src/v1. Build it again to use `--pattern` or `--one-per-page`, or to get the speed below. The code there that wrote such an index is now only used by the tests, as a plain version to compare with.
 
 ## Speed
 These times are for a made-up archive of 200,000 pages (50 million places, 3 million spellings, 1 GB of text), on four shared cores. They vary by about a quarter from run to run.
@@ -89,6 +100,8 @@ These pattern searches are on the same archive, with an allowance of 20 and thei
 
 Reading the vocabulary takes about 0.02 s. Beyond that, time and memory grow with the number of places that offer a fitting word, and with the results. So patterns that fit most of the text take over a second, even if that's only a few hundred words. Each lone `*` adds about 0.25 s and 50 MB.
 
+With `--one-per-page`, a search still finds every match, and so needs about the same memory. It takes about as long, or less if many lines are dropped: the 1,000 searches take about four fifths of the time, and `*` alone three quarters. It gains least with tens of thousands of results that are mostly on different pages, where it can take a few milliseconds longer.
+
 To repeat the measurements:
 
     $ stet build -o tmp/handsearch && stet build bench/make_load.stet -o tmp/make_load
@@ -96,6 +109,7 @@ To repeat the measurements:
     $ python3 ../bench/time_load.py ./handsearch build index
     $ python3 ../bench/time_load.py ./handsearch pipe index
     $ python3 ../bench/time_load.py ./handsearch patterns index
+    $ python3 ../bench/time_load.py ./handsearch pipe index --one-per-page
 
 ## What's proved
 These are about calls that succeed. That a search of a good index does succeed is only tested.
@@ -108,13 +122,16 @@ These are about calls that succeed. That a search of a good index does succeed i
   - It follows that raising the allowance keeps each result and its total, and only adds results that cost more than the old allowance.
   - Which words a pattern fits is only tested, and so are the words and departures that a line shows.
   - The index is only opened once all of the patterns have been accepted. Which patterns are bad is only tested.
+- **`--one-per-page` keeps exactly one match for each page on which one starts, given which page each place is on.** It's the cheapest, and of those the earliest. Each is a match that the search found, with the same total, words and departures, and they stay in a search's order. `page_firsts.keep` claims it, for results that are in that order, as they are if the index holds the archive.
+  - It follows that raising the allowance keeps each page's match, and only adds pages whose matches cost more than the old allowance.
+  - Telling which page a place is on is only tested, and so is that a match's line has the same text as without the option.
 - **A packed block reads back as it was written,** with its places, penalties and departures. A shelf's blocks and skip tables are laid out as the search's proof supposes, and a build works out a penalty's tier as a search does.
-- **The results are printed cheapest first.** What's printed has a line for each match that the search returned, and the lines begin with those matches' totals, in order, however they're cut into pieces. This relies on std handing the pieces over in order from its cores. The rest of each line is only tested, including that no name or word breaks it in two, and so is the order of lines that tie.
+- **The results are printed cheapest first.** What's printed has a line for each match that the search returned, or that `--one-per-page` kept, and the lines begin with those matches' totals, in order, however they're cut into pieces. This relies on std handing the pieces over in order from its cores. The rest of each line is only tested, including that no name or word breaks it in two, and so is the order of lines that tie.
 - **Each byte that a search reads from a part of the index** comes from its own place in the file, in a chunk whose checksum matched, if the file doesn't change meanwhile. That checksums notice damage, and the check of the file's header, are only tested.
 - **The program only writes a file by std's all-or-nothing save,** and only after its check that this file may be replaced has passed. A build only succeeds if the check passed again once the new index was written. That the check tells an index from other files is only tested, and a file that's saved in the moment after the second check would still be replaced.
 - **Removing unseen characters removes just those that are listed above,** so adding one anywhere in a text leaves the same text. A phrase is only divided after that, and an index of either format is asked for all of the same words. That a build removes them, and where a phrase is divided, are only tested.
 
-The first five don't cover an index in the first format. For such an index, it's proved that a search's matches have lower totals first, and none above the allowance. When a word is added to the partial matches, given its penalties from the index, exactly those that are offered it and can afford it are kept, and each is charged that penalty. Merging the tiers' matches and ranking the results lose none and invent none.
+The first six don't cover an index in the first format. For such an index, it's proved that a search's matches have lower totals first, and none above the allowance. When a word is added to the partial matches, given its penalties from the index, exactly those that are offered it and can afford it are kept, and each is charged that penalty. Merging the tiers' matches and ranking the results lose none and invent none.
 
 The longer proofs' lemmas are in src/proofs.
 
@@ -124,7 +141,8 @@ The longer proofs' lemmas are in src/proofs.
 - That odd and faulty transcripts give the same results, or the same mistake and line, as the plain reader in src/v1. That byte-order marks and line endings don't change the index, or else are refused.
 - That a transcript with no manuscript fails the build, and that the first faulty transcript is the one reported.
 - That unseen characters change neither an index nor what a search prints, that any white space divides a phrase, and that a word which a build accepts is found whole. Every character is tried inside a word, and phrases are tried on both formats.
-- That raising the allowance only adds lines, after those already printed, and changes none.
+- That raising the allowance only adds lines, after those already printed, and changes none, with or without `--one-per-page`.
 - That a pattern fits the right words, and that a line shows the right ones. Generated patterns are compared with a model that tries every way to match. A pattern search's whole output is compared with a plain scan, and its places and totals with those of plain searches for every combination.
+- That two places count as one page just if they're on the same page, whatever its length or its name. The whole output with `--one-per-page` is compared with a plain scan's, from which the repeated pages were struck out.
 - That damage to an index is reported: with any one byte of a small index changed, a search prints the right answer, or nothing but the failure. An index that's forged with matching checksums can give wrong answers, and is only tested not to crash a search.
 - That a failed or killed build leaves the old index or the new one, and that builds and searches can run at once.
