@@ -100,7 +100,7 @@ These pattern searches are on the same archive, with an allowance of 20 and thei
 
 Reading the vocabulary takes about 0.02 s. Beyond that, time and memory grow with the number of places that offer a fitting word, and with the results. So patterns that fit most of the text take over a second, even if that's only a few hundred words. Each lone `*` adds about 0.25 s and 50 MB.
 
-With `--one-per-page`, a search still finds every match, and so needs about the same memory. It takes about as long, or less if many lines are dropped: the 1,000 searches take about four fifths of the time, and `*` alone three quarters. It gains least with tens of thousands of results that are mostly on different pages, where it can take a few milliseconds longer.
+With `--one-per-page`, a search still finds every match, and so needs about the same memory. It takes about as long, or less if many lines are dropped: the 1,000 searches take about a sixth less time, and `*` alone a quarter less. It gains least with tens of thousands of results that are mostly on different pages, where it can take a few milliseconds longer.
 
 To repeat the measurements:
 
