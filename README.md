@@ -112,31 +112,32 @@ To repeat the measurements:
     $ python3 ../bench/time_load.py ./handsearch pipe index --one-per-page
 
 ## What's proved
-These are about calls that succeed. That a search of a good index does succeed is only tested.
+A rule about a search holds if the search ends without a failure. That a search of a good index never fails is only tested.
 
-- **A plain search returns exactly the right matches, if the index holds the archive.** A phrase is found exactly where consecutive places offer its words within the allowance. Each match is there once, with the right total. Lower totals come first, and ties are in reading order. This covers the choice of tiers, the skip tables, the filter, unpacking, joining the words and putting the segments together. [src/rules.stet](src/rules.stet) states the rule, and `search.find` claims it.
-  - It follows that raising the allowance loses no result, and that words which are only offered as rivals at one place are never found as a phrase.
-  - The proof starts from the words' numbers, and supposes that each read of a shelf gives the packed offers of its words. Reading the command line, looking words up, and that a build writes those shelves, are only tested.
-  - Whatever the index holds, lower totals come first, and none is above the allowance.
-- **A pattern search returns exactly the right starting places, given the words that each pattern fits, if the index holds the archive.** They're those where a plain search for any combination of the words would find a match. Each is there once, with the lowest of their totals, and they're in a plain search's order. `pattern_search.find` claims it, and supposes the same of the shelves.
-  - It follows that raising the allowance keeps each result and its total, and only adds results that cost more than the old allowance.
-  - Which words a pattern fits is only tested, and so are the words and departures that a line shows.
-  - The index is only opened once all of the patterns have been accepted. Which patterns are bad is only tested.
-- **`--one-per-page` keeps exactly one match for each page on which one starts, given which page each place is on.** It's the cheapest, and of those the earliest. Each is a match that the search found, with the same total, words and departures, and they stay in a search's order. `page_firsts.keep` claims it, for results that are in that order, as they are if the index holds the archive.
-  - It follows that raising the allowance keeps each page's match, and only adds pages whose matches cost more than the old allowance.
-  - Telling which page a place is on is only tested, and so is that a match's line has the same text as without the option.
-- **A packed block reads back as it was written,** with its places, penalties and departures. A shelf's blocks and skip tables are laid out as the search's proof supposes, and a build works out a penalty's tier as a search does.
-- **The results are printed cheapest first.** What's printed has a line for each match that the search returned, or that `--one-per-page` kept, and the lines begin with those matches' totals, in order, however they're cut into pieces. This relies on std handing the pieces over in order from its cores. The rest of each line is only tested, including that no name or word breaks it in two, and so is the order of lines that tie.
-- **Each byte that a search reads from a part of the index** comes from its own place in the file, in a chunk whose checksum matched, if the file doesn't change meanwhile. That checksums notice damage, and the check of the file's header, are only tested.
-- **The program only writes a file by std's all-or-nothing save,** and only after its check that this file may be replaced has passed. A build only succeeds if the check passed again once the new index was written. That the check tells an index from other files is only tested, and a file that's saved in the moment after the second check would still be replaced.
-- **Removing unseen characters removes just those that are listed above,** so adding one anywhere in a text leaves the same text. A phrase is only divided after that, and an index of either format is asked for all of the same words. That a build removes them, and where a phrase is divided, are only tested.
+### Searching
+The rules about finding matches suppose that the index has exactly the transcripts' readings. **That a build writes such an index is only tested.** So are reading the command line, looking words up, and everything on a printed line but its total: the manuscript, the page reference, the words and their marks.
 
-The first six don't cover an index in the first format. For such an index, it's proved that a search's matches have lower totals first, and none above the allowance. When a word is added to the partial matches, given its penalties from the index, exactly those that are offered it and can afford it are kept, and each is charged that penalty. Merging the tiers' matches and ranking the results lose none and invent none.
+- **A plain search finds exactly the right matches.** A phrase is found just where consecutive places offer its words within the allowance. Each match is there once, with the right total. Lower totals come first, and ties are in reading order. Words that are only offered as rivals at one place are never found as a phrase.
+- **A pattern search finds what plain searches for every combination of the fitting words would.** Each starting place is there once, with its lowest total, in the same order. The index isn't opened until every pattern is accepted. Which words a pattern fits, and which patterns are bad, are only tested.
+- **`--one-per-page` keeps exactly one match for each page on which one starts.** It's the cheapest, and of those the earliest. The matches that are kept are unchanged, and stay in order. Telling which page a place is on is only tested.
+- **Raising the allowance loses nothing,** in any of these searches. Each result stays, with its total, and any new one costs more than the old allowance.
+- **Each result is printed as a line that begins with its total, cheapest first.** Even if the index is wrong, no total is above the allowance. It's only tested that lines which tie are printed in reading order, and that no name or word breaks a line in two. The proof trusts Stet's library to pass on the work of several cores in order.
 
-The longer proofs' lemmas are in src/proofs.
+[src/rules.stet](src/rules.stet) states the first four. `search.find`, `pattern_search.find`, `page_firsts.keep` and `Printer.print` have the claims, and the longer proofs are in src/proofs.
+
+### Unseen characters
+- **Just the characters that are listed above are removed from a phrase,** before it's divided into words. So adding one anywhere leaves the same phrase, for an index of either format. That a build removes them too, and where a phrase is divided, are only tested.
+
+### The index file
+- **A packed block of places reads back as it was written,** with its penalties and departures. Blocks and skip tables are laid out as a search expects, and a build works out a penalty's tier as a search does.
+- **A search only uses bytes whose checksum matched,** each from its right place in the file, if the file doesn't change meanwhile. That checksums notice damage, and the check of the file's header, are only tested.
+- **A build replaces a file all at once, or not at all,** and the program writes in no other way. It only starts if a check says that the file may be replaced, and only succeeds if that check passes again once the new index is written. That this check tells an index from other files is only tested. A file that's saved in the moment after the second check would still be replaced.
+
+### An index in the first format
+The rules above about searching and about reading an index don't cover it. It's proved that its matches have lower totals first, and that none is above the allowance. Some steps are proved too: joining one more word keeps just the matches that are offered it and can afford it, and merging and sorting matches lose none and invent none. That the whole search finds the right matches is only tested.
 
 ## What's only tested
-- That a build reads transcripts rightly, gives rivals one place and neighbors consecutive ones, and shelves each offer once. Every shelf of generated archives is compared with what their transcripts offer.
+- That a build reads transcripts rightly, gives rivals one place and neighbors consecutive ones, and stores each reading once. The stored lists of generated archives are all compared with what their transcripts offer.
 - That words are found in the vocabulary, and that references and marks are right. The whole output is compared with a plain scan, on generated archives and on one of 4.5 million places.
 - That odd and faulty transcripts give the same results, or the same mistake and line, as the plain reader in src/v1. That byte-order marks and line endings don't change the index, or else are refused.
 - That a transcript with no manuscript fails the build, and that the first faulty transcript is the one reported.
