@@ -85,6 +85,55 @@ test "a transcript whose lines end with CR alone is refused, and not left out" w
   })
 }
 
+const joined_heading = "a line ending may be missing before `manuscript`"
+
+test "a heading that's joined to the last line of another file is refused" with scenarios {
+  with_index(() => {
+    before = read_file_bytes("index")
+    for last in ["# end", "page 2", "page f.12\u{feff}", "manuscript C"] {
+      input = "manuscript A\npage 1\nthe:0\n{last}" + "manuscript B\npage 2\nking:0\n"
+      expect run_command("build - -o index", input: input) == failure("-:4: {joined_heading}")
+    }
+
+    write_file("joined", "# a preface." + ledger)
+    expect run_command("build letters joined -o index") == failure("joined:1: {joined_heading}")
+    expect read_file_bytes("index") == before
+  })
+}
+
+test "a comment may speak of a manuscript, and a file may lack its last line ending"
+    with scenarios {
+  with_tool(() => {
+    write_file(
+      "a.txt",
+      """
+        manuscript A
+        # see (manuscript B),\u{a0}and the end of manuscript C
+        page titlepage 1
+        the:0
+        ring:0 king:3
+        the:0
+        king:0
+        page 1v
+        fitzwilliam,:0 william:2
+        robert:1 macrobert:1
+        williams:0
+        hubert:0 derobert:2
+        # end
+        """,
+    )
+    write_file("b.txt", "manuscript B\npage 2\nthe:0\nking:1 kind:0")
+    expect run_command("build a.txt b.txt -o index") == CommandResult {}
+    expect run_command("search index 'the king' -a 3 --one-per-page")
+      == printed(["0\tA\ttitlepage 1 word 3\tthe king", "1\tB\t2 word 1\tthe [king|kind]"])
+    expect run_command("search index -p '*(william|robert|henry)' -a 2") == printed([
+      "0\tA\t1v word 1\tfitzwilliam,",
+      "1\tA\t1v word 2\trobert",
+      "2\tA\t1v word 4\t[derobert|hubert]",
+    ])
+  })
+}
+
 test "a dead pipe or an empty file fails the build, and leaves the old index" with scenarios {
   with_index(() => {
     before = read_file_bytes("index")
