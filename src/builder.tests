@@ -63,6 +63,36 @@ test "the index is the same however a transcript's files were saved and joined" 
   expect built(saved_and_joined(edit rng, text), sizes) == built(text)
 }
 
+// A reading, or a comment or a name that ends in an ASCII letter, a digit or a full stop.
+fn draw_last_line(edit rng: random.Rng, file: Size) -> Text {
+  starts: List<Text> = ["# ", "\t# é\u{a0}", "page ", "page f", "manuscript {file}"]
+  ends = "azAZ09.".char_list()
+  if rng.chance(0.2) {
+    return rng.choice(["a:0", "?", "#"]) else panic("there are some")
+  }
+
+  "{starts[rng.below(starts.size)]}{ends[rng.below(ends.size)]}"
+}
+
+test "joined files give their own index, unless a line is run into the next" (seed: u32) {
+  var rng = random.new(seed), joined = "", whole = "", run_on = List<Int>()
+  count = 2 + rng.below(2)
+  for file in 0..count {
+    text = "manuscript M{file}\npage p{file}\nw{file}:0\n{draw_last_line(edit rng, file)}"
+    ending = rng.choice(["", "\n", "\r\n"]) else panic("there are some")
+    whole.add(text + "\n")
+    joined.add("\u{feff}".repeat(rng.below(3)) + text + ending)
+    if ending == "" and file < count - 1 { run_on.push(joined.lines().size) }
+  }
+
+  sizes = Sizes { piece: rng.between(1, 200) }
+  if run_on.first() is some(first) {
+    expect built(joined, sizes) fails BadTranscript { line, .. } and line == first
+  } else {
+    expect built(joined, sizes) == built(whole)
+  }
+}
+
 test "no two lines are taken for one, whichever mix of CR and LF ends them" (seed: u32) {
   var rng = random.new(seed)
   plain = "# A comment\n" + model.transcript_of(model.draw_lines(edit rng, 12, 9))

@@ -116,3 +116,34 @@ test "the first mistake ends the piece" {
   expect mistake_in(each(concat(["page ", [u8(0xff)]]), concat([[u8(0xff)], ":0"])))
     == "1: not_utf8"
 }
+
+test "just an ASCII letter, a digit or a full stop makes `manuscript ` a sign of a join" {
+  start = each("# a manuscript ", "page ", "manuscript ")
+  signs = "abcdefghijklmnopqrstuvwxyzABCDEFGHIJKLMNOPQRSTUVWXYZ0123456789."
+  for c in List.filled_by(256, code => Char(u8(code))) + model.unseen + ['٣', '。'] {
+    is_joined = mistake_in("{start}({c}manuscript B") == "1: joined_heading"
+    expect is_joined == signs.contains("{c}")
+  }
+
+  for other in [
+    "amanuscript",
+    "amanuscripts B",
+    "aManuscript B",
+    "a\u{200b}manuscript B",
+    "apage 1",
+  ] {
+    expect mistake_in(start + other) == "no mistake"
+  }
+}
+
+test "neither a byte-order mark nor a byte that isn't UTF-8 hides a join" {
+  text = "amanuscript B"
+  at = each(0..=text.size)
+  expect mistake_in("{each("#", "page")} {text[..at]}\u{feff}{text[at..]}") == "1: joined_heading"
+  expect mistake_in(concat(["# caf", [u8(0xe9)], text])) == "1: joined_heading"
+}
+
+test "a tab after `manuscript` counts as a space in a name, where it's shown as one" {
+  expect mistake_in("page 1manuscript\tB") == "1: joined_heading"
+  expect mistake_in(each("# 1manuscript\tB", "page 1manuscript\u{a0}B")) == "no mistake"
+}
