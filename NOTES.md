@@ -1,7 +1,7 @@
 # Notes
 
 ## Open questions about the spec
-- Is a page's "first match", for `--one-per-page`, the first that the search lists or the first in reading order? The ticket's cases fit both. We took it to be the first listed: the cheapest, and of those the earliest. In reading order, a higher allowance could swap a page's line for a dearer match further up the page, which would break rules 3 and 12.
+- Is a tab a "space" in the sign of a join, as in `# endmanuscript<TAB>B`? A heading may have a tab there, but the ticket only names a space. We took it at its word, so that comment is accepted. A name is judged as it's shown, with one space between its words, so `page 1manuscript<TAB>B` is refused.
 
 ## Rules that must always hold
 1. A phrase is found exactly when consecutive places offer its words, with penalties that add up to no more than the allowance.
@@ -38,7 +38,7 @@
 - Matches may overlap, and each is listed, unless `--one-per-page` leaves it out.
 - If an index in the first format is given both `--pattern` and `--one-per-page`, its refusal names both.
 - Two manuscripts can't share a name, and nor can two pages of one manuscript, since a reference would be ambiguous. So a manuscript that's in several files has to be joined and piped in.
-- A byte-order mark is ignored before any word of a transcript, so files that begin with one can be joined. Each has to end with a line ending.
+- A byte-order mark is ignored before any word of a transcript, so files that begin with one can be joined.
 - The first mistake in a transcript stops the build, which names its file and line. Of several faulty transcripts, the first given is reported.
 - A manuscript may have no pages or places.
 - A build only replaces an index or an empty file. It checks before it starts, and again just before it replaces it. It can't add to an existing index.

@@ -63,6 +63,12 @@ A transcript is UTF-8 text, like [example/letters.txt](example/letters.txt). Its
 | `?` | A place where nothing could be read. No phrase runs through it |
 | `# TEXT` | A comment |
 
+A file or a pipe may lack its last line ending. But if `cat` joins another file to such a one, two lines become one, and the next file's `manuscript` line can vanish into a comment or a name. So a comment or a name is refused if it has `manuscript` and a space straight after an ASCII letter, a digit or a full stop, ignoring byte-order marks. `# endmanuscript B` is refused, and `# see (manuscript B)` isn't.
+
+**That doesn't catch every join.** It misses one where the comment or the name ended in any other character, as `# done!` and `page 12 (verso)` do, or where the next file doesn't begin with `manuscript` and a space. Pages can then be filed under the wrong manuscript, with no warning. So give `build` the files themselves, or join them with `awk 1`, which ends each one's last line:
+
+    $ awk 1 first.txt second.txt | out/handsearch build - -o index
+
 ## Unseen characters and white space
 A reading's word and a phrase are read as if these weren't there, and results show words without them: the soft hyphen (U+00AD), spaces of no width (U+200B, U+2060, U+FEFF) and direction marks (U+061C, U+200E, U+200F, U+202A to U+202E, U+2066 to U+2069). A reading or a phrase that's left with no word is refused. The joiners U+200C and U+200D still count, and names of manuscripts and pages are left as they are.
 

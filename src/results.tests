@@ -196,6 +196,13 @@ const odd_penalties = ["0", "0", "0", "1", "7", "15", "64", "09", "300", "000000
 const odd_allowances = [0, 8, 64, 400, 1 << 40]
 const odd_spaces = [" ", " ", " ", "  ", "\t", "\u{c}"]
 
+const odd_tails = [
+  "manuscript J",
+  "\n# a.\u{feff}manuscript J",
+  "\npage 2manuscript J",
+  "\n# (manuscript J",
+]
+
 const bad_fields = [
   "a",
   "a:",
@@ -241,6 +248,7 @@ fn draw_odd_transcript(edit rng: random.Rng, line_count: Size) -> List<u8> {
       }
     }
 
+    if rng.below(2 * line_count) == 0 { text.extend(pick(edit rng, odd_tails)) }
     text.extend(pick(edit rng, ["\n", "\n", "\n", "\r\n", " \n", "\r\r\n", "\n\r"]))
   }
 

@@ -23,6 +23,7 @@ pub table Mistake     | message: Str {
   bad_penalty         | "a penalty is a whole number from 0 to 4,294,967,295"
   not_utf8            | "the line isn't UTF-8"
   lone_cr             | "a line has to end with LF or CR LF, and not with CR alone"
+  joined_heading      | "a line ending may be missing before `manuscript`"
   blank_word          | "a reading has no word"
   space_in_word       | "a word can't hold white space, such as a no-break space"
   repeated_manuscript | "there's already a manuscript of this name"
@@ -375,6 +376,11 @@ fn Piece.parse_other_line(edit self, first: [u8], line: [u8]) -> Bool {
     @mark(:page(heading_name(line)))
     @other_lines.push(@place_count)
   } else if first == "#".bytes {
+    if has_joined_heading(line) {
+      @mark(:bad_manuscript(:joined_heading))
+      return false
+    }
+
     @other_lines.push(@place_count)
   } else if line.trim() == "?".bytes {
     @place_count += 1
@@ -394,7 +400,23 @@ fn heading_name(line: [u8]) -> Text {
   text = line.utf8() else fail Mistake.not_utf8
   words = text.words().list()
   if words.size < 2 { fail Mistake.no_name }
-  words[1..].join(" ")
+  name = words[1..].join(" ")
+  if has_joined_heading(name) { fail Mistake.joined_heading }
+  name
+}
+
+// Whether this comment or name seems to have been a file's last line, with no line ending, and to
+// run on into the next file's heading. That one's pages would be filed under the wrong manuscript.
+fn has_joined_heading(text: [u8]) -> Bool {
+  plain = text.replace(byte_order_mark, "")
+  var from: Size = 0
+  while plain[from..].find_bytes("manuscript ") is some(offset) {
+    at = from + offset
+    if at > 0 and plain[at - 1] is 'a'..='z' | 'A'..='Z' | '0'..='9' | '.' { return true }
+    from = at + 1
+  }
+
+  false
 }
 
 const own_key_bytes = ascii_set_where(c => c is '!'..='@' | '['..='~')

@@ -10,6 +10,7 @@ import ./archive { Archive, Penalty, Reading, Refusal }
 pub table Mistake | message: Str {
   no_name         | "expected a name"
   lone_cr         | "a line has to end with LF or CR LF, and not with CR alone"
+  joined_heading  | "a line ending may be missing before `manuscript`"
   bad_reading     | "expected WORD:PENALTY"
   bad_penalty     | "a penalty is a whole number from 0 to 4,294,967,295"
 }
@@ -46,7 +47,7 @@ pub fn Parser.finish(self) {
 fn Parser.parse(edit self, edit into: Archive, line: [u8]) {
   if line.trim().has('\r') { fail Mistake.lone_cr }
   first = line.words().first() else return
-  if first == "#".bytes { return }
+  if first == "#".bytes { return refuse_joined_heading(line.utf8_lossy()) }
 
   if first == "manuscript".bytes {
     into.begin_manuscript(heading_name(line))
@@ -69,7 +70,19 @@ fn heading_name(line: [u8]) -> Text {
   text = line.utf8() else fail Refusal.not_utf8
   words = text.words().list()
   if words.size < 2 { fail Mistake.no_name }
-  words[1..].join(" ")
+  name = words[1..].join(" ")
+  refuse_joined_heading(name)
+  name
+}
+
+fn refuse_joined_heading(comment_or_name: Str) {
+  text = comment_or_name.replace("\u{feff}", "")
+  for at, byte in text.bytes {
+    if (byte.is_letter() or byte.is_digit() or byte == '.')
+        and text.bytes[at + 1..].starts_with("manuscript ") {
+      fail Mistake.joined_heading
+    }
+  }
 }
 
 // The penalty follows the last colon, so a word may have colons of its own.
