@@ -85,6 +85,20 @@ test "a transcript whose lines end with CR alone is refused, and not left out" w
   })
 }
 
+test "a transcript with another line ending is refused, and leaves the old index" with scenarios {
+  with_index(() => {
+    before = read_file_bytes("index")
+    message = "a line has to end with LF or CR LF, and can't hold U+0085, U+2028 or U+2029"
+    write_file("host.txt", "manuscript A\u{85}page 1\u{85}king:0\u{85}")
+    write_file("note.txt", "manuscript C\npage 1\n# checked\u{2028}the:0\nking:0\n")
+    expect run_command("build host.txt -o index") == failure("host.txt:1: {message}")
+    expect run_command("build ledger note.txt -o index") == failure("note.txt:3: {message}")
+    expect run_command("build - -o index", input: "manuscript C\npage 1\u{2029}the:0\nking:0\n")
+      == failure("-:2: {message}")
+    expect read_file_bytes("index") == before
+  })
+}
+
 const joined_heading = "a line ending may be missing before `manuscript`"
 
 test "a heading that's joined to the last line of another file is refused" with scenarios {
