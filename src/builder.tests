@@ -113,6 +113,19 @@ test "no two lines are taken for one, whichever mix of CR and LF ends them" (see
   }
 }
 
+test "another line ending is refused at its line, wherever it is" (seed: u32) {
+  var rng = random.new(seed)
+  plain = "# A comment\n \n" + model.transcript_of(model.draw_lines(edit rng, 4, 9)) + "# end"
+  at = rng.below(plain.size + 1)
+  sizes = Sizes { piece: rng.between(1, 200) }
+  for ending in ["\u{85}", "\u{2028}", "\u{2029}"] {
+    text = "{plain[..at]}{ending}{plain[at..]}"
+    expect built(text, sizes) fails BadTranscript { line, mistake, .. }
+      and line == plain[..at].count("\n") + 1
+      and mistake.message.contains("U+0085")
+  }
+}
+
 // Some are the same word, some look like other kinds of line, and some have an accent to compose.
 const words = ["a", "A", "é", "e\u{301}", "ß", "page", "#", "?", "c:1", "a\u{200d}", "twelve_bytes"]
 

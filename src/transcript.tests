@@ -147,3 +147,19 @@ test "a tab after `manuscript` counts as a space in a name, where it's shown as 
   expect mistake_in("page 1manuscript\tB") == "1: joined_heading"
   expect mistake_in(each("# 1manuscript\tB", "page 1manuscript\u{a0}B")) == "no mistake"
 }
+
+test "a name or a comment may hold any character that doesn't end a line" {
+  start = each("# a", "page a", "manuscript a")
+  var refused = List<Int>()
+  for code in (
+    List.filled_by(0x200, i => i) + List.filled_by(0x100, i => 0x2000 + i) + [0x1028, 0x3029]
+  ) {
+    c = Char.of(u32(code)) else panic("it isn't a surrogate")
+    if parsed("{start}{c}b").marks.any(mark => mark.event is :mistake(_) | :bad_manuscript(_)) {
+      refused.push(code)
+    }
+  }
+
+  expect refused == [0xa, 0xd, 0x85, 0x2028, 0x2029]
+  expect mistake_in(concat(["# in Windows-1252", [u8(0x85)]])) == "no mistake"
+}
