@@ -53,7 +53,7 @@ With `--one-per-page`, a search lists only the first of its results that start o
 A match belongs to the page where it starts. So this line stands for f.3r alone, and f.3v would have its own if a match started there. Pages of different manuscripts are different pages, even if they have the same name. The lines that are kept, their order and the exit codes are as without the option. It works with `--pattern` too.
 
 ## Transcripts
-A transcript is UTF-8 text, like [example/letters.txt](example/letters.txt). Its lines end with LF or CR LF, and one that ends with CR alone is refused. Blank lines are ignored, and each other line is one of these:
+A transcript is UTF-8 text, like [example/letters.txt](example/letters.txt). Its lines end with LF or CR LF, and one that ends with CR alone is refused. So is any line that holds U+0085, U+2028 or U+2029, which other programs use to end lines. Blank lines are ignored, and each other line is one of these:
 
 | Line | Meaning |
 |-|-|
@@ -72,7 +72,7 @@ A file or a pipe may lack its last line ending. But if `cat` joins another file 
 ## Unseen characters and white space
 A reading's word and a phrase are read as if these weren't there, and results show words without them: the soft hyphen (U+00AD), spaces of no width (U+200B, U+2060, U+FEFF) and direction marks (U+061C, U+200E, U+200F, U+202A to U+202E, U+2066 to U+2069). A reading or a phrase that's left with no word is refused. The joiners U+200C and U+200D still count, and names of manuscripts and pages are left as they are.
 
-A phrase is divided at any Unicode white space, such as a no-break space. In a transcript, only spaces, tabs and form feeds part the readings, and a reading whose word holds any other white space is refused. Names and comments may hold it.
+A phrase is divided at any Unicode white space, such as a no-break space. In a transcript, only spaces, tabs and form feeds part the readings, and a reading whose word holds any other white space is refused. Names and comments may hold it, apart from the line endings above.
 
 Earlier versions kept all of these characters in an index's words. Such an index still opens, but words that hold them may not be found until you build it again. Until then, one that's shown as the likeliest reading is shown as it was before.
 

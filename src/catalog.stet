@@ -37,7 +37,8 @@ pub fn Catalog.add(edit self, piece: Piece) {
         @begin_manuscript(name)
       }
       :bad_manuscript(found) => found
-      :mistake(:lone_cr) => :lone_cr  // The heading may be there, in the same line.
+      // The heading may be there, in the same line.
+      :mistake(found) if found is :lone_cr | :other_ending => found
       :page(_) | :mistake(_) if not @has_manuscript => :no_manuscript
       :page(name) => @begin_page(name)
       :mistake(found) => found

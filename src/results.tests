@@ -201,6 +201,9 @@ const odd_tails = [
   "\n# a.\u{feff}manuscript J",
   "\npage 2manuscript J",
   "\n# (manuscript J",
+  "\u{85}",
+  "\u{2028}a:1",
+  "\n# \u{2029}",
 ]
 
 const bad_fields = [

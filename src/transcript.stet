@@ -23,6 +23,7 @@ pub table Mistake     | message: Str {
   bad_penalty         | "a penalty is a whole number from 0 to 4,294,967,295"
   not_utf8            | "the line isn't UTF-8"
   lone_cr             | "a line has to end with LF or CR LF, and not with CR alone"
+  other_ending        | "a line has to end with LF or CR LF, and can't hold U+0085, U+2028 or U+2029"
   joined_heading      | "a line ending may be missing before `manuscript`"
   blank_word          | "a reading has no word"
   space_in_word       | "a word can't hold white space, such as a no-break space"
@@ -98,26 +99,46 @@ fn Lines.blank_byte_order_marks(edit self) {
   }
 }
 
-// A CR between two words may have been meant to end the line. Taking it for a space would make
-// neighbors into rivals, or hide them in a name or a comment. So this drops the first line that has
-// one, and all after it, and returns whether there was such a line.
-fn Lines.cut_at_lone_cr(edit self) -> Bool {
+const other_endings = ["\u{85}", "\u{2028}", "\u{2029}"]
+
+// One of those, or a CR between two words, may have been meant to end the line. Reading on would
+// make neighbors into rivals, or hide them in a name or a comment. So this drops the first line
+// that has one, and all after it, and returns that line's mistake.
+fn Lines.cut_at_bad_ending(edit self) -> Mistake? {
+  var mistake: Mistake? = none
+  if @line_with_lone_cr() is some(start) {
+    @end = start
+    mistake = :lone_cr
+  }
+
+  for ending in other_endings {
+    offset = @bytes[margin..@end].find_bytes(ending) else continue
+    @end = @start_of_line(margin + offset)
+    mistake = :other_ending
+  }
+
+  @bytes[@end..].fill(0)
+  mistake
+}
+
+// Returns where the first one starts.
+fn Lines.line_with_lone_cr(self) -> Size? {
   var at: Size = margin
   while @bytes[at..@end].find('\r') is some(offset) {
     cr = at + offset
     at = cr + 1
     if @bytes[at] == '\n' { continue }
 
-    start = if @bytes[..cr].find_last('\n') is some(before) { before + 1 } else { margin }
+    start = @start_of_line(cr)
     at += @bytes[at..].find_or_end('\n')
-    if @bytes[start..at].trim().has('\r') {
-      @bytes[start..].fill(0)
-      @end = start
-      return true
-    }
+    if @bytes[start..at].trim().has('\r') { return start }
   }
 
-  false
+  none
+}
+
+fn Lines.start_of_line(self, at: Size) -> Size {
+  if @bytes[..at].find_last('\n') is some(before) { before + 1 } else { margin }
 }
 
 // The text is handled a window at a time, in three passes. The first finds the spaces. The second
@@ -152,7 +173,7 @@ type Fields {
 pub simd fn parse(take given: Lines, known: Spellings) -> Piece {
   var lines = given
   lines.blank_byte_order_marks()
-  has_lone_cr = lines.cut_at_lone_cr()
+  bad_ending = lines.cut_at_bad_ending()
 
   text = lines.bytes[..]
   var piece = Piece {}, fields = Fields {}, long_hashes = List<u32>(), start: Size = margin
@@ -177,7 +198,7 @@ pub simd fn parse(take given: Lines, known: Spellings) -> Piece {
     }
   }
 
-  if has_lone_cr { piece.mark(:mistake(:lone_cr)) }
+  if bad_ending is some(mistake) { piece.mark(:mistake(mistake)) }
   piece
 }
 

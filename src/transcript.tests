@@ -104,10 +104,16 @@ fn mistake_in(text: [u8]) -> Text {
 test "the first mistake ends the piece" {
   expect mistake_in("\n" + each("a", "a:0 b", "? a:0", "a:0 #", "a:0 page 1")) == "2: bad_reading"
   expect mistake_in(each(":0", "\u{a0}:0", "\u{a0}:0 b", "\u{a0}:0\npage 1\nb")) == "1: blank_word"
-  for spaced in ["a\u{b}b:0", "\u{a0}a:0", "a:0 b\u{2003}:100", "a:0\u{2028}b:0", "a\u{85}b:0 c"] {
+  for spaced in ["a\u{b}b:0", "\u{a0}a:0", "a:0 b\u{2003}:100", "a:0\u{202f}b:0", "a\u{a0}b:0 c"] {
     expect mistake_in(spaced) == "1: space_in_word"
   }
 
+  for ended in ["a:0\u{2028}b:0", "a\u{85}b:0 c", "\u{2029}\n\u{85}\na:0\rb:0"] {
+    expect mistake_in(ended) == "1: other_ending"
+  }
+
+  expect mistake_in("a:0\rb:0\n\u{85}") == "1: lone_cr"
+    and mistake_in("a\n\u{85}") == "1: bad_reading"
   expect mistake_in(each("page", "manuscript \npage 1")) == "1: no_name"
   for bad in ["a:", "a:-1", "a:1.5", "a:4294967296", "a:99999999999999999999", ":"] {
     expect mistake_in("?\n{bad}") == "2: bad_penalty"

@@ -10,6 +10,7 @@ import ./archive { Archive, Penalty, Reading, Refusal }
 pub table Mistake | message: Str {
   no_name         | "expected a name"
   lone_cr         | "a line has to end with LF or CR LF, and not with CR alone"
+  other_ending    | "a line has to end with LF or CR LF, and can't hold U+0085, U+2028 or U+2029"
   joined_heading  | "a line ending may be missing before `manuscript`"
   bad_reading     | "expected WORD:PENALTY"
   bad_penalty     | "a penalty is a whole number from 0 to 4,294,967,295"
@@ -46,6 +47,10 @@ pub fn Parser.finish(self) {
 
 fn Parser.parse(edit self, edit into: Archive, line: [u8]) {
   if line.trim().has('\r') { fail Mistake.lone_cr }
+  if line.utf8_lossy().chars.any(c => c is '\u{85}' | '\u{2028}' | '\u{2029}') {
+    fail Mistake.other_ending
+  }
+
   first = line.words().first() else return
   if first == "#".bytes { return refuse_joined_heading(line.utf8_lossy()) }
 
