@@ -95,3 +95,50 @@ test "a pattern with very many states is matched in bounded memory" {
     expect matcher.states.size < 50
   }
 }
+
+fn draw_name(edit rng: random.Rng) -> Text {
+  List.filled_by(rng.between(3, 8), _ => "{Char(u8('a' + rng.below(26)))}").join("")
+}
+
+// A state's size is what it costs to read a character from there, and to remember the state.
+test "a character costs no more for a longer list of names, whatever is around them" (seed: u32) {
+  var rng = random.new(seed)
+  names = List.filled_by(rng.between(1, 300), _ => draw_name(edit rng))
+  around = ["", "*", "?*", "*?", "(x|)*", "*(x|y|)", "*x*"]
+  (before, after) = (around[rng.below(around.size)], around[rng.below(around.size)])
+  pattern = parse(match rng.below(3) {
+    0 => "{before}({names.join("|")}){after}"
+    1 => names.map(name => "{before}{name}{after}").join("|")
+    else => names.map(name => "{before}{name[..2]}({name[2..]}|x){after}").join("|")
+  })
+
+  var matcher = Matcher.new(pattern)
+  for name in names.first_items(10) {
+    expect matcher.fits("x{name}x") or before == "" or after == ""
+    _ = matcher.fits("“{name}{draw_name(edit rng)}")
+  }
+
+  expect (matcher.states.map(state => Int(state.next.size)).max() else 0) <= 30
+}
+
+// With so few characters, most choices begin as another does.
+test "many choices fit just the words that the model says, however little is remembered" (
+  seed: u32,
+) {
+  var rng = random.new(seed), choices = List<List<model.Item>>()
+  for _ in 0..rng.between(2, 12) {
+    shared = rng.choice(choices) else []
+    ending = model.draw_spelling(edit rng, 2).char_list().map(c => model.Item.atom(:plain(c)))
+    choices.push(
+      shared.first_items(rng.below(4)) + model.draw_pattern(edit rng, 2).choices[0] + ending
+    )
+  }
+
+  drawn = model.Pattern { choices }
+  pattern = parse(drawn.text())
+  var matcher = Matcher.new(pattern, rng.below(4000))
+  for _ in 0..60 {
+    word = model.draw_spelling(edit rng, 6)
+    expect matcher.fits(word) == drawn.fits(word)
+  }
+}
