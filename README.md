@@ -102,9 +102,16 @@ These pattern searches are on the same archive, with an allowance of 20 and thei
 | The 300 commonest words as choices, twice over, with 16 million results | 2 s | 750 MB |
 | `ok * bj` | 0.4 s | 110 MB |
 | A pattern with twenty stars, or twenty pairs of brackets | 0.04 s | under 20 MB |
+| `*(NAME\|NAME\|…)`, with 2,000 names | 0.2 s | 70 MB |
+| `*NAME*\|*NAME*\|…`, with 500 | 0.07 s | 30 MB |
+| `*a*aqz\|*b*bqz\|…`, to z | 0.4 s | 60 MB |
 | `*` alone, with 50 million results | 3.3 s | 1,300 MB |
 
 Reading the vocabulary takes about 0.02 s. Beyond that, time and memory grow with the number of places that offer a fitting word, and with the results. So patterns that fit most of the text take over a second, even if that's only a few hundred words. Each lone `*` adds about 0.25 s and 50 MB.
+
+**A pattern is still slow if hundreds of its choices are under way at once, in every word.** Choices count as one for as long as they begin alike, so the lists above aren't. These are:
+- Choices that each have brackets of their own, which may be empty, beside a first star. 500 like `(fitz|)*william|(mac|)*robert|…` take about 3 s, and 2,000 take 90 s. `*(fitz|)william|…` is no better. Leave out the brackets, since the star covers them, or search for 250 at a time.
+- Choices with stars between most of their letters. 500 like `*w*i*l*l*i*a*m|…` take 1.3 s.
 
 With `--one-per-page`, a search still finds every match, and so needs about the same memory. It takes about as long, or less if many lines are dropped: the 1,000 searches take about a sixth less time, and `*` alone a quarter less. It gains least with tens of thousands of results that are mostly on different pages, where it can take a few milliseconds longer.
 

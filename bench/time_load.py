@@ -11,6 +11,8 @@ Any arguments after INDEX, such as --one-per-page, are given to each search.
 import collections
 import glob
 import os
+import re
+import string
 import sys
 import time
 import zlib
@@ -45,6 +47,7 @@ if mode == "build":
 elif mode == "patterns":
     counts = collections.Counter(line.split(":")[0] for line in open("ms000.txt") if ":" in line)
     common = [word for word, _ in counts.most_common(300)]
+    names = list(dict.fromkeys(re.findall("(?m)^[a-z]{8,}", open("ms000.txt").read())))
     for phrase in [
         f"{common[0]} *qx(y|z)",
         "?? ??",
@@ -52,6 +55,11 @@ elif mode == "patterns":
         f"{common[0]} * {common[1]}",
         "*a" * 20,
         "(a|b|)" * 20,
+        f"*({'|'.join(names[:2000])})",
+        "|".join(f"*{name}*" for name in names[:500]),
+        "|".join(f"*{c}*{c}qz" for c in string.ascii_lowercase),
+        "|".join("*" + "*".join(name) for name in names[:500]),
+        "|".join(f"({title}|)*{name}" for title, name in zip(names[500:], names[:500])),
         "*",
     ]:
         took, peak = run(["search", index, "-p", phrase, "-a", "20", *options])

@@ -2,7 +2,8 @@
 //
 // A pattern is compiled to steps. A word is read once, from left to right, while keeping the set of
 // steps that could come next. Nothing is ever tried again, so stars and brackets can't multiply the
-// work.
+// work. Choices share their steps for as long as they're alike, so that set stays small even where
+// any of a long list could begin.
 import ./transcript
 
 pub table Fault | message: Str {
@@ -15,14 +16,24 @@ pub table Fault | message: Str {
 
 pub data BadPattern { spelling: Text, fault: Fault }
 
-type Step =
-  | literal(Char)
-  | any_one
-  | any_run
-  | jump(List<Size>)  // Goes on from each of these steps, and reads nothing.
-  | end
+// A position in the pattern, and the steps that it leads to.
+type Step {
+  literals: List<(Char, Size)> = [],  // Each by its own character, in order.
+  by_any: List<Size> = [],            // By any character. A star's step is among its own.
+  jumps: List<Size> = [],             // Without reading one.
+  is_end: Bool = false,
+}
 
-// The first step jumps to each choice.
+inline fn Step.position_for(self, c: Char) -> Size {
+  @literals.partition_point(literal => literal.0 < c)
+}
+
+inline fn Step.by_literal(self, c: Char) -> Size? {
+  (wanted, to) = try @literals.get(@position_for(c))
+  if wanted == c { to } else { none }
+}
+
+// Every choice begins at the first step.
 pub type Pattern { steps: List<Step> }
 
 // Fails with the first that's bad.
@@ -34,47 +45,70 @@ pub fn parse(spelling: Str) -> Pattern {
 }
 
 fn compile(folded: Str) -> Pattern {
-  var steps: List<Step> = [:jump([])], starts: List<Size> = [1]
-  var forks = List<Size>()  // The steps of the ( that's open, and of each | since.
-  var is_escaped = false
+  var draft = Draft {}, at: Size = 0, is_escaped = false
+  var opened: Size? = none  // The step before the ( that's open.
+  var ends = List<Size>()   // Those of the choices since.
   for c in folded.chars {
     match c {
-      _ if replace(edit is_escaped, false) => steps.push(:literal(c))
+      _ if replace(edit is_escaped, false) => at = draft.step_for_literal(at, c)
       '\\' => is_escaped = true
-      '*' => steps.push(:any_run)
-      '?' => steps.push(:any_one)
-      '(' if not forks.is_empty() => fail Fault.nested
-      ')' if forks.is_empty() => fail Fault.unopened
-      '|' if forks.is_empty() => {
-        end_choice(edit steps, starts)
-        starts.push(steps.size)
+      '*' => at = draft.step_for(:any_run(at))
+      '?' => at = draft.step_for(:any_one(at))
+      '(' if opened is not none => fail Fault.nested
+      '(' => opened = at
+      '|' => {
+        if opened is none { draft.end_choice(at) } else { ends.push(at) }
+        at = opened else 0
       }
-      '(' | '|' => {
-        forks.push(steps.size)
-        steps.push(:jump([]))
+      ')' => {
+        if opened.take() is none { fail Fault.unopened }
+        at = draft.step_for(:join(ends.take() + [at]))
       }
-      ')' => close_brackets(edit steps, forks.take())
-      else => steps.push(:literal(c))
+      else => at = draft.step_for_literal(at, c)
     }
   }
 
-  if not forks.is_empty() { fail Fault.unclosed }
+  if opened is not none { fail Fault.unclosed }
   if is_escaped { fail Fault.lone_escape }
-  end_choice(edit steps, starts)
-  steps[0] = :jump(starts)
-  Pattern { steps }
+  draft.end_choice(at)
+  Pattern { steps: take draft.steps }
 }
 
-fn end_choice(edit steps: List<Step>, starts: [Size]) {
-  if starts.last() == steps.size { fail Fault.empty_choice }
-  steps.push(:end)
+// A step's way in is fixed when it's added, so choices that share it can't be mixed up.
+type Draft { steps: List<Step> = [Step {}], known: Map<Way, Size> = Map() }
+type Way = any_one(from: Size) | any_run(from: Size) | join(ends: List<Size>)
+
+// This and the next add the step, unless an earlier choice has.
+fn Draft.step_for_literal(edit self, from: Size, c: Char) -> Size {
+  if @steps[from].by_literal(c) is some(shared) { return shared }
+
+  (to, position) = (@steps.size, @steps[from].position_for(c))
+  @steps.push(Step {})
+  @steps[from].literals.insert(position, (c, to))
+  to
 }
 
-// The ( jumps to each choice, and each | jumps past the ).
-fn close_brackets(edit steps: List<Step>, forks: [Size]) {
-  past = steps.size
-  steps[forks[0]] = :jump(forks.map(fork => fork + 1))
-  for bar in forks[1..] { steps[bar] = :jump([past]) }
+fn Draft.step_for(edit self, take way: Way) -> Size {
+  if @known.get(way) is some(shared) { return shared }
+
+  to = @steps.size
+  @steps.push(Step {})
+  match way {
+    :any_one(from) => @steps[from].by_any.push(to)
+    :any_run(from) => {
+      @steps[from].jumps.push(to)
+      @steps[to].by_any.push(to)
+    }
+    :join(ends) => for from in ends { @steps[from].jumps.push(to) }
+  }
+
+  @known[way] = to
+  to
+}
+
+fn Draft.end_choice(edit self, at: Size) {
+  if at == 0 { fail Fault.empty_choice }
+  @steps[at].is_end = true
 }
 
 // The punctuation that may be dropped from a word's start and its end.
@@ -82,48 +116,49 @@ fn is_mark(c: Char) -> Bool { ".,;:!?/()[]\"'‘’“”«»·¶".chars.any(mar
 
 // All that matters of the part of a word that has been read.
 data State {
-  next: List<Size>,    // The steps that could come next, in order.
+  next: List<Size>,    // The steps that could come next.
   is_all_marks: Bool,  // So the pattern could still begin here.
   fits: Bool,          // Whether the word would fit if it ended here.
 }
 
-fn Pattern.start(self) -> State { State { next: @reach([0]), is_all_marks: true, fits: false } }
+fn Pattern.start(self, edit is_seen: [Bool]) -> State {
+  State { next: @reach([0], edit is_seen), is_all_marks: true, fits: false }
+}
 
-fn Pattern.after(self, state: State, c: Char) -> State {
+fn Pattern.after(self, state: State, c: Char, edit is_seen: [Bool]) -> State {
   var moved = List<Size>()
+  moved.reserve(2 * state.next.size + 2)
   for at in state.next {
-    match @steps[at] {
-      :literal(wanted) => if wanted == c { moved.push(at + 1) }
-      :any_one => moved.push(at + 1)
-      :any_run => moved.push(at)
-      :jump(_) | :end => {}
-    }
+    step = @steps[at]
+    for to in step.by_any { moved.push(to) }
+    if step.by_literal(c) is some(to) { moved.push(to) }
   }
 
   // This comes before beginning again, so the part that fits has at least one character.
-  var next = @reach(moved)
-  fits = next.any(at => @steps[at] is :end) or (state.fits and is_mark(c))
+  var next = @reach(moved, edit is_seen)
+  fits = next.any(at => @steps[at].is_end) or (state.fits and is_mark(c))
   is_all_marks = state.is_all_marks and is_mark(c)
-  if is_all_marks { next = @reach(next + [0]) }
+  if is_all_marks { next = @reach(next + [0], edit is_seen) }
+
+  // A step that reads nothing would only make states differ that needn't.
+  next.retain(at => not (@steps[at].literals.is_empty() and @steps[at].by_any.is_empty()))
   State { next, is_all_marks, fits }
 }
 
-// Returns these steps, and those that they lead to without reading a character.
-fn Pattern.reach(self, take from: List<Size>) -> List<Size> {
-  var waiting = from, is_seen = List.filled(@steps.size, false), reached = List<Size>()
-  while waiting.pop() is some(at) {
-    if replace(edit is_seen[at], true) { continue }
-    match @steps[at] {
-      :jump(targets) => waiting.extend(targets)
-      :any_run => {
-        reached.push(at)
-        waiting.push(at + 1)
-      }
-      :literal(_) | :any_one | :end => reached.push(at)
+// Returns these steps, and those that they lead to without reading a character, each once.
+// `is_seen` is scratch space, which is false for every step before and after.
+fn Pattern.reach(self, take from: List<Size>, edit is_seen: [Bool]) -> List<Size> {
+  var reached = from, done = 0
+  reached.retain(at => not replace(edit is_seen[at], true))
+  while done < reached.size {
+    for to in @steps[reached[done]].jumps {
+      if not replace(edit is_seen[to], true) { reached.push(to) }
     }
+
+    done += 1
   }
 
-  reached.sort()
+  for at in reached { is_seen[at] = false }
   reached
 }
 
@@ -132,30 +167,31 @@ fn Pattern.reach(self, take from: List<Size>) -> List<Size> {
 pub type Matcher {
   pattern: read Pattern,
   capacity: Size,
-  used: Size = 0,  // Like the capacity, it's roughly how many numbers are remembered.
+  used: Size = 0,       // Like the capacity, it's roughly how many numbers are remembered.
+  unlearned: Size = 0,  // How many moves it has had no room for.
+  is_seen: List<Bool>,
   states: List<State> = [],
   numbers: Map<State, u32> = Map(),
   ascii_moves: List<u32> = [],  // By state and then by character.
   other_moves: Map<(u32, Char), u32> = Map(),
 }
 
-// The numbers of the state from which no word can fit and of the first state, and then one that no
-// state has.
+// The numbers of the state from which no word can fit and of the first state, then that of the
+// latest state for which there was no room, and then one that no state has.
 const hopeless: u32 = 0
 const beginning: u32 = 1
+const passing: u32 = 2
 const unknown = u32.max_value()
 
-// Some patterns have millions of states, so it forgets them all whenever it's over its capacity.
+// Some patterns have millions of states, so it only remembers as many as fit its capacity.
 pub fn Matcher.new(pattern: Pattern, capacity: Size = 1 << 21) -> Matcher {
-  var matcher = Matcher { pattern, capacity }
-  matcher.forget()
+  var matcher = Matcher { pattern, capacity, is_seen: List.filled(pattern.steps.size, false) }
+  nothing = State { next: [], is_all_marks: false, fits: false }
+  _ = matcher.number_of(nothing)
+  _ = matcher.number_of(pattern.start(edit matcher.is_seen))
+  matcher.states.push(nothing)
+  matcher.ascii_moves.grow_by(128, unknown)
   matcher
-}
-
-fn Matcher.forget(edit self) {
-  self = Matcher { pattern: @pattern, capacity: @capacity }
-  _ = @number_of(State { next: [], is_all_marks: false, fits: false })
-  _ = @number_of(@pattern.start())
 }
 
 fn Matcher.number_of(edit self, take state: State) -> u32 {
@@ -196,12 +232,10 @@ inline fn Matcher.state_after(edit self, text: Str) -> u32 {
 }
 
 fn Matcher.learn_move(edit self, from: u32, c: Char) -> u32 {
-  state = @pattern.after(@states[from], c)
-  if @used > @capacity {
-    @forget()
-    return @number_of(state)
-  }
+  var state = @pattern.after(@states[from], c, edit @is_seen)
+  if @used > @capacity or from == passing { return @pass_through(state) }
 
+  state.next.sort()  // So the same steps get the same number.
   to = @number_of(state)
   if Int(c) < 128 {
     @ascii_moves[128 * Int(from) + Int(c)] = to
@@ -211,4 +245,15 @@ fn Matcher.learn_move(edit self, from: u32, c: Char) -> u32 {
   }
 
   to
+}
+
+// Remembering a state costs far more than working it out, which is wasted if it never comes again.
+// So once it's full, it goes without for a good while. Then it forgets them all, since the words
+// will have moved on.
+fn Matcher.pass_through(edit self, take state: State) -> u32 {
+  @unlearned += 1
+  if @unlearned > @capacity / 8 { self = Matcher.new(@pattern, @capacity) }
+  if state == @states[hopeless] { return hopeless }
+  @states[passing] = state
+  passing
 }
