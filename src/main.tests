@@ -2,7 +2,7 @@
 import codec
 import random
 import server/scenarios { CommandResult, check_all_or_nothing, read_file, read_file_bytes }
-import server/scenarios { check_concurrent, run_command, start_command, write_file }
+import server/scenarios { check_concurrent, main_host, run_command, start_command, write_file }
 import ./model
 
 const letters = """
@@ -241,6 +241,25 @@ test "whatever fails during a build, the index is the old one or the new one" wi
   with_tool(() => {
     expect run_command("build ledger -o index") == CommandResult {}
     check_all_or_nothing("build letters ledger -o index")
+  })
+}
+
+fn unsynced(index: Str) -> CommandResult {
+  CommandResult {
+    stderr: "handsearch: {index}: the new index is in place, but may not survive a power cut\n",
+  }
+}
+
+test "a build fails if its first sync does, and only warns if its last does" with scenarios {
+  with_index(() => {
+    before = read_file_bytes("index")
+    main_host().edit_disk((edit disk) => { disk.syncs_before_failure = 0 })
+    expect run_command("build ledger -o index") == failure("index: the system reported an error")
+    expect read_file_bytes("index") == before
+
+    main_host().edit_disk((edit disk) => { disk.syncs_before_failure = 1 })
+    expect run_command("build ledger -o index") == unsynced("index")
+    expect run_command("search index king") == printed(["0\tLedger\t1 word 3\tking"])
   })
 }
 
