@@ -1,8 +1,10 @@
 // These tests run the real main on a simulated machine.
 import codec
+import file_details
 import random
 import server/scenarios { CommandResult, check_all_or_nothing, read_file, read_file_bytes }
-import server/scenarios { check_concurrent, main_host, run_command, start_command, write_file }
+import server/scenarios { check_concurrent, main_host, power_loss, remove_file }
+import server/scenarios { run_command, start_command, write_file }
 import ./model
 
 const letters = """
@@ -260,6 +262,50 @@ test "a build fails if its first sync does, and only warns if its last does" wit
     main_host().edit_disk((edit disk) => { disk.syncs_before_failure = 1 })
     expect run_command("build ledger -o index") == unsynced("index")
     expect run_command("search index king") == printed(["0\tLedger\t1 word 3\tking"])
+  })
+}
+
+test "whichever call to the disk fails, a build's exit says which index is there" with scenarios {
+  set_time_limit(120s)
+  with_tool(() => {
+    expect run_command("build ledger -o new") == CommandResult {}
+    expect run_command("build letters -o old") == CommandResult {}
+    (new, before) = (read_file_bytes("new"), read_file_bytes(each("old", "missing")))
+    write_file("shelf/notes", "")
+    main_host().run_function(() => file_details.make_symlink("shelf/index", "link") catch _ {
+      panic("the name is free")
+    })
+
+    out = each("shelf/index", "link")
+
+    var failed = 0, warned = 0
+    for call in 0..1000 {
+      if before is some(bytes) {
+        write_file("shelf/index", bytes)
+      } else {
+        remove_file("shelf/index")
+      }
+
+      main_host().edit_disk((edit disk) => { disk.failing_calls = [call] })
+      result = run_command("build ledger -o {out}")
+      was_too_late = main_host().edit_disk((edit disk) => not disk.failing_calls.take().is_empty())
+
+      if result.exit_code == 2 {
+        expect read_file_bytes("shelf/index") == before
+        failed += 1
+      } else if result == unsynced(out) {
+        expect read_file_bytes("shelf/index") == new
+        warned += 1
+      } else {
+        expect result == CommandResult {}
+        power_loss()
+        expect read_file_bytes("shelf/index") == new
+      }
+
+      if was_too_late { break }
+    }
+
+    expect failed > 0 and warned > 0
   })
 }
 
