@@ -10,7 +10,7 @@
 4. Lower penalties always come first.
 5. A result names the page that it's really on, and marks exactly the words that depart from the likeliest reading.
 6. A damaged index is reported, and never gives a wrong answer.
-7. A build that fails leaves the old index as it was.
+7. A build that fails leaves the old index as it was. One that succeeds without a warning survives a power cut.
 8. A build that's given a transcript with no manuscript fails.
 9. Adding the unseen characters that README.md lists to the words of a transcript or a phrase never changes the results.
 10. A word that a build accepts is never cut in two when it's searched for.
@@ -43,6 +43,7 @@
 - A manuscript may have no pages or places.
 - A build only replaces an index or an empty file. It checks before it starts, and again just before it replaces it. It can't add to an existing index.
 - A build writes to a hidden file beside the index, whose name ends in `.saving~`. If the build is killed, that file may be left, and can be deleted.
+- If the disk reports an error at the rename itself, a build looks at the file. It gives the warning about a power cut if it can see the new index there, and otherwise fails.
 - The same transcripts in the same order give the same index, byte for byte, whether they're files or piped in.
 - The format holds penalties up to 4,294,967,295, and 4,294,967,296 places, of which each manuscript uses one extra. A build refuses more.
 - A search only notices damage in the parts that it reads. It reads them all before it prints, and exits with 2 if any is damaged. A pattern search reads every word of the vocabulary. With an index in the first format, a search reads as it prints, and the lines before the damage are right.

@@ -14,6 +14,10 @@ The columns are the total penalty, the manuscript, the page reference and the ph
 
 Each transcript has to have a `manuscript` line. One that's empty, or has only blank lines, comments and byte-order marks, fails the build, and any old index stays. So a dead pipe, as when `zcat` can't open its file in `zcat letters.gz | handsearch build - -o index`, does no harm. But a pipe that breaks partway can't be told from a short transcript, and the index is then replaced by one of the part that arrived. If that could happen, unpack to a file first.
 
+A build that exits with 2 has left the old index as it was. Once the new one is in place it exits with 0, and the index is safe from a power cut, unless the disk reported an error and the build warned on standard error:
+
+    handsearch: INDEX: the new index is in place, but may not survive a power cut
+
 ## Patterns
 With `--pattern` (`-p`), each word of the phrase is a pattern for exactly one place, so one search finds every spelling.
 

@@ -32,10 +32,24 @@ pub data BadTranscript { source: Size, line: Size, mistake: Mistake }
 pub data NoManuscript { source: Size }
 
 // A path of none is standard input.
-pub fn build(paths: [Path?], to: Path, sizes: Sizes = Sizes {}) {
+pub fn build(paths: [Path?], to: Path, sizes: Sizes = Sizes {}) -> parts.Saved {
   // Another file may be saved there while this one is written, so the check has to follow that.
   claim if succeeds {
     after Writer.add returned _ { parts.is_safe_to_replace(to) returned true }
+  }
+
+  // All of the new file is on the disk before it takes the old one's place.
+  claim if succeeds {
+    Writer.sync returned _
+      and after Writer.add returned _ { Writer.sync returned _ }
+      and after Writer.rewrite returned _ { Writer.sync returned _ }
+  }
+
+  // From then on it never fails, and it's only called durable once the name has been synced too.
+  claim if file_changes.save_by_writer returned _ { succeeds }
+  claim if succeeds and result is :durable {
+    file_changes.save_by_writer(to) returned _
+      and after file_changes.save_by_writer returned _ { io.sync_parent returned _ }
   }
 
   parts.save(to, (edit out) => {

@@ -7,7 +7,7 @@ import ./parts { Part, Range }
 
 pub fn built(text: [u8], sizes: Sizes = Sizes {}) -> List<u8> {
   io.save("transcript", text)
-  builder.build(["transcript"], "index", sizes)
+  _ = builder.build(["transcript"], "index", sizes)
   io.read("index")
 }
 

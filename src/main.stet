@@ -58,7 +58,7 @@ fn refuse_first_format(take file: io.File, options: Str) -> never {
 }
 
 fn build_index(transcripts: [cli.FileOrDash], out: cli.File) {
-  builder.build(transcripts.map(source => source.path()), out.path()) catch e {
+  saved = builder.build(transcripts.map(source => source.path()), out.path()) catch e {
     message = match e {
       BadTranscript(bad) => "{transcripts[bad.source].text()}:{bad.line}: {bad.mistake.message}"
       NoManuscript(empty) => "{transcripts[empty.source].text()}: there's no manuscript in it"
@@ -67,6 +67,11 @@ fn build_index(transcripts: [cli.FileOrDash], out: cli.File) {
     }
 
     fail Problem { message }
+  }
+
+  if saved is :unsynced {
+    warning = "{out.text()}: the new index is in place, but may not survive a power cut"
+    Log.line("handsearch: {system.unquoted_line(warning)}")
   }
 }
 
@@ -222,7 +227,7 @@ fn run(command: Command) -> u8 {
 }
 
 fn main() -> u8 {
-  // A file is only written by replacing it whole, so a build that fails leaves the old index.
+  // A file is only written by replacing it whole, so the index is the old one or the new one.
   claim before file_changes.save_by_writer(path) { parts.is_safe_to_replace(path) returned true }
   claim never uses files except [
     files.read,
@@ -230,6 +235,8 @@ fn main() -> u8 {
     file_changes.Writer.add,
     file_changes.Writer.rewrite,
     file_changes.Writer.sync,
+    io.sync_parent,
+    io.File.sync,
   ]
 
   options = cli.read<Options>("handsearch") catch e { return cli.report(e) }

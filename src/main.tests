@@ -1,6 +1,7 @@
 // These tests run the real main on a simulated machine.
 import codec
 import file_details
+import io
 import random
 import server/scenarios { CommandResult, check_all_or_nothing, read_file, read_file_bytes }
 import server/scenarios { check_concurrent, main_host, power_loss, remove_file }
@@ -239,10 +240,34 @@ test "a transcript that's saved in the index's place during a build is kept" wit
   })
 }
 
-test "whatever fails during a build, the index is the old one or the new one" with scenarios {
+test "after a kill or a power cut, the index is the old one or the new one" with scenarios {
   with_tool(() => {
     expect run_command("build ledger -o index") == CommandResult {}
-    check_all_or_nothing("build letters ledger -o index")
+
+    // It takes every exit with 0 to be durable, warning or not, so the next test has the errors.
+    check_all_or_nothing("build letters ledger -o index", except: [:error])
+  })
+}
+
+test "on a full or failing disk, a build's exit says which index survives" with scenarios {
+  with_index(() => {
+    expect run_command("build ledger -o new") == CommandResult {}
+    (before, new) = (read_file_bytes("index"), read_file_bytes("new"))
+    result = simulate(only: [:error], () => run_command("build ledger -o index"))
+    seen = read_file_bytes("index")
+    power_loss()
+    kept = read_file_bytes("index")
+    if result.exit_code == 2 {
+      expect seen == before and kept == before
+    } else if result == unsynced("index") {
+      expect seen == new and (kept == new or kept == before)
+    } else {
+      expect result == CommandResult {} and seen == new and kept == new
+    }
+
+    expect run_command("build ledger -o index") == CommandResult {}
+    power_loss()
+    expect read_file_bytes("index") == new
   })
 }
 
@@ -252,14 +277,14 @@ fn unsynced(index: Str) -> CommandResult {
   }
 }
 
-test "a build fails if its first sync does, and only warns if its last does" with scenarios {
+test "a build fails if its first sync does, and only warns if a later one does" with scenarios {
   with_index(() => {
     before = read_file_bytes("index")
     main_host().edit_disk((edit disk) => { disk.syncs_before_failure = 0 })
     expect run_command("build ledger -o index") == failure("index: the system reported an error")
     expect read_file_bytes("index") == before
 
-    main_host().edit_disk((edit disk) => { disk.syncs_before_failure = 1 })
+    main_host().edit_disk((edit disk) => { disk.syncs_before_failure = each(1, 2) })
     expect run_command("build ledger -o index") == unsynced("index")
     expect run_command("search index king") == printed(["0\tLedger\t1 word 3\tking"])
   })
@@ -272,8 +297,13 @@ test "whichever call to the disk fails, a build's exit says which index is there
     expect run_command("build letters -o old") == CommandResult {}
     (new, before) = (read_file_bytes("new"), read_file_bytes(each("old", "missing")))
     write_file("shelf/notes", "")
-    main_host().run_function(() => file_details.make_symlink("shelf/index", "link") catch _ {
-      panic("the name is free")
+    main_host().run_function(() => {
+      {
+        file_details.make_symlink("shelf/index", "link")
+        io.sync_parent("link")
+      } catch _ {
+        panic("the disk hasn't failed yet")
+      }
     })
 
     out = each("shelf/index", "link")

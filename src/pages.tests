@@ -14,7 +14,7 @@ test "each place is found on its own page, whether pages are short or span recor
   })
 
   var written = List<Records>()
-  parts.save("file", (edit out) => {
+  _ = parts.save("file", (edit out) => {
     written.push(write(edit out, all, ["A", "B", "C", "D"], place_count))
     []
   })
@@ -47,7 +47,7 @@ fn check_ids(sizes: [Size]) {
   }
 
   var written = List<Records>()
-  parts.save("file", (edit out) => {
+  _ = parts.save("file", (edit out) => {
     written.push(write(edit out, all, ["A"], place_count))
     []
   })

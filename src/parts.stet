@@ -17,6 +17,7 @@
 import cores
 import crc
 import file_changes { Writer }
+import file_details
 import io
 import tasks
 import ./bad_index { BadIndex }
@@ -170,20 +171,51 @@ pub fn is_safe_to_replace(path: Path) -> Bool fails io.Error {
 // The file that's there isn't safe to replace.
 pub data InTheWay {}
 
-// Replaces the file, all or nothing. `fill` writes the other parts, and returns the root's
-// contents.
-pub inline fn save<E>(path: Path, fill: fn(edit Writer) -> List<u8> fails E | io.Error) {
+// The new file is in place either way. If the disk reported an error, a power cut may undo that.
+pub type Saved = durable | unsynced
+
+// Replaces the file, or fails and leaves it as it was. `fill` writes the other parts, and returns
+// the root's contents.
+pub inline fn save<E>(path: Path, fill: fn(edit Writer) -> List<u8> fails E | io.Error) -> Saved {
   // Otherwise a slip such as `build -o *.txt` would destroy a transcript.
   if not is_safe_to_replace(path) { fail InTheWay {} }
 
-  file_changes.save_by_writer(path, (edit out) => {
+  // A durable save would sync the file, rename it and sync its folder, but not say which of those
+  // failed. So the syncs are done here.
+  var ready: Part? = none
+  file_changes.save_by_writer(path, durable: false, (edit out) => {
     out.add([u8(0); header_size])
     root = seal(fill(edit out)).write(edit out)
     out.rewrite(0, header_for(root))
+    out.sync()
 
     // Another file may have been saved there meanwhile.
     if not is_safe_to_replace(path) { fail InTheWay {} }
-  })
+    ready = root
+  }) catch io.Error(error) {
+    // A failing disk may have made the rename that it reports as failed.
+    if ready is some(root) and has_root(path, root) { return :unsynced }
+    fail error
+  }
+
+  sync_name(path) catch _ { return :unsynced }
+  :durable
+}
+
+fn sync_name(path: Path) {
+  // If the path is a link, the new name is in the folder that it leads to.
+  io.sync_parent(file_details.resolve_link(path))
+
+  // That does nothing if the folder can't be read, but many disks save a name along with its file.
+  file = io.open(path)
+  file.sync() catch error {
+    file.close()  // Dropping it would print the error in the runtime's own words.
+    fail error
+  }
+}
+
+fn has_root(path: Path, root: Part) -> Bool {
+  (root_of(io.open(path)) == root) catch _ { false }
 }
 
 fn header_for(root: Part) -> List<u8> {

@@ -5,7 +5,7 @@ with Fs, Disk, FileInfo, FileControl = FakeDisk.new()
 fn sample(size: Size) -> List<u8> { List.filled_by(size, i => u8(i % 251)) }
 
 fn saved(contents: [u8]) -> List<u8> {
-  save("file", (edit _) => copy contents)
+  expect save("file", (edit _) => copy contents) == :durable
   io.read("file")
 }
 
@@ -98,7 +98,7 @@ test "a chunk from elsewhere in the file, or from another file, is refused" {
 test "what's written around a sync in the background reads back" {
   set_time_limit(120s)
   var worked = false, first = Part {}
-  save("file", (edit out) => {
+  _ = save("file", (edit out) => {
     first = seal(List.filled(worth_syncing, u8(7))).write(edit out)
     while_syncing(edit out, () => { worked = true })
     expect Disk.sync_yielding.calls.size == 1
@@ -122,4 +122,25 @@ test "if a sync in the background fails, or the work beside it does, the old fil
   }) fails io.Error { reason: :full, .. }
 
   expect io.read("file") == before and io.list_names(".") == ["file"]
+}
+
+test "in a folder that can't be read, the file is synced again once it has its name" {
+  io.make_folders("drop")
+  file_details.chmod("drop", 0o300)
+  earlier = Disk.sync_yielding.calls.size
+  expect save("drop/file", (edit _) => sample(10)) == :durable
+  expect Disk.sync_yielding.calls[earlier..].count(call => call.result is :done) == 2
+}
+
+test "a rename that reports an error fails the save, unless the new contents are there" {
+  _ = saved(sample(10))
+  Disk.publish.answer_next(:failed(:other))
+  expect save("file", (edit _) => sample(11)) fails io.Error { reason: :other, .. }
+  Disk.publish.answer_next(:failed(:other))
+  expect save("file", (edit _) => sample(10)) == :unsynced
+}
+
+test "a disk that never syncs folders hasn't reported an error" {
+  Fs.can_sync_folders = false
+  expect save("file", (edit _) => sample(10)) == :durable
 }

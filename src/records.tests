@@ -6,7 +6,7 @@ with Fs, Disk, FileInfo, FileControl = FakeDisk.new()
 fn sample(number: Size) -> List<u8> { "{number}".repeat(number % 5).into_bytes() }
 
 fn stored(count: Size) -> (PartFile, Records) {
-  parts.save("file", (edit out) => {
+  _ = parts.save("file", (edit out) => {
     var root = List<u8>()
     write(edit out, count, (number, edit record) => record.extend(sample(number)))
       .describe(edit root)

@@ -10,7 +10,7 @@ import ./wanted { Span }
 with Fs, Disk, FileInfo, FileControl = FakeDisk.new()
 
 fn stored(postings: [Posting]) -> (PartFile, Part) {
-  parts.save("file", (edit _) => encode(postings))
+  _ = parts.save("file", (edit _) => encode(postings))
   file = io.open("file")
   shelf = parts.root_of(file) else panic("it was just saved")
   (PartFile.new(file), shelf)
