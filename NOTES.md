@@ -18,6 +18,7 @@
 12. Raising a pattern search's allowance only adds lines, after those already printed, and never changes one.
 13. `--one-per-page` only chooses which of the matches that were found are listed. Every page on which one starts is listed exactly once, and no other page is. Rules 3, 4 and 12 hold of its lines too.
 14. Every line that a search prints with `--one-per-page` is one that it prints without it.
+15. A search that can't write its results exits with 2 and says why, however many there are. A reader that closes the pipe early isn't such a failure.
 
 ## Other rules
 - A phrase runs on from one page to the next, and never from one manuscript into another.

@@ -10,7 +10,7 @@ Searches machine-read manuscripts. The machine offers several rival words for ea
 
 The columns are the total penalty, the manuscript, the page reference and the phrase, with tabs between them. `[king|ring]` marks a departure: the match reads "king" where the likeliest reading is "ring". Lower penalties come first, and ties are in reading order. The allowance (`-a`) is 0 unless you give one. Case is ignored.
 
-`build` takes any number of transcripts, or `-` for standard input. The exit code is 0 for success, 1 if a search found nothing, and 2 for a failure.
+`build` takes any number of transcripts, or `-` for standard input. The exit code is 0 for success, 1 if a search found nothing, and 2 for a failure. A search that can't write its results, as on a full disk, exits with 2 and says why. If its reader closes the pipe early, as `head` does, it ends quietly with 141.
 
 Each transcript has to have a `manuscript` line. One that's empty, or has only blank lines, comments and byte-order marks, fails the build, and any old index stays. So a dead pipe, as when `zcat` can't open its file in `zcat letters.gz | handsearch build - -o index`, does no harm. But a pipe that breaks partway can't be told from a short transcript, and the index is then replaced by one of the part that arrived. If that could happen, unpack to a file first.
 

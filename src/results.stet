@@ -16,6 +16,7 @@ import ./page_firsts
 import ./pages
 import ./records { Loaded, Wanted }
 import ./rules { Paging }
+import ./stdout
 import ./strings
 import ./transcript
 
@@ -149,14 +150,14 @@ pub fn Printer.print(self) -> Output {
   }
 
   claim if succeeds { Output.write.calls.size == @piece_count() }
-  claim never uses Stdout except [Output.write, io.with_stdout]
+  claim never uses Stdout except [Output.write]
 
   numbers = List.filled_by(@piece_count(), number => number)
   var output = Output.new()
 
-  // Any core may print, which `with_stdout`'s own function can't. It still reports lost output.
-  io.with_stdout(_ => {
-    if numbers.size == 1 { return output.write(@piece(0)) }
+  if numbers.size == 1 {
+    output.write(@piece(0))
+  } else {
     output = cores.fold(
       numbers,
       :in_order,
@@ -164,7 +165,7 @@ pub fn Printer.print(self) -> Output {
       number => @piece(number),
       (edit so_far, take piece) => so_far.write(piece),
     )
-  })
+  }
 
   prove output.totals
     == numbers.flat_map(number => lines.piece_of(@totals(), @lines_per_piece(), number))
@@ -184,11 +185,13 @@ pub type Output { pub readonly text: ProofOnly<List<u8>>, totals: ProofOnly<List
 fn Output.new() -> Output { Output { text: proof_only([]), totals: proof_only([]) } }
 
 fn Output.write(edit self, piece: Piece) {
-  claim io.printed() == piece.text
-    and @text == old @text + piece.text
-    and @totals == old @totals + piece.totals
+  claim if succeeds {
+    io.printed() == piece.text
+      and @text == old @text + piece.text
+      and @totals == old @totals + piece.totals
+  }
 
-  Stdout.write(piece.text)
+  io.with_stdout(add => stdout.write(add, piece.text))
   proof lines.lines_join(@text, @totals, piece.text, piece.totals)
   self = Output { text: proof_only(@text + piece.text), totals: proof_only(@totals + piece.totals) }
 }

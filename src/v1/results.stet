@@ -6,6 +6,7 @@
 // departs from the likeliest reading, the word is shown as [MATCHED|LIKELIEST].
 import io
 import printf
+import ../stdout
 import ./hits { Allowance, Hit }
 import ./index { Entry, Index, Page }
 import ./search
@@ -21,7 +22,7 @@ pub fn print_matches(take file: io.File, spellings: [Str], allowance: Allowance)
     print => for hit in found {
       line.clear()
       printer.add_line(edit line, edit stored, hit)
-      print(line)
+      stdout.write(print, line)
     }
   )
 
