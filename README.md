@@ -149,6 +149,7 @@ The rules about finding matches suppose that the index has exactly the transcrip
 - **A packed block of places reads back as it was written,** with its penalties and departures. Blocks and skip tables are laid out as a search expects, and a build works out a penalty's tier as a search does.
 - **A search only uses bytes whose checksum matched,** each from its right place in the file, if the file doesn't change meanwhile. That checksums notice damage, and the check of the file's header, are only tested.
 - **A build replaces a file all at once, or not at all,** and the program writes in no other way. It only starts if a check says that the file may be replaced, and only succeeds if that check passes again once the new index is written. That this check tells an index from other files is only tested. A file that's saved in the moment after the second check would still be replaced.
+- **The new index is synced before it replaces the old one, and once the replacement has succeeded, the build doesn't fail.** It's only counted as safe from a power cut if a sync of a folder then succeeds too. That it's the right folder, the exit code and the warning are only tested.
 
 ### An index in the first format
 The rules above about searching and about reading an index don't cover it. It's proved that its matches have lower totals first, and that none is above the allowance. Some steps are proved too: joining one more word keeps just the matches that are offered it and can afford it, and merging and sorting matches lose none and invent none. That the whole search finds the right matches is only tested.
@@ -157,10 +158,12 @@ The rules above about searching and about reading an index don't cover it. It's 
 - That a build reads transcripts rightly, gives rivals one place and neighbors consecutive ones, and stores each reading once. The stored lists of generated archives are all compared with what their transcripts offer.
 - That words are found in the vocabulary, and that references and marks are right. The whole output is compared with a plain scan, on generated archives and on one of 4.5 million places.
 - That odd and faulty transcripts give the same results, or the same mistake and line, as the plain reader in src/v1. That byte-order marks and line endings don't change the index, or else are refused.
+- That joined files give the index of their whole lines, or are refused where two lines ran together, within the limit that's given above.
 - That a transcript with no manuscript fails the build, and that the first faulty transcript is the one reported.
 - That unseen characters change neither an index nor what a search prints, that any white space divides a phrase, and that a word which a build accepts is found whole. Every character is tried inside a word, and phrases are tried on both formats.
 - That raising the allowance only adds lines, after those already printed, and changes none, with or without `--one-per-page`.
 - That a pattern fits the right words, and that a line shows the right ones. Generated patterns are compared with a model that tries every way to match. A pattern search's whole output is compared with a plain scan, and its places and totals with those of plain searches for every combination.
 - That two places count as one page just if they're on the same page, whatever its length or its name. The whole output with `--one-per-page` is compared with a plain scan's, from which the repeated pages were struck out.
 - That damage to an index is reported: with any one byte of a small index changed, a search prints the right answer, or nothing but the failure. An index that's forged with matching checksums can give wrong answers, and is only tested not to crash a search.
-- That a failed or killed build leaves the old index or the new one, and that builds and searches can run at once.
+- That a killed build leaves the old index or the new one, and that builds and searches can run at once. That a build's exit code and warning say which index is there, whichever call to a simulated disk fails.
+- That a failure to write results is reported alike, from one line to 150 MB, and that long lists of choices are quick.
