@@ -290,6 +290,13 @@ test "odd transcripts give the first format's results, or its mistake" (seed: u3
   }
 }
 
+test "both readers ignore a byte-order mark before a word of a name" {
+  text = "manuscript M \u{feff}\npage \u{feff}\u{feff}1\na:0"
+  var plain = v1.index_of(text)
+  expect v1.output_of(edit plain, ["a"], 0) == "0\tM\t1 word 1\ta\n"
+  expect output_of(index_of(text), ["a"], 0) == "0\tM\t1 word 1\ta\n"
+}
+
 // Checksums stop accidents, but anyone can write a file whose checksums match.
 test "an index that's been altered and given new checksums can't crash or hang a search" {
   set_time_limit(120s)

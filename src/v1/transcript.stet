@@ -73,11 +73,17 @@ fn Parser.parse(edit self, edit into: Archive, line: [u8]) {
 // Returns the words after the first, with one space between them.
 fn heading_name(line: [u8]) -> Text {
   text = line.utf8() else fail Refusal.not_utf8
-  words = text.words().list()
+  words = text.words().map(word => without_leading_marks(word)).filter(word => word != "")
   if words.size < 2 { fail Mistake.no_name }
   name = words[1..].join(" ")
   refuse_joined_heading(name)
   name
+}
+
+fn without_leading_marks(word: Str) -> Text {
+  var rest = word
+  while rest.strip_prefix("\u{feff}") is some(shorter) { rest = shorter }
+  rest
 }
 
 fn refuse_joined_heading(comment_or_name: Str) {
