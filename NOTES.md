@@ -2,6 +2,7 @@
 
 ## Open questions about the spec
 - Is a tab a "space" in the sign of a join, as in `# endmanuscript<TAB>B`? A heading may have a tab there, but the ticket only names a space. We took it at its word, so that comment is accepted. A name is judged as it's shown, with one space between its words, so `page 1manuscript<TAB>B` is refused.
+- What should a build say if the disk reports an error during the rename itself, and then can't be read to see which index is there? Exit 2 promises the old one (rule 7), so we exit with 0 and give the warning about a power cut, though the old index may still be there.
 
 ## Rules that must always hold
 1. A phrase is found exactly when consecutive places offer its words, with penalties that add up to no more than the allowance.
@@ -44,7 +45,6 @@
 - A manuscript may have no pages or places.
 - A build only replaces an index or an empty file. It checks before it starts, and again just before it replaces it. It can't add to an existing index.
 - A build writes to a hidden file beside the index, whose name ends in `.saving~`. If the build is killed, that file may be left, and can be deleted.
-- If the disk reports an error at the rename itself, a build looks at the file. It gives the warning about a power cut if it can see the new index there, and otherwise fails.
 - The same transcripts in the same order give the same index, byte for byte, whether they're files or piped in.
 - The format holds penalties up to 4,294,967,295, and 4,294,967,296 places, of which each manuscript uses one extra. A build refuses more.
 - A search only notices damage in the parts that it reads. It reads them all before it prints, and exits with 2 if any is damaged. A pattern search reads every word of the vocabulary. With an index in the first format, a search reads as it prints, and the lines before the damage are right.

@@ -260,7 +260,9 @@ test "on a full or failing disk, a build's exit says which index survives" with 
     if result.exit_code == 2 {
       expect seen == before and kept == before
     } else if result == unsynced("index") {
-      expect seen == new and (kept == new or kept == before)
+      // A rename that fails only gives the warning if the look at the file fails too (NOTES.md).
+      was_renamed = Disk.publish.calls.all(call => call.result is :done)
+      expect seen == (if was_renamed { new } else { before }) and (kept == seen or kept == before)
     } else {
       expect result == CommandResult {} and seen == new and kept == new
     }
@@ -268,6 +270,14 @@ test "on a full or failing disk, a build's exit says which index survives" with 
     expect run_command("build ledger -o index") == CommandResult {}
     power_loss()
     expect read_file_bytes("index") == new
+  })
+}
+
+test "a build that can't see whether it replaced the index warns, and doesn't fail" with scenarios {
+  with_index(() => {
+    faults = "error(Disk.close, 1, failed(other)), error(Disk.open, 4, failed(other))"
+    expect simulate(replay: faults, () => run_command("build ledger -o index")) == unsynced("index")
+    expect run_command("search index king") == printed(["0\tLedger\t1 word 3\tking"])
   })
 }
 

@@ -193,8 +193,11 @@ pub inline fn save<E>(path: Path, fill: fn(edit Writer) -> List<u8> fails E | io
     if not is_safe_to_replace(path) { fail InTheWay {} }
     ready = root
   }) catch io.Error(error) {
-    // A failing disk may have made the rename that it reports as failed.
-    if ready is some(root) and has_root(path, root) { return :unsynced }
+    // After this error, which is a failing disk's, the rename may or may not have been made.
+    if error.reason is :other and ready is some(root) and may_have_root(path, root) {
+      return :unsynced
+    }
+
     fail error
   }
 
@@ -214,8 +217,9 @@ fn sync_name(path: Path) {
   }
 }
 
-fn has_root(path: Path, root: Part) -> Bool {
-  (root_of(io.open(path)) == root) catch _ { false }
+// If the file can't be read, there's no promising that it's still the old one.
+fn may_have_root(path: Path, root: Part) -> Bool {
+  (root_of(io.open(path)) == root) catch e { e is io.Error(error) and error.reason is not :missing }
 }
 
 fn header_for(root: Part) -> List<u8> {
