@@ -1,13 +1,9 @@
 # Notes
 
-## Open questions about the spec
-- Is a tab a "space" in the sign of a join, as in `# endmanuscript<TAB>B`? A heading may have a tab there, but the ticket only names a space. We took it at its word, so that comment is accepted. A name is judged as it's shown, with one space between its words, so `page 1manuscript<TAB>B` is refused.
-- What should a build say if the disk reports an error during the rename itself, and then can't be read to see which index is there? Exit 2 promises the old one (rule 7), so we exit with 0 and give the warning about a power cut, though the old index may still be there.
-
 ## Rules that must always hold
 1. A phrase is found exactly when consecutive places offer its words, with penalties that add up to no more than the allowance.
 2. Two rival readings of one place never count as neighbors.
-3. Raising the allowance never loses a result.
+3. Raising the allowance never loses a result. In every kind of search it only adds lines, after those already printed, and never changes one.
 4. Lower penalties always come first.
 5. A result names the page that it's really on, and marks exactly the words that depart from the likeliest reading.
 6. A damaged index is reported, and never gives a wrong answer.
@@ -16,17 +12,13 @@
 9. Adding the unseen characters that README.md lists to the words of a transcript or a phrase never changes the results.
 10. A word that a build accepts is never cut in two when it's searched for.
 11. A pattern search finds exactly the starting places that plain searches for every combination of the fitting words would find, each once, at the lowest of their totals.
-12. Raising a pattern search's allowance only adds lines, after those already printed, and never changes one.
-13. `--one-per-page` only chooses which of the matches that were found are listed. Every page on which one starts is listed exactly once, and no other page is. Rules 3, 4 and 12 hold of its lines too.
-14. Every line that a search prints with `--one-per-page` is one that it prints without it.
-15. A search that can't write its results exits with 2 and says why, however many there are. A reader that closes the pipe early isn't such a failure.
+12. `--one-per-page` only chooses among the lines that the search prints without it. Every page on which a match starts is listed exactly once, and no other page is.
+13. A search that can't write its results exits with 2 and says why, however many there are. A reader that closes the pipe early isn't such a failure.
 
 ## Other rules
 - A phrase runs on from one page to the next, and never from one manuscript into another.
 - Penalties count as given. So if a place's likeliest reading has a penalty of 2, a phrase through it needs an allowance of at least 2.
 - Of readings that share the lowest penalty, the first listed is the likeliest. A match through any of the others is marked as a departure.
-- The vocabulary may be stored anywhere in the index's file, so long as every search goes through it to reach the lists.
-- A word may contain `[`, `|` and `]`, which are printed as they are. So the word `[a|b]` looks like a departure.
 - Words match whatever their case, and however an accent was typed. Accents still count, and so does punctuation, apart from the marks that a pattern may pass over. A long s (ſ) matches s, and ß matches ss. Turkish İ and ı don't match i and I. Results show words in that folded form.
 - A reading's penalty follows its last colon, so a word may contain colons.
 - A word that's offered twice at one place counts once, with its lower penalty. So do two readings that differ only in case or in unseen characters.
@@ -42,7 +34,6 @@
 - Two manuscripts can't share a name, and nor can two pages of one manuscript, since a reference would be ambiguous. So a manuscript that's in several files has to be joined and piped in.
 - A byte-order mark is ignored before any word of a transcript, so files that begin with one can be joined.
 - The first mistake in a transcript stops the build, which names its file and line. Of several faulty transcripts, the first given is reported.
-- A manuscript may have no pages or places.
 - A build only replaces an index or an empty file. It checks before it starts, and again just before it replaces it. It can't add to an existing index.
 - A build writes to a hidden file beside the index, whose name ends in `.saving~`. If the build is killed, that file may be left, and can be deleted.
 - The same transcripts in the same order give the same index, byte for byte, whether they're files or piped in.

@@ -18,6 +18,8 @@ A build that exits with 2 has left the old index as it was. Once the new one is 
 
     handsearch: INDEX: the new index is in place, but may not survive a power cut
 
+Rarely, that warning comes with the old index still in place.
+
 ## Patterns
 With `--pattern` (`-p`), each word of the phrase is a pattern for exactly one place, so one search finds every spelling.
 
@@ -67,7 +69,7 @@ A transcript is UTF-8 text, like [example/letters.txt](example/letters.txt). Its
 | `?` | A place where nothing could be read. No phrase runs through it |
 | `# TEXT` | A comment |
 
-A file or a pipe may lack its last line ending. But if `cat` joins another file to such a one, two lines become one, and the next file's `manuscript` line can vanish into a comment or a name. So a comment or a name is refused if it has `manuscript` and a space straight after an ASCII letter, a digit or a full stop, ignoring byte-order marks. `# endmanuscript B` is refused, and `# see (manuscript B)` isn't.
+A file or a pipe may lack its last line ending. But if `cat` joins another file to such a one, two lines become one, and the next file's `manuscript` line can vanish into a comment or a name. So a comment or a name is refused if it has `manuscript` and a space straight after an ASCII letter, a digit or a full stop, ignoring byte-order marks. `# endmanuscript B` is refused, and `# see (manuscript B)` isn't. Nor is `# endmanuscript<TAB>B`, though in a name a tab counts as a space.
 
 **That doesn't catch every join.** It misses one where the comment or the name ended in any other character, as `# done!` and `page 12 (verso)` do, or where the next file doesn't begin with `manuscript` and a space. Pages can then be filed under the wrong manuscript, with no warning. So give `build` the files themselves, or join them with `awk 1`, which ends each one's last line:
 
