@@ -705,6 +705,13 @@ test "the first bad pattern is quoted, even if another word is nowhere" with sce
   })
 }
 
+test "a bad pattern is reported even if the index is missing" with scenarios {
+  with_tool(() => {
+    expect run_command("search missing -p 'the k((i))ng'")
+      == failure("bad pattern 'k((i))ng': round brackets can't be nested")
+  })
+}
+
 test "a phrase of patterns is divided as a plain one is, without unseen characters" with scenarios {
   with_spellings(() => {
     expect run_command("search index -p '\u{200e}The\u{a0}\u{200b} k?\u{ad}ng(e|\u{ad})'")
@@ -823,5 +830,80 @@ test "an index in the first format refuses --one-per-page, whatever is sought" w
       == failure("index: this index is too old for --pattern or --one-per-page, so build it again")
     expect run_command("search letters king --one-per-page")
       == failure("letters: this isn't an index that this version can read")
+  })
+}
+
+const roll = """
+  manuscript Empty
+  manuscript  Roll\u{200f}\t9
+  page m.1
+  ring:0 kyng:4
+  Sayd:1 paid:0
+  kind:0 King,:2 king,:1
+  ſaid:0 sayd:0
+  -ward:4294967295 word:7
+  page m.1d
+  page m.2
+  viz::4294967295
+  kynge:3
+  laid:0\tsayd.:1 said:1
+  #checked:3
+  King’s:0
+  king's:1
+  """
+
+fn with_roll(scene: fn()) {
+  with_tool(() => {
+    write_file("roll.txt", "{roll}\n".replace("\n", "\r\n"))
+    expect run_command("build roll.txt -o index") == CommandResult {}
+    scene()
+  })
+}
+
+test "a phrase may begin with a hyphen, cross a blank page and cost the most" with scenarios {
+  with_roll(() => {
+    expect run_command("search index -a 8589934590 -- -ward viz:")
+      == printed(["8589934590\tRoll\u{fffd} 9\tm.1 word 5 to m.2 word 1\t[-ward|word] viz:"])
+  })
+}
+
+test "a page's one line keeps the words and the departures of its own match" with scenarios {
+  with_roll(() => {
+    expect run_command("search index -p 'k?ng* sa(i|y)d' -a 5 --one-per-page") == printed([
+      "1\tRoll\u{fffd} 9\tm.1 word 3\t[king,|kind] said",
+      "4\tRoll\u{fffd} 9\tm.2 word 2\tkynge [said|laid]",
+    ])
+  })
+}
+
+test "a straight apostrophe doesn't find a curly one, but a pattern finds both" with scenarios {
+  with_roll(() => {
+    (curly, straight) =
+      ("0\tRoll\u{fffd} 9\tm.2 word 5\tking’s", "1\tRoll\u{fffd} 9\tm.2 word 6\tking's")
+    expect run_command(`search index "king's" -a 1`) == printed([straight])
+    expect run_command("search index -p king?s -a 1") == printed([curly, straight])
+  })
+}
+
+test "a # with no space after it begins a word, and not a comment" with scenarios {
+  with_roll(() => {
+    expect run_command("search index '#checked' -a 3")
+      == printed(["3\tRoll\u{fffd} 9\tm.2 word 4\t#checked"])
+  })
+}
+
+test "a build from a pipe doesn't replace a transcript" with scenarios {
+  with_roll(() => {
+    expect run_command("build - -o roll.txt", input: "manuscript A\npage 1\nthe:0\n")
+      == failure("roll.txt: this isn't an index, so it won't be replaced")
+  })
+}
+
+test "a missing heading outranks a bad penalty, but not a sign of a join" with scenarios {
+  with_roll(() => {
+    expect run_command("build - -o index", input: "the:x\nmanuscript A\n")
+      == failure("-:1: expected `manuscript NAME` first")
+    expect run_command("build - -o index", input: "# preface.manuscript A\npage 1\nthe:0\n")
+      == failure("-:1: {joined_heading}")
   })
 }
