@@ -5,24 +5,30 @@ import ./groups
 
 pub type Allowance = Int where it >= 0
 
-// Places that offer one of the phrase's words, with its penalty and its departure at each.
-pub type Offers {
+// The likeliest reading at a place, or `no_word` if that's the word that was sought.
+pub type Departure = WordId
+
+// Places that offer one of the phrase's words, with its penalty at each. Each also has the details
+// that a result's line will need, which the joins only carry along. For a plain search that's a
+// Departure.
+pub type Offers<T: Plain> {
   pub readonly places: List<u32> = [],
   pub readonly penalties: List<Penalty> = [],
-  departures: List<WordId> = [],
+  details: List<T> = [],
 }
-  claim @penalties.size == @places.size and @departures.size == @places.size
+  claim @penalties.size == @places.size and @details.size == @places.size
 
-pub fn Offers.new() -> Offers { Offers {} }
+pub fn Offers.new() -> Offers<T> { Offers {} }
 
-// Each offer has its number, counted from 1, in place of a departure. So a run's departures say
-// which offers its matches used.
-pub fn Offers.numbered(take places: List<u32>, take penalties: List<Penalty>) -> Offers {
-  require penalties.size == places.size
+pub fn Offers.of(
+  take places: List<u32>,
+  take penalties: List<Penalty>,
+  take details: List<T>,
+) -> Offers<T> {
+  require penalties.size == places.size and details.size == places.size
   claim result.places == old places and result.penalties == old penalties
 
-  departures = List.filled_by(places.size, i => u32(i + 1))
-  Offers { places, penalties, departures }
+  Offers { places, penalties, details }
 }
 
 pub spec fn Offers.has(self, place: Int, penalty: Int) -> Bool {
@@ -35,24 +41,24 @@ pub spec fn are_distinct(places: [u32]) -> Bool {
   }
 }
 
-pub inline fn Offers.add_block(edit self, block: Unpacker) {
+pub inline fn add_block(edit offers: Offers<Departure>, block: Unpacker) {
   claim if succeeds {
-    @places == old @places + block.wanted_places()
-      and @penalties == old @penalties + block.wanted_penalties()
+    offers.places == old offers.places + block.wanted_places()
+      and offers.penalties == old offers.penalties + block.wanted_penalties()
   }
 
-  block.add_penalties(edit @penalties)
-  @places.extend(block.places[block.first..block.end])
-  block.add_departures(edit @departures)
+  block.add_penalties(edit offers.penalties)
+  offers.places.extend(block.places[block.first..block.end])
+  block.add_departures(edit offers.details)
 }
 
-pub inline fn Offers.push(edit self, place: u32, penalty: Penalty, departure: WordId) {
+pub inline fn Offers.push(edit self, place: u32, penalty: Penalty, detail: T) {
   @places.push(place)
   @penalties.push(penalty)
-  @departures.push(departure)
+  @details.push(detail)
 }
 
-pub fn Offers.append(edit self, take more: Offers) {
+pub fn Offers.append(edit self, take more: Offers<T>) {
   claim @places == old @places + more.places and @penalties == old @penalties + more.penalties
 
   if @places.is_empty() {
@@ -60,14 +66,14 @@ pub fn Offers.append(edit self, take more: Offers) {
   } else {
     @places.extend(more.places)
     @penalties.extend(more.penalties)
-    @departures.extend(more.departures)
+    @details.extend(more.details)
   }
 }
 
 pub fn Offers.clear(edit self) {
   @places.clear()
   @penalties.clear()
-  @departures.clear()
+  @details.clear()
 }
 
 // An offer's place, above its position among the offers.
@@ -121,13 +127,13 @@ pub fn sort_by_place(places: [u32]) -> List<Numbered> {
 // around it.
 pub data Hit { place: u32, total: Allowance }
 
-// A hit's departure for one word, and which of the hits it was before that word was added.
-data Link { earlier: u32, departure: WordId }
+// A hit's detail for one word, and which of the hits it was before that word was added.
+data Link<T> { earlier: u32, detail: T }
 
 // The matches of some of the phrase's words.
-pub type Partial {
+pub type Partial<T: Plain> {
   pub readonly hits: List<Hit>,  // In order of place.
-  links: List<List<Link>>,       // For each word, in the order that they were added.
+  links: List<List<Link<T>>>,    // For each word, in the order that they were added.
 }
 
 pub spec fn Partial.is_within(self, allowance: Int) -> Bool {
@@ -146,7 +152,7 @@ pub spec fn is_in_reading_order(hits: [Hit]) -> Bool {
 }
 
 // Begins with one word's affordable offers.
-pub fn Partial.of(take offers: Offers, allowance: Allowance) -> Partial {
+pub fn Partial.of(take offers: Offers<T>, allowance: Allowance) -> Partial<T> {
   claim result.is_within(allowance)
   claim every hit in result.hits { offers.has(hit.place, hit.total) }
   claim every i, place in offers.places {
@@ -155,7 +161,7 @@ pub fn Partial.of(take offers: Offers, allowance: Allowance) -> Partial {
 
   claim if are_distinct(offers.places) { is_in_reading_order(result.hits) }
 
-  var hits = List<Hit>(), links = List<Link>()
+  var hits = List<Hit>(), links = List<Link<T>>()
   hits.reserve(offers.places.size)
   links.reserve(offers.places.size)
   order = sort_by_place(offers.places)
@@ -174,7 +180,7 @@ pub fn Partial.of(take offers: Offers, allowance: Allowance) -> Partial {
     i = position_of(offer)
     if offers.penalties[i] > allowance { continue }
     hits.push(Hit { place: offers.places[i], total: offers.penalties[i] })
-    links.push(Link { earlier: 0, departure: offers.departures[i] })
+    links.push(Link { earlier: 0, detail: offers.details[i] })
   }
 
   Partial { hits, links: [links] }
@@ -182,7 +188,7 @@ pub fn Partial.of(take offers: Offers, allowance: Allowance) -> Partial {
 
 // Adds the word that's `distance` past the first. It keeps the hits that are offered it there, and
 // are then still within the allowance.
-pub fn Partial.extend(edit self, offers: Offers, distance: Int, allowance: Allowance) {
+pub fn Partial.extend(edit self, offers: Offers<T>, distance: Int, allowance: Allowance) {
   claim @is_within(allowance)
 
   // Each hit that's kept has been charged the word's penalty at its place.
@@ -206,7 +212,7 @@ pub fn Partial.extend(edit self, offers: Offers, distance: Int, allowance: Allow
 
   claim if are_distinct(offers.places) { is_in_reading_order(@hits) }
 
-  var hits = List<Hit>(), links = List<Link>(), at = 0
+  var hits = List<Hit>(), links = List<Link<T>>(), at = 0
   hits.reserve(offers.places.size)
   links.reserve(offers.places.size)
   order = sort_by_place(offers.places)
@@ -237,7 +243,7 @@ pub fn Partial.extend(edit self, offers: Offers, distance: Int, allowance: Allow
     hit = @hits.get(at) else break
     if hit.place == place and offers.penalties[i] <= allowance - hit.total {
       hits.push(Hit { place: hit.place, total: hit.total + offers.penalties[i] })
-      links.push(Link { earlier: u32(at), departure: offers.departures[i] })
+      links.push(Link { earlier: u32(at), detail: offers.details[i] })
     }
   }
 
@@ -245,10 +251,15 @@ pub fn Partial.extend(edit self, offers: Offers, distance: Int, allowance: Allow
   @links.push(links)
 }
 
-// Matches with the same total penalty, in reading order. `departures` has one for each word of each
-// match, or may be empty if there are none. So has `words`, which is empty in a plain search, where
-// every match has the phrase's own.
-pub data Run { total: Int, starts: List<u32>, departures: List<WordId>, words: List<WordId> = [] }
+// Matches with the same total penalty, in reading order. `departures` and `words` have a row for
+// each match, with an item for each word of the phrase. A plain search leaves out the words, which
+// are the phrase's own, and may leave out the departures if there are none.
+pub data Run {
+  total: Int,
+  starts: List<u32>,
+  departures: List<Departure>,
+  words: List<WordId> = [],
+}
 
 pub spec fn are_within(runs: [Run], allowance: Int) -> Bool {
   every run in runs { run.total <= allowance }
@@ -274,7 +285,12 @@ pub spec fn is_ahead_if_tied(first: Run, second: Run) -> Bool {
 }
 
 // `offsets` has each word's position in the phrase, in the order that they were added.
-pub fn Partial.runs(self, offsets: [Size]) -> List<Run> {
+// `split` turns a run's details into its departures and its words.
+pub fn Partial.runs(
+  self,
+  offsets: [Size],
+  split: fn([T]) -> (List<Departure>, List<WordId>),
+) -> List<Run> {
   require offsets.size > 0
   claim every run in result {
     any hit in @hits { run.total == hit.total }
@@ -288,27 +304,29 @@ pub fn Partial.runs(self, offsets: [Size]) -> List<Run> {
   claim if is_in_reading_order(@hits) { are_ties_in_order(result) }
 
   all = groups.by_total(@hits.map(hit => hit.total))
-  runs = all.map(group => Run {
-    total: group.total,
-    starts: group.members.map(i => u32(@hits[i].place - offsets[0])),
-    departures: @departures_of(group.members, offsets),
+  runs = all.map(group => {
+    starts = group.members.map(i => u32(@hits[i].place - offsets[0]))
+    (departures, words) = split(@details_of(group.members, offsets))
+    Run { total: group.total, starts, departures, words }
   })
 
   runs
 }
 
-inline fn Partial.departures_of(self, members: [u32], offsets: [Size]) -> List<WordId> {
-  var departures = List.filled(members.size * offsets.size, no_word)
+// Returns a row for each of these hits, with its words' details in the order of the phrase.
+inline fn Partial.details_of(self, members: [u32], offsets: [Size]) -> List<T> {
+  placeholder = @links[0][0].detail
+  var details = List.filled(members.size * offsets.size, placeholder)
   for row, member in members {
     var at = member
     for step in reverse 0..offsets.size {
       link = @links[step][at]
-      departures[row * offsets.size + offsets[step]] = link.departure
+      details[row * offsets.size + offsets[step]] = link.detail
       at = link.earlier
     }
   }
 
-  unless_none(departures)
+  details
 }
 
 pub spec fn Offers.are_ties_in_order(self) -> Bool {
@@ -318,36 +336,36 @@ pub spec fn Offers.are_ties_in_order(self) -> Bool {
 }
 
 // Returns the affordable offers of a phrase's only word.
-pub simd fn Offers.runs(self, allowance: Allowance) -> List<Run> {
+pub simd fn word_runs(offers: Offers<Departure>, allowance: Allowance) -> List<Run> {
   claim are_within(result, allowance)
   claim every run in result {
-    every start in run.starts { @has(start, run.total) }
+    every start in run.starts { offers.has(start, run.total) }
   }
 
-  claim every i, place in @places {
-    if @penalties[i] <= allowance { has_match(result, place, @penalties[i]) }
+  claim every i, place in offers.places {
+    if offers.penalties[i] <= allowance { has_match(result, place, offers.penalties[i]) }
   }
 
-  claim if @are_ties_in_order() { are_ties_in_order(result) }
+  claim if offers.are_ties_in_order() { are_ties_in_order(result) }
 
-  first = @penalties.first() else return []
-  if @penalties.count(penalty => penalty != first) == 0 {
+  first = offers.penalties.first() else return []
+  if offers.penalties.count(penalty => penalty != first) == 0 {
     if first > allowance { return [] }
-    return [Run { total: first, starts: @places, departures: unless_none(@departures) }]
+    return [Run { total: first, starts: offers.places, departures: unless_none(offers.details) }]
   }
 
-  all = groups.by_total(@penalties.map(penalty => groups.Total(penalty)))
+  all = groups.by_total(offers.penalties.map(penalty => groups.Total(penalty)))
   affordable = all[..all.partition_point(group => group.total <= allowance)]
   runs = affordable.map(group => Run {
     total: group.total,
-    starts: group.members.map(i => @places[i]),
-    departures: group.members.map(i => @departures[i]),
+    starts: group.members.map(i => offers.places[i]),
+    departures: group.members.map(i => offers.details[i]),
   })
 
   runs
 }
 
-inline fn unless_none(departures: [WordId]) -> List<WordId> {
+pub inline fn unless_none(departures: [Departure]) -> List<Departure> {
   if departures.all(departure => departure == no_word) { [] } else { departures }
 }
 

@@ -2,8 +2,8 @@ import random
 
 data Offer { place: u32, penalty: Penalty, departure: WordId }
 
-fn offers_of(all: [Offer]) -> Offers {
-  var offers = Offers {}
+fn offers_of(all: [Offer]) -> Offers<Departure> {
+  var offers = Offers<Departure> {}
   for offer in all { offers.push(offer.place, offer.penalty, offer.departure) }
   offers
 }
@@ -68,9 +68,10 @@ test "joining and grouping lose no match and invent none" (seed: u32, scale: Sca
       partial.extend(offers_of(words[offset]), offset - offsets[0], allowance)
     }
 
-    expect listed(partial.runs(offsets), words.size) == plain_matches(words, allowance)
+    runs = partial.runs(offsets, departures => (unless_none(departures), []))
+    expect listed(runs, words.size) == plain_matches(words, allowance)
 
     word = words[0].sorted_by(offer => offer.place)
-    expect listed(offers_of(word).runs(allowance), 1) == plain_matches([word], allowance)
+    expect listed(word_runs(offers_of(word), allowance), 1) == plain_matches([word], allowance)
   }
 }

@@ -8,7 +8,7 @@ import cores
 import ./blocks { WordId, no_word }
 import ./index { Index }
 import ./lists { Contents }
-import ./matches { Allowance, Hit, Offers, Partial, Run, are_within, has_hit, has_match }
+import ./matches { Allowance, Departure, Hit, Offers, Partial, Run, are_within, has_hit, has_match }
 import ./patterns { Pattern }
 import ./rules { Archive }
 import ./vocabulary { Entry }
@@ -23,6 +23,9 @@ pub fn look_up(stored: Index, phrase: [Pattern]) -> List<List<Entry>>? {
 
 // One pattern of the phrase.
 data Term { offset: Size, set: WordSet }
+
+// What a match used at one place. Unlike a plain search's, its word differs from place to place.
+data Used { word: WordId, departure: Departure }
 
 // The index holds these contents, as far as its reads have shown, and has room for their places.
 pub spec fn is_index_of(stored: Index, contents: Contents) -> Bool {
@@ -110,8 +113,7 @@ fn find_in(stored: Index, terms: [Term], segment: Size, allowance: Allowance) ->
   }
 
   first = terms[0]
-  var (partial, readings) = begin(stored, first, segment, allowance)
-  var chosen: List<List<Reading>> = [readings]
+  var partial = begin(stored, first, segment, allowance)
   for i in 1..terms.size {
     invariant every contents: Contents {
       if are_terms_of(stored, terms, contents) {
@@ -120,9 +122,7 @@ fn find_in(stored: Index, terms: [Term], segment: Size, allowance: Allowance) ->
     }
 
     spec before = partial.hits
-    chosen.push(
-      add_set(stored, edit partial, terms[i].set, terms[i].offset - first.offset, allowance)
-    )
+    add_set(stored, edit partial, terms[i].set, terms[i].offset - first.offset, allowance)
     prove every contents: Contents {
       if are_terms_of(stored, terms, contents) {
         are_hits(contents, terms[..i + 1], allowance, segment, partial.hits)
@@ -132,57 +132,37 @@ fn find_in(stored: Index, terms: [Term], segment: Size, allowance: Allowance) ->
     }
   }
 
-  var runs = partial.runs(terms.map(term => term.offset))
-  prove every contents: Contents {
-    if are_terms_of(stored, terms, contents) { is_share(contents, terms, allowance, segment, runs) }
-  }
-
-  look_up_readings(edit runs, terms, chosen)
-  runs
+  partial.runs(terms.map(term => term.offset), all => {
+    (all.map(used => used.departure), all.map(used => used.word))
+  })
 }
 
-// Returns the term's hits in this segment, and the readings that were chosen.
-fn begin(
-  stored: Index,
-  term: Term,
-  segment: Size,
-  allowance: Allowance,
-) -> (Partial, List<Reading>) {
-  claim if succeeds { result.0.is_within(allowance) }
+// Returns the term's hits in this segment.
+fn begin(stored: Index, term: Term, segment: Size, allowance: Allowance) -> Partial<Used> {
+  claim if succeeds { result.is_within(allowance) }
   claim every contents: Contents {
     if succeeds and term.set.is_in(stored, contents) {
-      are_hits(contents, [term], allowance, segment, result.0.hits)
+      are_hits(contents, [term], allowance, segment, result.hits)
     }
   }
 
   size = stored.root.segment_size
   span = Span { lowest: segment * size, highest: segment * size + size - 1 }
   wanted = Wanted { filter: Filter.open(), span }
-  readings = term.set.choose(stored, wanted, allowance)
-  offers = offers_of(readings)
-  prove every contents: Contents {
-    if term.set.is_in(stored, contents) {
-      are_lowest(contents.archive, term.set.words, wanted, allowance, offers)
-    }
-  } by {
-    chosen_are_lowest(contents.archive, term.set.words, wanted, allowance, readings, offers)
-  }
-
-  partial = Partial.of(offers, allowance)
-  (partial, readings)
+  Partial.of(offers_among(stored, term.set, wanted, allowance), allowance)
 }
 
 // With more hits than this in a segment, hardly a block could be skipped.
 const few_hits = 30_000
 
-// Adds the set that's `distance` past the first. Returns the readings that were chosen.
+// Adds the set that's `distance` past the first.
 fn add_set(
   stored: Index,
-  edit partial: Partial,
+  edit partial: Partial<Used>,
   set: WordSet,
   distance: Int,
   allowance: Allowance,
-) -> List<Reading> {
+) {
   claim if succeeds { partial.is_within(allowance) }
   claim every contents: Contents {
     if succeeds and set.is_in(stored, contents) and matches.is_in_reading_order(old partial.hits) {
@@ -191,7 +171,7 @@ fn add_set(
   }
 
   hits = partial.hits[..]
-  if hits.is_empty() { return [] }
+  if hits.is_empty() { return }
 
   var filter = Filter.new(hits.size)
   filter.add(hits.size, distance, i => hits[i].place)
@@ -202,40 +182,36 @@ fn add_set(
     every hit in hits { wanted.has(hit.place + distance) }
   }
 
-  readings = set.choose(stored, wanted, allowance)
-  offers = offers_of(readings)
+  partial.extend(offers_among(stored, set, wanted, allowance), distance, allowance)
+}
+
+// Returns the set's chosen offer at each wanted place, and perhaps at a few others between them.
+fn offers_among(stored: Index, set: WordSet, wanted: Wanted, budget: Allowance) -> Offers<Used> {
+  claim every contents: Contents {
+    if succeeds and set.is_in(stored, contents) {
+      are_lowest(contents.archive, set.words, wanted, budget, result)
+    }
+  }
+
+  readings = set.choose(stored, wanted, budget)
+  offers = offers_of(set, readings)
   prove every contents: Contents {
     if set.is_in(stored, contents) {
-      are_lowest(contents.archive, set.words, wanted, allowance, offers)
+      are_lowest(contents.archive, set.words, wanted, budget, offers)
     }
   } by {
-    chosen_are_lowest(contents.archive, set.words, wanted, allowance, readings, offers)
+    chosen_are_lowest(contents.archive, set.words, wanted, budget, readings, offers)
   }
 
-  partial.extend(offers, distance, allowance)
-  readings
+  offers
 }
 
-fn offers_of(readings: [Reading]) -> Offers {
+fn offers_of(set: WordSet, readings: [Reading]) -> Offers<Used> {
   claim are_offers_of(result, readings)
 
-  Offers.numbered(readings.map(reading => reading.place), readings.map(reading => reading.penalty))
-}
-
-// In place of their departures, the runs come with the numbers of the readings that they used. This
-// gives them those readings' departures and words.
-fn look_up_readings(edit runs: List<Run>, terms: [Term], chosen: [List<Reading>]) {
-  claim runs.size == old runs.size and every i, run in runs {
-    run.total == (old runs)[i].total and run.starts == (old runs)[i].starts
-  }
-
-  for edit run in runs {
-    run.words = List.filled(run.departures.size, no_word)
-    for step, term in terms {
-      for at in term.offset..run.words.size by terms.size {
-        reading = chosen[step][run.departures[at] - 1]
-        (run.words[at], run.departures[at]) = (term.set.word_of(reading), reading.departure)
-      }
-    }
-  }
+  Offers.of(
+    readings.map(reading => reading.place),
+    readings.map(reading => reading.penalty),
+    readings.map(reading => Used { word: set.word_of(reading), departure: reading.departure }),
+  )
 }

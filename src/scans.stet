@@ -4,13 +4,13 @@ part proofs/scans
 import masks
 import ./blocks { Unpacker }
 import ./lists { Contents, Reader, Request }
-import ./matches { Offers, Run, are_distinct, are_ties_in_order, are_within, has_match }
+import ./matches { Departure, Offers, Run, are_distinct, are_ties_in_order, are_within, has_match }
 import ./parts { PartFile }
 import ./shelves { end_key }
 import ./wanted { Filter, Span, Wanted }
 
 // Each is one of the word's offers in the segment, and none is there twice.
-pub spec fn are_real(offers: Offers, request: Request, contents: Contents) -> Bool {
+pub spec fn are_real(offers: Offers<Departure>, request: Request, contents: Contents) -> Bool {
   are_distinct(offers.places) and every i, place in offers.places {
     request.covers(contents, place)
       and offers.penalties[i] == contents.archive.penalty(request.word, place)
@@ -18,7 +18,7 @@ pub spec fn are_real(offers: Offers, request: Request, contents: Contents) -> Bo
 }
 
 // Returns the offers that were asked for, and perhaps some that cost more.
-pub simd fn all(file: PartFile, request: Request, edit block: Unpacker) -> Offers {
+pub simd fn all(file: PartFile, request: Request, edit block: Unpacker) -> Offers<Departure> {
   claim every contents: Contents {
     if succeeds and request.is_in(contents) {
       are_real(result, request, contents) and every place: u32 {
@@ -29,7 +29,7 @@ pub simd fn all(file: PartFile, request: Request, edit block: Unpacker) -> Offer
     }
   }
 
-  var reader = Reader.open(file, request), offers = Offers.new()
+  var reader = Reader.open(file, request), offers = Offers<Departure>.new()
   while reader.has_more() {
     invariant every contents: Contents {
       if request.is_in(contents) {
@@ -45,7 +45,7 @@ pub simd fn all(file: PartFile, request: Request, edit block: Unpacker) -> Offer
 }
 
 inline fn add_block(
-  edit offers: Offers,
+  edit offers: Offers<Departure>,
   edit reader: Reader,
   file: PartFile,
   edit block: Unpacker,
@@ -69,7 +69,7 @@ inline fn add_block(
   }
 
   reader.load(file, edit block)
-  offers.add_block(block)
+  matches.add_block(edit offers, block)
 }
 
 // A word's offers are grouped this many at a time, while they're still in the cache.
@@ -99,7 +99,7 @@ pub simd fn runs_of(file: PartFile, request: Request, edit block: Unpacker) -> L
     if succeeds and request.is_in(contents) { are_runs_of(result, request, contents, end_key) }
   }
 
-  var reader = Reader.open(file, request), offers = Offers.new(), runs = List<Run>()
+  var reader = Reader.open(file, request), offers = Offers<Departure>.new(), runs = List<Run>()
   spec var grouped: Size = 0
   while reader.has_more() {
     invariant identical(reader.request, request) and are_within(runs, request.budget)
@@ -123,7 +123,7 @@ pub simd fn runs_of(file: PartFile, request: Request, edit block: Unpacker) -> L
   runs
 }
 
-inline fn add_runs(edit runs: List<Run>, offers: Offers, request: Request) {
+inline fn add_runs(edit runs: List<Run>, offers: Offers<Departure>, request: Request) {
   claim if are_within(old runs, request.budget) { are_within(runs, request.budget) }
   claim every contents: Contents {
     every from: Size {
@@ -136,7 +136,7 @@ inline fn add_runs(edit runs: List<Run>, offers: Offers, request: Request) {
     }
   }
 
-  runs.append(offers.runs(request.budget))
+  runs.append(matches.word_runs(offers, request.budget))
 }
 
 // Returns the places that are `distance` past the word's. It has about `count` of them.
@@ -204,7 +204,7 @@ pub simd fn admitted(
   request: Request,
   filter: Filter,
   edit block: Unpacker,
-) -> Offers {
+) -> Offers<Departure> {
   claim if succeeds {
     every place in result.places { request.span.lowest <= place <= request.span.highest }
   }
@@ -219,7 +219,7 @@ pub simd fn admitted(
     }
   }
 
-  var reader = Reader.open(file, request), offers = Offers.new()
+  var reader = Reader.open(file, request), offers = Offers<Departure>.new()
   while reader.has_more() {
     invariant identical(reader.request, request)
     invariant every contents: Contents {
@@ -245,7 +245,7 @@ pub simd fn admitted(
 }
 
 // Adds the block's offers that the filter admits, and that are between the span's ends.
-inline fn pick(edit offers: Offers, block: Unpacker, filter: Filter, span: Span) {
+inline fn pick(edit offers: Offers<Departure>, block: Unpacker, filter: Filter, span: Span) {
   claim if succeeds {
     any picked: List<Int> {
       are_picked(old offers, offers, picked, block, filter, span, block.end)

@@ -9,7 +9,7 @@ import ./bad_index { BadIndex }
 import ./blocks { SegmentStart, Unpacker, WordId }
 import ./index { Index }
 import ./lists { Contents, Request }
-import ./matches { Allowance, Hit, Offers, Partial, Run, are_within, has_hit, has_match }
+import ./matches { Allowance, Departure, Hit, Offers, Partial, Run, are_within, has_hit, has_match }
 import ./parts { Part }
 import ./rules { Archive }
 import ./scans
@@ -178,7 +178,7 @@ fn find_in(stored: Index, terms: [Term], segment: Size, allowance: Allowance) ->
     }
   }
 
-  partial.runs(offsets)
+  partial.runs(offsets, departures => (matches.unless_none(departures), []))
 }
 
 inline fn find_word(
@@ -208,7 +208,7 @@ inline fn find_pair(
   segment: Size,
   allowance: Allowance,
   edit unpacker: Unpacker,
-) -> (Partial, List<Size>) {
+) -> (Partial<Departure>, List<Size>) {
   require terms.size == 2
   claim if succeeds { result.0.is_within(allowance) and result.1.size > 0 }
   claim every contents: Contents {
@@ -296,7 +296,7 @@ fn Term.usual_count(self) -> Size { @entry.place_count / @shelves.size }
 
 fn add_word(
   stored: Index,
-  edit partial: Partial,
+  edit partial: Partial<Departure>,
   term: Term,
   distance: Int,
   allowance: Allowance,
@@ -337,14 +337,14 @@ fn offers_among(
   wanted: Wanted,
   budget: Allowance,
   edit unpacker: Unpacker,
-) -> Offers {
+) -> Offers<Departure> {
   claim every contents: Contents {
     if succeeds and term.is_in(stored, contents) {
       are_offers(contents.archive, term.entry.word, wanted, budget, 1 << 32, result)
     }
   }
 
-  var offers = Offers.new()
+  var offers = Offers<Departure>.new()
   size = stored.root.segment_size
   (first, end) =
     (max(wanted.span.lowest, 0) / size, min(wanted.span.highest / size + 1, term.shelves.size))

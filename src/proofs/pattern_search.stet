@@ -102,7 +102,7 @@ spec fn are_hits(
     }
 }
 
-spec fn are_offers_of(offers: Offers, readings: [Reading]) -> Bool {
+spec fn are_offers_of(offers: Offers<Used>, readings: [Reading]) -> Bool {
   offers.places.size == readings.size and every i, reading in readings {
     offers.places[i] == reading.place and offers.penalties[i] == reading.penalty
   }
@@ -114,7 +114,7 @@ spec fn are_lowest(
   words: [WordId],
   wanted: Wanted,
   budget: Int,
-  offers: Offers,
+  offers: Offers<Used>,
 ) -> Bool {
   matches.are_distinct(offers.places)
     and (every i, place in offers.places {
@@ -137,7 +137,7 @@ proof fn chosen_are_lowest(
   wanted: Wanted,
   budget: Int,
   readings: [Reading],
-  offers: Offers,
+  offers: Offers<Used>,
 ) {
   require word_sets.are_in_order(readings), are_offers_of(offers, readings)
   require word_sets.are_chosen(archive, words, wanted, budget, readings)

@@ -2,7 +2,7 @@
 part of scans
 
 spec fn are_admitted(
-  offers: Offers,
+  offers: Offers<Departure>,
   request: Request,
   filter: Filter,
   contents: Contents,
@@ -21,8 +21,8 @@ spec fn are_admitted(
 
 // The offers have gained the block's at these positions, which are all before `end` that pass.
 spec fn are_picked(
-  before: Offers,
-  offers: Offers,
+  before: Offers<Departure>,
+  offers: Offers<Departure>,
   picked: [Int],
   block: Unpacker,
   filter: Filter,
@@ -53,8 +53,8 @@ spec fn are_picked(
 }
 
 proof fn picks_join(
-  before: Offers,
-  offers: Offers,
+  before: Offers<Departure>,
+  offers: Offers<Departure>,
   block: Unpacker,
   request: Request,
   filter: Filter,

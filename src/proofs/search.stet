@@ -209,7 +209,7 @@ spec fn are_offers(
   wanted: Wanted,
   budget: Int,
   end: Int,
-  offers: Offers,
+  offers: Offers<Departure>,
 ) -> Bool {
   matches.are_distinct(offers.places)
     and (every i, place in offers.places {
