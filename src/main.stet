@@ -10,6 +10,7 @@ import unicode
 import ./bad_index { BadIndex }
 import ./builder { BadTranscript, NoManuscript }
 import ./index { Index }
+import ./listing { Listing }
 import ./matches { Allowance }
 import ./parts
 import ./pattern_search
@@ -96,7 +97,11 @@ fn print_matches(path: Path, text: Str, allowance: Allowance, one_per_page: Bool
     last search.look_up returned entries and entries is some(all) and all == sought
   }
 
-  claim before Printer.new(_, _, runs, given) {
+  claim before Printer.new(_, _, given) {
+    last Listing.new returned made and identical(given, made)
+  }
+
+  claim before Listing.new(_, runs, _, given) {
     given == one_per_page and last search.find returned found and identical(runs, found)
   }
 
@@ -132,7 +137,8 @@ fn print_matches(path: Path, text: Str, allowance: Allowance, one_per_page: Bool
   found = search.find(stored, phrase, allowance)
   if found.is_empty() { return false }
 
-  _ = Printer.new(stored, spellings, found, one_per_page).print()
+  listed = Listing.new(stored, found, spellings.size, one_per_page)
+  _ = Printer.new(stored, spellings, listed).print()
   true
 }
 
@@ -161,7 +167,11 @@ fn print_pattern_matches(path: Path, text: Str, allowance: Allowance, one_per_pa
       and all == sought
   }
 
-  claim before Printer.for_patterns(_, _, runs, given) {
+  claim before Printer.for_patterns(_, _, given) {
+    last Listing.new returned made and identical(given, made)
+  }
+
+  claim before Listing.new(_, runs, _, given) {
     given == one_per_page and last pattern_search.find returned found and identical(runs, found)
   }
 
@@ -195,7 +205,8 @@ fn print_pattern_matches(path: Path, text: Str, allowance: Allowance, one_per_pa
   found = pattern_search.find(stored, phrase, allowance)
   if found.is_empty() { return false }
 
-  _ = Printer.for_patterns(stored, phrase.size, found, one_per_page).print()
+  listed = Listing.new(stored, found, phrase.size, one_per_page)
+  _ = Printer.for_patterns(stored, phrase.size, listed).print()
   true
 }
 

@@ -11,11 +11,9 @@ import ./bad_index { BadIndex }
 import ./blocks { WordId }
 import ./index { Index, texts_per_record }
 import ./lines { has_lines, heading, totals_of }
-import ./matches { Run, is_cheapest_first }
-import ./page_firsts
+import ./listing { Listing }
 import ./pages
 import ./records { Loaded, Wanted }
-import ./rules { Paging }
 import ./stdout
 import ./strings
 import ./transcript
@@ -43,39 +41,22 @@ data Shown { plain: Padded, before_likeliest: Padded }
 // It has read all that it needs from the index. Everything here is safe to print, and can't add a
 // column or a line.
 pub type Printer {
-  runs: List<Run>,
+  pub readonly listing: Listing,
   ends: List<Size>,  // For each run, how many lines there are by its end.
   words: List<Shown>,
   plain_phrase: Padded,
   texts: Loaded,
-  pages: Loaded,
 }
-  claim is_cheapest_first(@runs)
-  claim @ends.size == @runs.size and every i, end in @ends { end == totals_of(@runs[..i + 1]).size }
+  claim @ends.size == @listing.runs.size
+    and every i, end in @ends { end == totals_of(@listing.runs[..i + 1]).size }
   claim 0 < @plain_phrase.size <= @plain_phrase.bytes.size
     and @plain_phrase.bytes[@plain_phrase.size - 1] == '\n'
 
 // The total of each match that it's to print, in order.
-pub spec fn Printer.totals(self) -> [Int] { totals_of(@runs) }
+pub spec fn Printer.totals(self) -> [Int] { totals_of(@listing.runs) }
 
-// It's to print the first match that was found on each page, just as it was found.
-pub spec fn Printer.lists_firsts_of(self, found: [Run], word_count: Int) -> Bool {
-  page_firsts.are_copies(@runs, found, word_count) and every paging: Paging {
-    if page_firsts.are_pages_of(@pages, paging) and matches.are_ties_in_order(found) {
-      paging.is_one_per_page(found, @runs)
-    }
-  }
-}
-
-pub fn Printer.new(
-  stored: Index,
-  spellings: [Str],
-  take found: List<Run>,
-  one_per_page: Bool = false,
-) -> Printer {
-  proved require is_cheapest_first(found)
-  claim if succeeds and not one_per_page { result.totals() == totals_of(found) }
-  claim if succeeds and one_per_page { result.lists_firsts_of(found, spellings.size) }
+pub fn Printer.new(stored: Index, spellings: [Str], take listed: Listing) -> Printer {
+  claim if succeeds { identical(result.listing, listed) }
 
   var words = List<Shown>(), plain_phrase = ""
   for spelling in spellings {
@@ -88,12 +69,9 @@ pub fn Printer.new(
     })
   }
 
-  on_pages = load_pages(stored, found, words.size)
-  runs = if one_per_page { page_firsts.keep(found, words.size, on_pages) } else { found }
-
   var ends = List<Size>(), line_count = 0, texts = Wanted.new(stored.root.texts)
-  for done, run in runs {
-    invariant line_count == totals_of(runs[..done]).size and ends.size == done
+  for done, run in listed.runs {
+    invariant line_count == totals_of(listed.runs[..done]).size and ends.size == done
 
     line_count += run.starts.size
     ends.push(line_count)
@@ -102,45 +80,20 @@ pub fn Printer.new(
   }
 
   Printer {
-    runs,
+    listing: listed,
     ends,
     words,
     plain_phrase: Padded.of(plain_phrase + "\n"),
     texts: stored.root.texts.load(stored.file, texts),
-    pages: on_pages,
   }
-}
-
-// Loads the records of the pages on which the matches start and end.
-fn load_pages(stored: Index, runs: [Run], word_count: Size) -> Loaded {
-  var wanted = Wanted.new(stored.root.pages)
-  if runs.sum(run => Int(run.starts.size)) > stored.root.pages.count {
-    wanted.add_all()
-  } else {
-    for run in runs {
-      for start in run.starts {
-        wanted.add(pages.record_of(start))
-        wanted.add(pages.record_of(start + word_count - 1))
-      }
-    }
-  }
-
-  stored.root.pages.load(stored.file, wanted)
 }
 
 // For the matches of this many patterns, which have their own words.
-pub fn Printer.for_patterns(
-  stored: Index,
-  count: Size,
-  take found: List<Run>,
-  one_per_page: Bool = false,
-) -> Printer {
-  proved require is_cheapest_first(found)
-  claim if succeeds and not one_per_page { result.totals() == totals_of(found) }
-  claim if succeeds and one_per_page { result.lists_firsts_of(found, count) }
+pub fn Printer.for_patterns(stored: Index, count: Size, take listed: Listing) -> Printer {
+  claim if succeeds { identical(result.listing, listed) }
 
   // These spellings only serve to guess how long a line is.
-  Printer.new(stored, List<Str>.filled(count, "any_word"), found, one_per_page)
+  Printer.new(stored, List<Str>.filled(count, "any_word"), listed)
 }
 
 // Returns what it printed, for proofs.
@@ -171,7 +124,7 @@ pub fn Printer.print(self) -> Output {
     == numbers.flat_map(number => lines.piece_of(@totals(), @lines_per_piece(), number))
   prove numbers == range_list(0, @piece_count())
   proof lines.pieces_join(@totals(), @lines_per_piece(), @piece_count())
-  proof lines.totals_never_fall(@runs)
+  proof lines.totals_never_fall(@listing.runs)
   output
 }
 
@@ -228,11 +181,11 @@ fn Printer.text_of_lines(self, start: Size, end: Size) -> List<u8> {
   proof lines.no_lines()
   while line < end {
     invariant line == end
-      or (0 <= position < @runs.size
-        and totals_of(@runs[..position]).size <= line <= @ends[position])
+      or (0 <= position < @listing.runs.size
+        and totals_of(@listing.runs[..position]).size <= line <= @ends[position])
 
-    proof lines.run_has_its_lines(@runs, position)
-    run = @runs[position]
+    proof lines.run_has_its_lines(@listing.runs, position)
+    run = @listing.runs[position]
     first = run.starts.size - (@ends[position] - line)
     count = min(@ends[position], end) - line
     starts = run.starts[first..first + count]
@@ -285,7 +238,7 @@ simd fn Printer.add_lines(
   used_texts = used.map(word => @text_of(word))
   while next < starts.size {
     // A page's first line is the model for its others, as far as the word's number.
-    page = pages.at(@pages, starts[next])
+    page = pages.at(@listing.pages, starts[next])
     model_at = at
     spec var done = out[from..at]
     at = put(edit out, at, first_column.bytes, first_column.size)
@@ -363,7 +316,7 @@ fn Printer.put_ending(self, edit out: List<u8>, at: Size, last: Size) -> Size {
   proved require at <= out.size
   claim if succeeds { adds_to(old out, at, out, result) }
 
-  page = pages.at(@pages, u32.of(last) else fail BadIndex.malformed)
+  page = pages.at(@listing.pages, u32.of(last) else fail BadIndex.malformed)
   put_number(
     edit out,
     put_page(edit out, put_short(edit out, at, " to "), page),

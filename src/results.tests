@@ -16,7 +16,8 @@ with Fs, Disk, FileInfo, FileControl = FakeDisk.new()
 fn output_of(stored: Index, words: [Text], allowance: Int, one_per_page: Bool = false) -> Text {
   spellings = words.map(word => word[..])
   phrase = search.look_up(stored, spellings) else return ""
-  text_from(Printer.new(stored, spellings, search.find(stored, phrase, allowance), one_per_page))
+  listed = Listing.new(stored, search.find(stored, phrase, allowance), words.size, one_per_page)
+  text_from(Printer.new(stored, spellings, listed))
 }
 
 fn pattern_output_of(
@@ -28,7 +29,8 @@ fn pattern_output_of(
   parsed = spellings.map(spelling => patterns.parse(spelling))
   phrase = pattern_search.look_up(stored, parsed) else return ""
   found = pattern_search.find(stored, phrase, allowance)
-  text_from(Printer.for_patterns(stored, phrase.size, found, one_per_page))
+  listed = Listing.new(stored, found, phrase.size, one_per_page)
+  text_from(Printer.for_patterns(stored, phrase.size, listed))
 }
 
 fn text_from(printer: Printer) -> Text {
