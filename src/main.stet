@@ -138,7 +138,7 @@ fn print_matches(path: Path, text: Str, allowance: Allowance, one_per_page: Bool
   if found.is_empty() { return false }
 
   listed = Listing.new(stored, found, spellings.size, one_per_page)
-  _ = Printer.new(stored, spellings, listed).print()
+  _ = Printer.new(stored, :plain(spellings), listed).print()
   true
 }
 
@@ -157,7 +157,7 @@ fn print_pattern_matches(path: Path, text: Str, allowance: Allowance, one_per_pa
   claim never uses Stdout except [Printer.print]
   claim Printer.print.calls.size <= 1
   claim before Printer.print(printer) {
-    last Printer.for_patterns returned made and identical(printer, made)
+    last Printer.new returned made and identical(printer, made)
   }
 
   claim before pattern_search.find(_, sought, given) {
@@ -167,7 +167,7 @@ fn print_pattern_matches(path: Path, text: Str, allowance: Allowance, one_per_pa
       and all == sought
   }
 
-  claim before Printer.for_patterns(_, _, given) {
+  claim before Printer.new(_, _, given) {
     last Listing.new returned made and identical(given, made)
   }
 
@@ -206,7 +206,7 @@ fn print_pattern_matches(path: Path, text: Str, allowance: Allowance, one_per_pa
   if found.is_empty() { return false }
 
   listed = Listing.new(stored, found, phrase.size, one_per_page)
-  _ = Printer.for_patterns(stored, phrase.size, listed).print()
+  _ = Printer.new(stored, :patterns(parsed), listed).print()
   true
 }
 

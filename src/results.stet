@@ -13,6 +13,7 @@ import ./index { Index, texts_per_record }
 import ./lines { has_lines, heading, totals_of }
 import ./listing { Listing }
 import ./pages
+import ./phrases { Phrase }
 import ./records { Loaded, Wanted }
 import ./stdout
 import ./strings
@@ -38,35 +39,50 @@ fn Padded.of(text: Str) -> Padded {
 // How one of the phrase's words is shown, along with the tab or the space before it.
 data Shown { plain: Padded, before_likeliest: Padded }
 
+// `unmarked` is the end of a line that has no departures.
+type PlainPhrase { words: List<Shown>, unmarked: Padded }
+  claim 0 < @unmarked.size <= @unmarked.bytes.size and @unmarked.bytes[@unmarked.size - 1] == '\n'
+
+fn PlainPhrase.new(spellings: [Str]) -> PlainPhrase {
+  var words = List<Shown>(), unmarked = ""
+  for spelling in spellings {
+    before = if words.is_empty() { "\t" } else { " " }
+    text = printf.replace_control_chars(transcript.word_key(spelling))
+    unmarked.add(before + text)
+    words.push(Shown {
+      plain: Padded.of(before + text),
+      before_likeliest: Padded.of("{before}[{text}|"),
+    })
+  }
+
+  PlainPhrase { words, unmarked: Padded.of(unmarked + "\n") }
+}
+
+// Every line of a plain search shows the same words, so they're prepared once. A line of a pattern
+// search shows those that its own match used.
+type Wording = same(PlainPhrase) | by_match
+
 // It has read all that it needs from the index. Everything here is safe to print, and can't add a
 // column or a line.
 pub type Printer {
   pub readonly listing: Listing,
   ends: List<Size>,  // For each run, how many lines there are by its end.
-  words: List<Shown>,
-  plain_phrase: Padded,
+  word_count: Size,
+  wording: Wording,
   texts: Loaded,
 }
   claim @ends.size == @listing.runs.size
     and every i, end in @ends { end == totals_of(@listing.runs[..i + 1]).size }
-  claim 0 < @plain_phrase.size <= @plain_phrase.bytes.size
-    and @plain_phrase.bytes[@plain_phrase.size - 1] == '\n'
 
 // The total of each match that it's to print, in order.
 pub spec fn Printer.totals(self) -> [Int] { totals_of(@listing.runs) }
 
-pub fn Printer.new(stored: Index, spellings: [Str], take listed: Listing) -> Printer {
+pub fn Printer.new(stored: Index, phrase: Phrase, take listed: Listing) -> Printer {
   claim if succeeds { identical(result.listing, listed) }
 
-  var words = List<Shown>(), plain_phrase = ""
-  for spelling in spellings {
-    before = if words.is_empty() { "\t" } else { " " }
-    text = printf.replace_control_chars(transcript.word_key(spelling))
-    plain_phrase.add(before + text)
-    words.push(Shown {
-      plain: Padded.of(before + text),
-      before_likeliest: Padded.of("{before}[{text}|"),
-    })
+  wording: Wording = match phrase {
+    :plain(spellings) => :same(PlainPhrase.new(spellings))
+    :patterns(_) => :by_match
   }
 
   var ends = List<Size>(), line_count = 0, texts = Wanted.new(stored.root.texts)
@@ -82,18 +98,10 @@ pub fn Printer.new(stored: Index, spellings: [Str], take listed: Listing) -> Pri
   Printer {
     listing: listed,
     ends,
-    words,
-    plain_phrase: Padded.of(plain_phrase + "\n"),
+    word_count: phrase.word_count(),
+    wording,
     texts: stored.root.texts.load(stored.file, texts),
   }
-}
-
-// For the matches of this many patterns, which have their own words.
-pub fn Printer.for_patterns(stored: Index, count: Size, take listed: Listing) -> Printer {
-  claim if succeeds { identical(result.listing, listed) }
-
-  // These spellings only serve to guess how long a line is.
-  Printer.new(stored, List<Str>.filled(count, "any_word"), listed)
 }
 
 // Returns what it printed, for proofs.
@@ -155,7 +163,17 @@ fn Printer.line_count(self) -> Size {
   @ends.last() else 0
 }
 
-fn Printer.usual_line_size(self) -> Size { 40 + @plain_phrase.size }
+// These are guesses, which only set the sizes of pieces and buffers. The first is for a line's
+// first three columns, and the second for a word and the space before it.
+const usual_reference_size = 40
+const usual_word_size = 9
+
+fn Printer.usual_line_size(self) -> Size {
+  match @wording {
+    :same(phrase) => usual_reference_size + phrase.unmarked.size
+    :by_match => usual_reference_size + @word_count * usual_word_size + 1
+  }
+}
 
 fn Printer.lines_per_piece(self) -> Size { piece_size.ceil_div(@usual_line_size()) }
 
@@ -207,7 +225,7 @@ fn Printer.text_of_lines(self, start: Size, end: Size) -> List<u8> {
 
 // Returns some matches' share of a run's departures or words.
 inline fn Printer.rows_of(self, all: [WordId], first: Int, count: Int) -> [WordId] {
-  if all.is_empty() { all } else { all[first * @words.size..(first + count) * @words.size] }
+  if all.is_empty() { all } else { all[first * @word_count..(first + count) * @word_count] }
 }
 
 // Here and below, the text is the bytes of `out` before `at`, and the result is its new end.
@@ -231,7 +249,7 @@ simd fn Printer.add_lines(
   }
 
   var at = from, next = 0
-  (word_count, first_column) = (@words.size, Padded.of("{total}\t"))
+  (word_count, first_column) = (@word_count, Padded.of("{total}\t"))
 
   // Fetching these first, in a loop that has no surprises, lets their cache misses overlap.
   likeliest = departures.map(departure => @text_of(departure))
@@ -262,12 +280,16 @@ simd fn Printer.add_lines(
         at = @put_ending(edit out, at, start + word_count - 1)
       }
 
-      at = if not used.is_empty() {
-        put_used(edit out, at, used_texts.chunk(next, word_count), likeliest, next * word_count)
-      } else if departures.is_empty() {
-        put(edit out, at, @plain_phrase.bytes, @plain_phrase.size)
-      } else {
-        @put_words(edit out, at, likeliest.chunk(next, word_count))
+      at = match @wording {
+        :same(phrase) if departures.is_empty() =>
+          put(edit out, at, phrase.unmarked.bytes, phrase.unmarked.size)
+        :same(phrase) => phrase.put_marked(edit out, at, likeliest.chunk(next, word_count))
+        :by_match => put_used(
+          edit out,
+          at,
+          used_texts.chunk(next, word_count),
+          likeliest.chunk(next, word_count),
+        )
       }
 
       proof {
@@ -331,7 +353,12 @@ inline fn put_page(edit out: List<u8>, at: Size, page: pages.Found) -> Size {
   put_short(edit out, put_string(edit out, at, page.names, page.name), " word ")
 }
 
-inline fn Printer.put_words(self, edit out: List<u8>, from: Size, likeliest: [WordText]) -> Size {
+inline fn PlainPhrase.put_marked(
+  self,
+  edit out: List<u8>,
+  from: Size,
+  likeliest: [WordText],
+) -> Size {
   proved require from <= out.size
   claim adds_to(old out, from, out, result) and from < result and out[result - 1] == '\n'
 
@@ -348,15 +375,8 @@ inline fn Printer.put_words(self, edit out: List<u8>, from: Size, likeliest: [Wo
   put_short(edit out, at, "\n")
 }
 
-// Adds the words that a match of patterns used. Their departures, if there are any, are those of
-// `likeliest` from `first` on.
-fn put_used(
-  edit out: List<u8>,
-  from: Size,
-  used: [WordText],
-  likeliest: [WordText],
-  first: Size,
-) -> Size {
+// Adds the words that a match of patterns used.
+fn put_used(edit out: List<u8>, from: Size, used: [WordText], likeliest: [WordText]) -> Size {
   proved require from <= out.size
   claim adds_to(old out, from, out, result) and from < result and out[result - 1] == '\n'
 
@@ -365,7 +385,8 @@ fn put_used(
     invariant adds_to(old out, from, out, at)
 
     at = if i == 0 { put_short(edit out, at, "\t") } else { put_short(edit out, at, " ") }
-    if likeliest.get(first + i) is some(other) and other.size > 0 {
+    other = likeliest[i]
+    if other.size > 0 {
       at = put(edit out, put_short(edit out, at, "["), word.bytes, word.size)
       at = put(edit out, put_short(edit out, at, "|"), other.bytes, other.size)
       at = put_short(edit out, at, "]")

@@ -17,7 +17,7 @@ fn output_of(stored: Index, words: [Text], allowance: Int, one_per_page: Bool = 
   spellings = words.map(word => word[..])
   phrase = search.look_up(stored, spellings) else return ""
   listed = Listing.new(stored, search.find(stored, phrase, allowance), words.size, one_per_page)
-  text_from(Printer.new(stored, spellings, listed))
+  text_from(Printer.new(stored, :plain(spellings), listed))
 }
 
 fn pattern_output_of(
@@ -30,7 +30,7 @@ fn pattern_output_of(
   phrase = pattern_search.look_up(stored, parsed) else return ""
   found = pattern_search.find(stored, phrase, allowance)
   listed = Listing.new(stored, found, phrase.size, one_per_page)
-  text_from(Printer.for_patterns(stored, phrase.size, listed))
+  text_from(Printer.new(stored, :patterns(parsed), listed))
 }
 
 fn text_from(printer: Printer) -> Text {
