@@ -13,10 +13,9 @@ import ./index { Index }
 import ./listing { Listing }
 import ./matches { Allowance }
 import ./parts
-import ./pattern_search
 import ./patterns { BadPattern }
+import ./phrases { Phrase }
 import ./results { Printer }
-import ./search
 import ./unseen
 import ./v1/checked_file { CheckedFile }
 import ./v1/results as v1_results
@@ -48,16 +47,6 @@ SearchOptions is cli.Cli { allowance as "-a --allowance N", pattern as "-p --pat
 // A failure, worded for the user.
 type Problem { message: Text }
 
-fn no_words() -> Problem { Problem { message: "the phrase has no words" } }
-
-// The index is in the first format, which can't serve these options.
-type TooOld { options: Text }
-
-fn refuse_first_format(take file: io.File, options: Str) -> never {
-  _ = CheckedFile.open(file)  // This fails unless it's in the first format.
-  fail TooOld { options }
-}
-
 fn build_index(transcripts: [cli.FileOrDash], out: cli.File) {
   saved = builder.build(transcripts.map(source => source.path()), out.path()) catch e {
     message = match e {
@@ -76,39 +65,61 @@ fn build_index(transcripts: [cli.FileOrDash], out: cli.File) {
   }
 }
 
+// Returns whether there were any matches.
+fn search_index(file: cli.File, words: [Text], options: SearchOptions) -> Bool {
+  print_matches(file.path(), words.join(" "), options) catch e {
+    message: Text = match e {
+      NoWords(_) => "the phrase has no words"
+      BadPattern(bad) => "bad pattern '{bad.spelling}': {bad.fault.message}"
+      BadIndex(bad) => "{file.text()}: {bad.message}"
+      TooOld(index) => "{file.text()}: this index is too old for {index.options}, so build it again"
+      io.Error(error) => fail error
+    }
+
+    fail Problem { message }
+  }
+}
+
+type NoWords {}
+
 // Returns whether there were any.
-fn print_matches(path: Path, text: Str, allowance: Allowance, one_per_page: Bool) -> Bool {
+fn print_matches(path: Path, text: Str, options: SearchOptions) -> Bool {
   // The phrase is read the same way for both formats, and without its unseen characters.
   claim before unicode.words(divided) { last unseen.remove(text) returned seen and seen == divided }
-  claim before search.look_up(_, given) { last unicode.words returned all and all == given }
+  claim before Phrase.new(given, as_patterns) {
+    as_patterns == options.pattern and last unicode.words returned all and all == given
+  }
+
   claim before v1_results.print_matches(_, given, _) {
     last unicode.words returned all and all == given
   }
 
-  // What's printed is what a search with this allowance found.
-  claim never uses Stdout except [Printer.print, v1_results.print_matches]
-  claim Printer.print.calls.size <= 1
-  claim before Printer.print(printer) {
-    last Printer.new returned made and identical(printer, made)
+  // So a bad pattern is reported whatever the index has, and nothing is printed.
+  claim before io.open(_) { Phrase.new returned _ }
+
+  // What's printed is what a search for this phrase found, with these options.
+  claim before Phrase.find(phrase, _, given) {
+    given == options.allowance and last Phrase.new returned made and identical(phrase, made)
   }
 
-  claim before search.find(_, _, given) { given == allowance }
-  claim before search.find(_, sought, _) {
-    last search.look_up returned entries and entries is some(all) and all == sought
+  claim before Listing.new(_, runs, _, given) {
+    given == options.one_per_page and last Phrase.find returned found and identical(runs, found)
   }
 
   claim before Printer.new(_, _, given) {
     last Listing.new returned made and identical(given, made)
   }
 
-  claim before Listing.new(_, runs, _, given) {
-    given == one_per_page and last search.find returned found and identical(runs, found)
+  claim before Printer.print(printer) {
+    last Printer.new returned made and identical(printer, made)
   }
 
-  claim if one_per_page { v1_results.print_matches never called }
+  claim Printer.print.calls.size <= 1
+  claim never uses Stdout except [Printer.print, v1_results.print_matches]
+  claim if options.pattern or options.one_per_page { v1_results.print_matches never called }
 
   claim if succeeds {
-    every search.find returned found { result == not found.is_empty() }
+    every Phrase.find returned found { result == not found.is_empty() }
   }
 
   claim if succeeds and result {
@@ -117,97 +128,39 @@ fn print_matches(path: Path, text: Str, allowance: Allowance, one_per_page: Bool
 
   // It only says that there are none after it has looked.
   claim if succeeds and not result {
-    search.find returned _
-      or search.look_up returned none
-      or v1_results.print_matches returned false
+    Phrase.find returned _ or v1_results.print_matches returned false
   }
 
   seen = unseen.remove(text)
   spellings = unicode.words(seen)
-  if spellings.is_empty() { fail no_words() }
+  if spellings.is_empty() { fail NoWords {} }
+  phrase = Phrase.new(spellings, options.pattern)
 
   file = io.open(path)
-  root = parts.root_of(file) else {
-    if one_per_page { refuse_first_format(file, "--one-per-page") }
-    return v1_results.print_matches(file, spellings, allowance)
-  }
-
+  root = parts.root_of(file) else return print_from_first_format(file, spellings, options)
   stored = Index.open(file, root)
-  phrase = search.look_up(stored, spellings) else return false
-  found = search.find(stored, phrase, allowance)
+  found = phrase.find(stored, options.allowance)
   if found.is_empty() { return false }
 
-  listed = Listing.new(stored, found, spellings.size, one_per_page)
-  _ = Printer.new(stored, :plain(spellings), listed).print()
+  listed = Listing.new(stored, found, phrase.word_count(), options.one_per_page)
+  _ = Printer.new(stored, phrase, listed).print()
   true
 }
 
-// Does the same for a phrase of patterns.
-fn print_pattern_matches(path: Path, text: Str, allowance: Allowance, one_per_page: Bool) -> Bool {
-  claim before unicode.words(divided) { last unseen.remove(text) returned seen and seen == divided }
-  claim before patterns.parse_all(given) { last unicode.words returned all and all == given }
+// The index is in the first format, which can't serve these options.
+type TooOld { options: Text }
 
-  // So a bad pattern is reported whatever the index has, and nothing is printed.
-  claim before io.open(_) { patterns.parse_all returned _ }
-  claim before pattern_search.look_up(_, given) {
-    last patterns.parse_all returned all and identical(all[..], given)
+// This fails with a BadIndex if the file isn't in that format either.
+fn print_from_first_format(take file: io.File, spellings: [Str], options: SearchOptions) -> Bool {
+  refused = match (options.pattern, options.one_per_page) {
+    (false, false) => return v1_results.print_matches(file, spellings, options.allowance)
+    (true, false) => "--pattern"
+    (false, true) => "--one-per-page"
+    (true, true) => "--pattern or --one-per-page"
   }
 
-  // What's printed is what a search with this allowance found.
-  claim never uses Stdout except [Printer.print]
-  claim Printer.print.calls.size <= 1
-  claim before Printer.print(printer) {
-    last Printer.new returned made and identical(printer, made)
-  }
-
-  claim before pattern_search.find(_, sought, given) {
-    given == allowance
-      and last pattern_search.look_up returned entries
-      and entries is some(all)
-      and all == sought
-  }
-
-  claim before Printer.new(_, _, given) {
-    last Listing.new returned made and identical(given, made)
-  }
-
-  claim before Listing.new(_, runs, _, given) {
-    given == one_per_page and last pattern_search.find returned found and identical(runs, found)
-  }
-
-  claim if succeeds {
-    every pattern_search.find returned found { result == not found.is_empty() }
-  }
-
-  claim if succeeds and result { Printer.print returned _ }
-  claim if succeeds and not result {
-    pattern_search.find returned _ or pattern_search.look_up returned none
-  }
-
-  seen = unseen.remove(text)
-  spellings = unicode.words(seen)
-  if spellings.is_empty() { fail no_words() }
-
-  parsed = patterns.parse_all(spellings) catch BadPattern(bad) {
-    fail Problem { message: "bad pattern '{bad.spelling}': {bad.fault.message}" }
-  }
-
-  file = io.open(path)
-  root = parts.root_of(file) else {
-    refuse_first_format(
-      file,
-      if one_per_page { "--pattern or --one-per-page" } else { "--pattern" },
-    )
-  }
-
-  stored = Index.open(file, root)
-  phrase = pattern_search.look_up(stored, parsed) else return false
-  found = pattern_search.find(stored, phrase, allowance)
-  if found.is_empty() { return false }
-
-  listed = Listing.new(stored, found, phrase.size, one_per_page)
-  _ = Printer.new(stored, :patterns(parsed), listed).print()
-  true
+  _ = CheckedFile.open(file)
+  fail TooOld { options: refused }
 }
 
 fn run(command: Command) -> u8 {
@@ -216,24 +169,7 @@ fn run(command: Command) -> u8 {
       build_index(transcripts, options.out)
       0
     }
-    :search(file, words, options) => {
-      text = words.join(" ")
-      has_any = (if options.pattern {
-        print_pattern_matches(file.path(), text, options.allowance, options.one_per_page)
-      } else {
-        print_matches(file.path(), text, options.allowance, options.one_per_page)
-      }) catch e {
-        message: Text = match e {
-          BadIndex(bad) => bad.message
-          TooOld(index) => "this index is too old for {index.options}, so build it again"
-          else => fail e
-        }
-
-        fail Problem { message: "{file.text()}: {message}" }
-      }
-
-      if has_any { 0 } else { 1 }
-    }
+    :search(file, words, options) => if search_index(file, words, options) { 0 } else { 1 }
   }
 }
 

@@ -556,11 +556,11 @@ fn with_either_format(scene: fn()) {
   })
 }
 
-const phrases = ["the king of", " The  KING ", "of france", "ring king", "kingdom", " ", ""]
+const samples = ["the king of", " The  KING ", "of france", "ring king", "kingdom", " ", ""]
 
 test "unseen characters in a phrase never change what a search prints" (seed: u32) with scenarios {
   var rng = random.new(seed)
-  phrase = phrases[rng.below(phrases.size)]
+  phrase = samples[rng.below(samples.size)]
   marked = model.with_unseen(edit rng, phrase)
   with_either_format(() => {
     expect run_command("search index '{marked}' -a 3")

@@ -5,36 +5,32 @@ import system { FakeDisk }
 import ./builder { BadTranscript, NoManuscript, Sizes }
 import ./fixtures { built, first_chunks, forged, index_of, open_index }
 import ./model { Line, draw_lines, draw_word }
-import ./pattern_search
-import ./patterns
-import ./search
 import ./v1/fixtures as v1
 import ./v1/transcript as v1_transcript
 
 with Fs, Disk, FileInfo, FileControl = FakeDisk.new()
 
-fn output_of(stored: Index, words: [Text], allowance: Int, one_per_page: Bool = false) -> Text {
+fn output_of(
+  stored: Index,
+  words: [Text],
+  allowance: Int,
+  one_per_page: Bool = false,
+  as_patterns: Bool = false,
+) -> Text {
   spellings = words.map(word => word[..])
-  phrase = search.look_up(stored, spellings) else return ""
-  listed = Listing.new(stored, search.find(stored, phrase, allowance), words.size, one_per_page)
-  text_from(Printer.new(stored, :plain(spellings), listed))
+  phrase = Phrase.new(spellings, as_patterns)
+  listed = Listing.new(stored, phrase.find(stored, allowance), words.size, one_per_page)
+  printer = Printer.new(stored, phrase, listed)
+  List.filled_by(printer.piece_count(), number => printer.piece(number).text).flatten().utf8_lossy()
 }
 
 fn pattern_output_of(
   stored: Index,
-  spellings: [Text],
+  words: [Text],
   allowance: Int,
   one_per_page: Bool = false,
 ) -> Text {
-  parsed = spellings.map(spelling => patterns.parse(spelling))
-  phrase = pattern_search.look_up(stored, parsed) else return ""
-  found = pattern_search.find(stored, phrase, allowance)
-  listed = Listing.new(stored, found, phrase.size, one_per_page)
-  text_from(Printer.new(stored, :patterns(parsed), listed))
-}
-
-fn text_from(printer: Printer) -> Text {
-  List.filled_by(printer.piece_count(), number => printer.piece(number).text).flatten().utf8_lossy()
+  output_of(stored, words, allowance, one_per_page, as_patterns: true)
 }
 
 // Segments are small, so that phrases often cross them.
