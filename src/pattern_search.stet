@@ -170,19 +170,11 @@ fn add_set(
     }
   }
 
-  hits = partial.hits[..]
-  if hits.is_empty() { return }
+  if partial.hits.is_empty() { return }
 
-  var filter = Filter.new(hits.size)
-  filter.add(hits.size, distance, i => hits[i].place)
-  (lowest, highest) = (hits[0].place + distance, hits[hits.size - 1].place + distance)
-  guides = if hits.size <= few_hits { hits } else { hits[..0] }
-  wanted = Wanted { filter, span: Span { lowest, highest, hits: guides, distance } }
-  prove if matches.is_in_reading_order(hits) {
-    every hit in hits { wanted.has(hit.place + distance) }
-  }
-
-  partial.extend(offers_among(stored, set, wanted, allowance), distance, allowance)
+  wanted = Wanted.past(partial.hits, distance, max_guides: few_hits)
+  offers = offers_among(stored, set, wanted, allowance)
+  partial.extend(offers, distance, allowance)
 }
 
 // Returns the set's chosen offer at each wanted place, and perhaps at a few others between them.

@@ -15,7 +15,7 @@ import ./rules { Archive }
 import ./scans
 import ./shelves
 import ./vocabulary { Entry }
-import ./wanted { Filter, Span, Wanted }
+import ./wanted { Span, Wanted }
 
 // Returns the phrase's words, or none if the archive never offers one of them.
 pub fn look_up(stored: Index, spellings: [Str]) -> List<Entry>? {
@@ -316,16 +316,11 @@ fn add_word(
     }
   }
 
-  hits = partial.hits[..]
-  if hits.is_empty() { return }
-
-  var filter = Filter.new(hits.size)
-  filter.add(hits.size, distance, i => hits[i].place)
-  (lowest, highest) = (hits[0].place + distance, hits[hits.size - 1].place + distance)
-  wanted = Wanted { filter, span: Span { lowest, highest, hits, distance } }
+  if partial.hits.is_empty() { return }
 
   // The word can cost no more than the cheapest hit has left.
-  spent = hits.min_by(hit => hit.total)?.total else 0
+  spent = partial.hits.min_by(hit => hit.total)?.total else 0
+  wanted = Wanted.past(partial.hits, distance)
   offers = offers_among(stored, term, wanted, allowance - spent, edit unpacker)
   partial.extend(offers, distance, allowance)
 }

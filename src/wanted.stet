@@ -94,6 +94,21 @@ pub spec fn Wanted.has(self, place: Int) -> Bool {
   @span.has(place) and (not (0 <= place < 1 << 32) or @filter.admits(u32(place)))
 }
 
+// The places that are `distance` past these hits. If there are more than `max_guides`, the span
+// doesn't list them, and so isn't searched for each block that might be skipped.
+pub inline fn Wanted.past(hits: [Hit], distance: Int, max_guides: Int = Int.max_value()) -> Wanted {
+  require hits.size > 0
+  claim if is_in_reading_order(hits) {
+    every hit in hits { result.has(hit.place + distance) }
+  }
+
+  var filter = Filter.new(hits.size)
+  filter.add(hits.size, distance, i => hits[i].place)
+  (lowest, highest) = (hits[0].place + distance, hits[hits.size - 1].place + distance)
+  guides = if hits.size <= max_guides { hits } else { hits[..0] }
+  Wanted { filter, span: Span { lowest, highest, hits: guides, distance } }
+}
+
 // It's true of each wanted place, and perhaps of others between the span's ends.
 pub inline fn Wanted.lets_through(self, place: u32) -> Bool {
   claim result == (@filter.admits(place) and @span.lowest <= place <= @span.highest)

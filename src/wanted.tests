@@ -15,3 +15,11 @@ test "a span may be between two places only if it has one of them" {
     }
   }
 }
+
+test "the places past some hits are wanted, whether or not the hits guide the skipping" {
+  hits = [Hit { place: 10, total: 0 }, Hit { place: 20, total: 0 }]
+  max_guides = each(1, 2)
+  past = Wanted.past(hits, -2, max_guides)
+  expect List.filled_by(30, i => u32(i)).filter(place => past.lets_through(place)) == [8, 18]
+  expect past.span.may_be_between(9, 17) == (max_guides < hits.size)
+}
