@@ -36,12 +36,12 @@ pub fn Catalog.add(edit self, piece: Piece) {
         checked += 1
         @begin_manuscript(name)
       }
-      :bad_manuscript(found) => found
-      // The heading may be there, in the same line.
-      :mistake(found) if found is :lone_cr | :other_ending => found
-      :page(_) | :mistake(_) if not @has_manuscript => :no_manuscript
-      :page(name) => @begin_page(name)
-      :mistake(found) => found
+      :page(name) => if @has_manuscript { @begin_page(name) } else { :no_manuscript }
+      :mistake(found, may_begin_manuscript) => if @has_manuscript or may_begin_manuscript {
+        found
+      } else {
+        :no_manuscript
+      }
     }
 
     if mistake is some(found) { fail BadLine { line: mark.line, mistake: found } }

@@ -38,6 +38,14 @@ test "a mistake in the headings is reported with its line" {
   expect mistake_in(["manuscript A\npage 1\npage 1"]) == "3: repeated_page"
 }
 
+test "a missing heading outranks a line's own mistake, unless that line may have the heading" {
+  expect mistake_in([each("a:x", "? a", "a:0 manuscript", "a:0 #", "page 1manuscript B")])
+    == "1: no_manuscript"
+  expect mistake_in([each("# amanuscript B", "manuscript Amanuscript B")]) == "1: joined_heading"
+  expect mistake_in(["a:0\rmanuscript B"]) == "1: lone_cr"
+  expect mistake_in(["page 1\u{85}manuscript B"]) == "1: other_ending"
+}
+
 test "the place that's one too many is refused" {
   text = "manuscript A\npage 1\na:0\n\na:0\nmanuscript B"
   expect mistake_in([text], max_places - 4) == "no mistake"

@@ -46,7 +46,10 @@ fn reading_key(spelling: Str) -> Text {
   key
 }
 
-pub type Event = manuscript(Text) | page(Text) | bad_manuscript(Mistake) | mistake(Mistake)
+// A faulty line may have been meant to begin a manuscript: it's a bad heading, or a heading may
+// have been run into it. Its own mistake is then reported, even if no manuscript has been named
+// yet.
+pub type Event = manuscript(Text) | page(Text) | mistake(Mistake, may_begin_manuscript: Bool)
 
 // Something on a line, after this many of the piece's places.
 pub data Mark { line: Size, place: Size, event: Event }
@@ -198,7 +201,7 @@ pub simd fn parse(take given: Lines, known: Spellings) -> Piece {
     }
   }
 
-  if bad_ending is some(mistake) { piece.mark(:mistake(mistake)) }
+  if bad_ending is some(mistake) { piece.mark(:mistake(mistake, may_begin_manuscript: true)) }
   piece
 }
 
@@ -335,7 +338,7 @@ fn Piece.look_up_slowly(edit self, spelling: [u8], reading: Size, known: Spellin
   word = known.find(spelling)
   if word != no_word { return word }
   @add_unknown(reading, spelling) catch mistake {
-    @mark(:mistake(mistake))
+    @mark(:mistake(mistake, may_begin_manuscript: false))
     return none
   }
 
@@ -366,7 +369,8 @@ inline fn Piece.add_field(
     (spelling, some(digits)) = field.cut_last(':') else {
       if has_readings { fail Mistake.bad_reading }
       line_end = end + text[end..].find_or_end('\n')
-      return if @parse_other_line(field, text[start..line_end]) { line_end + 1 } else { none }
+      @parse_other_line(field, text[start..line_end])
+      return line_end + 1
     }
 
     number = digits.parse_digits(10) else fail Mistake.bad_penalty
@@ -375,7 +379,9 @@ inline fn Piece.add_field(
     word = try @look_up_slowly(spelling, @readings.count(), known)
     @readings.push(word, penalty, u32(@place_count))
   } catch Mistake(mistake) {
-    @mark(:mistake(mistake))
+    // A comment's only mistake is to run on into a heading.
+    may_begin_manuscript = not has_readings and (field == "manuscript".bytes or field == "#".bytes)
+    @mark(:mistake(mistake, may_begin_manuscript))
     return none
   }
 
@@ -383,33 +389,22 @@ inline fn Piece.add_field(
   end + 1
 }
 
-// Returns false for a bad manuscript heading, which is a mistake wherever it is.
-fn Piece.parse_other_line(edit self, first: [u8], line: [u8]) -> Bool {
+// Adds a heading, a comment or a `?`, or fails with the line's mistake. `first` is its first word.
+fn Piece.parse_other_line(edit self, first: [u8], line: [u8]) {
   if first == "manuscript".bytes {
-    name = heading_name(line) catch Mistake(mistake) {
-      @mark(:bad_manuscript(mistake))
-      return false
-    }
-
-    @mark(:manuscript(name))
+    @mark(:manuscript(heading_name(line)))
     @place_count += 1
   } else if first == "page".bytes {
     @mark(:page(heading_name(line)))
     @other_lines.push(@place_count)
   } else if first == "#".bytes {
-    if has_joined_heading(line) {
-      @mark(:bad_manuscript(:joined_heading))
-      return false
-    }
-
+    if has_joined_heading(line) { fail Mistake.joined_heading }
     @other_lines.push(@place_count)
   } else if line.trim() == "?".bytes {
     @place_count += 1
   } else {
     fail Mistake.bad_reading
   }
-
-  true
 }
 
 fn Piece.mark(edit self, take event: Event) {

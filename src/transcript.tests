@@ -41,7 +41,7 @@ test "a name keeps its unseen characters" {
 
 test "the characters on either side of the digits aren't taken for a penalty" {
   piece = parsed("a:0\n" + each("a::", "a:/", "a:1:", "a:1/", "a:/1"))
-  expect piece.marks.map(mark => mark.event) == [Event.mistake(:bad_penalty)]
+  expect piece.marks.map(mark => mark.event) == [Event.mistake(:bad_penalty, false)]
 }
 
 test "a new spelling comes with its key, and a known one with its word" {
@@ -96,8 +96,7 @@ test "a field or a line may cross windows" {
 }
 
 fn mistake_in(text: [u8]) -> Text {
-  [Mark { line, event: :mistake(mistake) | :bad_manuscript(mistake), .. }] =
-    parsed(text).marks[..] else return "no mistake"
+  [Mark { line, event: :mistake(mistake, _), .. }] = parsed(text).marks[..] else return "no mistake"
   "{line}: {mistake.name}"
 }
 
@@ -161,9 +160,7 @@ test "a name or a comment may hold any character that doesn't end a line" {
     List.filled_by(0x200, i => i) + List.filled_by(0x100, i => 0x2000 + i) + [0x1028, 0x3029]
   ) {
     c = Char.of(u32(code)) else panic("it isn't a surrogate")
-    if parsed("{start}{c}b").marks.any(mark => mark.event is :mistake(_) | :bad_manuscript(_)) {
-      refused.push(code)
-    }
+    if parsed("{start}{c}b").marks.any(mark => mark.event is :mistake(_, _)) { refused.push(code) }
   }
 
   expect refused == [0xa, 0xd, 0x85, 0x2028, 0x2029]
