@@ -15,6 +15,7 @@ import ./index { Root, SegmentSize }
 import ./lexicon { Keys, Lexicon, TooManyWords }
 import ./pages
 import ./parts { Part }
+import ./saving
 import ./shelves
 import ./spellings { Spellings }
 import ./transcript { Lines, Mistake, Piece }
@@ -32,10 +33,10 @@ pub data BadTranscript { source: Size, line: Size, mistake: Mistake }
 pub data NoManuscript { source: Size }
 
 // A path of none is standard input.
-pub fn build(paths: [Path?], to: Path, sizes: Sizes = Sizes {}) -> parts.Saved {
+pub fn build(paths: [Path?], to: Path, sizes: Sizes = Sizes {}) -> saving.Saved {
   // Another file may be saved there while this one is written, so the check has to follow that.
   claim if succeeds {
-    after Writer.add returned _ { parts.is_safe_to_replace(to) returned true }
+    after Writer.add returned _ { saving.is_safe_to_replace(to) returned true }
   }
 
   // All of the new file is on the disk before it takes the old one's place.
@@ -52,11 +53,11 @@ pub fn build(paths: [Path?], to: Path, sizes: Sizes = Sizes {}) -> parts.Saved {
       and after file_changes.save_by_writer returned _ { io.sync_parent returned _ }
   }
 
-  parts.save(to, (edit out) => {
+  saving.save(to, (edit out) => {
     var input = Input { round_size: sizes.piece }, progress = Progress {}
     var known = Spellings.new(), shelved = Shelved {}
     while not input.is_finished(paths) {
-      parts.while_syncing(edit out, () => {
+      saving.while_syncing(edit out, () => {
         while progress.catalog.place_count / sizes.segment == shelved.written
             and not input.is_finished(paths) {
           var pieces = parse_round(edit input, edit progress, known, paths, sizes)
@@ -121,7 +122,7 @@ fn finish(
   references = parts.seal(shelved.references.flatten()).write(edit out)
   texts = index.write_texts(edit out, keys)
   page_records = pages.write(edit out, catalog.pages, catalog.manuscripts, catalog.place_count)
-  parts.while_syncing(edit out, () => {
+  saving.while_syncing(edit out, () => {
     sorted = vocabulary.sort(
       keys,
       word => shelved.place_counts[shelves.shelf_of(word)][shelves.row_of(word)],

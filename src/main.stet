@@ -16,6 +16,7 @@ import ./parts
 import ./patterns { BadPattern }
 import ./phrases { Phrase }
 import ./results { Printer }
+import ./saving
 import ./unseen
 import ./v1/checked_file { CheckedFile }
 import ./v1/results as v1_results
@@ -52,14 +53,14 @@ fn build_index(transcripts: [cli.FileOrDash], out: cli.File) {
     message = match e {
       BadTranscript(bad) => "{transcripts[bad.source].text()}:{bad.line}: {bad.mistake.message}"
       NoManuscript(empty) => "{transcripts[empty.source].text()}: there's no manuscript in it"
-      parts.InTheWay(_) => "{out.text()}: this isn't an index, so it won't be replaced"
+      saving.InTheWay(_) => "{out.text()}: this isn't an index, so it won't be replaced"
       io.Error(error) => fail error
     }
 
     fail Problem { message }
   }
 
-  if saved is :unsynced {
+  if saved is :unconfirmed {
     warning = "{out.text()}: the new index is in place, but may not survive a power cut"
     Log.line("handsearch: {system.unquoted_line(warning)}")
   }
@@ -175,7 +176,7 @@ fn run(command: Command) -> u8 {
 
 fn main() -> u8 {
   // A file is only written by replacing it whole, so the index is the old one or the new one.
-  claim before file_changes.save_by_writer(path) { parts.is_safe_to_replace(path) returned true }
+  claim before file_changes.save_by_writer(path) { saving.is_safe_to_replace(path) returned true }
   claim never uses files except [
     files.read,
     file_changes.save_by_writer,

@@ -259,7 +259,7 @@ test "on a full or failing disk, a build's exit says which index survives" with 
     kept = read_file_bytes("index")
     if result.exit_code == 2 {
       expect seen == before and kept == before
-    } else if result == unsynced("index") {
+    } else if result == unconfirmed("index") {
       // A rename that fails only gives the warning if the look at the file fails too (NOTES.md).
       was_renamed = Disk.publish.calls.all(call => call.result is :done)
       expect seen == (if was_renamed { new } else { before }) and (kept == seen or kept == before)
@@ -276,12 +276,13 @@ test "on a full or failing disk, a build's exit says which index survives" with 
 test "a build that can't see whether it replaced the index warns, and doesn't fail" with scenarios {
   with_index(() => {
     faults = "error(Disk.close, 1, failed(other)), error(Disk.open, 4, failed(other))"
-    expect simulate(replay: faults, () => run_command("build ledger -o index")) == unsynced("index")
+    expect simulate(replay: faults, () => run_command("build ledger -o index"))
+      == unconfirmed("index")
     expect run_command("search index king") == printed(["0\tLedger\t1 word 3\tking"])
   })
 }
 
-fn unsynced(index: Str) -> CommandResult {
+fn unconfirmed(index: Str) -> CommandResult {
   CommandResult {
     stderr: "handsearch: {index}: the new index is in place, but may not survive a power cut\n",
   }
@@ -295,7 +296,7 @@ test "a build fails if its first sync does, and only warns if a later one does" 
     expect read_file_bytes("index") == before
 
     main_host().edit_disk((edit disk) => { disk.syncs_before_failure = each(1, 2) })
-    expect run_command("build ledger -o index") == unsynced("index")
+    expect run_command("build ledger -o index") == unconfirmed("index")
     expect run_command("search index king") == printed(["0\tLedger\t1 word 3\tking"])
   })
 }
@@ -333,7 +334,7 @@ test "whichever call to the disk fails, a build's exit says which index is there
       if result.exit_code == 2 {
         expect read_file_bytes("shelf/index") == before
         failed += 1
-      } else if result == unsynced(out) {
+      } else if result == unconfirmed(out) {
         expect read_file_bytes("shelf/index") == new
         warned += 1
       } else {

@@ -1,6 +1,7 @@
 import io
 import system { FakeDisk }
 import ./parts { PartFile }
+import ./saving
 
 with Fs, Disk, FileInfo, FileControl = FakeDisk.new()
 
@@ -14,7 +15,7 @@ test "each place is found on its own page, whether pages are short or span recor
   })
 
   var written = List<Records>()
-  _ = parts.save("file", (edit out) => {
+  _ = saving.save("file", (edit out) => {
     written.push(write(edit out, all, ["A", "B", "C", "D"], place_count))
     []
   })
@@ -47,7 +48,7 @@ fn check_ids(sizes: [Size]) {
   }
 
   var written = List<Records>()
-  _ = parts.save("file", (edit out) => {
+  _ = saving.save("file", (edit out) => {
     written.push(write(edit out, all, ["A"], place_count))
     []
   })

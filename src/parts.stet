@@ -1,7 +1,7 @@
 // The index file, which is made of parts. Any range of a part can be read by itself, and is checked
 // before it's used. So a search reads only what it needs, and still never answers from damaged
 // bytes. Parts are sealed independently, so a build can make them on any core, and write each as
-// soon as it's ready.
+// soon as it's ready. Putting a new file in the old one's place is left to saving.stet.
 //
 //   8 bytes   "HANDIDX2", whose last character is the format's version
 //   20 bytes  a reference to the last part, which is the root. It refers to the others
@@ -17,9 +17,7 @@
 import cores
 import crc
 import file_changes { Writer }
-import file_details
 import io
-import tasks
 import ./bad_index { BadIndex }
 
 const signature = "HANDIDX2"
@@ -131,95 +129,16 @@ pub inline fn write_all<T: Any>(
   references
 }
 
-// Sends what's been written to the disk while `work` runs, so that little is left for the last
-// sync.
-pub inline fn while_syncing<E>(edit out: Writer, work: fn() fails E | io.Error) {
-  if out.position() < worth_syncing { return work() }
-
-  with Handoff = Held { writer: out.take() } {
-    (_, synced) = tasks.all(() => work(), () => sync(Handoff.take_writer()))
-    out = synced
-  }
-}
-
-// Only the first function of `tasks.all` can take what it captures, and only that one can start
-// cores.
-shared port Handoff = Held { take_writer }
-
-type Held { writer: Writer }
-
-fn Held.take_writer(edit self) -> Writer { @writer.take() }
-
-const worth_syncing = 1024 * 1024
-
-fn sync(take writer: Writer) -> Writer {
-  var out = writer
-  out.sync()
-  out
-}
-
-// Whether saving here would lose nothing but an index, which may be damaged or of another version.
-pub fn is_safe_to_replace(path: Path) -> Bool fails io.Error {
-  stat = io.stat(path) else return true
-  if stat.kind is not :file { return false }
-
-  any_version = signature.bytes[..signature.size - 1]
-  stat.size == 0
-    or (io.open(path).read_exact(0, any_version.size) is some(start) and start == any_version)
-}
-
-// The file that's there isn't safe to replace.
-pub data InTheWay {}
-
-// The new file is in place either way. If the disk reported an error, a power cut may undo that.
-pub type Saved = durable | unsynced
-
-// Replaces the file, or fails and leaves it as it was. `fill` writes the other parts, and returns
-// the root's contents.
-pub inline fn save<E>(path: Path, fill: fn(edit Writer) -> List<u8> fails E | io.Error) -> Saved {
-  // Otherwise a slip such as `build -o *.txt` would destroy a transcript.
-  if not is_safe_to_replace(path) { fail InTheWay {} }
-
-  // A durable save would sync the file, rename it and sync its folder, but not say which of those
-  // failed. So the syncs are done here.
-  var ready: Part? = none
-  file_changes.save_by_writer(path, durable: false, (edit out) => {
-    out.add([u8(0); header_size])
-    root = seal(fill(edit out)).write(edit out)
-    out.rewrite(0, header_for(root))
-    out.sync()
-
-    // Another file may have been saved there meanwhile.
-    if not is_safe_to_replace(path) { fail InTheWay {} }
-    ready = root
-  }) catch io.Error(error) {
-    // After this error, which is a failing disk's, the rename may or may not have been made.
-    if error.reason is :other and ready is some(root) and may_have_root(path, root) {
-      return :unsynced
-    }
-
-    fail error
-  }
-
-  sync_name(path) catch _ { return :unsynced }
-  :durable
-}
-
-fn sync_name(path: Path) {
-  // If the path is a link, the new name is in the folder that it leads to.
-  io.sync_parent(file_details.resolve_link(path))
-
-  // That does nothing if the folder can't be read, but many disks save a name along with its file.
-  file = io.open(path)
-  file.sync() catch error {
-    file.close()  // Dropping it would print the error in the runtime's own words.
-    fail error
-  }
-}
-
-// If the file can't be read, there's no promising that it's still the old one.
-fn may_have_root(path: Path, root: Part) -> Bool {
-  (root_of(io.open(path)) == root) catch e { e is io.Error(error) and error.reason is not :missing }
+// Writes a whole file, and returns its root. `fill` writes the other parts, and returns the root's
+// contents.
+pub inline fn write_file<E>(
+  edit out: Writer,
+  fill: fn(edit Writer) -> List<u8> fails E | io.Error,
+) -> Part {
+  out.add([u8(0); header_size])
+  root = seal(fill(edit out)).write(edit out)
+  out.rewrite(0, header_for(root))
+  root
 }
 
 fn header_for(root: Part) -> List<u8> {
@@ -227,6 +146,12 @@ fn header_for(root: Part) -> List<u8> {
   root.write(edit header)
   header.put_le32(crc.crc32c(0, header))
   header
+}
+
+// Whether the file begins as an index does, though it may be damaged or of another version.
+pub fn has_any_signature(file: io.File) -> Bool {
+  any_version = signature.bytes[..signature.size - 1]
+  file.read_exact(0, any_version.size) is some(start) and start == any_version
 }
 
 // Returns none if the file doesn't begin as one of this version does.

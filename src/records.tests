@@ -1,12 +1,13 @@
 import io
 import system { FakeDisk }
+import ./saving
 
 with Fs, Disk, FileInfo, FileControl = FakeDisk.new()
 
 fn sample(number: Size) -> List<u8> { "{number}".repeat(number % 5).into_bytes() }
 
 fn stored(count: Size) -> (PartFile, Records) {
-  _ = parts.save("file", (edit out) => {
+  _ = saving.save("file", (edit out) => {
     var root = List<u8>()
     write(edit out, count, (number, edit record) => record.extend(sample(number)))
       .describe(edit root)

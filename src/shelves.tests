@@ -4,13 +4,14 @@ import system { FakeDisk }
 import ./bad_index { BadIndex }
 import ./blocks { Unpacker }
 import ./parts { Part, PartFile }
+import ./saving
 import ./skips { Sought }
 import ./wanted { Span }
 
 with Fs, Disk, FileInfo, FileControl = FakeDisk.new()
 
 fn stored(postings: [Posting]) -> (PartFile, Part) {
-  _ = parts.save("file", (edit _) => encode(postings))
+  _ = saving.save("file", (edit _) => encode(postings))
   file = io.open("file")
   shelf = parts.root_of(file) else panic("it was just saved")
   (PartFile.new(file), shelf)

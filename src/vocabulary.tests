@@ -1,6 +1,7 @@
 import io
 import system { FakeDisk }
 import ./lexicon { Lexicon }
+import ./saving
 import ./spellings { Spellings }
 import ./transcript { Lines }
 
@@ -17,7 +18,7 @@ fn write_samples(count: Size) -> List<Records> {
   text = List.filled_by(count, i => "{sample(i)}:0\n").join("")
   var piece = transcript.parse(Lines.of(text), Spellings.new())
   lexicon.learn(edit piece, Spellings.new())
-  _ = parts.save("file", (edit out) => {
+  _ = saving.save("file", (edit out) => {
     levels = write(edit out, lexicon.keys, sort(lexicon.keys, word => 2 * word))
     []
   })
