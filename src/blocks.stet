@@ -342,7 +342,7 @@ pub fn Unpacker.new() -> Unpacker { Unpacker {} }
 
 // The keys from `first` up to `end`, both of which have a place of 0, in a segment that begins
 // here.
-pub data Wanted { first: Key, end: Int, first_place: SegmentStart }
+pub data KeyRange { first: Key, end: Int, first_place: SegmentStart }
 
 pub type SegmentStart = Int where 0 <= it <= (1 << 32) - (1 << place_width)
 
@@ -355,10 +355,10 @@ pub spec fn Unpacker.has(self, postings: [Posting]) -> Bool {
     and @unit == @bytes[4]
 }
 
-pub spec fn Wanted.has(self, key: Int) -> Bool { @first <= key < @end }
+pub spec fn KeyRange.has(self, key: Int) -> Bool { @first <= key < @end }
 
 // From `first` up to `end`, it has exactly the wanted postings.
-pub spec fn Unpacker.has_unpacked(self, postings: [Posting], wanted: Wanted) -> Bool {
+pub spec fn Unpacker.has_unpacked(self, postings: [Posting], wanted: KeyRange) -> Bool {
   @has(postings) and @end <= postings.size and every i, posting in postings {
     place = wanted.first_place + posting.key % (1 << place_width)
     (@first <= i < @end) == wanted.has(posting.key)
@@ -374,7 +374,7 @@ pub spec fn Unpacker.wanted_penalties(self) -> [Int] {
 }
 
 // Unpacks the places of the postings that have these keys.
-pub inline fn Unpacker.load(edit self, block: [u8], first_key: Key, wanted: Wanted) {
+pub inline fn Unpacker.load(edit self, block: [u8], first_key: Key, wanted: KeyRange) {
   proved require wanted.end % (1 << place_width) == 0
   claim every postings: List<Posting> {
     if holds(block, postings) and block.size <= max_bytes { succeeds }
@@ -410,7 +410,7 @@ pub inline fn Unpacker.load(edit self, block: [u8], first_key: Key, wanted: Want
 
 // Most of the postings that are read are in full blocks of one list, with gaps of whole bytes.
 // Returns false for any other block.
-inline fn Unpacker.unpack_one_list(edit self, first_key: Key, wanted: Wanted) -> Bool {
+inline fn Unpacker.unpack_one_list(edit self, first_key: Key, wanted: KeyRange) -> Bool {
   proved require wanted.end % (1 << place_width) == 0
   claim if result { @has_places(first_key, wanted) }
 
@@ -440,7 +440,7 @@ inline fn Unpacker.unpack_one_list(edit self, first_key: Key, wanted: Wanted) ->
   place + (@places[max_count - 1] -% start) < 1 << place_width
 }
 
-inline fn Unpacker.unpack_keys(edit self, first_key: Key, wanted: Wanted) {
+inline fn Unpacker.unpack_keys(edit self, first_key: Key, wanted: KeyRange) {
   claim @has_places(first_key, wanted)
 
   var key: Int = first_key, first = 0, end = 0

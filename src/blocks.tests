@@ -15,7 +15,7 @@ fn check_unpacking(
   first_place: SegmentStart,
 ) {
   var unpacker = Unpacker.new(), penalties = List<Penalty>(), departures = List<WordId>()
-  wanted = Wanted { first: first_list << place_width, end: end_list << place_width, first_place }
+  wanted = KeyRange { first: first_list << place_width, end: end_list << place_width, first_place }
   unpacker.load(packed(postings), postings[0].key, wanted)
   unpacker.add_penalties(edit penalties)
   unpacker.add_departures(edit departures)
@@ -79,7 +79,7 @@ test "no bytes can crash the unpacker" (count: Count, gap_width: GapWidth, rest:
   block =
     concat([[u8(count), u8(gap_width), each(0, 4, 32), 255, each(0, 1, 2)], rest, [u8(255); 1000]])
   {
-    unpacker.load(block, (1 << key_width) - 1, Wanted { first: 0, end: 1 << 60, first_place: 0 })
+    unpacker.load(block, (1 << key_width) - 1, KeyRange { first: 0, end: 1 << 60, first_place: 0 })
     unpacker.add_departures(edit out)
     for i in 0..count { _ = unpacker.departure(i) }
     unpacker.add_penalties(edit out)

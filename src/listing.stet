@@ -4,7 +4,7 @@ import ./index { Index }
 import ./matches { Run, are_ties_in_order, is_cheapest_first }
 import ./page_firsts
 import ./pages
-import ./records { Loaded, Wanted }
+import ./records { Loaded, Selection }
 import ./rules { Paging }
 
 pub type Listing { pub readonly runs: List<Run>, pub readonly pages: Loaded }
@@ -36,7 +36,7 @@ pub fn Listing.new(
 
 // Loads the records of the pages on which the matches start and end.
 fn load_pages(stored: Index, runs: [Run], word_count: Size) -> Loaded {
-  var wanted = Wanted.new(stored.root.pages)
+  var wanted = Selection.new(stored.root.pages)
   if runs.sum(run => Int(run.starts.size)) > stored.root.pages.count {
     wanted.add_all()
   } else {

@@ -132,7 +132,7 @@ inline fn Request.sought(self) -> Sought {
 
   row = shelves.row_of(@word)
   last_tier = shelves.tier_of(Penalty.of(@budget) else u32.max_value())
-  keys = blocks.Wanted {
+  keys = blocks.KeyRange {
     first: shelves.key_of(shelves.list_of(row, 0), 0),
     end: shelves.key_of(shelves.list_of(row, last_tier), 0) + max_segment_size,
     first_place: @first_place,

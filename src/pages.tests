@@ -53,7 +53,7 @@ fn check_ids(sizes: [Size]) {
     []
   })
 
-  var wanted = records.Wanted.new(written[0]), seen = Set<Id>()
+  var wanted = records.Selection.new(written[0]), seen = Set<Id>()
   wanted.add_all()
   loaded = written[0].load(PartFile.new(io.open("file")), wanted)
   for i, page in all {

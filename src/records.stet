@@ -87,13 +87,13 @@ fn range_at(offsets: [u8], position: Int) -> Range {
 }
 
 // A set of records that are to be loaded together.
-pub type Wanted { bits: List<u64>, count: Size }
+pub type Selection { bits: List<u64>, count: Size }
 
-pub fn Wanted.new(among: Records) -> Wanted {
-  Wanted { bits: List.filled(among.count.round_up(group_size) / 64, u64(0)), count: among.count }
+pub fn Selection.new(among: Records) -> Selection {
+  Selection { bits: List.filled(among.count.round_up(group_size) / 64, u64(0)), count: among.count }
 }
 
-pub inline fn Wanted.add(edit self, number: Size) {
+pub inline fn Selection.add(edit self, number: Size) {
   if number >= @count { fail BadIndex.malformed }
 
   // It's usually there already, and a store would hold up the next test of the same word.
@@ -101,12 +101,12 @@ pub inline fn Wanted.add(edit self, number: Size) {
   if @bits[number / 64] & bit == 0 { @bits[number / 64] |= bit }
 }
 
-pub fn Wanted.add_all(edit self) {
+pub fn Selection.add_all(edit self) {
   for number in 0..@count { @add(number) }
 }
 
 // Returns the positions, in their group, of the group's wanted records.
-fn Wanted.positions_in(self, group: Size) -> List<Size> {
+fn Selection.positions_in(self, group: Size) -> List<Size> {
   var positions = List<Size>()
   for i, word in @bits.chunk(group, group_size / 64) {
     var bits = word
@@ -132,7 +132,7 @@ pub type Loaded {
 // Starting the other cores takes about as long as loading this many records.
 const few_records = 500
 
-pub fn Records.load(self, file: PartFile, wanted: Wanted) -> Loaded {
+pub fn Records.load(self, file: PartFile, wanted: Selection) -> Loaded {
   numbers = List.filled_by(@group_count(), group => group)
   groups = if wanted.bits.sum(bits => Int(bits.count_ones())) <= few_records {
     numbers.map(group => @load_group(file, wanted, group))
@@ -143,7 +143,7 @@ pub fn Records.load(self, file: PartFile, wanted: Wanted) -> Loaded {
   Loaded { groups, count: @count }
 }
 
-fn Records.load_group(self, file: PartFile, wanted: Wanted, number: Size) -> Group {
+fn Records.load_group(self, file: PartFile, wanted: Selection, number: Size) -> Group {
   positions = wanted.positions_in(number)
   first = positions.first() else return Group {}
   last = positions[positions.size - 1]

@@ -31,7 +31,7 @@ test "each record reads back" {
 test "the wanted records load, whether they're few or many" {
   (file, records) = stored(1100)
   step = each(1, 7, 600)
-  var wanted = Wanted.new(records)
+  var wanted = Selection.new(records)
   for number in 3..1100 by step { wanted.add(number) }
   expect wanted.add(1100) fails BadIndex.malformed
 

@@ -14,7 +14,7 @@ import ./lines { has_lines, heading, totals_of }
 import ./listing { Listing }
 import ./pages
 import ./phrases { Phrase }
-import ./records { Loaded, Wanted }
+import ./records { Loaded, Selection }
 import ./stdout
 import ./strings
 import ./transcript
@@ -85,7 +85,7 @@ pub fn Printer.new(stored: Index, phrase: Phrase, take listed: Listing) -> Print
     :patterns(_) => :by_match
   }
 
-  var ends = List<Size>(), line_count = 0, texts = Wanted.new(stored.root.texts)
+  var ends = List<Size>(), line_count = 0, texts = Selection.new(stored.root.texts)
   for done, run in listed.runs {
     invariant line_count == totals_of(listed.runs[..done]).size and ends.size == done
 

@@ -21,7 +21,7 @@ fn stored(postings: [Posting]) -> (PartFile, Part) {
 fn between(file: PartFile, shelf: Part, low: Int, high: Int) -> List<Posting> {
   var unpacker = Unpacker.new(), found = List<Posting>()
   for list in list_in(low)..=list_in(high - 1) {
-    wanted = blocks.Wanted { first: key_of(list, 0), end: key_of(list + 1, 0), first_place: 0 }
+    wanted = blocks.KeyRange { first: key_of(list, 0), end: key_of(list + 1, 0), first_place: 0 }
     span = Span { lowest: low - wanted.first, highest: high - 1 - wanted.first }
     located = skips.locate(file, shelf, Sought { keys: wanted, span })
     file.read_each(shelf, located.ranges, (n, block) => {

@@ -8,7 +8,7 @@ import ./shelves { Shelf, end_key, list_in, max_segment_size, skip_size, skips_p
 import ./wanted { Span }
 
 // Those of the keys whose places are in the span.
-pub data Sought { keys: blocks.Wanted, span: Span }
+pub data Sought { keys: blocks.KeyRange, span: Span }
 
 pub spec fn Sought.has(self, key: Int) -> Bool {
   @keys.has(key) and @span.has(@keys.first_place + key % max_segment_size)

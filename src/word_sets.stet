@@ -256,8 +256,8 @@ fn WordSet.gather(self, stored: Index, wanted: Wanted, budget: Allowance) -> Lis
 // Asks one shelf of one segment for its ranked rows' offers that are wanted and within the budget.
 data Request { ranks: [Rank], first_place: SegmentStart, wanted: read Wanted, budget: Allowance }
 
-inline fn Request.keys(self) -> blocks.Wanted {
-  blocks.Wanted { first: 0, end: end_key, first_place: @first_place }
+inline fn Request.keys(self) -> blocks.KeyRange {
+  blocks.KeyRange { first: 0, end: end_key, first_place: @first_place }
 }
 
 simd fn Request.add_shelf(

@@ -18,7 +18,7 @@ spec fn key_at(bytes: [u8], gap_width: Int, first_key: Int, i: Int) -> Int {
     + number_at(bytes, 8 * header_size + i * gap_width, gap_width)
 }
 
-spec fn Unpacker.has_places(self, first_key: Int, wanted: Wanted) -> Bool {
+spec fn Unpacker.has_places(self, first_key: Int, wanted: KeyRange) -> Bool {
   @end <= @count and every i in 0..@count {
     key = key_at(@bytes, @gap_width, first_key, i)
     (@first <= i < @end) == wanted.has(key)
