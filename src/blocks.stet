@@ -13,8 +13,7 @@ part proofs/blocks
 import cursor/low_bits { number_at }
 import ./bad_index { BadIndex }
 import ./departures { Unit, has_departures }
-import ./fields { field_at, has_fields }
-import ./packing { Width }
+import ./fields { Width, field_at, has_fields }
 
 pub const max_count = 128
 const header_size = 5
@@ -117,14 +116,14 @@ pub inline fn Packer.write(edit self, edit out: List<u8>, postings: [Posting]) {
   pack_gaps(edit @bytes[header_size..], @gaps, count, gap_width)
   spec with_gaps = @bytes
   prove has_fields(with_gaps[header_size..], gap_width, gaps_of(postings))
-  penalties_at = header_size + packing.packed_size(count, gap_width)
+  penalties_at = header_size + fields.packed_size(count, gap_width)
   if penalty_width != 0 {
     for i in 0..count { @penalties[i] -= base }
     pack_penalties(edit @bytes[penalties_at..], @penalties, count, penalty_width)
   }
 
   spec with_penalties = @bytes
-  departures_at = penalties_at + packing.packed_size(count, penalty_width)
+  departures_at = penalties_at + fields.packed_size(count, penalty_width)
   var size = departures_at
   if unit == 1 {
     size += departures.pack(edit @bytes[size..size + 1024], @departures, count, 1)
@@ -506,11 +505,11 @@ inline fn plus_earlier<distance>(row: [u32; 16]) -> [u32; 16] {
 }
 
 inline fn Unpacker.penalties_at(self) -> Size {
-  header_size + packing.packed_size(@count, @gap_width)
+  header_size + fields.packed_size(@count, @gap_width)
 }
 
 inline fn Unpacker.departures_at(self) -> Size {
-  @penalties_at() + packing.packed_size(@count, @penalty_width)
+  @penalties_at() + fields.packed_size(@count, @penalty_width)
 }
 
 // How far the posting's key is past the one before.

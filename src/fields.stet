@@ -2,7 +2,14 @@
 part proofs/fields
 
 import cursor/low_bits { bit_at, is_clean_word, low_mask, number_at, word_at, word_matches }
-import ./packing { Packable, Width }
+
+// A number may begin at any bit of a byte, so this is the most that one 64-bit load always covers.
+const max_width = 56
+
+pub type Width = Int where 0 <= it <= max_width
+pub type Packable = Int where 0 <= it < 1 << max_width
+
+pub fn packed_size(count: Size, width: Width) -> Int { (count * width + 7) / 8 }
 
 pub spec fn field_at(bytes: [u8], width: Int, i: Int) -> Int { number_at(bytes, i * width, width) }
 

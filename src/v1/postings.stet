@@ -17,7 +17,7 @@ import leb128
 import ./archive { Penalty, Place, Posting }
 import /src/bad_index { BadIndex }
 import ./checked_file { CheckedFile }
-import /src/packing
+import ./packing
 import ./tables { Extent }
 
 const block_size = 128

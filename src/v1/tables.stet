@@ -6,7 +6,7 @@
 // Each `open` takes the table's offset in `at`, and moves that past the table.
 import /src/bad_index { BadIndex }
 import ./checked_file { CheckedFile }
-import /src/packing { Packable, Width }
+import ./packing { Packable, Width }
 
 const header_size = 9
 

@@ -1,5 +1,5 @@
 // Packs numbers side by side in a fixed number of bits each, lowest bit first, and pads them with
-// zeros to a whole byte.
+// zeros to a whole byte. Only the first format uses this. Today's has src/fields.stet.
 
 // A number may begin at any bit of a byte, so this is the most that one 64-bit load always covers.
 const max_width = 56
