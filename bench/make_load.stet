@@ -1,5 +1,6 @@
-// Writes TICKET.md's load into the current folder: transcripts named ms*.txt, and a day's searches
-// in the file `searches`, one on each line. An argument sets the number of manuscripts.
+// Writes the made-up archive that README.md's times are for into the current folder, as transcripts
+// named ms*.txt. It also writes a day's searches in the file `searches`, one on each line. An
+// argument sets the number of manuscripts.
 import io
 import random { Rng }
 

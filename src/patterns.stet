@@ -187,8 +187,11 @@ const unknown = u32.max_value()
 pub fn Matcher.new(pattern: Pattern, capacity: Size = 1 << 21) -> Matcher {
   var matcher = Matcher { pattern, capacity, is_seen: List.filled(pattern.steps.size, false) }
   nothing = State { next: [], is_all_marks: false, fits: false }
-  _ = matcher.number_of(nothing)
-  _ = matcher.number_of(pattern.start(edit matcher.is_seen))
+  _ = matcher.number_of(nothing)                              // This is `hopeless`.
+  _ = matcher.number_of(pattern.start(edit matcher.is_seen))  // This is `beginning`.
+
+  // This is `passing`. It stands for one state after another, so it's left out of `numbers`, and
+  // its moves stay unknown.
   matcher.states.push(nothing)
   matcher.ascii_moves.grow_by(128, unknown)
   matcher
