@@ -62,10 +62,6 @@ pub proof fn raising_loses_nothing(
   after: [Run],
 ) {
   require low <= high, archive.is_answer(words, low, before), archive.is_answer(words, high, after)
-  claim every run in before {
-    every start in run.starts { has_match(after, start, run.total) }
-  }
-
   claim only_adds(low, before, after)
 }
 
@@ -164,14 +160,6 @@ pub proof fn raising_only_adds(
 ) {
   require low <= high
   require archive.is_pattern_answer(sets, low, before), archive.is_pattern_answer(sets, high, after)
-  claim every run in before {
-    every start in run.starts { has_match(after, start, run.total) }
-  }
-
-  claim every run in after {
-    every start in run.starts { run.total > low or has_match(before, start, run.total) }
-  }
-
   claim only_adds(low, before, after)
 }
 
