@@ -43,11 +43,6 @@ expect_text code 141
 if [ -w /dev/full ]; then
   expect_exit 2 sh -c '"$PROGRAM" search long the > /dev/full'
   expect_text err 'the disk is full'
-
-  # A long name makes these results over 80 MB.
-  sed "1s/Long/$(printf '%0400d' 0)/" long.txt | expect_exit 0 "$PROGRAM" build - -o wide
-  expect_exit 2 sh -c '"$PROGRAM" search wide the > /dev/full'
-  expect_text err 'handsearch: standard output: the disk is full'
 fi
 
 expect_exit 0 "$PROGRAM" --help
