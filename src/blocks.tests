@@ -1,4 +1,5 @@
 import random
+import ./model { pick }
 
 fn packed(postings: [Posting]) -> List<u8> {
   var out = List<u8>()
@@ -51,7 +52,7 @@ test "the wanted postings read back" (seed: u32) {
     Posting { key, penalty, departure: u32(draw(edit rng, departure_width)) }
   })
 
-  list = postings[rng.below(postings.size)].key >> place_width
+  list = pick(edit rng, postings).key >> place_width
   check_unpacking(postings, 0, 1 << 27, 0)
   check_unpacking(postings, list, list + 1, (1 << 32) - (1 << 22))
   check_unpacking(postings, list + 1, list + 9, 5)

@@ -1,7 +1,7 @@
 import random
 import system { FakeDisk }
 import ./fixtures { built, index_of }
-import ./model
+import ./model { pick }
 import ./vocabulary { Entry }
 
 with Fs, Disk, FileInfo, FileControl = FakeDisk.new()
@@ -67,11 +67,9 @@ test "the index is the same however a transcript's files were saved and joined" 
 fn draw_last_line(edit rng: random.Rng, file: Size) -> Text {
   starts: List<Text> = ["# ", "\t# é\u{a0}", "page ", "page f", "manuscript {file}"]
   ends = "azAZ09.".char_list()
-  if rng.chance(0.2) {
-    return rng.choice(["a:0", "?", "#"]) else panic("there are some")
-  }
+  if rng.chance(0.2) { return pick(edit rng, ["a:0", "?", "#"]) }
 
-  "{starts[rng.below(starts.size)]}{ends[rng.below(ends.size)]}"
+  "{pick(edit rng, starts)}{pick(edit rng, ends)}"
 }
 
 test "joined files give their own index, unless a line is run into the next" (seed: u32) {
@@ -79,7 +77,7 @@ test "joined files give their own index, unless a line is run into the next" (se
   count = 2 + rng.below(2)
   for file in 0..count {
     text = "manuscript M{file}\npage p{file}\nw{file}:0\n{draw_last_line(edit rng, file)}"
-    ending = rng.choice(["", "\n", "\r\n"]) else panic("there are some")
+    ending = pick(edit rng, ["", "\n", "\r\n"])
     whole.add(text + "\n")
     joined.add("\u{feff}".repeat(rng.below(3)) + text + ending)
     if ending == "" and file < count - 1 { run_on.push(joined.lines().size) }
@@ -98,8 +96,8 @@ test "no two lines are taken for one, whichever mix of CR and LF ends them" (see
   plain = "# A comment\n" + model.transcript_of(model.draw_lines(edit rng, 12, 9))
   lines = plain.lines()
   endings = lines.map(_ => match rng.below(20) {
-    0 => rng.choice(["\r", "\r\r", " \r\t"]) else panic("there are some")
-    else => rng.choice(["\n", "\r\n", "\r\r\n", "\n\r", "\r \n"]) else panic("there are some")
+    0 => pick(edit rng, ["\r", "\r\r", " \r\t"])
+    else => pick(edit rng, ["\n", "\r\n", "\r\r\n", "\n\r", "\r \n"])
   })
 
   text = List.filled_by(lines.size, i => lines[i] + endings[i]).join("")
@@ -132,7 +130,7 @@ const words = ["a", "A", "é", "e\u{301}", "ß", "page", "#", "?", "c:1", "a\u{2
 test "the index is the same whatever unseen characters its words have" (seed: u32) {
   var rng = random.new(seed), plain = "manuscript M\npage 1\n", marked = copy plain
   for _ in 0..40 {
-    word = words[rng.below(words.size)]
+    word = pick(edit rng, words)
     ending = ":{rng.below(3)}{if rng.chance(0.5) { " " } else { "\n" }}"
     plain.add(word + ending)
     marked.add(model.with_unseen(edit rng, word) + ending)

@@ -6,7 +6,7 @@ import random
 import server/scenarios { CommandResult, check_all_or_nothing, read_file, read_file_bytes }
 import server/scenarios { check_concurrent, main_host, power_loss, remove_file }
 import server/scenarios { run_command, start_command, write_file }
-import ./model
+import ./model { pick }
 
 const letters = """
   manuscript Letters 12
@@ -170,7 +170,7 @@ type Source = whole | heading_only | no_manuscript | mistaken | missing
 // Draws lines that say nothing, though some look as if they did.
 fn draw_filler(edit rng: random.Rng) -> Text {
   lines = ["\n", " \t\r\n", "\u{feff}", "\u{feff}\n", "#\n", "# manuscript M\n"]
-  List.filled_by(rng.below(4), _ => lines[rng.below(lines.size)]).join("")
+  List.filled_by(rng.below(4), _ => pick(edit rng, lines)).join("")
 }
 
 test "a build has a manuscript from every transcript, or names the first faulty one" (
@@ -561,7 +561,7 @@ const samples = ["the king of", " The  KING ", "of france", "ring king", "kingdo
 
 test "unseen characters in a phrase never change what a search prints" (seed: u32) with scenarios {
   var rng = random.new(seed)
-  phrase = samples[rng.below(samples.size)]
+  phrase = pick(edit rng, samples)
   marked = model.with_unseen(edit rng, phrase)
   with_either_format(() => {
     expect run_command("search index '{marked}' -a 3")
@@ -587,7 +587,7 @@ fn draw_char(edit rng: random.Rng, other: Char) -> Char {
     else => "aÉ:1[|\u{301}\u{a8}\u{1c}\u{180e}\u{200c}\u{200d}".char_list()
   }
 
-  choices[rng.below(choices.size)]
+  pick(edit rng, choices)
 }
 
 test "a word is found whole, unless it's blank or has white space, and then it's refused" (

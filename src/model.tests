@@ -1,4 +1,5 @@
-// A slow and obvious search, written from the spec. It calls none of the program's code.
+// A slow and obvious search, written from the spec. It calls none of the program's code. The
+// helpers that draw the tests' random inputs are here too.
 import random
 
 pub data Rival { word: Text, penalty: Int }
@@ -70,11 +71,16 @@ pub fn expected_output(lines: [Line], phrase: [Text], allowance: Int) -> Text {
   found.sorted_by(one => one.0).map(one => one.1).join("")
 }
 
-// The first words are the commonest, so that lists of very different lengths meet.
-pub fn draw_word(edit rng: random.Rng) -> Text {
-  words = ["a", "b", "c", "d", "e"]
-  words[rng.below(1 + rng.below(words.size))]
+pub fn pick<T: Copy>(edit rng: random.Rng, choices: [T]) -> T { choices[rng.below(choices.size)] }
+
+// The earlier a choice is, the likelier it is to be picked.
+fn pick_early<T: Copy>(edit rng: random.Rng, choices: [T]) -> T {
+  count = 1 + rng.below(choices.size)
+  pick(edit rng, choices[..count])
 }
+
+// The first words are the commonest, so that lists of very different lengths meet.
+pub fn draw_word(edit rng: random.Rng) -> Text { pick_early(edit rng, ["a", "b", "c", "d", "e"]) }
 
 pub fn draw_lines(edit rng: random.Rng, count: Size, max_penalty: Int) -> List<Line> {
   List.filled_by(count, _ => match rng.below(30) {
@@ -117,7 +123,7 @@ pub fn with_unseen(edit rng: random.Rng, text: Str) -> Text {
 
 fn draw_unseen(edit rng: random.Rng) -> Text {
   var run = ""
-  while rng.chance(0.3) { run.push_char(unseen[rng.below(unseen.size)]) }
+  while rng.chance(0.3) { run.push_char(pick(edit rng, unseen)) }
   run
 }
 
@@ -183,7 +189,7 @@ fn spells(items: [Item], chars: [Char]) -> Bool {
 // They're all folded already, and some are marks or have a meaning in a pattern.
 fn draw_char(edit rng: random.Rng) -> Char {
   chars = "abé,“?(*|\\𐐨".char_list()
-  chars[rng.below(1 + rng.below(chars.size))]
+  pick_early(edit rng, chars)
 }
 
 pub fn draw_spelling(edit rng: random.Rng, max_size: Size) -> Text {
@@ -240,7 +246,7 @@ pub fn with_spellings(edit rng: random.Rng, lines: [Line], count: Size) -> List<
   spellings = List.filled_by(count, _ => draw_spelling(edit rng, 2 + count / 200))
   lines.map(line => {
     :place(rivals) = line else return line
-    Line.place(rivals.map(rival => Rival { ..rival, word: spellings[rng.below(count)] }))
+    Line.place(rivals.map(rival => Rival { ..rival, word: pick(edit rng, spellings) }))
   })
 }
 

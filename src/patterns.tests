@@ -1,5 +1,5 @@
 import random
-import ./model
+import ./model { pick }
 
 // Returns those of the words that fit.
 fn fitting(spelling: Str, words: Str) -> Text {
@@ -105,7 +105,7 @@ test "a character costs no more for a longer list of names, whatever is around t
   var rng = random.new(seed)
   names = List.filled_by(rng.between(1, 300), _ => draw_name(edit rng))
   around = ["", "*", "?*", "*?", "(x|)*", "*(x|y|)", "*x*"]
-  (before, after) = (around[rng.below(around.size)], around[rng.below(around.size)])
+  (before, after) = (pick(edit rng, around), pick(edit rng, around))
   pattern = parse(match rng.below(3) {
     0 => "{before}({names.join("|")}){after}"
     1 => names.map(name => "{before}{name}{after}").join("|")

@@ -4,7 +4,7 @@ import random
 import system { FakeDisk }
 import ./builder { BadTranscript, NoManuscript, Sizes }
 import ./fixtures { built, first_chunks, forged, index_of, open_index }
-import ./model { Line, draw_lines, draw_word }
+import ./model { Line, draw_lines, draw_word, pick }
 import ./v1/fixtures as v1
 import ./v1/transcript as v1_transcript
 
@@ -228,8 +228,6 @@ const bad_fields = [
   "#",
 ]
 
-fn pick(edit rng: random.Rng, choices: [Str]) -> Str { choices[rng.below(choices.size)] }
-
 // Every line is odd in some way, and about one transcript in two has a mistake.
 fn draw_odd_transcript(edit rng: random.Rng, line_count: Size) -> List<u8> {
   var text = concat([if rng.below(10) == 0 { "" } else { "manuscript M\npage 1\n" }])
@@ -283,7 +281,7 @@ test "odd transcripts give the first format's results, or its mistake" (seed: u3
   stored = index_of(text, sizes)
   for length in [1, 1, 2, 2, 3] {
     phrase = List<Text>.filled_by(length, _ => pick(edit rng, odd_words))
-    allowance = odd_allowances[rng.below(odd_allowances.size)]
+    allowance = pick(edit rng, odd_allowances)
     expect output_of(stored, phrase, allowance) == v1.output_of(edit plain, phrase, allowance)
   }
 }
