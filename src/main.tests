@@ -32,6 +32,36 @@ const ledger = """
   of:0
   """
 
+const roll = """
+  manuscript Empty
+  manuscript  Roll\u{200f}\t9
+  page m.1
+  ring:0 kyng:4
+  Sayd:1 paid:0
+  kind:0 King,:2 king,:1
+  ſaid:0 sayd:0
+  -ward:4294967295 word:7
+  page m.1d
+  page m.2
+  viz::4294967295
+  kynge:3
+  laid:0\tsayd.:1 said:1
+  #checked:3
+  King’s:0
+  king's:1
+  """
+
+// The program that wrote the first format made this from example/letters.txt.
+const first_format: List<Text> = [
+  "48414e4449445831fd0000000000000067e4f0cd0b000000000000000640b13451756dde68026672616d65667261",
+  "6e636569666b696e646b696e676f6672696e67736865737061696e7468650b000000000000000701c58453b21da1",
+  "59f11a00010102000201050304010101000201050304010100000201090408010102000201080307020100000201",
+  "01030002010803070302020201000002010101000201040203090408010100000201030202010104000201070306",
+  "0101000002010a04090102000002010703210a0000000000000004a067025a930200000000000000033902000000",
+  "000000000002000000000000000484662e3372662e33760100000000000000040a4c6574746572732031325c1f53",
+  "70",
+]
+
 fn with_tool(scene: fn()) {
   scenarios.run(
     main,
@@ -40,6 +70,41 @@ fn with_tool(scene: fn()) {
     scene,
   )
 }
+
+fn with_index(scene: fn()) {
+  with_tool(() => {
+    expect run_command("build letters ledger -o index") == CommandResult {}
+    scene()
+  })
+}
+
+fn with_index_of(transcript: Str, scene: fn()) {
+  with_tool(() => {
+    expect run_command("build - -o index", input: transcript) == CommandResult {}
+    scene()
+  })
+}
+
+fn with_roll(scene: fn()) {
+  with_tool(() => {
+    write_file("roll.txt", "{roll}\n".replace("\n", "\r\n"))
+    expect run_command("build roll.txt -o index") == CommandResult {}
+    scene()
+  })
+}
+
+fn write_index(hex: [Text]) {
+  write_file("index", codec.from_hex(hex.join("")) else panic("it's hex"))
+}
+
+fn with_first_format(scene: fn()) {
+  with_tool(() => {
+    write_index(first_format)
+    scene()
+  })
+}
+
+fn printed(lines: [Str]) -> CommandResult { CommandResult { stdout: lines.join("\n") + "\n" } }
 
 fn failure(message: Str) -> CommandResult {
   CommandResult { exit_code: 2, stderr: "handsearch: {message}\n" }
@@ -350,15 +415,6 @@ test "whichever call to the disk fails, a build's exit says which index is there
   })
 }
 
-fn with_index(scene: fn()) {
-  with_tool(() => {
-    expect run_command("build letters ledger -o index") == CommandResult {}
-    scene()
-  })
-}
-
-fn printed(lines: [Str]) -> CommandResult { CommandResult { stdout: lines.join("\n") + "\n" } }
-
 test "a search prints references, best first, and marks departures" with scenarios {
   with_index(() => {
     expect run_command("search index the king of") == printed(["0\tLedger\t1 word 2\tthe king of"])
@@ -522,20 +578,8 @@ test "two commands at once act as if one ran after the other" (
   with_index(() => check_concurrent(first.arguments, second.arguments))
 }
 
-// The program that wrote the first format made this from example/letters.txt.
-const first_format: List<Text> = [
-  "48414e4449445831fd0000000000000067e4f0cd0b000000000000000640b13451756dde68026672616d65667261",
-  "6e636569666b696e646b696e676f6672696e67736865737061696e7468650b000000000000000701c58453b21da1",
-  "59f11a00010102000201050304010101000201050304010100000201090408010102000201080307020100000201",
-  "01030002010803070302020201000002010101000201040203090408010100000201030202010104000201070306",
-  "0101000002010a04090102000002010703210a0000000000000004a067025a930200000000000000033902000000",
-  "000000000002000000000000000484662e3372662e33760100000000000000040a4c6574746572732031325c1f53",
-  "70",
-]
-
 test "an index in the first format can still be searched, and replaced" with scenarios {
-  with_tool(() => {
-    write_file("index", codec.from_hex(first_format.join("")) else panic("it's hex"))
+  with_first_format(() => {
     expect run_command("search index the king of -a 3") == printed([
       "1\tLetters 12\tf.3r word 6 to f.3v word 2\tthe king [of|if]",
       "3\tLetters 12\tf.3r word 1\tthe [king|ring] of",
@@ -549,8 +593,7 @@ test "an index in the first format can still be searched, and replaced" with sce
 
 // Runs the scene on an index of `letters` in each format.
 fn with_either_format(scene: fn()) {
-  with_tool(() => {
-    write_file("index", codec.from_hex(first_format.join("")) else panic("it's hex"))
+  with_first_format(() => {
     scene()
     expect run_command("build letters -o index") == CommandResult {}
     scene()
@@ -618,7 +661,7 @@ const empty_index: List<Text> = [
 
 test "an index of no manuscripts can still be searched" with scenarios {
   with_tool(() => {
-    write_file("index", codec.from_hex(empty_index.join("")) else panic("it's hex"))
+    write_index(empty_index)
     expect run_command("search index king") == CommandResult { exit_code: 1 }
     expect run_command("search index -p '*'") == CommandResult { exit_code: 1 }
   })
@@ -651,15 +694,8 @@ const scribes = """
   why:0
   """
 
-fn with_spellings(scene: fn()) {
-  with_tool(() => {
-    expect run_command("build - -o index", input: scribes) == CommandResult {}
-    scene()
-  })
-}
-
 test "a pattern search finds every spelling, and shows the words that it used" with scenarios {
-  with_spellings(() => {
+  with_index_of(scribes, () => {
     expect run_command("search index 'the k(i|y)ng(e|) of' --pattern -a 4") == printed([
       "0\tLetters 12\tf.3r word 1\tthe kynge, of",
       "3\tLetters 12\tf.3r word 8 to f.3v word 2\t“the kyng [of|if]",
@@ -679,7 +715,7 @@ test "a pattern search finds every spelling, and shows the words that it used" w
 }
 
 test "without the option, no character is special and punctuation counts" with scenarios {
-  with_spellings(() => {
+  with_index_of(scribes, () => {
     expect run_command("search index 'the king of' -a 4") == printed([
       "2\tLetters 12\tf.3r word 1\tthe [king|kynge,] of",
       "4\tLetters 12\tf.3r word 5\tthe [king|ring] of",
@@ -693,7 +729,7 @@ test "without the option, no character is special and punctuation counts" with s
 }
 
 test "the first bad pattern is quoted, even if another word is nowhere" with scenarios {
-  with_spellings(() => {
+  with_index_of(scribes, () => {
     for (phrase, message) in [
       ("nowhere k(i|yng of|", "'k(i|yng': a ( has no ) after it"),
       ("the King)", "'King)': a ) has no ( before it"),
@@ -714,7 +750,7 @@ test "a bad pattern is reported even if the index is missing" with scenarios {
 }
 
 test "a phrase of patterns is divided as a plain one is, without unseen characters" with scenarios {
-  with_spellings(() => {
+  with_index_of(scribes, () => {
     expect run_command("search index -p '\u{200e}The\u{a0}\u{200b} k?\u{ad}ng(e|\u{ad})'")
       == printed(["0\tLetters 12\tf.3r word 1\tthe kynge,"])
     expect run_command("search index -p '\u{200e} '") == failure("the phrase has no words")
@@ -722,8 +758,7 @@ test "a phrase of patterns is divided as a plain one is, without unseen characte
 }
 
 test "an index in the first format refuses patterns, and says to build it again" with scenarios {
-  with_tool(() => {
-    write_file("index", codec.from_hex(first_format.join("")) else panic("it's hex"))
+  with_first_format(() => {
     expect run_command("search index -p king")
       == failure("index: this index is too old for --pattern, so build it again")
     expect run_command("search letters -p king")
@@ -765,15 +800,8 @@ const registers = """
   king:0
   """
 
-fn with_registers(scene: fn()) {
-  with_tool(() => {
-    expect run_command("build - -o index", input: registers) == CommandResult {}
-    scene()
-  })
-}
-
 test "--one-per-page lists only the first of the matches that start on each page" with scenarios {
-  with_registers(() => {
+  with_index_of(registers, () => {
     expect run_command("search index 'the king' -a 3") == printed([
       "0\tRegister A\tf.1v word 2\tthe king",
       "0\tRegister B\tf.1r word 1\tthe king",
@@ -803,7 +831,7 @@ test "--one-per-page lists only the first of the matches that start on each page
 }
 
 test "--one-per-page works with patterns" with scenarios {
-  with_registers(() => {
+  with_index_of(registers, () => {
     expect run_command("search index 'the k(i|y)ng(e|)' -p -a 3 --one-per-page") == printed([
       "0\tRegister A\tf.1v word 2\tthe king",
       "0\tRegister A\tf.2v word 2\tthe kynge",
@@ -823,41 +851,13 @@ test "--one-per-page works with patterns" with scenarios {
 }
 
 test "an index in the first format refuses --one-per-page, whatever is sought" with scenarios {
-  with_tool(() => {
-    write_file("index", codec.from_hex(first_format.join("")) else panic("it's hex"))
+  with_first_format(() => {
     expect run_command("search index {each("king", "queen")} --one-per-page")
       == failure("index: this index is too old for --one-per-page, so build it again")
     expect run_command("search index -p king --one-per-page")
       == failure("index: this index is too old for --pattern or --one-per-page, so build it again")
     expect run_command("search letters king --one-per-page")
       == failure("letters: this isn't an index that this version can read")
-  })
-}
-
-const roll = """
-  manuscript Empty
-  manuscript  Roll\u{200f}\t9
-  page m.1
-  ring:0 kyng:4
-  Sayd:1 paid:0
-  kind:0 King,:2 king,:1
-  ſaid:0 sayd:0
-  -ward:4294967295 word:7
-  page m.1d
-  page m.2
-  viz::4294967295
-  kynge:3
-  laid:0\tsayd.:1 said:1
-  #checked:3
-  King’s:0
-  king's:1
-  """
-
-fn with_roll(scene: fn()) {
-  with_tool(() => {
-    write_file("roll.txt", "{roll}\n".replace("\n", "\r\n"))
-    expect run_command("build roll.txt -o index") == CommandResult {}
-    scene()
   })
 }
 
