@@ -1,16 +1,13 @@
 // Tests of the whole path, from a transcript to the lines that a search prints.
-import io
 import random
 import system { FakeDisk }
-import ./builder { BadTranscript, NoManuscript, Sizes }
-import ./fixtures { built, first_chunks, forged, index_of, open_index }
-import ./model { Line, draw_lines, draw_word, pick }
-import ./v1/fixtures as v1
-import ./v1/transcript as v1_transcript
+import ./builder { Sizes }
+import ./fixtures { index_of }
+import ./model { Line, draw_lines, draw_word }
 
 with Fs, Disk, FileInfo, FileControl = FakeDisk.new()
 
-fn output_of(
+pub fn output_of(
   stored: Index,
   words: [Text],
   allowance: Int,
@@ -24,7 +21,7 @@ fn output_of(
   List.filled_by(printer.piece_count(), number => printer.piece(number).text).flatten().utf8_lossy()
 }
 
-fn pattern_output_of(
+pub fn pattern_output_of(
   stored: Index,
   words: [Text],
   allowance: Int,
@@ -167,166 +164,6 @@ test "names, words and pages of any length are printed whole, in as many pieces 
     == List.filled_by(2100, i => "1\tM{long}\t{long} word {i + 1}\t[y{long}|{long}]\n").join("")
 }
 
-const odd_words = [
-  "a",
-  "A",
-  "b",
-  "page",
-  "#",
-  "?",
-  "c:d",
-  "12",
-  "É",
-  "e\u{301}",
-  "ſ",
-  "s",
-  "x\u{1b}",
-  "\u{e}",
-  "twelve_bytes",
-  "thirteen_byte",
-  "Thirteen_BYTE",
-  "\u{feff}a\u{200f}",
-  "e\u{ad}\u{301}",
-  "a\u{200d}",
-]
-
-const odd_penalties = ["0", "0", "0", "1", "7", "15", "64", "09", "300", "0000000001", "4294967295"]
-const odd_allowances = [0, 8, 64, 400, 1 << 40]
-const odd_spaces = [" ", " ", " ", "  ", "\t", "\u{c}"]
-
-const odd_tails = [
-  "manuscript J",
-  "\n# a.\u{feff}manuscript J",
-  "\npage 2manuscript J",
-  "\n# (manuscript J",
-  "\u{85}",
-  "\u{2028}a:1",
-  "\n# \u{2029}",
-]
-
-const bad_fields = [
-  "a",
-  "a:",
-  ":1",
-  ":",
-  "a:1x",
-  "a::",
-  "a:-1",
-  "a:1\rb:2",
-  "\r",
-  "a:4294967296",
-  "\u{a0}:1",
-  "\u{b}:1",
-  "\u{a0}a:1",
-  "a\u{b}b:1",
-  "a:0\u{2003}b:300",
-  "\u{ad}\u{feff}:1",
-  "a:1\u{200e}",
-  "?",
-  "page",
-  "manuscript",
-  "#",
-]
-
-// Every line is odd in some way, and about one transcript in two has a mistake.
-fn draw_odd_transcript(edit rng: random.Rng, line_count: Size) -> List<u8> {
-  var text = concat([if rng.below(10) == 0 { "" } else { "manuscript M\npage 1\n" }])
-  for line in 0..line_count {
-    name = if rng.below(line_count) == 0 { "1" } else { "n:{line}" }
-    match rng.below(20) {
-      0 => text.extend("manuscript\t{name}  x\npage 1")
-      1 => text.extend(" page {name}")
-      2 => text.extend(pick(edit rng, ["", " ", "?", " ? ", "# a:1 b", "#"]))
-      else => for field in 0..rng.between(1, 7) {
-        if field > 0 or rng.below(9) == 0 { text.extend(pick(edit rng, odd_spaces)) }
-        match rng.below(12 * line_count) {
-          0 | 1 => text.extend(pick(edit rng, bad_fields))
-          2 => text.extend([u8(0xff), ':', '1'])
-          else => text.extend("{pick(edit rng, odd_words)}:{pick(edit rng, odd_penalties)}")
-        }
-      }
-    }
-
-    if rng.below(2 * line_count) == 0 { text.extend(pick(edit rng, odd_tails)) }
-    text.extend(pick(edit rng, ["\n", "\n", "\n", "\r\n", " \n", "\r\r\n", "\n\r"]))
-  }
-
-  text.truncate(max(text.size - rng.below(2), 0))
-  text
-}
-
-test "odd transcripts give the first format's results, or its mistake" (seed: u32, line_count: u8) {
-  var rng = random.new(seed)
-  text = draw_odd_transcript(edit rng, line_count)
-  sizes = Sizes {
-    segment: rng.between(20, 300),
-    piece: rng.between(200, 6000),
-    round: rng.between(1, 9000),
-  }
-
-  var plain = v1.index_of(text) catch e {
-    match e {
-      v1_transcript.BadLine(expected) => {
-        expect index_of(text, sizes) fails BadTranscript { line, mistake, .. }
-          and line == expected.number
-          and mistake.message == expected.message
-      }
-      v1_transcript.NoManuscript(_) => { expect index_of(text, sizes) fails NoManuscript { .. } }
-      else => fail e
-    }
-
-    return
-  }
-
-  stored = index_of(text, sizes)
-  for length in [1, 1, 2, 2, 3] {
-    phrase = List<Text>.filled_by(length, _ => pick(edit rng, odd_words))
-    allowance = pick(edit rng, odd_allowances)
-    expect output_of(stored, phrase, allowance) == v1.output_of(edit plain, phrase, allowance)
-  }
-}
-
-test "both readers ignore a byte-order mark before a word of a name" {
-  text = "manuscript M \u{feff}\npage \u{feff}\u{feff}1\na:0"
-  var plain = v1.index_of(text)
-  expect v1.output_of(edit plain, ["a"], 0) == "0\tM\t1 word 1\ta\n"
-  expect output_of(index_of(text), ["a"], 0) == "0\tM\t1 word 1\ta\n"
-}
-
-// Checksums stop accidents, but anyone can write a file whose checksums match.
-test "an index that's been altered and given new checksums can't crash or hang a search" {
-  set_time_limit(120s)
-  var rng = random.new(7), refused = 0, tried = 0
-  good = built(model.transcript_of(draw_lines(edit rng, 30, 9)), Sizes { segment: 20 })
-  for chunk in first_chunks() {
-    for at in chunk.start..min(chunk.end, chunk.start + 250) {
-      for byte in [0, 0x7f, 0xff, good[at] ^ 1, good[at] ^ 0x20] {
-        io.save("index", forged(good, chunk, at, byte), durable: false)
-        tried += 1
-        {
-          stored = open_index()
-          _ = output_of(stored, ["a", "b"], 99)
-          _ = output_of(stored, ["c"], 99)
-        } catch BadIndex(bad) {
-          // A changed reference leads to bytes whose checksums don't match.
-          expect bad is :malformed | :bad_checksum
-          refused += Int(bad is :malformed)
-        }
-
-        _ = pattern_output_of(open_index(), ["a|b", "*"], 99) catch BadIndex(bad) {
-          expect bad is :malformed | :bad_checksum
-        }
-
-        _ = output_of(open_index(), ["a"], 99, one_per_page: true) catch BadIndex(bad) {
-          expect bad is :malformed | :bad_checksum
-        }
-      }
-    }
-  }
-
-  expect refused > tried / 10
-}
-
 fn check_patterns_against_model(edit rng: random.Rng, lines: [Line], max_penalty: Int) {
   stored = draw_index(edit rng, lines)
   for length in [1, 2, 2, 3, 4] {
@@ -427,43 +264,4 @@ test "each match of a pattern has its own words, across pieces" {
   lines = List.filled_by(3000, i => "1\tM\t1 word {i + 1}\t[{long}{i}|r{i % 7}]\n")
   expect pattern_output_of(index_of("manuscript M\npage 1\n" + places.join("")), ["x*"], 1)
     == lines.join("")
-}
-
-test "a page's one line is its cheapest match, and of those the earliest" {
-  stored = index_of("manuscript M\npage 1\na:2\nb:0 a:1\na:1\npage 2\na:0\na:0")
-  expect output_of(stored, ["a"], each(1, 2), one_per_page: true)
-    == "0\tM\t2 word 1\ta\n1\tM\t1 word 2\t[a|b]\n"
-}
-
-test "a match that runs on neither stands for the next page nor hides it" {
-  text = "manuscript M\npage 1\na:0\npage blank\npage 2\na:0\n"
-  first = "0\tM\t1 word 1 to 2 word 1\ta a\n"
-  expect output_of(index_of(text), ["a", "a"], 1, one_per_page: true) == first
-  expect output_of(index_of(text + "a:1"), ["a", "a"], 1, one_per_page: true)
-    == first + "1\tM\t2 word 1\ta a\n"
-}
-
-test "pages are told apart, even if their names are the same or are printed the same" {
-  stored = index_of("manuscript M\npage 1\na:0\nmanuscript N\npage 1\na:0")
-  expect output_of(stored, ["a"], 0, one_per_page: true) == "0\tM\t1 word 1\ta\n0\tN\t1 word 1\ta\n"
-
-  alike = index_of("manuscript M\npage \u{1}\na:0\na:0\npage \u{2}\na:0")
-  expect output_of(alike, ["a"], 0, one_per_page: true) == "0\tM\t\u{fffd} word 1\ta\n".repeat(2)
-}
-
-test "a page is listed once, though it spans several segments and records of pages" {
-  set_time_limit(120s)
-  gap = "?\n".repeat(2100)
-  text = "manuscript M\npage 1\na:1\n{gap}a:0\n{gap}a:0\npage 2\na:1\n{gap}a:1"
-  stored = index_of(text, Sizes { segment: each(1000, 10_000) })
-  expect output_of(stored, ["a"], 1, one_per_page: true)
-    == "0\tM\t1 word 2102\ta\n1\tM\t2 word 1\ta\n"
-}
-
-test "each short page has its own line, across pieces and past totals that have none left" {
-  set_time_limit(120s)
-  text = List.filled_by(3000, i => "page {i}\nr{i % 7}:0 a:{1 + i % 2 * 2}\na:{2 + i % 2 * 2}\n")
-  order = List.filled_by(3000, i => i).sorted_by(i => i % 2)
-  expect output_of(index_of("manuscript M\n" + text.join("")), ["a"], 4, one_per_page: true)
-    == order.map(i => "{1 + i % 2 * 2}\tM\t{i} word 1\t[a|r{i % 7}]\n").join("")
 }
