@@ -19,7 +19,7 @@
 - A phrase runs on from one page to the next, and never from one manuscript into another.
 - Penalties count as given. So if a place's likeliest reading has a penalty of 2, a phrase through it needs an allowance of at least 2.
 - Of readings that share the lowest penalty, the first listed is the likeliest. A match through any of the others is marked as a departure.
-- Words match whatever their case, and however an accent was typed. Accents still count, and so does punctuation, apart from the marks that a pattern may pass over. A long s (ſ) matches s, and ß matches ss. Turkish İ and ı don't match i and I. Results show words in that folded form.
+- Words match however an accent was typed, though accents still count. A long s (ſ) matches s, and ß matches ss. Turkish İ and ı don't match i and I. Results show words in that folded form.
 - A reading's penalty follows its last colon, so a word may contain colons.
 - A word that's offered twice at one place counts once, with its lower penalty. So do two readings that differ only in case or in unseen characters.
 - Unseen characters are only ignored in a reading's word and in a phrase. One that stands alone on a line of readings, is in a penalty, or touches the `manuscript`, `page`, `?` or `#` that begins a line is a mistake, apart from a byte-order mark before a word.
@@ -33,10 +33,7 @@
 - If an index in the first format is given both `--pattern` and `--one-per-page`, its refusal names both.
 - Two manuscripts can't share a name, and nor can two pages of one manuscript, since a reference would be ambiguous. So a manuscript that's in several files has to be joined and piped in.
 - A byte-order mark is ignored before any word of a transcript, so files that begin with one can be joined.
-- The first mistake in a transcript stops the build, which names its file and line. Of several faulty transcripts, the first given is reported.
-- A build only replaces an index or an empty file. It checks before it starts, and again just before it replaces it. It can't add to an existing index.
+- The first mistake in a transcript stops the build, which names its file and line.
 - A build writes to a hidden file beside the index, whose name ends in `.saving~`. If the build is killed, that file may be left, and can be deleted.
 - The same transcripts in the same order give the same index, byte for byte, whether they're files or piped in.
-- The format holds penalties up to 4,294,967,295, and 4,294,967,296 places, of which each manuscript uses one extra. A build refuses more.
 - A search only notices damage in the parts that it reads. It reads them all before it prints, and exits with 2 if any is damaged. A pattern search reads every word of the vocabulary. With an index in the first format, a search reads as it prints, and the lines before the damage are right.
-- Control characters in a name or a word are printed as U+FFFD.

@@ -61,7 +61,7 @@ test "on a full or failing disk, a build's exit says which index survives" with 
     if result.exit_code == 2 {
       expect seen == before and kept == before
     } else if result == unconfirmed("index") {
-      // A rename that fails only gives the warning if the look at the file fails too (NOTES.md).
+      // A rename that fails only gives the warning if the look at the file fails too (README.md).
       was_renamed = Disk.publish.calls.all(call => call.result is :done)
       expect seen == (if was_renamed { new } else { before }) and (kept == seen or kept == before)
     } else {
