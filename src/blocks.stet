@@ -112,7 +112,6 @@ pub inline fn Packer.write(edit self, edit out: List<u8>, postings: [Posting]) {
   (base, penalty_width, unit) = measure(@penalties, @departures, count)
   @bytes[..header_size].copy_from([u8(count), u8(gap_width), u8(penalty_width), u8(base), u8(unit)])
 
-  prove @departures[..count] == departures_of(postings)
   pack_gaps(edit @bytes[header_size..], @gaps, count, gap_width)
   spec with_gaps = @bytes
   prove has_fields(with_gaps[header_size..], gap_width, gaps_of(postings))
@@ -135,7 +134,6 @@ pub inline fn Packer.write(edit self, edit out: List<u8>, postings: [Posting]) {
 
   proof {
     block = @bytes[..size]
-    prove penalties_start(block) == penalties_at and departures_start(block) == departures_at
     fields.fields_stay(with_gaps[header_size..], block[header_size..], gap_width, gaps_of(postings))
     fields.fields_stay(
       with_penalties[penalties_at..],
@@ -236,6 +234,7 @@ inline fn pack_gaps(edit out: [u8], gaps: [u64; max_count], count: Count, width:
         out.store_le16(2 * i, u16.wrap(gaps[i]))
       }
 
+      // Two whole bytes are the same as a packed field of 16 bits.
       prove every i in 0..count { field_at(out, 16, i) == gaps[i] } by {
         fields.two_bytes_are_number(out, 2 * i)
       }

@@ -152,8 +152,6 @@ pub inline fn add_all(
   if unit == 1 {
     var at = (count + 3) / 4
     for group in 0..end.ceil_div(4) {
-      invariant at == offset_of(bytes, count, 1, 4 * group)
-
       sizes = bytes[group]
       for k in 0..4 {
         invariant at == offset_of(bytes, count, 1, 4 * group + k)

@@ -33,6 +33,7 @@ pub fn by_total(totals: [Total]) -> List<Group> {
   order = order_by_total(totals)
   var groups = List<Group>(), at = 0
   while at < order.size {
+    // Each group so far has positions of just one total, in order.
     invariant every group in groups {
       group.members.size > 0
         and is_rising(group.members)

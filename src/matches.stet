@@ -116,10 +116,6 @@ pub fn sort_by_place(places: [u32]) -> List<Numbered> {
   numbers.sort_u64s(edit order)
   proof permutation_distinct(order, unsorted, offer => position_of(offer))
 
-  prove every i in 0..places.size {
-    any offer in order { offer == unsorted[i] }
-  }
-
   order
 }
 

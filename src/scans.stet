@@ -102,7 +102,6 @@ pub simd fn runs_of(file: PartFile, request: Request, edit block: Unpacker) -> L
   var reader = Reader.open(file, request), offers = Offers<Departure>.new(), runs = List<Run>()
   spec var grouped: Size = 0
   while reader.has_more() {
-    invariant identical(reader.request, request) and are_within(runs, request.budget)
     invariant every contents: Contents {
       if request.is_in(contents) {
         reader.is_reading(contents)
