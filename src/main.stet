@@ -107,6 +107,14 @@ fn print_matches(path: Path, text: Str, options: SearchOptions) -> Bool {
     given == options.one_per_page and last Phrase.find returned found and identical(runs, found)
   }
 
+  claim before Listing.new(_, _, word_count, _) {
+    last Phrase.new returned made and word_count == made.word_count()
+  }
+
+  claim before Printer.new(_, phrase, _) {
+    last Phrase.new returned made and identical(phrase, made)
+  }
+
   claim before Printer.new(_, _, given) {
     last Listing.new returned made and identical(given, made)
   }

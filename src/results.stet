@@ -168,7 +168,7 @@ fn Printer.line_count(self) -> Size {
 const usual_reference_size = 40
 const usual_word_size = 9
 
-fn Printer.usual_line_size(self) -> Size {
+fn Printer.usual_line_size(self) -> Int {
   match @wording {
     :same(phrase) => usual_reference_size + phrase.unmarked.size
     :by_match => usual_reference_size + @word_count * usual_word_size + 1
